@@ -1,0 +1,34 @@
+// The words and numbers that people type, and what each may be. A form shows the message that
+// follows each `where`.
+
+pub table Kind | label: Str {
+  charger      | "Charger"
+  battery      | "Battery"
+  remote       | "Remote"
+  cable        | "Cable"
+  accessory    | "Accessory"
+}
+
+// What's on a part's sticker or a return's label. It's saved as `tidy_code` gives it.
+pub type Code = Text where is_code(it.trim()), "Use up to 32 letters, digits and dashes."
+
+pub type PartName = Text
+  where not it.is_blank() and it.char_count() <= 80, "Describe the part in up to 80 characters."
+
+pub type Model = Text
+  where not it.is_blank() and it.char_count() <= 60, "Name a model in up to 60 characters."
+
+pub type Models = List<Model> where 1 <= it.size <= 100, "List from 1 to 100 models that it fits."
+
+pub type Shelf = Text
+  where not it.is_blank() and it.char_count() <= 12, "Name a shelf in up to 12 characters."
+
+fn is_code(text: Str) -> Bool {
+  1 <= text.size <= 32 and text.bytes.all(c => c is 'a'..='z' | 'A'..='Z' | '0'..='9' | '-')
+}
+
+// A scanner and a typist have to arrive at the same part or return.
+pub fn tidy_code(typed: Str) -> Text { typed.trim().upper_ascii() }
+
+expect tidy_code(" ch-01 ") == "CH-01"
+expect Code.of(each("", " ", "R 1", "R/1", "é", "9".repeat(33))) is none

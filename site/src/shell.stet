@@ -1,0 +1,38 @@
+// The frame around the screens that need an account.
+import avatar { Avatar }
+import icons { Icon }
+import router
+import ../../src/account
+import ./layout { Layout }
+
+pub view Shell(children: view()) in Layout {
+  live me = await Server.account.me()
+  live section = router.segments().first() else ""
+
+  // The other benches' changes show as they happen.
+  task live { await Server.follow_changes() }
+
+  <div class="shell">
+    <header>
+      <a class="brand" href="/"><Icon name={icons.plug_zap}/>"Test Parts"</a>
+      <nav>
+        <a href="/" aria-current={if @section == "" { "page" }}>
+          <Icon name={icons.wrench}/>"Bench"
+        </a>
+        if @me.is_lead {
+          <a href="/people" aria-current={if @section == "people" { "page" }}>
+            <Icon name={icons.users}/>"People"
+          </a>
+        }
+      </nav>
+      <div class="row">
+        <a class="me" href="/account" aria-label="Your account">
+          <Avatar name={@me.name}/>
+          <span class="wide-only">{@me.name}<small>{@me.role.name}</small></span>
+        </a>
+        <button class="ghost small" on.click={Server.sign_out("/")}>"Sign out"</button>
+      </div>
+    </header>
+    <main class="flow">children()</main>
+  </div>
+}
