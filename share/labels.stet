@@ -18,8 +18,6 @@ pub type PartName = Text
 pub type Model = Text
   where not it.is_blank() and it.char_count() <= 60, "Name a model in up to 60 characters."
 
-pub type Models = List<Model> where 1 <= it.size <= 100, "List from 1 to 100 models that it fits."
-
 pub type Shelf = Text
   where not it.is_blank() and it.char_count() <= 12, "Name a shelf in up to 12 characters."
 

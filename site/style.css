@@ -22,3 +22,13 @@
 .sign-in-again > .row { order: -1 }
 .sign-in-again::backdrop { background: var(--background) }
 fieldset[name=code] { display: contents }
+
+/* Tables and labels */
+.code { font-family: ui-monospace, "DejaVu Sans Mono", monospace; font-size: .92em; font-weight: 600; white-space: nowrap }
+.kind { display: inline-flex; align-items: center; gap: .35rem }
+.kind svg { color: var(--muted-foreground) }
+
+/* Dialogs */
+dialog.task { width: 30rem }
+.pair { display: grid; grid-template-columns: 1fr 1fr; gap: .75rem; align-items: start }
+.field { display: grid; gap: .3rem }

@@ -2,23 +2,15 @@
 import fields
 import server/backend { User }
 import ../share/labels { Kind }
-import ./rows { Part }
+import ./rows { Details, Part }
 import ./state { State }
 
-// A part, as a grader who is looking for one sees it.
-pub data Listing { key tag: Text, kind: Kind, name: Text, fits: List<Text>, shelf: Text }
+pub data Listing { key tag: Text, kind: Kind, details: Details }
 
 pub Listing is fields.Fields
 
 fn listing(tag: Str, part: Part) -> Listing {
-  details = part.details
-  Listing {
-    tag,
-    kind: part.kind,
-    name: details.name,
-    fits: details.fits.map(it => it),
-    shelf: details.shelf,
-  }
+  Listing { tag, kind: part.kind, details: part.details }
 }
 
 export query list(_: User, db: State) -> List<Listing> {

@@ -5,7 +5,9 @@ import ./shell { Shell }
 
 view BenchScreen() at "/" in Shell {
   live parts = await Server.catalog.list()
-  live columns = [column("tag", "Tag"), column("name", "Part"), column("shelf", "Shelf")]
+  live columns = [
+    column("tag", "Tag"), column("details.name", "Part"), column("details.shelf", "Shelf"),
+  ]
   live table = data_table.table(@parts, part => part.tag, @columns)
 
   <title>"Bench"</title>

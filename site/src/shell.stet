@@ -19,6 +19,9 @@ pub view Shell(children: view()) in Layout {
         <a href="/" aria-current={if @section == "" { "page" }}>
           <Icon name={icons.wrench}/>"Bench"
         </a>
+        <a href="/parts" aria-current={if @section == "parts" { "page" }}>
+          <Icon name={icons.battery_charging}/>"Parts"
+        </a>
         if @me.is_lead {
           <a href="/people" aria-current={if @section == "people" { "page" }}>
             <Icon name={icons.users}/>"People"

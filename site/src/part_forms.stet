@@ -1,0 +1,97 @@
+// The dialogs in which a lead adds a part or edits one.
+import editing { Draft }
+import text_search
+import widgets/combobox { MultiSelect, Option }
+import widgets/dialog { Dialog }
+import widgets/toasts
+import ../../share/labels { Kind, Model }
+import ../../share/models
+import ../../src/catalog { Listing }
+import ../../src/rows { Details }
+import ../../src/stock { NewPart }
+import ./layout { Field }
+import ./pieces { FormButtons }
+
+pub view NewPartDialog(on.close) {
+  var draft = Draft<NewPart>.blank()
+
+  <Dialog class="task" aria-label="Add a part" on.close={on.close()}>
+    <h2>"Add a part"</h2>
+    <form
+      edits={edit @draft}
+      key={1}
+      on.submit={
+        tag = await Server.stock.add(form)
+        toasts.show("{tag} is in the catalog.", kind: :success)
+        await on.close()
+      }
+    >
+      <div class="pair">
+        <Field label="Tag" value={edit @draft.tag} placeholder="CH-09" required autofocus/>
+        <label>
+          "Kind"
+          <select value={edit @draft.kind}>
+            for kind in Kind.all { <option value={kind}>{kind.label}</option> }
+          </select>
+        </label>
+      </div>
+      <DetailsFields details={edit @draft.details}/>
+      <FormButtons action_label="Add to the catalog" on.cancel={on.close()}/>
+    </form>
+  </Dialog>
+}
+
+pub view EditPartDialog(part: Listing, on.close) {
+  var draft = Draft.of(part.details)
+
+  <Dialog class="task" aria-label="Edit {part.tag}" on.close={on.close()}>
+    <h2>"Edit {part.tag}"</h2>
+    <form
+      edits={edit @draft}
+      key={part.tag}
+      on.submit={
+        await Server.stock.update(part.tag, form)
+        await on.close()
+      }
+    >
+      <DetailsFields details={edit @draft}/>
+      <FormButtons action_label="Save" on.cancel={on.close()}/>
+    </form>
+  </Dialog>
+}
+
+view DetailsFields(edit details: Draft<Details>) {
+  <Field label="Description" value={edit @details.name} required/>
+  <ModelsField fits={edit @details.fits}/>
+  <div class="pair">
+    <Field label="Shelf" value={edit @details.shelf} required/>
+  </div>
+}
+
+// This offers the models that other parts fit, so that each keeps one spelling.
+view ModelsField(edit fits: Draft<List<Model>>) {
+  var typed = ""
+  live parts = Server.catalog.list()
+  live known = models.distinct((@parts else []).flat_map(part => part.details.fits))
+  live offered = @known.filter(model => text_search.contains(model, @typed))
+
+  <div class="field">
+    <label for="fits">"Models that it fits"</label>
+    <MultiSelect
+      id="fits"
+      form-part={edit @fits}
+      allows_custom={true}
+      no_options=""
+      chosen={@fits.map(model => as_option(model.text()))}
+      options={@offered[..min(@offered.size, 8)].map(model => as_option(model))}
+      on.search={@typed = value}
+      on.change={
+        @fits.clear()
+        for option in value { editing.enter(edit @fits.add(), option.value) }
+      }
+    />
+    <small class="muted">"Put a comma after each one."</small>
+  </div>
+}
+
+fn as_option(model: Str) -> Option { Option { value: model, label: model } }

@@ -1,0 +1,74 @@
+// The whole catalog, which leads look after.
+import icons { Icon }
+import extra/data_table { DataTable, column }
+import ../../src/account
+import ../../src/catalog { Listing }
+import ../../src/stock
+import ./part_forms { EditPartDialog, NewPartDialog }
+import ./pieces { KindLabel }
+import ./shell { Shell }
+
+view PartsScreen() at "/parts" in Shell {
+  live me = await Server.account.me()
+  live parts = await Server.catalog.list()
+  var is_adding = false
+
+  <title>"Parts"</title>
+  <header>
+    <h1>"Parts"</h1>
+    if @me.is_lead {
+      <button class="primary" on.click={@is_adding = true}>
+        <Icon name={icons.plus}/>"Add a part"
+      </button>
+    }
+  </header>
+  if @parts.is_empty() {
+    <EmptyCatalog is_lead={@me.is_lead}/>
+  } else {
+    <PartsTable parts={@parts} is_lead={@me.is_lead}/>
+  }
+  if @is_adding { <NewPartDialog on.close={@is_adding = false}/> }
+}
+
+pub view EmptyCatalog(is_lead: Bool) {
+  <div class="empty">
+    <Icon name={icons.package_open}/>
+    <p>"There are no parts yet."</p>
+    if is_lead {
+      <p>"Add your own under Parts. Samples are for a trial, as a part can't be deleted."</p>
+      <button on.click={await Server.stock.load_samples()}>"Load sample stock"</button>
+    } else {
+      <p>"Ask a lead to add them."</p>
+    }
+  </div>
+}
+
+view PartsTable(parts: List<Listing>, is_lead: Bool) {
+  var editing_tag: Text? = none
+  live columns = [
+    column("tag", "Tag"),
+    column("kind", "Kind", filter: true),
+    column("details.name", "Part", also_shows: ["details.fits"]),
+    column("details.shelf", "Shelf"),
+    data_table.actions_column("Actions", width: 80),
+  ]
+  live table = data_table.table(parts, part => part.tag, @columns)
+
+  <DataTable table={@table} label="Parts">
+    view cell(part, field) {
+      match field {
+        "tag" => <span class="code">{part.tag}</span>
+        "kind" => <KindLabel kind={part.kind}/>
+        "actions" => if is_lead {
+          <button class="small" aria-label="Edit {part.tag}" on.click={@editing_tag = part.tag}>
+            "Edit"
+          </button>
+        }
+        else => "{@table.cell_text(part, field)}"
+      }
+    }
+  </DataTable>
+  if parts.first_where(part => part.tag == @editing_tag) is some(part) {
+    <EditPartDialog part={part} on.close={@editing_tag = none}/>
+  }
+}
