@@ -13,5 +13,25 @@ pub fn distinct(models: [Model]) -> List<Model> {
   by_key.values()
 }
 
+// Returns the models that have every typed word. A model's whole name finds only that one, since a
+// Switch's dock doesn't fit a Switch Lite.
+pub fn matching(models: [Model], typed: Str) -> List<Model> {
+  if find(models, typed) is some(exact) { return [exact] }
+  words = typed.words().list().map(word => key(word))
+  models.filter(model => words.all(word => key(model).contains(word)))
+}
+
+// Returns the model as `models` spells it.
+pub fn find(models: [Model], model: Str) -> Model? {
+  wanted = key(model)
+  models.first_where(it => key(it) == wanted)
+}
+
+const examples: List<Model> = ["Dyson V10", "Dyson V11", "Switch", "Switch Lite"]
+
+expect matching(examples, "v1") == ["Dyson V10", "Dyson V11"]
+expect matching(examples, each("11 dyson", "dysonv11", "v-11")) == ["Dyson V11"]
+expect matching(examples, "switch") == ["Switch"]
+expect matching(examples, "dyson lite").is_empty() and matching(examples, " ") == examples
 expect key("WH-1000 XM4") == key("wh1000xm4") and key("S21+") != key("S21")
 expect distinct([" Dyson V11 ", "Dyson V10", "dyson v-11"]) == ["Dyson V11", "Dyson V10"]

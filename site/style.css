@@ -32,3 +32,10 @@ fieldset[name=code] { display: contents }
 dialog.task { width: 30rem }
 .pair { display: grid; grid-template-columns: 1fr 1fr; gap: .75rem; align-items: start }
 .field { display: grid; gap: .3rem }
+
+/* The bench */
+.finder { display: grid; gap: .6rem; min-width: 0; align-content: start }
+.finder .input { height: 2.75rem }
+.finder .input input { font-size: 1.1rem }
+.finder td, .finder th { padding-block: .3rem }
+.finder small { display: block; color: var(--muted-foreground) }

@@ -1,11 +1,35 @@
-import test_tabs { css, open_tab }
+import test_tabs { css, role }
 import server/scenarios { anonymous }
 import ./account { joined }
+import ./floor { column_of, lead_with_stock }
 import ./main { play }
 
 test "the catalog starts empty, and a visitor can't read it" with scenarios, test_tabs {
   play(() => {
     expect joined("ann").open_tab("/").is_visible("There are no parts yet.")
     expect anonymous().send(Server.catalog.list()) fails e and e.kind is :signed_out
+  })
+}
+
+test "typing a model lists just the parts that fit it" with scenarios, test_tabs {
+  play(() => {
+    tab = lead_with_stock().open_tab("/")
+    expect tab.is_visible("19 known-good parts")
+
+    tab.type("Model", "v11")
+    expect column_of(tab, 1) == ["BA-01", "CH-01", "CH-02"]
+    expect column_of(tab, 2) == ["Battery", "Charger", "Charger"]
+    expect tab.is_visible("3 known-good parts for Dyson V11")
+
+    tab.type("Model", "v1")
+    expect tab.texts(role(:option)) == ["Dyson V10", "Dyson V11", "Dyson V15"]
+    tab.click(role(:option, "Dyson V10"))
+    expect column_of(tab, 1) == ["CH-01", "CH-02"]
+
+    tab.type("Model", "re-02")
+    expect column_of(tab, 1) == ["RE-02"]
+
+    tab.type("Model", "toaster")
+    expect tab.is_visible("No known-good part fits “toaster”.") and tab.count(css(".code")) == 0
   })
 }

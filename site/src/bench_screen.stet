@@ -1,16 +1,19 @@
 // The first screen, where a grader finds a part.
-import extra/data_table { column }
+import ../../src/account
 import ../../src/catalog
+import ./finder { Finder }
+import ./parts_screen { EmptyCatalog }
 import ./shell { Shell }
 
-view BenchScreen() at "/" in Shell {
+view BenchScreen(edit model: Text = "") at "/" in Shell {
+  live me = await Server.account.me()
   live parts = await Server.catalog.list()
-  live columns = [
-    column("tag", "Tag"), column("details.name", "Part"), column("details.shelf", "Shelf"),
-  ]
-  live table = data_table.table(@parts, part => part.tag, @columns)
 
   <title>"Bench"</title>
-  <h1>"Find a test part"</h1>
-  <data_table.Table table={@table} label="Test parts" empty="There are no parts yet."/>
+  <h1 class="sr-only">"Bench"</h1>
+  if @parts.is_empty() {
+    <EmptyCatalog is_lead={@me.is_lead}/>
+  } else {
+    <Finder parts={@parts} search={edit @model}/>
+  }
 }

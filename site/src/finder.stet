@@ -1,0 +1,77 @@
+// The search for a model, and the table of parts that fit it.
+import icons { Icon }
+import extra/data_table { column }
+import widgets/combobox { Combobox }
+import ../../share/labels { Model, tidy_code }
+import ../../share/models
+import ../../src/catalog { Listing }
+import ./pieces { KindLabel }
+
+const max_suggestions = 8
+
+pub view Finder(parts: List<Listing>, edit search: Text) {
+  live known = models.distinct(parts.flat_map(part => part.details.fits)).sorted()
+  live wanted = models.matching(@known, @search)
+  live wanted_keys = Set.of(@wanted.map(model => models.key(model)))
+
+  // A part's own tag finds it too, for someone who has it in their hand.
+  live found = parts.filter(part => {
+    part.tag == tidy_code(@search)
+      or part.details.fits.any(model => @wanted_keys.has(models.key(model)))
+  })
+
+  live columns = [
+    column("tag", "Tag"),
+    column("kind", "Kind"),
+    column("details.name", "Part and what it fits", cell_class: "wrap"),
+    column("details.shelf", "Shelf"),
+  ]
+  live table = data_table.table(@found, part => part.tag, @columns)
+
+  <div class="finder">
+    <ModelSearch search={edit @search} wanted={@wanted}/>
+    <p class="muted" role="status">{summary(@found.size, @wanted, @search)}</p>
+    <data_table.Table table={@table} label="Known-good parts" empty="Try fewer words.">
+      view cell(part, field) {
+        match field {
+          "tag" => <span class="code">{part.tag}</span>
+          "kind" => <KindLabel kind={part.kind}/>
+          "details.name" => <div>
+            {part.details.name}<small>{part.details.fits.join(", ")}</small>
+          </div>
+          else => "{part.details.shelf}"
+        }
+      }
+    </data_table.Table>
+    if @table.page_count > 1 { <data_table.Footer table={@table}/> }
+  </div>
+}
+
+// Suggestions would cover the table, so they're offered only while there's a choice to make.
+view ModelSearch(edit search: Text, wanted: List<Model>) {
+  live is_unclear = wanted.size > 1 and not @search.is_blank()
+
+  <div class="input">
+    <Icon name={icons.search}/>
+    <Combobox
+      id="model"
+      aria-label="Model"
+      placeholder="Type the model, such as Dyson V11"
+      autofocus
+      no_options=""
+      text={@search}
+      options={wanted[..if @is_unclear { min(wanted.size, max_suggestions) } else { 0 }]}
+      on.input={@search = value}
+      on.pick={@search = value}
+    >
+      view row(model) { {model} }
+    </Combobox>
+  </div>
+}
+
+fn summary(count: Int, wanted: [Model], search: Str) -> Text {
+  parts = count.with_noun("known-good part", "known-good parts")
+  if count == 0 { return "No known-good part fits “{search.trim()}”." }
+  if search.is_blank() or wanted.is_empty() { return parts }
+  if wanted is [only] { "{parts} for {only}" } else { "{parts} for {wanted.size} models" }
+}
