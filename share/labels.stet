@@ -21,6 +21,8 @@ pub type Model = Text
 pub type Shelf = Text
   where not it.is_blank() and it.char_count() <= 12, "Name a shelf in up to 12 characters."
 
+pub type Bench = Int where 1 <= it <= 999, "Enter your bench's number, from 1 to 999."
+
 fn is_code(text: Str) -> Bool {
   1 <= text.size <= 32 and text.bytes.all(c => c is 'a'..='z' | 'A'..='Z' | '0'..='9' | '-')
 }

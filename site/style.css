@@ -34,8 +34,23 @@ dialog.task { width: 30rem }
 .field { display: grid; gap: .3rem }
 
 /* The bench */
+.bench { display: grid; grid-template-columns: minmax(0, 1fr) 22rem; gap: 1.5rem; align-items: start }
+@media (width < 64rem) { .bench { grid-template-columns: minmax(0, 1fr) } }
 .finder { display: grid; gap: .6rem; min-width: 0; align-content: start }
 .finder .input { height: 2.75rem }
 .finder .input input { font-size: 1.1rem }
 .finder td, .finder th { padding-block: .3rem }
-.finder small { display: block; color: var(--muted-foreground) }
+td small { display: block; color: var(--muted-foreground) }
+
+/* A grader's returns */
+.jobs, .jobs > ul { display: grid; gap: .6rem; margin: 0; padding: 0; list-style: none; outline: 0 }
+.jobs > h2 { display: flex; justify-content: space-between; align-items: center; min-height: 2.75rem }
+.job { display: grid; gap: .5rem; padding: .7rem .8rem }
+.job small, .jobs > h2 small { color: var(--muted-foreground); font-size: .85rem; font-weight: 400 }
+.job > header { display: flex; justify-content: space-between; align-items: start; gap: .5rem }
+.job h3 { min-width: 0; font-size: 1rem; overflow-wrap: anywhere }
+.job h3 small { display: block }
+.line { display: flex; align-items: center; gap: .3rem; padding: .4rem .5rem; border-radius: var(--radius); background: var(--muted) }
+.line > p { flex: 1; min-width: 0 }
+.line small { display: block }
+.line.ready { background: color-mix(in oklab, var(--primary) 14%, transparent) }

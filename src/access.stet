@@ -3,8 +3,9 @@
 import calls
 import server/backend { User }
 import server/saved_state { Tx }
+import ./account
 import ./roles { Role }
-import ./rows { Part }
+import ./rows { Booking, Part, Return }
 import ./state { State }
 
 // Whoever is asking.
@@ -28,4 +29,34 @@ pub fn Actor.check_is_lead(self, deed: Str) {
 
 pub fn part(db: State, tag: Str) -> Part {
   db.parts.get(tag) else fail calls.not_found("There's no part with that tag.")
+}
+
+pub fn find_return(db: State, number: Str) -> Return {
+  db.returns.get(number) else fail calls.not_found("No return has that number.")
+}
+
+// Returns a return that the actor may borrow parts for.
+pub fn return_to_test(db: State, actor: Actor, number: Str) -> Return {
+  item = find_return(db, number)
+  if item.grader_id != actor.id {
+    grader = account.name_of(db, item.grader_id)
+    fail calls.forbidden("{grader} is grading {number}. If it's yours now, ask a lead to move it.")
+  }
+
+  item
+}
+
+// Whether the actor may undo or finish something that's this grader's.
+pub fn Actor.may_manage(self, grader_id: Str) -> Bool { @is_lead or @id == grader_id }
+
+// Returns the place's position in `queue`.
+pub fn place_to_give_up(queue: [Booking], actor: Actor, booking_id: Str) -> Size {
+  index = queue.find_where(place => place.id == booking_id)
+    else fail calls.not_found("That place in the queue has already gone.")
+
+  if not actor.may_manage(queue[index].grader_id) {
+    fail calls.forbidden("Only a lead can take someone else out of a queue.")
+  }
+
+  index
 }

@@ -1,10 +1,13 @@
 import server/access_test { Customer }
-import server/scenarios { anonymous }
+import server/scenarios { TestClient, anonymous }
 import server/two_worlds
 import ./account { joined, signed_in }
+import ./floor { borrowing, listed }
+import ./lending
 import ./main { play }
 import ./people { invited }
-import ./stock
+import ./rows { Details }
+import ./stock { NewPart }
 
 // This fails if a user can see or change what's another's, or use what's only for staff. It finds
 // each export by itself. What the whole floor is meant to share is listed here.
@@ -14,6 +17,8 @@ test "each route keeps users apart" with scenarios {
     :shared("/_calls/account/join"),
     :shared("/_calls/reset/*"),
     :shared("/_calls/catalog/*"),
+    :shared_input("POST /_calls/lending/borrow", "tag"),
+    :shared_reply("POST /_calls/lending/borrow"),  // A refusal names the return's grader.
   ])
 }
 
@@ -31,6 +36,7 @@ test "only leads can tell what someone's email address is" with scenarios {
     )
 
     _ = bo.post_call(Server.stock.load_samples())
+    use_every_route("bo", bo, admin)
   })
 }
 
@@ -47,6 +53,7 @@ fn set_up_users(name: Str) -> Customer {
   expect signed_out.post("/_calls/sign_out", "").status() == 204
   ((clerk, _), (leaver, leaver_id)) =
     (invited("clerk-{name}", :lead), invited("left-{name}", :lead))
+  use_every_route(name, user, admin)
   Customer {
     people: [user],
     staff: [copy admin, copy clerk],  // They may see every user's data.
@@ -54,4 +61,12 @@ fn set_up_users(name: Str) -> Customer {
     refused: [(signed_out, "/_calls/account/me"), (clerk, only_for_admins)],
     leavers: [(leaver, admin.new_call(Server.people.set_disabled(leaver_id, true)))],
   }
+}
+
+// The test copies these requests, as it couldn't guess ones that work.
+fn use_every_route(name: Str, grader: TestClient, lead: TestClient) {
+  details = Details { name: "Charger", fits: ["Dyson V11"], shelf: "A1" }
+  tag = lead.send(Server.stock.add(NewPart { tag: name, details }))
+  for n in 1..=3 { _ = grader.send(borrowing(tag, "{name}-{n}")) }
+  grader.send(Server.lending.leave_queue(tag, listed(grader, tag).queue[0].id))
 }

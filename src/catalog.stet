@@ -2,17 +2,45 @@
 import fields
 import server/backend { User }
 import ../share/labels { Kind }
-import ./rows { Details, Part }
+import ./account
+import ./rows { Booking, Details, Part }
 import ./state { State }
 
-pub data Listing { key tag: Text, kind: Kind, details: Details }
+// A loan or a place in a queue.
+pub data Holder {
+  key id: Text,
+  return_number: Text,
+  grader: Text,
+  bench: Int,
+  since: Moment,
+  is_mine: Bool,
+}
+
+pub data Listing { key tag: Text, kind: Kind, details: Details, loan: Holder?, queue: List<Holder> }
 
 pub Listing is fields.Fields
 
-fn listing(tag: Str, part: Part) -> Listing {
-  Listing { tag, kind: part.kind, details: part.details }
+fn holder(db: State, user: User, booking: Booking) -> Holder {
+  Holder {
+    id: booking.id,
+    return_number: booking.return_number,
+    grader: account.name_of(db, booking.grader_id),
+    bench: booking.bench,
+    since: booking.since,
+    is_mine: booking.grader_id == user.id,
+  }
 }
 
-export query list(_: User, db: State) -> List<Listing> {
-  db.parts.all().map(row => listing(row.key(), row.value()))
+pub fn listing(db: State, user: User, tag: Str, part: Part) -> Listing {
+  Listing {
+    tag,
+    kind: part.kind,
+    details: part.details,
+    loan: db.loans.get(tag).map(loan => holder(db, user, loan)),
+    queue: db.queue(tag).map(place => holder(db, user, place)),
+  }
+}
+
+export query list(user: User, db: State) -> List<Listing> {
+  db.parts.all().map(row => listing(db, user, row.key(), row.value()))
 }

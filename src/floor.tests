@@ -1,7 +1,9 @@
 // Helpers that the scenes share.
+import calls { ExportCall }
 import test_tabs { BrowserTab, css }
 import server/scenarios { TestClient }
 import ./catalog { Listing }
+import ./lending { Placing }
 import ./people { invited }
 import ./stock
 
@@ -20,4 +22,19 @@ pub fn listed(viewer: TestClient, tag: Str) -> Listing {
 // The texts in one column of the screen's table, counting from 1.
 pub fn column_of(tab: BrowserTab, number: Int) -> List<Text> {
   tab.texts(css("tbody tr > :nth-child({number})"))
+}
+
+// Asks for a part to test a Dyson V11, which CH-01, CH-02 and BA-01 fit.
+pub fn borrowing(tag: Str, number: Str, bench: Int = 1) -> ExportCall<Placing> {
+  Server.lending.borrow(tag, number, "Dyson V11", bench)
+}
+
+// The returns that are waiting for a part, in order.
+pub fn waiting_for(viewer: TestClient, tag: Str) -> List<Text> {
+  listed(viewer, tag).queue.map(place => place.return_number)
+}
+
+// The words in each element that matches, with one space between them.
+pub fn words_in(tab: BrowserTab, selector: Str) -> List<Text> {
+  tab.texts(css(selector)).map(text => text.words().list().join(" "))
 }

@@ -3,7 +3,9 @@ import server/backend
 import server/http
 import ./account
 import ./account_mail
+import ./bench
 import ./catalog
+import ./lending
 import ./people
 import ./reset
 import ./state { database }
@@ -19,7 +21,9 @@ pub fn config() -> http.Config {
 // A file's add_routes serves its queries and mutations.
 pub fn add(edit router: backend.Router) {
   account.add_routes(edit router)
+  bench.add_routes(edit router)
   catalog.add_routes(edit router)
+  lending.add_routes(edit router)
   people.add_routes(edit router)
   reset.add_routes(edit router)
   stock.add_routes(edit router)

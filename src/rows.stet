@@ -1,5 +1,6 @@
 // The rows that the server saves. state.stet has their tables.
-import ../share/labels { Kind, Model, PartName, Shelf }
+import server/store
+import ../share/labels { Bench, Kind, Model, PartName, Shelf }
 
 // ## Parts
 
@@ -8,3 +9,25 @@ pub data Details { name: PartName, fits: List<Model>, shelf: Shelf }
   where 1 <= fits.size <= 100, "List from 1 to 100 models that it fits."
 
 pub data Part { kind: Kind, details: Details }
+
+// ## Lending
+
+// A grader's claim on a part for one return, which is either a loan or a place in a queue.
+pub data Booking { id: Text, return_number: Text, grader_id: Text, bench: Bench, since: Moment }
+
+pub data LoanIndexes { return_number: store.Index<Text> }
+
+pub LoanIndexes is store.Indexes<Text, Booking> {
+  fn add_keys(edit self, _tag: Text, loan: Booking) { @return_number.add(loan.return_number) }
+}
+
+// ## Returns
+
+// A return is recorded when a part is first asked for in its name.
+pub data Return { model: Model, grader_id: Text, opened_at: Moment }
+
+pub data ReturnIndexes { open_with: store.Index<Text> }
+
+pub ReturnIndexes is store.Indexes<Text, Return> {
+  fn add_keys(edit self, _number: Text, item: Return) { @open_with.add(item.grader_id) }
+}

@@ -12,3 +12,39 @@ pub fn names_are_own(before: State, after: State, actor: Actor) -> Bool {
 pub fn leads_keep_parts(before: State, after: State, actor: Actor) -> Bool {
   actor.is_lead or after.parts.all_changes(before.parts, (_, _, _) => false)
 }
+
+// ## Lending
+
+pub fn loans_are_not_replaced(before: State, after: State) -> Bool {
+  after.loans.all_changes(before.loans, (_, old_loan, loan) => old_loan is none or loan is none)
+}
+
+// A lead can end anyone's loan, but can't begin one for them.
+pub fn loans_are_own(before: State, after: State, actor: Actor) -> Bool {
+  after.loans.all_old_rows(before.loans, loan => actor.is_lead or loan.grader_id == actor.id)
+    and after.loans.all_changes(before.loans, (_, _, new_loan) => {
+      loan = new_loan else return true
+      loan.grader_id == actor.id and after.returns.get(loan.return_number)?.grader_id == actor.id
+    })
+}
+
+pub fn loans_go_in_turn(before: State, after: State) -> Bool {
+  after.loans.all_changes(before.loans, (tag, _, new_loan) => {
+    loan = new_loan else return true
+    queue = before.queues.get(tag) else return true
+    queue.is_empty() or queue[0].return_number == loan.return_number
+  })
+}
+
+// Those who stay keep their order, and a newcomer goes after them in their own name. Only a lead
+// removes someone else.
+pub fn queues_keep_order(before: State, after: State, actor: Actor) -> Bool {
+  after.queues.all_changes(before.queues, (tag, _, _) => {
+    (old_queue, queue) = (before.queue(tag), after.queue(tag))
+    stayed = old_queue.filter(place => queue.has(place))
+    joined = queue.filter(place => not old_queue.has(place))
+    queue == stayed + joined
+      and joined.all(place => place.grader_id == actor.id)
+      and old_queue.all(place => queue.has(place) or actor.is_lead or place.grader_id == actor.id)
+  })
+}

@@ -2,15 +2,28 @@
 // rule were weakened or removed.
 import server/saved_state
 import ./roles { Role }
-import ./rows { Details, Part }
+import ./rows { Booking, Details, Part, Return }
 
 fn charger() -> Part {
   Part { kind: :charger, details: Details { name: "Charger", fits: ["V11"], shelf: "A1" } }
 }
 
+fn return_of(grader_id: Str) -> Return {
+  Return { model: "V11", grader_id, opened_at: Moment.epoch() }
+}
+
+// Each grader's return has their name as its number.
+fn booking(grader: Str) -> Booking {
+  Booking { id: grader, return_number: grader, grader_id: grader, bench: 1, since: Moment.epoch() }
+}
+
+// Ann has CH-1. CH-2 is on its shelf, and Bo and then Cy are waiting for it. CH-3 is free.
 fn sample_state() -> State {
   var sample = State {}
-  sample.parts.put("CH-1", charger())
+  for tag in ["CH-1", "CH-2", "CH-3"] { sample.parts.put(tag, charger()) }
+  for grader in ["ann", "bo", "cy"] { sample.returns.put(grader, return_of(grader)) }
+  sample.loans.put("CH-1", booking("ann"))
+  sample.queues.put("CH-2", [booking("bo"), booking("cy")])
   sample
 }
 
@@ -33,4 +46,38 @@ test "only a lead changes the catalog" {
   expect broken_by("lee", db => db.parts.put("CH-9", charger())) == ""
   expect broken_by("ann", db => db.parts.put("CH-9", charger()))
     == "only a lead changes the catalog"
+}
+
+test "a part has one loan at a time" {
+  expect broken_by("bo", db => db.loans.put("CH-1", booking("bo")))
+    == "a part has one loan at a time"
+}
+
+test "graders borrow for their own returns" {
+  rule = "graders borrow for their own returns"
+  expect broken_by("bo", db => db.loans.put("CH-3", booking("bo"))) == ""
+  expect broken_by(each("ann", "lee"), db => db.loans.put("CH-3", booking("bo"))) == rule
+  for_anns_return = Booking { ..booking("bo"), return_number: "ann" }
+  expect broken_by("bo", db => db.loans.put("CH-3", for_anns_return)) == rule
+  expect broken_by(each("ann", "lee"), db => db.loans.remove("CH-1")) == ""
+  expect broken_by("bo", db => db.loans.remove("CH-1")) == rule
+}
+
+test "nobody jumps the queue" {
+  expect broken_by("bo", db => db.loans.put("CH-2", booking("bo"))) == ""
+  grader = each("ann", "cy")
+  expect broken_by(grader, db => db.loans.put("CH-2", booking(grader))) == "nobody jumps the queue"
+}
+
+fn reorder(user_id: Str, graders: [Str]) -> Text {
+  broken_by(user_id, db => db.set_queue("CH-2", graders.map(grader => booking(grader))))
+}
+
+test "a queue keeps its order" {
+  rule = "a queue keeps its order"
+  expect reorder("ann", ["bo", "cy", "ann"]) == "" and reorder(each("bo", "lee"), ["cy"]) == ""
+  expect reorder("ann", ["bo", "ann", "cy"]) == rule
+  expect reorder("lee", ["bo", "cy", "ann"]) == rule
+  expect reorder(each("cy", "lee"), ["cy", "bo"]) == rule
+  expect reorder("cy", ["cy"]) == rule
 }

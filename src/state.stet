@@ -3,9 +3,10 @@
 import server/members
 import server/saved_state
 import server/store
+import ../share/labels { Bench }
 import ./access { Actor }
 import ./roles { Role }
-import ./rows { Part }
+import ./rows { Booking, LoanIndexes, Part, Return, ReturnIndexes }
 import ./rules
 
 pub type UserName = Text
@@ -16,9 +17,31 @@ pub type State {
   // By user id. Show these to others, and not email addresses.
   pub names: store.Table<Text, UserName> = store.Table(),
   pub parts: store.Table<Text, Part> = store.Table(),  // by tag
+
+  // By number.
+  pub returns: store.Table<Text, Return, store.InMemory, ReturnIndexes> = store.Table(),
+
+  // These are by the part's tag, so a part has room for only one loan.
+  pub loans: store.Table<Text, Booking, store.InMemory, LoanIndexes> = store.Table(),
+  pub queues: store.Table<Text, List<Booking>> = store.Table(),
+
+  // Where each person last borrowed from, by user id.
+  pub benches: store.Table<Text, Bench> = store.Table(),
 }
 
 pub State is store.Tables
+
+pub fn State.queue(self, tag: Str) -> List<Booking> { @queues.get(tag) else [] }
+
+// Empty queues aren't kept, so it's cheap to look through all of them.
+pub fn State.set_queue(edit self, tag: Str, queue: List<Booking>) {
+  if queue.is_empty() { @queues.remove(tag) } else { @queues.put(tag, queue) }
+}
+
+pub fn State.is_turn_of(self, tag: Str, return_number: Str) -> Bool {
+  first = @queue(tag).first() else return true
+  first.return_number == return_number
+}
 
 pub const database = saved_state.Database<State>.new()
 
@@ -38,13 +61,32 @@ pub State is saved_state.Stored {
   staff_role = Role.lead.rank()  // The lowest rank for an export that takes `Staff`.
 
   // This runs after every change, whichever mutation, job or sign-up made it. If a rule is broken,
-  // nothing is saved. rules.stet spells each one out.
+  // nothing is saved. rules.stet spells each one out, and `stet prove` shows that no mutation can
+  // break those that say `keeps_rule`.
   fn rules(before: State, after: State, edit tx: saved_state.Tx) {
     // A new table won't compile until it's listed here, as a reminder to give it a rule.
-    State { names: _, parts: _ } = after
+    State { names: _, parts: _, returns: _, loans: _, queues: _, benches: _ } = after
     actor = Actor.of(tx)
 
     tx.guard_rule("only a lead names someone else", rules.names_are_own(before, after, actor))
-    tx.guard_rule("only a lead changes the catalog", rules.leads_keep_parts(before, after, actor))
+
+    leads_only =
+      tx.keeps_rule("only a lead changes the catalog", rules.leads_keep_parts(before, after, actor))
+    proved require leads_only
+
+    one_loan =
+      tx.keeps_rule("a part has one loan at a time", rules.loans_are_not_replaced(before, after))
+    proved require one_loan
+
+    own_loans = tx.keeps_rule(
+      "graders borrow for their own returns",
+      rules.loans_are_own(before, after, actor),
+    )
+    proved require own_loans
+
+    in_turn = tx.keeps_rule("nobody jumps the queue", rules.loans_go_in_turn(before, after))
+    proved require in_turn
+
+    tx.guard_rule("a queue keeps its order", rules.queues_keep_order(before, after, actor))
   }
 }

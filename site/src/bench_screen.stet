@@ -1,19 +1,51 @@
-// The first screen, where a grader finds a part.
+// The first screen, where a grader finds a part, and sees the returns that they're working on.
 import ../../src/account
+import ../../src/bench { Workbench }
 import ../../src/catalog
+import ./borrow_dialog { BorrowDialog }
 import ./finder { Finder }
+import ./job_card { JobCard }
 import ./parts_screen { EmptyCatalog }
 import ./shell { Shell }
 
 view BenchScreen(edit model: Text = "") at "/" in Shell {
   live me = await Server.account.me()
   live parts = await Server.catalog.list()
+  live workbench = await Server.bench.mine()
+  var borrowing_tag: Text? = none
 
   <title>"Bench"</title>
   <h1 class="sr-only">"Bench"</h1>
   if @parts.is_empty() {
     <EmptyCatalog is_lead={@me.is_lead}/>
   } else {
-    <Finder parts={@parts} search={edit @model}/>
+    <div class="bench">
+      <Finder parts={@parts} search={edit @model} on.borrow={@borrowing_tag = value}/>
+      <Jobs workbench={@workbench}/>
+    </div>
   }
+  if @parts.first_where(part => part.tag == @borrowing_tag) is some(part) {
+    <BorrowDialog
+      part={part}
+      search={@model}
+      for_return=""
+      workbench={@workbench}
+      on.close={@borrowing_tag = none}
+    />
+  }
+}
+
+view Jobs(workbench: Workbench) {
+  <aside class="jobs" aria-label="Your returns">
+    <h2>
+      "Your returns"
+      if workbench.number is some(number) { <small>"Bench {number}"</small> }
+    </h2>
+    if workbench.jobs.is_empty() {
+      <p class="empty">"Borrow a part against a return's number, and it will show here."</p>
+    }
+    <ul tabindex="-1">
+      for job in workbench.jobs { <JobCard job={job} bench={workbench.number}/> }
+    </ul>
+  </aside>
 }

@@ -5,11 +5,12 @@ import widgets/combobox { Combobox }
 import ../../share/labels { Model, tidy_code }
 import ../../share/models
 import ../../src/catalog { Listing }
-import ./pieces { KindLabel }
+import ./borrow_dialog { is_free }
+import ./pieces { KindLabel, Whereabouts }
 
 const max_suggestions = 8
 
-pub view Finder(parts: List<Listing>, edit search: Text) {
+pub view Finder(parts: List<Listing>, edit search: Text, on.borrow: Text) {
   live known = models.distinct(parts.flat_map(part => part.details.fits)).sorted()
   live wanted = models.matching(@known, @search)
   live wanted_keys = Set.of(@wanted.map(model => models.key(model)))
@@ -24,7 +25,9 @@ pub view Finder(parts: List<Listing>, edit search: Text) {
     column("tag", "Tag"),
     column("kind", "Kind"),
     column("details.name", "Part and what it fits", cell_class: "wrap"),
-    column("details.shelf", "Shelf"),
+    column("where", "Where", has_data: false),
+    column("waiting", "Waiting", cell_class: "wrap", has_data: false),
+    data_table.actions_column("Borrow", width: 88),
   ]
   live table = data_table.table(@found, part => part.tag, @columns)
 
@@ -39,12 +42,22 @@ pub view Finder(parts: List<Listing>, edit search: Text) {
           "details.name" => <div>
             {part.details.name}<small>{part.details.fits.join(", ")}</small>
           </div>
-          else => "{part.details.shelf}"
+          "where" => <Whereabouts part={part}/>
+          "waiting" => "{part.queue.map(place => place.grader).join(", ")}"
+          else => <BorrowButton part={part} on.click={on.borrow(part.tag)}/>
         }
       }
     </data_table.Table>
     if @table.page_count > 1 { <data_table.Footer table={@table}/> }
   </div>
+}
+
+view BorrowButton(part: Listing, ...button) {
+  live verb = if is_free(part) { "Borrow" } else { "Queue" }
+
+  <button class="small" class.ghost={not is_free(part)} aria-label="{@verb} {part.tag}" ...>
+    {@verb}
+  </button>
 }
 
 // Suggestions would cover the table, so they're offered only while there's a choice to make.

@@ -1,6 +1,7 @@
 // Small views that several screens draw.
 import icons { Icon }
 import ../../share/labels { Kind }
+import ../../src/catalog { Listing }
 
 pub view KindLabel(kind: Kind) {
   <span class="kind">
@@ -15,6 +16,20 @@ pub view KindLabel(kind: Kind) {
   </span>
 }
 
+pub view Whereabouts(part: Listing) {
+  <div class="where">
+    if part.loan is some(loan) {
+      <span class="status primary">"Bench {loan.bench}"</span>
+      <small>"{loan.grader} · {loan.return_number}"</small>
+    } else if part.queue.first() is some(next) {
+      <span class="status warning">"Shelf {part.details.shelf}"</span>
+      <small>"Held for {next.grader}"</small>
+    } else {
+      <span class="status success">"Shelf {part.details.shelf}"</span>
+    }
+  </div>
+}
+
 // A dialog's buttons. They go inside its form.
 pub view FormButtons(action_label: Str, is_destructive: Bool = false, on.cancel) {
   <footer>
@@ -24,3 +39,15 @@ pub view FormButtons(action_label: Str, is_destructive: Bool = false, on.cancel)
     <button type="button" on.click={on.cancel()}>"Cancel"</button>
   </footer>
 }
+
+pub fn ordinal(n: Int) -> Text {
+  if n % 100 is 11..=13 { return "{n}th" }
+  match n % 10 {
+    1 => "{n}st"
+    2 => "{n}nd"
+    3 => "{n}rd"
+    else => "{n}th"
+  }
+}
+
+expect [1, 2, 3, 4, 11, 21, 112].map(n => ordinal(n)).join(" ") == "1st 2nd 3rd 4th 11th 21st 112th"

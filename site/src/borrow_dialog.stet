@@ -1,0 +1,82 @@
+// Borrowing a part, or joining its queue.
+import widgets/dialog { Dialog }
+import widgets/toasts
+import ../../share/labels { Bench, Code, Model, tidy_code }
+import ../../share/models
+import ../../src/bench { Workbench }
+import ../../src/catalog { Listing }
+import ../../src/lending { Placing }
+import ./layout { Field }
+import ./pieces { FormButtons, ordinal }
+
+pub fn is_free(part: Listing) -> Bool { part.loan is none and part.queue.is_empty() }
+
+// `search` is what the grader typed to find the part, and `for_return` the return that it's for, if
+// that's known.
+pub view BorrowDialog(part: Listing, search: Str, for_return: Str, workbench: Workbench, on.close) {
+  live likely = models.matching(part.details.fits, search)
+  live preset = if @likely is [only] {
+    only
+  } else if part.details.fits is [only] {
+    only
+  } else {
+    ""
+  }
+
+  fn borrow(number: Code, model: Model?, bench: Bench) {
+    placing = await Server.lending.borrow(part.tag, number, model, bench)
+    announce(placing, part.tag, tidy_code(number))
+    await on.close()
+  }
+
+  <Dialog class="task" aria-label="Borrow {part.tag}" on.close={on.close()}>
+    <hgroup>
+      <h2>"Borrow {part.tag}"</h2>
+      <p>"{part.details.name}, kept on shelf {part.details.shelf}"</p>
+    </hgroup>
+    <form key={part.tag} data-never-store="" on.submit={await borrow(form)}>
+      <Field
+        label="Return number"
+        name="number"
+        value={for_return}
+        placeholder="Scan or type it"
+        autocomplete="off"
+        required
+        autofocus
+      />
+      <div class="pair">
+        <label>
+          "Its model"
+          <select name="model" value={@preset}>
+            <option value="">"Choose…"</option>
+            for fit in part.details.fits { <option value={fit}>{fit}</option> }
+          </select>
+        </label>
+        <Field
+          label="Your bench"
+          name="bench"
+          value={workbench.number.map(it => "{it}") else ""}
+          inputmode="numeric"
+          required
+        />
+      </div>
+      if not is_free(part) {
+        <p class="alert warning">
+          "It's taken, so you'll be {ordinal(part.queue.size + 1)} in line."
+        </p>
+      }
+      <FormButtons
+        action_label={if is_free(part) { "Borrow" } else { "Join the queue" }}
+        on.cancel={on.close()}
+      />
+    </form>
+  </Dialog>
+}
+
+// Someone else may have asked a moment earlier, so this goes by the server's answer.
+pub fn announce(placing: Placing, tag: Str, number: Str) {
+  match placing {
+    :lent => toasts.show("{tag} is yours for {number}.", kind: :success)
+    :queued(place) => toasts.show("{tag} is taken. {number} is {ordinal(place)} in line for it.")
+  }
+}

@@ -1,0 +1,56 @@
+// The work that's on one grader's bench.
+import server/backend { User }
+import ../share/labels { Bench, Kind }
+import ./rows { Booking, Return }
+import ./state { State }
+
+// A part that a return has, or is waiting for. `id` is its booking's.
+pub data BookedPart { key id: Text, tag: Text, kind: Kind, shelf: Text, since: Moment }
+
+// `is_ready` says that the part is being held for this return.
+pub data Wait { part: BookedPart, place: Int, is_ready: Bool }
+
+// A return, and what's under way for it.
+pub data Job { key number: Text, model: Text, loans: List<BookedPart>, waits: List<Wait> }
+
+// `number` is where the grader last borrowed from.
+pub data Workbench { number: Bench?, jobs: List<Job> }
+
+export query mine(user: User, db: State) -> Workbench {
+  own = db.returns.all_with_key(it => it.open_with, user.id).to_list()
+  jobs = own.sorted_by(((_, item)) => item.opened_at).map(((number, item)) => job(db, number, item))
+  Workbench { number: db.benches.get(user.id), jobs }
+}
+
+pub fn job(db: State, number: Str, item: Return) -> Job {
+  loans = db.loans.all_with_key(it => it.return_number, number)
+  Job {
+    number,
+    model: item.model,
+    loans: loans.map(row => booked_part(db, row.key(), row.value())),
+    waits: waits_of(db, number),
+  }
+}
+
+fn booked_part(db: State, tag: Str, booking: Booking) -> BookedPart {
+  part = db.parts.get(tag) else panic("a part is never removed")
+  BookedPart {
+    id: booking.id,
+    tag,
+    kind: part.kind,
+    shelf: part.details.shelf,
+    since: booking.since,
+  }
+}
+
+fn waits_of(db: State, number: Str) -> List<Wait> {
+  var waits = List<Wait>()
+  for row in db.queues.all() {
+    (tag, queue) = (row.key(), row.value())
+    index = queue.find_where(place => place.return_number == number) else continue
+    is_ready = index == 0 and not db.loans.has(tag)
+    waits.push(Wait { part: booked_part(db, tag, queue[index]), place: index + 1, is_ready })
+  }
+
+  waits
+}

@@ -1,0 +1,78 @@
+import test_tabs { BrowserTab, css }
+import server/scenarios { becomes_true, wait }
+import ./account { joined }
+import ./floor { borrowing, column_of, lead_with_stock, listed, waiting_for, words_in }
+import ./main { play }
+
+with scenarios, test_tabs
+
+fn fill_in_loan(tab: BrowserTab, tag: Str, number: Str, bench: Str) {
+  tab.click("Borrow {tag}")
+  tab.type("Return number", number)
+  tab.type("Your bench", bench)
+}
+
+test "a grader borrows a part, and everyone sees which bench has it and who is waiting" {
+  play(() => {
+    (lee, ann, bo, cy) = (lead_with_stock(), joined("Ann"), joined("Bo"), joined("Cy"))
+    (watching, tab) = (lee.open_tab("/?model=v11"), ann.open_tab("/?model=v11"))
+    fill_in_loan(tab, "CH-01", "r-1", "4")
+    tab.click("Borrow")
+    expect tab.is_visible("CH-01 is yours for R-1.")
+    expect words_in(tab, ".job h3") == ["R-1 Dyson V11"]
+
+    _ = cy.send(borrowing("CH-01", "R-3"))
+    _ = bo.send(borrowing("CH-01", "R-2"))
+    expect becomes_true(15s, () => column_of(watching, 5) == ["", "Cy, Bo", ""])
+    expect words_in(watching, ".where") == ["Shelf B1", "Bench 4 Ann · R-1", "Shelf A1"]
+
+    tab.click("Borrow BA-01")
+    expect tab.value("Your bench") == "4"
+  })
+}
+
+test "of two graders who both see a part as free, the slower is told their place" {
+  play(() => {
+    lee = lead_with_stock()
+    (ann, bo) = (joined("Ann").open_tab("/?model=v11"), joined("Bo").open_tab("/?model=v11"))
+    fill_in_loan(ann, "CH-01", "R-1", "1")
+    fill_in_loan(bo, "CH-01", "R-2", "2")
+    ann.set_network(:late_request(2s))
+    ann.click("Borrow")
+    bo.click("Borrow")
+    expect becomes_true(10s, () => ann.is_visible("CH-01 is taken. R-1 is 1st in line for it."))
+    expect listed(lee, "CH-01").loan?.grader == "Bo"
+
+    ann.set_network(:ok)
+    wait(5s)
+    expect words_in(ann, ".line p") == ["CH-01 charger 1st in line"]
+    ann.click("Stop waiting for CH-01 for R-1")
+    expect waiting_for(lee, "CH-01").is_empty()
+  })
+}
+
+test "a part is borrowed once, whatever the network does" {
+  play(() => {
+    lee = lead_with_stock()
+    tab = lee.open_tab("/?model=v11")
+    fill_in_loan(tab, "CH-01", "R-1", "1")
+    tab.set_network(each(:lost_request(1), :lost_reply(1), :repeat(5s)))
+    tab.click("Borrow")
+    wait(45s)
+    expect tab.count(css("dialog")) == 0 and tab.count(css(".line")) == 1
+    expect listed(lee, "CH-01").loan?.return_number == "R-1"
+      and waiting_for(lee, "CH-01").is_empty()
+  })
+}
+
+test "a model isn't guessed when the search leaves a choice" {
+  play(() => {
+    tab = lead_with_stock().open_tab("/?model=dyson")
+    fill_in_loan(tab, "CH-01", "R-1", "1")
+    tab.click("Borrow")
+    expect tab.is_visible("Say which model this return is.")
+    tab.type("Its model", "Dyson V15")
+    tab.click("Borrow")
+    expect words_in(tab, ".job h3") == ["R-1 Dyson V15"]
+  })
+}

@@ -1,0 +1,82 @@
+// Borrowing a part, and waiting for one.
+import calls
+import server/backend { Tx }
+import ../share/labels { Bench, Code, Model, tidy_code }
+import ../share/models
+import ./access { Actor }
+import ./rows { Booking, Part, Return }
+import ./state { State }
+
+// What came of asking for a part. The first place in a queue is 1.
+pub type Placing = lent | queued(place: Int)
+
+// Lends the part if it's this return's turn, and otherwise queues for it. The server decides which,
+// so it doesn't matter if the page was behind. `model` is needed only for a return that's new.
+export mutation borrow(
+  edit db: State,
+  edit tx: Tx,
+  tag: Text,
+  number: Code,
+  model: Model?,
+  bench: Bench,
+) -> Placing {
+  actor = Actor.of(tx)
+  return_number = tidy_code(number)
+  part = access.part(db, tag)
+  if not db.returns.has(return_number) {
+    db.returns.insert(return_number, new_return(tx, part, model))
+  }
+
+  check_fit(part, return_number, access.return_to_test(db, actor, return_number), model)
+  if db.loans.get(tag)?.return_number == return_number {
+    fail calls.invalid("You already have {tag} for {return_number}.")
+  }
+
+  db.benches.put(actor.id, bench)
+  booking = Booking { id: tx.new_id(), return_number, grader_id: actor.id, bench, since: tx.now }
+  lend_or_queue(edit db, tag, booking)
+}
+
+fn new_return(tx: Tx, part: Part, model: Model?) -> Return {
+  given = model else fail calls.invalid("Say which model this return is.", field: "model")
+  known = models.find(part.details.fits, given)
+    else fail calls.invalid("This part doesn't fit the {given}.", field: "model")
+
+  Return { model: known, grader_id: tx.user_id, opened_at: tx.now }
+}
+
+fn check_fit(part: Part, number: Str, item: Return, model: Model?) {
+  // A different model most likely means that the number was mistyped.
+  if model is some(given) and models.key(given) != models.key(item.model) {
+    fail calls.invalid("{number} is recorded as {item.model}. Check its number.", field: "number")
+  }
+
+  if models.find(part.details.fits, item.model) is none {
+    fail calls.invalid("This part doesn't fit the {item.model}.")
+  }
+}
+
+// A part that's handed back is held for the first in its queue, who borrows it by asking again.
+fn lend_or_queue(edit db: State, tag: Str, booking: Booking) -> Placing {
+  var queue = db.queue(tag)
+  if not db.loans.has(tag) and db.is_turn_of(tag, booking.return_number) {
+    if not queue.is_empty() { _ = queue.remove(0) }
+    db.set_queue(tag, queue)
+    db.loans.insert(tag, booking)
+    return :lent
+  }
+
+  if queue.find_where(it => it.return_number == booking.return_number) is some(index) {
+    return :queued(index + 1)
+  }
+
+  queue.push(booking)
+  db.set_queue(tag, queue)
+  :queued(queue.size)
+}
+
+export mutation leave_queue(edit db: State, edit tx: Tx, tag: Text, booking_id: Text) {
+  var queue = db.queue(tag)
+  _ = queue.remove(access.place_to_give_up(queue, Actor.of(tx), booking_id))
+  db.set_queue(tag, queue)
+}
