@@ -9,6 +9,11 @@ pub table Kind | label: Str {
   accessory    | "Accessory"
 }
 
+pub type Grade = passed | failed
+
+// What a return's verdicts add up to.
+pub type Outcome = untested | passed | failed
+
 // What's on a part's sticker or a return's label. It's saved as `tidy_code` gives it.
 pub type Code = Text where is_code(it.trim()), "Use up to 32 letters, digits and dashes."
 
@@ -21,6 +26,7 @@ pub type Model = Text
 pub type Shelf = Text
   where not it.is_blank() and it.char_count() <= 12, "Name a shelf in up to 12 characters."
 
+pub type Note = Text where it.char_count() <= 300, "Keep the note to 300 characters."
 pub type Bench = Int where 1 <= it <= 999, "Enter your bench's number, from 1 to 999."
 
 fn is_code(text: Str) -> Bool {

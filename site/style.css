@@ -53,4 +53,6 @@ td small { display: block; color: var(--muted-foreground) }
 .line { display: flex; align-items: center; gap: .3rem; padding: .4rem .5rem; border-radius: var(--radius); background: var(--muted) }
 .line > p { flex: 1; min-width: 0 }
 .line small { display: block }
-.line.ready { background: color-mix(in oklab, var(--primary) 14%, transparent) }
+.line.ready { background: var(--selected) }
+.line .pass { color: var(--success) }
+.line .fail { color: var(--destructive) }

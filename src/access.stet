@@ -60,3 +60,27 @@ pub fn place_to_give_up(queue: [Booking], actor: Actor, booking_id: Str) -> Size
 
   index
 }
+
+pub fn loan_to_end(
+  db: State,
+  actor: Actor,
+  tag: Str,
+  loan_id: Str,
+  has_verdict: Bool = false,
+) -> Booking {
+  loan = db.loans.get(tag) else fail loan_is_over()
+  if loan.id != loan_id { fail loan_is_over() }
+  if has_verdict and loan.grader_id != actor.id {
+    fail calls.forbidden("Only the grader who borrowed {tag} can record a verdict with it.")
+  }
+
+  if not actor.may_manage(loan.grader_id) {
+    fail calls.forbidden("Only a lead can take back a part that someone else borrowed.")
+  }
+
+  loan
+}
+
+fn loan_is_over() -> calls.CallError {
+  calls.not_found("That loan has already ended, so nothing was recorded.")
+}

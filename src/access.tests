@@ -2,7 +2,7 @@ import server/access_test { Customer }
 import server/scenarios { TestClient, anonymous }
 import server/two_worlds
 import ./account { joined, signed_in }
-import ./floor { borrowing, listed }
+import ./floor { borrowing, grade_with, listed }
 import ./lending
 import ./main { play }
 import ./people { invited }
@@ -67,6 +67,7 @@ fn set_up_users(name: Str) -> Customer {
 fn use_every_route(name: Str, grader: TestClient, lead: TestClient) {
   details = Details { name: "Charger", fits: ["Dyson V11"], shelf: "A1" }
   tag = lead.send(Server.stock.add(NewPart { tag: name, details }))
+  grade_with(grader, tag, "{name}-0", :failed)
   for n in 1..=3 { _ = grader.send(borrowing(tag, "{name}-{n}")) }
   grader.send(Server.lending.leave_queue(tag, listed(grader, tag).queue[0].id))
 }

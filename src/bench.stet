@@ -1,8 +1,9 @@
 // The work that's on one grader's bench.
 import server/backend { User }
-import ../share/labels { Bench, Kind }
+import ../share/labels { Bench, Kind, Outcome }
 import ./rows { Booking, Return }
 import ./state { State }
+import ./verdicts
 
 // A part that a return has, or is waiting for. `id` is its booking's.
 pub data BookedPart { key id: Text, tag: Text, kind: Kind, shelf: Text, since: Moment }
@@ -11,7 +12,13 @@ pub data BookedPart { key id: Text, tag: Text, kind: Kind, shelf: Text, since: M
 pub data Wait { part: BookedPart, place: Int, is_ready: Bool }
 
 // A return, and what's under way for it.
-pub data Job { key number: Text, model: Text, loans: List<BookedPart>, waits: List<Wait> }
+pub data Job {
+  key number: Text,
+  model: Text,
+  outcome: Outcome,
+  loans: List<BookedPart>,
+  waits: List<Wait>,
+}
 
 // `number` is where the grader last borrowed from.
 pub data Workbench { number: Bench?, jobs: List<Job> }
@@ -27,6 +34,7 @@ pub fn job(db: State, number: Str, item: Return) -> Job {
   Job {
     number,
     model: item.model,
+    outcome: verdicts.outcome(verdicts.of_return(db, number)),
     loans: loans.map(row => booked_part(db, row.key(), row.value())),
     waits: waits_of(db, number),
   }

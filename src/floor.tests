@@ -2,10 +2,12 @@
 import calls { ExportCall }
 import test_tabs { BrowserTab, css }
 import server/scenarios { TestClient }
+import ../share/labels { Grade }
 import ./catalog { Listing }
 import ./lending { Placing }
 import ./people { invited }
 import ./stock
+import ./verdicts
 
 // Returns Lee, a lead, who has loaded the sample stock.
 pub fn lead_with_stock() -> TestClient {
@@ -37,4 +39,16 @@ pub fn waiting_for(viewer: TestClient, tag: Str) -> List<Text> {
 // The words in each element that matches, with one space between them.
 pub fn words_in(tab: BrowserTab, selector: Str) -> List<Text> {
   tab.texts(css(selector)).map(text => text.words().list().join(" "))
+}
+
+// Ends the part's present loan.
+pub fn handing_back(viewer: TestClient, tag: Str, grade: Grade?) -> ExportCall<()> {
+  loan = listed(viewer, tag).loan else panic("it isn't on loan")
+  Server.verdicts.hand_back(tag, loan.id, grade, "")
+}
+
+// Borrows a free part, and hands it straight back with a verdict.
+pub fn grade_with(grader: TestClient, tag: Str, number: Str, grade: Grade) {
+  expect grader.send(borrowing(tag, number)) is :lent
+  grader.send(handing_back(grader, tag, grade))
 }

@@ -1,6 +1,6 @@
 // The rows that the server saves. state.stet has their tables.
 import server/store
-import ../share/labels { Bench, Kind, Model, PartName, Shelf }
+import ../share/labels { Bench, Grade, Kind, Model, Note, PartName, Shelf }
 
 // ## Parts
 
@@ -30,4 +30,23 @@ pub data ReturnIndexes { open_with: store.Index<Text> }
 
 pub ReturnIndexes is store.Indexes<Text, Return> {
   fn add_keys(edit self, _number: Text, item: Return) { @open_with.add(item.grader_id) }
+}
+
+// ## Verdicts
+
+// `tag` and `kind` are those of the part that it was reached with.
+pub data Verdict {
+  return_number: Text,
+  tag: Text,
+  kind: Kind,
+  grader_id: Text,
+  grade: Grade,
+  note: Note,
+  at: Moment,
+}
+
+pub data VerdictIndexes { return_number: store.Index<Text> }
+
+pub VerdictIndexes is store.Indexes<Text, Verdict> {
+  fn add_keys(edit self, _id: Text, verdict: Verdict) { @return_number.add(verdict.return_number) }
 }

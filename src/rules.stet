@@ -48,3 +48,22 @@ pub fn queues_keep_order(before: State, after: State, actor: Actor) -> Bool {
       and old_queue.all(place => queue.has(place) or actor.is_lead or place.grader_id == actor.id)
   })
 }
+
+// ## Verdicts
+
+// A verdict ends its grader's own loan, and names that loan's return and part.
+pub fn verdicts_are_own(before: State, after: State, actor: Actor) -> Bool {
+  after.verdicts.all_changes(before.verdicts, (_, old_verdict, new_verdict) => {
+    if old_verdict is not none { return true }
+    verdict = new_verdict else return true
+    loan = before.loans.get(verdict.tag) else return false
+    verdict.grader_id == actor.id
+      and loan.grader_id == actor.id
+      and loan.return_number == verdict.return_number
+      and not after.loans.has(verdict.tag)
+  })
+}
+
+pub fn verdicts_are_fixed(before: State, after: State) -> Bool {
+  after.verdicts.all_old_rows(before.verdicts, _ => false)
+}

@@ -2,7 +2,7 @@
 // rule were weakened or removed.
 import server/saved_state
 import ./roles { Role }
-import ./rows { Booking, Details, Part, Return }
+import ./rows { Booking, Details, Part, Return, Verdict }
 
 fn charger() -> Part {
   Part { kind: :charger, details: Details { name: "Charger", fits: ["V11"], shelf: "A1" } }
@@ -17,13 +17,27 @@ fn booking(grader: Str) -> Booking {
   Booking { id: grader, return_number: grader, grader_id: grader, bench: 1, since: Moment.epoch() }
 }
 
-// Ann has CH-1. CH-2 is on its shelf, and Bo and then Cy are waiting for it. CH-3 is free.
+fn fail_by(grader: Str, tag: Str) -> Verdict {
+  Verdict {
+    return_number: grader,
+    tag,
+    kind: :charger,
+    grader_id: grader,
+    grade: :failed,
+    note: "",
+    at: Moment.epoch(),
+  }
+}
+
+// Ann has CH-1. CH-2 is on its shelf, and Bo and then Cy are waiting for it. CH-3 is free,
+// and Bo's return has failed with it.
 fn sample_state() -> State {
   var sample = State {}
   for tag in ["CH-1", "CH-2", "CH-3"] { sample.parts.put(tag, charger()) }
   for grader in ["ann", "bo", "cy"] { sample.returns.put(grader, return_of(grader)) }
   sample.loans.put("CH-1", booking("ann"))
   sample.queues.put("CH-2", [booking("bo"), booking("cy")])
+  sample.verdicts.put("v1", fail_by("bo", "CH-3"))
   sample
 }
 
@@ -80,4 +94,28 @@ test "a queue keeps its order" {
   expect reorder("lee", ["bo", "cy", "ann"]) == rule
   expect reorder(each("cy", "lee"), ["cy", "bo"]) == rule
   expect reorder("cy", ["cy"]) == rule
+}
+
+fn record(user_id: Str, verdict: Verdict) -> Text {
+  broken_by(user_id, db => {
+    db.loans.remove(verdict.tag)
+    db.verdicts.put("v2", verdict)
+  })
+}
+
+test "graders record their own verdicts" {
+  (rule, anns) = ("graders record their own verdicts", fail_by("ann", "CH-1"))
+  expect record("ann", anns) == ""
+  expect record("lee", each(anns, Verdict { ..anns, grader_id: "lee" })) == rule
+  expect record("ann", Verdict { ..anns, grader_id: "bo" }) == rule
+  expect record("ann", Verdict { ..anns, return_number: "bo" }) == rule
+  expect record("ann", fail_by("ann", "CH-3")) == rule
+  expect broken_by("ann", db => db.verdicts.put("v2", anns)) == rule
+}
+
+test "a verdict is never changed" {
+  (rule, user_id) = ("a verdict is never changed", each("bo", "lee"))
+  passed = Verdict { ..fail_by("bo", "CH-3"), grade: :passed }
+  expect broken_by(user_id, db => db.verdicts.put("v1", passed)) == rule
+  expect broken_by(user_id, db => db.verdicts.remove("v1")) == rule
 }

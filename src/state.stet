@@ -6,7 +6,7 @@ import server/store
 import ../share/labels { Bench }
 import ./access { Actor }
 import ./roles { Role }
-import ./rows { Booking, LoanIndexes, Part, Return, ReturnIndexes }
+import ./rows { Booking, LoanIndexes, Part, Return, ReturnIndexes, Verdict, VerdictIndexes }
 import ./rules
 
 pub type UserName = Text
@@ -24,6 +24,9 @@ pub type State {
   // These are by the part's tag, so a part has room for only one loan.
   pub loans: store.Table<Text, Booking, store.InMemory, LoanIndexes> = store.Table(),
   pub queues: store.Table<Text, List<Booking>> = store.Table(),
+
+  // By id, so they're in the order that they were recorded.
+  pub verdicts: store.Table<Text, Verdict, store.InMemory, VerdictIndexes> = store.Table(),
 
   // Where each person last borrowed from, by user id.
   pub benches: store.Table<Text, Bench> = store.Table(),
@@ -65,7 +68,7 @@ pub State is saved_state.Stored {
   // break those that say `keeps_rule`.
   fn rules(before: State, after: State, edit tx: saved_state.Tx) {
     // A new table won't compile until it's listed here, as a reminder to give it a rule.
-    State { names: _, parts: _, returns: _, loans: _, queues: _, benches: _ } = after
+    State { names: _, parts: _, returns: _, loans: _, queues: _, verdicts: _, benches: _ } = after
     actor = Actor.of(tx)
 
     tx.guard_rule("only a lead names someone else", rules.names_are_own(before, after, actor))
@@ -88,5 +91,15 @@ pub State is saved_state.Stored {
     proved require in_turn
 
     tx.guard_rule("a queue keeps its order", rules.queues_keep_order(before, after, actor))
+
+    own_verdicts = tx.keeps_rule(
+      "graders record their own verdicts",
+      rules.verdicts_are_own(before, after, actor),
+    )
+    proved require own_verdicts
+
+    verdicts_stay =
+      tx.keeps_rule("a verdict is never changed", rules.verdicts_are_fixed(before, after))
+    proved require verdicts_stay
   }
 }

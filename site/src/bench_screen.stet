@@ -4,6 +4,7 @@ import ../../src/bench { Workbench }
 import ../../src/catalog
 import ./borrow_dialog { BorrowDialog }
 import ./finder { Finder }
+import ./hand_back_dialog { HandBack, HandBackDialog }
 import ./job_card { JobCard }
 import ./parts_screen { EmptyCatalog }
 import ./shell { Shell }
@@ -13,6 +14,7 @@ view BenchScreen(edit model: Text = "") at "/" in Shell {
   live parts = await Server.catalog.list()
   live workbench = await Server.bench.mine()
   var borrowing_tag: Text? = none
+  var handing_back: HandBack? = none
 
   <title>"Bench"</title>
   <h1 class="sr-only">"Bench"</h1>
@@ -21,7 +23,7 @@ view BenchScreen(edit model: Text = "") at "/" in Shell {
   } else {
     <div class="bench">
       <Finder parts={@parts} search={edit @model} on.borrow={@borrowing_tag = value}/>
-      <Jobs workbench={@workbench}/>
+      <Jobs workbench={@workbench} on.hand_back={@handing_back = value}/>
     </div>
   }
   if @parts.first_where(part => part.tag == @borrowing_tag) is some(part) {
@@ -33,9 +35,12 @@ view BenchScreen(edit model: Text = "") at "/" in Shell {
       on.close={@borrowing_tag = none}
     />
   }
+  if @handing_back is some(plan) {
+    <HandBackDialog plan={plan} on.close={@handing_back = none}/>
+  }
 }
 
-view Jobs(workbench: Workbench) {
+view Jobs(workbench: Workbench, on.hand_back: HandBack) {
   <aside class="jobs" aria-label="Your returns">
     <h2>
       "Your returns"
@@ -45,7 +50,9 @@ view Jobs(workbench: Workbench) {
       <p class="empty">"Borrow a part against a return's number, and it will show here."</p>
     }
     <ul tabindex="-1">
-      for job in workbench.jobs { <JobCard job={job} bench={workbench.number}/> }
+      for job in workbench.jobs {
+        <JobCard job={job} bench={workbench.number} on.hand_back={on.hand_back(value)}/>
+      }
     </ul>
   </aside>
 }

@@ -1,30 +1,49 @@
 // One return on a grader's bench, with the parts that it has and those that it's waiting for.
+import icons { Icon }
 import widgets/relative_time { RelativeTime }
-import ../../share/labels { Bench }
+import ../../share/labels { Bench, Grade }
 import ../../src/bench { BookedPart, Job, Wait }
 import ../../src/lending
 import ./borrow_dialog { announce }
-import ./pieces { ordinal }
+import ./hand_back_dialog { HandBack }
+import ./pieces { OutcomeBadge, ordinal }
 
-pub view JobCard(job: Job, bench: Bench?) {
+pub view JobCard(job: Job, bench: Bench?, on.hand_back: HandBack) {
   <li class="job card" tabindex="-1">
     <header>
       <h3><span class="code">{job.number}</span> <small>{job.model}</small></h3>
+      <OutcomeBadge outcome={job.outcome}/>
     </header>
-    for part in job.loans { <LoanLine part={part}/> }
+    for part in job.loans {
+      <LoanLine part={part} on.finish={on.hand_back(HandBack { job, part, grade: value })}/>
+    }
     for wait in job.waits key wait.part.id {
       <WaitLine wait={wait} number={job.number} bench={bench}/>
     }
   </li>
 }
 
-view LoanLine(part: BookedPart) {
+view LoanLine(part: BookedPart, on.finish: Grade?) {
   <div class="line">
     <p>
       <span class="code">{part.tag}</span>
       " {part.kind.name}"
-      <small>"Borrowed " <RelativeTime at={part.since} is_past={true}/></small>
+      <small><RelativeTime at={part.since} is_past={true}/></small>
     </p>
+    <button class="small pass" aria-label="Pass with {part.tag}" on.click={on.finish(:passed)}>
+      "Pass"
+    </button>
+    <button class="small fail" aria-label="Fail with {part.tag}" on.click={on.finish(:failed)}>
+      "Fail"
+    </button>
+    <button
+      class="small ghost icon"
+      aria-label="Hand back {part.tag} with no verdict"
+      data-tip="Hand back with no verdict"
+      on.click={on.finish(none)}
+    >
+      <Icon name={icons.undo_2}/>
+    </button>
   </div>
 }
 

@@ -1,6 +1,6 @@
 // Small views that several screens draw.
 import icons { Icon }
-import ../../share/labels { Kind }
+import ../../share/labels { Kind, Outcome }
 import ../../src/catalog { Listing }
 
 pub view KindLabel(kind: Kind) {
@@ -14,6 +14,14 @@ pub view KindLabel(kind: Kind) {
     }
     {kind.label}
   </span>
+}
+
+pub view OutcomeBadge(outcome: Outcome) {
+  match outcome {
+    :untested => <span class="badge">"No verdict"</span>
+    :passed => <span class="badge success">"Passed"</span>
+    :failed => <span class="badge danger">"Failed"</span>
+  }
 }
 
 pub view Whereabouts(part: Listing) {

@@ -1,0 +1,55 @@
+// Handing a part back, and what the verdicts on a return add up to.
+import server/backend { Tx }
+import ../share/labels { Grade, Note, Outcome }
+import ./access { Actor }
+import ./rows { Verdict }
+import ./state { State }
+
+// Ends the loan, and records the verdict if there's a `grade`. With none, this also lets a lead
+// take back a part from someone who has gone home. `loan_id` keeps a screen that's behind from
+// putting a verdict on whichever return has the part now.
+export mutation hand_back(
+  edit db: State,
+  edit tx: Tx,
+  tag: Text,
+  loan_id: Text,
+  grade: Grade?,
+  note: Note,
+) {
+  loan = access.loan_to_end(db, Actor.of(tx), tag, loan_id, has_verdict: grade is not none)
+  db.loans.remove(tag)
+  given = grade else return
+  verdict = Verdict {
+    return_number: loan.return_number,
+    tag,
+    kind: access.part(db, tag).kind,
+    grader_id: loan.grader_id,
+    grade: given,
+    note,
+    at: tx.now,
+  }
+
+  db.verdicts.insert(tx.new_id(), verdict)
+}
+
+// Oldest first.
+pub fn of_return(db: State, number: Str) -> List<Verdict> {
+  db.verdicts.all_with_key(it => it.return_number, number).values()
+}
+
+// The newest verdict with each kind of part is the one that counts. So a pass with a remote doesn't
+// cancel a fail with a charger, but a later pass with a charger does.
+pub fn counts(verdicts: [Verdict], index: Size) -> Bool {
+  require index < verdicts.size
+
+  not verdicts[index + 1..].any(later => later.kind == verdicts[index].kind)
+}
+
+pub fn outcome(verdicts: [Verdict]) -> Outcome {
+  if verdicts.is_empty() { return :untested }
+  for index, verdict in verdicts {
+    if verdict.grade is :failed and counts(verdicts, index) { return :failed }
+  }
+
+  :passed
+}

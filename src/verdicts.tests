@@ -1,0 +1,77 @@
+import test_tabs
+import server/scenarios { TestClient, becomes_true }
+import ./account { joined }
+import ./bench
+import ./floor { borrowing, grade_with, handing_back, lead_with_stock, listed, words_in }
+import ./main { play }
+
+with scenarios
+
+fn outcomes(grader: TestClient) -> List<Outcome> {
+  grader.send(Server.bench.mine()).jobs.map(job => job.outcome)
+}
+
+test "a part that's handed back is held for the first in its queue" with test_tabs {
+  play(() => {
+    (lee, ann, bo, cy) = (lead_with_stock(), joined("Ann"), joined("Bo"), joined("Cy"))
+    _ = ann.send(borrowing("CH-01", "R-1"))
+    _ = bo.send(borrowing("CH-01", "R-2", bench: 6))
+    (anns_tab, bos_tab) = (ann.open_tab("/?model=v11"), bo.open_tab("/"))
+    anns_tab.click("Fail with CH-01")
+    expect anns_tab.is_visible("R-1 failed with CH-01")
+    anns_tab.click("Record and hand back")
+    expect words_in(anns_tab, ".job") == ["R-1 Dyson V11 Failed"]
+    expect words_in(anns_tab, ".where")[1] == "Shelf A1 Held for Bo"
+
+    expect cy.send(borrowing("CH-01", "R-3")) == :queued(2)
+    expect cy.send(borrowing("CH-01", "R-3")) == :queued(2)
+    expect becomes_true(15s, () => bos_tab.is_visible("Your turn, on shelf A1"))
+    bos_tab.click("Pick up CH-01")
+    part = listed(lee, "CH-01")
+    expect part.loan?.bench == 6 and part.queue.map(place => place.grader) == ["Cy"]
+
+    bos_tab.click("Hand back CH-01 with no verdict")
+    bos_tab.click("Hand back")
+    expect words_in(bos_tab, ".job .badge") == ["No verdict"]
+  })
+}
+
+test "the newest verdict with each kind of part is the one that counts" {
+  play(() => {
+    ann = lead_with_stock()
+    grade_with(ann, "CH-01", "R-1", :failed)
+    grade_with(ann, "BA-01", "R-1", :passed)
+    expect outcomes(ann) == [:failed]
+    grade_with(ann, "CH-02", "R-1", :passed)
+    expect outcomes(ann) == [:passed]
+    grade_with(ann, "BA-01", "R-1", :failed)
+    expect outcomes(ann) == [:failed]
+  })
+}
+
+test "nobody records another's verdict, though a lead can take the part back" {
+  play(() => {
+    (lee, ann, bo) = (lead_with_stock(), joined("Ann"), joined("Bo"))
+    _ = ann.send(borrowing("CH-01", "R-1"))
+    for other in [copy lee, copy bo] {
+      expect other.send(handing_back(other, "CH-01", :passed)) fails e
+        and e.message == "Only the grader who borrowed CH-01 can record a verdict with it."
+    }
+
+    expect bo.send(handing_back(bo, "CH-01", none)) fails e and e.kind is :forbidden
+    lee.send(handing_back(lee, "CH-01", none))
+    expect listed(lee, "CH-01").loan is none and outcomes(ann) == [:untested]
+  })
+}
+
+test "a verdict from a screen that's behind doesn't land on the next loan" {
+  play(() => {
+    ann = lead_with_stock()
+    _ = ann.send(borrowing("CH-01", "R-1"))
+    late = handing_back(ann, "CH-01", :failed)
+    ann.send(handing_back(ann, "CH-01", :passed))
+    _ = ann.send(borrowing("CH-01", "R-2"))
+    expect ann.send(late) fails e and e.message.starts_with("That loan has already ended")
+    expect outcomes(ann) == [:passed, :untested]
+  })
+}
