@@ -48,6 +48,7 @@ td small { display: block; color: var(--muted-foreground) }
 .job { display: grid; gap: .5rem; padding: .7rem .8rem }
 .job small, .jobs > h2 small { color: var(--muted-foreground); font-size: .85rem; font-weight: 400 }
 .job > header { display: flex; justify-content: space-between; align-items: start; gap: .5rem }
+.job > footer { display: flex; justify-content: space-between; align-items: center; gap: .5rem }
 .job h3 { min-width: 0; font-size: 1rem; overflow-wrap: anywhere }
 .job h3 small { display: block }
 .line { display: flex; align-items: center; gap: .3rem; padding: .4rem .5rem; border-radius: var(--radius); background: var(--muted) }

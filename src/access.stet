@@ -43,6 +43,19 @@ pub fn return_to_test(db: State, actor: Actor, number: Str) -> Return {
     fail calls.forbidden("{grader} is grading {number}. If it's yours now, ask a lead to move it.")
   }
 
+  if item.released is not none {
+    fail calls.invalid("{number} has been released. To test it again, reopen it under Returns.")
+  }
+
+  item
+}
+
+pub fn return_to_manage(db: State, actor: Actor, number: Str) -> Return {
+  item = find_return(db, number)
+  if not actor.may_manage(item.grader_id) {
+    fail calls.forbidden("Only its grader or a lead can do that to {number}.")
+  }
+
   item
 }
 

@@ -2,10 +2,11 @@ import server/access_test { Customer }
 import server/scenarios { TestClient, anonymous }
 import server/two_worlds
 import ./account { joined, signed_in }
-import ./floor { borrowing, grade_with, listed }
+import ./floor { borrowing, grade_with, listed, releasing }
 import ./lending
 import ./main { play }
-import ./people { invited }
+import ./people { id_of, invited }
+import ./release
 import ./rows { Details }
 import ./stock { NewPart }
 
@@ -57,7 +58,7 @@ fn set_up_users(name: Str) -> Customer {
   Customer {
     people: [user],
     staff: [copy admin, copy clerk],  // They may see every user's data.
-    staff_only: ["/_calls/people/*", "/_calls/stock/*"],
+    staff_only: ["/_calls/people/*", "/_calls/stock/*", "/_calls/release/reassign"],
     refused: [(signed_out, "/_calls/account/me"), (clerk, only_for_admins)],
     leavers: [(leaver, admin.new_call(Server.people.set_disabled(leaver_id, true)))],
   }
@@ -70,4 +71,8 @@ fn use_every_route(name: Str, grader: TestClient, lead: TestClient) {
   grade_with(grader, tag, "{name}-0", :failed)
   for n in 1..=3 { _ = grader.send(borrowing(tag, "{name}-{n}")) }
   grader.send(Server.lending.leave_queue(tag, listed(grader, tag).queue[0].id))
+  grader.send(Server.release.discard("{tag}-2"))
+  grader.send(releasing("{tag}-0", :failed))
+  grader.send(Server.release.reopen("{tag}-0"))
+  lead.send(Server.release.reassign("{tag}-0", id_of(lead, name)))
 }

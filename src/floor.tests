@@ -1,11 +1,12 @@
 // Helpers that the scenes share.
-import calls { ExportCall }
+import calls { ExportCall, Seen }
 import test_tabs { BrowserTab, css }
 import server/scenarios { TestClient }
-import ../share/labels { Grade }
+import ../share/labels { Grade, Outcome }
 import ./catalog { Listing }
 import ./lending { Placing }
 import ./people { invited }
+import ./release { Releasing }
 import ./stock
 import ./verdicts
 
@@ -51,4 +52,8 @@ pub fn handing_back(viewer: TestClient, tag: Str, grade: Grade?) -> ExportCall<(
 pub fn grade_with(grader: TestClient, tag: Str, number: Str, grade: Grade) {
   expect grader.send(borrowing(tag, number)) is :lent
   grader.send(handing_back(grader, tag, grade))
+}
+
+pub fn releasing(number: Str, outcome: Outcome) -> ExportCall<()> {
+  Server.release.release(Seen.of(Releasing { number, outcome }))
 }

@@ -7,6 +7,7 @@ import ./bench
 import ./catalog
 import ./lending
 import ./people
+import ./release
 import ./reset
 import ./state { database }
 import ./stock
@@ -26,6 +27,7 @@ pub fn add(edit router: backend.Router) {
   catalog.add_routes(edit router)
   lending.add_routes(edit router)
   people.add_routes(edit router)
+  release.add_routes(edit router)
   reset.add_routes(edit router)
   stock.add_routes(edit router)
   verdicts.add_routes(edit router)

@@ -1,6 +1,12 @@
 // The rows that the server saves. state.stet has their tables.
+import server/saved_state { Tx }
 import server/store
 import ../share/labels { Bench, Grade, Kind, Model, Note, PartName, Shelf }
+
+// Who did something, and when.
+pub data Stamp { user_id: Text, at: Moment }
+
+pub fn Stamp.of(tx: Tx) -> Stamp { Stamp { user_id: tx.user_id, at: tx.now } }
 
 // ## Parts
 
@@ -24,12 +30,14 @@ pub LoanIndexes is store.Indexes<Text, Booking> {
 // ## Returns
 
 // A return is recorded when a part is first asked for in its name.
-pub data Return { model: Model, grader_id: Text, opened_at: Moment }
+pub data Return { model: Model, grader_id: Text, opened_at: Moment, released: Stamp? = none }
 
 pub data ReturnIndexes { open_with: store.Index<Text> }
 
 pub ReturnIndexes is store.Indexes<Text, Return> {
-  fn add_keys(edit self, _number: Text, item: Return) { @open_with.add(item.grader_id) }
+  fn add_keys(edit self, _number: Text, item: Return) {
+    if item.released is none { @open_with.add(item.grader_id) }
+  }
 }
 
 // ## Verdicts

@@ -49,6 +49,35 @@ pub fn queues_keep_order(before: State, after: State, actor: Actor) -> Bool {
   })
 }
 
+// ## Returns
+
+// Only a lead changes someone else's return, or gives one away.
+pub fn returns_are_own(before: State, after: State, actor: Actor) -> Bool {
+  actor.is_lead
+    or (after.returns.all_old_rows(before.returns, item => item.grader_id == actor.id)
+      and after.returns.all_new_values(
+        before.returns,
+        item => item.grader_id,
+        id => id == actor.id,
+      ))
+}
+
+// This can be broken from either side: by lending to a return that has gone, or by letting one go.
+pub fn lent_returns_are_open(before: State, after: State) -> Bool {
+  after.loans.all_new_values(
+    before.loans,
+    loan => loan.return_number,
+    number => is_open(after, number),
+  )
+    and after.returns.all_changes(before.returns, (number, _, _) => {
+      is_open(after, number) or after.loans.count_by(it => it.return_number, number) == 0
+    })
+}
+
+fn is_open(db: State, number: Str) -> Bool {
+  db.returns.get(number) is some(item) and item.released is none
+}
+
 // ## Verdicts
 
 // A verdict ends its grader's own loan, and names that loan's return and part.

@@ -2,7 +2,7 @@
 // rule were weakened or removed.
 import server/saved_state
 import ./roles { Role }
-import ./rows { Booking, Details, Part, Return, Verdict }
+import ./rows { Booking, Details, Part, Return, Stamp, Verdict }
 
 fn charger() -> Part {
   Part { kind: :charger, details: Details { name: "Charger", fits: ["V11"], shelf: "A1" } }
@@ -94,6 +94,31 @@ test "a queue keeps its order" {
   expect reorder("lee", ["bo", "cy", "ann"]) == rule
   expect reorder(each("cy", "lee"), ["cy", "bo"]) == rule
   expect reorder("cy", ["cy"]) == rule
+}
+
+fn release(edit db: State, number: Str) {
+  _ = db.returns.update(number, item => {
+    item.released = Stamp { user_id: "", at: Moment.epoch() }
+  })
+}
+
+test "only a lead changes another's return" {
+  rule = "only a lead changes another's return"
+  expect broken_by(each("cy", "lee"), db => release(edit db, "cy")) == ""
+  expect broken_by("bo", db => release(edit db, "cy")) == rule
+  expect broken_by(each("bo", "cy"), db => db.returns.put("cy", return_of("bo"))) == rule
+}
+
+test "a return with a loan isn't released" {
+  rule = "a return with a loan isn't released"
+  expect broken_by(each("ann", "lee"), db => release(edit db, "ann")) == rule
+  expect broken_by("lee", db => db.returns.remove("ann")) == rule
+  lent_and_released = broken_by("cy", db => {
+    release(edit db, "cy")
+    db.loans.put("CH-3", booking("cy"))
+  })
+
+  expect lent_and_released == rule
 }
 
 fn record(user_id: Str, verdict: Verdict) -> Text {

@@ -92,6 +92,12 @@ pub State is saved_state.Stored {
 
     tx.guard_rule("a queue keeps its order", rules.queues_keep_order(before, after, actor))
 
+    own_returns = tx.keeps_rule(
+      "only a lead changes another's return",
+      rules.returns_are_own(before, after, actor),
+    )
+    proved require own_returns
+
     own_verdicts = tx.keeps_rule(
       "graders record their own verdicts",
       rules.verdicts_are_own(before, after, actor),
@@ -101,5 +107,14 @@ pub State is saved_state.Stored {
     verdicts_stay =
       tx.keeps_rule("a verdict is never changed", rules.verdicts_are_fixed(before, after))
     proved require verdicts_stay
+  }
+
+  // These are kept in the same way, and a new release also tests them on the rows that it finds.
+  fn invariants(before: State, after: State, edit checks: saved_state.Checks) {
+    nothing_packed = checks.keeps_rule(
+      "a return with a loan isn't released",
+      rules.lent_returns_are_open(before, after),
+    )
+    proved require nothing_packed
   }
 }

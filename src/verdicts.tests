@@ -20,7 +20,7 @@ test "a part that's handed back is held for the first in its queue" with test_ta
     anns_tab.click("Fail with CH-01")
     expect anns_tab.is_visible("R-1 failed with CH-01")
     anns_tab.click("Record and hand back")
-    expect words_in(anns_tab, ".job") == ["R-1 Dyson V11 Failed"]
+    expect words_in(anns_tab, ".job header") == ["R-1 Dyson V11 Failed"]
     expect words_in(anns_tab, ".where")[1] == "Shelf A1 Held for Bo"
 
     expect cy.send(borrowing("CH-01", "R-3")) == :queued(2)

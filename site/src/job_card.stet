@@ -7,6 +7,7 @@ import ../../src/lending
 import ./borrow_dialog { announce }
 import ./hand_back_dialog { HandBack }
 import ./pieces { OutcomeBadge, ordinal }
+import ./release_button { ReleaseButton, obstacle }
 
 pub view JobCard(job: Job, bench: Bench?, on.hand_back: HandBack) {
   <li class="job card" tabindex="-1">
@@ -20,6 +21,10 @@ pub view JobCard(job: Job, bench: Bench?, on.hand_back: HandBack) {
     for wait in job.waits key wait.part.id {
       <WaitLine wait={wait} number={job.number} bench={bench}/>
     }
+    <footer>
+      <small>{obstacle(job) else ""}</small>
+      <ReleaseButton job={job}/>
+    </footer>
   </li>
 }
 

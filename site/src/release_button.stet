@@ -1,0 +1,37 @@
+// Releasing a return takes one press, and can be undone.
+import calls
+import widgets/toasts
+import ../../src/bench { Job }
+import ../../src/release { Releasing }
+
+pub view ReleaseButton(job: Job) {
+  live decision = calls.deciding_on(Releasing { number: job.number, outcome: job.outcome })
+
+  <button
+    class="small"
+    aria-label="Release {job.number}"
+    disabled={obstacle(job) is not none}
+    on.click={
+      number = job.number
+      await Server.release.release(@decision.seen)
+      offer_undo(number)
+    }
+  >
+    "Release"
+  </button>
+}
+
+// Why the server would refuse to release it, if it would.
+pub fn obstacle(job: Job) -> Text? {
+  if job.loans.is_empty() { return none }
+  "Hand back {job.loans.map(part => part.tag).join(" and ")} first."
+}
+
+// This is outside the view, which goes from the screen along with the return.
+action offer_undo(number: Text) {
+  overlap if running
+
+  if await toasts.show_with_button("{number} is released.", "Undo", kind: :success) {
+    await Server.release.reopen(number)
+  }
+}

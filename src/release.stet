@@ -1,0 +1,76 @@
+// How a return leaves its grader's bench.
+import calls { Seen }
+import server/backend { Tx }
+import ../share/labels { Outcome }
+import ./access { Actor }
+import ./rows { Stamp }
+import ./state { State }
+import ./verdicts
+
+// What a return is being released as. It may have failed since the screen showed it as passed.
+pub data Releasing { number: Text, outcome: Outcome }
+
+export mutation release(edit db: State, edit tx: Tx, seen: Seen<Releasing>) {
+  number = seen.value.number
+  var item = access.return_to_manage(db, Actor.of(tx), number)
+  if item.released is not none { fail calls.invalid("{number} has already been released.") }
+  check_has_no_loan(db, number)
+  seen.check_unchanged(Releasing {
+    number,
+    outcome: verdicts.outcome(verdicts.of_return(db, number)),
+  })
+
+  leave_queues(edit db, number)
+  item.released = Stamp.of(tx)
+  db.returns.put(number, item)
+}
+
+export mutation reopen(edit db: State, edit tx: Tx, number: Text) {
+  var item = access.return_to_manage(db, Actor.of(tx), number)
+  item.released = none
+  db.returns.put(number, item)
+}
+
+// For a mistyped number or model, which would otherwise stand in the way of the real return.
+export mutation discard(edit db: State, edit tx: Tx, number: Text) {
+  _ = access.return_to_manage(db, Actor.of(tx), number)
+  check_has_no_loan(db, number)
+  if db.verdicts.count_by(it => it.return_number, number) > 0 {
+    fail calls.invalid("{number} has a verdict, so its record has to stay.")
+  }
+
+  leave_queues(edit db, number)
+  db.returns.remove(number)
+}
+
+// For when a grader has gone home or left. The earlier verdicts stay in their name.
+export mutation reassign(edit db: State, edit tx: Tx, number: Text, grader_id: Text) {
+  Actor.of(tx).check_is_lead("move a return to another grader")
+  var item = access.find_return(db, number)
+  if item.released is not none { fail calls.invalid("{number} has already been released.") }
+  if tx.members.get(grader_id)?.disabled != false {
+    fail calls.invalid("Choose someone who can sign in.", field: "grader_id")
+  }
+
+  if grader_id == item.grader_id { return }
+  check_has_no_loan(db, number)
+  leave_queues(edit db, number)
+  item.grader_id = grader_id
+  db.returns.put(number, item)
+}
+
+fn check_has_no_loan(db: State, number: Str) {
+  if db.loans.count_by(it => it.return_number, number) > 0 {
+    tags = db.loans.all_with_key(it => it.return_number, number).keys().join(" and ")
+    fail calls.invalid("{number} still has {tags} on loan. Hand that back first.")
+  }
+}
+
+// Otherwise a part would be held for a return that has gone.
+fn leave_queues(edit db: State, number: Str) {
+  for tag in db.queues.all().keys() {
+    queue = db.queue(tag)
+    staying = queue.filter(place => place.return_number != number)
+    if staying.size < queue.size { db.set_queue(tag, staying) }
+  }
+}
