@@ -57,3 +57,9 @@ td small { display: block; color: var(--muted-foreground) }
 .line.ready { background: var(--selected) }
 .line .pass { color: var(--success) }
 .line .fail { color: var(--destructive) }
+.findings { display: flex; flex-wrap: wrap; gap: .5rem }
+.findings label { flex: auto; padding: .6rem .7rem; border: 1px solid var(--border); border-radius: var(--radius); cursor: pointer }
+.findings label:has(:checked) { border-color: var(--primary); background: var(--selected) }
+
+/* Parts */
+.actions { display: flex; justify-content: end; gap: .3rem }

@@ -97,3 +97,12 @@ pub fn loan_to_end(
 fn loan_is_over() -> calls.CallError {
   calls.not_found("That loan has already ended, so nothing was recorded.")
 }
+
+// Returns a part that may be borrowed, or have a verdict recorded with it.
+pub fn good_part(db: State, tag: Str) -> Part {
+  found = part(db, tag)
+  match found.condition {
+    :good => found
+    :retired => fail calls.invalid("{tag} has been retired. Use another part.")
+  }
+}

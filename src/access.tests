@@ -2,7 +2,7 @@ import server/access_test { Customer }
 import server/scenarios { TestClient, anonymous }
 import server/two_worlds
 import ./account { joined, signed_in }
-import ./floor { borrowing, grade_with, listed, releasing }
+import ./floor { borrowing, checking, grade_with, listed, releasing }
 import ./lending
 import ./main { play }
 import ./people { id_of, invited }
@@ -58,7 +58,9 @@ fn set_up_users(name: Str) -> Customer {
   Customer {
     people: [user],
     staff: [copy admin, copy clerk],  // They may see every user's data.
-    staff_only: ["/_calls/people/*", "/_calls/stock/*", "/_calls/release/reassign"],
+    staff_only: [
+      "/_calls/people/*", "/_calls/stock/*", "/_calls/checks/*", "/_calls/release/reassign",
+    ],
     refused: [(signed_out, "/_calls/account/me"), (clerk, only_for_admins)],
     leavers: [(leaver, admin.new_call(Server.people.set_disabled(leaver_id, true)))],
   }
@@ -68,6 +70,7 @@ fn set_up_users(name: Str) -> Customer {
 fn use_every_route(name: Str, grader: TestClient, lead: TestClient) {
   details = Details { name: "Charger", fits: ["Dyson V11"], shelf: "A1" }
   tag = lead.send(Server.stock.add(NewPart { tag: name, details }))
+  lead.send(checking(lead, tag, :good))
   grade_with(grader, tag, "{name}-0", :failed)
   for n in 1..=3 { _ = grader.send(borrowing(tag, "{name}-{n}")) }
   grader.send(Server.lending.leave_queue(tag, listed(grader, tag).queue[0].id))

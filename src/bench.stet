@@ -1,12 +1,19 @@
 // The work that's on one grader's bench.
 import server/backend { User }
-import ../share/labels { Bench, Kind, Outcome }
+import ../share/labels { Bench, Condition, Kind, Outcome }
 import ./rows { Booking, Return }
 import ./state { State }
 import ./verdicts
 
 // A part that a return has, or is waiting for. `id` is its booking's.
-pub data BookedPart { key id: Text, tag: Text, kind: Kind, shelf: Text, since: Moment }
+pub data BookedPart {
+  key id: Text,
+  tag: Text,
+  kind: Kind,
+  condition: Condition,
+  shelf: Text,
+  since: Moment,
+}
 
 // `is_ready` says that the part is being held for this return.
 pub data Wait { part: BookedPart, place: Int, is_ready: Bool }
@@ -46,6 +53,7 @@ fn booked_part(db: State, tag: Str, booking: Booking) -> BookedPart {
     id: booking.id,
     tag,
     kind: part.kind,
+    condition: part.condition,
     shelf: part.details.shelf,
     since: booking.since,
   }
@@ -56,8 +64,9 @@ fn waits_of(db: State, number: Str) -> List<Wait> {
   for row in db.queues.all() {
     (tag, queue) = (row.key(), row.value())
     index = queue.find_where(place => place.return_number == number) else continue
-    is_ready = index == 0 and not db.loans.has(tag)
-    waits.push(Wait { part: booked_part(db, tag, queue[index]), place: index + 1, is_ready })
+    part = booked_part(db, tag, queue[index])
+    is_ready = index == 0 and part.condition is :good and not db.loans.has(tag)
+    waits.push(Wait { part, place: index + 1, is_ready })
   }
 
   waits

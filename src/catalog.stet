@@ -3,6 +3,7 @@ import fields
 import server/backend { User }
 import ../share/labels { Kind }
 import ./account
+import ./checks { Standing }
 import ./rows { Booking, Details, Part }
 import ./state { State }
 
@@ -16,7 +17,18 @@ pub data Holder {
   is_mine: Bool,
 }
 
-pub data Listing { key tag: Text, kind: Kind, details: Details, loan: Holder?, queue: List<Holder> }
+// `verdict_count` is since its last good check. Only a part that's in use has a `check_due`.
+pub data Listing {
+  key tag: Text,
+  kind: Kind,
+  details: Details,
+  standing: Standing,
+  verdict_count: Int,
+  checked_at: Moment,
+  check_due: Moment?,
+  loan: Holder?,
+  queue: List<Holder>,
+}
 
 pub Listing is fields.Fields
 
@@ -36,6 +48,14 @@ pub fn listing(db: State, user: User, tag: Str, part: Part) -> Listing {
     tag,
     kind: part.kind,
     details: part.details,
+    standing: checks.standing(db, tag, part),
+    verdict_count: db.verdicts.count_by(it => it.reached_in, (tag, part.round)),
+    checked_at: part.checked_at,
+    check_due: if part.condition is :good {
+      part.checked_at + 24h * part.details.check_every
+    } else {
+      none
+    },
     loan: db.loans.get(tag).map(loan => holder(db, user, loan)),
     queue: db.queue(tag).map(place => holder(db, user, place)),
   }

@@ -2,8 +2,9 @@
 import calls { ExportCall, Seen }
 import test_tabs { BrowserTab, css }
 import server/scenarios { TestClient }
-import ../share/labels { Grade, Outcome }
+import ../share/labels { Condition, Grade, Outcome }
 import ./catalog { Listing }
+import ./checks
 import ./lending { Placing }
 import ./people { invited }
 import ./release { Releasing }
@@ -56,4 +57,8 @@ pub fn grade_with(grader: TestClient, tag: Str, number: Str, grade: Grade) {
 
 pub fn releasing(number: Str, outcome: Outcome) -> ExportCall<()> {
   Server.release.release(Seen.of(Releasing { number, outcome }))
+}
+
+pub fn checking(viewer: TestClient, tag: Str, finding: Condition) -> ExportCall<()> {
+  Server.checks.record(Seen.of(listed(viewer, tag).standing), finding, "")
 }

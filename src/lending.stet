@@ -22,7 +22,7 @@ export mutation borrow(
 ) -> Placing {
   actor = Actor.of(tx)
   return_number = tidy_code(number)
-  part = access.part(db, tag)
+  part = access.good_part(db, tag)
   if not db.returns.has(return_number) {
     db.returns.insert(return_number, new_return(tx, part, model))
   }

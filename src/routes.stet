@@ -5,6 +5,7 @@ import ./account
 import ./account_mail
 import ./bench
 import ./catalog
+import ./checks
 import ./lending
 import ./people
 import ./release
@@ -25,6 +26,7 @@ pub fn add(edit router: backend.Router) {
   account.add_routes(edit router)
   bench.add_routes(edit router)
   catalog.add_routes(edit router)
+  checks.add_routes(edit router)
   lending.add_routes(edit router)
   people.add_routes(edit router)
   release.add_routes(edit router)

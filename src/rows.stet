@@ -1,7 +1,7 @@
 // The rows that the server saves. state.stet has their tables.
 import server/saved_state { Tx }
 import server/store
-import ../share/labels { Bench, Grade, Kind, Model, Note, PartName, Shelf }
+import ../share/labels { Bench, Condition, Days, Grade, Kind, Model, Note, PartName, Shelf }
 
 // Who did something, and when.
 pub data Stamp { user_id: Text, at: Moment }
@@ -11,10 +11,20 @@ pub fn Stamp.of(tx: Tx) -> Stamp { Stamp { user_id: tx.user_id, at: tx.now } }
 // ## Parts
 
 // What a lead can edit.
-pub data Details { name: PartName, fits: List<Model>, shelf: Shelf }
+pub data Details { name: PartName, fits: List<Model>, shelf: Shelf, check_every: Days = 14 }
   where 1 <= fits.size <= 100, "List from 1 to 100 models that it fits."
 
-pub data Part { kind: Kind, details: Details }
+// Each good check begins a new `round`, and a verdict says which round it's from. So "since its
+// last good check" doesn't depend on any clock. Adding a part counts as its first good check.
+pub data Part {
+  kind: Kind,
+  details: Details,
+  condition: Condition = :good,
+  round: Int = 1,
+  checked_at: Moment,
+}
+
+pub data Check { finding: Condition, note: Note, by: Stamp }
 
 // ## Lending
 
@@ -42,19 +52,29 @@ pub ReturnIndexes is store.Indexes<Text, Return> {
 
 // ## Verdicts
 
-// `tag` and `kind` are those of the part that it was reached with.
+// `tag`, `kind` and `round` are those of the part that it was reached with.
 pub data Verdict {
   return_number: Text,
   tag: Text,
   kind: Kind,
+  round: Int,
   grader_id: Text,
   grade: Grade,
   note: Note,
   at: Moment,
 }
 
-pub data VerdictIndexes { return_number: store.Index<Text> }
+// `reached_in` and `failed_in` are by a part's tag and round.
+pub data VerdictIndexes {
+  return_number: store.Index<Text>,
+  reached_in: store.Index<(Text, Int)>,
+  failed_in: store.Index<(Text, Int)>,
+}
 
 pub VerdictIndexes is store.Indexes<Text, Verdict> {
-  fn add_keys(edit self, _id: Text, verdict: Verdict) { @return_number.add(verdict.return_number) }
+  fn add_keys(edit self, _id: Text, verdict: Verdict) {
+    @return_number.add(verdict.return_number)
+    @reached_in.add((verdict.tag, verdict.round))
+    if verdict.grade is :failed { @failed_in.add((verdict.tag, verdict.round)) }
+  }
 }

@@ -10,7 +10,33 @@ pub fn names_are_own(before: State, after: State, actor: Actor) -> Bool {
 // ## Parts
 
 pub fn leads_keep_parts(before: State, after: State, actor: Actor) -> Bool {
-  actor.is_lead or after.parts.all_changes(before.parts, (_, _, _) => false)
+  actor.is_lead
+    or (after.parts.all_changes(before.parts, (_, _, _) => false)
+      and after.checks.all_changes(before.checks, (_, _, _) => false))
+}
+
+// A part's round moves on only while nobody is testing with it.
+pub fn parts_keep_their_past(before: State, after: State) -> Bool {
+  after.checks.all_old_rows(before.checks, _ => false)
+    and after.parts.all_changes(before.parts, (tag, old_part, new_part) => {
+      was = old_part else return true
+      part = new_part else return false
+      part.kind == was.kind
+        and (part.round == was.round or (part.round == was.round + 1 and not before.loans.has(tag)))
+    })
+}
+
+// A verdict also has to say truly which kind and round it's from, since the trace goes by those.
+pub fn used_parts_are_good(before: State, after: State) -> Bool {
+  after.loans.all_changes(before.loans, (tag, _, loan) => {
+    loan is none or after.parts.get(tag)?.condition == :good
+  })
+    and after.verdicts.all_changes(before.verdicts, (_, old_verdict, new_verdict) => {
+      if old_verdict is not none { return true }
+      verdict = new_verdict else return true
+      part = after.parts.get(verdict.tag) else return false
+      part.condition is :good and verdict.kind == part.kind and verdict.round == part.round
+    })
 }
 
 // ## Lending

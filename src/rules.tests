@@ -2,10 +2,17 @@
 // rule were weakened or removed.
 import server/saved_state
 import ./roles { Role }
-import ./rows { Booking, Details, Part, Return, Stamp, Verdict }
+import ./rows { Booking, Check, Details, Part, Return, Stamp, Verdict }
+
+const stamp = Stamp { user_id: "lee", at: Moment.epoch() }
+const good_check = Check { finding: :good, note: "", by: stamp }
 
 fn charger() -> Part {
-  Part { kind: :charger, details: Details { name: "Charger", fits: ["V11"], shelf: "A1" } }
+  Part {
+    kind: :charger,
+    details: Details { name: "Charger", fits: ["V11"], shelf: "A1" },
+    checked_at: Moment.epoch(),
+  }
 }
 
 fn return_of(grader_id: Str) -> Return {
@@ -22,6 +29,7 @@ fn fail_by(grader: Str, tag: Str) -> Verdict {
     return_number: grader,
     tag,
     kind: :charger,
+    round: 1,
     grader_id: grader,
     grade: :failed,
     note: "",
@@ -34,9 +42,11 @@ fn fail_by(grader: Str, tag: Str) -> Verdict {
 fn sample_state() -> State {
   var sample = State {}
   for tag in ["CH-1", "CH-2", "CH-3"] { sample.parts.put(tag, charger()) }
+  sample.parts.put("OLD", Part { ..charger(), condition: :retired })
   for grader in ["ann", "bo", "cy"] { sample.returns.put(grader, return_of(grader)) }
   sample.loans.put("CH-1", booking("ann"))
   sample.queues.put("CH-2", [booking("bo"), booking("cy")])
+  sample.checks.put(("CH-3", "c1"), good_check)
   sample.verdicts.put("v1", fail_by("bo", "CH-3"))
   sample
 }
@@ -57,9 +67,28 @@ test "only a lead names someone else" {
 }
 
 test "only a lead changes the catalog" {
-  expect broken_by("lee", db => db.parts.put("CH-9", charger())) == ""
-  expect broken_by("ann", db => db.parts.put("CH-9", charger()))
-    == "only a lead changes the catalog"
+  (user_id, expected) = each(("lee", ""), ("ann", "only a lead changes the catalog"))
+  expect broken_by(user_id, db => db.parts.put("CH-9", charger())) == expected
+  expect broken_by(user_id, db => db.checks.put(("CH-3", "c2"), good_check)) == expected
+}
+
+fn replace_part(tag: Str, part: Part) -> Text { broken_by("lee", db => db.parts.put(tag, part)) }
+
+test "a part's past is never rewritten" {
+  rule = "a part's past is never rewritten"
+  expect replace_part("CH-3", Part { ..charger(), round: 2 }) == ""
+  expect replace_part("CH-1", Part { ..charger(), round: 2 }) == rule
+  expect replace_part("CH-3", Part { ..charger(), round: each(0, 3) }) == rule
+  expect replace_part("CH-3", Part { ..charger(), kind: :remote }) == rule
+  expect broken_by("lee", db => db.parts.remove("CH-3")) == rule
+  expect broken_by("lee", db => db.checks.remove(("CH-3", "c1"))) == rule
+}
+
+test "only a known-good part is used" {
+  (rule, anns) = ("only a known-good part is used", fail_by("ann", "CH-1"))
+  expect broken_by("cy", db => db.loans.put(each("OLD", "NONE"), booking("cy"))) == rule
+  expect record("ann", each(Verdict { ..anns, round: 2 }, Verdict { ..anns, kind: :remote }))
+    == rule
 }
 
 test "a part has one loan at a time" {
@@ -97,9 +126,7 @@ test "a queue keeps its order" {
 }
 
 fn release(edit db: State, number: Str) {
-  _ = db.returns.update(number, item => {
-    item.released = Stamp { user_id: "", at: Moment.epoch() }
-  })
+  _ = db.returns.update(number, item => { item.released = stamp })
 }
 
 test "only a lead changes another's return" {

@@ -30,10 +30,13 @@ const samples: List<Sample> = [
   sample("AC-01", :accessory, "Switch dock", "D2", "Switch, Switch OLED"),
 ]
 
-// By tag.
-pub fn parts() -> Map<Text, Part> {
-  Map.of(samples, it => {
+// By tag. Their last checks are spread over the days before `now`, so that a few are due.
+pub fn parts(now: Moment) -> Map<Text, Part> {
+  var by_tag = Map<Text, Part>()
+  for index, it in samples {
     details = Details { name: it.name, fits: it.fits, shelf: it.shelf }
-    (it.tag, Part { kind: it.kind, details })
-  })
+    by_tag[it.tag] = Part { kind: it.kind, details, checked_at: now - 24h * (index * 5 % 17) }
+  }
+
+  by_tag
 }

@@ -6,7 +6,7 @@ import server/store
 import ../share/labels { Bench }
 import ./access { Actor }
 import ./roles { Role }
-import ./rows { Booking, LoanIndexes, Part, Return, ReturnIndexes, Verdict, VerdictIndexes }
+import ./rows { Booking, Check, LoanIndexes, Part, Return, ReturnIndexes, Verdict, VerdictIndexes }
 import ./rules
 
 pub type UserName = Text
@@ -16,7 +16,8 @@ pub type UserName = Text
 pub type State {
   // By user id. Show these to others, and not email addresses.
   pub names: store.Table<Text, UserName> = store.Table(),
-  pub parts: store.Table<Text, Part> = store.Table(),  // by tag
+  pub parts: store.Table<Text, Part> = store.Table(),            // by tag
+  pub checks: store.Table<(Text, Text), Check> = store.Table(),  // by tag and id
 
   // By number.
   pub returns: store.Table<Text, Return, store.InMemory, ReturnIndexes> = store.Table(),
@@ -68,7 +69,17 @@ pub State is saved_state.Stored {
   // break those that say `keeps_rule`.
   fn rules(before: State, after: State, edit tx: saved_state.Tx) {
     // A new table won't compile until it's listed here, as a reminder to give it a rule.
-    State { names: _, parts: _, returns: _, loans: _, queues: _, verdicts: _, benches: _ } = after
+    State {
+      names: _,
+      parts: _,
+      checks: _,
+      returns: _,
+      loans: _,
+      queues: _,
+      verdicts: _,
+      benches: _,
+    } = after
+
     actor = Actor.of(tx)
 
     tx.guard_rule("only a lead names someone else", rules.names_are_own(before, after, actor))
@@ -76,6 +87,14 @@ pub State is saved_state.Stored {
     leads_only =
       tx.keeps_rule("only a lead changes the catalog", rules.leads_keep_parts(before, after, actor))
     proved require leads_only
+
+    checks_stay =
+      tx.keeps_rule("a part's past is never rewritten", rules.parts_keep_their_past(before, after))
+    proved require checks_stay
+
+    only_good =
+      tx.keeps_rule("only a known-good part is used", rules.used_parts_are_good(before, after))
+    proved require only_good
 
     one_loan =
       tx.keeps_rule("a part has one loan at a time", rules.loans_are_not_replaced(before, after))

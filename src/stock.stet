@@ -20,7 +20,7 @@ export mutation add(edit db: State, edit tx: Tx, part: NewPart) -> Text {
     fail calls.invalid("Another part has the tag {tag}.", field: "tag")
   }
 
-  db.parts.insert(tag, Part { kind: part.kind, details: tidy(part.details) })
+  db.parts.insert(tag, Part { kind: part.kind, details: tidy(part.details), checked_at: tx.now })
   tag
 }
 
@@ -38,5 +38,5 @@ export mutation load_samples(edit db: State, edit tx: Tx) {
     fail calls.invalid("The catalog already has parts, so the samples weren't added.")
   }
 
-  for tag, part in sample_stock.parts() { db.parts.put(tag, part) }
+  for tag, part in sample_stock.parts(tx.now) { db.parts.put(tag, part) }
 }

@@ -31,7 +31,7 @@ test "a lead adds a part, and then edits it" with test_tabs {
     tab.click("Edit BA-7")
     tab.type("Shelf", "B5")
     tab.click("Save")
-    expect column_of(tab, 4) == ["B5"]
+    expect column_of(tab, 4) == ["Shelf B5"]
   })
 }
 

@@ -19,10 +19,12 @@ export mutation hand_back(
   loan = access.loan_to_end(db, Actor.of(tx), tag, loan_id, has_verdict: grade is not none)
   db.loans.remove(tag)
   given = grade else return
+  part = access.good_part(db, tag)
   verdict = Verdict {
     return_number: loan.return_number,
     tag,
-    kind: access.part(db, tag).kind,
+    kind: part.kind,
+    round: part.round,
     grader_id: loan.grader_id,
     grade: given,
     note,

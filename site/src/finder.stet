@@ -11,12 +11,13 @@ import ./pieces { KindLabel, Whereabouts }
 const max_suggestions = 8
 
 pub view Finder(parts: List<Listing>, edit search: Text, on.borrow: Text) {
-  live known = models.distinct(parts.flat_map(part => part.details.fits)).sorted()
+  live good = parts.filter(part => part.standing.condition is :good)
+  live known = models.distinct(@good.flat_map(part => part.details.fits)).sorted()
   live wanted = models.matching(@known, @search)
   live wanted_keys = Set.of(@wanted.map(model => models.key(model)))
 
   // A part's own tag finds it too, for someone who has it in their hand.
-  live found = parts.filter(part => {
+  live found = @good.filter(part => {
     part.tag == tidy_code(@search)
       or part.details.fits.any(model => @wanted_keys.has(models.key(model)))
   })

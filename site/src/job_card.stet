@@ -60,7 +60,9 @@ view WaitLine(wait: Wait, number: Str, bench: Bench?) {
       <span class="code">{@part.tag}</span>
       " {@part.kind.name}"
       <small>
-        if wait.is_ready {
+        if @part.condition is not :good {
+          <span class="danger">"Now {@part.condition.name}. Use another."</span>
+        } else if wait.is_ready {
           "Your turn, on shelf {@part.shelf}"
         } else {
           "{ordinal(wait.place)} in line"

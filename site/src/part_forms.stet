@@ -65,6 +65,12 @@ view DetailsFields(edit details: Draft<Details>) {
   <ModelsField fits={edit @details.fits}/>
   <div class="pair">
     <Field label="Shelf" value={edit @details.shelf} required/>
+    <Field
+      label="Days between checks"
+      value={edit @details.check_every}
+      inputmode="numeric"
+      required
+    />
   </div>
 }
 

@@ -4,8 +4,10 @@ import extra/data_table { DataTable, column }
 import ../../src/account
 import ../../src/catalog { Listing }
 import ../../src/stock
+import ./check_dialog { CheckDialog }
 import ./part_forms { EditPartDialog, NewPartDialog }
-import ./pieces { KindLabel }
+import ./part_health { FailRate, HealthStats, NextCheck }
+import ./pieces { KindLabel, Whereabouts }
 import ./shell { Shell }
 
 view PartsScreen() at "/parts" in Shell {
@@ -25,6 +27,7 @@ view PartsScreen() at "/parts" in Shell {
   if @parts.is_empty() {
     <EmptyCatalog is_lead={@me.is_lead}/>
   } else {
+    <HealthStats parts={@parts}/>
     <PartsTable parts={@parts} is_lead={@me.is_lead}/>
   }
   if @is_adding { <NewPartDialog on.close={@is_adding = false}/> }
@@ -45,30 +48,48 @@ pub view EmptyCatalog(is_lead: Bool) {
 
 view PartsTable(parts: List<Listing>, is_lead: Bool) {
   var editing_tag: Text? = none
+  var checking_tag: Text? = none
   live columns = [
     column("tag", "Tag"),
     column("kind", "Kind", filter: true),
-    column("details.name", "Part", also_shows: ["details.fits"]),
-    column("details.shelf", "Shelf"),
-    data_table.actions_column("Actions", width: 80),
+    column("details.name", "Part", cell_class: "wrap", also_shows: ["details.fits"]),
+    column("where", "Where", has_data: false),
+    column("standing.fail_count", "Fails since check", searchable: false),
+    column("check_due", "Next check", searchable: false),
+    data_table.actions_column("Actions", width: 130),
   ]
-  live table = data_table.table(parts, part => part.tag, @columns)
+  live table = data_table.table(parts, part => part.tag, @columns, default_sort: "check_due")
 
   <DataTable table={@table} label="Parts">
     view cell(part, field) {
       match field {
         "tag" => <span class="code">{part.tag}</span>
         "kind" => <KindLabel kind={part.kind}/>
-        "actions" => if is_lead {
-          <button class="small" aria-label="Edit {part.tag}" on.click={@editing_tag = part.tag}>
-            "Edit"
-          </button>
+        "details.name" => "{part.details.name}"
+        "where" => <Whereabouts part={part}/>
+        "standing.fail_count" => <FailRate part={part}/>
+        "check_due" => <NextCheck part={part}/>
+        else => if is_lead {
+          <div class="actions">
+            <button class="small" aria-label="Check {part.tag}" on.click={@checking_tag = part.tag}>
+              "Check"
+            </button>
+            <button
+              class="small ghost"
+              aria-label="Edit {part.tag}"
+              on.click={@editing_tag = part.tag}
+            >
+              "Edit"
+            </button>
+          </div>
         }
-        else => "{@table.cell_text(part, field)}"
       }
     }
   </DataTable>
   if parts.first_where(part => part.tag == @editing_tag) is some(part) {
     <EditPartDialog part={part} on.close={@editing_tag = none}/>
+  }
+  if parts.first_where(part => part.tag == @checking_tag) is some(part) {
+    <CheckDialog part={part} on.close={@checking_tag = none}/>
   }
 }

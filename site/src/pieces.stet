@@ -29,6 +29,8 @@ pub view Whereabouts(part: Listing) {
     if part.loan is some(loan) {
       <span class="status primary">"Bench {loan.bench}"</span>
       <small>"{loan.grader} · {loan.return_number}"</small>
+    } else if part.standing.condition is not :good {
+      <span class="muted">"Out of use"</span>
     } else if part.queue.first() is some(next) {
       <span class="status warning">"Shelf {part.details.shelf}"</span>
       <small>"Held for {next.grader}"</small>

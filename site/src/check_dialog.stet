@@ -1,0 +1,67 @@
+// Where a lead records what they found when they checked a part.
+import calls
+import widgets/dialog { Dialog }
+import widgets/toasts
+import ../../share/labels { Condition, Note }
+import ../../src/catalog { Listing }
+import ../../src/checks
+import ./layout { Field }
+import ./pieces { FormButtons }
+
+table choice_label(finding: Condition) -> Str {
+  :good    => "Works"
+  :retired => "Lost or not needed"
+}
+
+table button_label(finding: Condition?) -> Str {
+  some(:retired) => "Retire"
+  else           => "Record the check"
+}
+
+pub view CheckDialog(part: Listing, on.close) {
+  live decision = calls.deciding_on(part.standing)
+  var chosen: Condition? = none
+
+  fn record(finding: Condition, note: Note) {
+    await Server.checks.record(@decision.seen, finding, note)
+    toasts.show("{part.tag} is marked as {finding.name}.", kind: :success)
+    await on.close()
+  }
+
+  <Dialog class="task" aria-label="Check {part.tag}" on.close={on.close()}>
+    <hgroup><h2>"Check {part.tag}"</h2><p>{part.details.name}</p></hgroup>
+    <form key={part.tag} data-never-store="" on.submit={await record(form)}>
+      <fieldset name="finding" class="findings">
+        <legend>"What did you find?"</legend>
+        for finding in Condition.all {
+          <label>
+            <input
+              type="radio"
+              name="finding"
+              value={finding}
+              required
+              on.change={@chosen = finding}
+            />
+            {choice_label(finding)}
+          </label>
+        }
+      </fieldset>
+      if @chosen is some(finding) { <Consequence part={part} finding={finding}/> }
+      <Field label="Note (optional)" name="note" autocomplete="off"/>
+      <FormButtons action_label={button_label(@chosen)} on.cancel={on.close()}/>
+    </form>
+  </Dialog>
+}
+
+view Consequence(part: Listing, finding: Condition) {
+  live fails_since = part.standing.fail_count.with_noun("fail", "fails")
+
+  match finding {
+    :good => if part.standing.fail_count > 0 {
+      <p class="alert">
+        "This confirms the {@fails_since} recorded with it since its last good check."
+      </p>
+    }
+    :retired => <p class="alert">"It won't be lent until it passes a check. Its verdicts stand."</p>
+  }
+}

@@ -1,0 +1,44 @@
+// The leads' checks of the parts themselves.
+import calls { Seen }
+import server/backend { Tx }
+import ../share/labels { Condition, Note }
+import ./access { Actor }
+import ./rows { Check, Part, Stamp }
+import ./state { State }
+
+// What a lead knew of a part when they checked it. A good check vouches for the fails before it, so
+// it's refused if there's one that they haven't seen.
+pub data Standing { tag: Text, condition: Condition, round: Int, fail_count: Int }
+
+pub fn standing(db: State, tag: Str, part: Part) -> Standing {
+  fail_count = db.verdicts.count_by(it => it.failed_in, (tag, part.round))
+  Standing { tag, condition: part.condition, round: part.round, fail_count }
+}
+
+// A good check also brings a retired part back into use.
+export mutation record(
+  edit db: State,
+  edit tx: Tx,
+  seen: Seen<Standing>,
+  finding: Condition,
+  note: Note,
+) {
+  Actor.of(tx).check_is_lead("check, retire or condemn a part")
+  tag = seen.value.tag
+  var part = access.part(db, tag)
+  seen.check_unchanged(standing(db, tag, part))
+
+  // A verdict that's reached before a good check mustn't be recorded after it, or the reverse.
+  if db.loans.get(tag) is some(loan) {
+    fail calls.invalid("{tag} is on loan at bench {loan.bench}. It has to be handed back first.")
+  }
+
+  part.condition = finding
+  if finding is :good {
+    part.round += 1
+    part.checked_at = tx.now
+  }
+
+  db.parts.put(tag, part)
+  db.checks.insert((tag, tx.new_id()), Check { finding, note, by: Stamp.of(tx) })
+}
