@@ -10,7 +10,7 @@ pub table Kind | label: Str {
 }
 
 // What a part was last found to be. Only a good one is lent.
-pub type Condition = good | retired
+pub type Condition = good | faulty | retired
 
 pub type Grade = passed | failed
 
@@ -30,6 +30,10 @@ pub type Shelf = Text
   where not it.is_blank() and it.char_count() <= 12, "Name a shelf in up to 12 characters."
 
 pub type Note = Text where it.char_count() <= 300, "Keep the note to 300 characters."
+
+pub type Reason = Text
+  where not it.is_blank() and it.char_count() <= 300, "Give a reason, in up to 300 characters."
+
 pub type Days = Int where 1 <= it <= 365, "Enter a number of days from 1 to 365."
 pub type Bench = Int where 1 <= it <= 999, "Enter your bench's number, from 1 to 999."
 

@@ -103,6 +103,7 @@ pub fn good_part(db: State, tag: Str) -> Part {
   found = part(db, tag)
   match found.condition {
     :good => found
+    :faulty => fail calls.invalid("{tag} has been found faulty. Test with another part.")
     :retired => fail calls.invalid("{tag} has been retired. Use another part.")
   }
 }

@@ -2,11 +2,13 @@ import server/access_test { Customer }
 import server/scenarios { TestClient, anonymous }
 import server/two_worlds
 import ./account { joined, signed_in }
+import ./bench
 import ./floor { borrowing, checking, grade_with, listed, releasing }
 import ./lending
 import ./main { play }
 import ./people { id_of, invited }
 import ./release
+import ./retests
 import ./rows { Details }
 import ./stock { NewPart }
 
@@ -59,7 +61,8 @@ fn set_up_users(name: Str) -> Customer {
     people: [user],
     staff: [copy admin, copy clerk],  // They may see every user's data.
     staff_only: [
-      "/_calls/people/*", "/_calls/stock/*", "/_calls/checks/*", "/_calls/release/reassign",
+      "/_calls/people/*", "/_calls/stock/*", "/_calls/checks/*", "/_calls/retests/waive",
+      "/_calls/release/reassign",
     ],
     refused: [(signed_out, "/_calls/account/me"), (clerk, only_for_admins)],
     leavers: [(leaver, admin.new_call(Server.people.set_disabled(leaver_id, true)))],
@@ -78,4 +81,10 @@ fn use_every_route(name: Str, grader: TestClient, lead: TestClient) {
   grader.send(releasing("{tag}-0", :failed))
   grader.send(Server.release.reopen("{tag}-0"))
   lead.send(Server.release.reassign("{tag}-0", id_of(lead, name)))
+
+  faulty = lead.send(Server.stock.add(NewPart { tag: "{name}-faulty", details }))
+  for n in 4..=5 { grade_with(grader, faulty, "{name}-{n}", :failed) }
+  lead.send(checking(lead, faulty, :faulty))
+  doubts = grader.send(Server.bench.mine()).jobs.flat_map(job => job.doubts)
+  lead.send(Server.retests.waive(doubts[0].id, "Already scrapped"))
 }

@@ -18,6 +18,9 @@ pub data BookedPart {
 // `is_ready` says that the part is being held for this return.
 pub data Wait { part: BookedPart, place: Int, is_ready: Bool }
 
+// A retest that a return is waiting for. `tag` is the condemned part's.
+pub data Doubt { key id: Text, tag: Text, kind: Kind, was_released: Bool }
+
 // A return, and what's under way for it.
 pub data Job {
   key number: Text,
@@ -25,6 +28,7 @@ pub data Job {
   outcome: Outcome,
   loans: List<BookedPart>,
   waits: List<Wait>,
+  doubts: List<Doubt>,
 }
 
 // `number` is where the grader last borrowed from.
@@ -44,6 +48,7 @@ pub fn job(db: State, number: Str, item: Return) -> Job {
     outcome: verdicts.outcome(verdicts.of_return(db, number)),
     loans: loans.map(row => booked_part(db, row.key(), row.value())),
     waits: waits_of(db, number),
+    doubts: doubts_of(db, number),
   }
 }
 
@@ -70,4 +75,11 @@ fn waits_of(db: State, number: Str) -> List<Wait> {
   }
 
   waits
+}
+
+fn doubts_of(db: State, number: Str) -> List<Doubt> {
+  db.retests.all_with_key(it => it.open_for, number).map(row => {
+    retest = row.value()
+    Doubt { id: row.key(), tag: retest.tag, kind: retest.kind, was_released: retest.was_released }
+  })
 }

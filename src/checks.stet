@@ -5,6 +5,7 @@ import ../share/labels { Condition, Note }
 import ./access { Actor }
 import ./rows { Check, Part, Stamp }
 import ./state { State }
+import ./trace
 
 // What a lead knew of a part when they checked it. A good check vouches for the fails before it, so
 // it's refused if there's one that they haven't seen.
@@ -15,7 +16,7 @@ pub fn standing(db: State, tag: Str, part: Part) -> Standing {
   Standing { tag, condition: part.condition, round: part.round, fail_count }
 }
 
-// A good check also brings a retired part back into use.
+// A good check also brings a retired part back into use. Finding a part faulty condemns it.
 export mutation record(
   edit db: State,
   edit tx: Tx,
@@ -26,19 +27,21 @@ export mutation record(
   Actor.of(tx).check_is_lead("check, retire or condemn a part")
   tag = seen.value.tag
   var part = access.part(db, tag)
+  if part.condition is :faulty { fail calls.invalid("{tag} has already been condemned.") }
   seen.check_unchanged(standing(db, tag, part))
 
-  // A verdict that's reached before a good check mustn't be recorded after it, or the reverse.
-  if db.loans.get(tag) is some(loan) {
+  // A faulty part is condemned at once, wherever it is. Its loan stays until it's handed back.
+  if finding is not :faulty and db.loans.get(tag) is some(loan) {
     fail calls.invalid("{tag} is on loan at bench {loan.bench}. It has to be handed back first.")
   }
 
-  part.condition = finding
-  if finding is :good {
-    part.round += 1
-    part.checked_at = tx.now
+  match finding {
+    :good => (part.round, part.checked_at) = (part.round + 1, tx.now)
+    :faulty => trace.send_back(edit db, tag, part.round, Stamp.of(tx))
+    :retired => {}
   }
 
+  part.condition = finding
   db.parts.put(tag, part)
   db.checks.insert((tag, tx.new_id()), Check { finding, note, by: Stamp.of(tx) })
 }

@@ -15,6 +15,7 @@ export mutation release(edit db: State, edit tx: Tx, seen: Seen<Releasing>) {
   var item = access.return_to_manage(db, Actor.of(tx), number)
   if item.released is not none { fail calls.invalid("{number} has already been released.") }
   check_has_no_loan(db, number)
+  check_has_no_retest(db, number)
   seen.check_unchanged(Releasing {
     number,
     outcome: verdicts.outcome(verdicts.of_return(db, number)),
@@ -35,6 +36,7 @@ export mutation reopen(edit db: State, edit tx: Tx, number: Text) {
 export mutation discard(edit db: State, edit tx: Tx, number: Text) {
   _ = access.return_to_manage(db, Actor.of(tx), number)
   check_has_no_loan(db, number)
+  check_has_no_retest(db, number)
   if db.verdicts.count_by(it => it.return_number, number) > 0 {
     fail calls.invalid("{number} has a verdict, so its record has to stay.")
   }
@@ -63,6 +65,12 @@ fn check_has_no_loan(db: State, number: Str) {
   if db.loans.count_by(it => it.return_number, number) > 0 {
     tags = db.loans.all_with_key(it => it.return_number, number).keys().join(" and ")
     fail calls.invalid("{number} still has {tags} on loan. Hand that back first.")
+  }
+}
+
+fn check_has_no_retest(db: State, number: Str) {
+  if db.retests.count_by(it => it.open_for, number) > 0 {
+    fail calls.invalid("{number} failed with a part that was faulty. It has to be retested first.")
   }
 }
 

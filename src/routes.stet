@@ -10,6 +10,7 @@ import ./lending
 import ./people
 import ./release
 import ./reset
+import ./retests
 import ./state { database }
 import ./stock
 import ./verdicts
@@ -31,6 +32,7 @@ pub fn add(edit router: backend.Router) {
   people.add_routes(edit router)
   release.add_routes(edit router)
   reset.add_routes(edit router)
+  retests.add_routes(edit router)
   stock.add_routes(edit router)
   verdicts.add_routes(edit router)
   backend.add_sign_out(edit router, database)

@@ -1,7 +1,7 @@
 // The rows that the server saves. state.stet has their tables.
 import server/saved_state { Tx }
 import server/store
-import ../share/labels { Bench, Condition, Days, Grade, Kind, Model, Note, PartName, Shelf }
+import ../share/labels { Bench, Condition, Days, Grade, Kind, Model, Note, PartName, Reason, Shelf }
 
 // Who did something, and when.
 pub data Stamp { user_id: Text, at: Moment }
@@ -76,5 +76,27 @@ pub VerdictIndexes is store.Indexes<Text, Verdict> {
     @return_number.add(verdict.return_number)
     @reached_in.add((verdict.tag, verdict.round))
     if verdict.grade is :failed { @failed_in.add((verdict.tag, verdict.round)) }
+  }
+}
+
+// ## Retests
+
+pub type Progress = open | retested(verdict_id: Text) | waived(by: Stamp, reason: Reason)
+
+// A retest has the id of the fail that it doubts. `tag` and `kind` are the condemned part's.
+pub data Retest {
+  return_number: Text,
+  tag: Text,
+  kind: Kind,
+  raised: Stamp,
+  was_released: Bool,
+  progress: Progress = :open,
+}
+
+pub data RetestIndexes { open_for: store.Index<Text> }
+
+pub RetestIndexes is store.Indexes<Text, Retest> {
+  fn add_keys(edit self, _id: Text, retest: Retest) {
+    if retest.progress is :open { @open_for.add(retest.return_number) }
   }
 }

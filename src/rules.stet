@@ -1,6 +1,7 @@
 // What every change has to obey. Each function compares the State before a change with the State
 // after it, and `State.rules` refuses the change unless all of them are true.
 import ./access { Actor }
+import ./rows { Retest }
 import ./state { State }
 
 pub fn names_are_own(before: State, after: State, actor: Actor) -> Bool {
@@ -15,13 +16,16 @@ pub fn leads_keep_parts(before: State, after: State, actor: Actor) -> Bool {
       and after.checks.all_changes(before.checks, (_, _, _) => false))
 }
 
-// A part's round moves on only while nobody is testing with it.
+// A condemned part stays as it was found, and a round moves on only while nobody is testing with
+// the part.
 pub fn parts_keep_their_past(before: State, after: State) -> Bool {
   after.checks.all_old_rows(before.checks, _ => false)
     and after.parts.all_changes(before.parts, (tag, old_part, new_part) => {
       was = old_part else return true
       part = new_part else return false
       part.kind == was.kind
+        and (was.condition is not :faulty
+          or (part.condition is :faulty and part.round == was.round))
         and (part.round == was.round or (part.round == was.round + 1 and not before.loans.has(tag)))
     })
 }
@@ -121,4 +125,58 @@ pub fn verdicts_are_own(before: State, after: State, actor: Actor) -> Bool {
 
 pub fn verdicts_are_fixed(before: State, after: State) -> Bool {
   after.verdicts.all_old_rows(before.verdicts, _ => false)
+}
+
+// ## Retests
+
+pub fn no_fail_is_missed(before: State, after: State) -> Bool {
+  after.parts.all_changes(before.parts, (tag, old_part, part) => {
+    was = old_part else return true
+    if was.condition is :faulty or part?.condition != :faulty { return true }
+    fail_ids = after.verdicts.all_with_key(it => it.failed_in, (tag, was.round)).keys()
+    fail_ids.all(id => after.retests.get(id)?.progress == :open)
+  })
+}
+
+pub fn retests_have_cause(before: State, after: State) -> Bool {
+  after.retests.all_changes(before.retests, (id, old_retest, new_retest) => {
+    if old_retest is not none { return true }
+    retest = new_retest else return true
+    verdict = after.verdicts.get(id) else return false
+    part = after.parts.get(verdict.tag) else return false
+    verdict.grade is :failed
+      and part.condition is :faulty
+      and verdict.round == part.round
+      and retest.return_number == verdict.return_number
+      and retest.kind == verdict.kind
+  })
+}
+
+pub fn retests_end_properly(before: State, after: State, actor: Actor) -> Bool {
+  after.retests.all_changes(before.retests, (_, old_retest, new_retest) => {
+    was = old_retest else return true
+    retest = new_retest else return false
+    if was.progress is not :open or retest != Retest { ..was, progress: retest.progress } {
+      return false
+    }
+
+    match retest.progress {
+      :open => true
+      :waived(by, _) => actor.is_lead and by.user_id == actor.id
+      :retested(id) => not before.verdicts.has(id)
+        and after.verdicts.get(id) is some(verdict)
+        and verdict.return_number == was.return_number
+        and verdict.kind == was.kind
+    }
+  })
+}
+
+pub fn doubted_returns_are_open(before: State, after: State) -> Bool {
+  after.retests.all_changes(before.retests, (_, _, new_retest) => {
+    retest = new_retest else return true
+    retest.progress is not :open or is_open(after, retest.return_number)
+  })
+    and after.returns.all_changes(before.returns, (number, _, _) => {
+      is_open(after, number) or after.retests.count_by(it => it.open_for, number) == 0
+    })
 }

@@ -2,7 +2,7 @@
 // rule were weakened or removed.
 import server/saved_state
 import ./roles { Role }
-import ./rows { Booking, Check, Details, Part, Return, Stamp, Verdict }
+import ./rows { Booking, Check, Details, Part, Progress, Retest, Return, Stamp, Verdict }
 
 const stamp = Stamp { user_id: "lee", at: Moment.epoch() }
 const good_check = Check { finding: :good, note: "", by: stamp }
@@ -37,16 +37,26 @@ fn fail_by(grader: Str, tag: Str) -> Verdict {
   }
 }
 
+fn retest_of(number: Str, tag: Str) -> Retest {
+  Retest { return_number: number, tag, kind: :charger, raised: stamp, was_released: false }
+}
+
 // Ann has CH-1. CH-2 is on its shelf, and Bo and then Cy are waiting for it. CH-3 is free,
-// and Bo's return has failed with it.
+// and Bo's return has failed with it. Ann's and Di's returns failed with BAD, and await retests.
 fn sample_state() -> State {
   var sample = State {}
   for tag in ["CH-1", "CH-2", "CH-3"] { sample.parts.put(tag, charger()) }
   sample.parts.put("OLD", Part { ..charger(), condition: :retired })
-  for grader in ["ann", "bo", "cy"] { sample.returns.put(grader, return_of(grader)) }
+  for grader in ["ann", "bo", "cy", "di"] { sample.returns.put(grader, return_of(grader)) }
   sample.loans.put("CH-1", booking("ann"))
   sample.queues.put("CH-2", [booking("bo"), booking("cy")])
   sample.checks.put(("CH-3", "c1"), good_check)
+  sample.parts.put("BAD", Part { ..charger(), condition: :faulty })
+  for grader in ["ann", "di"] {
+    sample.verdicts.put(grader, fail_by(grader, "BAD"))
+    sample.retests.put(grader, retest_of(grader, "BAD"))
+  }
+
   sample.verdicts.put("v1", fail_by("bo", "CH-3"))
   sample
 }
@@ -80,13 +90,14 @@ test "a part's past is never rewritten" {
   expect replace_part("CH-1", Part { ..charger(), round: 2 }) == rule
   expect replace_part("CH-3", Part { ..charger(), round: each(0, 3) }) == rule
   expect replace_part("CH-3", Part { ..charger(), kind: :remote }) == rule
+  expect replace_part("BAD", charger()) == rule
   expect broken_by("lee", db => db.parts.remove("CH-3")) == rule
   expect broken_by("lee", db => db.checks.remove(("CH-3", "c1"))) == rule
 }
 
 test "only a known-good part is used" {
   (rule, anns) = ("only a known-good part is used", fail_by("ann", "CH-1"))
-  expect broken_by("cy", db => db.loans.put(each("OLD", "NONE"), booking("cy"))) == rule
+  expect broken_by("cy", db => db.loans.put(each("OLD", "BAD", "NONE"), booking("cy"))) == rule
   expect record("ann", each(Verdict { ..anns, round: 2 }, Verdict { ..anns, kind: :remote }))
     == rule
 }
@@ -170,4 +181,50 @@ test "a verdict is never changed" {
   passed = Verdict { ..fail_by("bo", "CH-3"), grade: :passed }
   expect broken_by(user_id, db => db.verdicts.put("v1", passed)) == rule
   expect broken_by(user_id, db => db.verdicts.remove("v1")) == rule
+}
+
+// Condemns CH-3, and sends back the fail with it as a retest of `number`.
+fn condemn(number: Str, round: Int = 1) -> Text {
+  broken_by("lee", db => {
+    db.parts.put("CH-3", Part { ..charger(), condition: :faulty, round })
+    db.retests.put("v1", retest_of(number, "CH-3"))
+  })
+}
+
+test "a condemned part's fails are all retested" {
+  expect condemn("bo") == ""
+  expect replace_part("CH-3", Part { ..charger(), condition: :faulty, round: each(1, 2) })
+    == "a condemned part's fails are all retested"
+}
+
+test "only a condemned part's fails are retested" {
+  rule = "only a condemned part's fails are retested"
+  expect condemn("cy") == rule and condemn("bo", round: 2) == rule
+  expect broken_by("lee", db => db.retests.put(each("v1", "v9"), retest_of("bo", "CH-3"))) == rule
+}
+
+// Ends the retest of `number`. If Ann is asking, she also records the verdict v2 on her return.
+fn end_retest(user_id: Str, number: Str, progress: Progress) -> Text {
+  broken_by(user_id, db => {
+    db.retests.put(number, Retest { ..retest_of(number, "BAD"), progress })
+    if user_id != "ann" { return }
+    db.loans.remove("CH-1")
+    db.verdicts.put("v2", fail_by("ann", "CH-1"))
+  })
+}
+
+test "a retest ends by a verdict or a waiver" {
+  rule = "a retest ends by a verdict or a waiver"
+  expect end_retest("ann", "ann", :retested("v2")) == ""
+  expect end_retest("ann", "ann", :retested("ann")) == rule
+  expect end_retest("ann", "di", :retested("v2")) == rule
+  expect end_retest("lee", "di", :waived(by: stamp, reason: "Gone")) == ""
+  expect end_retest("di", "di", :waived(by: Stamp { ..stamp, user_id: "di" }, reason: "Gone"))
+    == rule
+  expect broken_by("lee", db => db.retests.remove("di")) == rule
+}
+
+test "a return with a retest isn't released" {
+  expect broken_by(each("di", "lee"), db => release(edit db, "di"))
+    == "a return with a retest isn't released"
 }

@@ -6,7 +6,10 @@ import server/store
 import ../share/labels { Bench }
 import ./access { Actor }
 import ./roles { Role }
-import ./rows { Booking, Check, LoanIndexes, Part, Return, ReturnIndexes, Verdict, VerdictIndexes }
+import ./rows {
+  Booking, Check, LoanIndexes, Part, Retest, RetestIndexes, Return, ReturnIndexes, Verdict,
+  VerdictIndexes,
+}
 import ./rules
 
 pub type UserName = Text
@@ -28,6 +31,7 @@ pub type State {
 
   // By id, so they're in the order that they were recorded.
   pub verdicts: store.Table<Text, Verdict, store.InMemory, VerdictIndexes> = store.Table(),
+  pub retests: store.Table<Text, Retest, store.InMemory, RetestIndexes> = store.Table(),
 
   // Where each person last borrowed from, by user id.
   pub benches: store.Table<Text, Bench> = store.Table(),
@@ -77,6 +81,7 @@ pub State is saved_state.Stored {
       loans: _,
       queues: _,
       verdicts: _,
+      retests: _,
       benches: _,
     } = after
 
@@ -126,6 +131,24 @@ pub State is saved_state.Stored {
     verdicts_stay =
       tx.keeps_rule("a verdict is never changed", rules.verdicts_are_fixed(before, after))
     proved require verdicts_stay
+
+    all_traced = tx.keeps_rule(
+      "a condemned part's fails are all retested",
+      rules.no_fail_is_missed(before, after),
+    )
+    proved require all_traced
+
+    only_traced = tx.keeps_rule(
+      "only a condemned part's fails are retested",
+      rules.retests_have_cause(before, after),
+    )
+    proved require only_traced
+
+    ended_well = tx.keeps_rule(
+      "a retest ends by a verdict or a waiver",
+      rules.retests_end_properly(before, after, actor),
+    )
+    proved require ended_well
   }
 
   // These are kept in the same way, and a new release also tests them on the rows that it finds.
@@ -135,5 +158,11 @@ pub State is saved_state.Stored {
       rules.lent_returns_are_open(before, after),
     )
     proved require nothing_packed
+
+    nothing_scrapped = checks.keeps_rule(
+      "a return with a retest isn't released",
+      rules.doubted_returns_are_open(before, after),
+    )
+    proved require nothing_scrapped
   }
 }

@@ -2,6 +2,7 @@
 import server/backend { Tx }
 import ../share/labels { Grade, Note, Outcome }
 import ./access { Actor }
+import ./retests
 import ./rows { Verdict }
 import ./state { State }
 
@@ -31,7 +32,9 @@ export mutation hand_back(
     at: tx.now,
   }
 
-  db.verdicts.insert(tx.new_id(), verdict)
+  id = tx.new_id()
+  db.verdicts.insert(id, verdict)
+  retests.settle(edit db, loan.return_number, part.kind, id)
 }
 
 // Oldest first.

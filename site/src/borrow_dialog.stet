@@ -34,6 +34,7 @@ pub view BorrowDialog(part: Listing, search: Str, for_return: Str, workbench: Wo
       <h2>"Borrow {part.tag}"</h2>
       <p>"{part.details.name}, kept on shelf {part.details.shelf}"</p>
     </hgroup>
+    // allow(unchecked-edit): the fields only suggest a return and a bench.
     <form key={part.tag} data-never-store="" on.submit={await borrow(form)}>
       <Field
         label="Return number"

@@ -10,10 +10,12 @@ import ./pieces { FormButtons }
 
 table choice_label(finding: Condition) -> Str {
   :good    => "Works"
+  :faulty  => "Faulty"
   :retired => "Lost or not needed"
 }
 
 table button_label(finding: Condition?) -> Str {
+  some(:faulty)  => "Condemn"
   some(:retired) => "Retire"
   else           => "Record the check"
 }
@@ -62,6 +64,7 @@ view Consequence(part: Listing, finding: Condition) {
         "This confirms the {@fails_since} recorded with it since its last good check."
       </p>
     }
+    :faulty => <p class="alert danger">"It will never be lent again."</p>
     :retired => <p class="alert">"It won't be lent until it passes a check. Its verdicts stand."</p>
   }
 }

@@ -1,0 +1,27 @@
+// The retests that a condemned part has caused, and how they end.
+import calls
+import server/backend { Tx }
+import ../share/labels { Kind, Reason }
+import ./access { Actor }
+import ./rows { Stamp }
+import ./state { State }
+
+// A pass with a remote says nothing of a fail with a faulty charger, so a new verdict ends only the
+// retests that need its kind of part.
+pub fn settle(edit db: State, number: Str, kind: Kind, verdict_id: Str) {
+  for id in db.retests.all_with_key(it => it.open_for, number).keys() {
+    var retest = db.retests.get(id) else panic("the index has just listed it")
+    if retest.kind != kind { continue }
+    retest.progress = :retested(verdict_id)
+    db.retests.put(id, retest)
+  }
+}
+
+// For a return that has already been destroyed, or that there's no other part to test with.
+export mutation waive(edit db: State, edit tx: Tx, id: Text, reason: Reason) {
+  Actor.of(tx).check_is_lead("waive a retest")
+  var retest = db.retests.get(id) else fail calls.not_found("There's no such retest.")
+  if retest.progress is not :open { fail calls.invalid("That retest has already ended.") }
+  retest.progress = :waived(by: Stamp.of(tx), reason: reason)
+  db.retests.put(id, retest)
+}
