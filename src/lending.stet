@@ -58,6 +58,27 @@ fn check_fit(part: Part, number: Str, item: Return, model: Model?) {
 
 // A part that's handed back is held for the first in its queue, who borrows it by asking again.
 fn lend_or_queue(edit db: State, tag: Str, booking: Booking) -> Placing {
+  spec waiting = old db.queue(tag)
+  spec is_free = not (old db).loans.has(tag)
+  spec is_next = waiting.is_empty() or waiting[0].return_number == booking.return_number
+  claim (result is :lent) == (is_free and is_next)
+  claim db.loans.row(tag) == if result is :lent { some(booking) } else { (old db).loans.row(tag) }
+
+  // Whoever isn't lent the part is told a place that's really theirs, and nobody else loses one.
+  claim if result is :queued(place) {
+    1 <= place <= db.queue(tag).size
+      and db.queue(tag)[place - 1].return_number == booking.return_number
+  }
+
+  claim db.queue(tag)
+    == if result is :lent {
+      waiting[min(1, waiting.size)..]
+    } else if waiting.any(it => it.return_number == booking.return_number) {
+      waiting
+    } else {
+      waiting + [booking]
+    }
+
   var queue = db.queue(tag)
   if not db.loans.has(tag) and db.is_turn_of(tag, booking.return_number) {
     if not queue.is_empty() { _ = queue.remove(0) }

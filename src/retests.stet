@@ -3,18 +3,41 @@ import calls
 import server/backend { Tx }
 import ../share/labels { Kind, Reason }
 import ./access { Actor }
-import ./rows { Stamp }
+import ./rows { Retest, Stamp }
 import ./state { State }
 
 // A pass with a remote says nothing of a fail with a faulty charger, so a new verdict ends only the
 // retests that need its kind of part.
-pub fn settle(edit db: State, number: Str, kind: Kind, verdict_id: Str) {
-  for id in db.retests.all_with_key(it => it.open_for, number).keys() {
+pub fn settle(edit db: State, number: Str, kind: Kind, verdict_id: Text) {
+  claim identical(db, State { ..old db, retests: db.retests })
+  claim every id: Text {
+    identical(db.retests.row(id), settled(old db, id, number, kind, verdict_id))
+  }
+
+  spec before = db
+  ids = db.retests.all_with_key(it => it.open_for, number).keys()
+  for done, id in ids {
+    invariant identical(db, State { ..before, retests: db.retests })
+    invariant every other: Text {
+      if ids[..done].has(other) {
+        identical(db.retests.row(other), settled(before, other, number, kind, verdict_id))
+      } else {
+        identical(db.retests.row(other), before.retests.row(other))
+      }
+    }
+
     var retest = db.retests.get(id) else panic("the index has just listed it")
     if retest.kind != kind { continue }
     retest.progress = :retested(verdict_id)
     db.retests.put(id, retest)
   }
+}
+
+// What a new verdict should make of one retest.
+spec fn settled(db: State, id: Text, number: Str, kind: Kind, verdict_id: Text) -> Retest? {
+  retest = try db.retests.row(id)
+  is_answered = retest.progress is :open and retest.return_number == number and retest.kind == kind
+  if is_answered { Retest { ..retest, progress: :retested(verdict_id) } } else { retest }
 }
 
 // For a return that has already been destroyed, or that there's no other part to test with.

@@ -123,8 +123,12 @@ pub fn verdicts_are_own(before: State, after: State, actor: Actor) -> Bool {
   })
 }
 
+// Removing its return would hide a verdict as surely as removing the verdict.
 pub fn verdicts_are_fixed(before: State, after: State) -> Bool {
   after.verdicts.all_old_rows(before.verdicts, _ => false)
+    and after.returns.all_changes(before.returns, (number, _, item) => {
+      item is not none or after.verdicts.count_by(it => it.return_number, number) == 0
+    })
 }
 
 // ## Retests

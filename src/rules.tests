@@ -43,12 +43,14 @@ fn retest_of(number: Str, tag: Str) -> Retest {
 
 // Ann has CH-1. CH-2 is on its shelf, and Bo and then Cy are waiting for it. CH-3 is free,
 // and Bo's return has failed with it. Ann's and Di's returns failed with BAD, and await retests.
+// Ed has CH-4, and no verdict yet.
 fn sample_state() -> State {
   var sample = State {}
-  for tag in ["CH-1", "CH-2", "CH-3"] { sample.parts.put(tag, charger()) }
+  for tag in ["CH-1", "CH-2", "CH-3", "CH-4"] { sample.parts.put(tag, charger()) }
   sample.parts.put("OLD", Part { ..charger(), condition: :retired })
-  for grader in ["ann", "bo", "cy", "di"] { sample.returns.put(grader, return_of(grader)) }
+  for grader in ["ann", "bo", "cy", "di", "ed"] { sample.returns.put(grader, return_of(grader)) }
   sample.loans.put("CH-1", booking("ann"))
+  sample.loans.put("CH-4", booking("ed"))
   sample.queues.put("CH-2", [booking("bo"), booking("cy")])
   sample.checks.put(("CH-3", "c1"), good_check)
   sample.parts.put("BAD", Part { ..charger(), condition: :faulty })
@@ -150,7 +152,7 @@ test "only a lead changes another's return" {
 test "a return with a loan isn't released" {
   rule = "a return with a loan isn't released"
   expect broken_by(each("ann", "lee"), db => release(edit db, "ann")) == rule
-  expect broken_by("lee", db => db.returns.remove("ann")) == rule
+  expect broken_by("lee", db => db.returns.remove("ed")) == rule
   lent_and_released = broken_by("cy", db => {
     release(edit db, "cy")
     db.loans.put("CH-3", booking("cy"))
@@ -181,6 +183,7 @@ test "a verdict is never changed" {
   passed = Verdict { ..fail_by("bo", "CH-3"), grade: :passed }
   expect broken_by(user_id, db => db.verdicts.put("v1", passed)) == rule
   expect broken_by(user_id, db => db.verdicts.remove("v1")) == rule
+  expect broken_by(user_id, db => db.returns.remove("bo")) == rule
 }
 
 // Condemns CH-3, and sends back the fail with it as a retest of `number`.

@@ -2,19 +2,70 @@
 import ./rows { Retest, Stamp }
 import ./state { State }
 
+// What the trace has to find, in terms of the verdict itself and not of any index.
+spec fn is_suspect(db: State, id: Text, tag: Str, round: Int) -> Bool {
+  db.verdicts.row(id) is some(verdict)
+    and verdict.tag == tag
+    and verdict.round == round
+    and verdict.grade is :failed
+}
+
+// Whether this verdict's return is back with a grader, and waiting to be tested again.
+spec fn is_sent_back(db: State, id: Text) -> Bool {
+  db.verdicts.row(id) is some(verdict)
+    and db.retests.row(id) is some(retest)
+    and retest.progress is :open
+    and retest.return_number == verdict.return_number
+    and retest.kind == verdict.kind
+    and db.returns.row(verdict.return_number) is some(item)
+    and item.released is none
+}
+
+// Whether the two differ, if at all, only in that the return is no longer released.
+spec fn is_same_or_reopened(before: State, after: State, number: Text) -> Bool {
+  identical(after.returns.row(number), before.returns.row(number))
+    or (before.returns.row(number) is some(was)
+      and after.returns.row(number) is some(item)
+      and item.grader_id == was.grader_id
+      and item.released is none)
+}
+
 // The ids of the fails that were recorded with a part in one round, oldest first.
 pub fn suspects(db: State, tag: Str, round: Int) -> List<Text> {
+  claim every id: Text { result.has(id) == is_suspect(db, id, tag, round) }
+
   db.verdicts.all_with_key(it => it.failed_in, (tag, round)).keys()
 }
 
 // Opens a retest for each suspect fail. A return that has been released is reopened, since it's on
 // its way to scrap.
 pub fn send_back(edit db: State, tag: Str, round: Int, raised: Stamp) {
-  returns_before = copy db.returns
-  for id in suspects(db, tag, round) {
+  claim identical(db, State { ..old db, returns: db.returns, retests: db.retests })
+  claim every number: Text { is_same_or_reopened(old db, db, number) }
+  claim every id: Text {
+    if is_suspect(old db, id, tag, round) {
+      is_sent_back(db, id) and (old db).retests.row(id) is none
+    } else {
+      identical(db.retests.row(id), (old db).retests.row(id))
+    }
+  }
+
+  before = copy db
+  ids = suspects(db, tag, round)
+  for done, id in ids {
+    invariant identical(db, State { ..before, returns: db.returns, retests: db.retests })
+    invariant every number: Text { is_same_or_reopened(before, db, number) }
+    invariant every other: Text {
+      if ids[..done].has(other) {
+        is_sent_back(db, other) and before.retests.row(other) is none
+      } else {
+        identical(db.retests.row(other), before.retests.row(other))
+      }
+    }
+
     verdict = db.verdicts.get(id) else panic("the index has just listed it")
     number = verdict.return_number
-    var item = returns_before.get(number) else panic("a return that has a verdict is never removed")
+    var item = before.returns.get(number) else panic("a return that has a verdict is never removed")
     was_released = item.released is not none
     item.released = none
     db.returns.put(number, item)

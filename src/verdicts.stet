@@ -51,6 +51,15 @@ pub fn counts(verdicts: [Verdict], index: Size) -> Bool {
 }
 
 pub fn outcome(verdicts: [Verdict]) -> Outcome {
+  claim (result is :untested) == verdicts.is_empty()
+
+  // A fail isn't hidden unless the same kind of part has been tried since, and nothing is called
+  // failed without one.
+  claim (result is :failed) == any i in 0..verdicts.size {
+    verdicts[i].grade is :failed
+      and every j in i + 1..verdicts.size { verdicts[j].kind != verdicts[i].kind }
+  }
+
   if verdicts.is_empty() { return :untested }
   for index, verdict in verdicts {
     if verdict.grade is :failed and counts(verdicts, index) { return :failed }
