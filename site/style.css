@@ -54,6 +54,7 @@ td small { display: block; color: var(--muted-foreground) }
 .line { display: flex; align-items: center; gap: .3rem; padding: .4rem .5rem; border-radius: var(--radius); background: var(--muted) }
 .line > p { flex: 1; min-width: 0 }
 .line small { display: block }
+.line.doubt { background: var(--warning-soft) }
 .line.ready { background: var(--selected) }
 .line .pass { color: var(--success) }
 .line .fail { color: var(--destructive) }
@@ -63,3 +64,4 @@ td small { display: block; color: var(--muted-foreground) }
 
 /* Parts */
 .actions { display: flex; justify-content: end; gap: .3rem }
+.suspects { max-height: 14rem; overflow: auto }

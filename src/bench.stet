@@ -19,7 +19,7 @@ pub data BookedPart {
 pub data Wait { part: BookedPart, place: Int, is_ready: Bool }
 
 // A retest that a return is waiting for. `tag` is the condemned part's.
-pub data Doubt { key id: Text, tag: Text, kind: Kind, was_released: Bool }
+pub data Doubt { key id: Text, tag: Text, kind: Kind, raised_at: Moment, was_released: Bool }
 
 // A return, and what's under way for it.
 pub data Job {
@@ -29,26 +29,36 @@ pub data Job {
   loans: List<BookedPart>,
   waits: List<Wait>,
   doubts: List<Doubt>,
+  active_at: Moment,
 }
 
 // `number` is where the grader last borrowed from.
 pub data Workbench { number: Bench?, jobs: List<Job> }
 
+// The return that something last happened to comes first.
 export query mine(user: User, db: State) -> Workbench {
-  own = db.returns.all_with_key(it => it.open_with, user.id).to_list()
-  jobs = own.sorted_by(((_, item)) => item.opened_at).map(((number, item)) => job(db, number, item))
-  Workbench { number: db.benches.get(user.id), jobs }
+  own = db.returns.all_with_key(it => it.open_with, user.id)
+  jobs = own.map(row => job(db, row.key(), row.value()))
+  Workbench { number: db.benches.get(user.id), jobs: jobs.sorted_by(it => -it.active_at.ms()) }
 }
 
 pub fn job(db: State, number: Str, item: Return) -> Job {
-  loans = db.loans.all_with_key(it => it.return_number, number)
+  history = verdicts.of_return(db, number)
+  lent = db.loans.all_with_key(it => it.return_number, number)
+  loans = lent.map(row => booked_part(db, row.key(), row.value()))
+  (waits, doubts) = (waits_of(db, number), doubts_of(db, number))
+  times = history.map(it => it.at)
+    + loans.map(it => it.since)
+    + waits.map(it => it.part.since)
+    + doubts.map(it => it.raised_at)
   Job {
     number,
     model: item.model,
-    outcome: verdicts.outcome(verdicts.of_return(db, number)),
-    loans: loans.map(row => booked_part(db, row.key(), row.value())),
-    waits: waits_of(db, number),
-    doubts: doubts_of(db, number),
+    outcome: verdicts.outcome(history),
+    loans,
+    waits,
+    doubts,
+    active_at: times.max() else item.opened_at,
   }
 }
 
@@ -80,6 +90,12 @@ fn waits_of(db: State, number: Str) -> List<Wait> {
 fn doubts_of(db: State, number: Str) -> List<Doubt> {
   db.retests.all_with_key(it => it.open_for, number).map(row => {
     retest = row.value()
-    Doubt { id: row.key(), tag: retest.tag, kind: retest.kind, was_released: retest.was_released }
+    Doubt {
+      id: row.key(),
+      tag: retest.tag,
+      kind: retest.kind,
+      raised_at: retest.raised.at,
+      was_released: retest.was_released,
+    }
   })
 }

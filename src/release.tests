@@ -12,7 +12,7 @@ import ./people { id_of, invited }
 with scenarios
 
 fn on_bench(grader: TestClient) -> List<Text> {
-  grader.send(Server.bench.mine()).jobs.map(job => job.number)
+  grader.send(Server.bench.mine()).jobs.map(job => job.number).sorted()
 }
 
 test "a return is released only once every part is back, and that can be undone" with test_tabs {

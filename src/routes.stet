@@ -8,6 +8,7 @@ import ./catalog
 import ./checks
 import ./lending
 import ./people
+import ./recalls
 import ./release
 import ./reset
 import ./retests
@@ -30,6 +31,7 @@ pub fn add(edit router: backend.Router) {
   checks.add_routes(edit router)
   lending.add_routes(edit router)
   people.add_routes(edit router)
+  recalls.add_routes(edit router)
   release.add_routes(edit router)
   reset.add_routes(edit router)
   retests.add_routes(edit router)

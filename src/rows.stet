@@ -93,10 +93,15 @@ pub data Retest {
   progress: Progress = :open,
 }
 
-pub data RetestIndexes { open_for: store.Index<Text> }
+// `open_for` is by return, and `ended` by when the retest was raised.
+pub data RetestIndexes { open_for: store.Index<Text>, ended: store.Index<Moment> }
 
 pub RetestIndexes is store.Indexes<Text, Retest> {
   fn add_keys(edit self, _id: Text, retest: Retest) {
-    if retest.progress is :open { @open_for.add(retest.return_number) }
+    if retest.progress is :open {
+      @open_for.add(retest.return_number)
+    } else {
+      @ended.add(retest.raised.at)
+    }
   }
 }

@@ -8,7 +8,7 @@ import ./main { play }
 with scenarios
 
 fn outcomes(grader: TestClient) -> List<Outcome> {
-  grader.send(Server.bench.mine()).jobs.map(job => job.outcome)
+  grader.send(Server.bench.mine()).jobs.sorted_by(job => copy job.number).map(job => job.outcome)
 }
 
 test "a part that's handed back is held for the first in its queue" with test_tabs {

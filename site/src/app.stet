@@ -8,6 +8,7 @@ import ./layout { Doorway }
 import ./parts_screen
 import ./people_screen
 import ./reset_screens
+import ./retests_screen
 import ./sign_in { SignInForm }
 
 // The page's settings, which an ordinary app leaves as they are.

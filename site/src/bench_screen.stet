@@ -9,12 +9,16 @@ import ./job_card { JobCard }
 import ./parts_screen { EmptyCatalog }
 import ./shell { Shell }
 
-view BenchScreen(edit model: Text = "") at "/" in Shell {
+// `number` is a return that the next part is for, as when a retest's link is followed.
+view BenchScreen(edit model: Text = "", edit number: Text = "") at "/" in Shell {
   live me = await Server.account.me()
   live parts = await Server.catalog.list()
   live workbench = await Server.bench.mine()
   var borrowing_tag: Text? = none
   var handing_back: HandBack? = none
+
+  // A search for another model is for another return.
+  live asked_for = @workbench.jobs.first_where(job => job.number == @number and job.model == @model)
 
   <title>"Bench"</title>
   <h1 class="sr-only">"Bench"</h1>
@@ -30,9 +34,9 @@ view BenchScreen(edit model: Text = "") at "/" in Shell {
     <BorrowDialog
       part={part}
       search={@model}
-      for_return=""
+      for_return={@asked_for?.number else ""}
       workbench={@workbench}
-      on.close={@borrowing_tag = none}
+      on.close={(@borrowing_tag, @number) = (none, "")}
     />
   }
   if @handing_back is some(plan) {

@@ -1,10 +1,12 @@
 // Where a lead records what they found when they checked a part.
 import calls
+import locale
 import widgets/dialog { Dialog }
 import widgets/toasts
 import ../../share/labels { Condition, Note }
 import ../../src/catalog { Listing }
 import ../../src/checks
+import ../../src/recalls
 import ./layout { Field }
 import ./pieces { FormButtons }
 
@@ -50,7 +52,11 @@ pub view CheckDialog(part: Listing, on.close) {
       </fieldset>
       if @chosen is some(finding) { <Consequence part={part} finding={finding}/> }
       <Field label="Note (optional)" name="note" autocomplete="off"/>
-      <FormButtons action_label={button_label(@chosen)} on.cancel={on.close()}/>
+      <FormButtons
+        action_label={button_label(@chosen)}
+        is_destructive={@chosen == :faulty}
+        on.cancel={on.close()}
+      />
     </form>
   </Dialog>
 }
@@ -64,7 +70,32 @@ view Consequence(part: Listing, finding: Condition) {
         "This confirms the {@fails_since} recorded with it since its last good check."
       </p>
     }
-    :faulty => <p class="alert danger">"It will never be lent again."</p>
+    :faulty => <TracePreview part={part}/>
     :retired => <p class="alert">"It won't be lent until it passes a check. Its verdicts stand."</p>
+  }
+}
+
+view TracePreview(part: Listing) {
+  live found = Server.recalls.preview(part.tag)
+
+  if @found is some(suspects) {
+    count = Set.of(suspects.map(it => it.number)).size
+    <p class="alert danger">
+      "{part.tag} will never be lent again. "
+      if count == 0 {
+        "Nothing has failed with it since its last good check."
+      } else {
+        "This sends back {count.with_noun("return", "returns")} that failed with it since its good check on {locale.moment_date(part.checked_at, :month_and_day)}."
+      }
+    </p>
+    <ul class="list suspects">
+      for suspect in suspects {
+        <li>
+          <div><span class="code">{suspect.number}</span>" {suspect.model}"</div>
+          if suspect.is_released { <span class="badge warning">"Released"</span> }
+          <span class="muted">{suspect.grader}</span>
+        </li>
+      }
+    </ul>
   }
 }

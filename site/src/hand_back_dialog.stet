@@ -19,7 +19,8 @@ pub view HandBackDialog(plan: HandBack, on.close) {
 
   fn hand_back(note: labels.Note = "") {
     await Server.verdicts.hand_back(@part.tag, @part.id, plan.grade, note)
-    toasts.show("Put {@part.tag} back on shelf {@part.shelf}.", kind: :success)
+    place = if @part.condition is :good { "on shelf {@part.shelf}" } else { "with a lead" }
+    toasts.show("Leave {@part.tag} {place}.", kind: :success)
     await on.close()
   }
 

@@ -2,19 +2,20 @@
 import icons { Icon }
 import widgets/relative_time { RelativeTime }
 import ../../share/labels { Bench, Grade }
-import ../../src/bench { BookedPart, Job, Wait }
+import ../../src/bench { BookedPart, Doubt, Job, Wait }
 import ../../src/lending
 import ./borrow_dialog { announce }
 import ./hand_back_dialog { HandBack }
-import ./pieces { OutcomeBadge, ordinal }
+import ./pieces { JobBadge, ordinal }
 import ./release_button { ReleaseButton, obstacle }
 
 pub view JobCard(job: Job, bench: Bench?, on.hand_back: HandBack) {
   <li class="job card" tabindex="-1">
     <header>
       <h3><span class="code">{job.number}</span> <small>{job.model}</small></h3>
-      <OutcomeBadge outcome={job.outcome}/>
+      <JobBadge job={job}/>
     </header>
+    for doubt in job.doubts { <DoubtLine doubt={doubt} job={job}/> }
     for part in job.loans {
       <LoanLine part={part} on.finish={on.hand_back(HandBack { job, part, grade: value })}/>
     }
@@ -28,19 +29,51 @@ pub view JobCard(job: Job, bench: Bench?, on.hand_back: HandBack) {
   </li>
 }
 
+view DoubtLine(doubt: Doubt, job: Job) {
+  <div class="line doubt">
+    <p>
+      "Failed with faulty " <span class="code">{doubt.tag}</span>
+      <small>
+        if doubt.was_released {
+          "It was released. Fetch it back."
+        } else {
+          "Test it with another {doubt.kind.name}."
+        }
+      </small>
+    </p>
+    <a
+      class="button small"
+      href="/?model={job.model}&number={job.number}"
+      aria-label="Find a {doubt.kind.name} for {job.number}"
+    >
+      "Find one"
+    </a>
+  </div>
+}
+
 view LoanLine(part: BookedPart, on.finish: Grade?) {
+  live is_good = part.condition is :good
+
   <div class="line">
     <p>
       <span class="code">{part.tag}</span>
       " {part.kind.name}"
-      <small><RelativeTime at={part.since} is_past={true}/></small>
+      <small>
+        if @is_good {
+          <RelativeTime at={part.since} is_past={true}/>
+        } else {
+          <span class="danger">"Found faulty. Hand it back."</span>
+        }
+      </small>
     </p>
-    <button class="small pass" aria-label="Pass with {part.tag}" on.click={on.finish(:passed)}>
-      "Pass"
-    </button>
-    <button class="small fail" aria-label="Fail with {part.tag}" on.click={on.finish(:failed)}>
-      "Fail"
-    </button>
+    if @is_good {
+      <button class="small pass" aria-label="Pass with {part.tag}" on.click={on.finish(:passed)}>
+        "Pass"
+      </button>
+      <button class="small fail" aria-label="Fail with {part.tag}" on.click={on.finish(:failed)}>
+        "Fail"
+      </button>
+    }
     <button
       class="small ghost icon"
       aria-label="Hand back {part.tag} with no verdict"

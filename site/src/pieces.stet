@@ -1,6 +1,7 @@
 // Small views that several screens draw.
 import icons { Icon }
 import ../../share/labels { Kind, Outcome }
+import ../../src/bench { Job }
 import ../../src/catalog { Listing }
 
 pub view KindLabel(kind: Kind) {
@@ -21,6 +22,15 @@ pub view OutcomeBadge(outcome: Outcome) {
     :untested => <span class="badge">"No verdict"</span>
     :passed => <span class="badge success">"Passed"</span>
     :failed => <span class="badge danger">"Failed"</span>
+  }
+}
+
+// An outcome that's in doubt isn't shown.
+pub view JobBadge(job: Job) {
+  if job.doubts.is_empty() {
+    <OutcomeBadge outcome={job.outcome}/>
+  } else {
+    <span class="badge warning">"Retest"</span>
   }
 }
 

@@ -23,7 +23,7 @@ pub view ReleaseButton(job: Job) {
 
 // Why the server would refuse to release it, if it would.
 pub fn obstacle(job: Job) -> Text? {
-  if job.loans.is_empty() { return none }
+  if job.loans.is_empty() { return job.doubts.first().map(_ => "Retest it first.") }
   "Hand back {job.loans.map(part => part.tag).join(" and ")} first."
 }
 

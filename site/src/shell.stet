@@ -3,10 +3,12 @@ import avatar { Avatar }
 import icons { Icon }
 import router
 import ../../src/account
+import ../../src/recalls
 import ./layout { Layout }
 
 pub view Shell(children: view()) in Layout {
   live me = await Server.account.me()
+  live retest_count = await Server.recalls.open_count()
   live section = router.segments().first() else ""
 
   // The other benches' changes show as they happen.
@@ -18,6 +20,10 @@ pub view Shell(children: view()) in Layout {
       <nav>
         <a href="/" aria-current={if @section == "" { "page" }}>
           <Icon name={icons.wrench}/>"Bench"
+        </a>
+        <a href="/retests" aria-current={if @section == "retests" { "page" }}>
+          <Icon name={icons.rotate_ccw}/>"Retests"
+          if @retest_count > 0 { <span class="badge warning">"{@retest_count}"</span> }
         </a>
         <a href="/parts" aria-current={if @section == "parts" { "page" }}>
           <Icon name={icons.battery_charging}/>"Parts"

@@ -1,0 +1,124 @@
+// Every fail that a condemned part has put in doubt, and what came of it.
+import locale
+import extra/data_table { DataTable, FilterOption, column }
+import widgets/dialog { Dialog }
+import ../../src/account
+import ../../src/recalls { Recall, Stage }
+import ../../src/retests
+import ./layout { Field }
+import ./pieces { FormButtons }
+import ./shell { Shell }
+
+table stage_label(stage: Stage) -> Str {
+  :open   => "To retest"
+  :passed => "Passed"
+  :failed => "Failed again"
+  :waived => "Waived"
+}
+
+view RetestsScreen() at "/retests" in Shell {
+  live me = await Server.account.me()
+  live all = await Server.recalls.list()
+
+  <title>"Retests"</title>
+  <hgroup>
+    <h1>"Retests"</h1>
+    <p>"These returns failed with a part that was later found faulty."</p>
+  </hgroup>
+  if @all.is_empty() {
+    <p class="empty">
+      "Nothing has been sent back. When a lead condemns a part, its recent fails are listed here."
+    </p>
+  } else {
+    <dl class="stats">
+      for stage in Stage.all {
+        <div><dt>{stage_label(stage)}</dt><dd>"{@all.count(it => it.stage == stage)}"</dd></div>
+      }
+    </dl>
+    <RetestsTable all={@all} is_lead={@me.is_lead}/>
+  }
+}
+
+view RetestsTable(all: List<Recall>, is_lead: Bool) {
+  var waiving: Recall? = none
+  live stages =
+    Stage.all.map(stage => FilterOption { value: stage.name, label: stage_label(stage) })
+  live columns = [
+    column("suspect.number", "Return"),
+    column("suspect.model", "Model"),
+    column("suspect.grader", "Grader", filter: true),
+    column("tag", "Faulty part", filter: true),
+    column("raised_at", "Sent back"),
+    column("stage", "Result", options: @stages, cell_class: "wrap"),
+    data_table.actions_column("Actions", width: 80),
+  ]
+  live table =
+    data_table.table(all, it => it.suspect.id, @columns, default_sort: "stage,-raised_at")
+
+  <DataTable table={@table} label="Retests">
+    view cell(recall, field) {
+      number = recall.suspect.number
+      match field {
+        "suspect.number" => <span class="code">{number}</span>
+        "tag" => <span class="code">{recall.tag}</span>
+        "raised_at" => "{locale.date_time(recall.raised_at, :month_and_day)}"
+        "stage" => <RecallStage recall={recall}/>
+        "actions" => if is_lead and recall.stage is :open {
+          <button class="small ghost" aria-label="Waive {number}" on.click={@waiving = recall}>
+            "Waive"
+          </button>
+        }
+        else => "{@table.cell_text(recall, field)}"
+      }
+    }
+  </DataTable>
+  if @waiving is some(recall) {
+    <WaiveDialog recall={recall} on.close={@waiving = none}/>
+  }
+}
+
+pub view RecallStage(recall: Recall) {
+  live stage = recall.stage
+
+  <span>
+    <span
+      class="badge"
+      class.warning={@stage is :open}
+      class.success={@stage is :passed}
+      class.danger={@stage is :failed}
+    >
+      {stage_label(@stage)}
+    </span>
+    <span class="muted">
+      if @stage is :open and recall.was_released { " Fetch it back" } else { " {recall.ending}" }
+    </span>
+  </span>
+}
+
+view WaiveDialog(recall: Recall, on.close) {
+  live number = recall.suspect.number
+
+  <Dialog class="task" aria-label="Waive the retest of {@number}" on.close={on.close()}>
+    <hgroup>
+      <h2>"Waive the retest of {@number}"</h2>
+      <p>"Its fail with {recall.tag} will stand, though the goods may work."</p>
+    </hgroup>
+    <form
+      key={recall.suspect.id}
+      on.submit={
+        await Server.retests.waive(recall.suspect.id, form)
+        await on.close()
+      }
+    >
+      <Field
+        label="Reason"
+        name="reason"
+        placeholder="Already scrapped"
+        autocomplete="off"
+        required
+        autofocus
+      />
+      <FormButtons action_label="Waive the retest" is_destructive={true} on.cancel={on.close()}/>
+    </form>
+  </Dialog>
+}

@@ -1,0 +1,93 @@
+import test_tabs { css }
+import server/scenarios { TestClient, becomes_true }
+import ./account { joined }
+import ./floor { borrowing, checking, column_of, grade_with, lead_with_stock, releasing, words_in }
+import ./main { play }
+
+with scenarios, test_tabs
+
+// Ann and Bo have failed three returns with CH-01, and Bo has released one of them.
+fn after_three_fails() -> (TestClient, TestClient, TestClient) {
+  (lee, ann, bo) = (lead_with_stock(), joined("Ann"), joined("Bo"))
+  grade_with(ann, "CH-01", "R-1", :failed)
+  grade_with(ann, "CH-01", "R-2", :passed)
+  grade_with(bo, "CH-01", "R-3", :failed)
+  grade_with(bo, "CH-01", "R-4", :failed)
+  bo.send(releasing("R-3", :failed))
+  (lee, ann, bo)
+}
+
+test "a lead sees what condemning a part will send back, and its graders are then told" {
+  play(() => {
+    (lee, _, bo) = after_three_fails()
+    (office, bench) = (lee.open_tab("/parts"), bo.open_tab("/"))
+    office.click("Check CH-01")
+    office.click("Faulty")
+    expect office.has_text(css("dialog"), "This sends back 3 returns")
+    expect words_in(office, ".suspects li")
+      == ["R-1 Dyson V11 Ann", "R-3 Dyson V11 Released Bo", "R-4 Dyson V11 Bo"]
+
+    office.click("Condemn")
+    expect office.texts(css("nav .badge")) == ["3"] and office.is_visible("Condemned")
+    expect becomes_true(15s, () => bench.texts(css("nav .badge")) == ["2"])
+    expect words_in(bench, ".job header") == ["R-3 Dyson V11 Retest", "R-4 Dyson V11 Retest"]
+    expect bench.texts(css(".doubt small"))
+      == ["It was released. Fetch it back.", "Test it with another charger."]
+    expect bench.is_disabled("Release R-3")
+  })
+}
+
+test "a grader follows a retest through to a pass" {
+  play(() => {
+    (lee, ann, _) = after_three_fails()
+    lee.send(checking(lee, "CH-01", :faulty))
+    tab = ann.open_tab("/")
+    tab.click("Find a charger for R-1")
+    expect column_of(tab, 1) == ["BA-01", "CH-02"]
+    tab.click("Borrow CH-02")
+    expect tab.value("Return number") == "R-1"
+    tab.click("Borrow")
+    tab.click("Pass with CH-02")
+    tab.click("Record and hand back")
+    expect words_in(tab, ".job header") == ["R-1 Dyson V11 Passed", "R-2 Dyson V11 Passed"]
+    expect tab.is_enabled("Release R-1") and tab.count(css("nav .badge")) == 0
+  })
+}
+
+test "the list of retests says what came of each" {
+  play(() => {
+    (lee, ann, bo) = after_three_fails()
+    expect lee.open_tab("/retests").count(css("table")) == 0
+    lee.send(checking(lee, "CH-01", :faulty))
+    grade_with(bo, "CH-02", "R-4", :failed)
+    expect not ann.open_tab("/retests").is_visible("Waive R-1")
+
+    tab = lee.open_tab("/retests")
+    expect column_of(tab, 1) == ["R-1", "R-3", "R-4"] and column_of(tab, 3) == ["Ann", "Bo", "Bo"]
+    expect column_of(tab, 6) == ["To retest", "To retest Fetch it back", "Failed again with CH-02"]
+    expect tab.texts(css(".stats dd")) == ["2", "0", "1", "0"]
+
+    grade_with(ann, "CH-02", "R-1", :passed)
+    tab.click("Waive R-3")
+    tab.type("Reason", "Crushed on Friday")
+    tab.click("Waive the retest")
+    expect column_of(tab, 6)
+      == ["Passed with CH-02", "Failed again with CH-02", "Waived by Lee: Crushed on Friday"]
+    expect tab.texts(css(".stats dd")) == ["0", "1", "1", "1"]
+  })
+}
+
+test "a grader who is about to fail a return is stopped if its part has just been condemned" {
+  play(() => {
+    (lee, ann) = (lead_with_stock(), joined("Ann"))
+    _ = ann.send(borrowing("CH-01", "R-1"))
+    tab = ann.open_tab("/")
+    tab.click("Fail with CH-01")
+    lee.send(checking(lee, "CH-01", :faulty))
+    tab.click("Record and hand back")
+    expect tab.is_visible("CH-01 has been found faulty. Test with another part.")
+    tab.click("Cancel")
+    expect becomes_true(15s, () => tab.is_visible("Found faulty. Hand it back."))
+    expect not tab.is_visible("Fail with CH-01")
+  })
+}
