@@ -65,3 +65,17 @@ td small { display: block; color: var(--muted-foreground) }
 /* Parts */
 .actions { display: flex; justify-content: end; gap: .3rem }
 .suspects { max-height: 14rem; overflow: auto }
+
+/* One return or part */
+h1 .badge { vertical-align: middle }
+.facts { display: flex; flex-wrap: wrap; gap: .75rem 3rem }
+.facts dt { color: var(--muted-foreground); font-size: .85rem }
+.facts dd { margin: 0; font-weight: 500 }
+.timeline { display: grid; gap: 0; margin: 0; padding: 0; list-style: none }
+.happening { --dot: var(--input); position: relative; display: grid; gap: .15rem; margin: 0 0 0 .4rem; padding: 0 0 1rem 1.2rem; border-left: 2px solid var(--border); overflow-wrap: anywhere }
+.happening:last-child { border-color: transparent }
+.happening::before { content: ""; position: absolute; top: .25rem; left: -7px; width: 12px; height: 12px; border-radius: 50%; background: var(--dot); box-shadow: 0 0 0 4px var(--background) }
+.happening.good { --dot: var(--success-mark) }
+.happening.bad { --dot: var(--destructive) }
+.happening small { color: var(--muted-foreground) }
+.recall { width: fit-content; margin-block: .3rem; padding: .35rem .6rem; border: 1px solid var(--border); border-radius: var(--radius); background: var(--card) }

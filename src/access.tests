@@ -21,6 +21,7 @@ test "each route keeps users apart" with scenarios {
     :shared("/_calls/reset/*"),
     :shared("/_calls/catalog/*"),
     :shared("/_calls/recalls/*"),
+    :shared("/_calls/returns/*"),
     :shared_input("POST /_calls/lending/borrow", "tag"),
     :shared_reply("POST /_calls/lending/borrow"),  // A refusal names the return's grader.
   ])

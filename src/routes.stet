@@ -12,6 +12,7 @@ import ./recalls
 import ./release
 import ./reset
 import ./retests
+import ./returns
 import ./state { database }
 import ./stock
 import ./verdicts
@@ -35,6 +36,7 @@ pub fn add(edit router: backend.Router) {
   release.add_routes(edit router)
   reset.add_routes(edit router)
   retests.add_routes(edit router)
+  returns.add_routes(edit router)
   stock.add_routes(edit router)
   verdicts.add_routes(edit router)
   backend.add_sign_out(edit router, database)

@@ -42,11 +42,14 @@ pub LoanIndexes is store.Indexes<Text, Booking> {
 // A return is recorded when a part is first asked for in its name.
 pub data Return { model: Model, grader_id: Text, opened_at: Moment, released: Stamp? = none }
 
-pub data ReturnIndexes { open_with: store.Index<Text> }
+pub data ReturnIndexes { open_with: store.Index<Text>, released: store.Index<Moment> }
 
 pub ReturnIndexes is store.Indexes<Text, Return> {
   fn add_keys(edit self, _number: Text, item: Return) {
-    if item.released is none { @open_with.add(item.grader_id) }
+    match item.released {
+      some(stamp) => @released.add(stamp.at)
+      none => @open_with.add(item.grader_id)
+    }
   }
 }
 

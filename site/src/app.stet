@@ -9,6 +9,8 @@ import ./parts_screen
 import ./people_screen
 import ./reset_screens
 import ./retests_screen
+import ./return_screen
+import ./returns_screen
 import ./sign_in { SignInForm }
 
 // The page's settings, which an ordinary app leaves as they are.

@@ -6,13 +6,13 @@ import ../../src/bench { BookedPart, Doubt, Job, Wait }
 import ../../src/lending
 import ./borrow_dialog { announce }
 import ./hand_back_dialog { HandBack }
-import ./pieces { JobBadge, ordinal }
+import ./pieces { JobBadge, ReturnLink, ordinal }
 import ./release_button { ReleaseButton, obstacle }
 
 pub view JobCard(job: Job, bench: Bench?, on.hand_back: HandBack) {
   <li class="job card" tabindex="-1">
     <header>
-      <h3><span class="code">{job.number}</span> <small>{job.model}</small></h3>
+      <h3><ReturnLink number={job.number}/> <small>{job.model}</small></h3>
       <JobBadge job={job}/>
     </header>
     for doubt in job.doubts { <DoubtLine doubt={doubt} job={job}/> }

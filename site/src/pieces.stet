@@ -4,6 +4,10 @@ import ../../share/labels { Kind, Outcome }
 import ../../src/bench { Job }
 import ../../src/catalog { Listing }
 
+pub view ReturnLink(number: Str, ...a) {
+  <a href="/returns/{number}" ...><span class="code">{number}</span></a>
+}
+
 pub view KindLabel(kind: Kind) {
   <span class="kind">
     match kind {

@@ -6,7 +6,7 @@ import ../../src/account
 import ../../src/recalls { Recall, Stage }
 import ../../src/retests
 import ./layout { Field }
-import ./pieces { FormButtons }
+import ./pieces { FormButtons, ReturnLink }
 import ./shell { Shell }
 
 table stage_label(stage: Stage) -> Str {
@@ -59,7 +59,7 @@ view RetestsTable(all: List<Recall>, is_lead: Bool) {
     view cell(recall, field) {
       number = recall.suspect.number
       match field {
-        "suspect.number" => <span class="code">{number}</span>
+        "suspect.number" => <ReturnLink number={number}/>
         "tag" => <span class="code">{recall.tag}</span>
         "raised_at" => "{locale.date_time(recall.raised_at, :month_and_day)}"
         "stage" => <RecallStage recall={recall}/>

@@ -21,6 +21,9 @@ pub view Shell(children: view()) in Layout {
         <a href="/" aria-current={if @section == "" { "page" }}>
           <Icon name={icons.wrench}/>"Bench"
         </a>
+        <a href="/returns" aria-current={if @section == "returns" { "page" }}>
+          <Icon name={icons.package}/>"Returns"
+        </a>
         <a href="/retests" aria-current={if @section == "retests" { "page" }}>
           <Icon name={icons.rotate_ccw}/>"Retests"
           if @retest_count > 0 { <span class="badge warning">"{@retest_count}"</span> }

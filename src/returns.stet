@@ -1,0 +1,77 @@
+// Looking up returns, and the whole story of one.
+import fields
+import server/backend { User }
+import ../share/labels { tidy_code }
+import ./access { Actor }
+import ./account { name_of }
+import ./bench { Job }
+import ./history { Signature, VerdictEntry }
+import ./rows { Return }
+import ./state { State }
+import ./verdicts
+
+pub type Status = retest | testing | waiting | on_bench | released
+
+pub data Summary { job: Job, grader: Text, status: Status }
+
+pub Summary is fields.Fields
+
+const max_released = 200
+const max_found = 50
+
+fn summary(db: State, number: Str, item: Return) -> Summary {
+  job = bench.job(db, number, item)
+  Summary { grader: name_of(db, item.grader_id), status: status(item, job), job }
+}
+
+fn status(item: Return, job: Job) -> Status {
+  if item.released is not none { return :released }
+  if not job.doubts.is_empty() { return :retest }
+  if not job.loans.is_empty() { return :testing }
+  if job.waits.is_empty() { :on_bench } else { :waiting }
+}
+
+export query list(_: User, db: State, search: Text) -> List<Summary> {
+  worth_listing(db, search).map((number, item) => summary(db, number, item))
+}
+
+// Every open return and the latest released ones, with any older whose number starts with `search`.
+fn worth_listing(db: State, search: Str) -> Map<Text, Return> {
+  open = db.returns.all_by(it => it.open_with).to_list()
+  recent = db.returns.all_by(it => it.released).reversed().limit(max_released).to_list()
+  found = if search.is_blank() {
+    []
+  } else {
+    db.returns.all().with_prefix(tidy_code(search)).limit(max_found).to_list()
+  }
+
+  Map.of(open + recent + found, it => it)
+}
+
+// `counts` is false once there's a newer verdict with the same kind of part.
+pub data Step { entry: VerdictEntry, counts: Bool }
+
+pub data Story {
+  summary: Summary,
+  opened_at: Moment,
+  released: Signature?,
+  steps: List<Step>,
+  may_manage: Bool,
+}
+
+export query story(user: User, db: State, number: Text) -> Story {
+  tidy = tidy_code(number)
+  item = access.find_return(db, tidy)
+  ids = db.verdicts.all_with_key(it => it.return_number, tidy).keys()
+  recorded = verdicts.of_return(db, tidy)
+  Story {
+    summary: summary(db, tidy, item),
+    opened_at: item.opened_at,
+    released: item.released.map(stamp => history.signature(db, stamp)),
+    steps: List.filled_by(ids.size, i => Step {
+      entry: history.entry(db, ids[i], recorded[i]),
+      counts: verdicts.counts(recorded, i),
+    }),
+    may_manage: Actor.of_user(user).may_manage(item.grader_id),
+  }
+}
