@@ -20,6 +20,7 @@ test "each route keeps users apart" with scenarios {
     :shared("/_calls/account/join"),
     :shared("/_calls/reset/*"),
     :shared("/_calls/catalog/*"),
+    :shared("/_calls/history/*"),
     :shared("/_calls/recalls/*"),
     :shared("/_calls/returns/*"),
     :shared_input("POST /_calls/lending/borrow", "tag"),

@@ -6,6 +6,7 @@ import ./account_mail
 import ./bench
 import ./catalog
 import ./checks
+import ./history
 import ./lending
 import ./people
 import ./recalls
@@ -30,6 +31,7 @@ pub fn add(edit router: backend.Router) {
   bench.add_routes(edit router)
   catalog.add_routes(edit router)
   checks.add_routes(edit router)
+  history.add_routes(edit router)
   lending.add_routes(edit router)
   people.add_routes(edit router)
   recalls.add_routes(edit router)

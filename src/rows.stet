@@ -70,6 +70,7 @@ pub data Verdict {
 // `reached_in` and `failed_in` are by a part's tag and round.
 pub data VerdictIndexes {
   return_number: store.Index<Text>,
+  tag: store.Index<Text>,
   reached_in: store.Index<(Text, Int)>,
   failed_in: store.Index<(Text, Int)>,
 }
@@ -77,6 +78,7 @@ pub data VerdictIndexes {
 pub VerdictIndexes is store.Indexes<Text, Verdict> {
   fn add_keys(edit self, _id: Text, verdict: Verdict) {
     @return_number.add(verdict.return_number)
+    @tag.add(verdict.tag)
     @reached_in.add((verdict.tag, verdict.round))
     if verdict.grade is :failed { @failed_in.add((verdict.tag, verdict.round)) }
   }

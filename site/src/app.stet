@@ -5,6 +5,7 @@ import site
 import ./account_screen
 import ./bench_screen
 import ./layout { Doorway }
+import ./part_screen
 import ./parts_screen
 import ./people_screen
 import ./reset_screens

@@ -6,7 +6,7 @@ import ../../share/labels { Model, tidy_code }
 import ../../share/models
 import ../../src/catalog { Listing }
 import ./borrow_dialog { is_free }
-import ./pieces { KindLabel, Whereabouts }
+import ./pieces { KindLabel, PartLink, Whereabouts }
 
 const max_suggestions = 8
 
@@ -38,7 +38,7 @@ pub view Finder(parts: List<Listing>, edit search: Text, on.borrow: Text) {
     <data_table.Table table={@table} label="Known-good parts" empty="Try fewer words.">
       view cell(part, field) {
         match field {
-          "tag" => <span class="code">{part.tag}</span>
+          "tag" => <PartLink tag={part.tag}/>
           "kind" => <KindLabel kind={part.kind}/>
           "details.name" => <div>
             {part.details.name}<small>{part.details.fits.join(", ")}</small>

@@ -7,7 +7,7 @@ import ../../src/stock
 import ./check_dialog { CheckDialog }
 import ./part_forms { EditPartDialog, NewPartDialog }
 import ./part_health { FailRate, HealthStats, NextCheck }
-import ./pieces { KindLabel, Whereabouts }
+import ./pieces { KindLabel, PartLink, Whereabouts }
 import ./shell { Shell }
 
 view PartsScreen() at "/parts" in Shell {
@@ -63,7 +63,7 @@ view PartsTable(parts: List<Listing>, is_lead: Bool) {
   <DataTable table={@table} label="Parts">
     view cell(part, field) {
       match field {
-        "tag" => <span class="code">{part.tag}</span>
+        "tag" => <PartLink tag={part.tag}/>
         "kind" => <KindLabel kind={part.kind}/>
         "details.name" => "{part.details.name}"
         "where" => <Whereabouts part={part}/>
@@ -71,9 +71,15 @@ view PartsTable(parts: List<Listing>, is_lead: Bool) {
         "check_due" => <NextCheck part={part}/>
         else => if is_lead {
           <div class="actions">
-            <button class="small" aria-label="Check {part.tag}" on.click={@checking_tag = part.tag}>
-              "Check"
-            </button>
+            if part.standing.condition is not :faulty {
+              <button
+                class="small"
+                aria-label="Check {part.tag}"
+                on.click={@checking_tag = part.tag}
+              >
+                "Check"
+              </button>
+            }
             <button
               class="small ghost"
               aria-label="Edit {part.tag}"

@@ -8,6 +8,8 @@ pub view ReturnLink(number: Str, ...a) {
   <a href="/returns/{number}" ...><span class="code">{number}</span></a>
 }
 
+pub view PartLink(tag: Str) { <a href="/parts/{tag}"><span class="code">{tag}</span></a> }
+
 pub view KindLabel(kind: Kind) {
   <span class="kind">
     match kind {

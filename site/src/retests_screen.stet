@@ -6,7 +6,7 @@ import ../../src/account
 import ../../src/recalls { Recall, Stage }
 import ../../src/retests
 import ./layout { Field }
-import ./pieces { FormButtons, ReturnLink }
+import ./pieces { FormButtons, PartLink, ReturnLink }
 import ./shell { Shell }
 
 table stage_label(stage: Stage) -> Str {
@@ -60,7 +60,7 @@ view RetestsTable(all: List<Recall>, is_lead: Bool) {
       number = recall.suspect.number
       match field {
         "suspect.number" => <ReturnLink number={number}/>
-        "tag" => <span class="code">{recall.tag}</span>
+        "tag" => <PartLink tag={recall.tag}/>
         "raised_at" => "{locale.date_time(recall.raised_at, :month_and_day)}"
         "stage" => <RecallStage recall={recall}/>
         "actions" => if is_lead and recall.stage is :open {

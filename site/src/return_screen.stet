@@ -6,7 +6,7 @@ import ../../src/account
 import ../../src/people
 import ../../src/release
 import ../../src/returns { Step, Story }
-import ./pieces { FormButtons, JobBadge }
+import ./pieces { FormButtons, JobBadge, PartLink }
 import ./release_button { ReleaseButton, obstacle }
 import ./returns_screen { status_label }
 import ./shell { Shell }
@@ -53,7 +53,7 @@ view StepHappening(step: Step) {
       if @entry.grade is :passed { "Passed" } else { "Failed" }
     </strong>
     " with {@entry.kind.name} "
-    <span class="code">{@entry.tag}</span>
+    <PartLink tag={@entry.tag}/>
     if not step.counts { " " <span class="badge">"Superseded"</span> }
   </VerdictHappening>
 }
