@@ -50,6 +50,7 @@ test "a part's fails are counted from its last good check" with test_tabs {
     tab = lee.open_tab("/parts")
     expect row_of(tab, "CH-01").contains("3 of 4") and row_of(tab, "CH-02").contains("3 of 6")
     expect tab.texts(css(".stats dd"))[1] == "1" and tab.texts(css(".stats dd"))[3] == "1"
+    expect tab.texts(css(".alert a")) == ["CH-01"]
     tab.click("Check CH-01")
     tab.click("Works")
     expect tab.has_text(css("dialog"), "This confirms the 3 fails recorded with it")
@@ -77,7 +78,7 @@ test "a retired part isn't offered or lent until it passes a check" with test_ta
 
     tab = ann.open_tab("/?model=v11")
     expect column_of(tab, 1) == ["BA-01", "CH-02"]
-    expect tab.is_visible("Now retired. Use another.") and not tab.is_visible("Pick up CH-01")
+    expect tab.is_visible("Now retired. Use another.") and not tab.is_visible("Pick up")
     expect ann.send(borrowing("CH-01", "R-2")) fails e
       and e.message.starts_with("CH-01 has been retired.")
     lee.send(checking(lee, "CH-01", :good))

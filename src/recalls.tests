@@ -33,6 +33,7 @@ test "a lead sees what condemning a part will send back, and its graders are the
     expect words_in(bench, ".job header") == ["R-3 Dyson V11 Retest", "R-4 Dyson V11 Retest"]
     expect bench.texts(css(".doubt small"))
       == ["It was released. Fetch it back.", "Test it with another charger."]
+    expect bench.is_visible("2 returns have been sent back to you for a retest.")
     expect bench.is_disabled("Release R-3")
   })
 }

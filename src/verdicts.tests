@@ -26,7 +26,8 @@ test "a part that's handed back is held for the first in its queue" with test_ta
     expect cy.send(borrowing("CH-01", "R-3")) == :queued(2)
     expect cy.send(borrowing("CH-01", "R-3")) == :queued(2)
     expect becomes_true(15s, () => bos_tab.is_visible("Your turn, on shelf A1"))
-    bos_tab.click("Pick up CH-01")
+    expect bos_tab.is_visible("Pick up CH-01")
+    bos_tab.click("Pick up CH-01 for R-2")
     part = listed(lee, "CH-01")
     expect part.loan?.bench == 6 and part.queue.map(place => place.grader) == ["Cy"]
 

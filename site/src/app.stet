@@ -4,7 +4,7 @@ import calls { CallError }
 import site
 import ./account_screen
 import ./bench_screen
-import ./layout { Doorway }
+import ./layout { Doorway, Layout }
 import ./part_screen
 import ./parts_screen
 import ./people_screen
@@ -19,12 +19,16 @@ const config = site.Config {}
 
 // This takes a screen's place if there's no such address, or if a query that the screen awaits is
 // refused.
-view ErrorPage(error: CallError) at else in Doorway {
-  // If a session has just ended, the layout is already offering a sign-in.
-  if error.kind is :signed_out and not Server.session_ended {
-    <SignInForm/>
-  } else {
-    <h1>{error.message}</h1>
-    <a href="/">"Back to the bench"</a>
-  }
+view ErrorPage(error: CallError) at else in Layout {
+  <Doorway>
+    // If a session has just ended, the layout is already offering a sign-in.
+    if error.kind is :signed_out and not Server.session_ended {
+      <SignInForm/>
+    } else {
+      <div class="card stack">
+        <h1>{error.message}</h1>
+        <a href="/">"Back to the bench"</a>
+      </div>
+    }
+  </Doorway>
 }

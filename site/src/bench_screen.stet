@@ -45,11 +45,18 @@ view BenchScreen(edit model: Text = "", edit number: Text = "") at "/" in Shell 
 }
 
 view Jobs(workbench: Workbench, on.hand_back: HandBack) {
+  live retest_count = workbench.jobs.count(job => not job.doubts.is_empty())
+
   <aside class="jobs" aria-label="Your returns">
     <h2>
       "Your returns"
       if workbench.number is some(number) { <small>"Bench {number}"</small> }
     </h2>
+    if @retest_count > 0 {
+      <p class="alert warning" role="status">
+        "{@retest_count.with_noun("return has", "returns have")} been sent back to you for a retest."
+      </p>
+    }
     if workbench.jobs.is_empty() {
       <p class="empty">"Borrow a part against a return's number, and it will show here."</p>
     }

@@ -9,19 +9,29 @@ import ../../src/lending { Placing }
 import ./layout { Field }
 import ./pieces { FormButtons, ordinal }
 
-pub fn is_free(part: Listing) -> Bool { part.loan is none and part.queue.is_empty() }
+// What asking for a part would come to, as far as this screen knows.
+pub table Offer | verb: Str | action_label: Str {
+  free          | "Borrow"  | "Borrow"
+  held          | "Pick up" | "Borrow"
+  taken         | "Queue"   | "Join the queue"
+}
+
+pub fn offer(part: Listing) -> Offer {
+  if part.loan is not none { return :taken }
+  next = part.queue.first() else return :free
+  if next.is_mine { :held } else { :taken }
+}
+
+// The model is filled in only if there's no doubt of it.
+fn likely_model(part: Listing, search: Str) -> Text {
+  if part.details.fits is [only] { return only }
+  if models.matching(part.details.fits, search) is [only] { only } else { "" }
+}
 
 // `search` is what the grader typed to find the part, and `for_return` the return that it's for, if
 // that's known.
 pub view BorrowDialog(part: Listing, search: Str, for_return: Str, workbench: Workbench, on.close) {
-  live likely = models.matching(part.details.fits, search)
-  live preset = if @likely is [only] {
-    only
-  } else if part.details.fits is [only] {
-    only
-  } else {
-    ""
-  }
+  live held_for = if offer(part) is :held { part.queue.first()?.return_number } else { none }
 
   fn borrow(number: Code, model: Model?, bench: Bench) {
     placing = await Server.lending.borrow(part.tag, number, model, bench)
@@ -39,7 +49,7 @@ pub view BorrowDialog(part: Listing, search: Str, for_return: Str, workbench: Wo
       <Field
         label="Return number"
         name="number"
-        value={for_return}
+        value={@held_for else for_return}
         placeholder="Scan or type it"
         autocomplete="off"
         required
@@ -48,7 +58,7 @@ pub view BorrowDialog(part: Listing, search: Str, for_return: Str, workbench: Wo
       <div class="pair">
         <label>
           "Its model"
-          <select name="model" value={@preset}>
+          <select name="model" value={likely_model(part, search)}>
             <option value="">"Choose…"</option>
             for fit in part.details.fits { <option value={fit}>{fit}</option> }
           </select>
@@ -61,15 +71,12 @@ pub view BorrowDialog(part: Listing, search: Str, for_return: Str, workbench: Wo
           required
         />
       </div>
-      if not is_free(part) {
+      if offer(part) is :taken {
         <p class="alert warning">
           "It's taken, so you'll be {ordinal(part.queue.size + 1)} in line."
         </p>
       }
-      <FormButtons
-        action_label={if is_free(part) { "Borrow" } else { "Join the queue" }}
-        on.cancel={on.close()}
-      />
+      <FormButtons action_label={offer(part).action_label} on.cancel={on.close()}/>
     </form>
   </Dialog>
 }

@@ -50,7 +50,13 @@ pub view CheckDialog(part: Listing, on.close) {
           </label>
         }
       </fieldset>
-      if @chosen is some(finding) { <Consequence part={part} finding={finding}/> }
+      if part.loan is some(loan) and @chosen != :faulty {
+        <p class="alert warning">
+          "{loan.grader} has it at bench {loan.bench}. Until it's back, it can only be condemned."
+        </p>
+      } else if @chosen is some(finding) {
+        <Consequence part={part} finding={finding}/>
+      }
       <Field label="Note (optional)" name="note" autocomplete="off"/>
       <FormButtons
         action_label={button_label(@chosen)}

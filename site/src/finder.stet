@@ -5,7 +5,7 @@ import widgets/combobox { Combobox }
 import ../../share/labels { Model, tidy_code }
 import ../../share/models
 import ../../src/catalog { Listing }
-import ./borrow_dialog { is_free }
+import ./borrow_dialog { offer }
 import ./pieces { KindLabel, PartLink, Whereabouts }
 
 const max_suggestions = 8
@@ -25,14 +25,14 @@ pub view Finder(parts: List<Listing>, edit search: Text, on.borrow: Text) {
   live columns = [
     column("tag", "Tag"),
     column("kind", "Kind"),
-    column("details.name", "Part and what it fits", cell_class: "wrap"),
+    column("details.name", "Part", cell_class: "wrap"),
     column("where", "Where", has_data: false),
-    column("waiting", "Waiting", cell_class: "wrap", has_data: false),
+    column("waiting", "Waiting", cell_class: "waiting", has_data: false),
     data_table.actions_column("Borrow", width: 88),
   ]
   live table = data_table.table(@found, part => part.tag, @columns)
 
-  <div class="finder">
+  <div class="finder" class.idle={@search.is_blank()}>
     <ModelSearch search={edit @search} wanted={@wanted}/>
     <p class="muted" role="status">{summary(@found.size, @wanted, @search)}</p>
     <data_table.Table table={@table} label="Known-good parts" empty="Try fewer words.">
@@ -54,9 +54,9 @@ pub view Finder(parts: List<Listing>, edit search: Text, on.borrow: Text) {
 }
 
 view BorrowButton(part: Listing, ...button) {
-  live verb = if is_free(part) { "Borrow" } else { "Queue" }
+  live verb = offer(part).verb
 
-  <button class="small" class.ghost={not is_free(part)} aria-label="{@verb} {part.tag}" ...>
+  <button class="small offer-{offer(part).name}" aria-label="{@verb} {part.tag}" ...>
     {@verb}
   </button>
 }

@@ -12,7 +12,7 @@ import ./release_button { ReleaseButton, obstacle }
 pub view JobCard(job: Job, bench: Bench?, on.hand_back: HandBack) {
   <li class="job card" tabindex="-1">
     <header>
-      <h3><ReturnLink number={job.number}/> <small>{job.model}</small></h3>
+      <h3><ReturnLink number={job.number}/> " " <small>{job.model}</small></h3>
       <JobBadge job={job}/>
     </header>
     for doubt in job.doubts { <DoubtLine doubt={doubt} job={job}/> }
@@ -23,11 +23,16 @@ pub view JobCard(job: Job, bench: Bench?, on.hand_back: HandBack) {
       <WaitLine wait={wait} number={job.number} bench={bench}/>
     }
     <footer>
+      <a class="more" href={search_for(job)} aria-label="Find another part for {job.number}">
+        <Icon name={icons.plus}/>"Part"
+      </a>
       <small>{obstacle(job) else ""}</small>
       <ReleaseButton job={job}/>
     </footer>
   </li>
 }
+
+fn search_for(job: Job) -> Href { "/?model={job.model}&number={job.number}" }
 
 view DoubtLine(doubt: Doubt, job: Job) {
   <div class="line doubt">
@@ -43,7 +48,7 @@ view DoubtLine(doubt: Doubt, job: Job) {
     </p>
     <a
       class="button small"
-      href="/?model={job.model}&number={job.number}"
+      href={search_for(job)}
       aria-label="Find a {doubt.kind.name} for {job.number}"
     >
       "Find one"
@@ -105,7 +110,7 @@ view WaitLine(wait: Wait, number: Str, bench: Bench?) {
     if wait.is_ready and bench is some(here) {
       <button
         class="small primary"
-        aria-label="Pick up {@part.tag}"
+        aria-label="Pick up {@part.tag} for {number}"
         on.click={
           tag = @part.tag
           announce(await Server.lending.borrow(tag, number, none, here), tag, number)

@@ -23,7 +23,7 @@ pub view Layout(children: view()) {
 }
 
 // Goes around the screens that need no account.
-pub view Doorway(children: view()) in Layout {
+pub view Doorway(children: view()) {
   <main class="flow narrow doorway">
     <hgroup>
       <p class="wordmark"><Icon name={icons.plug_zap}/>"Test Parts"</p>
@@ -32,6 +32,8 @@ pub view Doorway(children: view()) in Layout {
     children()
   </main>
 }
+
+pub view DoorwayLayout(children: view()) in Layout {<Doorway>children()</Doorway>}
 
 // An input and its label. If what's typed is refused, Stet puts the reason after the label, inside
 // the div.

@@ -1,6 +1,7 @@
 // Which parts need a lead's attention.
 import locale
 import ../../src/catalog { Listing }
+import ./pieces { PartLink }
 
 // A bench screen stays open for days, and a check falls due with no word from the server.
 var now = Clock.now()
@@ -32,6 +33,14 @@ pub view HealthStats(parts: List<Listing>) {
     <div><dt>"Due for a check"</dt><dd class.warning={@due > 0}>"{@due}"</dd></div>
     <div><dt>"Failing often"</dt><dd class.danger={@suspicious > 0}>"{@suspicious}"</dd></div>
   </dl>
+  for part in parts if is_suspicious(part) {
+    <p class="alert danger">
+      <span>
+        <PartLink tag={part.tag}/>
+        " has failed {part.standing.fail_count} of its {part.verdict_count} tests since it was checked. The fault may be its own."
+      </span>
+    </p>
+  }
 }
 
 pub view FailRate(part: Listing) {

@@ -34,7 +34,7 @@ view PartScreen(tag: Text) at "/parts/{tag}" in Shell {
     <div><dt>"Fits"</dt><dd>{@part.details.fits.join(", ")}</dd></div>
   </dl>
   <div class="columns">
-    <section class="wide">
+    <section>
       <h2>"Checks and verdicts"</h2>
       if @record.events.is_empty() { <p class="muted">"It hasn't been used or checked yet."</p> }
       <ol class="timeline">
