@@ -1,8 +1,10 @@
 import test_tabs { css, role }
 import server/scenarios { anonymous }
 import ./account { joined }
-import ./floor { column_of, lead_with_stock }
+import ./floor { checking, column_of, lead_with_stock }
 import ./main { play }
+import ./rows { Details }
+import ./stock { NewPart }
 
 test "the catalog starts empty, and a visitor can't read it" with scenarios, test_tabs {
   play(() => {
@@ -31,5 +33,16 @@ test "typing a model lists just the parts that fit it" with scenarios, test_tabs
 
     tab.type("Model", "toaster")
     expect tab.is_visible("No known-good part fits “toaster”.") and tab.count(css(".code")) == 0
+  })
+}
+
+test "a model whose only part is condemned isn't offered another model's"
+    with scenarios, test_tabs {
+  play(() => {
+    lee = lead_with_stock()
+    details = Details { name: "Dock", fits: ["Dyson V1"], shelf: "A1" }
+    tag = lee.send(Server.stock.add(NewPart { tag: "X-1", details }))
+    lee.send(checking(lee, tag, :faulty))
+    expect lee.open_tab("/?model=Dyson+V1").is_visible("No known-good part fits “Dyson V1”.")
   })
 }

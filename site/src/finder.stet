@@ -12,7 +12,9 @@ const max_suggestions = 8
 
 pub view Finder(parts: List<Listing>, edit search: Text, on.borrow: Text) {
   live good = parts.filter(part => part.standing.condition is :good)
-  live known = models.distinct(@good.flat_map(part => part.details.fits)).sorted()
+
+  // A model is still known when its last part has gone, or its name would match a longer one.
+  live known = models.distinct(parts.flat_map(part => part.details.fits)).sorted()
   live wanted = models.matching(@known, @search)
   live wanted_keys = Set.of(@wanted.map(model => models.key(model)))
 
