@@ -76,3 +76,32 @@ test "a model isn't guessed when the search leaves a choice" {
     expect words_in(tab, ".job h3") == ["R-1 Dyson V15"]
   })
 }
+
+test "a return is tested and released from the keyboard" {
+  play(() => {
+    lee = lead_with_stock()
+    _ = lee.send(borrowing("BA-01", "R-0"))
+    tab = lee.open_tab("/")
+    tab.type("Model", "v11")
+    for key in ["enter", "j", "j", "j", "k"] { tab.press(key) }
+    expect tab.is_focused("Borrow CH-01")
+    tab.press("enter")
+    tab.type("Return number", "R-1")
+    for key in ["enter", "f", "enter"] { tab.press(key) }
+    expect words_in(tab, ".job header") == ["R-1 Dyson V11 Failed", "R-0 Dyson V11 No verdict"]
+
+    for key in ["r", "enter", "p", "enter", "/"] { tab.press(key) }
+    expect words_in(tab, ".job header") == ["R-0 Dyson V11 Passed"]
+    expect tab.is_focused("Model") and tab.value("Model") == ""
+  })
+}
+
+test "the keys go between screens, and list themselves" {
+  play(() => {
+    tab = lead_with_stock().open_tab("/")
+    for key in ["enter", "g", "c"] { tab.press(key) }
+    expect tab.address() == "/parts"
+    for key in ["g", "t", "?"] { tab.press(key) }
+    expect tab.address() == "/retests" and tab.is_visible("Start a new search")
+  })
+}

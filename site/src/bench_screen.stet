@@ -1,11 +1,14 @@
 // The first screen, where a grader finds a part, and sees the returns that they're working on.
+import widgets/shortcuts
+import ../../share/labels { Grade }
 import ../../src/account
 import ../../src/bench { Workbench }
 import ../../src/catalog
 import ./borrow_dialog { BorrowDialog }
-import ./finder { Finder }
+import ./finder { Finder, step_focus }
 import ./hand_back_dialog { HandBack, HandBackDialog }
 import ./job_card { JobCard }
+import ./keys { BenchKey, bench_commands }
 import ./parts_screen { EmptyCatalog }
 import ./shell { Shell }
 
@@ -16,20 +19,39 @@ view BenchScreen(edit model: Text = "", edit number: Text = "") at "/" in Shell 
   live workbench = await Server.bench.mine()
   var borrowing_tag: Text? = none
   var handing_back: HandBack? = none
+  var listener = shortcuts.Listener()
 
   // A search for another model is for another return.
   live asked_for = @workbench.jobs.first_where(job => job.number == @number and job.model == @model)
 
-  <title>"Bench"</title>
-  <h1 class="sr-only">"Bench"</h1>
-  if @parts.is_empty() {
-    <EmptyCatalog is_lead={@me.is_lead}/>
-  } else {
-    <div class="bench">
-      <Finder parts={@parts} search={edit @model} on.borrow={@borrowing_tag = value}/>
-      <Jobs workbench={@workbench} on.hand_back={@handing_back = value}/>
-    </div>
+  fn run(key: BenchKey) {
+    match key {
+      :search => {
+        @model = ""
+        Window.focus("model")
+      }
+      :next_part => step_focus(1)
+      :previous_part => step_focus(-1)
+      :passed => @handing_back = first_loan(@workbench, :passed)
+      :failed => @handing_back = first_loan(@workbench, :failed)
+
+      // A stray key mustn't release anything, so this leaves the press to Enter.
+      :release => Window.focus_match(".job > footer button:enabled", 0)
+    }
   }
+
+  <title>"Bench"</title>
+  <div on.keydown={if @listener.press(event, bench_commands) is some(key) { run(key) }}>
+    <h1 class="sr-only">"Bench"</h1>
+    if @parts.is_empty() {
+      <EmptyCatalog is_lead={@me.is_lead}/>
+    } else {
+      <div class="bench">
+        <Finder parts={@parts} search={edit @model} on.borrow={@borrowing_tag = value}/>
+        <Jobs workbench={@workbench} on.hand_back={@handing_back = value}/>
+      </div>
+    }
+  </div>
   if @parts.first_where(part => part.tag == @borrowing_tag) is some(part) {
     <BorrowDialog
       part={part}
@@ -42,6 +64,15 @@ view BenchScreen(edit model: Text = "", edit number: Text = "") at "/" in Shell 
   if @handing_back is some(plan) {
     <HandBackDialog plan={plan} on.close={@handing_back = none}/>
   }
+}
+
+fn first_loan(workbench: Workbench, grade: Grade) -> HandBack? {
+  for job in workbench.jobs {
+    part = job.loans.first_where(it => it.condition is :good) else continue
+    return HandBack { job, part, grade }
+  }
+
+  none
 }
 
 view Jobs(workbench: Workbench, on.hand_back: HandBack) {

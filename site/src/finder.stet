@@ -9,6 +9,15 @@ import ./borrow_dialog { offer }
 import ./pieces { KindLabel, PartLink, Whereabouts }
 
 const max_suggestions = 8
+const part_buttons = ".finder tbody button"
+
+// Moves the focus up or down the table's buttons, or to the first if it's elsewhere.
+pub fn step_focus(by: Int) {
+  buttons = Window.find(part_buttons, "aria-label")
+  if buttons.is_empty() { return }
+  next = buttons.find_where(((_, is_focused)) => is_focused).map(at => at + by) else 0
+  Window.focus_match(part_buttons, next.clamp(0, buttons.size - 1))
+}
 
 pub view Finder(parts: List<Listing>, edit search: Text, on.borrow: Text) {
   live good = parts.filter(part => part.standing.condition is :good)
@@ -67,7 +76,7 @@ view BorrowButton(part: Listing, ...button) {
 view ModelSearch(edit search: Text, wanted: List<Model>) {
   live is_unclear = wanted.size > 1 and not @search.is_blank()
 
-  <div class="input">
+  <div class="input" on.keydown.enter.prevent={Window.focus_match(part_buttons, 0)}>
     <Icon name={icons.search}/>
     <Combobox
       id="model"

@@ -33,7 +33,7 @@ pub view Doorway(children: view()) {
   </main>
 }
 
-pub view DoorwayLayout(children: view()) in Layout {<Doorway>children()</Doorway>}
+pub view DoorwayLayout(children: view()) in Layout { <Doorway>children()</Doorway> }
 
 // An input and its label. If what's typed is refused, Stet puts the reason after the label, inside
 // the div.

@@ -2,19 +2,33 @@
 import avatar { Avatar }
 import icons { Icon }
 import router
+import widgets/shortcuts
 import ../../src/account
 import ../../src/recalls
+import ./keys { AppKey, HelpDialog, app_commands }
 import ./layout { Layout }
 
 pub view Shell(children: view()) in Layout {
   live me = await Server.account.me()
   live retest_count = await Server.recalls.open_count()
   live section = router.segments().first() else ""
+  var listener = shortcuts.Listener()
+  var shows_help = false
+
+  fn run(key: AppKey) {
+    match key {
+      :bench => router.push("/")
+      :returns => router.push("/returns")
+      :retests => router.push("/retests")
+      :parts => router.push("/parts")
+      :help => @shows_help = true
+    }
+  }
 
   // The other benches' changes show as they happen.
   task live { await Server.follow_changes() }
 
-  <div class="shell">
+  <div class="shell" on.keydown={if @listener.press(event, app_commands) is some(key) { run(key) }}>
     <header>
       <a class="brand" href="/"><Icon name={icons.plug_zap}/>"Test Parts"</a>
       <nav>
@@ -38,6 +52,15 @@ pub view Shell(children: view()) in Layout {
         }
       </nav>
       <div class="row">
+        <button
+          class="ghost icon wide-only"
+          aria-label="Shortcuts"
+          data-tip="Shortcuts"
+          data-tip-keys="?"
+          on.click={@shows_help = true}
+        >
+          <Icon name={icons.keyboard}/>
+        </button>
         <a class="me" href="/account" aria-label="Your account">
           <Avatar name={@me.name}/>
           <span class="wide-only">{@me.name}<small>{@me.role.name}</small></span>
@@ -46,5 +69,6 @@ pub view Shell(children: view()) in Layout {
       </div>
     </header>
     <main class="flow">children()</main>
+    if @shows_help { <HelpDialog on.close={@shows_help = false}/> }
   </div>
 }

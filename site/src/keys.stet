@@ -1,0 +1,46 @@
+// The keyboard's shortcuts. A grader often has a part in one hand, so the whole round of finding,
+// borrowing, grading and releasing works without the mouse.
+import widgets/dialog { Dialog }
+import widgets/shortcuts { Command, KeyCaps }
+
+pub type BenchKey = search | next_part | previous_part | passed | failed | release
+
+pub const bench_commands: List<Command<BenchKey>> = [
+  Command { id: :search, label: "Start a new search", keys: "/" },
+  Command { id: :next_part, label: "Go to the next part", keys: "j" },
+  Command { id: :previous_part, label: "Go to the previous part", keys: "k" },
+  Command { id: :passed, label: "Pass with the first part that you have", keys: "p" },
+  Command { id: :failed, label: "Fail with the first part that you have", keys: "f" },
+  Command { id: :release, label: "Go to the first return that can be released", keys: "r" },
+]
+
+pub type AppKey = bench | returns | retests | parts | help
+
+// The bench hears these keys too, so none may end with one of its own.
+pub const app_commands: List<Command<AppKey>> = [
+  Command { id: :bench, label: "Go to your bench", keys: "g b" },
+  Command { id: :returns, label: "Go to all returns", keys: "g a" },
+  Command { id: :retests, label: "Go to the retests", keys: "g t" },
+  Command { id: :parts, label: "Go to the catalog of parts", keys: "g c" },
+  Command { id: :help, label: "Show these shortcuts", keys: "?" },
+]
+
+expect app_commands.all(it => not bench_commands.any(own => it.keys.ends_with(own.keys)))
+
+pub view HelpDialog(on.close) {
+  <Dialog class="task" aria-label="Shortcuts" on.close={on.close()}>
+    <hgroup>
+      <h2>"Shortcuts"</h2>
+      <p>
+        "Type a model, and press "
+        <KeyCaps keys="enter"/>
+        " to go to its parts, and again to borrow one."
+      </p>
+    </hgroup>
+    <h3>"On your bench"</h3>
+    <shortcuts.Sheet commands={bench_commands}/>
+    <h3>"Anywhere"</h3>
+    <shortcuts.Sheet commands={app_commands}/>
+    <footer><button on.click={on.close()}>"Close"</button></footer>
+  </Dialog>
+}
