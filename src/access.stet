@@ -12,6 +12,9 @@ import ./state { State }
 pub type Actor { pub readonly id: Text, pub readonly is_lead: Bool }
 
 pub fn Actor.of(tx: Tx) -> Actor {
+  // The rules and the mutations both call this, so only its claim would notice a mistake in it.
+  claim result.id == tx.user_id and result.is_lead == (tx.role > Role.grader.rank())
+
   Actor { id: tx.user_id, is_lead: tx.role >= Role.lead.rank() }
 }
 

@@ -24,6 +24,14 @@ export mutation record(
   finding: Condition,
   note: Note,
 ) {
+  // The trace goes by rounds, so this is what makes a round mean "since its last good check".
+  claim if succeeds {
+    (old db).parts.row(seen.value.tag) is some(was)
+      and db.parts.row(seen.value.tag) is some(now)
+      and now.condition == finding
+      and now.round == was.round + if finding is :good { 1 } else { 0 }
+  }
+
   Actor.of(tx).check_is_lead("check, retire or condemn a part")
   tag = seen.value.tag
   var part = access.part(db, tag)

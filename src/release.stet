@@ -61,7 +61,10 @@ export mutation reassign(edit db: State, edit tx: Tx, number: Text, grader_id: T
   db.returns.put(number, item)
 }
 
+// The rules go by the same indexes as these two checks, so their claims go by the rows instead.
 fn check_has_no_loan(db: State, number: Str) {
+  claim fails == any tag: Text { db.loans.row(tag)?.return_number == number }
+
   if db.loans.count_by(it => it.return_number, number) > 0 {
     tags = db.loans.all_with_key(it => it.return_number, number).keys().join(" and ")
     fail calls.invalid("{number} still has {tags} on loan. Hand that back first.")
@@ -69,6 +72,12 @@ fn check_has_no_loan(db: State, number: Str) {
 }
 
 fn check_has_no_retest(db: State, number: Str) {
+  claim fails == any id: Text {
+    db.retests.row(id) is some(retest)
+      and retest.return_number == number
+      and retest.progress is :open
+  }
+
   if db.retests.count_by(it => it.open_for, number) > 0 {
     fail calls.invalid("{number} failed with a part that was faulty. It has to be retested first.")
   }

@@ -30,6 +30,16 @@ pub fn parts_keep_their_past(before: State, after: State) -> Bool {
     })
 }
 
+// Otherwise an edit could hide a part's fails from the trace.
+pub fn rounds_begin_with_a_check(before: State, after: State) -> Bool {
+  after.parts.all_changes(before.parts, (tag, old_part, part) => {
+    old_part is none
+      or old_part?.round == part?.round
+      or (part?.condition == :good
+        and after.checks.count_under(tag) > before.checks.count_under(tag))
+  })
+}
+
 // A verdict also has to say truly which kind and round it's from, since the trace goes by those.
 pub fn used_parts_are_good(before: State, after: State) -> Bool {
   after.loans.all_changes(before.loans, (tag, _, loan) => {

@@ -43,7 +43,7 @@ fn retest_of(number: Str, tag: Str) -> Retest {
 
 // Ann has CH-1. CH-2 is on its shelf, and Bo and then Cy are waiting for it. CH-3 is free,
 // and Bo's return has failed with it. Ann's and Di's returns failed with BAD, and await retests.
-// Ed has CH-4, and no verdict yet.
+// Bo's failed with it too, but before its last good check. Ed has CH-4, and no verdict yet.
 fn sample_state() -> State {
   var sample = State {}
   for tag in ["CH-1", "CH-2", "CH-3", "CH-4"] { sample.parts.put(tag, charger()) }
@@ -59,6 +59,7 @@ fn sample_state() -> State {
     sample.retests.put(grader, retest_of(grader, "BAD"))
   }
 
+  sample.verdicts.put("v0", Verdict { ..fail_by("bo", "BAD"), round: 0 })
   sample.verdicts.put("v1", fail_by("bo", "CH-3"))
   sample
 }
@@ -88,13 +89,26 @@ fn replace_part(tag: Str, part: Part) -> Text { broken_by("lee", db => db.parts.
 
 test "a part's past is never rewritten" {
   rule = "a part's past is never rewritten"
-  expect replace_part("CH-3", Part { ..charger(), round: 2 }) == ""
   expect replace_part("CH-1", Part { ..charger(), round: 2 }) == rule
   expect replace_part("CH-3", Part { ..charger(), round: each(0, 3) }) == rule
   expect replace_part("CH-3", Part { ..charger(), kind: :remote }) == rule
   expect replace_part("BAD", charger()) == rule
   expect broken_by("lee", db => db.parts.remove("CH-3")) == rule
   expect broken_by("lee", db => db.checks.remove(("CH-3", "c1"))) == rule
+}
+
+fn check_into(part: Part) -> Text {
+  broken_by("lee", db => {
+    db.parts.put("CH-3", part)
+    db.checks.put(("CH-3", "c2"), good_check)
+  })
+}
+
+test "only a good check begins a round" {
+  (rule, next) = ("only a good check begins a round", Part { ..charger(), round: 2 })
+  expect check_into(next) == ""
+  expect replace_part("CH-3", next) == rule
+  expect check_into(Part { ..next, condition: each(:retired, :faulty) }) == rule
 }
 
 test "only a known-good part is used" {
@@ -187,23 +201,24 @@ test "a verdict is never changed" {
 }
 
 // Condemns CH-3, and sends back the fail with it as a retest of `number`.
-fn condemn(number: Str, round: Int = 1) -> Text {
+fn condemn(number: Str) -> Text {
   broken_by("lee", db => {
-    db.parts.put("CH-3", Part { ..charger(), condition: :faulty, round })
+    db.parts.put("CH-3", Part { ..charger(), condition: :faulty })
     db.retests.put("v1", retest_of(number, "CH-3"))
   })
 }
 
 test "a condemned part's fails are all retested" {
   expect condemn("bo") == ""
-  expect replace_part("CH-3", Part { ..charger(), condition: :faulty, round: each(1, 2) })
+  expect replace_part("CH-3", Part { ..charger(), condition: :faulty })
     == "a condemned part's fails are all retested"
 }
 
 test "only a condemned part's fails are retested" {
   rule = "only a condemned part's fails are retested"
-  expect condemn("cy") == rule and condemn("bo", round: 2) == rule
+  expect condemn("cy") == rule
   expect broken_by("lee", db => db.retests.put(each("v1", "v9"), retest_of("bo", "CH-3"))) == rule
+  expect broken_by("lee", db => db.retests.put("v0", retest_of("bo", "BAD"))) == rule
 }
 
 // Ends the retest of `number`. If Ann is asking, she also records the verdict v2 on her return.

@@ -97,6 +97,12 @@ pub State is saved_state.Stored {
       tx.keeps_rule("a part's past is never rewritten", rules.parts_keep_their_past(before, after))
     proved require checks_stay
 
+    by_checks = tx.keeps_rule(
+      "only a good check begins a round",
+      rules.rounds_begin_with_a_check(before, after),
+    )
+    proved require by_checks
+
     only_good =
       tx.keeps_rule("only a known-good part is used", rules.used_parts_are_good(before, after))
     proved require only_good

@@ -34,6 +34,7 @@ pub view CheckDialog(part: Listing, on.close) {
 
   <Dialog class="task" aria-label="Check {part.tag}" on.close={on.close()}>
     <hgroup><h2>"Check {part.tag}"</h2><p>{part.details.name}</p></hgroup>
+    // allow(unchecked-edit): the fields start blank, and add a new check.
     <form key={part.tag} data-never-store="" on.submit={await record(form)}>
       <fieldset name="finding" class="findings">
         <legend>"What did you find?"</legend>
