@@ -16,6 +16,7 @@ pub fn distinct(models: [Model]) -> List<Model> {
 // Returns the models that have every typed word. A model's whole name finds only that one, since a
 // Switch's dock doesn't fit a Switch Lite.
 pub fn matching(models: [Model], typed: Str) -> List<Model> {
+  if typed.is_blank() { return models }
   if find(models, typed) is some(exact) { return [exact] }
   words = typed.words().list().map(word => key(word))
   models.filter(model => words.all(word => key(model).contains(word)))
@@ -33,5 +34,6 @@ expect matching(examples, "v1") == ["Dyson V10", "Dyson V11"]
 expect matching(examples, each("11 dyson", "dysonv11", "v-11")) == ["Dyson V11"]
 expect matching(examples, "switch") == ["Switch"]
 expect matching(examples, "dyson lite").is_empty() and matching(examples, " ") == examples
+expect matching(["-", "V11"], "").size == 2
 expect key("WH-1000 XM4") == key("wh1000xm4") and key("S21+") != key("S21")
 expect distinct([" Dyson V11 ", "Dyson V10", "dyson v-11"]) == ["Dyson V11", "Dyson V10"]

@@ -58,7 +58,7 @@ pub fn job(db: State, number: Str, item: Return) -> Job {
     loans,
     waits,
     doubts,
-    active_at: times.max() else item.opened_at,
+    active_at: item.released?.at else times.max() else item.opened_at,
   }
 }
 

@@ -50,7 +50,9 @@ export mutation reassign(edit db: State, edit tx: Tx, number: Text, grader_id: T
   Actor.of(tx).check_is_lead("move a return to another grader")
   var item = access.find_return(db, number)
   if item.released is not none { fail calls.invalid("{number} has already been released.") }
-  if tx.members.get(grader_id)?.disabled != false {
+  can_sign_in =
+    tx.members.get(grader_id) is some(member) and not member.disabled and not member.invited
+  if not can_sign_in {
     fail calls.invalid("Choose someone who can sign in.", field: "grader_id")
   }
 

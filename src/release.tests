@@ -112,7 +112,8 @@ test "only a lead acts on another's return, and moves it only to someone who can
     }
 
     lee.send(Server.people.set_disabled(cy_id, true))
-    for id in [cy_id, "nobody"] {
+    lee.send(Server.people.invite("Di", "Di@example.com", :grader))
+    for id in [cy_id, id_of(lee, "Di"), "nobody"] {
       expect lee.send(Server.release.reassign("R-1", id)) fails e and e.field == "grader_id"
     }
 

@@ -15,19 +15,19 @@ test "the list shows where each return stands, with the latest first" with test_
     tab = lee.open_tab("/returns")
     expect tab.is_visible("A return is listed once a part is borrowed for it.")
     grade_with(ann, "CH-02", "R-1", :passed)
-    ann.send(releasing("R-1", :passed))
     grade_with(ann, "CH-02", "R-2", :failed)
+    ann.send(releasing("R-1", :passed))
     grade_with(bo, "CH-01", "R-3", :failed)
     lee.send(checking(lee, "CH-01", :faulty))
     _ = bo.send(borrowing("CH-02", "R-4"))
     _ = ann.send(borrowing("CH-02", "R-5"))
 
     tab.reload()
-    expect column_of(tab, 1) == ["R-5", "R-4", "R-3", "R-2", "R-1"]
+    expect column_of(tab, 1) == ["R-5", "R-4", "R-3", "R-1", "R-2"]
     expect column_of(tab, 3) == ["Ann", "Bo", "Bo", "Ann", "Ann"]
     expect column_of(tab, 4)
-      == ["Waiting for a part", "Testing", "Sent back", "Ready to release", "Released"]
-    expect column_of(tab, 5) == ["No verdict", "No verdict", "Retest", "Failed", "Passed"]
+      == ["Waiting for a part", "Testing", "Sent back", "Released", "Ready to release"]
+    expect column_of(tab, 5) == ["No verdict", "No verdict", "Retest", "Passed", "Failed"]
     expect column_of(tab, 6) == ["", "CH-02", "", "", ""]
   })
 }

@@ -23,7 +23,9 @@ view RetestsScreen() at "/retests" in Shell {
   <title>"Retests"</title>
   <hgroup>
     <h1>"Retests"</h1>
-    <p>"These returns failed with a part that was later found faulty."</p>
+    <p>
+      "These returns failed with a part that was later found faulty. Of the retests that have ended, the last 200 are shown."
+    </p>
   </hgroup>
   if @all.is_empty() {
     <p class="empty">

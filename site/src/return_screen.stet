@@ -112,7 +112,7 @@ view MoveDialog(number: Str, on.close) {
         "New grader"
         <select name="grader_id" required autofocus>
           <option value="">"Choose…"</option>
-          for person in @everyone else [] if not person.is_disabled {
+          for person in @everyone else [] if not person.is_disabled and not person.is_invited {
             <option value={person.id}>{person.name}</option>
           }
         </select>
