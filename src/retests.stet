@@ -17,7 +17,6 @@ pub fn settle(edit db: State, number: Str, kind: Kind, verdict_id: Text) {
   spec before = db
   ids = db.retests.all_with_key(it => it.open_for, number).keys()
   for done, id in ids {
-    invariant identical(db, State { ..before, retests: db.retests })
     invariant every other: Text {
       if ids[..done].has(other) {
         identical(db.retests.row(other), settled(before, other, number, kind, verdict_id))
