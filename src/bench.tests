@@ -1,7 +1,9 @@
 import test_tabs { BrowserTab, css }
 import server/scenarios { becomes_true, wait }
 import ./account { joined }
-import ./floor { borrowing, column_of, lead_with_stock, listed, waiting_for, words_in }
+import ./floor {
+  borrowing, column_of, handing_back, lead_with_stock, listed, waiting_for, words_in,
+}
 import ./main { play }
 
 with scenarios, test_tabs
@@ -48,6 +50,29 @@ test "of two graders who both see a part as free, the slower is told their place
     expect words_in(ann, ".line p") == ["CH-01 charger 1st in line"]
     ann.click("Stop waiting for CH-01 for R-1")
     expect waiting_for(lee, "CH-01").is_empty()
+  })
+}
+
+test "a held part is offered only to the first in line, who can pick it up from the table" {
+  play(() => {
+    (lee, ann, bo) = (lead_with_stock(), joined("Ann"), joined("Bo"))
+    _ = lee.send(borrowing("CH-01", "R-1"))
+    _ = ann.send(borrowing("CH-01", "R-2"))
+    lee.send(handing_back(lee, "CH-01", :passed))
+
+    second = bo.open_tab("/?model=v11")
+    second.click("Queue CH-01")
+    expect second.is_visible("It's taken, so you'll be 2nd in line.")
+    second.type("Return number", "R-3")
+    second.type("Your bench", "2")
+    second.click("Join the queue")
+    expect words_in(second, ".line") == ["CH-01 charger 2nd in line Leave"]
+
+    first = ann.open_tab("/")
+    first.click("Pick up CH-01")
+    first.click("Borrow")
+    expect listed(lee, "CH-01").loan?.return_number == "R-2"
+      and waiting_for(lee, "CH-01") == ["R-3"]
   })
 }
 

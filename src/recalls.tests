@@ -3,6 +3,8 @@ import server/scenarios { TestClient, becomes_true }
 import ./account { joined }
 import ./floor { borrowing, checking, column_of, grade_with, lead_with_stock, releasing, words_in }
 import ./main { play }
+import ./people { id_of }
+import ./release
 
 with scenarios, test_tabs
 
@@ -90,5 +92,25 @@ test "a grader who is about to fail a return is stopped if its part has just bee
     tab.click("Cancel")
     expect becomes_true(15s, () => tab.is_visible("Found faulty. Hand it back."))
     expect not tab.is_visible("Fail with CH-01")
+  })
+}
+
+test "a return that has moved goes back to its new grader, and its verdicts keep their author" {
+  play(() => {
+    (lee, ann, bo) = (lead_with_stock(), joined("Ann"), joined("Bo"))
+    for _ in 0..2 { grade_with(ann, "CH-01", "R-1", :failed) }
+    lee.send(Server.release.reassign("R-1", id_of(lee, "Bo")))
+
+    tab = lee.open_tab("/parts")
+    tab.click("Check CH-01")
+    tab.click("Faulty")
+    expect tab.has_text(css("dialog"), "This sends back 1 return that")
+    expect words_in(tab, ".suspects li") == ["R-1 Dyson V11 Bo", "R-1 Dyson V11 Bo"]
+    tab.click("Condemn")
+    expect tab.texts(css(".stats dd"))[0] == "18"
+    expect bo.open_tab("/").is_visible("1 return has been sent back to you for a retest.")
+
+    tab.visit("/returns/R-1")
+    expect tab.texts(css(".happening small")).map(it => Text(it.cut(' ').0)) == ["Ann", "Ann"]
   })
 }

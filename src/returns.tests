@@ -29,6 +29,11 @@ test "the list shows where each return stands, with the latest first" with test_
       == ["Waiting for a part", "Testing", "Sent back", "Released", "Ready to release"]
     expect column_of(tab, 5) == ["No verdict", "No verdict", "Retest", "Passed", "Failed"]
     expect column_of(tab, 6) == ["", "CH-02", "", "", ""]
+
+    tab.type("Search", "r-3")
+    wait(2s)
+    tab.click("R-3")
+    expect tab.address() == "/returns/R-3"
   })
 }
 

@@ -30,8 +30,9 @@ test "a lead adds a part, and then edits it" with test_tabs {
 
     tab.click("Edit BA-7")
     tab.type("Shelf", "B5")
+    tab.type("Days between checks", "30")
     tab.click("Save")
-    expect column_of(tab, 4) == ["Shelf B5"]
+    expect column_of(tab, 4) == ["Shelf B5"] and column_of(tab, 6) == ["Mar 31"]
   })
 }
 
