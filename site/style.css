@@ -9,6 +9,7 @@
 .me { display: flex; align-items: center; gap: .5rem; color: inherit; text-decoration: none; line-height: 1.15 }
 .me small { display: block; color: var(--muted-foreground); text-transform: capitalize }
 .shell nav .badge { background: var(--warning); color: var(--background); font-weight: 600 }
+.list > li { align-items: center; column-gap: .75rem }
 .short-form { max-width: 28rem }
 section { border-top: 1px solid var(--border) }
 
