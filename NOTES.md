@@ -3,7 +3,7 @@
 ## Open questions
 - **Is a return recalled if it has since passed with another part?** The brief says every return that failed, so it is. A lead can waive that retest, with a reason.
 - **Is a return recalled once it has been released?** Yes, since a failed return that's released is on its way to scrap. It's reopened, and marked as one to fetch back. If it's gone for good, a lead waives the retest.
-- **What if a good check was itself wrong,** as with a fault that comes and goes? The trace stops at the last good check, as the brief says, and a check can't be withdrawn. The part's page still lists the older verdicts.
+- **What if a good check was itself wrong,** as with a fault that comes and goes? The trace stops at the last good check, as the brief says, and a check can't be withdrawn. The part's page still lists its last 100 verdicts and checks.
 - **Should a pass with a faulty part be doubted too?** The brief only traces fails, so passes stand.
 
 ## Rules that must always hold
@@ -31,3 +31,18 @@
 - When a part is condemned, every return that failed with it since its last good check goes back to its grader for a retest, and no other does.
 - A return can't be released while it's waiting for a retest.
 - A retest ends only with a new verdict from a part of the same kind, or when a lead waives it and says why.
+
+## Other rules that a user would notice
+- A return is recorded when a part is first asked for in its name, and belongs to that grader. Numbers and tags are letters, digits and dashes, and their case doesn't matter.
+- A model is matched without regard to case, accents, spaces or dashes. Its whole name finds only that model, and not longer ones that begin with it.
+- A part that's handed back is held on its shelf for the first in its queue, until they pick it up or leave, or a lead removes them. A return has at most one place in each queue.
+- A part can be handed back with no verdict, and a return can be released with none.
+- A return's newest verdict with each kind of part is the one that counts, and it has failed if any of those is a fail.
+- A released return can be reopened. One with no verdict and no loan can be discarded, as when its number was mistyped.
+- A return can't be moved to another grader while it has a loan. Releasing, discarding or moving it gives up its places in queues.
+- A retest goes to whoever has the return now. There's one for each fail, and one new verdict ends all of a return's retests for that kind of part. After a retest or a waiver, the return has to be released again.
+- Adding a part counts as its first good check. Its tag and kind can't be changed, and it can't be deleted. A part that has been repaired is added under a new tag.
+- A part that's on loan can be condemned, but not checked as good or retired. Its loan stays until it's handed back.
+- A retired part isn't lent until it passes a check, and its verdicts stand. Those who were waiting for a retired or condemned part are told so on their bench.
+- A part that's overdue for its check is still lent. One that has failed at least three returns since its check, and more than half of those that it tested, is flagged under Parts.
+- The sample stock can only be loaded into an empty catalog.
