@@ -3,7 +3,7 @@ import calls { Seen }
 import server/backend { Tx }
 import ../share/labels { Outcome }
 import ./access { Actor }
-import ./rows { Stamp }
+import ./rows { Return, Stamp }
 import ./state { State }
 import ./verdicts
 
@@ -11,6 +11,14 @@ import ./verdicts
 pub data Releasing { number: Text, outcome: Outcome }
 
 export mutation release(edit db: State, edit tx: Tx, seen: Seen<Releasing>) {
+  claim if succeeds {
+    (old db).returns.row(seen.value.number) is some(was)
+      and was.released is none
+      and db.returns.row(seen.value.number)
+        == some(Return { ..was, released: Stamp { user_id: tx.user_id, at: tx.now } })
+      and touches_only(old db, db, seen.value.number)
+  }
+
   number = seen.value.number
   var item = access.return_to_manage(db, Actor.of(tx), number)
   if item.released is not none { fail calls.invalid("{number} has already been released.") }
@@ -26,7 +34,15 @@ export mutation release(edit db: State, edit tx: Tx, seen: Seen<Releasing>) {
   db.returns.put(number, item)
 }
 
+// The rules can't tell a lead's move from a reopening that takes an open return, so this claim
+// does.
 export mutation reopen(edit db: State, edit tx: Tx, number: Text) {
+  claim if succeeds {
+    (old db).returns.row(number) is some(was)
+      and db.returns.row(number) == some(Return { ..was, released: none })
+      and touches_only(old db, db, number)
+  }
+
   var item = access.return_to_manage(db, Actor.of(tx), number)
   item.released = none
   db.returns.put(number, item)
@@ -34,6 +50,10 @@ export mutation reopen(edit db: State, edit tx: Tx, number: Text) {
 
 // For a mistyped number or model, which would otherwise stand in the way of the real return.
 export mutation discard(edit db: State, edit tx: Tx, number: Text) {
+  claim if succeeds {
+    db.returns.row(number) is none and touches_only(old db, db, number)
+  }
+
   _ = access.return_to_manage(db, Actor.of(tx), number)
   check_has_no_loan(db, number)
   check_has_no_retest(db, number)
@@ -47,6 +67,12 @@ export mutation discard(edit db: State, edit tx: Tx, number: Text) {
 
 // For when a grader has gone home or left. The earlier verdicts stay in their name.
 export mutation reassign(edit db: State, edit tx: Tx, number: Text, grader_id: Text) {
+  claim if succeeds {
+    (old db).returns.row(number) is some(was)
+      and db.returns.row(number) == some(Return { ..was, grader_id })
+      and touches_only(old db, db, number)
+  }
+
   Actor.of(tx).check_is_lead("move a return to another grader")
   var item = access.find_return(db, number)
   if item.released is not none { fail calls.invalid("{number} has already been released.") }
@@ -61,6 +87,12 @@ export mutation reassign(edit db: State, edit tx: Tx, number: Text, grader_id: T
   leave_queues(edit db, number)
   item.grader_id = grader_id
   db.returns.put(number, item)
+}
+
+// Whether nothing differs but this return and the queues.
+spec fn touches_only(before: State, after: State, number: Text) -> Bool {
+  identical(after, State { ..before, returns: after.returns, queues: after.queues })
+    and after.returns.differs_only_at(before.returns, number)
 }
 
 // The rules go by the same indexes as these two checks, so their claims go by the rows instead.

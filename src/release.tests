@@ -4,7 +4,7 @@ import server/scenarios { TestClient }
 import ./account { joined }
 import ./bench
 import ./floor {
-  borrowing, grade_with, handing_back, lead_with_stock, listed, releasing, waiting_for,
+  borrowing, checking, grade_with, handing_back, lead_with_stock, listed, releasing, waiting_for,
 }
 import ./main { play }
 import ./people { id_of, invited }
@@ -119,5 +119,17 @@ test "only a lead acts on another's return, and moves it only to someone who can
 
     lee.send(moving)
     expect on_bench(ann).is_empty() and on_bench(bo) == ["R-1"]
+  })
+}
+
+test "a return that a lead has released or reopened goes back to its grader, not to the lead" {
+  play(() => {
+    (lee, ann) = (lead_with_stock(), joined("Ann"))
+    for number in ["R-1", "R-2", "R-3"] { grade_with(ann, "CH-01", number, :failed) }
+    for number in ["R-1", "R-2"] { lee.send(releasing(number, :failed)) }
+    for number in ["R-2", "R-3"] { lee.send(Server.release.reopen(number)) }
+    expect on_bench(ann) == ["R-2", "R-3"]
+    lee.send(checking(lee, "CH-01", :faulty))
+    expect on_bench(ann) == ["R-1", "R-2", "R-3"] and on_bench(lee).is_empty()
   })
 }

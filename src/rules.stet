@@ -102,6 +102,24 @@ pub fn returns_are_own(before: State, after: State, actor: Actor) -> Bool {
       ))
 }
 
+// A retest goes to the return's grader, so releasing or reopening it mustn't change who that is.
+pub fn returns_move_only_while_open(before: State, after: State) -> Bool {
+  after.returns.all_changes(before.returns, (_, old_item, new_item) => {
+    was = old_item else return true
+    item = new_item else return true
+    item.grader_id == was.grader_id or (was.released is none and item.released is none)
+  })
+}
+
+// Its parts were lent for that model.
+pub fn returns_keep_their_model(before: State, after: State) -> Bool {
+  after.returns.all_changes(before.returns, (_, old_item, new_item) => {
+    was = old_item else return true
+    item = new_item else return true
+    item.model == was.model
+  })
+}
+
 // This can be broken from either side: by lending to a return that has gone, or by letting one go.
 pub fn lent_returns_are_open(before: State, after: State) -> Bool {
   after.loans.all_new_values(
@@ -111,6 +129,19 @@ pub fn lent_returns_are_open(before: State, after: State) -> Bool {
   )
     and after.returns.all_changes(before.returns, (number, _, _) => {
       is_open(after, number) or after.loans.count_by(it => it.return_number, number) == 0
+    })
+}
+
+// So a return can't be moved to another grader while it has a loan.
+pub fn loans_stay_with_their_grader(before: State, after: State) -> Bool {
+  after.loans.all_changes(before.loans, (_, _, new_loan) => {
+    loan = new_loan else return true
+    after.returns.get(loan.return_number)?.grader_id == loan.grader_id
+  })
+    and after.returns.all_changes(before.returns, (number, old_item, item) => {
+      old_item is none
+        or old_item?.grader_id == item?.grader_id
+        or after.loans.count_by(it => it.return_number, number) == 0
     })
 }
 

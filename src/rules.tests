@@ -44,11 +44,16 @@ fn retest_of(number: Str, tag: Str) -> Retest {
 // Ann has CH-1. CH-2 is on its shelf, and Bo and then Cy are waiting for it. CH-3 is free,
 // and Bo's return has failed with it. Ann's and Di's returns failed with BAD, and await retests.
 // Bo's failed with it too, but before its last good check. Ed has CH-4, and no verdict yet.
+// Fay's return has nothing under way, and Gus's has been released.
 fn sample_state() -> State {
   var sample = State {}
   for tag in ["CH-1", "CH-2", "CH-3", "CH-4"] { sample.parts.put(tag, charger()) }
   sample.parts.put("OLD", Part { ..charger(), condition: :retired })
-  for grader in ["ann", "bo", "cy", "di", "ed"] { sample.returns.put(grader, return_of(grader)) }
+  for grader in ["ann", "bo", "cy", "di", "ed", "fay"] {
+    sample.returns.put(grader, return_of(grader))
+  }
+
+  sample.returns.put("gus", Return { ..return_of("gus"), released: stamp })
   sample.loans.put("CH-1", booking("ann"))
   sample.loans.put("CH-4", booking("ed"))
   sample.queues.put("CH-2", [booking("bo"), booking("cy")])
@@ -161,6 +166,29 @@ test "only a lead changes another's return" {
   expect broken_by(each("cy", "lee"), db => release(edit db, "cy")) == ""
   expect broken_by("bo", db => release(edit db, "cy")) == rule
   expect broken_by(each("bo", "cy"), db => db.returns.put("cy", return_of("bo"))) == rule
+}
+
+fn replace_return(number: Str, item: Return) -> Text {
+  broken_by("lee", db => db.returns.put(number, item))
+}
+
+test "only an open return changes hands" {
+  rule = "only an open return changes hands"
+  expect replace_return("fay", return_of("lee")) == ""
+  expect replace_return("fay", Return { ..return_of("lee"), released: stamp }) == rule
+  expect replace_return("gus", return_of("gus")) == ""
+  expect replace_return("gus", Return { ..return_of("lee"), released: each(none, some(stamp)) })
+    == rule
+}
+
+test "a return keeps its model" {
+  other = Return { ..return_of("fay"), model: "V8" }
+  expect broken_by(each("fay", "lee"), db => db.returns.put("fay", other))
+    == "a return keeps its model"
+}
+
+test "a loan belongs to its return's grader" {
+  expect replace_return("ed", return_of("bo")) == "a loan belongs to its return's grader"
 }
 
 test "a return with a loan isn't released" {

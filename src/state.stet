@@ -128,6 +128,16 @@ pub State is saved_state.Stored {
     )
     proved require own_returns
 
+    grader_stays = tx.keeps_rule(
+      "only an open return changes hands",
+      rules.returns_move_only_while_open(before, after),
+    )
+    proved require grader_stays
+
+    model_stays =
+      tx.keeps_rule("a return keeps its model", rules.returns_keep_their_model(before, after))
+    proved require model_stays
+
     own_verdicts = tx.keeps_rule(
       "graders record their own verdicts",
       rules.verdicts_are_own(before, after, actor),
@@ -164,6 +174,12 @@ pub State is saved_state.Stored {
       rules.lent_returns_are_open(before, after),
     )
     proved require nothing_packed
+
+    with_grader = checks.keeps_rule(
+      "a loan belongs to its return's grader",
+      rules.loans_stay_with_their_grader(before, after),
+    )
+    proved require with_grader
 
     nothing_scrapped = checks.keeps_rule(
       "a return with a retest isn't released",

@@ -1,5 +1,5 @@
 // Finding the returns that a faulty part may have failed, and sending them back to their graders.
-import ./rows { Retest, Stamp }
+import ./rows { Retest, Return, Stamp }
 import ./state { State }
 
 // What the trace has to find, in terms of the verdict itself and not of any index.
@@ -25,9 +25,14 @@ spec fn is_sent_back(db: State, id: Text) -> Bool {
 spec fn is_same_or_reopened(before: State, after: State, number: Text) -> Bool {
   identical(after.returns.row(number), before.returns.row(number))
     or (before.returns.row(number) is some(was)
-      and after.returns.row(number) is some(item)
-      and item.grader_id == was.grader_id
-      and item.released is none)
+      and identical(after.returns.row(number), some(Return { ..was, released: none })))
+}
+
+// Whether this return failed with the part in that round.
+spec fn has_suspect(db: State, number: Text, tag: Str, round: Int) -> Bool {
+  any id: Text {
+    is_suspect(db, id, tag, round) and db.verdicts.row(id)?.return_number == number
+  }
 }
 
 // The ids of the fails that were recorded with a part in one round, oldest first.
@@ -42,6 +47,11 @@ pub fn suspects(db: State, tag: Str, round: Int) -> List<Text> {
 pub fn send_back(edit db: State, tag: Str, round: Int, raised: Stamp) {
   claim identical(db, State { ..old db, returns: db.returns, retests: db.retests })
   claim every number: Text { is_same_or_reopened(old db, db, number) }
+  claim every number: Text {
+    identical(db.returns.row(number), (old db).returns.row(number))
+      or has_suspect(old db, number, tag, round)
+  }
+
   claim every id: Text {
     if is_suspect(old db, id, tag, round) {
       is_sent_back(db, id) and (old db).retests.row(id) is none
@@ -55,6 +65,11 @@ pub fn send_back(edit db: State, tag: Str, round: Int, raised: Stamp) {
   for done, id in ids {
     invariant identical(db, State { ..before, returns: db.returns, retests: db.retests })
     invariant every number: Text { is_same_or_reopened(before, db, number) }
+    invariant every number: Text {
+      identical(db.returns.row(number), before.returns.row(number))
+        or has_suspect(before, number, tag, round)
+    }
+
     invariant every other: Text {
       if ids[..done].has(other) {
         is_sent_back(db, other) and before.retests.row(other) is none
