@@ -30,7 +30,13 @@ export mutation record(
       and db.parts.row(seen.value.tag) is some(now)
       and now.condition == finding
       and now.round == was.round + if finding is :good { 1 } else { 0 }
+      and identical(now.details, was.details)
+      and db.parts.differs_only_at((old db).parts, seen.value.tag)
   }
+
+  // A check ends nobody's loan or wait, and only a condemnation sends a return back.
+  claim identical(db.loans, (old db).loans) and identical(db.queues, (old db).queues)
+  claim if finding is not :faulty { identical(db.returns, (old db).returns) }
 
   Actor.of(tx).check_is_lead("check, retire or condemn a part")
   tag = seen.value.tag

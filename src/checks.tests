@@ -1,10 +1,14 @@
+import calls { Edit }
 import test_tabs { BrowserTab, css }
 import server/scenarios { wait }
 import ./account { joined }
+import ./catalog { Listing }
 import ./floor {
   borrowing, checking, column_of, grade_with, handing_back, lead_with_stock, listed, words_in,
 }
 import ./main { play }
+import ./rows { Details }
+import ./stock
 
 with scenarios
 
@@ -66,6 +70,32 @@ test "a good check waits for the part to come back, and for the lead to see its 
     ann.send(handing_back(ann, "CH-01", :failed))
     expect lee.send(check) fails e and e.code == "changed_elsewhere"
     lee.send(checking(lee, "CH-01", :good))
+  })
+}
+
+test "a part that's on loan isn't retired until it's back" {
+  play(() => {
+    lee = lead_with_stock()
+    _ = lee.send(borrowing("CH-01", "R-1", bench: 4))
+    expect lee.send(checking(lee, "CH-01", :retired)) fails e
+      and e.message == "CH-01 is on loan at bench 4. It has to be handed back first."
+    lee.send(handing_back(lee, "CH-01", :failed))
+    lee.send(checking(lee, "CH-01", :retired))
+  })
+}
+
+test "editing or retiring an overdue part doesn't count as a check" {
+  play(() => {
+    lee = lead_with_stock()
+    overdue = listed(lee, "CH-04")
+    moved = Details { ..overdue.details, shelf: "Z9" }
+    _ = lee.send(Server.stock.update("CH-04", Edit.of(overdue.details, moved)))
+    expect listed(lee, "CH-04") == Listing { ..overdue, details: moved }
+
+    lee.send(checking(lee, "CH-04", :retired))
+    _ = lee.send(Server.stock.update("CH-04", Edit.of(moved, overdue.details)))
+    standing = Standing { ..overdue.standing, condition: :retired }
+    expect listed(lee, "CH-04") == Listing { ..overdue, standing, check_due: none }
   })
 }
 

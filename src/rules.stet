@@ -40,6 +40,37 @@ pub fn rounds_begin_with_a_check(before: State, after: State) -> Bool {
   })
 }
 
+// Otherwise an edit could make a retired part known-good, and it would be lent with no check.
+pub fn conditions_follow_checks(before: State, after: State) -> Bool {
+  after.parts.all_changes(before.parts, (tag, old_part, part) => {
+    old_part is none
+      or old_part?.condition == part?.condition
+      or after.checks.count_under(tag) > before.checks.count_under(tag)
+  })
+    and after.checks.all_changes(before.checks, ((tag, _), _, new_check) => {
+      check = new_check else return true
+      part = after.parts.get(tag) else return false
+      part.condition == check.finding
+        and (check.finding is not :good or before.parts.get(tag)?.round != part.round)
+    })
+}
+
+// A part's next check is due by this date, so nothing else may put that off.
+pub fn dates_follow_rounds(before: State, after: State, now: Moment) -> Bool {
+  after.parts.all_changes(before.parts, (_, old_part, new_part) => {
+    was = old_part else return true
+    part = new_part else return true
+    part.checked_at == if part.round == was.round { was.checked_at } else { now }
+  })
+}
+
+// Its grader couldn't record the verdict. Lending a retired part is refused by the next rule.
+pub fn lent_parts_are_not_retired(before: State, after: State) -> Bool {
+  after.parts.all_changes(before.parts, (tag, old_part, part) => {
+    part?.condition != :retired or old_part?.condition == :retired or not after.loans.has(tag)
+  })
+}
+
 // A verdict also has to say truly which kind and round it's from, since the trace goes by those.
 pub fn used_parts_are_good(before: State, after: State) -> Bool {
   after.loans.all_changes(before.loans, (tag, _, loan) => {

@@ -1,6 +1,7 @@
 // These tests break each rule on purpose. The mutations never do, so nothing else would notice if a
 // rule were weakened or removed.
 import server/saved_state
+import ../share/labels { Condition }
 import ./roles { Role }
 import ./rows { Booking, Check, Details, Part, Progress, Retest, Return, Stamp, Verdict }
 
@@ -87,7 +88,8 @@ test "only a lead names someone else" {
 test "only a lead changes the catalog" {
   (user_id, expected) = each(("lee", ""), ("ann", "only a lead changes the catalog"))
   expect broken_by(user_id, db => db.parts.put("CH-9", charger())) == expected
-  expect broken_by(user_id, db => db.checks.put(("CH-3", "c2"), good_check)) == expected
+  still_retired = Check { ..good_check, finding: :retired }
+  expect broken_by(user_id, db => db.checks.put(("OLD", "c2"), still_retired)) == expected
 }
 
 fn replace_part(tag: Str, part: Part) -> Text { broken_by("lee", db => db.parts.put(tag, part)) }
@@ -102,10 +104,10 @@ test "a part's past is never rewritten" {
   expect broken_by("lee", db => db.checks.remove(("CH-3", "c1"))) == rule
 }
 
-fn check_into(part: Part) -> Text {
+fn check_into(part: Part, tag: Str = "CH-3", finding: Condition = :good) -> Text {
   broken_by("lee", db => {
-    db.parts.put("CH-3", part)
-    db.checks.put(("CH-3", "c2"), good_check)
+    db.parts.put(tag, part)
+    db.checks.put((tag, "c2"), Check { ..good_check, finding })
   })
 }
 
@@ -114,6 +116,31 @@ test "only a good check begins a round" {
   expect check_into(next) == ""
   expect replace_part("CH-3", next) == rule
   expect check_into(Part { ..next, condition: each(:retired, :faulty) }) == rule
+}
+
+test "a part is what its last check found" {
+  (rule, retired) =
+    ("a part is what its last check found", Part { ..charger(), condition: :retired })
+  expect check_into(retired, finding: :retired) == ""
+  expect check_into(Part { ..charger(), round: 2 }, tag: "OLD") == ""
+  expect replace_part("OLD", charger()) == rule and replace_part("CH-3", retired) == rule
+  expect check_into(charger(), tag: "OLD", finding: each(:good, :retired)) == rule
+  expect check_into(charger(), finding: each(:good, :retired, :faulty)) == rule
+  expect broken_by("lee", db => db.checks.put(("NONE", "c2"), good_check)) == rule
+}
+
+test "only a good check changes a part's date" {
+  rule = "only a good check changes a part's date"
+  redated = Part { ..charger(), checked_at: Moment.epoch() + 1h }
+  expect replace_part("CH-3", redated) == rule
+  expect check_into(Part { ..redated, condition: :retired }, finding: :retired) == rule
+  expect check_into(Part { ..redated, round: 2 }) == rule  // It isn't the time of the check.
+}
+
+test "a part on loan isn't retired" {
+  expect check_into(Part { ..charger(), condition: :retired }, tag: "CH-1", finding: :retired)
+    == "a part on loan isn't retired"
+  expect check_into(Part { ..charger(), condition: :faulty }, tag: "CH-1", finding: :faulty) == ""
 }
 
 test "only a known-good part is used" {
@@ -232,13 +259,14 @@ test "a verdict is never changed" {
 fn condemn(number: Str) -> Text {
   broken_by("lee", db => {
     db.parts.put("CH-3", Part { ..charger(), condition: :faulty })
+    db.checks.put(("CH-3", "c2"), Check { ..good_check, finding: :faulty })
     db.retests.put("v1", retest_of(number, "CH-3"))
   })
 }
 
 test "a condemned part's fails are all retested" {
   expect condemn("bo") == ""
-  expect replace_part("CH-3", Part { ..charger(), condition: :faulty })
+  expect check_into(Part { ..charger(), condition: :faulty }, finding: :faulty)
     == "a condemned part's fails are all retested"
 }
 

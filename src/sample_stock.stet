@@ -32,6 +32,8 @@ const samples: List<Sample> = [
 
 // By tag. Their last checks are spread over the days before `now`, so that a few are due.
 pub fn parts(now: Moment) -> Map<Text, Part> {
+  claim every _, part in result { part.condition is :good }
+
   var by_tag = Map<Text, Part>()
   for index, it in samples {
     details = Details { name: it.name, fits: it.fits, shelf: it.shelf }

@@ -103,6 +103,22 @@ pub State is saved_state.Stored {
     )
     proved require by_checks
 
+    as_found = tx.keeps_rule(
+      "a part is what its last check found",
+      rules.conditions_follow_checks(before, after),
+    )
+    proved require as_found
+
+    as_dated = tx.keeps_rule(
+      "only a good check changes a part's date",
+      rules.dates_follow_rounds(before, after, tx.now),
+    )
+    proved require as_dated
+
+    not_retired =
+      tx.keeps_rule("a part on loan isn't retired", rules.lent_parts_are_not_retired(before, after))
+    proved require not_retired
+
     only_good =
       tx.keeps_rule("only a known-good part is used", rules.used_parts_are_good(before, after))
     proved require only_good

@@ -12,8 +12,22 @@ pub data NewPart { tag: Code, kind: Kind = :charger, details: Details }
 
 fn tidy(details: Details) -> Details { Details { ..details, fits: models.distinct(details.fits) } }
 
+// Whether nothing differs but this part.
+spec fn touches_only(before: State, after: State, tag: Text) -> Bool {
+  identical(after, State { ..before, parts: after.parts })
+    and after.parts.differs_only_at(before.parts, tag)
+}
+
 // Returns the tag as it's saved.
 export mutation add(edit db: State, edit tx: Tx, part: NewPart) -> Text {
+  // Adding a part counts as its first good check, and never replaces another.
+  claim if succeeds {
+    (old db).parts.row(result) is none
+      and db.parts.row(result) is some(added)
+      and identical(added, Part { kind: part.kind, details: added.details, checked_at: tx.now })
+      and touches_only(old db, db, result)
+  }
+
   Actor.of(tx).check_is_lead("add a part")
   tag = tidy_code(part.tag)
   if db.parts.has(tag) {
@@ -25,6 +39,12 @@ export mutation add(edit db: State, edit tx: Tx, part: NewPart) -> Text {
 }
 
 export mutation update(edit db: State, edit tx: Tx, tag: Text, change: Edit<Details>) -> Details {
+  claim if succeeds {
+    (old db).parts.row(tag) is some(was)
+      and identical(db.parts.row(tag), some(Part { ..was, details: result }))
+      and touches_only(old db, db, tag)
+  }
+
   Actor.of(tx).check_is_lead("edit a part")
   var part = access.part(db, tag)
   part.details = tidy(change.over(part.details))
@@ -38,5 +58,9 @@ export mutation load_samples(edit db: State, edit tx: Tx) {
     fail calls.invalid("The catalog already has parts, so the samples weren't added.")
   }
 
-  for tag, part in sample_stock.parts(tx.now) { db.parts.put(tag, part) }
+  for tag, part in sample_stock.parts(tx.now) {
+    invariant every other: Text { db.parts.row(other)?.condition != :retired }
+
+    db.parts.put(tag, part)
+  }
 }
