@@ -37,3 +37,15 @@ expect matching(examples, "dyson lite").is_empty() and matching(examples, " ") =
 expect matching(["-", "V11"], "").size == 2
 expect key("WH-1000 XM4") == key("wh1000xm4") and key("S21+") != key("S21")
 expect distinct([" Dyson V11 ", "Dyson V10", "dyson v-11"]) == ["Dyson V11", "Dyson V10"]
+expect key("Pokémon GO Plus") == key("pokemon go plus")
+
+// The proofs that a part fits go by `key`, so they can't tell if it confuses two models.
+test "models that differ in a letter, a digit or a sign have different keys" {
+  different = [
+    "V1", "V10", "V11", "V1.1", "V11+", "V11s", "V110", "V01", "11V", "W11", "Dyson V11",
+    "Dyson V11 Absolute", "Dyson V11 Absolute Extra Pro", "Dyson V11 Absolute Extra Plus", "小米",
+    "华为",
+  ]
+
+  expect Set.of(different.map(model => key(model))).size == different.size
+}

@@ -20,6 +20,24 @@ export mutation borrow(
   model: Model?,
   bench: Bench,
 ) -> Placing {
+  claim succeeds == may_ask(old db, tx.user_id, tag, tidy_code(number), model)
+
+  // The rules go by the return's saved model, so that has to be the one that was typed.
+  claim if succeeds and model is some(typed) {
+    db.returns.row(tidy_code(number)) is some(item) and is_same_model(item.model, typed)
+  }
+
+  // The reply is true, and is about this part and this return.
+  claim if succeeds {
+    match result {
+      :lent => db.loans.row(tag) is some(loan)
+        and loan.return_number == tidy_code(number)
+        and loan.bench == bench
+      :queued(place) => 1 <= place <= db.queue(tag).size
+        and db.queue(tag)[place - 1].return_number == tidy_code(number)
+    }
+  }
+
   actor = Actor.of(tx)
   return_number = tidy_code(number)
   part = access.good_part(db, tag)
@@ -36,6 +54,23 @@ export mutation borrow(
   booking = Booking { id: tx.new_id(), return_number, grader_id: actor.id, bench, since: tx.now }
   lend_or_queue(edit db, tag, booking)
 }
+
+// Whether a request has to get either a loan or a place.
+spec fn may_ask(db: State, user_id: Text, tag: Text, number: Text, model: Model?) -> Bool {
+  part = db.parts.row(tag) else return false
+  if part.condition is not :good or db.loans.row(tag)?.return_number == number { return false }
+  item = db.returns.row(number) else return model is some(typed) and fits(part, typed)
+  item.grader_id == user_id
+    and item.released is none
+    and fits(part, item.model)
+    and (model is none or (model is some(typed) and is_same_model(typed, item.model)))
+}
+
+spec fn fits(part: Part, model: Str) -> Bool {
+  any listed in part.details.fits { is_same_model(listed, model) }
+}
+
+spec fn is_same_model(a: Str, b: Str) -> Bool { models.key(a) == models.key(b) }
 
 fn new_return(tx: Tx, part: Part, model: Model?) -> Return {
   given = model else fail calls.invalid("Say which model this return is.", field: "model")

@@ -1,8 +1,11 @@
+import calls { Edit }
 import tasks
 import server/scenarios { kill, start }
 import ./account { joined }
-import ./floor { borrowing, lead_with_stock, listed, waiting_for }
+import ./floor { borrowing, handing_back, lead_with_stock, listed, waiting_for }
 import ./main { play }
+import ./rows { Details }
+import ./stock
 
 with scenarios
 
@@ -53,6 +56,22 @@ test "a part is lent only for a model that it fits, and for the grader's own ret
     expect lee.send(borrowing("BA-01", "R-1")) fails e
       and e.message.starts_with("Ann is grading R-1.")
     expect ann.send(Server.lending.borrow("BA-01", "R-1", none, 1)) is :lent
+  })
+}
+
+test "a part that no longer fits isn't lent, even to the first in its queue" {
+  play(() => {
+    lee = lead_with_stock()
+    for number in ["R-1", "R-2"] { _ = lee.send(borrowing("CH-01", number)) }
+    seen = listed(lee, "CH-01").details
+    _ = lee.send(Server.stock.update("CH-01", Edit.of(seen, Details {
+      ..seen,
+      fits: ["Dyson V1"],
+    })))
+
+    lee.send(handing_back(lee, "CH-01", none))
+    expect lee.send(borrowing("CH-01", "R-2")) fails e
+      and e.message == "This part doesn't fit the Dyson V11."
   })
 }
 

@@ -1,5 +1,6 @@
 // What every change has to obey. Each function compares the State before a change with the State
 // after it, and `State.rules` refuses the change unless all of them are true.
+import ../share/models
 import ./access { Actor }
 import ./rows { Retest }
 import ./state { State }
@@ -97,6 +98,16 @@ pub fn loans_are_own(before: State, after: State, actor: Actor) -> Bool {
       loan = new_loan else return true
       loan.grader_id == actor.id and after.returns.get(loan.return_number)?.grader_id == actor.id
     })
+}
+
+// This is about the moment of lending, since a lead may edit a part's models while it's out.
+pub fn lent_parts_fit(before: State, after: State) -> Bool {
+  after.loans.all_changes(before.loans, (tag, _, new_loan) => {
+    loan = new_loan else return true
+    part = after.parts.get(tag) else return false
+    item = after.returns.get(loan.return_number) else return false
+    part.details.fits.any(model => models.key(model) == models.key(item.model))
+  })
 }
 
 pub fn loans_go_in_turn(before: State, after: State) -> Bool {

@@ -1,7 +1,7 @@
 // These tests break each rule on purpose. The mutations never do, so nothing else would notice if a
 // rule were weakened or removed.
 import server/saved_state
-import ../share/labels { Condition }
+import ../share/labels { Condition, Model }
 import ./roles { Role }
 import ./rows { Booking, Check, Details, Part, Progress, Retest, Return, Stamp, Verdict }
 
@@ -163,6 +163,19 @@ test "graders borrow for their own returns" {
   expect broken_by("bo", db => db.loans.put("CH-3", for_anns_return)) == rule
   expect broken_by(each("ann", "lee"), db => db.loans.remove("CH-1")) == ""
   expect broken_by("bo", db => db.loans.remove("CH-1")) == rule
+}
+
+// Hal borrows CH-3 for a new return.
+fn borrow_for(model: Model) -> Text {
+  broken_by("hal", db => {
+    db.returns.put("hal", Return { ..return_of("hal"), model })
+    db.loans.put("CH-3", booking("hal"))
+  })
+}
+
+test "a part is lent for a model that it fits" {
+  expect borrow_for(each("V11", "v-11")) == ""
+  expect borrow_for(each("V8", "V1", "V11+", "-")) == "a part is lent for a model that it fits"
 }
 
 test "nobody jumps the queue" {

@@ -133,6 +133,10 @@ pub State is saved_state.Stored {
     )
     proved require own_loans
 
+    fitting =
+      tx.keeps_rule("a part is lent for a model that it fits", rules.lent_parts_fit(before, after))
+    proved require fitting
+
     in_turn = tx.keeps_rule("nobody jumps the queue", rules.loans_go_in_turn(before, after))
     proved require in_turn
 
