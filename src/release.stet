@@ -3,7 +3,8 @@ import calls { Seen }
 import server/backend { Tx }
 import ../share/labels { Outcome }
 import ./access { Actor }
-import ./rows { Return, Stamp }
+import ./rows { Booking, Return, Stamp }
+import ./rules
 import ./state { State }
 import ./verdicts
 
@@ -119,9 +120,28 @@ fn check_has_no_retest(db: State, number: Str) {
 
 // Otherwise a part would be held for a return that has gone.
 fn leave_queues(edit db: State, number: Str) {
-  for tag in db.queues.all().keys() {
+  claim identical(db, State { ..old db, queues: db.queues })
+  claim every tag: Text { identical(db.queue(tag), without(old db.queue(tag), number)) }
+
+  spec before = db
+  tags = db.queues.all().keys()
+  for done, tag in tags {
+    invariant every other: Text {
+      if tags[..done].has(other) {
+        identical(db.queue(other), without(before.queue(other), number))
+      } else {
+        identical(db.queue(other), before.queue(other))
+      }
+    }
+
     queue = db.queue(tag)
     staying = queue.filter(place => place.return_number != number)
     if staying.size < queue.size { db.set_queue(tag, staying) }
   }
+}
+
+spec fn without(queue: [Booking], number: Str) -> [Booking] {
+  claim if rules.has_no_repeat(queue) { rules.has_no_repeat(result) }
+
+  queue.filter(place => place.return_number != number)
 }

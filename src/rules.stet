@@ -2,7 +2,7 @@
 // after it, and `State.rules` refuses the change unless all of them are true.
 import ../share/models
 import ./access { Actor }
-import ./rows { Retest }
+import ./rows { Booking, Retest }
 import ./state { State }
 
 pub fn names_are_own(before: State, after: State, actor: Actor) -> Bool {
@@ -129,6 +129,70 @@ pub fn queues_keep_order(before: State, after: State, actor: Actor) -> Bool {
       and joined.all(place => place.grader_id == actor.id)
       and old_queue.all(place => queue.has(place) or actor.is_lead or place.grader_id == actor.id)
   })
+}
+
+// What's true of every queue that's saved. Some rules' proofs rest on this.
+pub spec fn has_sound_queues(db: State) -> Bool {
+  every tag: Text {
+    has_no_repeat(db.queue(tag))
+      and every place in db.queue(tag) { is_on_bench(db, place.return_number, place.grader_id) }
+  }
+}
+
+pub proof fn new_state_has_sound_queues() { claim has_sound_queues(State {}) }
+
+// The same, for the rows that a server starts with. The two rules below test this too, but the
+// prover can't see that through `all_changes`.
+pub fn all_queues_are_sound(db: State) -> Bool {
+  claim if result { has_sound_queues(db) }
+
+  for tag in db.queues.all().keys() {
+    queue = db.queue(tag)
+    if not has_no_repeat(queue) { return false }
+    if not queue.all(place => is_on_bench(db, place.return_number, place.grader_id)) {
+      return false
+    }
+  }
+
+  true
+}
+
+// Otherwise a part would be held for a return that has gone, or for someone who can't pick it up.
+// The queues are only searched for a return that has just left its grader's bench.
+pub fn places_are_for_open_returns(before: State, after: State) -> Bool {
+  after.queues.all_changes(before.queues, (_, _, new_queue) => {
+    queue = new_queue else return true
+    queue.all(place => is_on_bench(after, place.return_number, place.grader_id))
+  })
+    and after.returns.all_changes(before.returns, (number, old_item, _) => {
+      was = old_item else return true
+      was.released is not none
+        or is_on_bench(after, number, was.grader_id)
+        or after.queues.all().values().all(queue => queue.all(it => it.return_number != number))
+    })
+}
+
+fn is_on_bench(db: State, number: Str, grader_id: Str) -> Bool {
+  db.returns.get(number) is some(item) and item.released is none and item.grader_id == grader_id
+}
+
+pub fn places_are_not_repeated(before: State, after: State) -> Bool {
+  after.queues.all_changes(before.queues, (_, _, new_queue) => {
+    queue = new_queue else return true
+    has_no_repeat(queue)
+  })
+}
+
+pub fn has_no_repeat(queue: [Booking]) -> Bool {
+  claim result == every i in 0..queue.size {
+    every j in 0..i { queue[j].return_number != queue[i].return_number }
+  }
+
+  for index, place in queue {
+    if queue[..index].any(ahead => ahead.return_number == place.return_number) { return false }
+  }
+
+  true
 }
 
 // ## Returns

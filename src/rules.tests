@@ -201,9 +201,31 @@ fn release(edit db: State, number: Str) {
   _ = db.returns.update(number, item => { item.released = stamp })
 }
 
+test "a place belongs to an open return and its grader" {
+  rule = "a place belongs to an open return and its grader"
+  expect broken_by(each("cy", "lee"), db => release(edit db, "cy")) == rule
+  expect broken_by(each("cy", "lee"), db => db.returns.remove("cy")) == rule
+  expect replace_return("cy", return_of("fay")) == rule
+  place = Booking { ..booking("gus"), return_number: each("gus", "fay", "none") }
+  expect broken_by("gus", db => db.set_queue("CH-1", [copy place])) == rule
+  released_and_left = broken_by("cy", db => {
+    release(edit db, "cy")
+    db.set_queue("CH-2", [booking("bo")])
+  })
+
+  expect released_and_left == ""
+}
+
+test "a return has one place in a queue" {
+  again = Booking { ..booking("bo"), id: "again" }
+  expect broken_by("bo", db => db.set_queue("CH-1", [copy again])) == ""
+  expect broken_by("bo", db => db.set_queue("CH-2", [booking("bo"), booking("cy"), copy again]))
+    == "a return has one place in a queue"
+}
+
 test "only a lead changes another's return" {
   rule = "only a lead changes another's return"
-  expect broken_by(each("cy", "lee"), db => release(edit db, "cy")) == ""
+  expect broken_by(each("fay", "lee"), db => release(edit db, "fay")) == ""
   expect broken_by("bo", db => release(edit db, "cy")) == rule
   expect broken_by(each("bo", "cy"), db => db.returns.put("cy", return_of("bo"))) == rule
 }

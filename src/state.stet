@@ -185,6 +185,11 @@ pub State is saved_state.Stored {
       rules.retests_end_properly(before, after, actor),
     )
     proved require ended_well
+
+    // No mutation can break the invariants about queues. Only tests skip this proof.
+    if not tx.skips_proof {
+      proved require if rules.has_sound_queues(before) { rules.has_sound_queues(after) }
+    }
   }
 
   // These are kept in the same way, and a new release also tests them on the rows that it finds.
@@ -206,5 +211,24 @@ pub State is saved_state.Stored {
       rules.doubted_returns_are_open(before, after),
     )
     proved require nothing_scrapped
+
+    checks.guard_rule(
+      "a place belongs to an open return and its grader",
+      rules.places_are_for_open_returns(before, after),
+    )
+
+    checks.guard_rule(
+      "a return has one place in a queue",
+      rules.places_are_not_repeated(before, after),
+    )
+
+    checks.guard_rule(
+      "the queues are sound to begin with",
+      before.queues.size() > 0 or rules.all_queues_are_sound(after),
+    )
+
+    proved require if rules.has_sound_queues(before) and checks.have_passed() {
+      rules.has_sound_queues(after)
+    }
   }
 }
