@@ -132,6 +132,17 @@ fn lend_or_queue(edit db: State, tag: Str, booking: Booking) -> Placing {
 }
 
 export mutation leave_queue(edit db: State, edit tx: Tx, tag: Text, booking_id: Text) {
+  // The rules let a lead remove anyone, so this says that only the one who was named goes.
+  spec waiting = old db.queue(tag)
+  claim if succeeds {
+    any i in 0..waiting.size {
+      waiting[i].id == booking_id and db.queue(tag) == waiting[..i] + waiting[i + 1..]
+    }
+  }
+
+  claim identical(db, State { ..old db, queues: db.queues })
+  claim db.queues.differs_only_at((old db).queues, tag)
+
   var queue = db.queue(tag)
   _ = queue.remove(access.place_to_give_up(queue, Actor.of(tx), booking_id))
   db.set_queue(tag, queue)

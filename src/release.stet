@@ -42,6 +42,7 @@ export mutation reopen(edit db: State, edit tx: Tx, number: Text) {
     (old db).returns.row(number) is some(was)
       and db.returns.row(number) == some(Return { ..was, released: none })
       and touches_only(old db, db, number)
+      and identical(db.queues, (old db).queues)
   }
 
   var item = access.return_to_manage(db, Actor.of(tx), number)
@@ -90,10 +91,14 @@ export mutation reassign(edit db: State, edit tx: Tx, number: Text, grader_id: T
   db.returns.put(number, item)
 }
 
-// Whether nothing differs but this return and the queues.
+// Whether nothing differs but this return and its own places in queues.
 spec fn touches_only(before: State, after: State, number: Text) -> Bool {
   identical(after, State { ..before, returns: after.returns, queues: after.queues })
     and after.returns.differs_only_at(before.returns, number)
+    and every tag: Text {
+      identical(after.queue(tag), before.queue(tag))
+        or identical(after.queue(tag), without(before.queue(tag), number))
+    }
 }
 
 // The rules go by the same indexes as these two checks, so their claims go by the rows instead.
@@ -141,7 +146,9 @@ fn leave_queues(edit db: State, number: Str) {
 }
 
 spec fn without(queue: [Booking], number: Str) -> [Booking] {
-  claim if rules.has_no_repeat(queue) { rules.has_no_repeat(result) }
+  claim if rules.has_no_repeat(queue) {
+    rules.has_no_repeat(result) and rules.keeps_order(queue, result)
+  }
 
   queue.filter(place => place.return_number != number)
 }

@@ -123,12 +123,28 @@ pub fn loans_go_in_turn(before: State, after: State) -> Bool {
 pub fn queues_keep_order(before: State, after: State, actor: Actor) -> Bool {
   after.queues.all_changes(before.queues, (tag, _, _) => {
     (old_queue, queue) = (before.queue(tag), after.queue(tag))
-    stayed = old_queue.filter(place => queue.has(place))
-    joined = queue.filter(place => not old_queue.has(place))
-    queue == stayed + joined
-      and joined.all(place => place.grader_id == actor.id)
+    keeps_order(old_queue, queue)
+      and queue.all(place => old_queue.has(place) or place.grader_id == actor.id)
       and old_queue.all(place => queue.has(place) or actor.is_lead or place.grader_id == actor.id)
   })
+}
+
+// Whether each place that was there before is behind one that was already ahead of it.
+pub fn keeps_order(old_queue: [Booking], queue: [Booking]) -> Bool {
+  claim result == every now in 1..queue.size {
+    every was in 0..old_queue.size {
+      if old_queue[was] == queue[now] {
+        any ahead in 0..was { old_queue[ahead] == queue[now - 1] }
+      }
+    }
+  }
+
+  for now in 1..queue.size {
+    was = old_queue.find(queue[now]) else continue
+    if not old_queue[..was].has(queue[now - 1]) { return false }
+  }
+
+  true
 }
 
 // What's true of every queue that's saved. Some rules' proofs rest on this.

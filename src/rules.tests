@@ -197,6 +197,24 @@ test "a queue keeps its order" {
   expect reorder("cy", ["cy"]) == rule
 }
 
+type Grader = ann | bo | cy | di
+
+// `keeps_order` compares only neighbors, so this compares it with the rule in its plainest form.
+test "a queue is in order when it's those who stayed, and then those who joined" (
+  were: List<Grader>,
+  are: List<Grader>,
+) {
+  (old_queue, queue) = (queue_of(were), queue_of(are))
+  stayed = old_queue.filter(place => queue.has(place))
+  joined = queue.filter(place => not old_queue.has(place))
+  expect keeps_order(old_queue, queue) == (queue == stayed + joined)
+}
+
+// A grader who comes twice has only the first place.
+fn queue_of(graders: [Grader]) -> List<Booking> {
+  Map.of(graders, grader => (grader, booking(grader.name))).values()
+}
+
 fn release(edit db: State, number: Str) {
   _ = db.returns.update(number, item => { item.released = stamp })
 }

@@ -140,7 +140,8 @@ pub State is saved_state.Stored {
     in_turn = tx.keeps_rule("nobody jumps the queue", rules.loans_go_in_turn(before, after))
     proved require in_turn
 
-    tx.guard_rule("a queue keeps its order", rules.queues_keep_order(before, after, actor))
+    in_order = rules.queues_keep_order(before, after, actor)
+    tx.guard_rule("a queue keeps its order", in_order)
 
     own_returns = tx.keeps_rule(
       "only a lead changes another's return",
@@ -186,8 +187,9 @@ pub State is saved_state.Stored {
     )
     proved require ended_well
 
-    // No mutation can break the invariants about queues. Only tests skip this proof.
+    // No mutation can break the guards about queues, here or below. Only tests skip these proofs.
     if not tx.skips_proof {
+      proved require if rules.has_sound_queues(before) { in_order }
       proved require if rules.has_sound_queues(before) { rules.has_sound_queues(after) }
     }
   }
