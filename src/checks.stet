@@ -3,6 +3,7 @@ import calls { Seen }
 import server/backend { Tx }
 import ../share/labels { Condition, Note }
 import ./access { Actor }
+import ./roles { Role }
 import ./rows { Check, Part, Stamp }
 import ./state { State }
 import ./trace
@@ -33,6 +34,15 @@ export mutation record(
       and identical(now.details, was.details)
       and db.parts.differs_only_at((old db).parts, seen.value.tag)
   }
+
+  // Nothing but a screen that's behind keeps a lead from condemning a part.
+  spec found = (old db).parts.row(seen.value.tag)
+  claim succeeds
+    == (tx.role >= Role.lead.rank()
+      and found is some(was)
+      and was.condition is not :faulty
+      and seen.value == standing(old db, seen.value.tag, was)
+      and (finding is :faulty or not (old db).loans.has(seen.value.tag)))
 
   // A check ends nobody's loan or wait, and only a condemnation sends a return back.
   claim identical(db.loans, (old db).loans) and identical(db.queues, (old db).queues)

@@ -3,6 +3,7 @@ import calls { Seen }
 import server/backend { Tx }
 import ../share/labels { Outcome }
 import ./access { Actor }
+import ./roles { Role }
 import ./rows { Booking, Return, Stamp }
 import ./rules
 import ./state { State }
@@ -12,6 +13,7 @@ import ./verdicts
 pub data Releasing { number: Text, outcome: Outcome }
 
 export mutation release(edit db: State, edit tx: Tx, seen: Seen<Releasing>) {
+  claim succeeds == may_release(old db, tx.user_id, tx.role >= Role.lead.rank(), seen.value)
   claim if succeeds {
     (old db).returns.row(seen.value.number) is some(was)
       and was.released is none
@@ -91,6 +93,27 @@ export mutation reassign(edit db: State, edit tx: Tx, number: Text, grader_id: T
   db.returns.put(number, item)
 }
 
+spec fn may_release(db: State, user_id: Text, is_lead: Bool, shown: Releasing) -> Bool {
+  item = db.returns.row(shown.number) else return false
+  (is_lead or item.grader_id == user_id)
+    and item.released is none
+    and not has_loan(db, shown.number)
+    and not has_retest(db, shown.number)
+    and shown.outcome == verdicts.outcome(verdicts.of_return(db, shown.number))
+}
+
+spec fn has_loan(db: State, number: Str) -> Bool {
+  any tag: Text { db.loans.row(tag)?.return_number == number }
+}
+
+spec fn has_retest(db: State, number: Str) -> Bool {
+  any id: Text {
+    db.retests.row(id) is some(retest)
+      and retest.return_number == number
+      and retest.progress is :open
+  }
+}
+
 // Whether nothing differs but this return and its own places in queues.
 spec fn touches_only(before: State, after: State, number: Text) -> Bool {
   identical(after, State { ..before, returns: after.returns, queues: after.queues })
@@ -103,7 +126,7 @@ spec fn touches_only(before: State, after: State, number: Text) -> Bool {
 
 // The rules go by the same indexes as these two checks, so their claims go by the rows instead.
 fn check_has_no_loan(db: State, number: Str) {
-  claim fails == any tag: Text { db.loans.row(tag)?.return_number == number }
+  claim fails == has_loan(db, number)
 
   if db.loans.count_by(it => it.return_number, number) > 0 {
     tags = db.loans.all_with_key(it => it.return_number, number).keys().join(" and ")
@@ -112,11 +135,7 @@ fn check_has_no_loan(db: State, number: Str) {
 }
 
 fn check_has_no_retest(db: State, number: Str) {
-  claim fails == any id: Text {
-    db.retests.row(id) is some(retest)
-      and retest.return_number == number
-      and retest.progress is :open
-  }
+  claim fails == has_retest(db, number)
 
   if db.retests.count_by(it => it.open_for, number) > 0 {
     fail calls.invalid("{number} failed with a part that was faulty. It has to be retested first.")

@@ -3,6 +3,7 @@ import calls
 import server/backend { Tx }
 import ../share/labels { Kind, Reason }
 import ./access { Actor }
+import ./roles { Role }
 import ./rows { Retest, Stamp }
 import ./state { State }
 
@@ -33,7 +34,7 @@ pub fn settle(edit db: State, number: Str, kind: Kind, verdict_id: Text) {
 }
 
 // What a new verdict should make of one retest.
-spec fn settled(db: State, id: Text, number: Str, kind: Kind, verdict_id: Text) -> Retest? {
+pub spec fn settled(db: State, id: Text, number: Str, kind: Kind, verdict_id: Text) -> Retest? {
   retest = try db.retests.row(id)
   is_answered = retest.progress is :open and retest.return_number == number and retest.kind == kind
   if is_answered { Retest { ..retest, progress: :retested(verdict_id) } } else { retest }
@@ -41,6 +42,16 @@ spec fn settled(db: State, id: Text, number: Str, kind: Kind, verdict_id: Text) 
 
 // For a return that has already been destroyed, or that there's no other part to test with.
 export mutation waive(edit db: State, edit tx: Tx, id: Text, reason: Reason) {
+  claim succeeds == (tx.role >= Role.lead.rank() and (old db).retests.row(id)?.progress == :open)
+
+  // A waiver ends this retest alone, and doesn't release its return.
+  claim if succeeds {
+    db.retests.row(id)?.progress is some(:waived(_, saved))
+      and saved == reason
+      and db.retests.differs_only_at((old db).retests, id)
+      and identical(db, State { ..old db, retests: db.retests })
+  }
+
   Actor.of(tx).check_is_lead("waive a retest")
   var retest = db.retests.get(id) else fail calls.not_found("There's no such retest.")
   if retest.progress is not :open { fail calls.invalid("That retest has already ended.") }

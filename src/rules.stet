@@ -315,6 +315,7 @@ pub fn retests_have_cause(before: State, after: State) -> Bool {
       and part.condition is :faulty
       and verdict.round == part.round
       and retest.return_number == verdict.return_number
+      and retest.tag == verdict.tag
       and retest.kind == verdict.kind
   })
 }

@@ -309,11 +309,11 @@ test "a verdict is never changed" {
 }
 
 // Condemns CH-3, and sends back the fail with it as a retest of `number`.
-fn condemn(number: Str) -> Text {
+fn condemn(number: Str, tag: Str = "CH-3") -> Text {
   broken_by("lee", db => {
     db.parts.put("CH-3", Part { ..charger(), condition: :faulty })
     db.checks.put(("CH-3", "c2"), Check { ..good_check, finding: :faulty })
-    db.retests.put("v1", retest_of(number, "CH-3"))
+    db.retests.put("v1", retest_of(number, tag))
   })
 }
 
@@ -325,7 +325,7 @@ test "a condemned part's fails are all retested" {
 
 test "only a condemned part's fails are retested" {
   rule = "only a condemned part's fails are retested"
-  expect condemn("cy") == rule
+  expect condemn("cy") == rule and condemn("bo", tag: "BAD") == rule
   expect broken_by("lee", db => db.retests.put(each("v1", "v9"), retest_of("bo", "CH-3"))) == rule
   expect broken_by("lee", db => db.retests.put("v0", retest_of("bo", "BAD"))) == rule
 }

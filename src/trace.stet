@@ -16,6 +16,7 @@ spec fn is_sent_back(db: State, id: Text) -> Bool {
     and db.retests.row(id) is some(retest)
     and retest.progress is :open
     and retest.return_number == verdict.return_number
+    and retest.tag == verdict.tag
     and retest.kind == verdict.kind
     and db.returns.row(verdict.return_number) is some(item)
     and item.released is none

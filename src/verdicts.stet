@@ -17,6 +17,47 @@ export mutation hand_back(
   grade: Grade?,
   note: Note,
 ) {
+  // Its grader can always hand a part back, and record a verdict with one that's good.
+  claim if (old db).loans.row(tag) is some(own)
+      and own.id == loan_id
+      and own.grader_id == tx.user_id {
+    succeeds == (grade is none or (old db).parts.row(tag)?.condition == :good)
+  }
+
+  claim if succeeds {
+    (old db).loans.row(tag)?.id == loan_id
+      and db.loans.row(tag) is none
+      and db.loans.differs_only_at((old db).loans, tag)
+      and identical(db, State {
+        ..old db,
+        loans: db.loans,
+        verdicts: db.verdicts,
+        retests: db.retests,
+      })
+  }
+
+  // It adds the verdict that was given and no other, and ends the retests that it answers.
+  claim if succeeds {
+    if grade is some(chosen) {
+      any new_id: Text {
+        (old db).verdicts.row(new_id) is none
+          and db.verdicts.row(new_id) is some(saved)
+          and saved.tag == tag
+          and saved.grade == chosen
+          and saved.note == note
+          and db.verdicts.differs_only_at((old db).verdicts, new_id)
+          and every retest_id: Text {
+            identical(
+              db.retests.row(retest_id),
+              retests.settled(old db, retest_id, saved.return_number, saved.kind, new_id),
+            )
+          }
+      }
+    } else {
+      identical(db.verdicts, (old db).verdicts)
+    }
+  }
+
   loan = access.loan_to_end(db, Actor.of(tx), tag, loan_id, has_verdict: grade is not none)
   db.loans.remove(tag)
   given = grade else return

@@ -1,5 +1,5 @@
 import test_tabs
-import server/scenarios { TestClient, becomes_true }
+import server/scenarios { TestClient, becomes_true, kill, move_clock, start }
 import ./account { joined }
 import ./bench
 import ./floor { borrowing, grade_with, handing_back, lead_with_stock, listed, words_in }
@@ -46,6 +46,21 @@ test "the newest verdict with each kind of part is the one that counts" {
     grade_with(ann, "CH-02", "R-1", :passed)
     expect outcomes(ann) == [:passed]
     grade_with(ann, "BA-01", "R-1", :failed)
+    expect outcomes(ann) == [:failed]
+  })
+}
+
+test "the newest verdict still counts when the clock has been put back" {
+  play(() => {
+    ann = lead_with_stock()
+    grade_with(ann, "CH-01", "R-1", :passed)
+    move_clock(-1h)
+    if each(false, true) {
+      kill()
+      start([])
+    }
+
+    grade_with(ann, "CH-02", "R-1", :failed)
     expect outcomes(ann) == [:failed]
   })
 }
