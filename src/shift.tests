@@ -1,186 +1,302 @@
-// Plays a long shift of random steps against the real server, and against a plain model of the
-// brief. The model has no rounds or indexes, and traces a part by reading its diary backward.
+// Plays a long shift of random steps against the real server, and against plain_model.tests.
+import calls { Edit, ExportCall }
 import random { Rng }
-import server/scenarios { Reply, TestClient }
-import ../share/labels { Grade, Kind, Outcome }
-import ./account { joined }
+import server/scenarios { Reply, TestClient, checkpoint, kill, move_clock, start }
+import ../share/labels { Grade, Kind }
 import ./bench
 import ./catalog
-import ./floor { borrowing, checking, handing_back, releasing }
+import ./floor { checking, listed, releasing }
+import ./lending
 import ./main { play }
 import ./people { invited }
+import ./plain_model { Model, ModelPart, ModelReturn, Person, Product, Step }
+import ./release
+import ./retests
+import ./returns
 import ./rows { Details }
 import ./stock { NewPart }
+import ./verdicts
 
-type Entry = good_check | verdict(number: Int, grade: Grade)
+// The time between steps, so that a part's date shows which step set it.
+const pace = 5m
 
-data ModelPart {
-  tag: Text,
-  kind: Kind,
-  is_condemned: Bool = false,
-  loan: Int? = none,
-  queue: List<Int> = [],
-  diary: List<Entry> = [],
+// `clients` and `ids` are by Person. `tried` has the kinds of step that have come up so far.
+type Shift {
+  clients: List<TestClient>,
+  ids: List<Text>,
+  model: Model = Model {},
+  tried: Set<Text> = Set(),
 }
 
-data ModelReturn {
-  latest: Map<Kind, Grade> = Map(),
-  doubts: List<Kind> = [],
-  is_released: Bool = false,
+fn Shift.new() -> Shift {
+  staff = Person.all.map(who => invited(who.label, if who is :lee { :lead } else { :grader }))
+  Shift { clients: staff.map(it => it.0), ids: staff.map(it => it.1) }
 }
 
-// A return's number also picks its grader.
-data Model { parts: List<ModelPart> = [], returns: Map<Int, ModelReturn> = Map() }
+fn Shift.lead(self) -> TestClient { @clients[Int(Person.lee)] }
 
-fn ModelReturn.outcome(self) -> Outcome {
-  if @latest.is_empty() { return :untested }
-  if @latest.values().has(:failed) { :failed } else { :passed }
+fn now() -> Moment { Moment.epoch() + Duration.from_ms(checkpoint().at) }
+
+fn details_for(fits: [Product]) -> Details {
+  Details { name: "Part", fits: fits.map(it => labels.Model(it.label)), shelf: "A1" }
 }
 
-// Each step returns whether the server should accept it.
+fn Shift.add_part(edit self, kind: Kind, fits: [Product]) {
+  part = ModelPart { tag: "P-{@model.parts.size.zero_pad(2)}", kind, fits, checked_at: now() }
+  _ = @lead().send(Server.stock.add(NewPart { tag: part.tag, kind, details: details_for(fits) }))
+  @model.parts.push(part)
+}
 
-fn Model.borrow(edit self, index: Int, number: Int) -> Bool {
-  edit part = @parts[index]
-  if part.is_condemned or part.loan == number or @returns.get(number)?.is_released == true {
-    return false
+// ## Choosing a step
+
+fn one_of<T: Copy>(edit rng: Rng, choices: [T]) -> T {
+  rng.choice(choices) else panic("there's always a choice")
+}
+
+fn any_fits(edit rng: Rng) -> List<Product> {
+  match rng.below(6) {
+    0 => [:v1]
+    1 => [:v11]
+    else => [:v1, :v11]
+  }
+}
+
+// A condemned part mostly comes back with no verdict, so that it doesn't hold up the shift.
+fn any_grade(edit rng: Rng, part: ModelPart) -> Grade? {
+  if part.condition is :faulty and rng.chance(0.5) { return none }
+  one_of<Grade?>(edit rng, [none, :passed, :passed, :failed, :failed, :failed])
+}
+
+fn Model.parts_where(self, is_wanted: fn(ModelPart) -> Bool) -> List<Int> {
+  List.filled_by(@parts.size, index => index).filter(index => is_wanted(@parts[index]))
+}
+
+fn Model.returns_where(self, is_wanted: fn(ModelReturn) -> Bool) -> List<Int> {
+  @returns.filter((_, item) => is_wanted(item)).keys()
+}
+
+// Usually one of those that suit the step, so that it can succeed, and otherwise `other`.
+fn usually(edit rng: Rng, suitable: [Int], other: Int) -> Int {
+  if rng.chance(0.8) { rng.choice(suitable) else other } else { other }
+}
+
+// `number` is a recent return, or a new one.
+fn Model.any_step(self, edit rng: Rng, number: Int) -> Step {
+  recent = @parts.size - 1 - rng.below(3)
+  good = usually(edit rng, @parts_where(it => it.condition is :good), recent)
+  lent = usually(edit rng, @parts_where(it => it.loan is not none), recent)
+  wanted = usually(edit rng, @parts_where(it => not it.queue.is_empty()), recent)
+  retired = usually(edit rng, @parts_where(it => it.condition is :retired), recent)
+  suspects = @parts_where(it => it.condition is not :faulty and it.unchecked().size > 2)
+  waiting = usually(edit rng, @parts[wanted].queue, number)
+  doubted = usually(edit rng, @returns_where(it => not it.doubts().is_empty()), number)
+  released = usually(edit rng, @returns_where(it => it.released_by is not none), number)
+  untested = usually(edit rng, @returns_where(it => it.verdicts.is_empty()), waiting)
+  match rng.below(100) {
+    0..=2 => :check(usually(edit rng, suspects, recent), :faulty)
+    3..=6 => :check(one_of(edit rng, [good, retired]), :good)
+    7..=9 => :check(good, :retired)
+    10..=12 => :refit(one_of(edit rng, [good, retired]), any_fits(edit rng))
+    13..=21 => :release(one_of(edit rng, [number, number, waiting, doubted]))
+    22..=24 => :reopen(released)
+    25..=28 => :discard(one_of(edit rng, [number, untested]))
+    29..=32 => :move(one_of(edit rng, [number, waiting, doubted]), one_of(edit rng, Person.all))
+    33..=35 => :waive(doubted, rng.below(2))
+    36..=39 => :leave_queue(wanted, waiting)
+    40..=62 => :hand_back(lent, any_grade(edit rng, @parts[lent]))
+    63..=74 => :borrow(wanted, @parts[wanted].queue.first() else number, none)
+    75..=80 => :borrow(good, one_of(edit rng, [doubted, waiting]), none)
+    else => :borrow(good, number, one_of<Product?>(edit rng, [none, :v1, :v11, :v11, :v11, :v11]))
+  }
+}
+
+// Whose step it would be: its return's grader's, or the lead's. Anyone may ask for a new return.
+fn Model.owner_of(self, step: Step) -> Person? {
+  number = match step {
+    :borrow(_, it, _) | :leave_queue(_, it) | :release(it) | :reopen(it) | :discard(it) => it
+    :hand_back(index, _) => try @parts[index].loan
+    :check(..) | :refit(..) | :move(..) | :waive(..) => return :lee
   }
 
-  _ = @returns.get_or_insert(number, ModelReturn {})
-  if part.loan is none and (part.queue.first() else number) == number {
-    part.loan = number
-    part.queue.retain(it => it != number)
-  } else if not part.queue.has(number) {
-    part.queue.push(number)
-  }
-
-  true
+  @returns.get(number)?.grader
 }
 
-fn Model.hand_back(edit self, index: Int, number: Int, grade: Grade?) -> Bool {
-  edit part = @parts[index]
-  if part.is_condemned and grade is not none { return false }
-  part.loan = none
-  given = grade else return true
-  part.diary.push(:verdict(number: number, grade: given))
-  edit item = @returns.get_or_insert(number, ModelReturn {})
-  item.latest[part.kind] = given
-  item.doubts.retain(kind => kind != part.kind)
-  true
+// ## Taking a step
+
+fn Shift.tag(self, index: Int) -> Text { @model.parts[index].tag }
+
+fn Shift.post(self, who: Person, step: Step) -> Reply {
+  client = @clients[Int(who)]
+  match step {
+    :borrow(index, number, product) => client.post_call(
+      Server.lending.borrow(
+        @tag(index),
+        "r-{number}",
+        product.map(it => labels.Model(it.sloppy)),
+        Int(who) + 1,
+      )
+    )
+    :leave_queue(index, number) => {
+      place = listed(client, @tag(index)).queue.first_where(it => it.return_number == "R-{number}")
+      client.post_call(Server.lending.leave_queue(@tag(index), place?.id else "none"))
+    }
+    :hand_back(index, grade) => {
+      loan_id = listed(client, @tag(index)).loan?.id else "none"
+      client.post_call(Server.verdicts.hand_back(@tag(index), loan_id, grade, ""))
+    }
+    :check(index, finding) => client.post_call(checking(client, @tag(index), finding))
+    :refit(index, fits) => {
+      change = Edit.of(details_for(@model.parts[index].fits), details_for(fits))
+      client.post_call(Server.stock.update(@tag(index), change))
+    }
+    :release(number) => {
+      outcome = @model.returns.get(number)?.outcome() else :untested
+      client.post_call(releasing("R-{number}", outcome))
+    }
+    :reopen(number) => client.post_call(Server.release.reopen("R-{number}"))
+    :discard(number) => client.post_call(Server.release.discard("R-{number}"))
+    :move(number, to) => client.post_call(Server.release.reassign("R-{number}", @ids[Int(to)]))
+    :waive(number, position) => {
+      has_verdict = position < (@model.returns.get(number)?.verdicts.size else 0)
+      id = if has_verdict {
+        copy client.send(Server.returns.story("R-{number}")).steps[position].entry.id
+      } else {
+        "none"
+      }
+
+      client.post_call(Server.retests.waive(id, "Scrapped"))
+    }
+  }
 }
 
-fn Model.approve(edit self, index: Int) -> Bool {
-  edit part = @parts[index]
-  if part.is_condemned or part.loan is not none { return false }
-  part.diary.push(:good_check)
-  true
+table kind_of(step: Step) -> Str {
+  :borrow(..)         => "borrow"
+  :leave_queue(..)    => "leave"
+  :hand_back(_, none) => "hand back"
+  :hand_back(..)      => "verdict"
+  :check(_, :good)    => "approve"
+  :check(_, :retired) => "retire"
+  :check(_, :faulty)  => "condemn"
+  :refit(..)          => "edit"
+  :release(_)         => "release"
+  :reopen(_)          => "reopen"
+  :discard(_)         => "discard"
+  :move(..)           => "move"
+  :waive(..)          => "waive"
 }
 
-fn Model.condemn(edit self, index: Int) -> Bool {
-  edit part = @parts[index]
-  if part.is_condemned { return false }
-  part.is_condemned = true
-  for entry in part.diary.reversed() {
-    :verdict(number, grade) = entry else break
-    if grade is :passed { continue }
-    edit item = @returns.get_or_insert(number, ModelReturn {})
-    item.is_released = false
-    item.doubts.push(part.kind)
+fn Shift.take_step(edit self, edit rng: Rng, number: Int) {
+  step = @model.any_step(edit rng, number)
+  owner = @model.owner_of(step) else one_of(edit rng, [Person.ann, :ann, :bo, :bo, :lee])
+  is_for_lead_too =
+    step is :release(_) | :reopen(_) | :discard(_) | :leave_queue(..) | :hand_back(_, none)
+  who = match rng.below(10) {
+    0..=2 => one_of(edit rng, Person.all)
+    3..=5 if is_for_lead_too => Person.lee
+    else => owner
   }
 
-  true
+  began = now()
+  status = @post(who, step).status()
+  is_accepted = @model.apply(who, step, began)
+  expect status < 500 and (status < 300) == is_accepted
+  verb = if is_accepted { "does" } else { "can't" }
+  _ = @tried.add("{if who == owner { "owner" } else { "other" }} {verb} {kind_of(step)}")
 }
 
-fn Model.release(edit self, number: Int) -> Bool {
-  edit item = @returns.get(number) else return false
-  if item.is_released or not item.doubts.is_empty() or @parts.any(it => it.loan == number) {
-    return false
-  }
+// ## Comparing
 
-  item.is_released = true
-  for edit part in @parts { part.queue.retain(it => it != number) }
-  true
+// Each return in a loan or a queue, as "R-1 Ann".
+fn Model.holders(self, numbers: [Int]) -> List<Text> {
+  numbers.map(number => "R-{number} {@returns.get(number)?.grader.label else "nobody"}")
 }
 
-// ## The shift
-
-type Shift { lead: TestClient, graders: List<TestClient>, model: Model = Model {} }
-
-fn Shift.grader_of(self, number: Int) -> TestClient { @graders[number % @graders.size] }
-
-fn Shift.add_part(edit self, kind: Kind) {
-  details = Details { name: "Part", fits: ["Dyson V11"], shelf: "A1" }
-  tag = @lead.send(Server.stock.add(NewPart {
-    tag: "P-{@model.parts.size.zero_pad(2)}",
-    kind,
-    details,
-  }))
-
-  @model.parts.push(ModelPart { tag, kind })
-}
-
-// Returns the server's reply, and whether the model accepts the step. `number` is any return.
-fn Shift.step(edit self, edit rng: Rng, number: Int) -> (Reply, Bool) {
-  index = @model.parts.size - 1 - rng.below(3)
-  part = copy @model.parts[index]
-  roll = rng.below(100)
-  if roll < 5 {
-    return (@lead.post_call(checking(@lead, part.tag, :faulty)), @model.condemn(index))
-  }
-
-  if roll < 12 {
-    return (@lead.post_call(checking(@lead, part.tag, :good)), @model.approve(index))
-  }
-
-  if roll < 27 {
-    outcome = @model.returns.get(number).map(it => it.outcome()) else :untested
-    return (@grader_of(number).post_call(releasing("R-{number}", outcome)), @model.release(number))
-  }
-
-  if roll < 85 and part.loan is some(holder) {
-    grade: Grade? = if roll < 33 { none } else if roll < 50 { :passed } else { :failed }
-    reply = @grader_of(holder).post_call(handing_back(@lead, part.tag, grade))
-    return (reply, @model.hand_back(index, holder, grade))
-  }
-
-  asker = if roll < 75 { part.queue.first() else number } else { number }
-  (@grader_of(asker).post_call(borrowing(part.tag, "R-{asker}")), @model.borrow(index, asker))
-}
-
-fn Shift.compare(self) {
-  listed = @lead.send(Server.catalog.list())
+fn Shift.compare_parts(self) {
+  catalog = @lead().send(Server.catalog.list())
+  expect catalog.size == @model.parts.size
   for index, part in @model.parts {
-    expect listed[index].loan?.return_number == part.loan.map(number => "R-{number}")
-    expect listed[index].queue.map(it => it.return_number) == part.queue.map(number => "R-{number}")
+    shown = catalog[index]
+    expect shown.standing.condition == part.condition and shown.details == details_for(part.fits)
+    expect part.checked_at <= shown.checked_at < part.checked_at + pace
+    expect shown.verdict_count == part.unchecked().size
+    expect shown.standing.fail_count == part.unchecked().count(it => it.2 is :failed)
+    expect shown.loan.map(it => "{it.return_number} {it.grader}")
+      == part.loan.map(number => copy @model.holders([number])[0])
+    expect shown.queue.map(it => "{it.return_number} {it.grader}") == @model.holders(part.queue)
   }
+}
 
-  benches = @graders.map(grader => grader.send(Server.bench.mine()).jobs)
-  for number, item in @model.returns {
-    job = benches[number % benches.size].first_where(it => it.number == "R-{number}")
-    expect (job is none) == item.is_released
-    open = job else continue
-    expect open.outcome == item.outcome()
-    expect open.doubts.map(it => Int(it.kind)).sorted()
-      == item.doubts.map(kind => Int(kind)).sorted()
+fn Shift.compare_benches(self) {
+  for who in Person.all {
+    jobs = @clients[Int(who)].send(Server.bench.mine()).jobs
+    own = @model.returns.filter((_, item) => item.grader == who and item.released_by is none)
+    expect jobs.size == own.size
+    for number, item in own {
+      job = jobs.first_where(it => it.number == "R-{number}") else panic("it's not on the bench")
+      expect job.model == item.product.label and job.outcome == item.outcome()
+      expect job.doubts.map(it => it.tag) == item.doubts()
+      expect job.loans.map(it => it.tag)
+        == @model.parts.filter(it => it.loan == number).map(it => it.tag)
+      expect job.waits.map(it => (it.part.tag, it.place))
+        == @model.parts.filter_map(it => it.queue.find(number).map(at => (it.tag, at + 1)))
+    }
   }
+}
+
+fn Shift.compare_stories(self) {
+  expect @lead().send(Server.returns.list("")).size == @model.returns.size
+  for number, item in @model.returns {
+    story = @lead().send(Server.returns.story("R-{number}"))
+    expect story.summary.grader == item.grader.label
+    expect story.summary.job.model == item.product.label
+    expect story.released?.name == item.released_by.map(who => Text(who.label))
+    expect story.steps.size == item.verdicts.size
+    for position, verdict in item.verdicts {
+      entry = story.steps[position].entry
+      expect entry.tag == verdict.tag and entry.grade == verdict.grade
+      expect entry.by.name == verdict.by.label
+      expect entry.recall.map(it => Text(it.stage.name)) == verdict.doubt.map(it => Text(it.name))
+    }
+  }
+}
+
+// Unless all of these come up, the shift has tried too little.
+fn expected_steps() -> List<Text> {
+  shared: List<Text> = ["leave", "hand back", "release", "reopen", "discard"]
+  all = shared + ["borrow", "verdict", "approve", "retire", "condemn", "edit", "move", "waive"]
+  all.flat_map(kind => ["owner does {kind}", "other can't {kind}"])
+    + shared.map(kind => "other does {kind}")
+    + ["borrow", "approve", "retire", "release", "discard", "move"].map(it => "owner can't {it}")
 }
 
 test "through a long shift, the server does just what a plain model does" with scenarios {
   set_time_limit(5m)
   var rng = random.new(each(1, 2, 3))
   play(() => {
-    var shift = Shift { lead: invited("Lee", :lead).0, graders: [joined("Ann"), joined("Bo")] }
-    var most_doubts = 0
-    for step in 0..240 {
-      while shift.model.parts.size < 3 + step / 25 {
-        shift.add_part(if shift.model.parts.size % 3 == 0 { :battery } else { :charger })
+    var shift = Shift.new(), most_doubts = 0
+    for step in 0..900 {
+      while shift.model.parts.count(it => it.condition is :good) < 3 {
+        kind = if shift.model.parts.size % 3 == 0 { Kind.battery } else { Kind.charger }
+        shift.add_part(kind, any_fits(edit rng))
       }
 
-      (reply, is_accepted) = shift.step(edit rng, step / 20 + rng.below(4))
-      expect reply.status() < 500 and (reply.status() < 300) == is_accepted
-      if step % 4 == 3 { shift.compare() }
-      most_doubts = max(most_doubts, shift.model.returns.values().sum(it => it.doubts.size))
+      move_clock(pace)
+      shift.take_step(edit rng, step / 20 + rng.below(4))
+      if step == 450 {
+        kill()
+        start([])
+      }
+
+      if step % 4 == 3 {
+        shift.compare_parts()
+        shift.compare_benches()
+      }
+
+      if step % 100 == 99 { shift.compare_stories() }
+      most_doubts = max(most_doubts, shift.model.returns.values().sum(it => it.doubts().size))
     }
 
     expect most_doubts >= 2  // Otherwise the shift has hardly tried the trace.
+    expect expected_steps().filter(it => not shift.tried.has(it)) == []
   })
 }

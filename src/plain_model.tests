@@ -1,0 +1,226 @@
+// A plain model of SPEC.md and NOTES.md, which shift.tests compares with the server. It has no
+// rounds or indexes, calls none of the server's code, and traces a part by reading its diary
+// backward. Parts are known by their position, and returns by a whole number.
+import ../share/labels { Condition, Grade, Kind, Outcome }
+
+// Lee is the lead, and grades returns too.
+pub table Person | label: Str {
+  lee            | "Lee"
+  ann            | "Ann"
+  bo             | "Bo"
+}
+
+// One's name begins with the other's.
+pub table Product | label: Str | sloppy: Str {
+  v1              | "Dyson V1"  | "DYSON V-1"
+  v11             | "Dyson V11" | "dysonv11"
+}
+
+// `verdict` is a position among the return's verdicts.
+pub type Step =
+  | borrow(part: Int, number: Int, product: Product?)
+  | leave_queue(part: Int, number: Int)
+  | hand_back(part: Int, grade: Grade?)
+  | check(part: Int, finding: Condition)
+  | refit(part: Int, fits: List<Product>)
+  | release(number: Int)
+  | reopen(number: Int)
+  | discard(number: Int)
+  | move(number: Int, to: Person)
+  | waive(number: Int, verdict: Int)
+
+pub type Entry = good_check | verdict(number: Int, position: Int, grade: Grade)
+
+pub data ModelPart {
+  tag: Text,
+  kind: Kind,
+  fits: List<Product>,
+  checked_at: Moment,
+  condition: Condition = :good,
+  loan: Int? = none,
+  queue: List<Int> = [],
+  diary: List<Entry> = [],
+}
+
+pub type Doubt = open | passed | failed | waived
+pub data ModelVerdict { tag: Text, kind: Kind, grade: Grade, by: Person, doubt: Doubt? = none }
+
+pub data ModelReturn {
+  product: Product,
+  grader: Person,
+  verdicts: List<ModelVerdict> = [],
+  released_by: Person? = none,
+}
+
+pub data Model { parts: List<ModelPart> = [], returns: Map<Int, ModelReturn> = Map() }
+
+pub fn ModelReturn.outcome(self) -> Outcome {
+  var latest = Map<Kind, Grade>()
+  for verdict in @verdicts { latest[verdict.kind] = verdict.grade }
+  if latest.is_empty() { return :untested }
+  if latest.values().has(:failed) { :failed } else { :passed }
+}
+
+// The condemned part behind each retest that it's waiting for.
+pub fn ModelReturn.doubts(self) -> List<Text> {
+  @verdicts.filter(it => it.doubt == :open).map(it => it.tag)
+}
+
+// The verdicts since the part's last good check, newest first.
+pub fn ModelPart.unchecked(self) -> List<(Int, Int, Grade)> {
+  var found = List<(Int, Int, Grade)>()
+  for entry in @diary.reversed() {
+    :verdict(number, position, grade) = entry else break
+    found.push((number, position, grade))
+  }
+
+  found
+}
+
+// Returns whether the server should accept the step. One that's refused changes nothing.
+pub fn Model.apply(edit self, who: Person, step: Step, now: Moment) -> Bool {
+  match step {
+    :borrow(part, number, product) => @borrow(who, part, number, product)
+    :leave_queue(part, number) => @leave_queue(who, part, number)
+    :hand_back(part, grade) => @hand_back(who, part, grade)
+    :check(part, finding) => who is :lee and @check(part, finding, now)
+    :refit(part, fits) => who is :lee and @refit(part, fits)
+    :release(number) => @may_manage(who, number) and @release(who, number)
+    :reopen(number) => @may_manage(who, number) and @reopen(number)
+    :discard(number) => @may_manage(who, number) and @discard(number)
+    :move(number, to) => who is :lee and @move(number, to)
+    :waive(number, verdict) => who is :lee and @waive(number, verdict)
+  }
+}
+
+fn Model.may_manage(self, who: Person, number: Int) -> Bool {
+  who is :lee or @returns.get(number)?.grader == who
+}
+
+fn Model.has_loan(self, number: Int) -> Bool { @parts.any(it => it.loan == number) }
+
+fn Model.give_up_places(edit self, number: Int) {
+  for edit part in @parts { part.queue.retain(it => it != number) }
+}
+
+// ## Lending
+
+fn Model.borrow(edit self, who: Person, index: Int, number: Int, typed: Product?) -> Bool {
+  product = typed else @returns.get(number)?.product else return false
+  item = copy (@returns.get(number) else ModelReturn { product, grader: who })
+  if item.grader != who or item.product != product or item.released_by is not none { return false }
+  edit part = @parts[index]
+  if part.condition is not :good or not part.fits.has(product) or part.loan == number {
+    return false
+  }
+
+  if part.loan is none and (part.queue.first() else number) == number {
+    part.loan = number
+    part.queue.retain(it => it != number)
+  } else if not part.queue.has(number) {
+    part.queue.push(number)
+  }
+
+  @returns[number] = item
+  true
+}
+
+fn Model.leave_queue(edit self, who: Person, index: Int, number: Int) -> Bool {
+  if not @parts[index].queue.has(number) or not @may_manage(who, number) { return false }
+  @parts[index].queue.retain(it => it != number)
+  true
+}
+
+fn Model.hand_back(edit self, who: Person, index: Int, grade: Grade?) -> Bool {
+  number = copy (@parts[index].loan else return false)
+  if not @may_manage(who, number) { return false }
+  edit part = @parts[index]
+  if grade is some(given) {
+    edit item = @returns.get(number) else panic("a return with a loan is kept")
+    if item.grader != who or part.condition is not :good { return false }
+    for edit earlier in item.verdicts {
+      if earlier.doubt == :open and earlier.kind == part.kind {
+        earlier.doubt = if given is :passed { :passed } else { :failed }
+      }
+    }
+
+    part.diary.push(:verdict(number: number, position: item.verdicts.size, grade: given))
+    item.verdicts.push(ModelVerdict { tag: part.tag, kind: part.kind, grade: given, by: who })
+  }
+
+  part.loan = none
+  true
+}
+
+// ## Parts
+
+fn Model.check(edit self, index: Int, finding: Condition, now: Moment) -> Bool {
+  edit part = @parts[index]
+  if part.condition is :faulty or (part.loan is not none and finding is not :faulty) {
+    return false
+  }
+
+  part.condition = finding
+  if finding is :good {
+    part.diary.push(:good_check)
+    part.checked_at = now
+  }
+
+  if finding is not :faulty { return true }
+  for (number, position, grade) in part.unchecked() {
+    if grade is :passed { continue }
+    edit item = @returns.get(number) else panic("a return with a verdict is kept")
+    item.released_by = none
+    item.verdicts[position].doubt = :open
+  }
+
+  true
+}
+
+fn Model.refit(edit self, index: Int, fits: [Product]) -> Bool {
+  @parts[index].fits = fits
+  true
+}
+
+// ## Returns
+
+fn Model.release(edit self, who: Person, number: Int) -> Bool {
+  if @has_loan(number) { return false }
+  edit item = @returns.get(number) else return false
+  if item.released_by is not none or not item.doubts().is_empty() { return false }
+  item.released_by = who
+  @give_up_places(number)
+  true
+}
+
+fn Model.reopen(edit self, number: Int) -> Bool {
+  edit item = @returns.get(number) else return false
+  item.released_by = none
+  true
+}
+
+fn Model.discard(edit self, number: Int) -> Bool {
+  item = @returns.get(number) else return false
+  if @has_loan(number) or not item.verdicts.is_empty() { return false }
+  _ = @returns.swap_remove(number)
+  @give_up_places(number)
+  true
+}
+
+fn Model.move(edit self, number: Int, to: Person) -> Bool {
+  has_loan = @has_loan(number)
+  edit item = @returns.get(number) else return false
+  if item.released_by is not none { return false }
+  if item.grader == to { return true }
+  if has_loan { return false }
+  item.grader = to
+  @give_up_places(number)
+  true
+}
+
+fn Model.waive(edit self, number: Int, position: Int) -> Bool {
+  edit item = @returns.get(number) else return false
+  if item.verdicts.get(position)?.doubt != :open { return false }
+  item.verdicts[position].doubt = :waived
+  true
+}
