@@ -1,7 +1,7 @@
 // Helpers that the scenes share.
 import calls { ExportCall, Seen }
 import test_tabs { BrowserTab, css }
-import server/scenarios { TestClient }
+import server/scenarios { TestClient, wait }
 import ../share/labels { Condition, Grade, Outcome }
 import ./catalog { Listing }
 import ./checks
@@ -61,4 +61,16 @@ pub fn releasing(number: Str, outcome: Outcome) -> ExportCall<()> {
 
 pub fn checking(viewer: TestClient, tag: Str, finding: Condition) -> ExportCall<()> {
   Server.checks.record(Seen.of(listed(viewer, tag).standing), finding, "")
+}
+
+// One caller's lead in a race. `simulate` tries only about a dozen orders of anything as long as a
+// scene, but it does so for each of these.
+pub data HeadStart { caller: Int, length: Duration }
+
+pub fn any_head_start(count: Int) -> HeadStart {
+  HeadStart { caller: each(0..count), length: each(0ms, 1ms, 2ms, 4ms, 50ms) }
+}
+
+pub fn HeadStart.hold_back(self, caller: Int) {
+  if caller != @caller { wait(@length) }
 }

@@ -2,7 +2,7 @@ import calls { Edit }
 import tasks
 import server/scenarios { kill, start }
 import ./account { joined }
-import ./floor { borrowing, handing_back, lead_with_stock, listed, waiting_for }
+import ./floor { any_head_start, borrowing, handing_back, lead_with_stock, listed, waiting_for }
 import ./main { play }
 import ./rows { Details }
 import ./stock
@@ -13,8 +13,13 @@ test "graders who claim one part at once get one loan, and a place each" {
   play(() => {
     lee = lead_with_stock()
     graders = ["Ann", "Bo", "Cy"].map(name => joined(name))
+    head_start = any_head_start(3)
     simulate(only: [], () => {
-      placings = tasks.map_index(3, i => graders[i].send(borrowing("CH-01", "R-{i}")))
+      placings = tasks.map_index(3, i => {
+        head_start.hold_back(i)
+        graders[i].send(borrowing("CH-01", "R-{i}"))
+      })
+
       part = listed(lee, "CH-01")
       expect placings.count(placing => placing is :lent) == 1 and part.queue.size == 2
       for i, placing in placings {

@@ -11,7 +11,7 @@ pub table Person | label: Str {
 }
 
 // One's name begins with the other's.
-pub table Product | label: Str | sloppy: Str {
+pub table Product | label: Str  | sloppy: Str {
   v1              | "Dyson V1"  | "DYSON V-1"
   v11             | "Dyson V11" | "dysonv11"
 }

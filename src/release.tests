@@ -4,7 +4,8 @@ import server/scenarios { TestClient }
 import ./account { joined }
 import ./bench
 import ./floor {
-  borrowing, checking, grade_with, handing_back, lead_with_stock, listed, releasing, waiting_for,
+  any_head_start, borrowing, checking, grade_with, handing_back, lead_with_stock, listed, releasing,
+  waiting_for,
 }
 import ./main { play }
 import ./people { id_of, invited }
@@ -43,8 +44,10 @@ test "of a release and a loan at the same moment, exactly one goes through" {
   play(() => {
     (lee, ann) = (lead_with_stock(), joined("Ann"))
     grade_with(ann, "CH-01", "R-1", :passed)
+    head_start = any_head_start(2)
     simulate(only: [], () => {
       replies = tasks.map_index(2, i => {
+        head_start.hold_back(i)
         if i == 0 {
           lee.post_call(releasing("R-1", :passed))
         } else {
