@@ -1,13 +1,14 @@
 import server/access_test { Customer }
-import server/scenarios { TestClient, anonymous }
+import server/scenarios { Reply, TestClient, anonymous, as_user, checkpoint }
 import server/two_worlds
-import ./account { joined, signed_in }
+import ./account { joined, mailed_code, signed_in }
 import ./bench
-import ./floor { borrowing, checking, grade_with, listed, releasing }
+import ./floor { borrowing, checking, grade_with, handing_back, listed, releasing }
 import ./lending
 import ./main { play }
 import ./people { id_of, invited }
 import ./release
+import ./reset
 import ./retests
 import ./rows { Details }
 import ./stock { NewPart }
@@ -46,10 +47,63 @@ test "only leads can tell what someone's email address is" with scenarios {
   })
 }
 
+// Here Ann's name is on loans, places, verdicts and retests, and in what Bo is refused. Signing in
+// is left to the test above, since this one would hand Bo her own request, with its password.
+test "a grader's work doesn't give away her email address" with scenarios {
+  set_time_limit(5m)
+  two_worlds.run(play, except: ["POST /_calls/account/sign_in"], worlds => {
+    (admin, (bo, _)) = (signed_in("admin"), invited("bo"))
+    signing_in = worlds.secretly_either(
+      owner: admin,
+      outsiders: [bo, anonymous()],
+      () => join_as_ann(admin, "ann"),
+      () => join_as_ann(admin, "amy"),
+    )
+
+    _ = bo.post_call(Server.stock.load_samples())
+    use_every_route("bo", bo, admin)
+    tag = fill_bench("hers", as_user("Ann").with_login(signing_in), admin)
+    for n in 0..=3 {
+      _ = bo.post_call(borrowing(tag, "{tag}-{n}"))
+      _ = bo.post_call(Server.release.reopen("{tag}-{n}"))
+    }
+
+    _ = bo.post_call(handing_back(bo, tag, :passed))
+    _ = bo.post_call(Server.lending.leave_queue(tag, listed(bo, tag).queue[0].id))
+  })
+}
+
+// Ann accepts her invitation, and signs in.
+fn join_as_ann(admin: TestClient, mailbox: Str) -> Reply {
+  since = checkpoint()
+  admin.send(Server.people.invite("Ann", "{mailbox}@example.com", :grader))
+  anonymous().send(Server.reset.set_password(mailed_code(mailbox, since), "a-password"))
+  anonymous().post_call(Server.account.sign_in("{mailbox}@example.com", "a-password"))
+}
+
+// Gives the grader a return that's released, one with a loan, one that's queued and one that's been
+// sent back. Returns the lent part's tag.
+fn fill_bench(name: Str, grader: TestClient, lead: TestClient) -> Text {
+  details = Details { name: "Charger", fits: ["Dyson V11"], shelf: "A1" }
+  tag = lead.send(Server.stock.add(NewPart { tag: name, details }))
+  faulty = lead.send(Server.stock.add(NewPart { tag: "{name}-faulty", details }))
+  grade_with(grader, tag, "{tag}-0", :passed)
+  grader.send(releasing("{tag}-0", :passed))
+  for n in 1..=2 { _ = grader.send(borrowing(tag, "{tag}-{n}")) }
+  grade_with(grader, faulty, "{tag}-3", :failed)
+  lead.send(checking(lead, faulty, :faulty))
+  tag
+}
+
 // List what a lower role may use after `except`, so that a route that's added later is refused too.
 const only_for_admins = """
   /_calls/people/* except /_calls/people/list /_calls/people/invite /_calls/people/withdraw
   /_calls/people/set_disabled
+  """
+
+const not_for_visitors = """
+  /_calls/* except /_calls/account/join /_calls/account/sign_in /_calls/reset/* /_calls/session
+  /_calls/sign_out
   """
 
 // This is called for each of two users, on one server. If the test can't make an export work, it
@@ -67,7 +121,11 @@ fn set_up_users(name: Str) -> Customer {
       "/_calls/people/*", "/_calls/stock/*", "/_calls/checks/*", "/_calls/retests/waive",
       "/_calls/release/reassign",
     ],
-    refused: [(signed_out, "/_calls/account/me"), (clerk, only_for_admins)],
+    refused: [
+      (signed_out, "/_calls/account/me"),
+      (anonymous(), not_for_visitors),
+      (clerk, only_for_admins),
+    ],
     leavers: [(leaver, admin.new_call(Server.people.set_disabled(leaver_id, true)))],
   }
 }
