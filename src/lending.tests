@@ -94,6 +94,15 @@ test "only its grader or a lead gives up a place" {
   })
 }
 
+test "when the first in a queue leaves, the rest keep their order" {
+  play(() => {
+    lee = lead_with_stock()
+    for n in 1..=5 { _ = lee.send(borrowing("CH-01", "R-{n}")) }
+    lee.send(Server.lending.leave_queue("CH-01", listed(lee, "CH-01").queue[0].id))
+    expect waiting_for(lee, "CH-01") == ["R-3", "R-4", "R-5"]
+  })
+}
+
 test "a loan outlives a crash, and the same request again doesn't make another" {
   play(() => {
     (lee, ann) = (lead_with_stock(), joined("Ann").with_header("idempotency-key", "k1"))

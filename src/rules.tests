@@ -241,6 +241,14 @@ test "a return has one place in a queue" {
     == "a return has one place in a queue"
 }
 
+// The two rules above would refuse these first, so this calls the function itself.
+test "the queues are sound to begin with" {
+  var db = sample_state()
+  expect all_queues_are_sound(db)
+  db.set_queue("CH-3", [booking("bo"), booking(each("bo", "gus", "none"))])
+  expect not all_queues_are_sound(db)
+}
+
 test "only a lead changes another's return" {
   rule = "only a lead changes another's return"
   expect broken_by(each("fay", "lee"), db => release(edit db, "fay")) == ""
