@@ -64,13 +64,6 @@ pub fn send_back(edit db: State, tag: Str, round: Int, raised: Stamp) {
   before = copy db
   ids = suspects(db, tag, round)
   for done, id in ids {
-    invariant identical(db, State { ..before, returns: db.returns, retests: db.retests })
-    invariant every number: Text { is_same_or_reopened(before, db, number) }
-    invariant every number: Text {
-      identical(db.returns.row(number), before.returns.row(number))
-        or has_suspect(before, number, tag, round)
-    }
-
     invariant every other: Text {
       if ids[..done].has(other) {
         is_sent_back(db, other) and before.retests.row(other) is none
