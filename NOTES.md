@@ -5,6 +5,7 @@
 - **Is a return recalled once it has been released?** Yes, since a failed return that's released is on its way to scrap. It's reopened, and marked as one to fetch back. If it's gone for good, a lead waives the retest.
 - **What if a good check was itself wrong,** as with a fault that comes and goes? The trace stops at the last good check, as the brief says, and a check can't be withdrawn. The part's page still lists its last 100 verdicts and checks.
 - **Should a pass with a faulty part be doubted too?** The brief only traces fails, so passes stand.
+- **What if a lead takes a model off a part that's lent or awaited for it?** Fit is judged when the part is lent, so that loan can still end in a verdict. A return that's waiting keeps its place, and is refused when it tries to pick the part up. It holds up those behind it until its grader or a lead removes it.
 
 ## Rules that must always hold
 ### Who may do what
@@ -16,7 +17,9 @@
 
 ### Lending
 - A part is on loan to one return at a time. If two graders claim it at once, one gets the loan and the other a place in the queue.
-- Nobody jumps the queue.
+- Nobody jumps the queue, and those who wait keep their order.
+- A loan or a place in a queue belongs to an open return and to that return's grader. A return has at most one place in each queue.
+- A return keeps its model, and keeps its grader unless a lead moves it.
 - Only a known-good part is lent, and only for a model that it fits.
 - Nobody borrows or waits in someone else's name. Only its grader or a lead ends a loan or gives up a place.
 - A return can't be released while a part is on loan to it.
@@ -28,6 +31,8 @@
 
 ### Checks and retests
 - Only leads change the catalog, check parts or condemn them. A check is never changed or removed, and a condemned part stays condemned.
+- Only a check changes a part's condition, and only a good check changes the date that its next one is counted from.
+- A part that's on loan isn't retired.
 - When a part is condemned, every return that failed with it since its last good check goes back to its grader for a retest, and no other does.
 - A return can't be released while it's waiting for a retest.
 - A retest ends only with a new verdict from a part of the same kind, or when a lead waives it and says why.
@@ -35,7 +40,7 @@
 ## Other rules that a user would notice
 - A return is recorded when a part is first asked for in its name, and belongs to that grader. Numbers and tags are letters, digits and dashes, and their case doesn't matter.
 - A model is matched without regard to case, accents, spaces or dashes. Its whole name finds only that model, and not longer ones that begin with it.
-- A part that's handed back is held on its shelf for the first in its queue, until they pick it up or leave, or a lead removes them. A return has at most one place in each queue.
+- A part that's handed back is held on its shelf for the first in its queue, until they pick it up or leave, or a lead removes them.
 - A part can be handed back with no verdict, and a return can be released with none.
 - A return's newest verdict with each kind of part is the one that counts, and it has failed if any of those is a fail.
 - A released return can be reopened. One with no verdict and no loan can be discarded, as when its number was mistyped.

@@ -70,7 +70,7 @@ pub State is saved_state.Stored {
 
   // This runs after every change, whichever mutation, job or sign-up made it. If a rule is broken,
   // nothing is saved. rules.stet spells each one out, and `stet prove` shows that no mutation can
-  // break those that say `keeps_rule`.
+  // break any but the first.
   fn rules(before: State, after: State, edit tx: saved_state.Tx) {
     // A new table won't compile until it's listed here, as a reminder to give it a rule.
     State {
