@@ -1,13 +1,14 @@
 // Helpers that the scenes share.
-import calls { ExportCall, Seen }
+import calls { Edit, ExportCall, Seen }
 import test_tabs { BrowserTab, css }
 import server/scenarios { TestClient, wait }
-import ../share/labels { Condition, Grade, Outcome }
+import ../share/labels { Condition, Grade, Model, Outcome }
 import ./catalog { Listing }
 import ./checks
 import ./lending { Placing }
 import ./people { invited }
 import ./release { Releasing }
+import ./rows { Details }
 import ./stock
 import ./verdicts
 
@@ -61,6 +62,11 @@ pub fn releasing(number: Str, outcome: Outcome) -> ExportCall<()> {
 
 pub fn checking(viewer: TestClient, tag: Str, finding: Condition) -> ExportCall<()> {
   Server.checks.record(Seen.of(listed(viewer, tag).standing), finding, "")
+}
+
+pub fn refit(lead: TestClient, tag: Str, fits: List<Model>) {
+  seen = listed(lead, tag).details
+  _ = lead.send(Server.stock.update(tag, Edit.of(seen, Details { ..seen, fits })))
 }
 
 // One caller's lead in a race. `simulate` tries only about a dozen orders of anything as long as a

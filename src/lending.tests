@@ -1,11 +1,11 @@
-import calls { Edit }
 import tasks
 import server/scenarios { kill, start }
 import ./account { joined }
-import ./floor { any_head_start, borrowing, handing_back, lead_with_stock, listed, waiting_for }
+import ./floor {
+  any_head_start, borrowing, handing_back, lead_with_stock, listed, refit, waiting_for,
+}
 import ./main { play }
-import ./rows { Details }
-import ./stock
+import ./people { id_of }
 
 with scenarios
 
@@ -68,15 +68,33 @@ test "a part that no longer fits isn't lent, even to the first in its queue" {
   play(() => {
     lee = lead_with_stock()
     for number in ["R-1", "R-2"] { _ = lee.send(borrowing("CH-01", number)) }
-    seen = listed(lee, "CH-01").details
-    _ = lee.send(Server.stock.update("CH-01", Edit.of(seen, Details {
-      ..seen,
-      fits: ["Dyson V1"],
-    })))
-
+    refit(lee, "CH-01", ["Dyson V1"])
     lee.send(handing_back(lee, "CH-01", none))
     expect lee.send(borrowing("CH-01", "R-2")) fails e
       and e.message == "This part doesn't fit the Dyson V11."
+  })
+}
+
+test "a part isn't held for a return that it no longer fits" {
+  play(() => {
+    (lee, ann, bo) = (lead_with_stock(), joined("Ann"), joined("Bo"))
+    _ = lee.send(borrowing("CH-01", "R-1"))
+    _ = ann.send(borrowing("CH-01", "R-2"))
+    _ = bo.send(Server.lending.borrow("CH-01", "R-3", "Dyson V10", 1))
+    refit(lee, "CH-01", ["dyson v-10"])
+    lee.send(handing_back(lee, "CH-01", none))
+    expect bo.send(Server.lending.borrow("CH-01", "R-3", none, 1)) is :lent
+  })
+}
+
+test "a part isn't held for a grader who can no longer sign in" {
+  play(() => {
+    (lee, ann, bo) = (lead_with_stock(), joined("Ann"), joined("Bo"))
+    for number in ["R-1", "R-2"] { _ = ann.send(borrowing("CH-01", number)) }
+    _ = bo.send(borrowing("CH-01", "R-3"))
+    lee.send(Server.people.set_disabled(id_of(lee, "Ann"), true))
+    lee.send(handing_back(lee, "CH-01", none))  // Her loan stays until a lead has the part.
+    expect bo.send(borrowing("CH-01", "R-3")) is :lent
   })
 }
 
