@@ -104,10 +104,33 @@ pub fn loans_are_own(before: State, after: State, actor: Actor) -> Bool {
 pub fn lent_parts_fit(before: State, after: State) -> Bool {
   after.loans.all_changes(before.loans, (tag, _, new_loan) => {
     loan = new_loan else return true
-    part = after.parts.get(tag) else return false
-    item = after.returns.get(loan.return_number) else return false
-    part.details.fits.any(model => models.key(model) == models.key(item.model))
+    fits(after, tag, loan.return_number)
   })
+}
+
+// Otherwise a part would be held for a return that can't have it. This can be broken by joining a
+// queue, or by editing the part.
+pub fn awaited_parts_fit(before: State, after: State) -> Bool {
+  after.queues.all_changes(before.queues, (tag, _, _) => {
+    old_queue = before.queue(tag)
+    after.queue(tag).all(place => {
+      old_queue.has(place)
+        or fits(after, tag, place.return_number)
+        or not after.returns.has(place.return_number)  // Another rule refuses that.
+    })
+  })
+    and after.parts.all_changes(before.parts, (tag, old_part, new_part) => {
+      was = old_part else return true
+      part = new_part else return true
+      part.details.fits == was.details.fits
+        or after.queue(tag).all(place => fits(after, tag, place.return_number))
+    })
+}
+
+fn fits(db: State, tag: Str, number: Str) -> Bool {
+  part = db.parts.get(tag) else return false
+  item = db.returns.get(number) else return false
+  part.details.fits.any(model => models.key(model) == models.key(item.model))
 }
 
 pub fn loans_go_in_turn(before: State, after: State) -> Bool {

@@ -178,6 +178,25 @@ test "a part is lent for a model that it fits" {
   expect borrow_for(each("V8", "V1", "V11+", "-")) == "a part is lent for a model that it fits"
 }
 
+fn charger_for(fits: List<Model>) -> Part {
+  Part { ..charger(), details: Details { ..charger().details, fits } }
+}
+
+// Hal queues for CH-1 with a new return.
+fn queue_for(model: Model) -> Text {
+  broken_by("hal", db => {
+    db.returns.put("hal", Return { ..return_of("hal"), model })
+    db.set_queue("CH-1", [booking("hal")])
+  })
+}
+
+test "a return waits only for a part that fits it" {
+  rule = "a return waits only for a part that fits it"
+  expect queue_for("v-11") == "" and queue_for("V8") == rule
+  expect replace_part("CH-2", charger_for(["V8", "v-11"])) == ""
+  expect replace_part("CH-2", charger_for(["V8"])) == rule
+}
+
 test "nobody jumps the queue" {
   expect broken_by("bo", db => db.loans.put("CH-2", booking("bo"))) == ""
   grader = each("ann", "cy")

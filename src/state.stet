@@ -137,6 +137,12 @@ pub State is saved_state.Stored {
       tx.keeps_rule("a part is lent for a model that it fits", rules.lent_parts_fit(before, after))
     proved require fitting
 
+    awaited_fit = tx.keeps_rule(
+      "a return waits only for a part that fits it",
+      rules.awaited_parts_fit(before, after),
+    )
+    proved require awaited_fit
+
     in_turn = tx.keeps_rule("nobody jumps the queue", rules.loans_go_in_turn(before, after))
     proved require in_turn
 
