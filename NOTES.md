@@ -5,7 +5,7 @@
 - **Is a return recalled once it has been released?** Yes, since a failed return that's released is on its way to scrap. It's reopened, and marked as one to fetch back. If it's gone for good, a lead waives the retest.
 - **What if a good check was itself wrong,** as with a fault that comes and goes? The trace stops at the last good check, as the brief says, and a check can't be withdrawn. The part's page still lists its last 100 verdicts and checks.
 - **Should a pass with a faulty part be doubted too?** The brief only traces fails, so passes stand.
-- **What if a lead takes a model off a part that's lent or awaited for it?** Fit is judged when the part is lent, so that loan can still end in a verdict. A return that's waiting keeps its place, and is refused when it tries to pick the part up. It holds up those behind it until its grader or a lead removes it.
+- **What if a lead takes a model off a part that's lent for it?** Fit is judged when the part is lent, so that loan can still end in a verdict.
 
 ## Rules that must always hold
 ### Who may do what
@@ -19,6 +19,7 @@
 - A part is on loan to one return at a time. If two graders claim it at once, one gets the loan and the other a place in the queue.
 - Nobody jumps the queue, and those who wait keep their order.
 - A loan or a place in a queue belongs to an open return and to that return's grader. A return has at most one place in each queue.
+- Nobody waits for a part that they could never pick up. If a lead takes a model off a part, that model's returns lose their places in its queue, and a grader who is disabled loses all of theirs.
 - A return keeps its model, and keeps its grader unless a lead moves it.
 - Only a known-good part is lent, and only for a model that it fits.
 - Nobody borrows or waits in someone else's name. Only its grader or a lead ends a loan or gives up a place.

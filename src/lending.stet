@@ -86,7 +86,7 @@ fn check_fit(part: Part, number: Str, item: Return, model: Model?) {
     fail calls.invalid("{number} is recorded as {item.model}. Check its number.", field: "number")
   }
 
-  if models.find(part.details.fits, item.model) is none {
+  if not part.fits(item.model) {
     fail calls.invalid("This part doesn't fit the {item.model}.")
   }
 }

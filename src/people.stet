@@ -10,6 +10,7 @@ import server/password_reset
 import ./account
 import ./account { UserName }
 import ./account_mail
+import ./queues
 import ./roles
 import ./roles { Role }
 import ./state { database, State }
@@ -79,16 +80,27 @@ export mutation set_role(staff: Staff, edit _db: State, edit tx: Tx, id: Text, r
   members.set_role(edit tx, id, role.rank(), members.as_staff(staff), database)
 }
 
-// For someone who has left. They're signed out and can't sign in, and their rows stay.
+// For someone who has left. They're signed out and can't sign in, and give up their places in
+// queues. Their loans and returns stay.
 export mutation set_disabled(
   staff: Staff,
-  edit _db: State,
+  edit db: State,
   edit tx: Tx,
   id: Text,
   is_disabled: Bool,
 ) {
+  claim identical(db, State { ..old db, queues: db.queues })
+  claim if succeeds {
+    every tag: Text {
+      every place in old db.queue(tag) {
+        db.queue(tag).has(place) == (not is_disabled or place.grader_id != id)
+      }
+    }
+  }
+
   if is_disabled {
     members.disable(edit tx, id, members.as_staff(staff), database)
+    queues.remove_places(edit db, :of_grader(id))
   } else {
     members.enable(edit tx, id, members.as_staff(staff), database)
   }

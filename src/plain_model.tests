@@ -178,7 +178,9 @@ fn Model.check(edit self, index: Int, finding: Condition, now: Moment) -> Bool {
 }
 
 fn Model.refit(edit self, index: Int, fits: [Product]) -> Bool {
-  @parts[index].fits = fits
+  edit part = @parts[index]
+  part.fits = fits
+  part.queue.retain(number => @returns.get(number) is some(item) and fits.has(item.product))
   true
 }
 

@@ -3,9 +3,9 @@ import calls { Seen }
 import server/backend { Tx }
 import ../share/labels { Outcome }
 import ./access { Actor }
+import ./queues
 import ./roles { Role }
-import ./rows { Booking, Return, Stamp }
-import ./rules
+import ./rows { Return, Stamp }
 import ./state { State }
 import ./verdicts
 
@@ -32,7 +32,7 @@ export mutation release(edit db: State, edit tx: Tx, seen: Seen<Releasing>) {
     outcome: verdicts.outcome(verdicts.of_return(db, number)),
   })
 
-  leave_queues(edit db, number)
+  queues.remove_places(edit db, :of_return(number))
   item.released = Stamp.of(tx)
   db.returns.put(number, item)
 }
@@ -65,7 +65,7 @@ export mutation discard(edit db: State, edit tx: Tx, number: Text) {
     fail calls.invalid("{number} has a verdict, so its record has to stay.")
   }
 
-  leave_queues(edit db, number)
+  queues.remove_places(edit db, :of_return(number))
   db.returns.remove(number)
 }
 
@@ -88,7 +88,7 @@ export mutation reassign(edit db: State, edit tx: Tx, number: Text, grader_id: T
 
   if grader_id == item.grader_id { return }
   check_has_no_loan(db, number)
-  leave_queues(edit db, number)
+  queues.remove_places(edit db, :of_return(number))
   item.grader_id = grader_id
   db.returns.put(number, item)
 }
@@ -120,7 +120,7 @@ spec fn touches_only(before: State, after: State, number: Text) -> Bool {
     and after.returns.differs_only_at(before.returns, number)
     and every tag: Text {
       identical(after.queue(tag), before.queue(tag))
-        or identical(after.queue(tag), without(before.queue(tag), number))
+        or identical(after.queue(tag), queues.without(before.queue(tag), :of_return(number)))
     }
 }
 
@@ -140,34 +140,4 @@ fn check_has_no_retest(db: State, number: Str) {
   if db.retests.count_by(it => it.open_for, number) > 0 {
     fail calls.invalid("{number} failed with a part that was faulty. It has to be retested first.")
   }
-}
-
-// Otherwise a part would be held for a return that has gone.
-fn leave_queues(edit db: State, number: Str) {
-  claim identical(db, State { ..old db, queues: db.queues })
-  claim every tag: Text { identical(db.queue(tag), without(old db.queue(tag), number)) }
-
-  spec before = db
-  tags = db.queues.all().keys()
-  for done, tag in tags {
-    invariant every other: Text {
-      if tags[..done].has(other) {
-        identical(db.queue(other), without(before.queue(other), number))
-      } else {
-        identical(db.queue(other), before.queue(other))
-      }
-    }
-
-    queue = db.queue(tag)
-    staying = queue.filter(place => place.return_number != number)
-    if staying.size < queue.size { db.set_queue(tag, staying) }
-  }
-}
-
-spec fn without(queue: [Booking], number: Str) -> [Booking] {
-  claim if rules.has_no_repeat(queue) {
-    rules.has_no_repeat(result) and rules.keeps_order(queue, result)
-  }
-
-  queue.filter(place => place.return_number != number)
 }

@@ -2,6 +2,7 @@
 import server/saved_state { Tx }
 import server/store
 import ../share/labels { Bench, Condition, Days, Grade, Kind, Model, Note, PartName, Reason, Shelf }
+import ../share/models
 
 // Who did something, and when.
 pub data Stamp { user_id: Text, at: Moment }
@@ -23,6 +24,8 @@ pub data Part {
   round: Int = 1,
   checked_at: Moment,
 }
+
+pub fn Part.fits(self, model: Str) -> Bool { models.find(@details.fits, model) is not none }
 
 pub data Check { finding: Condition, note: Note, by: Stamp }
 

@@ -4,6 +4,7 @@ import server/backend { Tx }
 import ../share/labels { Code, Kind, tidy_code }
 import ../share/models
 import ./access { Actor }
+import ./queues
 import ./rows { Details, Part }
 import ./sample_stock
 import ./state { State }
@@ -42,13 +43,25 @@ export mutation update(edit db: State, edit tx: Tx, tag: Text, change: Edit<Deta
   claim if succeeds {
     (old db).parts.row(tag) is some(was)
       and identical(db.parts.row(tag), some(Part { ..was, details: result }))
-      and touches_only(old db, db, tag)
+      and touches_only(State { ..old db, queues: db.queues }, db, tag)
+  }
+
+  // The rules let a lead remove anyone, so this says that a return which still fits keeps its
+  // place.
+  claim db.queues.differs_only_at((old db).queues, tag)
+  claim if succeeds {
+    every place in old db.queue(tag) {
+      db.queue(tag).has(place)
+        == (db.returns.row(place.return_number) is some(item)
+          and any listed in result.fits { models.key(listed) == models.key(item.model) })
+    }
   }
 
   Actor.of(tx).check_is_lead("edit a part")
   var part = access.part(db, tag)
   part.details = tidy(change.over(part.details))
   db.parts.put(tag, part)
+  db.set_queue(tag, queues.fitting(db, db.queue(tag), part))
   part.details
 }
 

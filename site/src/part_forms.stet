@@ -55,6 +55,9 @@ pub view EditPartDialog(part: Listing, on.close) {
       }
     >
       <DetailsFields details={edit @draft}/>
+      if not part.queue.is_empty() {
+        <p class="alert">"If you take a model off, its returns lose their places in the queue."</p>
+      }
       <FormButtons action_label="Save" on.cancel={on.close()}/>
     </form>
   </Dialog>
