@@ -2,7 +2,9 @@ import test_tabs
 import server/scenarios { TestClient, becomes_true, kill, move_clock, start }
 import ./account { joined }
 import ./bench
-import ./floor { borrowing, grade_with, handing_back, lead_with_stock, listed, words_in }
+import ./floor {
+  borrowing, grade_with, handing_back, checking, lead_with_stock, listed, refit, words_in,
+}
 import ./main { play }
 
 with scenarios
@@ -89,5 +91,25 @@ test "a verdict from a screen that's behind doesn't land on the next loan" {
     _ = ann.send(borrowing("CH-01", "R-2"))
     expect ann.send(late) fails e and e.message.starts_with("That loan has already ended")
     expect outcomes(ann) == [:passed, :untested]
+  })
+}
+
+test "a part that no longer fits gives no verdict, and ends no retest" with test_tabs {
+  play(() => {
+    (lee, ann) = (lead_with_stock(), joined("Ann"))
+    grade_with(ann, "CH-02", "R-1", :failed)
+    lee.send(checking(lee, "CH-02", :faulty))
+    _ = ann.send(borrowing("CH-01", "R-1"))
+    refit(lee, "CH-01", ["Dyson V10"])
+    expect ann.send(handing_back(ann, "CH-01", each(:failed, :passed))) fails e
+      and e.message == "CH-01 no longer fits the Dyson V11. Test with another part."
+
+    tab = ann.open_tab("/")
+    expect tab.is_visible("No longer fits. Hand it back.") and not tab.is_visible("Fail with CH-01")
+    for key in ["enter", "f"] { tab.press(key) }
+    expect words_in(tab, "dialog").is_empty()
+    tab.click("Hand back CH-01 with no verdict")
+    tab.click("Hand back")
+    expect words_in(tab, ".job header") == ["R-1 Dyson V11 Retest"]
   })
 }
