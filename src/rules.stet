@@ -108,6 +108,15 @@ pub fn lent_parts_fit(before: State, after: State) -> Bool {
   })
 }
 
+// Goods that work can fail with the wrong part, so a verdict needs one that still fits.
+pub fn verdict_parts_fit(before: State, after: State) -> Bool {
+  after.verdicts.all_changes(before.verdicts, (_, old_verdict, new_verdict) => {
+    if old_verdict is not none { return true }
+    verdict = new_verdict else return true
+    fits(after, verdict.tag, verdict.return_number)
+  })
+}
+
 // Otherwise a part would be held for a return that can't have it. This can be broken by joining a
 // queue, or by editing the part.
 pub fn awaited_parts_fit(before: State, after: State) -> Bool {

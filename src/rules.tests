@@ -45,7 +45,8 @@ fn retest_of(number: Str, tag: Str) -> Retest {
 // Ann has CH-1. CH-2 is on its shelf, and Bo and then Cy are waiting for it. CH-3 is free,
 // and Bo's return has failed with it. Ann's and Di's returns failed with BAD, and await retests.
 // Bo's failed with it too, but before its last good check. Ed has CH-4, and no verdict yet.
-// Fay's return has nothing under way, and Gus's has been released.
+// He also has CH-5, which no longer fits. Fay's return has nothing under way, and Gus's has been
+// released.
 fn sample_state() -> State {
   var sample = State {}
   for tag in ["CH-1", "CH-2", "CH-3", "CH-4"] { sample.parts.put(tag, charger()) }
@@ -57,6 +58,8 @@ fn sample_state() -> State {
   sample.returns.put("gus", Return { ..return_of("gus"), released: stamp })
   sample.loans.put("CH-1", booking("ann"))
   sample.loans.put("CH-4", booking("ed"))
+  sample.parts.put("CH-5", charger_for(["V8"]))
+  sample.loans.put("CH-5", booking("ed"))
   sample.queues.put("CH-2", [booking("bo"), booking("cy")])
   sample.checks.put(("CH-3", "c1"), good_check)
   sample.parts.put("BAD", Part { ..charger(), condition: :faulty })
@@ -325,6 +328,11 @@ test "graders record their own verdicts" {
   expect record("ann", Verdict { ..anns, return_number: "bo" }) == rule
   expect record("ann", fail_by("ann", "CH-3")) == rule
   expect broken_by("ann", db => db.verdicts.put("v2", anns)) == rule
+}
+
+test "a verdict is from a part that fits" {
+  expect record("ed", fail_by("ed", "CH-4")) == ""
+  expect record("ed", fail_by("ed", "CH-5")) == "a verdict is from a part that fits"
 }
 
 test "a verdict is never changed" {
