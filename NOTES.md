@@ -5,7 +5,6 @@
 - **Is a return recalled once it has been released?** Yes, since a failed return that's released is on its way to scrap. It's reopened, and marked as one to fetch back. If it's gone for good, a lead waives the retest.
 - **What if a good check was itself wrong,** as with a fault that comes and goes? The trace stops at the last good check, as the brief says, and a check can't be withdrawn. The part's page still lists its last 100 verdicts and checks.
 - **Should a pass with a faulty part be doubted too?** The brief only traces fails, so passes stand.
-- **What if a lead takes a model off a part that's lent for it?** Fit is judged when the part is lent, so that loan can still end in a verdict.
 
 ## Rules that must always hold
 ### Who may do what
@@ -28,7 +27,7 @@
 ### Verdicts
 - Graders record only their own verdicts, for a part that's on loan to them. Not even a lead records one for someone else.
 - A verdict is never changed or removed, so a retest keeps the earlier one visible.
-- No verdict is recorded with a part that has been condemned.
+- No verdict is recorded with a part that has been condemned, or that no longer fits the return's model.
 
 ### Checks and retests
 - Only leads change the catalog, check parts or condemn them. A check is never changed or removed, and a condemned part stays condemned.

@@ -5,12 +5,14 @@ import ./rows { Booking, Return }
 import ./state { State }
 import ./verdicts
 
-// A part that a return has, or is waiting for. `id` is its booking's.
+// A part that a return has, or is waiting for. `id` is its booking's. `fits` is false if a lead has
+// since taken the return's model off it.
 pub data BookedPart {
   key id: Text,
   tag: Text,
   kind: Kind,
   condition: Condition,
+  fits: Bool,
   shelf: Text,
   since: Moment,
 }
@@ -64,11 +66,13 @@ pub fn job(db: State, number: Str, item: Return) -> Job {
 
 fn booked_part(db: State, tag: Str, booking: Booking) -> BookedPart {
   part = db.parts.get(tag) else panic("a part is never removed")
+  item = db.returns.get(booking.return_number) else panic("a return with a booking is kept")
   BookedPart {
     id: booking.id,
     tag,
     kind: part.kind,
     condition: part.condition,
+    fits: part.fits(item.model),
     shelf: part.details.shelf,
     since: booking.since,
   }

@@ -138,6 +138,7 @@ fn Model.hand_back(edit self, who: Person, index: Int, grade: Grade?) -> Bool {
   if grade is some(given) {
     edit item = @returns.get(number) else panic("a return with a loan is kept")
     if item.grader != who or part.condition is not :good { return false }
+    if not part.fits.has(item.product) { return false }
     for edit earlier in item.verdicts {
       if earlier.doubt == :open and earlier.kind == part.kind {
         earlier.doubt = if given is :passed { :passed } else { :failed }

@@ -100,7 +100,7 @@ pub fn loans_are_own(before: State, after: State, actor: Actor) -> Bool {
     })
 }
 
-// This is about the moment of lending, since a lead may edit a part's models while it's out.
+// A lead may edit a part's models while it's out, so the next rule asks again at the verdict.
 pub fn lent_parts_fit(before: State, after: State) -> Bool {
   after.loans.all_changes(before.loans, (tag, _, new_loan) => {
     loan = new_loan else return true

@@ -171,10 +171,8 @@ pub State is saved_state.Stored {
     )
     proved require own_verdicts
 
-    verdicts_fit = tx.keeps_rule(
-      "a verdict is from a part that fits",
-      rules.verdict_parts_fit(before, after),
-    )
+    verdicts_fit =
+      tx.keeps_rule("a verdict is from a part that fits", rules.verdict_parts_fit(before, after))
     proved require verdicts_fit
 
     verdicts_stay =

@@ -1,6 +1,8 @@
 // Handing a part back, and what the verdicts on a return add up to.
+import calls
 import server/backend { Tx }
 import ../share/labels { Grade, Note, Outcome }
+import ../share/models
 import ./access { Actor }
 import ./retests
 import ./rows { Verdict }
@@ -17,11 +19,11 @@ export mutation hand_back(
   grade: Grade?,
   note: Note,
 ) {
-  // Its grader can always hand a part back, and record a verdict with one that's good.
+  // Its grader can always hand a part back, and record a verdict with one that's good and fits.
   claim if (old db).loans.row(tag) is some(own)
       and own.id == loan_id
       and own.grader_id == tx.user_id {
-    succeeds == (grade is none or (old db).parts.row(tag)?.condition == :good)
+    succeeds == (grade is none or can_test(old db, tag, own.return_number))
   }
 
   claim if succeeds {
@@ -62,6 +64,11 @@ export mutation hand_back(
   db.loans.remove(tag)
   given = grade else return
   part = access.good_part(db, tag)
+  model = copy access.find_return(db, loan.return_number).model
+  if not part.fits(model) {
+    fail calls.invalid("{tag} no longer fits the {model}. Test with another part.")
+  }
+
   verdict = Verdict {
     return_number: loan.return_number,
     tag,
@@ -76,6 +83,13 @@ export mutation hand_back(
   id = tx.new_id()
   db.verdicts.insert(id, verdict)
   retests.settle(edit db, loan.return_number, part.kind, id)
+}
+
+spec fn can_test(db: State, tag: Text, number: Text) -> Bool {
+  part = db.parts.row(tag) else return false
+  item = db.returns.row(number) else return false
+  part.condition is :good
+    and any listed in part.details.fits { models.key(listed) == models.key(item.model) }
 }
 
 // Oldest first.

@@ -7,7 +7,7 @@ import ../../src/catalog
 import ./borrow_dialog { BorrowDialog }
 import ./finder { Finder, step_focus }
 import ./hand_back_dialog { HandBack, HandBackDialog }
-import ./job_card { JobCard }
+import ./job_card { JobCard, flaw }
 import ./keys { BenchKey, bench_commands }
 import ./parts_screen { EmptyCatalog }
 import ./shell { Shell }
@@ -68,7 +68,7 @@ view BenchScreen(edit model: Text = "", edit number: Text = "") at "/" in Shell 
 
 fn first_loan(workbench: Workbench, grade: Grade) -> HandBack? {
   for job in workbench.jobs {
-    part = job.loans.first_where(it => it.condition is :good) else continue
+    part = job.loans.first_where(it => flaw(it) is none) else continue
     return HandBack { job, part, grade }
   }
 

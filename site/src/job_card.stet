@@ -56,22 +56,26 @@ view DoubtLine(doubt: Doubt, job: Job) {
   </div>
 }
 
-view LoanLine(part: BookedPart, on.finish: Grade?) {
-  live is_good = part.condition is :good
+// Why the server would refuse a verdict with a part that's on loan, if it would.
+pub fn flaw(part: BookedPart) -> Text? {
+  if part.condition is not :good { return "Found faulty" }
+  if part.fits { none } else { "No longer fits" }
+}
 
+view LoanLine(part: BookedPart, on.finish: Grade?) {
   <div class="line">
     <p>
       <span class="code">{part.tag}</span>
       " {part.kind.name}"
       <small>
-        if @is_good {
-          <RelativeTime at={part.since} is_past={true}/>
+        if flaw(part) is some(words) {
+          <span class="danger">"{words}. Hand it back."</span>
         } else {
-          <span class="danger">"Found faulty. Hand it back."</span>
+          <RelativeTime at={part.since} is_past={true}/>
         }
       </small>
     </p>
-    if @is_good {
+    if flaw(part) is none {
       <button class="small pass" aria-label="Pass with {part.tag}" on.click={on.finish(:passed)}>
         "Pass"
       </button>
