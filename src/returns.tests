@@ -3,9 +3,11 @@ import server/scenarios { wait }
 import ./account { joined }
 import ./floor {
   borrowing, checking, column_of, grade_with, handing_back, lead_with_stock, listed, releasing,
-  words_in,
+  waiting_for, words_in,
 }
+import ./lending
 import ./main { play }
+import ./release
 
 with scenarios
 
@@ -99,5 +101,18 @@ test "a lead moves a return, and only its new grader is offered anything" with t
     expect tab.address() == "/returns"
     tab.visit("/returns/R-1")
     expect tab.is_visible("No return has that number.")
+  })
+}
+
+test "a lead's late discard leaves alone the real return that has the number now" with test_tabs {
+  play(() => {
+    (lee, ann, bo) = (lead_with_stock(), joined("Ann"), joined("Bo"))
+    for number in ["R-0", "R-1"] { _ = ann.send(borrowing("CH-01", number)) }
+    office = lee.open_tab("/returns/R-1")
+    office.click("Discard…")
+    ann.send(Server.release.discard("R-1"))
+    _ = bo.send(Server.lending.borrow("CH-01", "R-1", "Dyson V10", 2))
+    office.click("Discard")
+    expect waiting_for(lee, "CH-01") == ["R-1"]
   })
 }
