@@ -7,7 +7,9 @@ import ./floor {
 }
 import ./lending
 import ./main { play }
+import ./people { id_of }
 import ./release
+import ./returns
 
 with scenarios
 
@@ -114,5 +116,49 @@ test "a lead's late discard leaves alone the real return that has the number now
     _ = bo.send(Server.lending.borrow("CH-01", "R-1", "Dyson V10", 2))
     office.click("Discard")
     expect waiting_for(lee, "CH-01") == ["R-1"]
+  })
+}
+
+type Decision = discard | move | release
+
+// What can happen to Ann's R-1 while a lead's decision about it is on its way.
+type Meanwhile = released | moved | reused_by_ann | reused_by_bo
+
+test "a decision about a return does nothing once it's no longer the one that was shown"
+    with test_tabs {
+  play(() => {
+    (lee, ann, bo) = (lead_with_stock(), joined("Ann"), joined("Bo"))
+    for number in ["R-0", "R-1"] { _ = ann.send(borrowing("CH-01", number)) }
+    (decision, meanwhile) = (each(Decision.all), each(Meanwhile.all))
+    if decision is :release and meanwhile is :moved { return }  // The goods are as they were.
+
+    office = lee.open_tab("/returns/R-1")
+    last_button = match decision {
+      :discard => {
+        office.click("Discard…")
+        "Discard"
+      }
+      :move => {
+        office.click("Move to another grader")
+        office.type("New grader", "Lee")
+        "Move it"
+      }
+      :release => "Release R-1"
+    }
+
+    office.set_network(:late_request(5s))
+    office.click(last_button)
+    match meanwhile {
+      :released => ann.send(releasing("R-1", :untested))
+      :moved => lee.send(Server.release.reassign("R-1", id_of(lee, "Bo")))
+      :reused_by_ann | :reused_by_bo => {
+        ann.send(Server.release.discard("R-1"))
+        _ = (if meanwhile is :reused_by_ann { ann } else { bo }).send(borrowing("CH-01", "R-1"))
+      }
+    }
+
+    listed_before = lee.send(Server.returns.list(""))
+    wait(20s)
+    expect lee.send(Server.returns.list("")) == listed_before
   })
 }
