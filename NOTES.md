@@ -44,6 +44,7 @@
 - A part can be handed back with no verdict, and a return can be released with none.
 - A return's newest verdict with each kind of part is the one that counts, and it has failed if any of those is a fail.
 - A released return can be reopened. One with no verdict and no loan can be discarded, as when its number was mistyped.
+- Discarding or moving a return is refused if it has been released, reopened or moved since the screen showed it. So are those and a release if its number now belongs to another return.
 - A return can't be moved to another grader while it has a loan. Releasing, discarding or moving it gives up its places in queues.
 - A retest goes to whoever has the return now. There's one for each fail, and one new verdict ends all of a return's retests for that kind of part. After a retest or a waiver, the return has to be released again.
 - Adding a part counts as its first good check. Its tag and kind can't be changed, and it can't be deleted. A part that has been repaired is added under a new tag.

@@ -3,7 +3,9 @@ import server/scenarios { Reply, TestClient, anonymous, as_user, checkpoint }
 import server/two_worlds
 import ./account { joined, mailed_code, signed_in }
 import ./bench
-import ./floor { borrowing, checking, grade_with, handing_back, listed, releasing }
+import ./floor {
+  borrowing, checking, discarding, grade_with, handing_back, listed, moving, releasing,
+}
 import ./lending
 import ./main { play }
 import ./people { id_of, invited }
@@ -88,7 +90,7 @@ fn fill_bench(name: Str, grader: TestClient, lead: TestClient) -> Text {
   tag = lead.send(Server.stock.add(NewPart { tag: name, details }))
   faulty = lead.send(Server.stock.add(NewPart { tag: "{name}-faulty", details }))
   grade_with(grader, tag, "{tag}-0", :passed)
-  grader.send(releasing("{tag}-0", :passed))
+  grader.send(releasing(grader, "{tag}-0", :passed))
   for n in 1..=2 { _ = grader.send(borrowing(tag, "{tag}-{n}")) }
   grade_with(grader, faulty, "{tag}-3", :failed)
   lead.send(checking(lead, faulty, :faulty))
@@ -138,10 +140,10 @@ fn use_every_route(name: Str, grader: TestClient, lead: TestClient) {
   grade_with(grader, tag, "{name}-0", :failed)
   for n in 1..=3 { _ = grader.send(borrowing(tag, "{name}-{n}")) }
   grader.send(Server.lending.leave_queue(tag, listed(grader, tag).queue[0].id))
-  grader.send(Server.release.discard("{tag}-2"))
-  grader.send(releasing("{tag}-0", :failed))
+  grader.send(discarding(grader, "{tag}-2"))
+  grader.send(releasing(grader, "{tag}-0", :failed))
   grader.send(Server.release.reopen("{tag}-0"))
-  lead.send(Server.release.reassign("{tag}-0", id_of(lead, name)))
+  lead.send(moving(lead, "{tag}-0", id_of(lead, name)))
 
   faulty = lead.send(Server.stock.add(NewPart { tag: "{name}-faulty", details }))
   for n in 4..=5 { grade_with(grader, faulty, "{name}-{n}", :failed) }

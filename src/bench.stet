@@ -31,6 +31,7 @@ pub data Job {
   loans: List<BookedPart>,
   waits: List<Wait>,
   doubts: List<Doubt>,
+  opened_at: Moment,
   active_at: Moment,
 }
 
@@ -60,6 +61,7 @@ pub fn job(db: State, number: Str, item: Return) -> Job {
     loans,
     waits,
     doubts,
+    opened_at: item.opened_at,
     active_at: item.released?.at else times.max() else item.opened_at,
   }
 }

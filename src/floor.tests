@@ -7,7 +7,8 @@ import ./catalog { Listing }
 import ./checks
 import ./lending { Placing }
 import ./people { invited }
-import ./release { Releasing }
+import ./release { Filing, Releasing }
+import ./returns
 import ./rows { Details }
 import ./stock
 import ./verdicts
@@ -56,8 +57,27 @@ pub fn grade_with(grader: TestClient, tag: Str, number: Str, grade: Grade) {
   grader.send(handing_back(grader, tag, grade))
 }
 
-pub fn releasing(number: Str, outcome: Outcome) -> ExportCall<()> {
-  Server.release.release(Seen.of(Releasing { number, outcome }))
+// What the return's page shows now. If there's no such return, the call is still made up.
+fn filing_of(viewer: TestClient, number: Str) -> Filing {
+  story = viewer.send(Server.returns.story(number)) catch e {
+    if e.kind is not :not_found { fail e }
+    return Filing { number, opened_at: Moment.epoch(), grader_id: "", is_released: false }
+  }
+
+  copy story.filing
+}
+
+pub fn releasing(viewer: TestClient, number: Str, outcome: Outcome) -> ExportCall<()> {
+  opened_at = filing_of(viewer, number).opened_at
+  Server.release.release(Seen.of(Releasing { number, opened_at, outcome }))
+}
+
+pub fn discarding(viewer: TestClient, number: Str) -> ExportCall<()> {
+  Server.release.discard(Seen.of(filing_of(viewer, number)))
+}
+
+pub fn moving(viewer: TestClient, number: Str, grader_id: Str) -> ExportCall<()> {
+  Server.release.reassign(Seen.of(filing_of(viewer, number)), grader_id)
 }
 
 pub fn checking(viewer: TestClient, tag: Str, finding: Condition) -> ExportCall<()> {

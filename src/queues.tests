@@ -1,12 +1,12 @@
 // Whatever is done to those who are waiting, a queue has to keep moving.
 import server/scenarios { TestClient }
 import ./floor {
-  borrowing, checking, handing_back, lead_with_stock, listed, refit, releasing, waiting_for,
+  borrowing, checking, discarding, handing_back, lead_with_stock, listed, moving, refit, releasing,
+  waiting_for,
 }
 import ./lending
 import ./main { play }
 import ./people { id_of, invited }
-import ./release
 
 // Each of these could keep Ann from picking up CH-01 for R-2, which is a Dyson V11.
 type Upset = drop_model | respell_model | disable | enable | retire | move | release | discard
@@ -22,9 +22,9 @@ fn cause(lee: TestClient, upset: Upset) {
       lee.send(checking(lee, "CH-01", :retired))
       checking(lee, "CH-01", :good)
     }
-    :move => Server.release.reassign("R-2", id_of(lee, "Bo"))
-    :release => releasing("R-2", :untested)
-    :discard => Server.release.discard("R-2")
+    :move => moving(lee, "R-2", id_of(lee, "Bo"))
+    :release => releasing(lee, "R-2", :untested)
+    :discard => discarding(lee, "R-2")
   }
 
   expect lee.post_call(call).status() < 500

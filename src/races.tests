@@ -41,7 +41,9 @@ fn make(edit db: State, edit tx: Tx, call: Call) {
       checks.record(edit db, edit tx, Seen.of(shown), finding, "")
     }
     :release(_, number) => {
-      shown = Releasing { number, outcome: verdicts.outcome(verdicts.of_return(db, number)) }
+      opened_at = db.returns.get(number)?.opened_at else panic("no such return")
+      outcome = verdicts.outcome(verdicts.of_return(db, number))
+      shown = Releasing { number, opened_at, outcome }
       release.release(edit db, edit tx, Seen.of(shown))
     }
   }

@@ -1,10 +1,11 @@
 import test_tabs { css }
 import server/scenarios { TestClient, becomes_true }
 import ./account { joined }
-import ./floor { borrowing, checking, column_of, grade_with, lead_with_stock, releasing, words_in }
+import ./floor {
+  borrowing, checking, column_of, grade_with, lead_with_stock, moving, releasing, words_in,
+}
 import ./main { play }
 import ./people { id_of }
-import ./release
 
 with scenarios, test_tabs
 
@@ -15,7 +16,7 @@ fn after_three_fails() -> (TestClient, TestClient, TestClient) {
   grade_with(ann, "CH-01", "R-2", :passed)
   grade_with(bo, "CH-01", "R-3", :failed)
   grade_with(bo, "CH-01", "R-4", :failed)
-  bo.send(releasing("R-3", :failed))
+  bo.send(releasing(bo, "R-3", :failed))
   (lee, ann, bo)
 }
 
@@ -99,7 +100,7 @@ test "a return that has moved goes back to its new grader, and its verdicts keep
   play(() => {
     (lee, ann, bo) = (lead_with_stock(), joined("Ann"), joined("Bo"))
     for _ in 0..2 { grade_with(ann, "CH-01", "R-1", :failed) }
-    lee.send(Server.release.reassign("R-1", id_of(lee, "Bo")))
+    lee.send(moving(lee, "R-1", id_of(lee, "Bo")))
 
     tab = lee.open_tab("/parts")
     tab.click("Check CH-01")

@@ -9,8 +9,17 @@ import ./rows { Return, Stamp }
 import ./state { State }
 import ./verdicts
 
-// What a return is being released as. It may have failed since the screen showed it as passed.
-pub data Releasing { number: Text, outcome: Outcome }
+// What a return is being released as. It may have failed since the screen showed it as passed. A
+// discarded return's number can be used again, so `opened_at` says which one is meant.
+pub data Releasing { number: Text, opened_at: Moment, outcome: Outcome }
+
+// How a return stood when someone decided to discard it or move it.
+pub data Filing { number: Text, opened_at: Moment, grader_id: Text, is_released: Bool }
+
+pub fn filing(number: Str, item: Return) -> Filing {
+  is_released = item.released is not none
+  Filing { number, opened_at: item.opened_at, grader_id: item.grader_id, is_released }
+}
 
 export mutation release(edit db: State, edit tx: Tx, seen: Seen<Releasing>) {
   claim succeeds == may_release(old db, tx.user_id, tx.role >= Role.lead.rank(), seen.value)
@@ -29,6 +38,7 @@ export mutation release(edit db: State, edit tx: Tx, seen: Seen<Releasing>) {
   check_has_no_retest(db, number)
   seen.check_unchanged(Releasing {
     number,
+    opened_at: item.opened_at,
     outcome: verdicts.outcome(verdicts.of_return(db, number)),
   })
 
@@ -53,12 +63,15 @@ export mutation reopen(edit db: State, edit tx: Tx, number: Text) {
 }
 
 // For a mistyped number or model, which would otherwise stand in the way of the real return.
-export mutation discard(edit db: State, edit tx: Tx, number: Text) {
+export mutation discard(edit db: State, edit tx: Tx, seen: Seen<Filing>) {
   claim if succeeds {
-    db.returns.row(number) is none and touches_only(old db, db, number)
+    is_as_shown(old db, seen.value)
+      and db.returns.row(seen.value.number) is none
+      and touches_only(old db, db, seen.value.number)
   }
 
-  _ = access.return_to_manage(db, Actor.of(tx), number)
+  number = seen.value.number
+  seen.check_unchanged(filing(number, access.return_to_manage(db, Actor.of(tx), number)))
   check_has_no_loan(db, number)
   check_has_no_retest(db, number)
   if db.verdicts.count_by(it => it.return_number, number) > 0 {
@@ -70,15 +83,18 @@ export mutation discard(edit db: State, edit tx: Tx, number: Text) {
 }
 
 // For when a grader has gone home or left. The earlier verdicts stay in their name.
-export mutation reassign(edit db: State, edit tx: Tx, number: Text, grader_id: Text) {
+export mutation reassign(edit db: State, edit tx: Tx, seen: Seen<Filing>, grader_id: Text) {
   claim if succeeds {
-    (old db).returns.row(number) is some(was)
-      and db.returns.row(number) == some(Return { ..was, grader_id })
-      and touches_only(old db, db, number)
+    is_as_shown(old db, seen.value)
+      and (old db).returns.row(seen.value.number) is some(was)
+      and db.returns.row(seen.value.number) == some(Return { ..was, grader_id })
+      and touches_only(old db, db, seen.value.number)
   }
 
   Actor.of(tx).check_is_lead("move a return to another grader")
+  number = seen.value.number
   var item = access.find_return(db, number)
+  seen.check_unchanged(filing(number, item))
   if item.released is not none { fail calls.invalid("{number} has already been released.") }
   can_sign_in =
     tx.members.get(grader_id) is some(member) and not member.disabled and not member.invited
@@ -96,10 +112,18 @@ export mutation reassign(edit db: State, edit tx: Tx, number: Text, grader_id: T
 spec fn may_release(db: State, user_id: Text, is_lead: Bool, shown: Releasing) -> Bool {
   item = db.returns.row(shown.number) else return false
   (is_lead or item.grader_id == user_id)
+    and item.opened_at == shown.opened_at
     and item.released is none
     and not has_loan(db, shown.number)
     and not has_retest(db, shown.number)
     and shown.outcome == verdicts.outcome(verdicts.of_return(db, shown.number))
+}
+
+spec fn is_as_shown(db: State, shown: Filing) -> Bool {
+  db.returns.row(shown.number) is some(item)
+    and item.opened_at == shown.opened_at
+    and item.grader_id == shown.grader_id
+    and (item.released is not none) == shown.is_released
 }
 
 spec fn has_loan(db: State, number: Str) -> Bool {

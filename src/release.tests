@@ -4,8 +4,8 @@ import server/scenarios { TestClient }
 import ./account { joined }
 import ./bench
 import ./floor {
-  any_head_start, borrowing, checking, grade_with, handing_back, lead_with_stock, listed, releasing,
-  waiting_for,
+  any_head_start, borrowing, checking, discarding, grade_with, handing_back, lead_with_stock,
+  listed, moving, releasing, waiting_for,
 }
 import ./main { play }
 import ./people { id_of, invited }
@@ -25,7 +25,7 @@ test "a return is released only once every part is back, and that can be undone"
 
     ann.send(handing_back(ann, "CH-01", :passed))
     for person in [copy ann, lee] {
-      expect person.send(releasing("R-1", :passed)) fails e
+      expect person.send(releasing(person, "R-1", :passed)) fails e
         and e.message == "R-1 still has BA-01 on loan. Hand that back first."
     }
 
@@ -44,15 +44,11 @@ test "of a release and a loan at the same moment, exactly one goes through" {
   play(() => {
     (lee, ann) = (lead_with_stock(), joined("Ann"))
     grade_with(ann, "CH-01", "R-1", :passed)
-    head_start = any_head_start(2)
+    (letting_go, head_start) = (releasing(lee, "R-1", :passed), any_head_start(2))
     simulate(only: [], () => {
       replies = tasks.map_index(2, i => {
         head_start.hold_back(i)
-        if i == 0 {
-          lee.post_call(releasing("R-1", :passed))
-        } else {
-          ann.post_call(borrowing("BA-01", "R-1"))
-        }
+        if i == 0 { lee.post_call(letting_go) } else { ann.post_call(borrowing("BA-01", "R-1")) }
       })
 
       expect replies.count(reply => reply.status() < 300) == 1
@@ -66,7 +62,7 @@ test "a return that has failed since it was shown isn't released as passed" {
     (lee, ann) = (lead_with_stock(), joined("Ann"))
     grade_with(ann, "CH-01", "R-1", :passed)
     grade_with(ann, "BA-01", "R-1", :failed)
-    expect lee.send(releasing("R-1", :passed)) fails e and e.code == "changed_elsewhere"
+    expect lee.send(releasing(lee, "R-1", :passed)) fails e and e.code == "changed_elsewhere"
   })
 }
 
@@ -75,9 +71,9 @@ test "a return that leaves the bench gives up its places, and only those" {
     (lee, ann) = (lead_with_stock(), joined("Ann"))
     for number in ["R-1", "R-2", "R-3"] { _ = ann.send(borrowing("CH-01", number)) }
     match each(1, 2, 3) {
-      1 => ann.send(releasing("R-2", :untested))
-      2 => ann.send(Server.release.discard("R-2"))
-      else => lee.send(Server.release.reassign("R-2", id_of(lee, "Lee")))
+      1 => ann.send(releasing(ann, "R-2", :untested))
+      2 => ann.send(discarding(ann, "R-2"))
+      else => lee.send(moving(lee, "R-2", id_of(lee, "Lee")))
     }
 
     expect waiting_for(lee, "CH-01") == ["R-3"] and on_bench(ann) == ["R-1", "R-3"]
@@ -88,11 +84,11 @@ test "a mistyped return can be discarded, unless it has a loan or a verdict" {
   play(() => {
     (ann, bo) = (lead_with_stock(), joined("Bo"))
     _ = ann.send(borrowing("CH-01", "R-1"))
-    expect ann.send(Server.release.discard("R-1")) fails e and e.message.contains("on loan")
+    expect ann.send(discarding(ann, "R-1")) fails e and e.message.contains("on loan")
     ann.send(handing_back(ann, "CH-01", none))
-    ann.send(Server.release.discard("R-1"))
+    ann.send(discarding(ann, "R-1"))
     grade_with(bo, "CH-01", "R-1", :failed)
-    expect bo.send(Server.release.discard("R-1")) fails e and e.message.contains("has a verdict")
+    expect bo.send(discarding(bo, "R-1")) fails e and e.message.contains("has a verdict")
   })
 }
 
@@ -101,15 +97,15 @@ test "only a lead acts on another's return, and moves it only to someone who can
     (lee, ann, (bo, bo_id), (_, cy_id)) =
       (lead_with_stock(), joined("Ann"), invited("Bo"), invited("Cy"))
     _ = ann.send(borrowing("CH-01", "R-1"))
-    moving = Server.release.reassign("R-1", bo_id)
-    expect lee.send(moving) fails e and e.message.contains("on loan")
+    to_bo = moving(lee, "R-1", bo_id)
+    expect lee.send(to_bo) fails e and e.message.contains("on loan")
     ann.send(handing_back(ann, "CH-01", none))
 
     for call in [
-      releasing("R-1", :untested),
+      releasing(bo, "R-1", :untested),
       Server.release.reopen("R-1"),
-      Server.release.discard("R-1"),
-      copy moving,
+      discarding(bo, "R-1"),
+      copy to_bo,
     ] {
       expect bo.send(call) fails e and e.kind is :forbidden
     }
@@ -117,10 +113,10 @@ test "only a lead acts on another's return, and moves it only to someone who can
     lee.send(Server.people.set_disabled(cy_id, true))
     lee.send(Server.people.invite("Di", "Di@example.com", :grader))
     for id in [cy_id, id_of(lee, "Di"), "nobody"] {
-      expect lee.send(Server.release.reassign("R-1", id)) fails e and e.field == "grader_id"
+      expect lee.send(moving(lee, "R-1", id)) fails e and e.field == "grader_id"
     }
 
-    lee.send(moving)
+    lee.send(to_bo)
     expect on_bench(ann).is_empty() and on_bench(bo) == ["R-1"]
   })
 }
@@ -129,7 +125,7 @@ test "a return that a lead has released or reopened goes back to its grader, not
   play(() => {
     (lee, ann) = (lead_with_stock(), joined("Ann"))
     for number in ["R-1", "R-2", "R-3"] { grade_with(ann, "CH-01", number, :failed) }
-    for number in ["R-1", "R-2"] { lee.send(releasing(number, :failed)) }
+    for number in ["R-1", "R-2"] { lee.send(releasing(lee, number, :failed)) }
     for number in ["R-2", "R-3"] { lee.send(Server.release.reopen(number)) }
     expect on_bench(ann) == ["R-2", "R-3"]
     lee.send(checking(lee, "CH-01", :faulty))

@@ -6,6 +6,7 @@ import ./access { Actor }
 import ./account { name_of }
 import ./bench { Job }
 import ./history { Signature, VerdictEntry }
+import ./release { Filing }
 import ./rows { Return }
 import ./state { State }
 import ./verdicts
@@ -53,7 +54,7 @@ pub data Step { entry: VerdictEntry, counts: Bool }
 
 pub data Story {
   summary: Summary,
-  opened_at: Moment,
+  filing: Filing,
   released: Signature?,
   steps: List<Step>,
   may_manage: Bool,
@@ -66,7 +67,7 @@ export query story(user: User, db: State, number: Text) -> Story {
   recorded = verdicts.of_return(db, tidy)
   Story {
     summary: summary(db, tidy, item),
-    opened_at: item.opened_at,
+    filing: release.filing(tidy, item),
     released: item.released.map(stamp => history.signature(db, stamp)),
     steps: List.filled_by(ids.size, i => Step {
       entry: history.entry(db, ids[i], recorded[i]),

@@ -2,13 +2,12 @@ import test_tabs { css }
 import server/scenarios { wait }
 import ./account { joined }
 import ./floor {
-  borrowing, checking, column_of, grade_with, handing_back, lead_with_stock, listed, releasing,
-  waiting_for, words_in,
+  borrowing, checking, column_of, discarding, grade_with, handing_back, lead_with_stock, listed,
+  moving, releasing, waiting_for, words_in,
 }
 import ./lending
 import ./main { play }
 import ./people { id_of }
-import ./release
 import ./returns
 
 with scenarios
@@ -20,7 +19,7 @@ test "the list shows where each return stands, with the latest first" with test_
     expect tab.is_visible("A return is listed once a part is borrowed for it.")
     grade_with(ann, "CH-02", "R-1", :passed)
     grade_with(ann, "CH-02", "R-2", :failed)
-    ann.send(releasing("R-1", :passed))
+    ann.send(releasing(ann, "R-1", :passed))
     grade_with(bo, "CH-01", "R-3", :failed)
     lee.send(checking(lee, "CH-01", :faulty))
     _ = bo.send(borrowing("CH-02", "R-4"))
@@ -112,7 +111,7 @@ test "a lead's late discard leaves alone the real return that has the number now
     for number in ["R-0", "R-1"] { _ = ann.send(borrowing("CH-01", number)) }
     office = lee.open_tab("/returns/R-1")
     office.click("Discard…")
-    ann.send(Server.release.discard("R-1"))
+    ann.send(discarding(ann, "R-1"))
     _ = bo.send(Server.lending.borrow("CH-01", "R-1", "Dyson V10", 2))
     office.click("Discard")
     expect waiting_for(lee, "CH-01") == ["R-1"]
@@ -149,10 +148,10 @@ test "a decision about a return does nothing once it's no longer the one that wa
     office.set_network(:late_request(5s))
     office.click(last_button)
     match meanwhile {
-      :released => ann.send(releasing("R-1", :untested))
-      :moved => lee.send(Server.release.reassign("R-1", id_of(lee, "Bo")))
+      :released => ann.send(releasing(ann, "R-1", :untested))
+      :moved => lee.send(moving(lee, "R-1", id_of(lee, "Bo")))
       :reused_by_ann | :reused_by_bo => {
-        ann.send(Server.release.discard("R-1"))
+        ann.send(discarding(ann, "R-1"))
         _ = (if meanwhile is :reused_by_ann { ann } else { bo }).send(borrowing("CH-01", "R-1"))
       }
     }

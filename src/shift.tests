@@ -5,7 +5,7 @@ import server/scenarios { Reply, TestClient, checkpoint, kill, move_clock, start
 import ../share/labels { Grade, Kind }
 import ./bench
 import ./catalog
-import ./floor { checking, listed, releasing }
+import ./floor { checking, discarding, listed, moving, releasing }
 import ./lending
 import ./main { play }
 import ./people { invited }
@@ -151,11 +151,11 @@ fn Shift.post(self, who: Person, step: Step) -> Reply {
     }
     :release(number) => {
       outcome = @model.returns.get(number)?.outcome() else :untested
-      client.post_call(releasing("R-{number}", outcome))
+      client.post_call(releasing(client, "R-{number}", outcome))
     }
     :reopen(number) => client.post_call(Server.release.reopen("R-{number}"))
-    :discard(number) => client.post_call(Server.release.discard("R-{number}"))
-    :move(number, to) => client.post_call(Server.release.reassign("R-{number}", @ids[Int(to)]))
+    :discard(number) => client.post_call(discarding(client, "R-{number}"))
+    :move(number, to) => client.post_call(moving(client, "R-{number}", @ids[Int(to)]))
     :waive(number, position) => {
       has_verdict = position < (@model.returns.get(number)?.verdicts.size else 0)
       id = if has_verdict {

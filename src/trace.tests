@@ -24,7 +24,7 @@ test "condemning a part sends back just the returns that failed with it since it
     grade_with(ann, "CH-01", "PASSED", :passed)
     grade_with(ann, "CH-02", "OTHER-PART", :failed)
     grade_with(bo, "CH-01", "RELEASED", :failed)
-    bo.send(releasing("RELEASED", :failed))
+    bo.send(releasing(bo, "RELEASED", :failed))
     grade_with(bo, "CH-01", "PASSED-LATER", :failed)
     grade_with(bo, "CH-02", "PASSED-LATER", :passed)
     lee.send(checking(lee, "CH-01", :retired))  // This isn't a good check, so it hides nothing.
@@ -47,11 +47,12 @@ test "a return is held until it's retested with the same kind of part" {
     _ = ann.send(borrowing("CH-02", "R-1"))
     ann.send(handing_back(ann, "CH-02", none))
     for person in [copy ann, copy lee] {
-      expect person.send(releasing("R-1", :failed)) fails e and e.message.contains("retested first")
+      expect person.send(releasing(person, "R-1", :failed)) fails e
+        and e.message.contains("retested first")
     }
 
     grade_with(ann, "CH-02", "R-1", :failed)
-    ann.send(releasing("R-1", :failed))
+    ann.send(releasing(ann, "R-1", :failed))
 
     // The retest's own part can turn out to be faulty too.
     lee.send(checking(lee, "CH-02", :faulty))
@@ -66,7 +67,7 @@ test "a part that's condemned on loan gives no verdict, and still has to come ba
     lee.send(checking(lee, "CH-01", :faulty))
     expect ann.send(handing_back(ann, "CH-01", each(:passed, :failed))) fails e
       and e.message == "CH-01 has been found faulty. Test with another part."
-    expect ann.send(releasing("R-1", :untested)) fails e and e.message.contains("on loan")
+    expect ann.send(releasing(ann, "R-1", :untested)) fails e and e.message.contains("on loan")
     ann.send(handing_back(ann, "CH-01", none))
     expect ann.send(borrowing("CH-01", "R-2")) fails e and e.message.contains("found faulty")
   })
@@ -113,6 +114,6 @@ test "only a lead waives a retest, and only once" {
     expect ann.send(waiving) fails e and e.message == "Only a lead can waive a retest."
     lee.send(waiving)
     expect lee.send(waiving) fails e and e.message == "That retest has already ended."
-    ann.send(releasing("R-1", :failed))
+    ann.send(releasing(ann, "R-1", :failed))
   })
 }

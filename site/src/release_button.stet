@@ -5,7 +5,11 @@ import ../../src/bench { Job }
 import ../../src/release { Releasing }
 
 pub view ReleaseButton(job: Job) {
-  live decision = calls.deciding_on(Releasing { number: job.number, outcome: job.outcome })
+  live decision = calls.deciding_on(Releasing {
+    number: job.number,
+    opened_at: job.opened_at,
+    outcome: job.outcome,
+  })
 
   <button
     class="small"

@@ -1,10 +1,11 @@
 // One return, with every verdict that it has had.
+import calls
 import locale
 import router
 import widgets/dialog { Dialog }
 import ../../src/account
 import ../../src/people
-import ../../src/release
+import ../../src/release { Filing }
 import ../../src/returns { Step, Story }
 import ./pieces { FormButtons, JobBadge, PartLink }
 import ./release_button { ReleaseButton, obstacle }
@@ -28,7 +29,7 @@ view ReturnScreen(number: Text) at "/returns/{number}" in Shell {
   <dl class="facts">
     <div><dt>"Status"</dt><dd>{status_label(@story.summary.status)}</dd></div>
     <div><dt>"Grader"</dt><dd>{@story.summary.grader}</dd></div>
-    <div><dt>"Opened"</dt><dd>{locale.date_time(@story.opened_at)}</dd></div>
+    <div><dt>"Opened"</dt><dd>{locale.date_time(@job.opened_at)}</dd></div>
     if not @job.waits.is_empty() {
       <div><dt>"Waiting for"</dt><dd>{@job.waits.map(wait => wait.part.tag).join(", ")}</dd></div>
     }
@@ -60,6 +61,7 @@ view StepHappening(step: Step) {
 
 view Actions(story: Story, is_lead: Bool) {
   live job = story.summary.job
+  live decision = calls.deciding_on(story.filing)
   var is_moving = false
 
   fn discard(number: Text) {
@@ -70,7 +72,7 @@ view Actions(story: Story, is_lead: Bool) {
       accept: "Discard",
       is_destructive: true,
     ) {
-      await Server.release.discard(number)
+      await Server.release.discard(@decision.seen)
       router.replace("/returns")
     }
   }
@@ -89,22 +91,24 @@ view Actions(story: Story, is_lead: Bool) {
     }
   </div>
   if @is_moving {
-    <MoveDialog number={@job.number} on.close={@is_moving = false}/>
+    <MoveDialog filing={story.filing} on.close={@is_moving = false}/>
   }
 }
 
-view MoveDialog(number: Str, on.close) {
+view MoveDialog(filing: Filing, on.close) {
+  live number = filing.number
+  live decision = calls.deciding_on(filing)
   live everyone = Server.people.list()
 
-  <Dialog class="task" aria-label="Move {number}" on.close={on.close()}>
+  <Dialog class="task" aria-label="Move {@number}" on.close={on.close()}>
     <hgroup>
-      <h2>"Move {number}"</h2>
+      <h2>"Move {@number}"</h2>
       <p>"Its retests go with it, and it gives up its places in any queues."</p>
     </hgroup>
     <form
-      key={number}
+      key={@number}
       on.submit={
-        await Server.release.reassign(number, form)
+        await Server.release.reassign(@decision.seen, form)
         await on.close()
       }
     >
