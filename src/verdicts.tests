@@ -113,3 +113,15 @@ test "a part that no longer fits gives no verdict, and ends no retest" with test
     expect words_in(tab, ".job header") == ["R-1 Dyson V11 Retest"]
   })
 }
+
+test "a part that's condemned while it's being handed back isn't sent to its shelf" with test_tabs {
+  play(() => {
+    (lee, ann) = (lead_with_stock(), joined("Ann"))
+    _ = ann.send(borrowing("CH-01", "R-1"))
+    tab = ann.open_tab("/")
+    tab.click("Hand back CH-01 with no verdict")
+    lee.send(checking(lee, "CH-01", :faulty))
+    tab.click("Hand back")
+    expect tab.is_visible("Leave CH-01 with a lead.")
+  })
+}
