@@ -1,11 +1,14 @@
+import calls { Edit }
 import test_tabs
-import server/scenarios { TestClient, becomes_true, kill, move_clock, start }
+import server/scenarios { TestClient, becomes_true, kill, move_clock, start, wait }
 import ./account { joined }
 import ./bench
 import ./floor {
   borrowing, grade_with, handing_back, checking, lead_with_stock, listed, refit, words_in,
 }
 import ./main { play }
+import ./rows { Details }
+import ./stock
 
 with scenarios
 
@@ -123,5 +126,34 @@ test "a part that's condemned while it's being handed back isn't sent to its she
     lee.send(checking(lee, "CH-01", :faulty))
     tab.click("Hand back")
     expect tab.is_visible("Leave CH-01 with a lead.")
+  })
+}
+
+type Meanwhile = nothing | reshelved | condemned
+
+test "a grader is told where a part belongs now, whether or not her screen had heard"
+    with test_tabs {
+  play(() => {
+    (lee, ann) = (lead_with_stock(), joined("Ann"))
+    _ = ann.send(borrowing("CH-01", "R-1"))
+    (tab, meanwhile, has_verdict) = (ann.open_tab("/"), each(Meanwhile.all), each(false, true))
+    if has_verdict and meanwhile is :condemned { return }  // That's refused.
+
+    tab.click(if has_verdict { "Pass with CH-01" } else { "Hand back CH-01 with no verdict" })
+    seen = listed(lee, "CH-01").details
+    match meanwhile {
+      :nothing => {}
+      :reshelved =>
+        _ = lee.send(Server.stock.update("CH-01", Edit.of(seen, Details { ..seen, shelf: "Z9" })))
+      :condemned => lee.send(checking(lee, "CH-01", :faulty))
+    }
+
+    wait(each(0s, 20s))
+    tab.click(if has_verdict { "Record and hand back" } else { "Hand back" })
+    expect tab.is_visible(match meanwhile {
+      :nothing => "Leave CH-01 on shelf A1."
+      :reshelved => "Leave CH-01 on shelf Z9."
+      :condemned => "Leave CH-01 with a lead."
+    })
   })
 }
