@@ -1,5 +1,6 @@
 // The first screen, where a grader finds a part, and sees the returns that they're working on.
 import widgets/shortcuts
+import widgets/toasts
 import ../../share/labels { Grade }
 import ../../src/account
 import ../../src/bench { Workbench }
@@ -40,6 +41,15 @@ view BenchScreen(edit model: Text = "", edit number: Text = "") at "/" in Shell 
     }
   }
 
+  // The catalog comes afresh with the server's reply, so it has any change that a lead just made.
+  fn put_away(tag: Text) {
+    part = @parts.first_where(it => it.tag == tag) else panic("a part is never removed")
+    is_good = part.standing.condition is :good
+    place = if is_good { "on shelf {part.details.shelf}" } else { "with a lead" }
+    toasts.show("Leave {tag} {place}.", kind: :success)
+    @handing_back = none
+  }
+
   <title>"Bench"</title>
   <div on.keydown={if @listener.press(event, bench_commands) is some(key) { run(key) }}>
     <h1 class="sr-only">"Bench"</h1>
@@ -62,7 +72,7 @@ view BenchScreen(edit model: Text = "", edit number: Text = "") at "/" in Shell 
     />
   }
   if @handing_back is some(plan) {
-    <HandBackDialog plan={plan} on.close={@handing_back = none}/>
+    <HandBackDialog plan={plan} on.done={put_away(value)} on.close={@handing_back = none}/>
   }
 }
 

@@ -1,16 +1,16 @@
 // Handing a part back. A verdict can't be changed, so it's confirmed here first.
 import widgets/dialog { Dialog }
-import widgets/toasts
 import ../../share/labels { Grade }
 import ../../src/bench { BookedPart, Job }
 import ../../src/verdicts
 import ./layout { Field }
 import ./pieces { FormButtons }
 
-// A loan that's about to end. With no `grade`, the part goes back with no verdict.
+// A loan that's about to end, as it was when the dialog opened. With no `grade`, the part goes back
+// with no verdict.
 pub data HandBack { job: Job, part: BookedPart, grade: Grade? }
 
-pub view HandBackDialog(plan: HandBack, on.close) {
+pub view HandBackDialog(plan: HandBack, on.done: Text, on.close) {
   live part = plan.part
   live title = match plan.grade {
     some(grade) => "{plan.job.number} {grade.name} with {@part.tag}"
@@ -19,9 +19,7 @@ pub view HandBackDialog(plan: HandBack, on.close) {
 
   fn hand_back(note: labels.Note = "") {
     await Server.verdicts.hand_back(@part.tag, @part.id, plan.grade, note)
-    place = if @part.condition is :good { "on shelf {@part.shelf}" } else { "with a lead" }
-    toasts.show("Leave {@part.tag} {place}.", kind: :success)
-    await on.close()
+    await on.done(@part.tag)
   }
 
   <Dialog class="task" aria-label={@title} on.close={on.close()}>
