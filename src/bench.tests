@@ -76,6 +76,18 @@ test "a held part is offered only to the first in line, who can pick it up from 
   })
 }
 
+test "a held part is picked up from a search for another model that it fits" {
+  play(() => {
+    (lee, ann) = (lead_with_stock(), joined("Ann"))
+    for number in ["R-1", "R-2"] { _ = ann.send(borrowing("CH-01", number)) }
+    ann.send(handing_back(ann, "CH-01", :passed))
+    tab = ann.open_tab("/?model=v10")
+    tab.click("Pick up CH-01")
+    tab.click("Borrow")
+    expect listed(lee, "CH-01").loan?.return_number == "R-2"
+  })
+}
+
 test "a part is borrowed once, whatever the network does" {
   play(() => {
     lee = lead_with_stock()
