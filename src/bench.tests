@@ -4,6 +4,7 @@ import ./account { joined }
 import ./floor {
   borrowing, column_of, handing_back, lead_with_stock, listed, waiting_for, words_in,
 }
+import ./lending
 import ./main { play }
 
 with scenarios, test_tabs
@@ -82,6 +83,31 @@ test "a held part is picked up from a search for another model that it fits" {
     for number in ["R-1", "R-2"] { _ = ann.send(borrowing("CH-01", number)) }
     ann.send(handing_back(ann, "CH-01", :passed))
     tab = ann.open_tab("/?model=v10")
+    tab.click("Pick up CH-01")
+    tab.click("Borrow")
+    expect listed(lee, "CH-01").loan?.return_number == "R-2"
+  })
+}
+
+test "what the dialog fills in for a known return is accepted, however the part was found" {
+  play(() => {
+    (lee, ann) = (lead_with_stock(), joined("Ann"))
+    _ = lee.send(borrowing("CH-01", "R-0"))
+    _ = ann.send(Server.lending.borrow("BA-01", "R-1", "Dyson V15", 1))
+    _ = ann.send(Server.lending.borrow("CH-01", "R-2", each("Dyson V10", "Dyson V15"), 1))
+    lee.send(handing_back(lee, "CH-01", none))
+    tab = ann.open_tab("/")
+    match each("", "dyson", "v10", "Dyson V11", "v15", "ch-01", "link") {
+      "link" => {
+        tab.click("Find another part for R-1")
+        tab.click("Borrow CH-02")
+        tab.click("Borrow")
+        expect listed(lee, "CH-02").loan?.return_number == "R-1"
+        tab.click("Find another part for R-1")
+      }
+      search => tab.type("Model", search)
+    }
+
     tab.click("Pick up CH-01")
     tab.click("Borrow")
     expect listed(lee, "CH-01").loan?.return_number == "R-2"
