@@ -97,7 +97,7 @@ test "what the dialog fills in for a known return is accepted, however the part 
     _ = ann.send(Server.lending.borrow("CH-01", "R-2", each("Dyson V10", "Dyson V15"), 1))
     lee.send(handing_back(lee, "CH-01", none))
     tab = ann.open_tab("/")
-    match each("", "dyson", "v10", "Dyson V11", "v15", "ch-01", "link") {
+    match each("", "dyson", "v10", "dysonv11", "v15", "ch-01", "link") {
       "link" => {
         tab.click("Find another part for R-1")
         tab.click("Borrow CH-02")
@@ -105,7 +105,7 @@ test "what the dialog fills in for a known return is accepted, however the part 
         expect listed(lee, "CH-02").loan?.return_number == "R-1"
         tab.click("Find another part for R-1")
       }
-      search => tab.type("Model", search)
+      search => tab.visit("/?model={search}")
     }
 
     tab.click("Pick up CH-01")

@@ -33,6 +33,9 @@ fn likely_model(part: Listing, search: Str) -> Text {
 pub view BorrowDialog(part: Listing, search: Str, for_return: Str, workbench: Workbench, on.close) {
   live held_for = if offer(part) is :held { part.queue.first()?.return_number } else { none }
 
+  // A return that's waiting already has a model, which may not be the one in the search.
+  live suggested_model = if @held_for is none { likely_model(part, search) } else { "" }
+
   fn borrow(number: Code, model: Model?, bench: Bench) {
     placing = await Server.lending.borrow(part.tag, number, model, bench)
     announce(placing, part.tag, tidy_code(number))
@@ -58,7 +61,7 @@ pub view BorrowDialog(part: Listing, search: Str, for_return: Str, workbench: Wo
       <div class="pair">
         <label>
           "Its model"
-          <select name="model" value={likely_model(part, search)}>
+          <select name="model" value={@suggested_model}>
             <option value="">"Choose…"</option>
             for fit in part.details.fits { <option value={fit}>{fit}</option> }
           </select>
