@@ -37,6 +37,8 @@ expect matching(examples, "dyson lite").is_empty() and matching(examples, " ") =
 expect matching(["-", "V11"], "").size == 2
 expect key("WH-1000 XM4") == key("wh1000xm4") and key("S21+") != key("S21")
 expect distinct([" Dyson V11 ", "Dyson V10", "dyson v-11"]) == ["Dyson V11", "Dyson V10"]
+expect matching(examples, "Switch\t") == ["Switch"]
+expect find(["Dyson\u{200b} V11"], "Dyson V11") is not none
 expect key("Pokémon GO Plus") == key("pokemon go plus")
 
 // The proofs that a part fits go by `key`, so they can't tell if it confuses two models.
