@@ -51,3 +51,10 @@ test "models that differ in a letter, a digit or a sign have different keys" {
 
   expect Set.of(different.map(model => key(model))).size == different.size
 }
+
+test "no blank character tells two models apart" {
+  for code in 0..=0xffff {
+    gap = "{Char.of(code) else continue}"
+    if gap.is_blank() { expect key("{gap}Dyson{gap}V11{gap}") == key("DysonV11") }
+  }
+}
