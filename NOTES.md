@@ -39,7 +39,7 @@
 
 ## Other rules that a user would notice
 - A return is recorded when a part is first asked for in its name, and belongs to that grader. Numbers and tags are letters, digits and dashes, and their case doesn't matter.
-- A model is matched without regard to case, accents, spaces or dashes. Its whole name finds only that model, and not longer ones that begin with it.
+- A model is matched without regard to case, accents, spaces, dashes or characters that don't show. Its whole name finds only that model, and not longer ones that begin with it.
 - A part that's handed back is held on its shelf for the first in its queue, until they pick it up or leave, or a lead removes them.
 - A part can be handed back with no verdict, and a return can be released with none.
 - A return's newest verdict with each kind of part is the one that counts, and it has failed if any of those is a fail.

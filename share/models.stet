@@ -1,10 +1,19 @@
 // Matching what a grader types with the models that parts fit.
 import text_search
+import unicode
 import ./labels { Model }
 
 // Labels and people spell a model in many ways, so "WH-1000 XM4" and "wh1000xm4" have one key.
-// Other signs are kept, since an S21+ isn't an S21.
-pub fn key(model: Str) -> Text { text_search.fold(model).replace(" ", "").replace("-", "") }
+// Pasted text can also have characters that don't show. Other signs are kept, since an S21+ isn't
+// an S21.
+pub fn key(model: Str) -> Text {
+  var kept = ""
+  for c in text_search.fold(model).chars {
+    if not (c == '-' or c.is_space() or unicode.is_default_ignorable(c)) { kept.push_char(c) }
+  }
+
+  kept
+}
 
 // Trims the models, and keeps the first spelling of each.
 pub fn distinct(models: [Model]) -> List<Model> {
