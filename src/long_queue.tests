@@ -1,20 +1,26 @@
 // One grader can make a queue as long as she likes, and everyone shares the server. These tests are
 // stopped for taking too many steps if a call's work grows with the square of its length.
+import calls { Edit, Seen }
 import server/backend
 import server/saved_state { Tx }
+import ./bench
+import ./catalog
 import ./lending
+import ./release { Releasing }
 import ./returns
 import ./roles { Role }
 import ./rows { Booking, Details, Part, Return }
+import ./rules
 import ./state { State }
+import ./stock
 
 const length = 100_000
 const start = Moment.epoch()
+const details = Details { name: "Part", fits: ["V11"], shelf: "A1" }
 
 // Ann has R-0 and the returns after it waiting for CH-1, which is on its shelf.
 fn with_long_queue() -> State {
   var db = State {}, queue = List<Booking>()
-  details = Details { name: "Part", fits: ["V11"], shelf: "A1" }
   db.parts.put("CH-1", Part { kind: :charger, details, checked_at: start })
   for n in 0..length {
     db.returns.put("R-{n}", Return { model: "V11", grader_id: "ann", opened_at: start })
@@ -41,11 +47,40 @@ fn length_after(make_change: fn(edit State, edit Tx)) -> Int {
   after.queue("CH-1").size
 }
 
-test "joining a long queue is quick" {
-  expect length_after((db, tx) => _ = lending.borrow(edit db, edit tx, "CH-1", "NEW", "V11", 1))
-    == length + 1
+type Change = join | pick_up | leave | release | discard | edit_part
+
+test "each change to a long queue is quick" {
+  change = each(Change.all)
+  size = length_after((db, tx) => {
+    item = db.returns.get("R-7") else panic("it's in the queue")
+    match change {
+      :join => _ = lending.borrow(edit db, edit tx, "CH-1", "NEW", "V11", 1)
+      :pick_up => _ = lending.borrow(edit db, edit tx, "CH-1", "R-0", none, 1)
+      :leave => lending.leave_queue(edit db, edit tx, "CH-1", "7")
+      :release => {
+        shown = Releasing { number: "R-7", opened_at: start, outcome: :untested }
+        release.release(edit db, edit tx, Seen.of(shown))
+      }
+      :discard => release.discard(edit db, edit tx, Seen.of(release.filing("R-7", item)))
+      :edit_part => {
+        wider = Details { ..details, fits: ["V10", "V11"] }
+        _ = stock.update(edit db, edit tx, "CH-1", Edit.of(details, wider))
+      }
+    }
+  })
+
+  expect size == match change {
+    :join => length + 1
+    :edit_part => length
+    else => length - 1
+  }
 }
 
-test "the list of returns is quick while they're all in a long queue" {
-  expect returns.list(backend.fake_user("bo"), with_long_queue(), "").size == length
+test "each query that shows a long queue is quick" {
+  (db, ann) = (with_long_queue(), backend.fake_user("ann"))
+  expect returns.list(ann, db, "").size == length and bench.mine(ann, db).jobs.size == length
+  expect returns.story(ann, db, "R-7").summary.job.waits.map(it => it.place) == [8]
+  expect catalog.list(ann, db)[0].queue.size == length
 }
+
+test "a start checks a long queue quickly" { expect rules.all_queues_are_sound(with_long_queue()) }
