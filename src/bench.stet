@@ -41,15 +41,16 @@ pub data Workbench { number: Bench?, jobs: List<Job> }
 // The return that something last happened to comes first.
 export query mine(user: User, db: State) -> Workbench {
   own = db.returns.all_with_key(it => it.open_with, user.id)
-  jobs = own.map(row => job(db, row.key(), row.value()))
+  places = Places.of(db)
+  jobs = own.map(row => job(db, places, row.key(), row.value()))
   Workbench { number: db.benches.get(user.id), jobs: jobs.sorted_by(it => -it.active_at.ms()) }
 }
 
-pub fn job(db: State, number: Str, item: Return) -> Job {
+pub fn job(db: State, places: Places, number: Str, item: Return) -> Job {
   history = verdicts.of_return(db, number)
   lent = db.loans.all_with_key(it => it.return_number, number)
   loans = lent.map(row => booked_part(db, row.key(), row.value()))
-  (waits, doubts) = (waits_of(db, number), doubts_of(db, number))
+  (waits, doubts) = (waits_of(db, places, number), doubts_of(db, number))
   times = history.map(it => it.at)
     + loans.map(it => it.since)
     + waits.map(it => it.part.since)
@@ -80,17 +81,30 @@ fn booked_part(db: State, tag: Str, booking: Booking) -> BookedPart {
   }
 }
 
-fn waits_of(db: State, number: Str) -> List<Wait> {
-  var waits = List<Wait>()
+data Place { tag: Text, index: Int, booking: Booking }
+
+// Every place in a queue. A query finds these once, and doesn't search the queues for each return.
+pub type Places { by_return: Map<Text, List<Place>> }
+
+pub fn Places.of(db: State) -> Places {
+  var by_return = Map<Text, List<Place>>()
   for row in db.queues.all() {
-    (tag, queue) = (row.key(), row.value())
-    index = queue.find_where(place => place.return_number == number) else continue
-    part = booked_part(db, tag, queue[index])
-    is_ready = index == 0 and part.condition is :good and not db.loans.has(tag)
-    waits.push(Wait { part, place: index + 1, is_ready })
+    for index, booking in row.value() {
+      place = Place { tag: row.key(), index, booking }
+      by_return.get_or_insert(booking.return_number, []).push(place)
+    }
   }
 
-  waits
+  Places { by_return }
+}
+
+fn waits_of(db: State, places: Places, number: Str) -> List<Wait> {
+  own = places.by_return.get(number) else return []
+  own.map(place => {
+    part = booked_part(db, place.tag, place.booking)
+    is_ready = place.index == 0 and part.condition is :good and not db.loans.has(place.tag)
+    Wait { part, place: place.index + 1, is_ready }
+  })
 }
 
 fn doubts_of(db: State, number: Str) -> List<Doubt> {

@@ -3,16 +3,16 @@ import ./rows { Booking, Part }
 import ./rules
 import ./state { State }
 
-pub type Places = of_return(number: Text) | of_grader(id: Text)
+pub type Leavers = of_return(number: Text) | of_grader(id: Text)
 
-fn Places.has(self, place: Booking) -> Bool {
+fn Leavers.has(self, place: Booking) -> Bool {
   match self {
     :of_return(number) => place.return_number == number
     :of_grader(id) => place.grader_id == id
   }
 }
 
-pub fn remove_places(edit db: State, leaving: Places) {
+pub fn remove_places(edit db: State, leaving: Leavers) {
   claim identical(db, State { ..old db, queues: db.queues })
   claim every tag: Text {
     identical(db.queue(tag), without(old db.queue(tag), leaving))
@@ -36,9 +36,9 @@ pub fn remove_places(edit db: State, leaving: Places) {
 }
 
 // This doesn't call `has`, so that a slip there can't change the claims too.
-pub spec fn without(queue: [Booking], leaving: Places) -> [Booking] {
-  claim if rules.has_no_repeat(queue) {
-    rules.has_no_repeat(result) and rules.keeps_order(queue, result)
+pub spec fn without(queue: [Booking], leaving: Leavers) -> [Booking] {
+  claim if rules.has_distinct_returns(queue) {
+    rules.has_distinct_returns(result) and rules.is_in_order(queue, result)
   }
 
   match leaving {
@@ -50,8 +50,8 @@ pub spec fn without(queue: [Booking], leaving: Places) -> [Booking] {
 // Returns the places whose returns the part fits.
 pub fn fitting(db: State, queue: [Booking], part: Part) -> List<Booking> {
   claim every place in result { queue.has(place) }
-  claim if rules.has_no_repeat(queue) {
-    rules.has_no_repeat(result) and rules.keeps_order(queue, result)
+  claim if rules.has_distinct_returns(queue) {
+    rules.has_distinct_returns(result) and rules.is_in_order(queue, result)
   }
 
   queue.filter(place => db.returns.get(place.return_number) is some(item) and part.fits(item.model))

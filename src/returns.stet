@@ -4,7 +4,7 @@ import server/backend { User }
 import ../share/labels { tidy_code }
 import ./access { Actor }
 import ./account { name_of }
-import ./bench { Job }
+import ./bench { Job, Places }
 import ./history { Signature, VerdictEntry }
 import ./release { Filing }
 import ./rows { Return }
@@ -20,8 +20,8 @@ pub Summary is fields.Fields
 const max_released = 200
 const max_found = 50
 
-fn summary(db: State, number: Str, item: Return) -> Summary {
-  job = bench.job(db, number, item)
+fn summary(db: State, places: Places, number: Str, item: Return) -> Summary {
+  job = bench.job(db, places, number, item)
   Summary { grader: name_of(db, item.grader_id), status: status(item, job), job }
 }
 
@@ -33,7 +33,8 @@ fn status(item: Return, job: Job) -> Status {
 }
 
 export query list(_: User, db: State, search: Text) -> List<Summary> {
-  worth_listing(db, search).map((number, item) => summary(db, number, item))
+  places = Places.of(db)
+  worth_listing(db, search).map((number, item) => summary(db, places, number, item))
 }
 
 // Every open return and the latest released ones, with any older whose number starts with `search`.
@@ -66,7 +67,7 @@ export query story(user: User, db: State, number: Text) -> Story {
   ids = db.verdicts.all_with_key(it => it.return_number, tidy).keys()
   recorded = verdicts.of_return(db, tidy)
   Story {
-    summary: summary(db, tidy, item),
+    summary: summary(db, Places.of(db), tidy, item),
     filing: release.filing(tidy, item),
     released: item.released.map(stamp => history.signature(db, stamp)),
     steps: List.filled_by(ids.size, i => Step {

@@ -121,9 +121,9 @@ pub fn verdict_parts_fit(before: State, after: State) -> Bool {
 // queue, or by editing the part.
 pub fn awaited_parts_fit(before: State, after: State) -> Bool {
   after.queues.all_changes(before.queues, (tag, _, _) => {
-    old_queue = before.queue(tag)
+    were_waiting = Set.of(before.queue(tag))
     after.queue(tag).all(place => {
-      old_queue.has(place)
+      were_waiting.has(place)
         or fits(after, tag, place.return_number)
         or not after.returns.has(place.return_number)  // Another rule refuses that.
     })
@@ -155,34 +155,57 @@ pub fn loans_go_in_turn(before: State, after: State) -> Bool {
 pub fn queues_keep_order(before: State, after: State, actor: Actor) -> Bool {
   after.queues.all_changes(before.queues, (tag, _, _) => {
     (old_queue, queue) = (before.queue(tag), after.queue(tag))
+    (were_waiting, are_waiting) = (Set.of(old_queue), Set.of(queue))
     keeps_order(old_queue, queue)
-      and queue.all(place => old_queue.has(place) or place.grader_id == actor.id)
-      and old_queue.all(place => queue.has(place) or actor.is_lead or place.grader_id == actor.id)
+      and queue.all(place => were_waiting.has(place) or place.grader_id == actor.id)
+      and old_queue.all(
+        place => are_waiting.has(place) or actor.is_lead or place.grader_id == actor.id
+      )
   })
 }
 
 // Whether each place that was there before is behind one that was already ahead of it.
-pub fn keeps_order(old_queue: [Booking], queue: [Booking]) -> Bool {
-  claim result == every now in 1..queue.size {
+pub spec fn is_in_order(old_queue: [Booking], queue: [Booking]) -> Bool {
+  every now in 1..queue.size {
     every was in 0..old_queue.size {
       if old_queue[was] == queue[now] {
         any ahead in 0..was { old_queue[ahead] == queue[now - 1] }
       }
     }
   }
+}
 
+fn keeps_order(old_queue: [Booking], queue: [Booking]) -> Bool {
+  claim result == is_in_order(old_queue, queue)
+
+  old_positions = positions(old_queue)
   for now in 1..queue.size {
-    was = old_queue.find(queue[now]) else continue
-    if not old_queue[..was].has(queue[now - 1]) { return false }
+    was = old_positions.get(queue[now]) else continue
+    ahead = old_positions.get(queue[now - 1]) else return false
+    if ahead >= was { return false }
   }
 
   true
 }
 
+// This saves searching a long queue for each of its places.
+fn positions(queue: [Booking]) -> Map<Booking, Size> {
+  claim every place: Booking { result.get(place) == queue.find(place) }
+
+  var found = Map<Booking, Size>()
+  for index, place in queue {
+    invariant every other: Booking { found.get(other) == queue[..index].find(other) }
+
+    if not found.has(place) { found[place] = index }
+  }
+
+  found
+}
+
 // What's true of every queue that's saved. Some rules' proofs rest on this.
 pub spec fn has_sound_queues(db: State) -> Bool {
   every tag: Text {
-    has_no_repeat(db.queue(tag))
+    has_distinct_returns(db.queue(tag))
       and every place in db.queue(tag) { is_on_bench(db, place.return_number, place.grader_id) }
   }
 }
@@ -231,16 +254,16 @@ pub fn places_are_not_repeated(before: State, after: State) -> Bool {
   })
 }
 
-pub fn has_no_repeat(queue: [Booking]) -> Bool {
-  claim result == every i in 0..queue.size {
+pub spec fn has_distinct_returns(queue: [Booking]) -> Bool {
+  every i in 0..queue.size {
     every j in 0..i { queue[j].return_number != queue[i].return_number }
   }
+}
 
-  for index, place in queue {
-    if queue[..index].any(ahead => ahead.return_number == place.return_number) { return false }
-  }
+fn has_no_repeat(queue: [Booking]) -> Bool {
+  claim result == has_distinct_returns(queue)
 
-  true
+  Set.of(queue.map(place => place.return_number)).size == queue.size
 }
 
 // ## Returns
