@@ -48,6 +48,19 @@ export mutation record(
   claim identical(db.loans, (old db).loans) and identical(db.queues, (old db).queues)
   claim if finding is not :faulty { identical(db.returns, (old db).returns) }
 
+  // That reopens only returns which failed with the part, and ends no retest.
+  claim if succeeds and found is some(was) {
+    every number: Text {
+      trace.is_same_or_reopened(old db, db, number)
+        and (identical(db.returns.row(number), (old db).returns.row(number))
+          or trace.has_suspect(old db, number, seen.value.tag, was.round))
+    }
+  }
+
+  claim every id: Text {
+    (old db).retests.row(id) is none or identical(db.retests.row(id), (old db).retests.row(id))
+  }
+
   Actor.of(tx).check_is_lead("check, retire or condemn a part")
   tag = seen.value.tag
   var part = access.part(db, tag)

@@ -38,6 +38,26 @@ export mutation borrow(
     }
   }
 
+  // The loan goes to whoever's turn it is, and never comes from someone who has it.
+  claim if succeeds {
+    (result is :lent)
+      == ((old db).loans.row(tag) is none
+        and (old db.queue(tag).is_empty()
+          or old db.queue(tag)[0].return_number == tidy_code(number)))
+  }
+
+  // The rules let a lead end any loan or place, so this says that asking for a part ends none.
+  claim if succeeds {
+    db.loans.differs_only_at((old db).loans, tag)
+      and db.queues.differs_only_at((old db).queues, tag)
+      and db.returns.differs_only_at((old db).returns, tidy_code(number))
+      and identical(db.retests, (old db).retests)
+      and (result is :lent or db.loans.row(tag) == (old db).loans.row(tag))
+      and every place in old db.queue(tag) {
+        db.queue(tag).has(place) or (result is :lent and place.return_number == tidy_code(number))
+      }
+  }
+
   actor = Actor.of(tx)
   return_number = tidy_code(number)
   part = access.good_part(db, tag)

@@ -23,14 +23,14 @@ spec fn is_sent_back(db: State, id: Text) -> Bool {
 }
 
 // Whether the two differ, if at all, only in that the return is no longer released.
-spec fn is_same_or_reopened(before: State, after: State, number: Text) -> Bool {
+pub spec fn is_same_or_reopened(before: State, after: State, number: Text) -> Bool {
   identical(after.returns.row(number), before.returns.row(number))
     or (before.returns.row(number) is some(was)
       and identical(after.returns.row(number), some(Return { ..was, released: none })))
 }
 
 // Whether this return failed with the part in that round.
-spec fn has_suspect(db: State, number: Text, tag: Str, round: Int) -> Bool {
+pub spec fn has_suspect(db: State, number: Text, tag: Str, round: Int) -> Bool {
   any id: Text {
     is_suspect(db, id, tag, round) and db.verdicts.row(id)?.return_number == number
   }

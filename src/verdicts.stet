@@ -56,7 +56,7 @@ export mutation hand_back(
           }
       }
     } else {
-      identical(db.verdicts, (old db).verdicts)
+      identical(db.verdicts, (old db).verdicts) and identical(db.retests, (old db).retests)
     }
   }
 
