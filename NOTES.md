@@ -1,10 +1,17 @@
 # Notes
 
 ## Open questions
-- **Is a return recalled if it has since passed with another part?** The brief says every return that failed, so it is. A lead can waive that retest, with a reason.
+The first five can each give a return the wrong outcome, so they need the owner's answer before the app is relied on.
+- **Can any accessory or cable stand in for another?** Today it can, since verdicts and retests go by a part's kind. A Switch that failed with its dock shows as passed once it passes with a controller, and that also ends the dock's retest. The alternative is for leads to name narrower kinds.
+- **Should a pass with a faulty part be doubted too?** The brief only traces fails, so passes stand, even one that replaced a fail with a good part. The alternative is to send those back too.
+- **Should fails be sent back when a part is lost, or turns out not to fit?** Today only condemning a part does that. Retiring it or taking a model off it leaves its earlier fails standing. The alternative is to trace those too.
+- **May a partly typed model be filled in?** Today it is, if only one matches. So "Canon EOS R5", which isn't in the catalog, finds the R50's battery and fills in that model. The alternative is to have the grader pick the model unless she typed all of it.
+- **Should a verdict's shortcut be a bare letter?** A grader who has a loan, and types "fire" and Enter outside the search box, records a fail that can't be removed. The alternative is a key with Ctrl or Alt, which takes two fingers.
+- **Is a return recalled if it has since passed with another part?** The brief says every return that failed, so it is, even if it was shipped as passed. A lead can waive that retest, with a reason.
 - **Is a return recalled once it has been released?** Yes, since a failed return that's released is on its way to scrap. It's reopened, and marked as one to fetch back. If it's gone for good, a lead waives the retest.
 - **What if a good check was itself wrong,** as with a fault that comes and goes? The trace stops at the last good check, as the brief says, and a check can't be withdrawn. The part's page still lists its last 100 verdicts and checks.
-- **Should a pass with a faulty part be doubted too?** The brief only traces fails, so passes stand.
+- **Who retests for a grader who has left?** The retest stays in her name until a lead moves the return. Leads see it in their count and under Retests, but aren't told that she's disabled.
+- **Should a hold run out, or a queue have a limit?** Neither does. A part waits on its shelf for a grader who has gone home, until a lead removes her.
 
 ## Rules that must always hold
 ### Who may do what
@@ -44,7 +51,7 @@
 - A part can be handed back with no verdict, and a return can be released with none.
 - A return's newest verdict with each kind of part is the one that counts, and it has failed if any of those is a fail.
 - A released return can be reopened. One with no verdict and no loan can be discarded, as when its number was mistyped.
-- Discarding or moving a return is refused if it has been released, reopened or moved since the screen showed it. So are those and a release if its number now belongs to another return.
+- Discarding or moving a return is refused if it has been released, reopened or moved since the screen showed it. Those and a release are also refused if its number now belongs to another return.
 - A return can't be moved to another grader while it has a loan. Releasing, discarding or moving it gives up its places in queues.
 - A retest goes to whoever has the return now. There's one for each fail, and one new verdict ends all of a return's retests for that kind of part. After a retest or a waiver, the return has to be released again.
 - Adding a part counts as its first good check. Its tag and kind can't be changed, and it can't be deleted. A part that has been repaired is added under a new tag.

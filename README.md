@@ -13,25 +13,28 @@ Nobody can join without an invitation. Admins give out roles, and can demote or 
 `stet prove` shows that no call to the server can break these, even one that's added later, on the assumption that Stet's store works as it says. The server also checks them at every change, and no change may skip the proofs.
 - A part has one loan at a time. Only a known-good part is lent, for a model that it fits, to the return's own grader, and never ahead of the first in its queue.
 - A queue keeps its order, and only a lead removes someone else from it. Each place belongs to an open return and to its grader, and a return has at most one in each queue.
-- No return is released while it has a part on loan or a retest open.
+- A return joins a queue only for a part that fits it, and none that it doesn't fit is left waiting when a part's models are changed.
+- No released return has a part on loan or a retest open.
 - A return keeps its model. Only a lead changes its grader, and not while it has a loan, while it's released, or in the change that releases it or brings it back.
-- A verdict is recorded only by the grader who has that part for that return, never with a condemned part, and is never changed or removed.
+- A verdict is recorded only by the grader who has that part for that return, never with a part that's condemned or no longer fits, and is never changed or removed.
 - Only leads add, edit, check or condemn parts. A part's condition changes only by a check that finds it so, and the date of its last good check only by another good check. A part on loan isn't retired, and a condemned part stays condemned.
 - Condemning a part opens a retest for every fail with it since its last good check, and for no other verdict.
 - A retest ends only with a new verdict on that return from the same kind of part, or with a lead's waiver.
 - Only a lead ends another grader's loan, or changes another grader's return.
 
 These are proved of today's calls, so a new call would need claims of its own.
-- A request for a part, a release, a check and a waiver are each accepted exactly when they should be. A grader can always hand back their own loan, with a verdict if the part is good.
-- A request gets the loan exactly when the part is free and it's that return's turn, and otherwise a place. Its reply says which.
+- A request for a part, a release, a check and a waiver are each accepted exactly when they should be. A grader can always hand back their own loan, with a verdict if the part is good and still fits.
+- A release is refused while there's a loan or a retest, and doesn't end one itself. The rules above would let a new call end a loan and release its return in one change.
+- A request gets the loan exactly when the part is free and it's that return's turn, and otherwise a place. Its reply says which, and it ends nobody else's loan or place.
 - A verdict is saved with the grade and the note that were given, and ends all of that return's retests for that kind of part.
 - Releasing or reopening a return doesn't change its grader. Neither those, nor moving or discarding it, changes another return or gives up another's place. Leaving a queue gives up just the place that was named.
+- A release, a move or a discard acts only on a return that was opened when the screen said. For a move or a discard, its grader and whether it's released have to be as shown too.
 - The trace reopens only the returns that failed with the part, and leaves each with its grader.
-- Editing a part changes only its details, and a waiver only its own retest.
+- Editing a part changes only its details and its queue, where just the returns that it doesn't fit lose their places. Disabling someone gives up just their places, and a waiver changes only its own retest.
 - A return counts as failed exactly when its newest verdict with some kind of part is a fail.
 
 **Where the proofs stop.** These are only tested:
-- Which spellings are the same model, or the same number. The proof that a part fits takes that as given, and is about the moment of lending.
+- Which spellings are the same model, or the same number. The proofs that a part fits take that as given.
 - Fetching a return's verdicts in order, counting the fails that a lead is shown before a check, and working out when a check is due.
 - That the other allowed actions succeed, and that a part's details are saved as they were typed.
 - Signing in, giving out roles, that a visitor is refused, and who sees email addresses. The proofs take the caller and their role from Stet's accounts.
@@ -39,7 +42,7 @@ These are proved of today's calls, so a new call would need claims of its own.
 
 **Checked only as it runs.** That only a lead changes someone else's name is checked at every change. The proofs are about changes, so a new release checks the rows that it finds: that loans, places and open retests belong to open returns, that loans and places are their grader's, and that no place is repeated. The proofs about queues rest on that check.
 
-The tests include stale screens, lost replies and crashes. A long random shift has three people take every kind of step, on their own returns and on each other's, and is compared with a plain model. Three races are tried in all 720 orders of their six calls, and shorter ones through the server in a sample of over a hundred runs each.
+The tests include stale screens, lost replies and crashes. A long random shift has three people take every kind of step, on their own returns and on each other's, and is compared with a plain model. Three races are tried in all 720 orders of their six calls, and shorter ones through the server in a sample of over a hundred runs each. The calls that change or show a queue are also tried on one of 100,000, to catch work that grows with the square of its length.
 
     stet prove --thorough
     stet test --thorough --scripts
