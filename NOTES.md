@@ -1,17 +1,11 @@
 # Notes
 
 ## Open questions
-The first five can each give a return the wrong outcome, so they need the owner's answer before the app is relied on.
+TICKET.md answers these four, and the program doesn't follow it yet.
 - **Can any accessory or cable stand in for another?** Today it can, since verdicts and retests go by a part's kind. A Switch that failed with its dock shows as passed once it passes with a controller, and that also ends the dock's retest. The alternative is for leads to name narrower kinds.
-- **Should a pass with a faulty part be doubted too?** The brief only traces fails, so passes stand, even one that replaced a fail with a good part. The alternative is to send those back too.
 - **Should fails be sent back when a part is lost, or turns out not to fit?** Today only condemning a part does that. Retiring it or taking a model off it leaves its earlier fails standing. The alternative is to trace those too.
 - **May a partly typed model be filled in?** Today it is, if only one matches. So "Canon EOS R5", which isn't in the catalog, finds the R50's battery and fills in that model. The alternative is to have the grader pick the model unless she typed all of it.
 - **Should a verdict's shortcut be a bare letter?** A grader who has a loan, and types "fire" and Enter outside the search box, records a fail that can't be removed. The alternative is a key with Ctrl or Alt, which takes two fingers.
-- **Is a return recalled if it has since passed with another part?** The brief says every return that failed, so it is, even if it was shipped as passed. A lead can waive that retest, with a reason.
-- **Is a return recalled once it has been released?** Yes, since a failed return that's released is on its way to scrap. It's reopened, and marked as one to fetch back. If it's gone for good, a lead waives the retest.
-- **What if a good check was itself wrong,** as with a fault that comes and goes? The trace stops at the last good check, as the brief says, and a check can't be withdrawn. The part's page still lists its last 100 verdicts and checks.
-- **Who retests for a grader who has left?** The retest stays in her name until a lead moves the return. Leads see it in their count and under Retests, but aren't told that she's disabled.
-- **Should a hold run out, or a queue have a limit?** Neither does. A part waits on its shelf for a grader who has gone home, until a lead removes her.
 
 ## Rules that must always hold
 ### Who may do what
@@ -37,25 +31,28 @@ The first five can each give a return the wrong outcome, so they need the owner'
 - No verdict is recorded with a part that has been condemned, or that no longer fits the return's model.
 
 ### Checks and retests
-- Only leads change the catalog, check parts or condemn them. A check is never changed or removed, and a condemned part stays condemned.
+- Only leads change the catalog, check parts or condemn them. A check is never changed or removed, so a good one can't be withdrawn. A condemned part stays condemned.
 - Only a check changes a part's condition, and only a good check changes the date that its next one is counted from.
 - A part that's on loan isn't retired.
 - When a part is condemned, every return that failed with it since its last good check goes back to its grader for a retest, and no other does.
+- A return is sent back even if it has since passed, or was released. A released one is reopened, and marked as one to fetch back.
+- Only fails are sent back. A pass with a faulty part stands, even one that replaced a fail.
 - A return can't be released while it's waiting for a retest.
 - A retest ends only with a new verdict from a part of the same kind, or when a lead waives it and says why.
 
 ## Other rules that a user would notice
 - A return is recorded when a part is first asked for in its name, and belongs to that grader. Numbers and tags are letters, digits and dashes, and their case doesn't matter.
 - A model is matched without regard to case, accents, spaces, dashes or characters that don't show. Its whole name finds only that model, and not longer ones that begin with it.
-- A part that's handed back is held on its shelf for the first in its queue, until they pick it up or leave, or a lead removes them.
+- A part that's handed back is held on its shelf for the first in its queue, until they pick it up or leave, or a lead removes them. A hold doesn't run out, and a queue has no limit.
 - A part can be handed back with no verdict, and a return can be released with none.
 - A return's newest verdict with each kind of part is the one that counts, and it has failed if any of those is a fail.
 - A released return can be reopened. One with no verdict and no loan can be discarded, as when its number was mistyped.
 - Discarding or moving a return is refused if it has been released, reopened or moved since the screen showed it. Those and a release are also refused if its number now belongs to another return.
 - A return can't be moved to another grader while it has a loan. Releasing, discarding or moving it gives up its places in queues.
 - A retest goes to whoever has the return now. There's one for each fail, and one new verdict ends all of a return's retests for that kind of part. After a retest or a waiver, the return has to be released again.
+- The retests of a grader who has left stay in her name until a lead moves those returns.
 - Adding a part counts as its first good check. Its tag and kind can't be changed, and it can't be deleted. A part that has been repaired is added under a new tag.
 - A part that's on loan can be condemned, but not checked as good or retired. Its loan stays until it's handed back.
-- A retired part isn't lent until it passes a check, and its verdicts stand. Those who were waiting for a retired or condemned part are told so on their bench.
+- A retired part isn't lent until it passes a check, and its fails stand. A lead who doubts it can still condemn it. Those who were waiting for a retired or condemned part are told so on their bench.
 - A part that's overdue for its check is still lent. One that has failed at least three returns since its check, and more than half of those that it tested, is flagged under Parts.
 - The sample stock can only be loaded into an empty catalog.
