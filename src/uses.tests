@@ -1,0 +1,51 @@
+// A cable or an accessory stands in only for another with the same use.
+import test_tabs
+import server/scenarios { TestClient }
+import ./account { joined }
+import ./floor { checking, grade_with, lead_with_stock, releasing, words_in }
+import ./main { play }
+import ./rows { Details }
+import ./stock { NewPart }
+
+with scenarios, test_tabs
+
+// The sample stock's AC-01 is a Switch dock. Lee adds a controller, and a second dock.
+fn lead_with_accessories() -> TestClient {
+  lee = lead_with_stock()
+  for (tag, name) in [("AC-02", "Controller"), ("AC-03", "switch-dock")] {
+    details = Details { name, fits: ["Switch"], shelf: "D2" }
+    _ = lee.send(Server.stock.add(NewPart { tag, kind: :accessory, details }))
+  }
+
+  lee
+}
+
+test "a fail with a dock is replaced by a pass with a dock, and not with a controller" {
+  play(() => {
+    (_, ann) = (lead_with_accessories(), joined("Ann"))
+    grade_with(ann, "AC-01", "R-1", :failed, model: "Switch")
+    grade_with(ann, "AC-02", "R-1", :passed, model: "Switch")
+    tab = ann.open_tab("/returns/R-1")
+    expect words_in(tab, "h1") == ["R-1 Failed"] and not tab.is_visible("Superseded")
+
+    grade_with(ann, "AC-03", "R-1", :passed, model: "Switch")
+    tab.reload()
+    expect words_in(tab, "h1") == ["R-1 Passed"]
+    expect words_in(tab, ".what").map(it => it.ends_with("Superseded")) == [true, false, false]
+  })
+}
+
+test "a dock's retest is ended by a dock, and not by a controller" {
+  play(() => {
+    (lee, ann) = (lead_with_accessories(), joined("Ann"))
+    grade_with(ann, "AC-01", "R-2", :failed, model: "Switch")
+    lee.send(checking(lee, "AC-01", :faulty))
+    grade_with(ann, "AC-02", "R-2", :passed, model: "Switch")
+    tab = ann.open_tab("/")
+    expect words_in(tab, ".job header") == ["R-2 Switch Retest"]
+    expect ann.send(releasing(ann, "R-2", :failed)) fails e and e.message.contains("retested first")
+
+    grade_with(ann, "AC-03", "R-2", :passed, model: "Switch")
+    ann.send(releasing(ann, "R-2", :passed))
+  })
+}
