@@ -51,7 +51,8 @@ TICKET.md answers these four, and the program doesn't follow it yet.
 - A return can't be moved to another grader while it has a loan. Releasing, discarding or moving it gives up its places in queues.
 - A retest goes to whoever has the return now. There's one for each fail, and one new verdict ends all of a return's retests for that kind of part. After a retest or a waiver, the return has to be released again.
 - The retests of a grader who has left stay in her name until a lead moves those returns.
-- Adding a part counts as its first good check. Its tag and kind can't be changed, and it can't be deleted. A part that has been repaired is added under a new tag.
+- A cable or an accessory has a use, such as "Switch dock", in up to 80 characters. Uses are compared as models are, so one that's only dashes or characters that don't show is refused as blank. A sample, or a part from before there were uses, took its description as its use.
+- Adding a part counts as its first good check. Its tag, kind and use can't be changed, and it can't be deleted. A part that has been repaired is added under a new tag.
 - A part that's on loan can be condemned, but not checked as good or retired. Its loan stays until it's handed back.
 - A retired part isn't lent until it passes a check, and its fails stand. A lead who doubts it can still condemn it. Those who were waiting for a retired or condemned part are told so on their bench.
 - A part that's overdue for its check is still lent. One that has failed at least three returns since its check, and more than half of those that it tested, is flagged under Parts.

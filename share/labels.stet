@@ -1,12 +1,13 @@
 // The words and numbers that people type, and what each may be. A form shows the message that
 // follows each `where`.
 
-pub table Kind | label: Str {
-  charger      | "Charger"
-  battery      | "Battery"
-  remote       | "Remote"
-  cable        | "Cable"
-  accessory    | "Accessory"
+// A dock and a controller are both accessories, so a part of such a kind also names its use.
+pub table Kind | label: Str  | has_uses: Bool {
+  charger      | "Charger"   | false
+  battery      | "Battery"   | false
+  remote       | "Remote"    | false
+  cable        | "Cable"     | true
+  accessory    | "Accessory" | true
 }
 
 // What a part was last found to be. Only a good one is lent.
@@ -22,6 +23,9 @@ pub type Code = Text where is_code(it.trim()), "Use up to 32 letters, digits and
 
 pub type PartName = Text
   where not it.is_blank() and it.char_count() <= 80, "Describe the part in up to 80 characters."
+
+pub type Use = Text
+  where not it.is_blank() and it.char_count() <= 80, "Name its use in up to 80 characters."
 
 pub type Model = Text
   where not it.is_blank() and it.char_count() <= 60, "Name a model in up to 60 characters."

@@ -30,7 +30,8 @@ fieldset[name=code] { display: contents }
 .code { font-family: ui-monospace, "DejaVu Sans Mono", monospace; font-size: .92em; font-weight: 600; white-space: nowrap }
 a:has(> .code):not(:hover) { text-decoration: none }
 .kind { display: flex; align-items: center; gap: .35rem }
-.kind svg { color: var(--muted-foreground) }
+.kind svg { flex: none; color: var(--muted-foreground) }
+.kind small { display: block; max-width: 12rem; color: var(--muted-foreground); white-space: normal; overflow-wrap: anywhere }
 td small { display: block; color: var(--muted-foreground) }
 .actions { display: flex; justify-content: end; gap: .3rem }
 .stats { margin-block: .5rem 1.25rem }

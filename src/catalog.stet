@@ -21,6 +21,7 @@ pub data Holder {
 pub data Listing {
   key tag: Text,
   kind: Kind,
+  use: Text?,
   details: Details,
   standing: Standing,
   verdict_count: Int,
@@ -47,6 +48,7 @@ pub fn listing(db: State, user: User, tag: Str, part: Part) -> Listing {
   Listing {
     tag,
     kind: part.kind,
+    use: part.use,
     details: part.details,
     standing: checks.standing(db, tag, part),
     verdict_count: db.verdicts.count_by(it => it.reached_in, (tag, part.round)),

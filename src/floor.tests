@@ -52,7 +52,13 @@ pub fn handing_back(viewer: TestClient, tag: Str, grade: Grade?) -> ExportCall<(
 }
 
 // Borrows a free part, and hands it straight back with a verdict.
-pub fn grade_with(grader: TestClient, tag: Str, number: Str, grade: Grade, model: Model = "Dyson V11") {
+pub fn grade_with(
+  grader: TestClient,
+  tag: Str,
+  number: Str,
+  grade: Grade,
+  model: Model = "Dyson V11",
+) {
   expect grader.send(Server.lending.borrow(tag, number, model, 1)) is :lent
   grader.send(handing_back(grader, tag, grade))
 }

@@ -1,7 +1,9 @@
 // The rows that the server saves. state.stet has their tables.
 import server/saved_state { Tx }
 import server/store
-import ../share/labels { Bench, Condition, Days, Grade, Kind, Model, Note, PartName, Reason, Shelf }
+import ../share/labels {
+  Bench, Condition, Days, Grade, Kind, Model, Note, PartName, Reason, Shelf, Use,
+}
 import ../share/models
 
 // Who did something, and when.
@@ -19,11 +21,37 @@ pub data Details { name: PartName, fits: List<Model>, shelf: Shelf, check_every:
 // last good check" doesn't depend on any clock. Adding a part counts as its first good check.
 pub data Part {
   kind: Kind,
+  use: Use? = none,
+  details: Details,
+  condition: Condition = :good,
+  round: Int = 1,
+  checked_at: Moment,
+} where (use is not none) == kind.has_uses
+
+// For a part whose use no lead has named.
+pub fn use_as_described(kind: Kind, details: Details) -> Use? {
+  if kind.has_uses { details.name } else { none }
+}
+
+pub Part is store.Row {
+  version = 2
+
+  fn upgrade(take was: PartV1) -> Part {
+    PartV1 { kind, details, condition, round, checked_at } = take was
+    Part { kind, use: use_as_described(kind, details), details, condition, round, checked_at }
+  }
+}
+
+// A part as it was saved before parts had uses.
+data PartV1 {
+  kind: Kind,
   details: Details,
   condition: Condition = :good,
   round: Int = 1,
   checked_at: Moment,
 }
+
+pub PartV1 is store.Row
 
 pub fn Part.fits(self, model: Str) -> Bool { models.find(@details.fits, model) is not none }
 

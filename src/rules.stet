@@ -25,6 +25,7 @@ pub fn parts_keep_their_past(before: State, after: State) -> Bool {
       was = old_part else return true
       part = new_part else return false
       part.kind == was.kind
+        and part.use == was.use
         and (was.condition is not :faulty
           or (part.condition is :faulty and part.round == was.round))
         and (part.round == was.round or (part.round == was.round + 1 and not before.loans.has(tag)))

@@ -1,7 +1,7 @@
 // These tests break each rule on purpose. The mutations never do, so nothing else would notice if a
 // rule were weakened or removed.
 import server/saved_state
-import ../share/labels { Condition, Model }
+import ../share/labels { Condition, Model, Use }
 import ./roles { Role }
 import ./rows { Booking, Check, Details, Part, Progress, Retest, Return, Stamp, Verdict }
 
@@ -15,6 +15,8 @@ fn charger() -> Part {
     checked_at: Moment.epoch(),
   }
 }
+
+fn accessory(use: Use) -> Part { Part { ..charger(), kind: :accessory, use } }
 
 fn return_of(grader_id: Str) -> Return {
   Return { model: "V11", grader_id, opened_at: Moment.epoch() }
@@ -50,6 +52,7 @@ fn retest_of(number: Str, tag: Str) -> Retest {
 fn sample_state() -> State {
   var sample = State {}
   for tag in ["CH-1", "CH-2", "CH-3", "CH-4"] { sample.parts.put(tag, charger()) }
+  sample.parts.put("DOCK", accessory("Dock"))
   sample.parts.put("OLD", Part { ..charger(), condition: :retired })
   for grader in ["ann", "bo", "cy", "di", "ed", "fay"] {
     sample.returns.put(grader, return_of(grader))
@@ -102,6 +105,7 @@ test "a part's past is never rewritten" {
   expect replace_part("CH-1", Part { ..charger(), round: 2 }) == rule
   expect replace_part("CH-3", Part { ..charger(), round: each(0, 3) }) == rule
   expect replace_part("CH-3", Part { ..charger(), kind: :remote }) == rule
+  expect replace_part("DOCK", accessory("Controller")) == rule
   expect replace_part("BAD", charger()) == rule
   expect broken_by("lee", db => db.parts.remove("CH-3")) == rule
   expect broken_by("lee", db => db.checks.remove(("CH-3", "c1"))) == rule

@@ -1,6 +1,6 @@
 // A small shelf of parts, for trying the app.
 import ../share/labels { Kind, Model }
-import ./rows { Details, Part }
+import ./rows { Details, Part, use_as_described }
 
 data Sample { tag: Text, kind: Kind, name: Text, shelf: Text, fits: List<Model> }
 
@@ -37,7 +37,8 @@ pub fn parts(now: Moment) -> Map<Text, Part> {
   var by_tag = Map<Text, Part>()
   for index, it in samples {
     details = Details { name: it.name, fits: it.fits, shelf: it.shelf }
-    by_tag[it.tag] = Part { kind: it.kind, details, checked_at: now - 24h * (index * 5 % 17) }
+    use = use_as_described(it.kind, details)
+    by_tag[it.tag] = Part { kind: it.kind, use, details, checked_at: now - 24h * (index * 5 % 17) }
   }
 
   by_tag

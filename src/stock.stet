@@ -1,7 +1,7 @@
 // What leads do to the catalog. A part is never removed, since verdicts refer to it.
 import calls { Edit }
 import server/backend { Tx }
-import ../share/labels { Code, Kind, tidy_code }
+import ../share/labels { Code, Kind, Use, tidy_code }
 import ../share/models
 import ./access { Actor }
 import ./queues
@@ -9,9 +9,16 @@ import ./rows { Details, Part }
 import ./sample_stock
 import ./state { State }
 
-pub data NewPart { tag: Code, kind: Kind = :charger, details: Details }
+pub data NewPart { tag: Code, kind: Kind = :charger, use: Use? = none, details: Details }
 
 fn tidy(details: Details) -> Details { Details { ..details, fits: models.distinct(details.fits) } }
+
+// A use that has only dashes or characters that don't show is as good as blank.
+fn use_of(part: NewPart) -> Use? {
+  if not part.kind.has_uses { return none }
+  if part.use is some(use) and not models.key(use).is_empty() { return use.trim() }
+  fail calls.invalid("Name its use in up to 80 characters.", field: "use")
+}
 
 // Whether nothing differs but this part.
 spec fn touches_only(before: State, after: State, tag: Text) -> Bool {
@@ -25,7 +32,12 @@ export mutation add(edit db: State, edit tx: Tx, part: NewPart) -> Text {
   claim if succeeds {
     (old db).parts.row(result) is none
       and db.parts.row(result) is some(added)
-      and identical(added, Part { kind: part.kind, details: added.details, checked_at: tx.now })
+      and identical(added, Part {
+        kind: part.kind,
+        use: added.use,
+        details: added.details,
+        checked_at: tx.now,
+      })
       and touches_only(old db, db, result)
   }
 
@@ -35,7 +47,8 @@ export mutation add(edit db: State, edit tx: Tx, part: NewPart) -> Text {
     fail calls.invalid("Another part has the tag {tag}.", field: "tag")
   }
 
-  db.parts.insert(tag, Part { kind: part.kind, details: tidy(part.details), checked_at: tx.now })
+  (use, details) = (use_of(part), tidy(part.details))
+  db.parts.insert(tag, Part { kind: part.kind, use, details, checked_at: tx.now })
   tag
 }
 

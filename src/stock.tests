@@ -1,7 +1,7 @@
-import test_tabs { css }
+import test_tabs { css, role }
 import server/scenarios
 import ./account { joined }
-import ./floor { column_of, lead_with_stock, listed }
+import ./floor { column_of, lead_with_stock, listed, words_in }
 import ./main { play }
 import ./people { invited }
 
@@ -34,6 +34,49 @@ test "a lead adds a part, and then edits it" with test_tabs {
     tab.click("Save")
     expect column_of(tab, 4) == ["Shelf B5"] and column_of(tab, 6) == ["Mar 31"]
   })
+}
+
+test "a lead names an accessory's use, and is offered those of its kind" with test_tabs {
+  play(() => {
+    lee = lead_with_stock()
+    _ = lee.send(Server.stock.add(NewPart {
+      ..new_part("AC-02"),
+      kind: :accessory,
+      use: "switch-dock",
+    }))
+
+    tab = lee.open_tab("/parts")
+    tab.click("Add a part")
+    expect not tab.is_visible("Use")
+    tab.type(role(:field, "Tag"), "AC-03")
+    tab.type(css("dialog select"), "Accessory")
+    tab.type("Description", "OLED dock")
+    tab.type("Shelf", "D2")
+    tab.paste("Models that it fits", "Switch,")
+    tab.click("Add to the catalog")
+    expect tab.is_visible("Name its use in up to 80 characters.")
+
+    tab.press_in("Use", "down")
+    expect tab.texts(css("[role=option]")) == ["Switch dock"]
+    tab.click(role(:option, "Switch dock"))
+    tab.click("Add to the catalog")
+    tab.visit("/?model=Switch")
+    expect words_in(tab, ".kind") == ["Accessory Switch dock", "Accessory Switch dock", "Charger"]
+  })
+}
+
+test "a cable or an accessory needs a use, and no other part has one" {
+  part = NewPart { ..new_part("X-1"), kind: each(Kind.all) }
+  blank = NewPart { ..part, use: each(none, Use.of("-"), Use.of("\u{200b}")) }
+  named = NewPart { ..part, use: " Dock " }
+  if part.kind is :cable | :accessory {
+    expect use_of(blank) fails e and e.field == "use"
+    expect use_of(named) == "Dock"
+  } else {
+    expect use_of(blank) is none and use_of(named) is none
+  }
+
+  expect Use.of("é".repeat(80)) is not none and Use.of(each(" ", "x".repeat(81))) is none
 }
 
 test "the sample stock goes only into an empty catalog" with test_tabs {

@@ -1,6 +1,7 @@
 // A cable or an accessory stands in only for another with the same use.
 import test_tabs
 import server/scenarios { TestClient }
+import ../share/labels { Use }
 import ./account { joined }
 import ./floor { checking, grade_with, lead_with_stock, releasing, words_in }
 import ./main { play }
@@ -12,9 +13,9 @@ with scenarios, test_tabs
 // The sample stock's AC-01 is a Switch dock. Lee adds a controller, and a second dock.
 fn lead_with_accessories() -> TestClient {
   lee = lead_with_stock()
-  for (tag, name) in [("AC-02", "Controller"), ("AC-03", "switch-dock")] {
-    details = Details { name, fits: ["Switch"], shelf: "D2" }
-    _ = lee.send(Server.stock.add(NewPart { tag, kind: :accessory, details }))
+  details = Details { name: "Nintendo's own", fits: ["Switch"], shelf: "D2" }
+  for (tag, use) in [("AC-02", Use("Controller")), ("AC-03", Use("switch-dock"))] {
+    _ = lee.send(Server.stock.add(NewPart { tag, kind: :accessory, use, details }))
   }
 
   lee

@@ -50,7 +50,7 @@ pub view Finder(parts: List<Listing>, edit search: Text, on.borrow: Text) {
       view cell(part, field) {
         match field {
           "tag" => <PartLink tag={part.tag}/>
-          "kind" => <KindLabel kind={part.kind}/>
+          "kind" => <KindLabel part={part}/>
           "details.name" => <div>
             {part.details.name}<small>{part.details.fits.join(", ")}</small>
           </div>

@@ -1,10 +1,10 @@
 // The dialogs in which a lead adds a part or edits one.
 import editing { Draft }
 import text_search
-import widgets/combobox { MultiSelect, Option }
+import widgets/combobox { Combobox, MultiSelect, Option }
 import widgets/dialog { Dialog }
 import widgets/toasts
-import ../../share/labels { Kind, Model }
+import ../../share/labels { Kind, Model, Use }
 import ../../share/models
 import ../../src/catalog { Listing }
 import ../../src/rows { Details }
@@ -30,15 +30,45 @@ pub view NewPartDialog(on.close) {
         <Field label="Tag" value={edit @draft.tag} placeholder="CH-09" required autofocus/>
         <label>
           "Kind"
-          <select value={edit @draft.kind}>
+          <select value={edit @draft.kind} on.change={@draft.use.set(none)}>
             for kind in Kind.all { <option value={kind}>{kind.label}</option> }
           </select>
         </label>
       </div>
+      if @draft.kind.value() is some(kind) and kind.has_uses {
+        <UseField kind={kind} use={edit @draft.use}/>
+      }
       <DetailsFields details={edit @draft.details}/>
       <FormButtons action_label="Add to the catalog" on.cancel={on.close()}/>
     </form>
   </Dialog>
+}
+
+// This offers the uses that the kind already has, each in one spelling.
+view UseField(kind: Kind, edit use: Draft<Use?>) {
+  live parts = Server.catalog.list()
+  live named = (@parts else []).filter(part => part.kind == kind).filter_map(part => part.use)
+  live known = Map.of(@named.reversed(), it => (models.key(it), it)).values().sorted()
+  live offered = @known.filter(it => models.key(it).contains(models.key(@use.text())))
+
+  <div class="field">
+    <label for="use">"Use"</label>
+    <Combobox
+      id="use"
+      form-part={edit @use}
+      placeholder="Such as Switch dock"
+      no_options=""
+      text={@use.text()}
+      options={@offered[..min(@offered.size, 100)]}
+      on.input={editing.enter(edit @use, value)}
+      on.pick={editing.enter(edit @use, value)}
+    >
+      view row(option) { {option} }
+    </Combobox>
+    <small class="muted">
+      "Parts with the same use stand in for each other. It can't be changed."
+    </small>
+  </div>
 }
 
 pub view EditPartDialog(part: Listing, on.close) {

@@ -26,7 +26,7 @@ view PartScreen(tag: Text) at "/parts/{tag}" in Shell {
     if @me.is_lead { <div class="row"><LeadButtons part={@part}/></div> }
   </header>
   <dl class="facts">
-    <div><dt>"Kind"</dt><dd><KindLabel kind={@part.kind}/></dd></div>
+    <div><dt>"Kind"</dt><dd><KindLabel part={@part}/></dd></div>
     <div><dt>"Shelf"</dt><dd>{@part.details.shelf}</dd></div>
     <div><dt>"Last good check"</dt><dd>{locale.moment_date(@part.checked_at)}</dd></div>
     <div><dt>"Next check"</dt><dd><NextCheck part={@part}/></dd></div>

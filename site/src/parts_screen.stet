@@ -51,7 +51,7 @@ view PartsTable(parts: List<Listing>, is_lead: Bool) {
   var checking_tag: Text? = none
   live columns = [
     column("tag", "Tag"),
-    column("kind", "Kind", filter: true),
+    column("kind", "Kind", filter: true, also_shows: ["use"]),
     column("details.name", "Part", cell_class: "wrap", also_shows: ["details.fits"]),
     column("where", "Where", has_data: false),
     column("standing.fail_count", "Fails since check", searchable: false),
@@ -64,7 +64,7 @@ view PartsTable(parts: List<Listing>, is_lead: Bool) {
     view cell(part, field) {
       match field {
         "tag" => <PartLink tag={part.tag}/>
-        "kind" => <KindLabel kind={part.kind}/>
+        "kind" => <KindLabel part={part}/>
         "details.name" => "{part.details.name}"
         "where" => <Whereabouts part={part}/>
         "standing.fail_count" => <FailRate part={part}/>

@@ -1,6 +1,6 @@
 // Small views that several screens draw.
 import icons { Icon }
-import ../../share/labels { Kind, Outcome }
+import ../../share/labels { Outcome }
 import ../../src/bench { Job }
 import ../../src/catalog { Listing }
 
@@ -10,16 +10,19 @@ pub view ReturnLink(number: Str, ...a) {
 
 pub view PartLink(tag: Str) { <a href="/parts/{tag}"><span class="code">{tag}</span></a> }
 
-pub view KindLabel(kind: Kind) {
+pub view KindLabel(part: Listing) {
   <span class="kind">
-    match kind {
+    match part.kind {
       :charger => <Icon name={icons.plug}/>
       :battery => <Icon name={icons.battery_full}/>
       :remote => <Icon name={icons.radio_receiver}/>
       :cable => <Icon name={icons.cable}/>
       :accessory => <Icon name={icons.puzzle}/>
     }
-    {kind.label}
+    <span>
+      {part.kind.label}
+      if part.use is some(use) { " " <small>{use}</small> }
+    </span>
   </span>
 }
 
