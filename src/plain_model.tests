@@ -16,6 +16,15 @@ pub table Product | label: Str  | sloppy: Str {
   v11             | "Dyson V11" | "dysonv11"
 }
 
+// What a part is for. Only parts of one sort stand in for each other, however its use is spelled.
+pub table Sort | kind: Kind | use: Str | sloppy: Str {
+  charger | :charger | "" | ""
+  battery | :battery | "" | ""
+  dock | :accessory | "Wall dock" | "wall-DOCK"
+  brush | :accessory | "Brush" | "brush "
+  dock_lead | :cable | "Wall dock" | "walldock"
+}
+
 // `verdict` is a position among the return's verdicts.
 pub type Step =
   | borrow(part: Int, number: Int, product: Product?)
@@ -33,7 +42,7 @@ pub type Entry = good_check | verdict(number: Int, position: Int, grade: Grade)
 
 pub data ModelPart {
   tag: Text,
-  kind: Kind,
+  sort: Sort,
   fits: List<Product>,
   checked_at: Moment,
   condition: Condition = :good,
@@ -43,7 +52,7 @@ pub data ModelPart {
 }
 
 pub type Doubt = open | passed | failed | waived
-pub data ModelVerdict { tag: Text, kind: Kind, grade: Grade, by: Person, doubt: Doubt? = none }
+pub data ModelVerdict { tag: Text, sort: Sort, grade: Grade, by: Person, doubt: Doubt? = none }
 
 pub data ModelReturn {
   product: Product,
@@ -55,8 +64,8 @@ pub data ModelReturn {
 pub data Model { parts: List<ModelPart> = [], returns: Map<Int, ModelReturn> = Map() }
 
 pub fn ModelReturn.outcome(self) -> Outcome {
-  var latest = Map<Kind, Grade>()
-  for verdict in @verdicts { latest[verdict.kind] = verdict.grade }
+  var latest = Map<Sort, Grade>()
+  for verdict in @verdicts { latest[verdict.sort] = verdict.grade }
   if latest.is_empty() { return :untested }
   if latest.values().has(:failed) { :failed } else { :passed }
 }
@@ -140,13 +149,13 @@ fn Model.hand_back(edit self, who: Person, index: Int, grade: Grade?) -> Bool {
     if item.grader != who or part.condition is not :good { return false }
     if not part.fits.has(item.product) { return false }
     for edit earlier in item.verdicts {
-      if earlier.doubt == :open and earlier.kind == part.kind {
+      if earlier.doubt == :open and earlier.sort == part.sort {
         earlier.doubt = if given is :passed { :passed } else { :failed }
       }
     }
 
     part.diary.push(:verdict(number: number, position: item.verdicts.size, grade: given))
-    item.verdicts.push(ModelVerdict { tag: part.tag, kind: part.kind, grade: given, by: who })
+    item.verdicts.push(ModelVerdict { tag: part.tag, sort: part.sort, grade: given, by: who })
   }
 
   part.loan = none

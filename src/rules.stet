@@ -391,8 +391,18 @@ pub fn retests_end_properly(before: State, after: State, actor: Actor) -> Bool {
         and after.verdicts.get(id) is some(verdict)
         and verdict.return_number == was.return_number
         and verdict.kind == was.kind
+        and have_same_use(after, verdict.tag, was.tag)
     }
   })
+}
+
+// The code goes by `State.use_key`. This doesn't, so that a slip there can't change the rule too.
+pub fn have_same_use(db: State, tag: Str, other_tag: Str) -> Bool {
+  match (db.parts.get(tag)?.use, db.parts.get(other_tag)?.use) {
+    (some(use), some(other)) => models.key(use) == models.key(other)
+    (none, none) => true
+    else => false
+  }
 }
 
 pub fn doubted_returns_are_open(before: State, after: State) -> Bool {

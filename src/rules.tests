@@ -78,7 +78,10 @@ fn sample_state() -> State {
 
 // Returns the name of the rule that this edit breaks, or "" if it's allowed. Lee is the lead.
 fn broken_by(user_id: Str, make_edit: fn(edit State)) -> Text {
-  before = sample_state()
+  broken_from(sample_state(), user_id, make_edit)
+}
+
+fn broken_from(before: State, user_id: Str, make_edit: fn(edit State)) -> Text {
   role = if user_id == "lee" { Role.lead } else { Role.grader }
   var after = copy before, tx = saved_state.fake_tx(user_id, Moment.epoch(), role.rank())
   make_edit(edit after)
@@ -388,6 +391,25 @@ test "a retest ends by a verdict or a waiver" {
   expect end_retest("di", "di", :waived(by: Stamp { ..stamp, user_id: "di" }, reason: "Gone"))
     == rule
   expect broken_by("lee", db => db.retests.remove("di")) == rule
+}
+
+// Di's return awaits a retest with a dock, and she ends that by a verdict with this part.
+fn answer_with(part: Part) -> Text {
+  var before = sample_state()
+  before.parts.put("NEW", part)
+  before.loans.put("NEW", booking("di"))
+  before.retests.put("di", Retest { ..retest_of("di", "DOCK"), kind: :accessory })
+  broken_from(before, "di", db => {
+    db.loans.remove("NEW")
+    db.verdicts.put("v2", Verdict { ..fail_by("di", "NEW"), kind: part.kind })
+    _ = db.retests.update("di", retest => { retest.progress = :retested("v2") })
+  })
+}
+
+test "a retest is answered only by a part of the same kind and use" {
+  expect answer_with(accessory(each("Dock", "d-ock"))) == ""
+  other = each(accessory("Controller"), Part { ..accessory("Dock"), kind: :cable }, charger())
+  expect answer_with(other) == "a retest ends by a verdict or a waiver"
 }
 
 test "a return with a retest isn't released" {

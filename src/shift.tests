@@ -2,14 +2,14 @@
 import calls { Edit, ExportCall }
 import random { Rng }
 import server/scenarios { Reply, TestClient, checkpoint, kill, move_clock, start }
-import ../share/labels { Grade, Kind }
+import ../share/labels { Grade, Use }
 import ./bench
 import ./catalog
 import ./floor { checking, discarding, listed, moving, releasing }
 import ./lending
 import ./main { play }
 import ./people { invited }
-import ./plain_model { Model, ModelPart, ModelReturn, Person, Product, Step }
+import ./plain_model { Model, ModelPart, ModelReturn, Person, Product, Sort, Step }
 import ./release
 import ./retests
 import ./returns
@@ -41,9 +41,16 @@ fn details_for(fits: [Product]) -> Details {
   Details { name: "Part", fits: fits.map(it => labels.Model(it.label)), shelf: "A1" }
 }
 
-fn Shift.add_part(edit self, kind: Kind, fits: [Product]) {
-  part = ModelPart { tag: "P-{@model.parts.size.zero_pad(2)}", kind, fits, checked_at: now() }
-  _ = @lead().send(Server.stock.add(NewPart { tag: part.tag, kind, details: details_for(fits) }))
+fn Shift.add_part(edit self, sort: Sort, fits: [Product]) {
+  part = ModelPart { tag: "P-{@model.parts.size.zero_pad(2)}", sort, fits, checked_at: now() }
+  use = Use.of(if @model.parts.size % 2 == 0 { sort.use } else { sort.sloppy })
+  _ = @lead().send(Server.stock.add(NewPart {
+    tag: part.tag,
+    kind: sort.kind,
+    use,
+    details: details_for(fits),
+  }))
+
   @model.parts.push(part)
 }
 
@@ -255,6 +262,8 @@ fn Shift.compare_stories(self) {
       entry = story.steps[position].entry
       expect entry.tag == verdict.tag and entry.grade == verdict.grade
       expect entry.by.name == verdict.by.label
+      expect story.steps[position].counts
+        == (item.verdicts.find_last_where(it => it.sort == verdict.sort) == position)
       expect entry.recall.map(it => Text(it.stage.name)) == verdict.doubt.map(it => Text(it.name))
     }
   }
@@ -269,15 +278,20 @@ fn expected_steps() -> List<Text> {
     + ["borrow", "approve", "retire", "release", "discard", "move"].map(it => "owner can't {it}")
 }
 
+// The sorts of part that a shift adds, in turn.
+const powering: List<Sort> = [:battery, :charger, :charger]
+const with_uses: List<Sort> = [:dock, :dock, :brush, :dock_lead, :dock, :brush, :charger]
+
 test "through a long shift, the server does just what a plain model does" with scenarios {
   set_time_limit(5m)
-  var rng = random.new(each(1, 2, 3))
+  seed = each(1..=5)
+  sorts = if seed <= 3 { powering } else { with_uses }
+  var rng = random.new(seed)
   play(() => {
     var shift = Shift.new(), most_doubts = 0
     for step in 0..900 {
       while shift.model.parts.count(it => it.condition is :good) < 3 {
-        kind = if shift.model.parts.size % 3 == 0 { Kind.battery } else { Kind.charger }
-        shift.add_part(kind, any_fits(edit rng))
+        shift.add_part(sorts[shift.model.parts.size % sorts.size], any_fits(edit rng))
       }
 
       move_clock(pace)
