@@ -1,8 +1,7 @@
 # Notes
 
 ## Open questions
-TICKET.md answers these four, and the program doesn't follow it yet.
-- **Can any accessory or cable stand in for another?** Today it can, since verdicts and retests go by a part's kind. A Switch that failed with its dock shows as passed once it passes with a controller, and that also ends the dock's retest. The alternative is for leads to name narrower kinds.
+TICKET.md answers these, and the program doesn't follow it yet.
 - **Should fails be sent back when a part is lost, or turns out not to fit?** Today only condemning a part does that. Retiring it or taking a model off it leaves its earlier fails standing. The alternative is to trace those too.
 - **May a partly typed model be filled in?** Today it is, if only one matches. So "Canon EOS R5", which isn't in the catalog, finds the R50's battery and fills in that model. The alternative is to have the grader pick the model unless she typed all of it.
 - **Should a verdict's shortcut be a bare letter?** A grader who has a loan, and types "fire" and Enter outside the search box, records a fail that can't be removed. The alternative is a key with Ctrl or Alt, which takes two fingers.
@@ -28,6 +27,7 @@ TICKET.md answers these four, and the program doesn't follow it yet.
 ### Verdicts
 - Graders record only their own verdicts, for a part that's on loan to them. Not even a lead records one for someone else.
 - A verdict is never changed or removed, so a retest keeps the earlier one visible.
+- A verdict is replaced only by a later one from a part of the same kind and use. Chargers, batteries and remotes have no use, and go by kind alone.
 - No verdict is recorded with a part that has been condemned, or that no longer fits the return's model.
 
 ### Checks and retests
@@ -38,20 +38,20 @@ TICKET.md answers these four, and the program doesn't follow it yet.
 - A return is sent back even if it has since passed, or was released. A released one is reopened, and marked as one to fetch back.
 - Only fails are sent back. A pass with a faulty part stands, even one that replaced a fail.
 - A return can't be released while it's waiting for a retest.
-- A retest ends only with a new verdict from a part of the same kind, or when a lead waives it and says why.
+- A retest ends only with a new verdict from a part of the same kind and use, or when a lead waives it and says why.
 
 ## Other rules that a user would notice
 - A return is recorded when a part is first asked for in its name, and belongs to that grader. Numbers and tags are letters, digits and dashes, and their case doesn't matter.
 - A model is matched without regard to case, accents, spaces, dashes or characters that don't show. Its whole name finds only that model, and not longer ones that begin with it.
 - A part that's handed back is held on its shelf for the first in its queue, until they pick it up or leave, or a lead removes them. A hold doesn't run out, and a queue has no limit.
 - A part can be handed back with no verdict, and a return can be released with none.
-- A return's newest verdict with each kind of part is the one that counts, and it has failed if any of those is a fail.
+- A return's newest verdict with each kind and use of part is the one that counts, and it has failed if any of those is a fail.
 - A released return can be reopened. One with no verdict and no loan can be discarded, as when its number was mistyped.
 - Discarding or moving a return is refused if it has been released, reopened or moved since the screen showed it. Those and a release are also refused if its number now belongs to another return.
 - A return can't be moved to another grader while it has a loan. Releasing, discarding or moving it gives up its places in queues.
-- A retest goes to whoever has the return now. There's one for each fail, and one new verdict ends all of a return's retests for that kind of part. After a retest or a waiver, the return has to be released again.
+- A retest goes to whoever has the return now. There's one for each fail, and one new verdict ends all of a return's retests for that kind and use of part. After a retest or a waiver, the return has to be released again.
 - The retests of a grader who has left stay in her name until a lead moves those returns.
-- A cable or an accessory has a use, such as "Switch dock", in up to 80 characters. Uses are compared as models are, so one that's only dashes or characters that don't show is refused as blank. A sample, or a part from before there were uses, took its description as its use.
+- A cable or an accessory has a use, such as "Switch dock", in up to 80 characters. Uses are compared as models are, so one that's only dashes or characters that don't show is refused as blank. A sample, or a part from before there were uses, took its description as its use. Older verdicts count by those uses too, but no return or retest was reopened for that.
 - Adding a part counts as its first good check. Its tag, kind and use can't be changed, and it can't be deleted. A part that has been repaired is added under a new tag.
 - A part that's on loan can be condemned, but not checked as good or retired. Its loan stays until it's handed back.
 - A retired part isn't lent until it passes a check, and its fails stand. A lead who doubts it can still condemn it. Those who were waiting for a retired or condemned part are told so on their bench.

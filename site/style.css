@@ -75,7 +75,7 @@ dialog.task form > :is(p, ul) { margin: 0 }
 .job > footer small { flex: 1; text-align: end }
 .more { display: flex; align-items: center; gap: .15rem; font-size: .8rem; text-decoration: none }
 .line { display: flex; align-items: center; gap: .3rem; padding: .4rem .5rem; border-radius: var(--radius); background: var(--muted) }
-.line > p { flex: 1; min-width: 0; line-height: 1.3 }
+.line > p { flex: 1; min-width: 0; line-height: 1.3; overflow-wrap: anywhere }
 .line small { display: block }
 .line.doubt { background: var(--warning-soft) }
 .line.doubt .button { background: var(--card) }

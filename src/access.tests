@@ -1,6 +1,7 @@
 import server/access_test { Customer }
 import server/scenarios { Reply, TestClient, anonymous, as_user, checkpoint }
 import server/two_worlds
+import ../share/labels { Kind }
 import ./account { joined, mailed_code, signed_in }
 import ./bench
 import ./floor {
@@ -136,6 +137,15 @@ fn set_up_users(name: Str) -> Customer {
 fn use_every_route(name: Str, grader: TestClient, lead: TestClient) {
   details = Details { name: "Charger", fits: ["Dyson V11"], shelf: "A1" }
   tag = lead.send(Server.stock.add(NewPart { tag: name, details }))
+  for kind in Kind.all.filter(it => it.has_uses) {
+    _ = lead.send(Server.stock.add(NewPart {
+      tag: "{name}-{kind.name}",
+      kind,
+      use: "Dock",
+      details,
+    }))
+  }
+
   lead.send(checking(lead, tag, :good))
   grade_with(grader, tag, "{name}-0", :failed)
   for n in 1..=3 { _ = grader.send(borrowing(tag, "{name}-{n}")) }

@@ -11,6 +11,7 @@ pub data BookedPart {
   key id: Text,
   tag: Text,
   kind: Kind,
+  use: Text?,
   condition: Condition,
   fits: Bool,
   shelf: Text,
@@ -21,7 +22,14 @@ pub data BookedPart {
 pub data Wait { part: BookedPart, place: Int, is_ready: Bool }
 
 // A retest that a return is waiting for. `tag` is the condemned part's.
-pub data Doubt { key id: Text, tag: Text, kind: Kind, raised_at: Moment, was_released: Bool }
+pub data Doubt {
+  key id: Text,
+  tag: Text,
+  kind: Kind,
+  use: Text?,
+  raised_at: Moment,
+  was_released: Bool,
+}
 
 // A return, and what's under way for it.
 pub data Job {
@@ -58,7 +66,7 @@ pub fn job(db: State, places: Places, number: Str, item: Return) -> Job {
   Job {
     number,
     model: item.model,
-    outcome: verdicts.outcome(history),
+    outcome: verdicts.outcome(db, history),
     loans,
     waits,
     doubts,
@@ -74,6 +82,7 @@ fn booked_part(db: State, tag: Str, booking: Booking) -> BookedPart {
     id: booking.id,
     tag,
     kind: part.kind,
+    use: part.use,
     condition: part.condition,
     fits: part.fits(item.model),
     shelf: part.details.shelf,
@@ -114,6 +123,7 @@ fn doubts_of(db: State, number: Str) -> List<Doubt> {
       id: row.key(),
       tag: retest.tag,
       kind: retest.kind,
+      use: db.use_of(retest.tag),
       raised_at: retest.raised.at,
       was_released: retest.was_released,
     }

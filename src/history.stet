@@ -16,6 +16,7 @@ pub data VerdictEntry {
   return_number: Text,
   tag: Text,
   kind: Kind,
+  use: Text?,
   grade: Grade,
   note: Text,
   by: Signature,
@@ -68,6 +69,7 @@ pub fn entry(db: State, id: Str, verdict: Verdict) -> VerdictEntry {
     return_number: verdict.return_number,
     tag: verdict.tag,
     kind: verdict.kind,
+    use: db.use_of(verdict.tag),
     grade: verdict.grade,
     note: verdict.note,
     by: Signature { name: name_of(db, verdict.grader_id), at: verdict.at },

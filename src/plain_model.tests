@@ -17,12 +17,12 @@ pub table Product | label: Str  | sloppy: Str {
 }
 
 // What a part is for. Only parts of one sort stand in for each other, however its use is spelled.
-pub table Sort | kind: Kind | use: Str | sloppy: Str {
-  charger | :charger | "" | ""
-  battery | :battery | "" | ""
-  dock | :accessory | "Wall dock" | "wall-DOCK"
-  brush | :accessory | "Brush" | "brush "
-  dock_lead | :cable | "Wall dock" | "walldock"
+pub table Sort | kind: Kind | use: Str    | sloppy: Str {
+  charger      | :charger   | ""          | ""
+  battery      | :battery   | ""          | ""
+  dock         | :accessory | "Wall dock" | "wall-DOCK"
+  brush        | :accessory | "Brush"     | "brush "
+  dock_lead    | :cable     | "Wall dock" | "walldock"
 }
 
 // `verdict` is a position among the return's verdicts.

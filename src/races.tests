@@ -42,7 +42,7 @@ fn make(edit db: State, edit tx: Tx, call: Call) {
     }
     :release(_, number) => {
       opened_at = db.returns.get(number)?.opened_at else panic("no such return")
-      outcome = verdicts.outcome(verdicts.of_return(db, number))
+      outcome = verdicts.outcome(db, verdicts.of_return(db, number))
       shown = Releasing { number, opened_at, outcome }
       release.release(edit db, edit tx, Seen.of(shown))
     }

@@ -23,6 +23,7 @@ pub type Stage = open | passed | failed | waived
 pub data Recall {
   suspect: Suspect,
   tag: Text,
+  use: Text?,
   raised_at: Moment,
   was_released: Bool,
   stage: Stage,
@@ -63,6 +64,7 @@ pub fn recall(db: State, id: Str, retest: Retest) -> Recall {
   Recall {
     suspect: suspect(db, id),
     tag: retest.tag,
+    use: db.use_of(retest.tag),
     raised_at: retest.raised.at,
     was_released: retest.was_released,
     stage,

@@ -39,7 +39,7 @@ export mutation release(edit db: State, edit tx: Tx, seen: Seen<Releasing>) {
   seen.check_unchanged(Releasing {
     number,
     opened_at: item.opened_at,
-    outcome: verdicts.outcome(verdicts.of_return(db, number)),
+    outcome: verdicts.outcome(db, verdicts.of_return(db, number)),
   })
 
   queues.remove_places(edit db, :of_return(number))
@@ -116,7 +116,7 @@ spec fn may_release(db: State, user_id: Text, is_lead: Bool, shown: Releasing) -
     and item.released is none
     and not has_loan(db, shown.number)
     and not has_retest(db, shown.number)
-    and shown.outcome == verdicts.outcome(verdicts.of_return(db, shown.number))
+    and shown.outcome == verdicts.outcome(db, verdicts.of_return(db, shown.number))
 }
 
 spec fn is_as_shown(db: State, shown: Filing) -> Bool {

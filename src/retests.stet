@@ -1,42 +1,46 @@
 // The retests that a condemned part has caused, and how they end.
 import calls
 import server/backend { Tx }
-import ../share/labels { Kind, Reason }
+import ../share/labels { Reason }
 import ./access { Actor }
 import ./roles { Role }
-import ./rows { Retest, Stamp }
+import ./rows { Retest, Stamp, Verdict }
+import ./rules
 import ./state { State }
 
 // A pass with a remote says nothing of a fail with a faulty charger, so a new verdict ends only the
-// retests that need its kind of part.
-pub fn settle(edit db: State, number: Str, kind: Kind, verdict_id: Text) {
+// retests that need a part of its kind and use.
+pub fn settle(edit db: State, verdict: Verdict, verdict_id: Text) {
   claim identical(db, State { ..old db, retests: db.retests })
   claim every id: Text {
-    identical(db.retests.row(id), settled(old db, id, number, kind, verdict_id))
+    identical(db.retests.row(id), settled(old db, id, verdict, verdict_id))
   }
 
   spec before = db
-  ids = db.retests.all_with_key(it => it.open_for, number).keys()
+  ids = db.retests.all_with_key(it => it.open_for, verdict.return_number).keys()
   for done, id in ids {
     invariant every other: Text {
       if ids[..done].has(other) {
-        identical(db.retests.row(other), settled(before, other, number, kind, verdict_id))
+        identical(db.retests.row(other), settled(before, other, verdict, verdict_id))
       } else {
         identical(db.retests.row(other), before.retests.row(other))
       }
     }
 
     var retest = db.retests.get(id) else panic("the index has just listed it")
-    if retest.kind != kind { continue }
+    if retest.kind != verdict.kind or db.use_key(retest.tag) != db.use_key(verdict.tag) { continue }
     retest.progress = :retested(verdict_id)
     db.retests.put(id, retest)
   }
 }
 
 // What a new verdict should make of one retest.
-pub spec fn settled(db: State, id: Text, number: Str, kind: Kind, verdict_id: Text) -> Retest? {
+pub spec fn settled(db: State, id: Text, verdict: Verdict, verdict_id: Text) -> Retest? {
   retest = try db.retests.row(id)
-  is_answered = retest.progress is :open and retest.return_number == number and retest.kind == kind
+  is_answered = retest.progress is :open
+    and retest.return_number == verdict.return_number
+    and retest.kind == verdict.kind
+    and rules.have_same_use(db, retest.tag, verdict.tag)
   if is_answered { Retest { ..retest, progress: :retested(verdict_id) } } else { retest }
 }
 

@@ -50,7 +50,7 @@ fn worth_listing(db: State, search: Str) -> Map<Text, Return> {
   Map.of(open + recent + found, it => it)
 }
 
-// `counts` is false once there's a newer verdict with the same kind of part.
+// `counts` is false once there's a newer verdict with a part of the same kind and use.
 pub data Step { entry: VerdictEntry, counts: Bool }
 
 pub data Story {
@@ -66,13 +66,14 @@ export query story(user: User, db: State, number: Text) -> Story {
   item = access.find_return(db, tidy)
   ids = db.verdicts.all_with_key(it => it.return_number, tidy).keys()
   recorded = verdicts.of_return(db, tidy)
+  counts = verdicts.which_count(db, recorded)
   Story {
     summary: summary(db, Places.of(db), tidy, item),
     filing: release.filing(tidy, item),
     released: item.released.map(stamp => history.signature(db, stamp)),
     steps: List.filled_by(ids.size, i => Step {
       entry: history.entry(db, ids[i], recorded[i]),
-      counts: verdicts.counts(recorded, i),
+      counts: counts[i],
     }),
     may_manage: Actor.of_user(user).may_manage(item.grader_id),
   }

@@ -4,6 +4,7 @@ import server/members
 import server/saved_state
 import server/store
 import ../share/labels { Bench }
+import ../share/models
 import ./access { Actor }
 import ./roles { Role }
 import ./rows {
@@ -38,6 +39,12 @@ pub type State {
 }
 
 pub State is store.Tables
+
+// A part keeps its use and is never removed, so a verdict or a retest needs only its tag.
+pub fn State.use_of(self, tag: Str) -> Text? { @parts.get(tag)?.use }
+
+// Uses are compared as models are.
+pub fn State.use_key(self, tag: Str) -> Text? { @use_of(tag).map(use => models.key(use)) }
 
 pub fn State.queue(self, tag: Str) -> List<Booking> { @queues.get(tag) else [] }
 

@@ -7,6 +7,7 @@ import server/scenarios { TestClient, kill, start }
 import ./account { signed_in }
 import ./floor { listed }
 import ./main { play_on }
+import ./returns
 import ./rows { Details }
 import ./stock
 
@@ -46,5 +47,22 @@ test "a saved cable or accessory takes its description as its use, and keeps tha
     expect uses(lead) == expected
     redescribe_and_restart(lead)
     expect uses(lead) == expected
+  })
+}
+
+fn standing_of(viewer: TestClient, number: Str) -> Text {
+  summary = copy viewer.send(Server.returns.story(number)).summary
+  needed = summary.job.doubts.filter_map(it => it.use).join(", ")
+  "{summary.job.outcome.name}, {summary.status.name} [{needed}]"
+}
+
+test "saved verdicts count by their parts' uses, but no return or retest is reopened" {
+  play_upgraded(lead => {
+    if each(false, true) { redescribe_and_restart(lead) }
+    expect standing_of(lead, "R-3") == "failed, released []"
+    steps = copy lead.send(Server.returns.story("R-3")).steps
+    expect steps.size == 2 and steps.all(it => it.counts and it.entry.recall is none)
+    expect standing_of(lead, "G-1") == "failed, on_bench []"
+    expect standing_of(lead, "G-2") == "failed, retest [Garmin charging clip]"
   })
 }

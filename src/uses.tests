@@ -3,7 +3,8 @@ import test_tabs
 import server/scenarios { TestClient }
 import ../share/labels { Use }
 import ./account { joined }
-import ./floor { checking, grade_with, lead_with_stock, releasing, words_in }
+import ./floor { checking, column_of, grade_with, lead_with_stock, releasing, words_in }
+import ./lending
 import ./main { play }
 import ./rows { Details }
 import ./stock { NewPart }
@@ -32,7 +33,11 @@ test "a fail with a dock is replaced by a pass with a dock, and not with a contr
     grade_with(ann, "AC-03", "R-1", :passed, model: "Switch")
     tab.reload()
     expect words_in(tab, "h1") == ["R-1 Passed"]
-    expect words_in(tab, ".what").map(it => it.ends_with("Superseded")) == [true, false, false]
+    expect words_in(tab, ".what") == [
+      "Failed with accessory (Switch dock) AC-01 Superseded",
+      "Passed with accessory (Controller) AC-02",
+      "Passed with accessory (switch-dock) AC-03",
+    ]
   })
 }
 
@@ -44,9 +49,29 @@ test "a dock's retest is ended by a dock, and not by a controller" {
     grade_with(ann, "AC-02", "R-2", :passed, model: "Switch")
     tab = ann.open_tab("/")
     expect words_in(tab, ".job header") == ["R-2 Switch Retest"]
+    expect words_in(tab, ".doubt small") == ["Test it with another Switch dock."]
     expect ann.send(releasing(ann, "R-2", :failed)) fails e and e.message.contains("retested first")
 
     grade_with(ann, "AC-03", "R-2", :passed, model: "Switch")
     ann.send(releasing(ann, "R-2", :passed))
+  })
+}
+
+test "a released return's retest names its use too, as do a loan and a place" {
+  play(() => {
+    lee = lead_with_accessories()
+    grade_with(lee, "AC-01", "R-1", :failed, model: "Switch")
+    lee.send(releasing(lee, "R-1", :failed))
+    lee.send(checking(lee, "AC-01", :faulty))
+    for number in ["R-2", "R-3"] {
+      _ = lee.send(Server.lending.borrow("AC-02", number, "Switch", 1))
+    }
+
+    tab = lee.open_tab("/")
+    lines = words_in(tab, ".line p")
+    expect lines[..2].all(it => it.starts_with("AC-02 accessory (Controller) "))
+    expect lines[2].ends_with("It was released. Fetch it back. Test it with another Switch dock.")
+    tab.visit("/retests")
+    expect column_of(tab, 6) == ["To retest with another Switch dock. Fetch it back"]
   })
 }

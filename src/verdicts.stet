@@ -1,7 +1,7 @@
 // Handing a part back, and what the verdicts on a return add up to.
 import calls
 import server/backend { Tx }
-import ../share/labels { Grade, Note, Outcome }
+import ../share/labels { Grade, Kind, Note, Outcome }
 import ../share/models
 import ./access { Actor }
 import ./retests
@@ -49,10 +49,7 @@ export mutation hand_back(
           and saved.note == note
           and db.verdicts.differs_only_at((old db).verdicts, new_id)
           and every retest_id: Text {
-            identical(
-              db.retests.row(retest_id),
-              retests.settled(old db, retest_id, saved.return_number, saved.kind, new_id),
-            )
+            identical(db.retests.row(retest_id), retests.settled(old db, retest_id, saved, new_id))
           }
       }
     } else {
@@ -82,7 +79,7 @@ export mutation hand_back(
 
   id = tx.new_id()
   db.verdicts.insert(id, verdict)
-  retests.settle(edit db, loan.return_number, part.kind, id)
+  retests.settle(edit db, verdict, id)
 }
 
 spec fn can_test(db: State, tag: Text, number: Text) -> Bool {
@@ -97,27 +94,44 @@ pub fn of_return(db: State, number: Str) -> List<Verdict> {
   db.verdicts.all_with_key(it => it.return_number, number).values()
 }
 
-// The newest verdict with each kind of part is the one that counts. So a pass with a remote doesn't
-// cancel a fail with a charger, but a later pass with a charger does.
-pub fn counts(verdicts: [Verdict], index: Size) -> Bool {
-  require index < verdicts.size
+// Says which of a return's verdicts count: the newest with each kind and use of part. So a pass
+// with a controller doesn't cancel a fail with a dock, but a later pass with a dock does.
+pub fn which_count(db: State, verdicts: [Verdict]) -> List<Bool> {
+  claim result.size == verdicts.size
+  claim every i in 0..verdicts.size { result[i] == not is_replaced(db, verdicts, i) }
 
-  not verdicts[index + 1..].any(later => later.kind == verdicts[index].kind)
+  var sorts = List<(Kind, Text?)>()
+  for done, verdict in verdicts {
+    invariant sorts.size == done and every i in 0..done { sorts[i] == sort_of(db, verdicts[i]) }
+
+    sorts.push((verdict.kind, db.use_key(verdict.tag)))
+  }
+
+  List.filled_by(sorts.size, i => not sorts[i + 1..].has(sorts[i]))
 }
 
-pub fn outcome(verdicts: [Verdict]) -> Outcome {
+spec fn is_replaced(db: State, verdicts: [Verdict], i: Int) -> Bool {
+  any j in i + 1..verdicts.size { sort_of(db, verdicts[j]) == sort_of(db, verdicts[i]) }
+}
+
+spec fn sort_of(db: State, verdict: Verdict) -> (Kind, Text?) {
+  use = db.parts.row(verdict.tag)?.use else return (verdict.kind, none)
+  (verdict.kind, some(models.key(use)))
+}
+
+pub fn outcome(db: State, verdicts: [Verdict]) -> Outcome {
   claim (result is :untested) == verdicts.is_empty()
 
-  // A fail isn't hidden unless the same kind of part has been tried since, and nothing is called
-  // failed without one.
+  // A fail isn't hidden unless a part of the same kind and use has been tried since, and nothing is
+  // called failed without one.
   claim (result is :failed) == any i in 0..verdicts.size {
-    verdicts[i].grade is :failed
-      and every j in i + 1..verdicts.size { verdicts[j].kind != verdicts[i].kind }
+    verdicts[i].grade is :failed and not is_replaced(db, verdicts, i)
   }
 
   if verdicts.is_empty() { return :untested }
+  counts = which_count(db, verdicts)
   for index, verdict in verdicts {
-    if verdict.grade is :failed and counts(verdicts, index) { return :failed }
+    if verdict.grade is :failed and counts[index] { return :failed }
   }
 
   :passed

@@ -6,7 +6,7 @@ import ../../src/bench { BookedPart, Doubt, Job, Wait }
 import ../../src/lending
 import ./borrow_dialog { announce }
 import ./hand_back_dialog { HandBack }
-import ./pieces { JobBadge, ReturnLink, ordinal }
+import ./pieces { JobBadge, ReturnLink, kind_words, ordinal }
 import ./release_button { ReleaseButton, obstacle }
 
 pub view JobCard(job: Job, bench: Bench?, on.hand_back: HandBack) {
@@ -35,22 +35,17 @@ pub view JobCard(job: Job, bench: Bench?, on.hand_back: HandBack) {
 fn search_for(job: Job) -> Href { "/?model={job.model}&number={job.number}" }
 
 view DoubtLine(doubt: Doubt, job: Job) {
+  live needed = doubt.use else Text(doubt.kind.name)
+
   <div class="line doubt">
     <p>
       "Failed with faulty " <span class="code">{doubt.tag}</span>
-      <small>
-        if doubt.was_released {
-          "It was released. Fetch it back."
-        } else {
-          "Test it with another {doubt.kind.name}."
-        }
-      </small>
+      if doubt.was_released { <small>"It was released. Fetch it back."</small> }
+      if not doubt.was_released or doubt.use is not none {
+        <small>"Test it with another {@needed}."</small>
+      }
     </p>
-    <a
-      class="button small"
-      href={search_for(job)}
-      aria-label="Find a {doubt.kind.name} for {job.number}"
-    >
+    <a class="button small" href={search_for(job)} aria-label="Find a {@needed} for {job.number}">
       "Find one"
     </a>
   </div>
@@ -66,7 +61,7 @@ view LoanLine(part: BookedPart, on.finish: Grade?) {
   <div class="line">
     <p>
       <span class="code">{part.tag}</span>
-      " {part.kind.name}"
+      " {kind_words(part.kind, part.use)}"
       <small>
         if flaw(part) is some(words) {
           <span class="danger">"{words}. Hand it back."</span>
@@ -100,7 +95,7 @@ view WaitLine(wait: Wait, number: Str, bench: Bench?) {
   <div class="line" class.ready={wait.is_ready}>
     <p>
       <span class="code">{@part.tag}</span>
-      " {@part.kind.name}"
+      " {kind_words(@part.kind, @part.use)}"
       <small>
         if @part.condition is not :good {
           <span class="danger">"Now {@part.condition.name}. Use another."</span>

@@ -1,6 +1,6 @@
 // Small views that several screens draw.
 import icons { Icon }
-import ../../share/labels { Outcome }
+import ../../share/labels { Kind, Outcome }
 import ../../src/bench { Job }
 import ../../src/catalog { Listing }
 
@@ -24,6 +24,11 @@ pub view KindLabel(part: Listing) {
       if part.use is some(use) { " " <small>{use}</small> }
     </span>
   </span>
+}
+
+// The same, for the middle of a line.
+pub fn kind_words(kind: Kind, use: Text?) -> Text {
+  if use is some(named) { "{kind.name} ({named})" } else { kind.name }
 }
 
 pub view OutcomeBadge(outcome: Outcome) {

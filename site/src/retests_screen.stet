@@ -92,6 +92,7 @@ pub view RecallStage(recall: Recall) {
       {stage_label(@stage)}
     </span>
     <span class="muted">
+      if @stage is :open and recall.use is some(use) { " with another {use}." }
       if @stage is :open and recall.was_released { " Fetch it back" } else { " {recall.ending}" }
     </span>
   </span>

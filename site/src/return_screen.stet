@@ -7,7 +7,7 @@ import ../../src/account
 import ../../src/people
 import ../../src/release { Filing }
 import ../../src/returns { Step, Story }
-import ./pieces { FormButtons, JobBadge, PartLink }
+import ./pieces { FormButtons, JobBadge, PartLink, kind_words }
 import ./release_button { ReleaseButton, obstacle }
 import ./returns_screen { status_label }
 import ./shell { Shell }
@@ -53,7 +53,7 @@ view StepHappening(step: Step) {
     <strong>
       if @entry.grade is :passed { "Passed" } else { "Failed" }
     </strong>
-    " with {@entry.kind.name} "
+    " with {kind_words(@entry.kind, @entry.use)} "
     <PartLink tag={@entry.tag}/>
     if not step.counts { " " <span class="badge">"Superseded"</span> }
   </VerdictHappening>
