@@ -25,13 +25,13 @@ pub table Sort | kind: Kind | use: Str    | sloppy: Str {
   dock_lead    | :cable     | "Wall dock" | "walldock"
 }
 
-// `verdict` is a position among the return's verdicts.
+// `verdict` is a position among the return's verdicts. `sends_back` is none if the lead hasn't chosen.
 pub type Step =
   | borrow(part: Int, number: Int, product: Product?)
   | leave_queue(part: Int, number: Int)
   | hand_back(part: Int, grade: Grade?)
   | check(part: Int, finding: Condition)
-  | refit(part: Int, fits: List<Product>)
+  | refit(part: Int, fits: List<Product>, sends_back: Bool?)
   | release(number: Int)
   | reopen(number: Int)
   | discard(number: Int)
@@ -70,7 +70,7 @@ pub fn ModelReturn.outcome(self) -> Outcome {
   if latest.values().has(:failed) { :failed } else { :passed }
 }
 
-// The condemned part behind each retest that it's waiting for.
+// The part behind each retest that it's waiting for.
 pub fn ModelReturn.doubts(self) -> List<Text> {
   @verdicts.filter(it => it.doubt == :open).map(it => it.tag)
 }
@@ -93,7 +93,7 @@ pub fn Model.apply(edit self, who: Person, step: Step, now: Moment) -> Bool {
     :leave_queue(part, number) => @leave_queue(who, part, number)
     :hand_back(part, grade) => @hand_back(who, part, grade)
     :check(part, finding) => who is :lee and @check(part, finding, now)
-    :refit(part, fits) => who is :lee and @refit(part, fits)
+    :refit(part, fits, sends_back) => who is :lee and @refit(part, fits, sends_back)
     :release(number) => @may_manage(who, number) and @release(who, number)
     :reopen(number) => @may_manage(who, number) and @reopen(number)
     :discard(number) => @may_manage(who, number) and @discard(number)
@@ -178,16 +178,39 @@ fn Model.check(edit self, index: Int, finding: Condition, now: Moment) -> Bool {
 
   if finding is not :faulty { return true }
   for (number, position, grade) in part.unchecked() {
-    if grade is :passed { continue }
-    edit item = @returns.get(number) else panic("a return with a verdict is kept")
-    item.released_by = none
-    item.verdicts[position].doubt = :open
+    if grade is :failed { @send_back(number, position) }
   }
 
   true
 }
 
-fn Model.refit(edit self, index: Int, fits: [Product]) -> Bool {
+// A fail is sent back once at most.
+fn Model.send_back(edit self, number: Int, position: Int) {
+  edit item = @returns.get(number) else panic("a return with a verdict is kept")
+  if item.verdicts[position].doubt is not none { return }
+  item.released_by = none
+  item.verdicts[position].doubt = :open
+}
+
+// The fails that a lead has to decide on before the part fits only `fits`, oldest first.
+pub fn Model.to_decide(self, index: Int, fits: [Product]) -> List<(Int, Int)> {
+  var found = List<(Int, Int)>()
+  for entry in @parts[index].diary {
+    :verdict(number, position, :failed) = entry else continue
+    item = @returns.get(number) else panic("a return with a verdict is kept")
+    is_removed = @parts[index].fits.has(item.product) and not fits.has(item.product)
+    if is_removed and item.verdicts[position].doubt is none { found.push((number, position)) }
+  }
+
+  found
+}
+
+fn Model.refit(edit self, index: Int, fits: [Product], sends_back: Bool?) -> Bool {
+  for (number, position) in @to_decide(index, fits) {
+    is_sent = sends_back else return false
+    if is_sent { @send_back(number, position) }
+  }
+
   edit part = @parts[index]
   part.fits = fits
   part.queue.retain(number => @returns.get(number) is some(item) and fits.has(item.product))

@@ -14,7 +14,7 @@ import ./release
 import ./retests
 import ./returns
 import ./rows { Details }
-import ./stock { NewPart }
+import ./stock { Fate, NewPart }
 import ./verdicts
 
 // The time between steps, so that a part's date shows which step set it.
@@ -74,6 +74,8 @@ fn any_grade(edit rng: Rng, part: ModelPart) -> Grade? {
   one_of<Grade?>(edit rng, [none, :passed, :passed, :failed, :failed, :failed])
 }
 
+fn any_choice(edit rng: Rng) -> Bool? { one_of<Bool?>(edit rng, [none, false, true, true]) }
+
 fn Model.parts_where(self, is_wanted: fn(ModelPart) -> Bool) -> List<Int> {
   List.filled_by(@parts.size, index => index).filter(index => is_wanted(@parts[index]))
 }
@@ -95,15 +97,16 @@ fn Model.any_step(self, edit rng: Rng, number: Int) -> Step {
   wanted = usually(edit rng, @parts_where(it => not it.queue.is_empty()), recent)
   retired = usually(edit rng, @parts_where(it => it.condition is :retired), recent)
   suspects = @parts_where(it => it.condition is not :faulty and it.unchecked().size > 2)
+  failed_v11 = @parts_where(_ => true).filter(index => not @to_decide(index, [:v1]).is_empty())
   waiting = usually(edit rng, @parts[wanted].queue, number)
   doubted = usually(edit rng, @returns_where(it => not it.doubts().is_empty()), number)
   released = usually(edit rng, @returns_where(it => it.released_by is not none), number)
   untested = usually(edit rng, @returns_where(it => it.verdicts.is_empty()), waiting)
-  match rng.below(100) {
+  match rng.below(104) {
     0..=2 => :check(usually(edit rng, suspects, recent), :faulty)
     3..=6 => :check(one_of(edit rng, [good, retired]), :good)
     7..=9 => :check(good, :retired)
-    10..=12 => :refit(one_of(edit rng, [good, retired]), any_fits(edit rng))
+    10..=12 => :refit(one_of(edit rng, [good, retired]), any_fits(edit rng), any_choice(edit rng))
     13..=21 => :release(one_of(edit rng, [number, number, waiting, doubted]))
     22..=24 => :reopen(released)
     25..=28 => :discard(one_of(edit rng, [number, untested]))
@@ -113,6 +116,7 @@ fn Model.any_step(self, edit rng: Rng, number: Int) -> Step {
     40..=62 => :hand_back(lent, any_grade(edit rng, @parts[lent]))
     63..=74 => :borrow(wanted, @parts[wanted].queue.first() else number, none)
     75..=80 => :borrow(good, one_of(edit rng, [doubted, waiting]), none)
+    81..=84 => :refit(usually(edit rng, failed_v11, recent), [:v1], any_choice(edit rng))
     else => :borrow(good, number, one_of<Product?>(edit rng, [none, :v1, :v11, :v11, :v11, :v11]))
   }
 }
@@ -131,6 +135,10 @@ fn Model.owner_of(self, step: Step) -> Person? {
 // ## Taking a step
 
 fn Shift.tag(self, index: Int) -> Text { @model.parts[index].tag }
+
+fn Shift.verdict_id(self, number: Int, position: Int) -> Text {
+  copy @lead().send(Server.returns.story("R-{number}")).steps[position].entry.id
+}
 
 fn Shift.post(self, who: Person, step: Step) -> Reply {
   client = @clients[Int(who)]
@@ -152,9 +160,12 @@ fn Shift.post(self, who: Person, step: Step) -> Reply {
       client.post_call(Server.verdicts.hand_back(@tag(index), loan_id, grade, ""))
     }
     :check(index, finding) => client.post_call(checking(client, @tag(index), finding))
-    :refit(index, fits) => {
+    :refit(index, fits, sends_back) => {
       change = Edit.of(details_for(@model.parts[index].fits), details_for(fits))
-      client.post_call(Server.stock.update(@tag(index), change))
+      shown =
+        @model.to_decide(index, fits).map(((number, position)) => @verdict_id(number, position))
+      fate = sends_back.map(it => if it { Fate.sent_back } else { Fate.left_standing })
+      client.post_call(Server.stock.update(@tag(index), change, shown, fate))
     }
     :release(number) => {
       outcome = @model.returns.get(number)?.outcome() else :untested
@@ -165,12 +176,7 @@ fn Shift.post(self, who: Person, step: Step) -> Reply {
     :move(number, to) => client.post_call(moving(client, "R-{number}", @ids[Int(to)]))
     :waive(number, position) => {
       has_verdict = position < (@model.returns.get(number)?.verdicts.size else 0)
-      id = if has_verdict {
-        copy client.send(Server.returns.story("R-{number}")).steps[position].entry.id
-      } else {
-        "none"
-      }
-
+      id = if has_verdict { @verdict_id(number, position) } else { "none" }
       client.post_call(Server.retests.waive(id, "Scrapped"))
     }
   }
@@ -201,6 +207,12 @@ fn Shift.take_step(edit self, edit rng: Rng, number: Int) {
     0..=2 => one_of(edit rng, Person.all)
     3..=5 if is_for_lead_too => Person.lee
     else => owner
+  }
+
+  if who is :lee
+      and step is :refit(index, fits, some(true))
+      and not @model.to_decide(index, fits).is_empty() {
+    _ = @tried.add("an edit sends back")
   }
 
   began = now()
@@ -275,6 +287,7 @@ fn expected_steps() -> List<Text> {
   all = shared + ["borrow", "verdict", "approve", "retire", "condemn", "edit", "move", "waive"]
   all.flat_map(kind => ["owner does {kind}", "other can't {kind}"])
     + shared.map(kind => "other does {kind}")
+    + ["an edit sends back"]
     + ["borrow", "approve", "retire", "release", "discard", "move"].map(it => "owner can't {it}")
 }
 

@@ -8,6 +8,7 @@ import ./queues
 import ./rows { Details, Part }
 import ./sample_stock
 import ./state { State }
+import ./trace
 
 pub data NewPart { tag: Code, kind: Kind = :charger, use: Use? = none, details: Details }
 
@@ -52,11 +53,42 @@ export mutation add(edit db: State, edit tx: Tx, part: NewPart) -> Text {
   tag
 }
 
-export mutation update(edit db: State, edit tx: Tx, tag: Text, change: Edit<Details>) -> Details {
+// What becomes of the fails of a model that's taken off a part.
+pub type Fate = sent_back | left_standing
+
+// `shown` has the ids of the fails that the lead was shown for the models that this takes off, and
+// `fate` is what they chose for those.
+export mutation update(edit db: State, edit tx: Tx, tag: Text, change: Edit<Details>, shown: List<Text> = [], fate: Fate? = none) -> Details {
   claim if succeeds {
     (old db).parts.row(tag) is some(was)
       and identical(db.parts.row(tag), some(Part { ..was, details: result }))
-      and touches_only(State { ..old db, queues: db.queues }, db, tag)
+      and touches_only(State { ..old db, queues: db.queues, returns: db.returns, retests: db.retests }, db, tag)
+  }
+
+  // No model comes off with a fail that the lead hasn't seen and decided on.
+  claim if succeeds {
+    (shown.is_empty() or fate is not none)
+      and every id: Text { shown.has(id) == is_misfit(old db, id, tag, result) }
+  }
+
+  // It sends back exactly those that they chose to send, and reopens no other return.
+  spec is_sending = fate == :sent_back
+  claim if succeeds {
+    every id: Text {
+      if is_sending and shown.has(id) {
+        trace.is_sent_back(db, id)
+      } else {
+        identical(db.retests.row(id), (old db).retests.row(id))
+      }
+    }
+  }
+
+  claim if succeeds {
+    every number: Text {
+      trace.is_same_or_reopened(old db, db, number)
+        and (identical(db.returns.row(number), (old db).returns.row(number))
+          or (is_sending and any id in shown { db.verdicts.row(id)?.return_number == number }))
+    }
   }
 
   // The rules let a lead remove anyone, so this says that a return which still fits keeps its
@@ -65,8 +97,7 @@ export mutation update(edit db: State, edit tx: Tx, tag: Text, change: Edit<Deta
   claim if succeeds {
     every place in old db.queue(tag) {
       db.queue(tag).has(place)
-        == (db.returns.row(place.return_number) is some(item)
-          and any listed in result.fits { models.key(listed) == models.key(item.model) })
+        == (db.returns.row(place.return_number) is some(item) and lists(result, item.model))
     }
   }
 
@@ -76,6 +107,22 @@ export mutation update(edit db: State, edit tx: Tx, tag: Text, change: Edit<Deta
   db.parts.put(tag, part)
   db.set_queue(tag, queues.fitting(db, db.queue(tag), part))
   part.details
+}
+
+// Whether this is a fail with the part, never sent back, whose model the edit takes off.
+spec fn is_misfit(db: State, id: Text, tag: Text, edited: Details) -> Bool {
+  verdict = db.verdicts.row(id) else return false
+  item = db.returns.row(verdict.return_number) else return false
+  part = db.parts.row(tag) else return false
+  verdict.tag == tag
+    and verdict.grade is :failed
+    and db.retests.row(id) is none
+    and lists(part.details, item.model)
+    and not lists(edited, item.model)
+}
+
+spec fn lists(details: Details, model: Str) -> Bool {
+  any listed in details.fits { models.key(listed) == models.key(model) }
 }
 
 export mutation load_samples(edit db: State, edit tx: Tx) {

@@ -11,7 +11,7 @@ spec fn is_suspect(db: State, id: Text, tag: Str, round: Int) -> Bool {
 }
 
 // Whether this verdict's return is back with a grader, and waiting to be tested again.
-spec fn is_sent_back(db: State, id: Text) -> Bool {
+pub spec fn is_sent_back(db: State, id: Text) -> Bool {
   db.verdicts.row(id) is some(verdict)
     and db.retests.row(id) is some(retest)
     and retest.progress is :open
