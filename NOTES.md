@@ -2,7 +2,6 @@
 
 ## Open questions
 TICKET.md answers these, and the program doesn't follow it yet.
-- **Should fails be sent back when a part is lost, or turns out not to fit?** Today only condemning a part does that. Retiring it or taking a model off it leaves its earlier fails standing. The alternative is to trace those too.
 - **May a partly typed model be filled in?** Today it is, if only one matches. So "Canon EOS R5", which isn't in the catalog, finds the R50's battery and fills in that model. The alternative is to have the grader pick the model unless she typed all of it.
 - **Should a verdict's shortcut be a bare letter?** A grader who has a loan, and types "fire" and Enter outside the search box, records a fail that can't be removed. The alternative is a key with Ctrl or Alt, which takes two fingers.
 
@@ -34,7 +33,9 @@ TICKET.md answers these, and the program doesn't follow it yet.
 - Only leads change the catalog, check parts or condemn them. A check is never changed or removed, so a good one can't be withdrawn. A condemned part stays condemned.
 - Only a check changes a part's condition, and only a good check changes the date that its next one is counted from.
 - A part that's on loan isn't retired.
-- When a part is condemned, every return that failed with it since its last good check goes back to its grader for a retest, and no other does.
+- When a part is condemned, every return that failed with it since its last good check goes back to its grader for a retest, unless that fail has been sent back already. No other does.
+- A model comes off a part only once a lead has seen that model's fails with it that were never sent back, from any time, and has chosen to send them all back or let them all stand. The edit sends back exactly those, and is refused if they aren't the ones that were shown.
+- A fail is sent back once at most, and its retest says truly whether the part was faulty or didn't fit.
 - A return is sent back even if it has since passed, or was released. A released one is reopened, and marked as one to fetch back.
 - Only fails are sent back. A pass with a faulty part stands, even one that replaced a fail.
 - A return can't be released while it's waiting for a retest.
@@ -50,6 +51,7 @@ TICKET.md answers these, and the program doesn't follow it yet.
 - Discarding or moving a return is refused if it has been released, reopened or moved since the screen showed it. Those and a release are also refused if its number now belongs to another return.
 - A return can't be moved to another grader while it has a loan. Releasing, discarding or moving it gives up its places in queues.
 - A retest goes to whoever has the return now. There's one for each fail, and one new verdict ends all of a return's retests for that kind and use of part. After a retest or a waiver, the return has to be released again.
+- A fail that a lead let stand can still be sent back if its part is condemned, or if its model is put back and taken off again. A model that's only respelled in its case, accents, spaces or dashes hasn't been taken off.
 - The retests of a grader who has left stay in her name until a lead moves those returns.
 - A cable or an accessory has a use, such as "Switch dock", in up to 80 characters. Uses are compared as models are, so one that's only dashes or characters that don't show is refused as blank. A sample, or a part from before there were uses, took its description as its use. Older verdicts count by those uses too, but no return or retest was reopened for that.
 - Adding a part counts as its first good check. Its tag, kind and use can't be changed, and it can't be deleted. A part that has been repaired is added under a new tag.

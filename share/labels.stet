@@ -15,6 +15,9 @@ pub type Condition = good | faulty | retired
 
 pub type Grade = passed | failed
 
+// Why a fail was sent back: its part was condemned, or turned out not to fit the model.
+pub type Cause = faulty | misfit
+
 // What a return's verdicts add up to.
 pub type Outcome = untested | passed | failed
 

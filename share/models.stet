@@ -37,6 +37,11 @@ pub fn find(models: [Model], model: Str) -> Model? {
   models.first_where(it => key(it) == wanted)
 }
 
+// Returns those of `were` that an edit to `are` takes off.
+pub fn removed(were: [Model], are: [Model]) -> List<Model> {
+  were.filter(model => find(are, model) is none)
+}
+
 const examples: List<Model> = ["Dyson V10", "Dyson V11", "Switch", "Switch Lite"]
 
 expect matching(examples, "v1") == ["Dyson V10", "Dyson V11"]
@@ -46,6 +51,7 @@ expect matching(examples, "dyson lite").is_empty() and matching(examples, " ") =
 expect matching(["-", "V11"], "").size == 2
 expect key("WH-1000 XM4") == key("wh1000xm4") and key("S21+") != key("S21")
 expect distinct([" Dyson V11 ", "Dyson V10", "dyson v-11"]) == ["Dyson V11", "Dyson V10"]
+expect removed(examples, ["switch", "dyson v-10", "Wii"]) == ["Dyson V11", "Switch Lite"]
 expect matching(examples, "Switch\t") == ["Switch"]
 expect find(["Dyson\u{200b} V11"], "Dyson V11") is not none
 expect key("Pokémon GO Plus") == key("pokemon go plus")

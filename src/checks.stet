@@ -74,7 +74,7 @@ export mutation record(
 
   match finding {
     :good => (part.round, part.checked_at) = (part.round + 1, tx.now)
-    :faulty => trace.send_back(edit db, tag, part.round, Stamp.of(tx))
+    :faulty => trace.send_back(edit db, trace.suspects(db, tag, part.round), :faulty, Stamp.of(tx))
     :retired => {}
   }
 

@@ -1,10 +1,18 @@
 // Taking a model off a part, and what becomes of that model's fails with it.
+import calls { Edit, ExportCall }
+import tasks
 import test_tabs { BrowserTab, css }
-import server/scenarios { TestClient }
+import server/scenarios { TestClient, wait }
 import ./account { joined }
-import ./floor { checking, grade_with, lead_with_stock, listed, releasing, words_in }
+import ./floor {
+  any_head_start, checking, grade_with, handing_back, lead_with_stock, listed, releasing, words_in,
+}
+import ./lending
 import ./main { play }
 import ./recalls
+import ./retests
+import ./rows { Details }
+import ./stock { Fate }
 
 with scenarios, test_tabs
 
@@ -46,5 +54,100 @@ test "a lead who takes a model off is shown its fails, and sends them back" {
     part = listed(lee, "CH-05")
     expect part.details.fits == ["Switch", "Switch OLED"] and part.standing.condition is :good
     expect retests_of(lee) == ["R-4 open", "R-5 open"] and tab.count(css("dialog")) == 0
+  })
+}
+
+// The same edit, with the fails that the form would show now.
+fn dropping_lite(lead: TestClient, fate: Fate?) -> ExportCall<Details> {
+  seen = listed(lead, "CH-05").details
+  shown = lead.send(Server.recalls.misfits("CH-05", ["Switch Lite"])).map(it => it.id)
+  Server.stock.update("CH-05", Edit.of(seen, Details { ..seen, fits: ["Switch"] }), shown, fate)
+}
+
+test "condemning the part later sends back only the fails that an edit didn't" {
+  play(() => {
+    (lee, _) = after_lite_fails()
+    _ = lee.send(dropping_lite(lee, :sent_back))
+    lee.send(Server.retests.waive(lee.send(Server.recalls.list())[1].suspect.id, "Crushed"))
+    earlier = lee.send(Server.recalls.list())
+    tab = lee.open_tab("/parts/CH-05")
+    tab.click("Check CH-05")
+    tab.click("Faulty")
+    expect words_in(tab, ".suspects li") == ["R-7 Switch Ann"]
+    tab.click("Condemn")
+    expect retests_of(lee) == ["R-4 open", "R-7 open", "R-5 waived"]
+    expect lee.send(Server.recalls.list()).filter(it => it.suspect.number != "R-7") == earlier
+  })
+}
+
+test "a choice doesn't cover a fail that came in after it, whether or not the form had heard" {
+  play(() => {
+    (lee, ann) = (lead_with_stock(), joined("Ann"))
+    grade_with(ann, "CH-05", "R-8", :failed, model: "Switch Lite")
+    (tab, is_late) = (taking_lite_off(lee), each(true, false))
+    expect words_in(tab, ".suspects .code") == ["R-8"]
+    tab.click(each("Send them back", "Let them stand"))
+    if is_late {
+      tab.set_network(:late_request(5s))
+      tab.click("Save")
+    }
+
+    grade_with(ann, "CH-05", "R-9", :failed, model: "Switch Lite")
+    before = listed(lee, "CH-05")
+    wait(20s)
+    if is_late {
+      expect tab.has_text(css("dialog"), "Nothing was saved")
+    } else {
+      tab.click("Save")
+    }
+
+    expect listed(lee, "CH-05") == before and retests_of(lee).is_empty()
+
+    expect words_in(tab, ".suspects .code") == ["R-8", "R-9"]
+    tab.click("Let them stand")
+    tab.click("Save")
+    expect listed(lee, "CH-05").details.fits == ["Switch", "Switch OLED"]
+    expect retests_of(lee).is_empty()
+  })
+}
+
+test "a lead who corrects a spelling keeps her choice while she types the right one" {
+  play(() => {
+    (lee, _) = after_lite_fails()
+    tab = taking_lite_off(lee)
+    tab.click("Let them stand")
+    tab.type("Models that it fits", "Switch Light")
+    tab.click("Save")
+    expect listed(lee, "CH-05").details.fits == ["Switch", "Switch OLED", "Switch Light"]
+    expect retests_of(lee).is_empty()
+  })
+}
+
+test "an edit is refused with no choice, or once a fail that was shown has been sent back" {
+  play(() => {
+    (lee, _) = after_lite_fails()
+    expect lee.send(dropping_lite(lee, none)) fails e and e.field == "fate"
+    late = dropping_lite(lee, each(Fate.all))
+    lee.send(checking(lee, "CH-05", :faulty))
+    expect lee.send(late) fails e and e.message.starts_with("Nothing was saved")
+    expect retests_of(lee) == ["R-5 open", "R-7 open"]
+  })
+}
+
+test "of a model's first fail and its removal at the same moment, exactly one goes through" {
+  play(() => {
+    (lee, ann) = (lead_with_stock(), joined("Ann"))
+    _ = ann.send(Server.lending.borrow("CH-05", "R-1", "Switch Lite", 1))
+    (failing, dropping) = (handing_back(ann, "CH-05", :failed), dropping_lite(lee, none))
+    head_start = any_head_start(2)
+    simulate(only: [], () => {
+      replies = tasks.map_index(2, i => {
+        head_start.hold_back(i)
+        if i == 0 { ann.post_call(failing) } else { lee.post_call(dropping) }
+      })
+
+      expect replies.count(reply => reply.status() < 300) == 1
+      expect listed(lee, "CH-05").details.fits.has("Switch Lite") == (replies[0].status() < 300)
+    })
   })
 }

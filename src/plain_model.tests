@@ -25,7 +25,8 @@ pub table Sort | kind: Kind | use: Str    | sloppy: Str {
   dock_lead    | :cable     | "Wall dock" | "walldock"
 }
 
-// `verdict` is a position among the return's verdicts. `sends_back` is none if the lead hasn't chosen.
+// `verdict` is a position among the return's verdicts. `sends_back` is none if the lead hasn't
+// chosen.
 pub type Step =
   | borrow(part: Int, number: Int, product: Product?)
   | leave_queue(part: Int, number: Int)

@@ -1,6 +1,7 @@
 // What the trace would find for a part, and what has come of each retest.
 import fields
 import server/backend { User }
+import ../share/labels { Model }
 import ./access
 import ./account { name_of }
 import ./rows { Retest }
@@ -50,6 +51,11 @@ fn suspect(db: State, id: Str) -> Suspect {
 // The fails that condemning this part would send back.
 export query preview(_: User, db: State, tag: Text) -> List<Suspect> {
   trace.suspects(db, tag, access.part(db, tag).round).map(id => suspect(db, id))
+}
+
+// The fails that a lead has to decide on before taking these models off this part.
+export query misfits(_: User, db: State, tag: Text, removed: List<Model>) -> List<Suspect> {
+  trace.misfits(db, tag, removed).map(id => suspect(db, id))
 }
 
 // Every open retest, and the latest of those that have ended.

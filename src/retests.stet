@@ -1,4 +1,4 @@
-// The retests that a condemned part has caused, and how they end.
+// How a retest ends.
 import calls
 import server/backend { Tx }
 import ../share/labels { Reason }

@@ -2,7 +2,7 @@
 import server/saved_state { Tx }
 import server/store
 import ../share/labels {
-  Bench, Condition, Days, Grade, Kind, Model, Note, PartName, Reason, Shelf, Use,
+  Bench, Cause, Condition, Days, Grade, Kind, Model, Note, PartName, Reason, Shelf, Use,
 }
 import ../share/models
 
@@ -119,11 +119,12 @@ pub VerdictIndexes is store.Indexes<Text, Verdict> {
 
 pub type Progress = open | retested(verdict_id: Text) | waived(by: Stamp, reason: Reason)
 
-// A retest has the id of the fail that it doubts. `tag` and `kind` are the condemned part's.
+// A retest has the id of the fail that it doubts. `tag` and `kind` are those of that fail's part.
 pub data Retest {
   return_number: Text,
   tag: Text,
   kind: Kind,
+  cause: Cause = :faulty,
   raised: Stamp,
   was_released: Bool,
   progress: Progress = :open,

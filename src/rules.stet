@@ -352,12 +352,13 @@ pub fn verdicts_are_fixed(before: State, after: State) -> Bool {
 
 // ## Retests
 
+// A fail that has been sent back already keeps the retest that it has.
 pub fn no_fail_is_missed(before: State, after: State) -> Bool {
   after.parts.all_changes(before.parts, (tag, old_part, part) => {
     was = old_part else return true
     if was.condition is :faulty or part?.condition != :faulty { return true }
     fail_ids = after.verdicts.all_with_key(it => it.failed_in, (tag, was.round)).keys()
-    fail_ids.all(id => after.retests.get(id)?.progress == :open)
+    fail_ids.all(id => before.retests.has(id) or after.retests.get(id)?.progress == :open)
   })
 }
 
@@ -367,9 +368,14 @@ pub fn retests_have_cause(before: State, after: State) -> Bool {
     retest = new_retest else return true
     verdict = after.verdicts.get(id) else return false
     part = after.parts.get(verdict.tag) else return false
+    is_true_cause = match retest.cause {
+      :faulty => part.condition is :faulty and verdict.round == part.round
+      :misfit => fits(before, verdict.tag, verdict.return_number)
+        and not fits(after, verdict.tag, verdict.return_number)
+    }
+
     verdict.grade is :failed
-      and part.condition is :faulty
-      and verdict.round == part.round
+      and is_true_cause
       and retest.return_number == verdict.return_number
       and retest.tag == verdict.tag
       and retest.kind == verdict.kind

@@ -1,7 +1,7 @@
 // These tests break each rule on purpose. The mutations never do, so nothing else would notice if a
 // rule were weakened or removed.
 import server/saved_state
-import ../share/labels { Condition, Model, Use }
+import ../share/labels { Cause, Condition, Model, Use }
 import ./roles { Role }
 import ./rows { Booking, Check, Details, Part, Progress, Retest, Return, Stamp, Verdict }
 
@@ -365,11 +365,21 @@ test "a condemned part's fails are all retested" {
     == "a condemned part's fails are all retested"
 }
 
-test "only a condemned part's fails are retested" {
-  rule = "only a condemned part's fails are retested"
+test "a fail is retested only if its part was faulty or didn't fit" {
+  rule = "a fail is retested only if its part was faulty or didn't fit"
   expect condemn("cy") == rule and condemn("bo", tag: "BAD") == rule
   expect broken_by("lee", db => db.retests.put(each("v1", "v9"), retest_of("bo", "CH-3"))) == rule
   expect broken_by("lee", db => db.retests.put("v0", retest_of("bo", "BAD"))) == rule
+  expect refit_and_send(["V8"], :misfit) == ""
+  expect refit_and_send(["V8"], :faulty) == rule and refit_and_send(["v-11"], :misfit) == rule
+}
+
+// Changes CH-3's models, and sends back Bo's fail with it.
+fn refit_and_send(fits: List<Model>, cause: Cause) -> Text {
+  broken_by("lee", db => {
+    db.parts.put("CH-3", charger_for(fits))
+    db.retests.put("v1", Retest { ..retest_of("bo", "CH-3"), cause })
+  })
 }
 
 // Ends the retest of `number`. If Ann is asking, she also records the verdict v2 on her return.
@@ -391,6 +401,8 @@ test "a retest ends by a verdict or a waiver" {
   expect end_retest("di", "di", :waived(by: Stamp { ..stamp, user_id: "di" }, reason: "Gone"))
     == rule
   expect broken_by("lee", db => db.retests.remove("di")) == rule
+  sent_again = Retest { ..retest_of("di", "BAD"), cause: :misfit }
+  expect broken_by("lee", db => db.retests.put("di", sent_again)) == rule
 }
 
 // Di's return awaits a retest with a dock, and she ends that by a verdict with this part.

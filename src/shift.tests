@@ -102,7 +102,7 @@ fn Model.any_step(self, edit rng: Rng, number: Int) -> Step {
   doubted = usually(edit rng, @returns_where(it => not it.doubts().is_empty()), number)
   released = usually(edit rng, @returns_where(it => it.released_by is not none), number)
   untested = usually(edit rng, @returns_where(it => it.verdicts.is_empty()), waiting)
-  match rng.below(104) {
+  match rng.below(114) {
     0..=2 => :check(usually(edit rng, suspects, recent), :faulty)
     3..=6 => :check(one_of(edit rng, [good, retired]), :good)
     7..=9 => :check(good, :retired)
@@ -112,11 +112,12 @@ fn Model.any_step(self, edit rng: Rng, number: Int) -> Step {
     25..=28 => :discard(one_of(edit rng, [number, untested]))
     29..=32 => :move(one_of(edit rng, [number, waiting, doubted]), one_of(edit rng, Person.all))
     33..=35 => :waive(doubted, rng.below(2))
-    36..=39 => :leave_queue(wanted, waiting)
-    40..=62 => :hand_back(lent, any_grade(edit rng, @parts[lent]))
-    63..=74 => :borrow(wanted, @parts[wanted].queue.first() else number, none)
-    75..=80 => :borrow(good, one_of(edit rng, [doubted, waiting]), none)
-    81..=84 => :refit(usually(edit rng, failed_v11, recent), [:v1], any_choice(edit rng))
+    36..=43 => :leave_queue(wanted, waiting)
+    44..=66 => :hand_back(lent, any_grade(edit rng, @parts[lent]))
+    67..=78 => :borrow(wanted, @parts[wanted].queue.first() else number, none)
+    79..=84 => :borrow(good, one_of(edit rng, [doubted, waiting]), none)
+    85..=88 => :refit(usually(edit rng, failed_v11, recent), [:v1], any_choice(edit rng))
+    89..=94 => :borrow(lent, number, :v11)
     else => :borrow(good, number, one_of<Product?>(edit rng, [none, :v1, :v11, :v11, :v11, :v11]))
   }
 }

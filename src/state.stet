@@ -193,7 +193,7 @@ pub State is saved_state.Stored {
     proved require all_traced
 
     only_traced = tx.keeps_rule(
-      "only a condemned part's fails are retested",
+      "a fail is retested only if its part was faulty or didn't fit",
       rules.retests_have_cause(before, after),
     )
     proved require only_traced

@@ -5,7 +5,8 @@ import ../share/labels { Code, Kind, Use, tidy_code }
 import ../share/models
 import ./access { Actor }
 import ./queues
-import ./rows { Details, Part }
+import ./rows { Details, Part, Stamp }
+import ./rules
 import ./sample_stock
 import ./state { State }
 import ./trace
@@ -58,11 +59,22 @@ pub type Fate = sent_back | left_standing
 
 // `shown` has the ids of the fails that the lead was shown for the models that this takes off, and
 // `fate` is what they chose for those.
-export mutation update(edit db: State, edit tx: Tx, tag: Text, change: Edit<Details>, shown: List<Text> = [], fate: Fate? = none) -> Details {
+export mutation update(
+  edit db: State,
+  edit tx: Tx,
+  tag: Text,
+  change: Edit<Details>,
+  shown: List<Text> = [],
+  fate: Fate? = none,
+) -> Details {
   claim if succeeds {
     (old db).parts.row(tag) is some(was)
       and identical(db.parts.row(tag), some(Part { ..was, details: result }))
-      and touches_only(State { ..old db, queues: db.queues, returns: db.returns, retests: db.retests }, db, tag)
+      and touches_only(
+        State { ..old db, queues: db.queues, returns: db.returns, retests: db.retests },
+        db,
+        tag,
+      )
   }
 
   // No model comes off with a fail that the lead hasn't seen and decided on.
@@ -76,7 +88,7 @@ export mutation update(edit db: State, edit tx: Tx, tag: Text, change: Edit<Deta
   claim if succeeds {
     every id: Text {
       if is_sending and shown.has(id) {
-        trace.is_sent_back(db, id)
+        trace.is_sent_back(db, id, :misfit)
       } else {
         identical(db.retests.row(id), (old db).retests.row(id))
       }
@@ -101,9 +113,23 @@ export mutation update(edit db: State, edit tx: Tx, tag: Text, change: Edit<Deta
     }
   }
 
+  claim if succeeds and rules.has_sound_queues(old db) { rules.has_sound_queues(db) }
+
   Actor.of(tx).check_is_lead("edit a part")
   var part = access.part(db, tag)
-  part.details = tidy(change.over(part.details))
+  details = tidy(change.over(part.details))
+  if shown != trace.misfits(db, tag, models.removed(part.details.fits, details.fits)) {
+    fail calls.invalid(
+      "Nothing was saved, as the fails aren't those that you were shown. Look again."
+    )
+  }
+
+  if fate is none and not shown.is_empty() {
+    fail calls.invalid("Choose whether to send these fails back.", field: "fate")
+  }
+
+  if fate == :sent_back { trace.send_back(edit db, shown, :misfit, Stamp.of(tx)) }
+  part.details = details
   db.parts.put(tag, part)
   db.set_queue(tag, queues.fitting(db, db.queue(tag), part))
   part.details

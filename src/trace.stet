@@ -1,4 +1,7 @@
-// Finding the returns that a faulty part may have failed, and sending them back to their graders.
+// Finding the fails that a faulty or ill-fitting part may have caused, and sending their returns
+// back to their graders.
+import ../share/labels { Cause, Model }
+import ../share/models
 import ./rows { Retest, Return, Stamp }
 import ./state { State }
 
@@ -8,16 +11,18 @@ spec fn is_suspect(db: State, id: Text, tag: Str, round: Int) -> Bool {
     and verdict.tag == tag
     and verdict.round == round
     and verdict.grade is :failed
+    and db.retests.row(id) is none
 }
 
 // Whether this verdict's return is back with a grader, and waiting to be tested again.
-pub spec fn is_sent_back(db: State, id: Text) -> Bool {
+pub spec fn is_sent_back(db: State, id: Text, cause: Cause) -> Bool {
   db.verdicts.row(id) is some(verdict)
     and db.retests.row(id) is some(retest)
     and retest.progress is :open
     and retest.return_number == verdict.return_number
     and retest.tag == verdict.tag
     and retest.kind == verdict.kind
+    and retest.cause == cause
     and db.returns.row(verdict.return_number) is some(item)
     and item.released is none
 }
@@ -29,44 +34,67 @@ pub spec fn is_same_or_reopened(before: State, after: State, number: Text) -> Bo
       and identical(after.returns.row(number), some(Return { ..was, released: none })))
 }
 
-// Whether this return failed with the part in that round.
+// Whether this return has a fail that condemning the part would send back.
 pub spec fn has_suspect(db: State, number: Text, tag: Str, round: Int) -> Bool {
   any id: Text {
     is_suspect(db, id, tag, round) and db.verdicts.row(id)?.return_number == number
   }
 }
 
-// The ids of the fails that were recorded with a part in one round, oldest first.
+// The ids of the fails that were recorded with a part in one round and never sent back, oldest
+// first.
 pub fn suspects(db: State, tag: Str, round: Int) -> List<Text> {
   claim every id: Text { result.has(id) == is_suspect(db, id, tag, round) }
 
-  db.verdicts.all_with_key(it => it.failed_in, (tag, round)).keys()
+  db.verdicts
+    .all_with_key(it => it.failed_in, (tag, round))
+    .keys()
+    .filter(id => not db.retests.has(id))
 }
 
-// Opens a retest for each suspect fail. A return that has been released is reopened, since it's on
-// its way to scrap.
-pub fn send_back(edit db: State, tag: Str, round: Int, raised: Stamp) {
+// The same for the fails of these models in any round, since a good check says nothing of fit.
+pub fn misfits(db: State, tag: Str, removed: [Model]) -> List<Text> {
+  claim every id: Text {
+    result.has(id)
+      == (db.verdicts.row(id) is some(verdict)
+        and is_suspect(db, id, tag, verdict.round)
+        and db.returns.row(verdict.return_number) is some(item)
+        and any model in removed { models.key(model) == models.key(item.model) })
+  }
+
+  if removed.is_empty() { return [] }
+  db.verdicts.all_with_key(it => it.tag, tag).keys().filter(id => {
+    verdict = db.verdicts.get(id) else panic("the index has just listed it")
+    verdict.grade is :failed
+      and not db.retests.has(id)
+      and db.returns.get(verdict.return_number) is some(item)
+      and models.find(removed, item.model) is not none
+  })
+}
+
+// Opens a retest for each of these fails. A return that has been released is reopened, since it's
+// on its way to scrap.
+pub fn send_back(edit db: State, ids: [Text], cause: Cause, raised: Stamp) {
   claim identical(db, State { ..old db, returns: db.returns, retests: db.retests })
   claim every number: Text { is_same_or_reopened(old db, db, number) }
   claim every number: Text {
     identical(db.returns.row(number), (old db).returns.row(number))
-      or has_suspect(old db, number, tag, round)
+      or any id in ids { db.verdicts.row(id)?.return_number == number }
   }
 
   claim every id: Text {
-    if is_suspect(old db, id, tag, round) {
-      is_sent_back(db, id) and (old db).retests.row(id) is none
+    if ids.has(id) {
+      is_sent_back(db, id, cause) and (old db).retests.row(id) is none
     } else {
       identical(db.retests.row(id), (old db).retests.row(id))
     }
   }
 
   before = copy db
-  ids = suspects(db, tag, round)
   for done, id in ids {
     invariant every other: Text {
       if ids[..done].has(other) {
-        is_sent_back(db, other) and before.retests.row(other) is none
+        is_sent_back(db, other, cause) and before.retests.row(other) is none
       } else {
         identical(db.retests.row(other), before.retests.row(other))
       }
@@ -80,8 +108,9 @@ pub fn send_back(edit db: State, tag: Str, round: Int, raised: Stamp) {
     db.returns.put(number, item)
     db.retests.insert(id, Retest {
       return_number: number,
-      tag,
+      tag: verdict.tag,
       kind: verdict.kind,
+      cause,
       raised,
       was_released,
     })

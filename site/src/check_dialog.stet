@@ -8,7 +8,7 @@ import ../../src/catalog { Listing }
 import ../../src/checks
 import ../../src/recalls
 import ./layout { Field }
-import ./pieces { FormButtons }
+import ./pieces { FormButtons, SuspectList }
 
 table choice_label(finding: Condition) -> Str {
   :good    => "Works"
@@ -95,14 +95,6 @@ view TracePreview(part: Listing) {
         "This sends back {count.with_noun("return", "returns")} that failed with it since its good check on {locale.moment_date(part.checked_at, :month_and_day)}."
       }
     </p>
-    <ul class="list suspects">
-      for suspect in suspects {
-        <li>
-          <div><span class="code">{suspect.number}</span>" {suspect.model}"</div>
-          if suspect.is_released { <span class="badge warning">"Released"</span> }
-          <span class="muted">{suspect.grader}</span>
-        </li>
-      }
-    </ul>
+    <SuspectList suspects={suspects}/>
   }
 }

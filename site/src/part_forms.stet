@@ -7,10 +7,11 @@ import widgets/toasts
 import ../../share/labels { Kind, Model, Use }
 import ../../share/models
 import ../../src/catalog { Listing }
+import ../../src/recalls
 import ../../src/rows { Details }
-import ../../src/stock { NewPart }
+import ../../src/stock { Fate, NewPart }
 import ./layout { Field }
-import ./pieces { FormButtons }
+import ./pieces { FormButtons, SuspectList }
 
 pub view NewPartDialog(on.close) {
   var draft = Draft<NewPart>.blank()
@@ -73,6 +74,7 @@ view UseField(kind: Kind, edit use: Draft<Use?>) {
 
 pub view EditPartDialog(part: Listing, on.close) {
   var draft = Draft.of(part.details)
+  live removed = models.removed(part.details.fits, @draft.fits.filter_map(model => model.value()))
 
   <Dialog class="task" aria-label="Edit {part.tag}" on.close={on.close()}>
     <h2>"Edit {part.tag}"</h2>
@@ -88,9 +90,39 @@ pub view EditPartDialog(part: Listing, on.close) {
       if not part.queue.is_empty() {
         <p class="alert">"If you take a model off, its returns lose their places in the queue."</p>
       }
+      if not @removed.is_empty() { <MisfitFields tag={part.tag} removed={@removed}/> }
       <FormButtons action_label="Save" on.cancel={on.close()}/>
     </form>
   </Dialog>
+}
+
+table fate_label(fate: Fate) -> Str {
+  :sent_back     => "Send them back"
+  :left_standing => "Let them stand"
+}
+
+view MisfitFields(tag: Text, removed: List<Model>) {
+  live found = Server.recalls.misfits(tag, removed)
+
+  if @found is some(suspects) and not suspects.is_empty() {
+    ids = suspects.map(it => it.id)
+    <p class="alert warning">
+      "What you're taking off has {ids.size.with_noun("fail", "fails")} with {tag}. If it didn't fit, send them back for a retest. If you're only correcting a spelling, let them stand."
+    </p>
+    <SuspectList suspects={suspects}/>
+    for id in ids { <input type="hidden" name="shown" value={id}/> }
+
+    // A choice is about the fails that were listed, so it's cleared when those change.
+    <fieldset name="fate" class="findings" key={ids.join(" ")}>
+      <legend>"What should become of these fails?"</legend>
+      for fate in Fate.all {
+        <label>
+          <input type="radio" name="fate" value={fate} required data-never-store=""/>
+          {fate_label(fate)}
+        </label>
+      }
+    </fieldset>
+  }
 }
 
 view DetailsFields(edit details: Draft<Details>) {

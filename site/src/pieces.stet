@@ -3,6 +3,7 @@ import icons { Icon }
 import ../../share/labels { Kind, Outcome }
 import ../../src/bench { Job }
 import ../../src/catalog { Listing }
+import ../../src/recalls { Suspect }
 
 pub view ReturnLink(number: Str, ...a) {
   <a href="/returns/{number}" ...><span class="code">{number}</span></a>
@@ -62,6 +63,18 @@ pub view Whereabouts(part: Listing) {
       <span class="status success">"Shelf {part.details.shelf}"</span>
     }
   </div>
+}
+
+pub view SuspectList(suspects: List<Suspect>) {
+  <ul class="list suspects">
+    for suspect in suspects {
+      <li>
+        <div><span class="code">{suspect.number}</span>" {suspect.model}"</div>
+        if suspect.is_released { <span class="badge warning">"Released"</span> }
+        <span class="muted">{suspect.grader}</span>
+      </li>
+    }
+  </ul>
 }
 
 // A dialog's buttons. They go inside its form.
