@@ -57,5 +57,5 @@ TICKET.md answers these, and the program doesn't follow it yet.
 - Adding a part counts as its first good check. Its tag, kind and use can't be changed, and it can't be deleted. A part that has been repaired is added under a new tag.
 - A part that's on loan can be condemned, but not checked as good or retired. Its loan stays until it's handed back.
 - A retired part isn't lent until it passes a check, and its fails stand. A lead who doubts it can still condemn it. Those who were waiting for a retired or condemned part are told so on their bench.
-- A part that's overdue for its check is still lent. One that has failed at least three returns since its check, and more than half of those that it tested, is flagged under Parts.
+- A part that's overdue for its check is still lent. One that has failed at least three returns since its check, and more than half of those that it tested, is flagged under Parts. That counts the fails of models that have since been taken off it.
 - The sample stock can only be loaded into an empty catalog.

@@ -1,3 +1,4 @@
+import calls { Edit }
 import server/access_test { Customer }
 import server/scenarios { Reply, TestClient, anonymous, as_user, checkpoint }
 import server/two_worlds
@@ -10,6 +11,7 @@ import ./floor {
 import ./lending
 import ./main { play }
 import ./people { id_of, invited }
+import ./recalls
 import ./release
 import ./reset
 import ./retests
@@ -157,7 +159,12 @@ fn use_every_route(name: Str, grader: TestClient, lead: TestClient) {
 
   faulty = lead.send(Server.stock.add(NewPart { tag: "{name}-faulty", details }))
   for n in 4..=5 { grade_with(grader, faulty, "{name}-{n}", :failed) }
+  lead.send(checking(lead, faulty, :good))
+  grade_with(grader, faulty, "{name}-6", :failed)
   lead.send(checking(lead, faulty, :faulty))
+  shown = grader.send(Server.recalls.misfits(faulty, ["Dyson V11"])).map(it => it.id)
+  refitting = Edit.of(details, Details { ..details, fits: ["Dyson V8"] })
+  _ = lead.send(Server.stock.update(faulty, refitting, shown, :sent_back))
   doubts = grader.send(Server.bench.mine()).jobs.flat_map(job => job.doubts)
   lead.send(Server.retests.waive(doubts[0].id, "Already scrapped"))
 }

@@ -1,6 +1,6 @@
 // The work that's on one grader's bench.
 import server/backend { User }
-import ../share/labels { Bench, Condition, Kind, Outcome }
+import ../share/labels { Bench, Cause, Condition, Kind, Outcome }
 import ./rows { Booking, Return }
 import ./state { State }
 import ./verdicts
@@ -21,12 +21,13 @@ pub data BookedPart {
 // `is_ready` says that the part is being held for this return.
 pub data Wait { part: BookedPart, place: Int, is_ready: Bool }
 
-// A retest that a return is waiting for. `tag` is the condemned part's.
+// A retest that a return is waiting for. `tag` is that of the part that it failed with.
 pub data Doubt {
   key id: Text,
   tag: Text,
   kind: Kind,
   use: Text?,
+  cause: Cause,
   raised_at: Moment,
   was_released: Bool,
 }
@@ -124,6 +125,7 @@ fn doubts_of(db: State, number: Str) -> List<Doubt> {
       tag: retest.tag,
       kind: retest.kind,
       use: db.use_of(retest.tag),
+      cause: retest.cause,
       raised_at: retest.raised.at,
       was_released: retest.was_released,
     }

@@ -10,7 +10,7 @@ import ./state { State }
 
 pub data Signature { name: Text, at: Moment }
 
-// A verdict has a `recall` if its part was condemned afterward.
+// A verdict has a `recall` if it was sent back afterward.
 pub data VerdictEntry {
   key id: Text,
   return_number: Text,

@@ -5,7 +5,8 @@ import test_tabs { BrowserTab, css }
 import server/scenarios { TestClient, wait }
 import ./account { joined }
 import ./floor {
-  any_head_start, checking, grade_with, handing_back, lead_with_stock, listed, releasing, words_in,
+  any_head_start, checking, grade_with, handing_back, lead_with_stock, listed, refit, releasing,
+  words_in,
 }
 import ./lending
 import ./main { play }
@@ -62,6 +63,46 @@ fn dropping_lite(lead: TestClient, fate: Fate?) -> ExportCall<Details> {
   seen = listed(lead, "CH-05").details
   shown = lead.send(Server.recalls.misfits("CH-05", ["Switch Lite"])).map(it => it.id)
   Server.stock.update("CH-05", Edit.of(seen, Details { ..seen, fits: ["Switch"] }), shown, fate)
+}
+
+test "their retests say that the part didn't fit, and end as any other does" {
+  play(() => {
+    (lee, ann) = after_lite_fails()
+    _ = lee.send(dropping_lite(lee, :sent_back))
+    tab = ann.open_tab("/")
+    expect words_in(tab, ".doubt p") == [
+      "Failed with CH-05, which didn't fit It was released. Fetch it back.",
+      "Failed with CH-05, which didn't fit Test it with another charger.",
+    ]
+
+    expect ann.send(releasing(ann, "R-4", :failed)) fails e
+      and e.message == "R-4 failed with a part that didn't fit. It has to be retested first."
+    for address in ["/", "/parts", "/parts/CH-05", "/returns", "/retests", "/returns/R-5"] {
+      tab.visit(address)
+      expect not tab.screen().lower_ascii().contains("faulty")
+      if address == "/retests" {
+        expect words_in(tab, "td small") == ["Didn't fit", "Didn't fit"]
+      }
+    }
+
+    expect words_in(tab, ".recall") == ["CH-05 was found not to fit on Mar 1. To retest"]
+    refit(lee, "CH-04", ["Switch Lite"])
+    grade_with(ann, "CH-04", "R-4", :passed, model: "Switch Lite")
+    ann.send(releasing(ann, "R-4", :passed))
+  })
+}
+
+test "a check neither confirms nor denies the fails that an edit sent back" {
+  play(() => {
+    lee = lead_with_stock()
+    grade_with(lee, "CH-05", "R-1", :failed, model: "Switch Lite")
+    _ = lee.send(dropping_lite(lee, :sent_back))
+    tab = lee.open_tab("/parts/CH-05")
+    for target in ["Check CH-05", "Works"] { tab.click(target) }
+    expect tab.count(css("dialog .alert")) == 0
+    tab.click("Faulty")
+    expect tab.has_text(css("dialog"), "have already been sent back.")
+  })
 }
 
 test "condemning the part later sends back only the fails that an edit didn't" {

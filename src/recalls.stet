@@ -1,7 +1,7 @@
 // What the trace would find for a part, and what has come of each retest.
 import fields
 import server/backend { User }
-import ../share/labels { Model }
+import ../share/labels { Cause, Model }
 import ./access
 import ./account { name_of }
 import ./rows { Retest }
@@ -25,6 +25,7 @@ pub data Recall {
   suspect: Suspect,
   tag: Text,
   use: Text?,
+  cause: Cause,
   raised_at: Moment,
   was_released: Bool,
   stage: Stage,
@@ -71,6 +72,7 @@ pub fn recall(db: State, id: Str, retest: Retest) -> Recall {
     suspect: suspect(db, id),
     tag: retest.tag,
     use: db.use_of(retest.tag),
+    cause: retest.cause,
     raised_at: retest.raised.at,
     was_released: retest.was_released,
     stage,

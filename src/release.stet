@@ -162,6 +162,8 @@ fn check_has_no_retest(db: State, number: Str) {
   claim fails == has_retest(db, number)
 
   if db.retests.count_by(it => it.open_for, number) > 0 {
-    fail calls.invalid("{number} failed with a part that was faulty. It has to be retested first.")
+    waiting = db.retests.all_with_key(it => it.open_for, number).values()
+    flaw = if waiting.any(it => it.cause is :faulty) { "was faulty" } else { "didn't fit" }
+    fail calls.invalid("{number} failed with a part that {flaw}. It has to be retested first.")
   }
 }

@@ -6,7 +6,7 @@ import widgets/toasts
 import ../../share/labels { Condition, Note }
 import ../../src/catalog { Listing }
 import ../../src/checks
-import ../../src/recalls
+import ../../src/recalls { Suspect }
 import ./layout { Field }
 import ./pieces { FormButtons, SuspectList }
 
@@ -69,32 +69,32 @@ pub view CheckDialog(part: Listing, on.close) {
 }
 
 view Consequence(part: Listing, finding: Condition) {
-  live fails_since = part.standing.fail_count.with_noun("fail", "fails")
+  // This leaves out the fails that were sent back when their model was taken off.
+  live found = Server.recalls.preview(part.tag)
 
   match finding {
-    :good => if part.standing.fail_count > 0 {
+    :good => if @found is some(suspects) and not suspects.is_empty() {
       <p class="alert">
-        "This confirms the {@fails_since} recorded with it since its last good check."
+        "This confirms the {suspects.size.with_noun("fail", "fails")} recorded with it since its last good check."
       </p>
     }
-    :faulty => <TracePreview part={part}/>
+    :faulty => if @found is some(suspects) { <TracePreview part={part} suspects={suspects}/> }
     :retired => <p class="alert">"It won't be lent until it passes a check. Its verdicts stand."</p>
   }
 }
 
-view TracePreview(part: Listing) {
-  live found = Server.recalls.preview(part.tag)
+view TracePreview(part: Listing, suspects: List<Suspect>) {
+  count = Set.of(suspects.map(it => it.number)).size
 
-  if @found is some(suspects) {
-    count = Set.of(suspects.map(it => it.number)).size
-    <p class="alert danger">
-      "{part.tag} will never be lent again. "
-      if count == 0 {
-        "Nothing has failed with it since its last good check."
-      } else {
-        "This sends back {count.with_noun("return", "returns")} that failed with it since its good check on {locale.moment_date(part.checked_at, :month_and_day)}."
-      }
-    </p>
-    <SuspectList suspects={suspects}/>
-  }
+  <p class="alert danger">
+    "{part.tag} will never be lent again. "
+    if count == 0 and part.standing.fail_count > 0 {
+      "Its fails since its last good check have already been sent back."
+    } else if count == 0 {
+      "Nothing has failed with it since its last good check."
+    } else {
+      "This sends back {count.with_noun("return", "returns")} that failed with it since its good check on {locale.moment_date(part.checked_at, :month_and_day)}."
+    }
+  </p>
+  <SuspectList suspects={suspects}/>
 }

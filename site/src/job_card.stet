@@ -39,7 +39,11 @@ view DoubtLine(doubt: Doubt, job: Job) {
 
   <div class="line doubt">
     <p>
-      "Failed with faulty " <span class="code">{doubt.tag}</span>
+      if doubt.cause is :faulty {
+        "Failed with faulty " <span class="code">{doubt.tag}</span>
+      } else {
+        "Failed with " <span class="code">{doubt.tag}</span> ", which didn't fit"
+      }
       if doubt.was_released { <small>"It was released. Fetch it back."</small> }
       if not doubt.was_released or doubt.use is not none {
         <small>"Test it with another {@needed}."</small>

@@ -1,4 +1,4 @@
-// Every fail that a condemned part has put in doubt, and what came of it.
+// Every fail that has been sent back, and what came of it.
 import locale
 import extra/data_table { DataTable, FilterOption, column }
 import widgets/dialog { Dialog }
@@ -24,12 +24,12 @@ view RetestsScreen() at "/retests" in Shell {
   <hgroup>
     <h1>"Retests"</h1>
     <p>
-      "These returns failed with a part that was later found faulty. Of the retests that have ended, the last 200 are shown."
+      "These returns failed with a part that was later condemned, or found not to fit. Of the retests that have ended, the last 200 are shown."
     </p>
   </hgroup>
   if @all.is_empty() {
     <p class="empty">
-      "Nothing has been sent back. When a lead condemns a part, its recent fails are listed here."
+      "Nothing has been sent back. When a lead condemns a part, or finds that it didn't fit, the fails to retest are listed here."
     </p>
   } else {
     <dl class="stats">
@@ -49,7 +49,7 @@ view RetestsTable(all: List<Recall>, is_lead: Bool) {
     column("suspect.number", "Return"),
     column("suspect.model", "Model"),
     column("suspect.grader", "Grader", filter: true),
-    column("tag", "Faulty part", filter: true),
+    column("tag", "Failed with", filter: true),
     column("raised_at", "Sent back"),
     column("stage", "Result", options: @stages, cell_class: "wrap"),
     data_table.actions_column("Actions", width: 80),
@@ -62,7 +62,12 @@ view RetestsTable(all: List<Recall>, is_lead: Bool) {
       number = recall.suspect.number
       match field {
         "suspect.number" => <ReturnLink number={number}/>
-        "tag" => <PartLink tag={recall.tag}/>
+        "tag" => <div>
+          <PartLink tag={recall.tag}/>
+          <small>
+            if recall.cause is :faulty { "Faulty" } else { "Didn't fit" }
+          </small>
+        </div>
         "raised_at" => "{locale.date_time(recall.raised_at, :month_and_day)}"
         "stage" => <RecallStage recall={recall}/>
         "actions" => if is_lead and recall.stage is :open {

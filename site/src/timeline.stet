@@ -22,8 +22,9 @@ pub view VerdictHappening(entry: VerdictEntry, children: view()) {
   >
     <p>children()</p>
     if entry.recall is some(recall) {
+      finding = if recall.cause is :faulty { "faulty" } else { "not to fit" }
       <p class="recall">
-        "{entry.tag} was found faulty on {locale.moment_date(recall.raised_at, :month_and_day)}. "
+        "{entry.tag} was found {finding} on {locale.moment_date(recall.raised_at, :month_and_day)}. "
         <RecallStage recall={recall}/>
       </p>
     }
