@@ -30,3 +30,28 @@ test "a word that's typed in the table of parts records and releases nothing" {
     expect ann.send(Server.bench.mine()) == before
   })
 }
+
+const typable = "abcdefghijklmnopqrstuvwxyzABCDEFGHIJKLMNOPQRSTUVWXYZ0123456789-"
+const deciding: List<Text> = ["Pass with CH-01", "Fail with CH-01", "Release R-11"]
+
+test "no letter, digit or dash starts a verdict, or leaves Enter to start one or a release" {
+  set_time_limit(2m)
+  play(() => {
+    tab = ann_at_work().open_tab("/?model=v11")
+    start = each(deciding + ["Borrow BA-01", "R-11", "Shortcuts"])
+    for c in typable.chars {
+      tab.press_in(start, "{c}")
+      expect tab.count(css("dialog")) == 0 and not deciding.any(button => tab.is_focused(button))
+    }
+  })
+}
+
+test "a scan doesn't press a Release button that was left with the focus" {
+  play(() => {
+    ann = ann_at_work()
+    (before, tab) = (ann.send(Server.bench.mine()), ann.open_tab(each("/", "/returns/R-11")))
+    tab.focus("Release R-11")
+    scan(tab, each("R-1001", "7", "-", "é"))
+    expect ann.send(Server.bench.mine()) == before
+  })
+}
