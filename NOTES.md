@@ -3,7 +3,6 @@
 ## Open questions
 TICKET.md answers these, and the program doesn't follow it yet.
 - **May a partly typed model be filled in?** Today it is, if only one matches. So "Canon EOS R5", which isn't in the catalog, finds the R50's battery and fills in that model. The alternative is to have the grader pick the model unless she typed all of it.
-- **Should a verdict's shortcut be a bare letter?** A grader who has a loan, and types "fire" and Enter outside the search box, records a fail that can't be removed. The alternative is a key with Ctrl or Alt, which takes two fingers.
 
 ## Rules that must always hold
 ### Who may do what
@@ -28,6 +27,7 @@ TICKET.md answers these, and the program doesn't follow it yet.
 - A verdict is never changed or removed, so a retest keeps the earlier one visible.
 - A verdict is replaced only by a later one from a part of the same kind and use. Chargers, batteries and remotes have no use, and go by kind alone.
 - No verdict is recorded with a part that has been condemned, or that no longer fits the return's model.
+- Typed or scanned letters, digits and dashes never start a verdict or a release, or move the focus to their buttons.
 
 ### Checks and retests
 - Only leads change the catalog, check parts or condemn them. A check is never changed or removed, so a good one can't be withdrawn. A condemned part stays condemned.
@@ -47,6 +47,7 @@ TICKET.md answers these, and the program doesn't follow it yet.
 - A part that's handed back is held on its shelf for the first in its queue, until they pick it up or leave, or a lead removes them. A hold doesn't run out, and a queue has no limit.
 - A part can be handed back with no verdict, and a return can be released with none.
 - A return's newest verdict with each kind and use of part is the one that counts, and it has failed if any of those is a fail.
+- F2 starts a pass, F4 starts a fail, and F8 goes to the first Release button, even from the search box. Enter then confirms. Typing on one of a return's buttons takes the focus off it, so that a scan's Enter doesn't press it.
 - A released return can be reopened. One with no verdict and no loan can be discarded, as when its number was mistyped.
 - Discarding or moving a return is refused if it has been released, reopened or moved since the screen showed it. Those and a release are also refused if its number now belongs to another return.
 - A return can't be moved to another grader while it has a loan. Releasing, discarding or moving it gives up its places in queues.

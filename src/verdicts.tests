@@ -109,7 +109,7 @@ test "a part that no longer fits gives no verdict, and ends no retest" with test
 
     tab = ann.open_tab("/")
     expect tab.is_visible("No longer fits. Hand it back.") and not tab.is_visible("Fail with CH-01")
-    for key in ["enter", "f"] { tab.press(key) }
+    for key in ["enter", "f4"] { tab.press(key) }
     expect words_in(tab, "dialog").is_empty()
     tab.click("Hand back CH-01 with no verdict")
     tab.click("Hand back")

@@ -5,13 +5,14 @@ import widgets/shortcuts { Command, KeyCaps }
 
 pub type BenchKey = search | next_part | previous_part | passed | failed | release
 
+// Verdicts and releases are on function keys, which take one finger and are in no word or barcode.
 pub const bench_commands: List<Command<BenchKey>> = [
   Command { id: :search, label: "Start a new search", keys: "/" },
   Command { id: :next_part, label: "Go to the next part", keys: "j" },
   Command { id: :previous_part, label: "Go to the previous part", keys: "k" },
-  Command { id: :passed, label: "Pass with the first part that you have", keys: "p" },
-  Command { id: :failed, label: "Fail with the first part that you have", keys: "f" },
-  Command { id: :release, label: "Go to the first return that can be released", keys: "r" },
+  Command { id: :passed, label: "Pass with the first part that you have", keys: "f2" },
+  Command { id: :failed, label: "Fail with the first part that you have", keys: "f4" },
+  Command { id: :release, label: "Go to the first return that can be released", keys: "f8" },
 ]
 
 pub type AppKey = bench | returns | retests | parts | help
@@ -26,6 +27,13 @@ pub const app_commands: List<Command<AppKey>> = [
 ]
 
 expect app_commands.all(it => not bench_commands.any(own => it.keys.ends_with(own.keys)))
+
+// A scan ends with Enter, which would press whichever button was left with the focus. So typing
+// moves the focus to the element around the buttons, which `around` selects.
+pub fn deflect_typing(event: KeyEvent, around: Str) {
+  is_typed = event.key.char_count() == 1 and event.key != " " and not event.ctrl and not event.meta
+  if is_typed { Window.focus_match("{around}:focus-within", 0) }
+}
 
 pub view HelpDialog(on.close) {
   <Dialog class="task" aria-label="Shortcuts" on.close={on.close()}>

@@ -7,6 +7,7 @@ import ../../src/account
 import ../../src/people
 import ../../src/release { Filing }
 import ../../src/returns { Step, Story }
+import ./keys { deflect_typing }
 import ./pieces { FormButtons, JobBadge, PartLink, kind_words }
 import ./release_button { ReleaseButton, obstacle }
 import ./returns_screen { status_label }
@@ -77,7 +78,7 @@ view Actions(story: Story, is_lead: Bool) {
     }
   }
 
-  <div class="row">
+  <div class="row" tabindex="-1" on.keydown={deflect_typing(event, ".row")}>
     if story.released is not none {
       <button class="small" on.click={await Server.release.reopen(@job.number)}>"Reopen"</button>
     } else {
