@@ -2,7 +2,7 @@ import test_tabs { BrowserTab, css }
 import server/scenarios { becomes_true, wait }
 import ./account { joined }
 import ./floor {
-  borrowing, column_of, handing_back, lead_with_stock, listed, waiting_for, words_in,
+  borrowing, column_of, handing_back, lead_with_stock, listed, refit, waiting_for, words_in,
 }
 import ./lending
 import ./main { play }
@@ -137,6 +137,27 @@ test "a model isn't guessed when the search leaves a choice" {
     tab.type("Its model", "Dyson V15")
     tab.click("Borrow")
     expect words_in(tab, ".job h3") == ["R-1 Dyson V15"]
+  })
+}
+
+test "part of a name finds a longer model's part, but doesn't fill that model in" {
+  play(() => {
+    lee = lead_with_stock()
+    if each(false, true) { refit(lee, "BA-04", ["Canon EOS R50"]) }
+    tab = lee.open_tab("/")
+    tab.type("Model", "Canon EOS R5")
+    expect column_of(tab, 1) == ["BA-04"]
+    fill_in_loan(tab, "BA-04", "R-1", "1")
+    expect tab.value("Its model") == ""
+    tab.click("Borrow")
+    expect tab.is_visible("Say which model this return is.") and listed(lee, "BA-04").loan is none
+    tab.click("Cancel")
+    expect tab.is_visible("No model has exactly the name “Canon EOS R5”.")
+
+    tab.type("Model", "canon eos r50")
+    fill_in_loan(tab, "BA-04", "R-1", "1")
+    tab.click("Borrow")
+    expect words_in(tab, ".job h3") == ["R-1 Canon EOS R50"]
   })
 }
 
