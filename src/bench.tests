@@ -161,6 +161,39 @@ test "part of a name finds a longer model's part, but doesn't fill that model in
   })
 }
 
+test "as a model is typed, it's filled in exactly when the search is a whole name" {
+  play(() => {
+    lee = lead_with_stock()
+    has_both = each(false, true)
+    refit(lee, "BA-04", if has_both { ["Z5", "Z50ii"] } else { ["Z50ii"] })
+    tab = lee.open_tab("/")
+    whole = "z50ii"
+    for from in 0..whole.size {
+      for to in from..=whole.size {
+        search = whole[from..to]
+        expected = if search == whole {
+          "Z50ii"
+        } else if search == "z5" and has_both {
+          "Z5"
+        } else {
+          ""
+        }
+
+        tab.visit("/?model={search}")
+        is_warned = tab.screen().contains("No model has exactly the name")
+        tab.click("Borrow BA-04")
+        expect tab.value("Its model") == expected
+        expect is_warned == (expected == "" and search != "")
+        tab.click("Cancel")
+      }
+    }
+
+    tab.visit("/?model=ba-04")
+    tab.click("Borrow BA-04")
+    expect tab.value("Its model") == ""
+  })
+}
+
 test "a return is tested and released from the keyboard" {
   play(() => {
     lee = lead_with_stock()
