@@ -1,8 +1,7 @@
 # Notes
 
 ## Open questions
-TICKET.md answers these, and the program doesn't follow it yet.
-- **May a partly typed model be filled in?** Today it is, if only one matches. So "Canon EOS R5", which isn't in the catalog, finds the R50's battery and fills in that model. The alternative is to have the grader pick the model unless she typed all of it.
+There are none.
 
 ## Rules that must always hold
 ### Who may do what
@@ -44,6 +43,7 @@ TICKET.md answers these, and the program doesn't follow it yet.
 ## Other rules that a user would notice
 - A return is recorded when a part is first asked for in its name, and belongs to that grader. Numbers and tags are letters, digits and dashes, and their case doesn't matter.
 - A model is matched without regard to case, accents, spaces, dashes or characters that don't show. Its whole name finds only that model, and not longer ones that begin with it.
+- Borrow fills in a model only when the search is its whole name, even if the part fits just one. Otherwise the grader chooses, unless the return already has its model.
 - A part that's handed back is held on its shelf for the first in its queue, until they pick it up or leave, or a lead removes them. A hold doesn't run out, and a queue has no limit.
 - A part can be handed back with no verdict, and a return can be released with none.
 - A return's newest verdict with each kind and use of part is the one that counts, and it has failed if any of those is a fail.

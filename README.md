@@ -9,6 +9,8 @@ That needs Node 22.15 or later. Open http://127.0.0.1:8081, sign in, and press *
 
 Nobody can join without an invitation. Admins give out roles, and can demote or disable each other. NOTES.md has the rules, and the questions that the brief left open.
 
+**The search only knows the models in the catalog.** Part of a name finds the parts of every model that has it, and those may not fit: "Canon EOS R5" lists the R50's battery. The page then says that no model has exactly that name, and Borrow leaves the model for the grader to choose. It can't tell if she chooses the wrong one.
+
 ## What's proved, and what's only tested
 `stet prove` shows that no call to the server can break these, even one that's added later, on the assumption that Stet's store works as it says. The server also checks them at every change, and no change may skip the proofs.
 - A part has one loan at a time. Only a known-good part is lent, for a model that it fits, to the return's own grader, and never ahead of the first in its queue.

@@ -26,9 +26,15 @@ pub fn distinct(models: [Model]) -> List<Model> {
 // Switch's dock doesn't fit a Switch Lite.
 pub fn matching(models: [Model], typed: Str) -> List<Model> {
   if typed.is_blank() { return models }
-  if find(models, typed) is some(exact) { return [exact] }
+  if named(models, typed) is some(exact) { return [exact] }
   words = typed.words().list().map(word => key(word))
   models.filter(model => words.all(word => key(model).contains(word)))
+}
+
+// Returns the model whose whole name was typed. Part of a name may be another model that isn't in
+// the catalog, as an EOS R5 isn't an EOS R50.
+pub fn named(models: [Model], typed: Str) -> Model? {
+  if typed.is_blank() { none } else { find(models, typed) }
 }
 
 // Returns the model as `models` spells it.

@@ -18,7 +18,7 @@ fn fill_in_loan(tab: BrowserTab, tag: Str, number: Str, bench: Str) {
 test "a grader borrows a part, and everyone sees which bench has it and who is waiting" {
   play(() => {
     (lee, ann, bo, cy) = (lead_with_stock(), joined("Ann"), joined("Bo"), joined("Cy"))
-    (watching, tab) = (lee.open_tab("/?model=v11"), ann.open_tab("/?model=v11"))
+    (watching, tab) = (lee.open_tab("/?model=v11"), ann.open_tab("/?model=dysonv11"))
     fill_in_loan(tab, "CH-01", "r-1", "4")
     tab.click("Borrow")
     expect tab.is_visible("CH-01 is yours for R-1.")
@@ -37,7 +37,8 @@ test "a grader borrows a part, and everyone sees which bench has it and who is w
 test "of two graders who both see a part as free, the slower is told their place" {
   play(() => {
     lee = lead_with_stock()
-    (ann, bo) = (joined("Ann").open_tab("/?model=v11"), joined("Bo").open_tab("/?model=v11"))
+    (ann, bo) =
+      (joined("Ann").open_tab("/?model=dysonv11"), joined("Bo").open_tab("/?model=dysonv11"))
     fill_in_loan(ann, "CH-01", "R-1", "1")
     fill_in_loan(bo, "CH-01", "R-2", "2")
     ann.set_network(:late_request(2s))
@@ -61,7 +62,7 @@ test "a held part is offered only to the first in line, who can pick it up from 
     _ = ann.send(borrowing("CH-01", "R-2"))
     lee.send(handing_back(lee, "CH-01", :passed))
 
-    second = bo.open_tab("/?model=v11")
+    second = bo.open_tab("/?model=dysonv11")
     second.click("Queue CH-01")
     expect second.is_visible("It's taken, so you'll be 2nd in line.")
     second.type("Return number", "R-3")
@@ -117,7 +118,7 @@ test "what the dialog fills in for a known return is accepted, however the part 
 test "a part is borrowed once, whatever the network does" {
   play(() => {
     lee = lead_with_stock()
-    tab = lee.open_tab("/?model=v11")
+    tab = lee.open_tab("/?model=dysonv11")
     fill_in_loan(tab, "CH-01", "R-1", "1")
     tab.set_network(each(:lost_request(1), :lost_reply(1), :repeat(5s)))
     tab.click("Borrow")
@@ -199,7 +200,7 @@ test "a return is tested and released from the keyboard" {
     lee = lead_with_stock()
     _ = lee.send(borrowing("BA-01", "R-0"))
     tab = lee.open_tab("/")
-    tab.type("Model", "v11")
+    tab.type("Model", "dyson v11")
     for key in ["enter", "j", "j", "j", "k"] { tab.press(key) }
     expect tab.is_focused("Borrow CH-01")
     tab.press("enter")

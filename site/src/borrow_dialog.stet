@@ -22,19 +22,13 @@ pub fn offer(part: Listing) -> Offer {
   if next.is_mine { :held } else { :taken }
 }
 
-// The model is filled in only if there's no doubt of it.
-fn likely_model(part: Listing, search: Str) -> Text {
-  if part.details.fits is [only] { return only }
-  if models.matching(part.details.fits, search) is [only] { only } else { "" }
-}
-
 // `search` is what the grader typed to find the part, and `for_return` the return that it's for, if
 // that's known.
 pub view BorrowDialog(part: Listing, search: Str, for_return: Str, workbench: Workbench, on.close) {
   live held_for = if offer(part) is :held { part.queue.first()?.return_number } else { none }
 
   // A return that's waiting already has a model, which may not be the one in the search.
-  live suggested_model = if @held_for is none { likely_model(part, search) } else { "" }
+  live suggested_model = if @held_for is none { models.named(part.details.fits, search) } else { none }
 
   fn borrow(number: Code, model: Model?, bench: Bench) {
     placing = await Server.lending.borrow(part.tag, number, model, bench)
@@ -61,7 +55,7 @@ pub view BorrowDialog(part: Listing, search: Str, for_return: Str, workbench: Wo
       <div class="pair">
         <label>
           "Its model"
-          <select name="model" value={@suggested_model}>
+          <select name="model" value={@suggested_model.map(it => Text(it)) else ""}>
             <option value="">"Choose…"</option>
             for fit in part.details.fits { <option value={fit}>{fit}</option> }
           </select>

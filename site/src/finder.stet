@@ -25,6 +25,7 @@ pub view Finder(parts: List<Listing>, edit search: Text, on.borrow: Text) {
   // A model is still known when its last part has gone, or its name would match a longer one.
   live known = models.distinct(parts.flat_map(part => part.details.fits)).sorted()
   live wanted = models.matching(@known, @search)
+  live is_partial = not @search.is_blank() and not @wanted.is_empty() and models.named(@known, @search) is none
   live wanted_keys = Set.of(@wanted.map(model => models.key(model)))
 
   // A part's own tag finds it too, for someone who has it in their hand.
@@ -46,6 +47,9 @@ pub view Finder(parts: List<Listing>, edit search: Text, on.borrow: Text) {
   <div class="finder" class.idle={@search.is_blank()}>
     <ModelSearch search={edit @search} wanted={@wanted}/>
     <p class="muted" role="status">{summary(@found.size, @wanted, @search)}</p>
+    if @is_partial {
+      <p class="alert warning" role="status">"No model has exactly the name “{@search.trim()}”."</p>
+    }
     <data_table.Table table={@table} label="Known-good parts" empty="Try fewer words.">
       view cell(part, field) {
         match field {
