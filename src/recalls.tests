@@ -115,3 +115,18 @@ test "a return that has moved goes back to its new grader, and its verdicts keep
     expect tab.texts(css(".happening small")).map(it => Text(it.cut(' ').0)) == ["Ann", "Ann"]
   })
 }
+
+test "the waive dialog says what the return will count as" {
+  play(() => {
+    (lee, ann) = (lead_with_stock(), joined("Ann"))
+    for number in ["R-12", "R-13"] { grade_with(ann, "CH-01", number, :failed) }
+    grade_with(ann, "CH-02", "R-12", :passed)
+    lee.send(checking(lee, "CH-01", :faulty))
+    tab = lee.open_tab("/retests")
+    tab.click("Waive R-12")
+    expect words_in(tab, "dialog p") == ["R-12 will count as passed."]
+    tab.click("Cancel")
+    tab.click("Waive R-13")
+    expect words_in(tab, "dialog p") == ["R-13 will count as failed."]
+  })
+}
