@@ -1,6 +1,8 @@
 import test_tabs { css }
-import server/scenarios { TestClient, becomes_true }
+import server/scenarios { TestClient, becomes_true, wait }
+import ../share/labels { Grade }
 import ./account { joined }
+import ./bench
 import ./floor {
   borrowing, checking, column_of, grade_with, lead_with_stock, moving, releasing, words_in,
 }
@@ -128,5 +130,31 @@ test "the waive dialog says what the return will count as" {
     tab.click("Cancel")
     tab.click("Waive R-13")
     expect words_in(tab, "dialog p") == ["R-13 will count as failed."]
+  })
+}
+
+test "whatever verdicts follow a fail, a waived return counts as its dialog said" {
+  play(() => {
+    lee = lead_with_stock()
+    grade_with(lee, "CH-01", "R-1", :failed)
+    (second_tag, second_grade) = (each("CH-01", "CH-02", "BA-01"), each(Grade.all))
+    grade_with(lee, second_tag, "R-1", second_grade)
+    lee.send(checking(lee, "CH-01", :faulty))
+    tab = lee.open_tab("/retests")
+    tab.click(css("tbody tr:first-child button"))
+    if each(false, true) { grade_with(lee, "BA-01", "R-1", each(Grade.all)) }  // while it's open
+    wait(20s)
+    said = words_in(tab, "dialog p")
+
+    tab.type("Reason", "Gone")
+    tab.click("Waive the retest")
+    job = copy lee.send(Server.bench.mine()).jobs[0]
+    proviso = if job.doubts.is_empty() {
+      ""
+    } else {
+      ", unless another of its retests changes that"
+    }
+
+    expect said == ["R-1 will count as {job.outcome.name}{proviso}."]
   })
 }
