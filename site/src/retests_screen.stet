@@ -5,6 +5,7 @@ import widgets/dialog { Dialog }
 import ../../src/account
 import ../../src/recalls { Recall, Stage }
 import ../../src/retests
+import ../../src/returns
 import ./layout { Field }
 import ./pieces { FormButtons, PartLink, ReturnLink }
 import ./shell { Shell }
@@ -105,11 +106,16 @@ pub view RecallStage(recall: Recall) {
 
 view WaiveDialog(recall: Recall, on.close) {
   live number = recall.suspect.number
+  live story = Server.returns.story(@number)
 
   <Dialog class="task" aria-label="Waive the retest of {@number}" on.close={on.close()}>
     <hgroup>
       <h2>"Waive the retest of {@number}"</h2>
-      <p>"Its fail with {recall.tag} will stand, though the goods may work."</p>
+      if @story?.summary.job is some(job) {
+        has_others = job.doubts.any(it => it.id != recall.suspect.id)
+        proviso = if has_others { ", unless another of its retests changes that" } else { "" }
+        <p>"{@number} will count as {job.outcome.name}{proviso}."</p>
+      }
     </hgroup>
     <form
       key={recall.suspect.id}
