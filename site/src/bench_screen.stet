@@ -9,7 +9,7 @@ import ./borrow_dialog { BorrowDialog }
 import ./finder { Finder, step_focus }
 import ./hand_back_dialog { HandBack, HandBackDialog }
 import ./job_card { JobCard, flaw }
-import ./keys { BenchKey, bench_commands }
+import ./keys { BenchKey, bench_commands, deflect_typing }
 import ./parts_screen { EmptyCatalog }
 import ./shell { Shell }
 
@@ -101,7 +101,7 @@ view Jobs(workbench: Workbench, on.hand_back: HandBack) {
     if workbench.jobs.is_empty() {
       <p class="empty">"Borrow a part against a return's number, and it will show here."</p>
     }
-    <ul tabindex="-1">
+    <ul tabindex="-1" on.keydown={deflect_typing(event, ".jobs > ul")}>
       for job in workbench.jobs {
         <JobCard job={job} bench={workbench.number} on.hand_back={on.hand_back(value)}/>
       }

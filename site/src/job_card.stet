@@ -6,12 +6,11 @@ import ../../src/bench { BookedPart, Doubt, Job, Wait }
 import ../../src/lending
 import ./borrow_dialog { announce }
 import ./hand_back_dialog { HandBack }
-import ./keys { deflect_typing }
 import ./pieces { JobBadge, ReturnLink, kind_words, ordinal }
 import ./release_button { ReleaseButton, obstacle }
 
 pub view JobCard(job: Job, bench: Bench?, on.hand_back: HandBack) {
-  <li class="job card" tabindex="-1" on.keydown={deflect_typing(event, ".job")}>
+  <li class="job card" tabindex="-1">
     <header>
       <h3><ReturnLink number={job.number}/> " " <small>{job.model}</small></h3>
       <JobBadge job={job}/>
