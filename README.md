@@ -1,13 +1,13 @@
 # Returns Bench Test Parts
 
-A lending catalog of known-good chargers, batteries and remotes, for testing returned goods. A grader types a model, borrows a part against the return's number, and records pass or fail when handing it back. When a lead finds a part faulty, every return that failed with it since its last good check goes back to its grader, before working goods are scrapped.
+A lending catalog of known-good chargers, batteries and remotes, for testing returned goods. A grader types a model, borrows a part against the return's number, and records pass or fail when handing it back. When a lead finds a part faulty, every return that failed with it since its last good check goes back to its grader, before working goods are scrapped. A lead who takes a model off a part can send back that model's fails in the same way.
 
 ## Starting it
     ADMIN_EMAIL=you@example.com ADMIN_PASSWORD='choose a long one' stet run --watch
 
 That needs Node 22.15 or later. Open http://127.0.0.1:8081, sign in, and press **Load sample stock**. Invite graders and leads under **People**, and `stet run` prints the links that it would mail them. The keyboard button in the header lists the shortcuts.
 
-Nobody can join without an invitation. Admins give out roles, and can demote or disable each other. NOTES.md has the rules, and the questions that the brief left open.
+Nobody can join without an invitation. Admins give out roles, and can demote or disable each other. NOTES.md has the rules.
 
 **The search only knows the models in the catalog.** Part of a name finds the parts of every model that has it, and those may not fit: "Canon EOS R5" lists the R50's battery. The page then says that no model has exactly that name, and Borrow leaves the model for the grader to choose. It can't tell if she chooses the wrong one.
 
@@ -19,32 +19,35 @@ Nobody can join without an invitation. Admins give out roles, and can demote or 
 - No released return has a part on loan or a retest open.
 - A return keeps its model. Only a lead changes its grader, and not while it has a loan, while it's released, or in the change that releases it or brings it back.
 - A verdict is recorded only by the grader who has that part for that return, never with a part that's condemned or no longer fits, and is never changed or removed.
-- Only leads add, edit, check or condemn parts. A part's condition changes only by a check that finds it so, and the date of its last good check only by another good check. A part on loan isn't retired, and a condemned part stays condemned.
-- Condemning a part opens a retest for every fail with it since its last good check, and for no other verdict.
-- A retest ends only with a new verdict on that return from the same kind of part, or with a lead's waiver.
+- Only leads add, edit, check or condemn parts. A part's condition changes only by a check that finds it so, and the date of its last good check only by another good check. A part keeps its kind and its use, a part on loan isn't retired, and a condemned part stays condemned.
+- Condemning a part opens a retest for every fail with it since its last good check, unless that fail has one already.
+- Only a fail is sent back, and once at most. Its retest gives a true cause: the part is condemned and has had no good check since, or that very change took the return's model off it.
+- A retest ends only with a new verdict on that return from a part of the same kind and use, or with a lead's waiver.
 - Only a lead ends another grader's loan, or changes another grader's return.
 
 These are proved of today's calls, so a new call would need claims of its own.
 - A request for a part, a release, a check and a waiver are each accepted exactly when they should be. A grader can always hand back their own loan, with a verdict if the part is good and still fits.
 - A release is refused while there's a loan or a retest, and doesn't end one itself. The rules above would let a new call end a loan and release its return in one change.
 - A request gets the loan exactly when the part is free and it's that return's turn, and otherwise a place. Its reply says which, and it ends nobody else's loan or place.
-- A verdict is saved with the grade and the note that were given, and ends all of that return's retests for that kind of part.
+- A verdict is saved with the grade and the note that were given, and ends all of that return's retests for that kind and use of part.
 - Releasing or reopening a return doesn't change its grader. Neither those, nor moving or discarding it, changes another return or gives up another's place. Leaving a queue gives up just the place that was named.
 - A release, a move or a discard acts only on a return that was opened when the screen said. For a move or a discard, its grader and whether it's released have to be as shown too.
 - The trace reopens only the returns that failed with the part, and leaves each with its grader.
-- Editing a part changes only its details and its queue, where just the returns that it doesn't fit lose their places. Disabling someone gives up just their places, and a waiver changes only its own retest.
-- A return counts as failed exactly when its newest verdict with some kind of part is a fail.
+- An edit is saved only if it names exactly the fails, never sent back, of the models that it takes off, and says what to do with them if there are any. It sends back all of those or none, as the lead chose, and reopens no other return.
+- Apart from that, editing a part changes only its details and its queue, where just the returns that it doesn't fit lose their places. Disabling someone gives up just their places, and a waiver changes only its own retest.
+- A return counts as failed exactly when its newest verdict with some kind and use of part is a fail.
 
 **Where the proofs stop.** These are only tested:
-- Which spellings are the same model, or the same number. The proofs that a part fits take that as given.
+- Which spellings are the same model, use or number. The proofs that a part fits, or stands in for another, take that as given.
+- That the fails which an edit names are those that its form listed, and that parts saved before there were uses get the right ones.
 - Fetching a return's verdicts in order, counting the fails that a lead is shown before a check, and working out when a check is due.
-- That the other allowed actions succeed, and that a part's details are saved as they were typed.
+- That the other allowed actions succeed, and that a part's use and details are saved as they were typed.
 - Signing in, giving out roles, that a visitor is refused, and who sees email addresses. The proofs take the caller and their role from Stet's accounts.
-- The search, every query, and all that the screens show.
+- The search, the model that Borrow fills in, the shortcuts, every query, and all that the screens show.
 
 **Checked only as it runs.** That only a lead changes someone else's name is checked at every change. The proofs are about changes, so a new release checks the rows that it finds: that loans, places and open retests belong to open returns, that loans and places are their grader's, and that no place is repeated. The proofs about queues rest on that check.
 
-The tests include stale screens, lost replies and crashes. A long random shift has three people take every kind of step, on their own returns and on each other's, and is compared with a plain model. Three races are tried in all 720 orders of their six calls, and shorter ones through the server in a sample of over a hundred runs each. The calls that change or show a queue are also tried on one of 100,000, to catch work that grows with the square of its length.
+The tests include stale screens, lost replies, crashes, and a start on data that was saved before parts had uses. A long random shift has three people take every kind of step, on their own returns and on each other's, and is compared with a plain model. Three races are tried in all 720 orders of their six calls, and shorter ones through the server in a sample of over a hundred runs each. The calls that change or show a queue are also tried on one of 100,000, to catch work that grows with the square of its length.
 
     stet prove --thorough
     stet test --thorough --scripts
@@ -58,6 +61,8 @@ The page uses Stet's look, data table, dialogs, toasts, tooltips, combobox and s
 
 ## Putting it online
 Stet's pages are experimental, and `stet doc KNOWN.pages` lists their known bugs.
+
+Take a backup before you upgrade from a release whose parts had no uses, since that release can't start on this one's data.
 
 For a hosting service, run `stet release --verify --target x86_64-linux-gnu` and then `stet deploy docker`, which adds a Dockerfile and out/backup. Ship everything in out/, and give it these settings. `stet doc DEPLOY BACKUPS` has the rest.
 - HOST=0.0.0.0 serves other machines, and PORT is 8080 by default. HOSTS lists the names that people call it by, separated by commas, such as notes.example.com or a router's nas.lan or nas.fritz.box. The server refuses any other, apart from an address or a local name such as localhost.
