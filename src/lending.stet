@@ -5,6 +5,7 @@ import ../share/labels { Bench, Code, Model, tidy_code }
 import ../share/models
 import ./access { Actor }
 import ./rows { Booking, Part, Return }
+import ./rules
 import ./state { State }
 
 // What came of asking for a part. The first place in a queue is 1.
@@ -57,6 +58,9 @@ export mutation borrow(
         db.queue(tag).has(place) or (result is :lent and place.return_number == tidy_code(number))
       }
   }
+
+  // State.rules asks this of every change, and its proof is quicker to find here.
+  claim if succeeds and rules.has_sound_queues(old db) { rules.has_sound_queues(db) }
 
   actor = Actor.of(tx)
   return_number = tidy_code(number)

@@ -113,6 +113,7 @@ export mutation update(
     }
   }
 
+  // State.rules asks this of every change, and its proof is quicker to find here.
   claim if succeeds and rules.has_sound_queues(old db) { rules.has_sound_queues(db) }
 
   Actor.of(tx).check_is_lead("edit a part")
