@@ -73,6 +73,7 @@ test "a grader's work doesn't give away her email address" with scenarios {
       _ = bo.post_call(Server.release.reopen("{tag}-{n}"))
     }
 
+    expect bo.send(Server.recalls.misfits(tag, ["Dyson V11"])).size == 1
     _ = bo.post_call(handing_back(bo, tag, :passed))
     _ = bo.post_call(Server.lending.leave_queue(tag, listed(bo, tag).queue[0].id))
   })
@@ -92,6 +93,7 @@ fn fill_bench(name: Str, grader: TestClient, lead: TestClient) -> Text {
   details = Details { name: "Charger", fits: ["Dyson V11"], shelf: "A1" }
   tag = lead.send(Server.stock.add(NewPart { tag: name, details }))
   faulty = lead.send(Server.stock.add(NewPart { tag: "{name}-faulty", details }))
+  grade_with(grader, tag, "{tag}-0", :failed)
   grade_with(grader, tag, "{tag}-0", :passed)
   grader.send(releasing(grader, "{tag}-0", :passed))
   for n in 1..=2 { _ = grader.send(borrowing(tag, "{tag}-{n}")) }

@@ -54,8 +54,11 @@ export query preview(_: User, db: State, tag: Text) -> List<Suspect> {
   trace.suspects(db, tag, access.part(db, tag).round).map(id => suspect(db, id))
 }
 
+// No part has more, and each is compared with every fail.
+pub type Removed = List<Model> where it.size <= 100
+
 // The fails that a lead has to decide on before taking these models off this part.
-export query misfits(_: User, db: State, tag: Text, removed: List<Model>) -> List<Suspect> {
+export query misfits(_: User, db: State, tag: Text, removed: Removed) -> List<Suspect> {
   trace.misfits(db, tag, removed).map(id => suspect(db, id))
 }
 

@@ -28,7 +28,11 @@ pub view BorrowDialog(part: Listing, search: Str, for_return: Str, workbench: Wo
   live held_for = if offer(part) is :held { part.queue.first()?.return_number } else { none }
 
   // A return that's waiting already has a model, which may not be the one in the search.
-  live suggested_model = if @held_for is none { models.named(part.details.fits, search) } else { none }
+  live suggested_model = if @held_for is none {
+    models.named(part.details.fits, search)
+  } else {
+    none
+  }
 
   fn borrow(number: Code, model: Model?, bench: Bench) {
     placing = await Server.lending.borrow(part.tag, number, model, bench)

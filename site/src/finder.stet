@@ -25,7 +25,8 @@ pub view Finder(parts: List<Listing>, edit search: Text, on.borrow: Text) {
   // A model is still known when its last part has gone, or its name would match a longer one.
   live known = models.distinct(parts.flat_map(part => part.details.fits)).sorted()
   live wanted = models.matching(@known, @search)
-  live is_partial = not @search.is_blank() and not @wanted.is_empty() and models.named(@known, @search) is none
+  live is_partial =
+    not @search.is_blank() and not @wanted.is_empty() and models.named(@known, @search) is none
   live wanted_keys = Set.of(@wanted.map(model => models.key(model)))
 
   // A part's own tag finds it too, for someone who has it in their hand.
