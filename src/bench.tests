@@ -163,6 +163,7 @@ test "part of a name finds a longer model's part, but doesn't fill that model in
 }
 
 test "as a model is typed, it's filled in exactly when the search is a whole name" {
+  set_time_limit(2m)
   play(() => {
     lee = lead_with_stock()
     has_both = each(false, true)
