@@ -8,7 +8,7 @@ There are none.
 - Only people who were invited can sign in, and a visitor sees nothing.
 - Everyone who is signed in can read every part, loan, queue, return, verdict and check. Only leads see email addresses.
 - A **grader** borrows parts for their own returns, waits for them, records verdicts, and releases those returns.
-- A **lead** can also add, edit, check, retire and condemn parts, take back a loan, remove someone from a queue, give a return to another grader, release anyone's return, waive a retest, and invite graders.
+- A **lead** can also add, edit, check, retire and condemn parts, take back a loan, remove someone from a queue, give a return to another grader, release anyone's return, waive a retest, scrap cleared returns, and invite graders.
 - An **admin** is a lead who can also give out roles.
 
 ### Lending
@@ -32,23 +32,33 @@ There are none.
 - Only leads change the catalog, check parts or condemn them. A check is never changed or removed, so a good one can't be withdrawn. A condemned part stays condemned.
 - Only a check changes a part's condition, and only a good check changes the date that its next one is counted from.
 - A part that's on loan isn't retired.
-- When a part is condemned, every return that failed with it since its last good check goes back to its grader for a retest, unless that fail has been sent back already. No other does.
-- A model comes off a part only once a lead has seen that model's fails with it that were never sent back, from any time, and has chosen to send them all back or let them all stand. The edit sends back exactly those, and is refused if they aren't the ones that were shown.
+- When a part is condemned, every return that failed with it since its last good check goes back to its grader for a retest, unless that fail has been sent back already. No other does, and none of those fails ever belongs to a scrapped return.
+- A model comes off a part only once a lead has seen that model's fails with it that were never sent back, from any time, and has chosen to send them all back or let them all stand. Those of scrapped returns are shown apart, need no choice and get no retest. The edit sends back exactly the others, and is refused if either list isn't the one that was shown.
 - A fail is sent back once at most, and its retest says truly whether the part was faulty or didn't fit.
 - A return is sent back even if it has since passed, or was released. A released one is reopened, and marked as one to fetch back.
 - Only fails are sent back. A pass with a faulty part stands, even one that replaced a fail.
 - A return can't be released while it's waiting for a retest.
 - A retest ends only with a new verdict from a part of the same kind and use, or when a lead waives it and says why.
 
+### The rack and scrapping
+- A return goes on the scrap rack exactly when it's released as failed, and still counts as released. It comes off only by being reopened, sent back or scrapped.
+- A return on the rack waits on each part that it failed with, until that part passes a check after that fail. That includes a fail that a later verdict replaced, but not one whose retest has ended, by a verdict or a waiver.
+- It's Quarantined while it waits on any part, and otherwise Cleared. Neither time nor retiring a part clears anything.
+- A return is scrapped only by a lead, and only while it's on the rack and cleared. There's no override.
+- Exactly the returns that she selected are scrapped. If any is no longer cleared, none is, and the refusal names it.
+- A scrapped return never changes again. It can't be reopened, tested, moved, discarded or sent back. Its page keeps its verdicts and says who scrapped it and when, and it can always be found by its number.
+- Typing or scanning never selects a return for scrapping, or scraps one.
+
 ## Other rules that a user would notice
 - A return is recorded when a part is first asked for in its name, and belongs to that grader. Numbers and tags are letters, digits and dashes, and their case doesn't matter.
 - A model is matched without regard to case, accents, spaces, dashes or characters that don't show. Its whole name finds only that model, and not longer ones that begin with it.
+- When a search matches no model, each model in the catalog whose whole name is inside it is offered, even one whose parts are all out of use. Nothing is listed or filled in until the grader chooses one.
 - Borrow fills in a model only when the search is its whole name, even if the part fits just one. Otherwise the grader chooses, unless the return already has its model.
 - A part that's handed back is held on its shelf for the first in its queue, until they pick it up or leave, or a lead removes them. A hold doesn't run out, and a queue has no limit.
 - A part can be handed back with no verdict, and a return can be released with none.
 - A return's newest verdict with each kind and use of part is the one that counts, and it has failed if any of those is a fail.
 - F2 starts a pass, F4 starts a fail, and F8 goes to the first Release button, even from the search box. Enter then confirms. Typing on one of a return's buttons takes the focus off it, so that a scan's Enter doesn't press it.
-- A released return can be reopened. One with no verdict and no loan can be discarded, as when its number was mistyped.
+- A released return can be reopened, unless it has been scrapped. One with no verdict and no loan can be discarded, as when its number was mistyped.
 - Discarding or moving a return is refused if it has been released, reopened or moved since the screen showed it. Those and a release are also refused if its number now belongs to another return.
 - A return can't be moved to another grader while it has a loan. Releasing, discarding or moving it gives up its places in queues.
 - A retest goes to whoever has the return now. There's one for each fail, and one new verdict ends all of a return's retests for that kind and use of part. After a retest or a waiver, the return has to be released again.
@@ -60,4 +70,11 @@ There are none.
 - A part that's on loan can be condemned, but not checked as good or retired. Its loan stays until it's handed back.
 - A retired part isn't lent until it passes a check, and its fails stand. A lead who doubts it can still condemn it. Those who were waiting for a retired or condemned part are told so on their bench.
 - A part that's overdue for its check is still lent. One that has failed at least three returns since its check, and more than half of those that it tested, is flagged under Parts. That counts the fails of models that have since been taken off it.
+- A condemned or retired part's page says so beside its title.
+- Whoever releases a failed return is told to put it on the scrap rack. If that wasn't its grader, her bench tells her too, for as long as it's on the rack.
+- A return that was released before there was a rack stays off it, and can't be scrapped, unless it's released as failed again.
+- The Scrap screen lists the whole rack, longest there first, going by each return's latest release. It lists the parts to check by how many returns wait on each, and then by tag.
+- Whatever is typed or scanned on the Scrap screen goes to its number box, and Enter then says whether that return may be scrapped, or why not.
+- A selected return stays selected if it stops being cleared, so that scrapping is refused and names it. One that was reopened, and has been released and cleared again by the time of the confirmation, is scrapped.
+- A part's check dialog says how many returns a good check would clear, and how many retiring it would leave quarantined.
 - The sample stock can only be loaded into an empty catalog.
