@@ -44,15 +44,20 @@ pub data Job {
   active_at: Moment,
 }
 
-// `number` is where the grader last borrowed from.
-pub data Workbench { number: Bench?, jobs: List<Job> }
+// `number` is where the grader last borrowed from. `to_rack` has their returns on the scrap rack
+// that a lead released, since only the lead was told to put those there.
+pub data Workbench { number: Bench?, jobs: List<Job>, to_rack: List<Text> }
 
 // The return that something last happened to comes first.
 export query mine(user: User, db: State) -> Workbench {
   own = db.returns.all_with_key(it => it.open_with, user.id)
   places = Places.of(db)
   jobs = own.map(row => job(db, places, row.key(), row.value()))
-  Workbench { number: db.benches.get(user.id), jobs: jobs.sorted_by(it => -it.active_at.ms()) }
+  Workbench {
+    number: db.benches.get(user.id),
+    jobs: jobs.sorted_by(it => -it.active_at.ms()),
+    to_rack: db.returns.all_with_key(it => it.racked_for, user.id).keys(),
+  }
 }
 
 pub fn job(db: State, places: Places, number: Str, item: Return) -> Job {

@@ -78,6 +78,18 @@ pub fn releasing(viewer: TestClient, number: Str, outcome: Outcome) -> ExportCal
   Server.release.release(Seen.of(Releasing { number, opened_at, outcome }))
 }
 
+// Fails a Dyson V11 with each of these parts in turn, and releases it.
+pub fn put_on_rack(grader: TestClient, number: Str, tags: [Str]) {
+  for tag in tags { grade_with(grader, tag, number, :failed) }
+  grader.send(releasing(grader, number, :failed))
+}
+
+// A return's status, and then the parts that it waits on.
+pub fn status_of(viewer: TestClient, number: Str) -> Text {
+  summary = copy viewer.send(Server.returns.story(number)).summary
+  "{summary.status.name} {summary.waits_on.join(" ")}".trim()
+}
+
 pub fn discarding(viewer: TestClient, number: Str) -> ExportCall<()> {
   Server.release.discard(Seen.of(filing_of(viewer, number)))
 }

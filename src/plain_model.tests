@@ -76,6 +76,19 @@ pub fn ModelReturn.doubts(self) -> List<Text> {
   @verdicts.filter(it => it.doubt == :open).map(it => it.tag)
 }
 
+// The parts that it failed with and that haven't passed a check since, apart from fails that were
+// sent back.
+pub fn Model.waits_on(self, number: Int) -> List<Text> {
+  item = @returns.get(number) else return []
+  @parts
+    .filter(part => part.unchecked().any(((tested, position, grade)) => {
+      tested == number and grade is :failed and item.verdicts[position].doubt is none
+    }))
+    .map(part => part.tag)
+}
+
+pub fn ModelReturn.is_on_rack(self) -> Bool { @released_by is not none and @outcome() is :failed }
+
 // The verdicts since the part's last good check, newest first.
 pub fn ModelPart.unchecked(self) -> List<(Int, Int, Grade)> {
   var found = List<(Int, Int, Grade)>()

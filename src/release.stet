@@ -26,8 +26,11 @@ export mutation release(edit db: State, edit tx: Tx, seen: Seen<Releasing>) {
   claim if succeeds {
     (old db).returns.row(seen.value.number) is some(was)
       and was.released is none
-      and db.returns.row(seen.value.number)
-        == some(Return { ..was, released: Stamp { user_id: tx.user_id, at: tx.now } })
+      and db.returns.row(seen.value.number) == some(Return {
+        ..was,
+        released: Stamp { user_id: tx.user_id, at: tx.now },
+        disposal: if seen.value.outcome is :failed { :on_rack } else { :off_rack },
+      })
       and touches_only(old db, db, seen.value.number)
   }
 
@@ -44,6 +47,7 @@ export mutation release(edit db: State, edit tx: Tx, seen: Seen<Releasing>) {
 
   queues.remove_places(edit db, :of_return(number))
   item.released = Stamp.of(tx)
+  if seen.value.outcome is :failed { item.disposal = :on_rack }
   db.returns.put(number, item)
 }
 
@@ -52,14 +56,12 @@ export mutation release(edit db: State, edit tx: Tx, seen: Seen<Releasing>) {
 export mutation reopen(edit db: State, edit tx: Tx, number: Text) {
   claim if succeeds {
     (old db).returns.row(number) is some(was)
-      and db.returns.row(number) == some(Return { ..was, released: none })
+      and db.returns.row(number) == some(Return { ..was, released: none, disposal: :off_rack })
       and touches_only(old db, db, number)
       and identical(db.queues, (old db).queues)
   }
 
-  var item = access.return_to_manage(db, Actor.of(tx), number)
-  item.released = none
-  db.returns.put(number, item)
+  db.returns.put(number, access.return_to_manage(db, Actor.of(tx), number).reopened())
 }
 
 // For a mistyped number or model, which would otherwise stand in the way of the real return.

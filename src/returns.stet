@@ -6,14 +6,16 @@ import ./access { Actor }
 import ./account { name_of }
 import ./bench { Job, Places }
 import ./history { Signature, VerdictEntry }
+import ./rack
 import ./release { Filing }
 import ./rows { Return }
 import ./state { State }
 import ./verdicts
 
-pub type Status = retest | testing | waiting | on_bench | released
+pub type Status = retest | testing | waiting | on_bench | released | quarantined | cleared
 
-pub data Summary { job: Job, grader: Text, status: Status }
+// `waits_on` has the tags of the parts that keep it quarantined.
+pub data Summary { job: Job, grader: Text, status: Status, waits_on: List<Text> }
 
 pub Summary is fields.Fields
 
@@ -22,10 +24,20 @@ const max_found = 50
 
 fn summary(db: State, places: Places, number: Str, item: Return) -> Summary {
   job = bench.job(db, places, number, item)
-  Summary { grader: name_of(db, item.grader_id), status: status(item, job), job }
+  waits_on = if item.disposal is :on_rack { rack.waits_on(db, number) } else { [] }
+  Summary {
+    grader: name_of(db, item.grader_id),
+    status: status(item, job, waits_on),
+    job,
+    waits_on,
+  }
 }
 
-fn status(item: Return, job: Job) -> Status {
+fn status(item: Return, job: Job, waits_on: [Text]) -> Status {
+  if item.disposal is :on_rack {
+    return if waits_on.is_empty() { :cleared } else { :quarantined }
+  }
+
   if item.released is not none { return :released }
   if not job.doubts.is_empty() { return :retest }
   if not job.loans.is_empty() { return :testing }

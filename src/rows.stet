@@ -70,16 +70,36 @@ pub LoanIndexes is store.Indexes<Text, Booking> {
 
 // ## Returns
 
-// A return is recorded when a part is first asked for in its name.
-pub data Return { model: Model, grader_id: Text, opened_at: Moment, released: Stamp? = none }
+// Whether a return is on the scrap rack. One that was released before there was a rack is off it.
+pub type Disposal = off_rack | on_rack
 
-pub data ReturnIndexes { open_with: store.Index<Text>, released: store.Index<Moment> }
+// A return is recorded when a part is first asked for in its name.
+pub data Return {
+  model: Model,
+  grader_id: Text,
+  opened_at: Moment,
+  released: Stamp? = none,
+  disposal: Disposal = :off_rack,
+} where released is not none or disposal is :off_rack
+
+pub fn Return.reopened(self) -> Return { Return { ..self, released: none, disposal: :off_rack } }
+
+// `racked_for` is by grader, for the returns on the rack that someone else released.
+pub data ReturnIndexes {
+  open_with: store.Index<Text>,
+  released: store.Index<Moment>,
+  racked_for: store.Index<Text>,
+}
 
 pub ReturnIndexes is store.Indexes<Text, Return> {
   fn add_keys(edit self, _number: Text, item: Return) {
     match item.released {
       some(stamp) => @released.add(stamp.at)
       none => @open_with.add(item.grader_id)
+    }
+
+    if item.disposal is :on_rack and item.released?.user_id != item.grader_id {
+      @racked_for.add(item.grader_id)
     }
   }
 }

@@ -270,6 +270,10 @@ fn Shift.compare_stories(self) {
     expect story.summary.grader == item.grader.label
     expect story.summary.job.model == item.product.label
     expect story.released?.name == item.released_by.map(who => Text(who.label))
+    waits_on = if item.is_on_rack() { @model.waits_on(number) } else { [] }
+    expect story.summary.waits_on == waits_on
+    expect (story.summary.status is :quarantined) == not waits_on.is_empty()
+    expect (story.summary.status is :cleared) == (item.is_on_rack() and waits_on.is_empty())
     expect story.steps.size == item.verdicts.size
     for position, verdict in item.verdicts {
       entry = story.steps[position].entry

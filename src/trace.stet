@@ -27,11 +27,14 @@ pub spec fn is_sent_back(db: State, id: Text, cause: Cause) -> Bool {
     and item.released is none
 }
 
-// Whether the two differ, if at all, only in that the return is no longer released.
+// Whether the two differ, if at all, only in that the return is no longer released, or on the rack.
 pub spec fn is_same_or_reopened(before: State, after: State, number: Text) -> Bool {
   identical(after.returns.row(number), before.returns.row(number))
     or (before.returns.row(number) is some(was)
-      and identical(after.returns.row(number), some(Return { ..was, released: none })))
+      and identical(
+        after.returns.row(number),
+        some(Return { ..was, released: none, disposal: :off_rack }),
+      ))
 }
 
 // Whether this return has a fail that condemning the part would send back.
@@ -102,10 +105,9 @@ pub fn send_back(edit db: State, ids: [Text], cause: Cause, raised: Stamp) {
 
     verdict = db.verdicts.get(id) else panic("the index has just listed it")
     number = verdict.return_number
-    var item = before.returns.get(number) else panic("a return that has a verdict is never removed")
+    item = before.returns.get(number) else panic("a return that has a verdict is never removed")
     was_released = item.released is not none
-    item.released = none
-    db.returns.put(number, item)
+    db.returns.put(number, item.reopened())
     db.retests.insert(id, Retest {
       return_number: number,
       tag: verdict.tag,

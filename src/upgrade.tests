@@ -2,11 +2,14 @@
 // sample stock, it has AC-02, described as "Pro Controller", and CA-02, a "Garmin data lead".
 // - R-3 failed with AC-01, passed with AC-02, and was released.
 // - G-1 and G-2 failed with CA-01, which was then condemned. A pass with CA-02 ended G-1's retest.
+// before_rack/ is one that it saved before there was a scrap rack. It has the sample stock, and
+// Ann's R-17, which failed with CH-01 and was released.
 import calls { Edit }
-import server/scenarios { TestClient, kill, start }
-import ./account { signed_in }
-import ./floor { listed }
+import server/scenarios { TestClient, anonymous, checkpoint, kill, start }
+import ./account { mailed_code, signed_in }
+import ./floor { checking, listed, put_on_rack, status_of }
 import ./main { play_on }
+import ./reset
 import ./returns
 import ./rows { Details }
 import ./stock
@@ -64,5 +67,33 @@ test "saved verdicts count by their parts' uses, but no return or retest is reop
     expect steps.size == 2 and steps.all(it => it.counts and it.entry.recall is none)
     expect standing_of(lead, "G-1") == "failed, on_bench []"
     expect standing_of(lead, "G-2") == "failed, retest [Garmin charging clip]"
+  })
+}
+
+const rackless_first_file: [u8] = embed "before_rack/state.0"
+const rackless_journal: [u8] = embed "before_rack/state.1"
+const rackless_journal_end: [u8] = embed "before_rack/state.end"
+
+// A scene can't check a password that the built server hashed, so they choose theirs again.
+fn back_in(name: Str) -> TestClient {
+  since = checkpoint()
+  anonymous().send(Server.reset.send_link("{name}@example.com"))
+  anonymous().send(Server.reset.set_password(mailed_code(name, since), "a-password"))
+  signed_in(name)
+}
+
+test "a return that was released before there was a rack is off it until it's released again" {
+  files: [(Str, [u8])] = [
+    ("data/state.0", rackless_first_file),
+    ("data/state.1", rackless_journal),
+    ("data/state.end", rackless_journal_end),
+  ]
+  play_on(files, () => {
+    (lead, ann) = (back_in("admin"), back_in("Ann"))
+    expect status_of(lead, "R-17") == "released"
+    lead.send(checking(lead, "CH-01", :faulty))
+    expect status_of(lead, "R-17") == "retest"
+    put_on_rack(ann, "R-17", ["CH-02"])
+    expect status_of(lead, "R-17") == "quarantined CH-02"
   })
 }

@@ -98,6 +98,11 @@ view Jobs(workbench: Workbench, on.hand_back: HandBack) {
         "{@retest_count.with_noun("return has", "returns have")} been sent back to you for a retest."
       </p>
     }
+    if not workbench.to_rack.is_empty() {
+      <p class="alert" role="status">
+        "A lead released {workbench.to_rack.join(", ")} as failed. Put {if workbench.to_rack.size == 1 { "it" } else { "them" }} on the scrap rack, if you haven't yet."
+      </p>
+    }
     if workbench.jobs.is_empty() {
       <p class="empty">"Borrow a part against a return's number, and it will show here."</p>
     }

@@ -11,6 +11,13 @@ pub view ReturnLink(number: Str, ...a) {
 
 pub view PartLink(tag: Str) { <a href="/parts/{tag}"><span class="code">{tag}</span></a> }
 
+pub view PartLinks(tags: List<Text>) {
+  for index, tag in tags key tag {
+    if index > 0 { ", " }
+    <PartLink tag={tag}/>
+  }
+}
+
 pub view KindLabel(part: Listing) {
   <span class="kind">
     match part.kind {

@@ -16,9 +16,9 @@ pub view ReleaseButton(job: Job) {
     aria-label="Release {job.number}"
     disabled={obstacle(job) is not none}
     on.click={
-      number = job.number
+      (number, is_failed) = (job.number, job.outcome is :failed)
       await Server.release.release(@decision.seen)
-      offer_undo(number)
+      offer_undo(number, is_failed)
     }
   >
     "Release"
@@ -32,10 +32,11 @@ pub fn obstacle(job: Job) -> Text? {
 }
 
 // This is outside the view, which goes from the screen along with the return.
-action offer_undo(number: Text) {
+action offer_undo(number: Text, is_failed: Bool) {
   overlap if running
 
-  if await toasts.show_with_button("{number} is released.", "Undo", kind: :success) {
+  next_step = if is_failed { " Put it on the scrap rack." } else { "" }
+  if await toasts.show_with_button("{number} is released.{next_step}", "Undo", kind: :success) {
     await Server.release.reopen(number)
   }
 }

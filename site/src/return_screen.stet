@@ -8,7 +8,7 @@ import ../../src/people
 import ../../src/release { Filing }
 import ../../src/returns { Step, Story }
 import ./keys { deflect_typing }
-import ./pieces { FormButtons, JobBadge, PartLink, kind_words }
+import ./pieces { FormButtons, JobBadge, PartLink, PartLinks, kind_words }
 import ./release_button { ReleaseButton, obstacle }
 import ./returns_screen { status_label }
 import ./shell { Shell }
@@ -33,6 +33,9 @@ view ReturnScreen(number: Text) at "/returns/{number}" in Shell {
     <div><dt>"Opened"</dt><dd>{locale.date_time(@job.opened_at)}</dd></div>
     if not @job.waits.is_empty() {
       <div><dt>"Waiting for"</dt><dd>{@job.waits.map(wait => wait.part.tag).join(", ")}</dd></div>
+    }
+    if not @story.summary.waits_on.is_empty() {
+      <div><dt>"Waits on a check of"</dt><dd><PartLinks tags={@story.summary.waits_on}/></dd></div>
     }
   </dl>
   <section>

@@ -6,11 +6,13 @@ import ./pieces { JobBadge, ReturnLink }
 import ./shell { Shell }
 
 pub table status_label(status: Status) -> Str {
-  :retest   => "Sent back"
-  :testing  => "Testing"
-  :waiting  => "Waiting for a part"
-  :on_bench => "Ready to release"
-  :released => "Released"
+  :retest      => "Sent back"
+  :testing     => "Testing"
+  :waiting     => "Waiting for a part"
+  :on_bench    => "Ready to release"
+  :released    => "Released"
+  :quarantined => "Quarantined"
+  :cleared     => "Cleared"
 }
 
 view ReturnsScreen(

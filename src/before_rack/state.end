@@ -1,0 +1,2 @@
+
+2868485182 12776 16 2 5560
