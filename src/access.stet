@@ -38,9 +38,19 @@ pub fn find_return(db: State, number: Str) -> Return {
   db.returns.get(number) else fail calls.not_found("No return has that number.")
 }
 
+// Nobody may change a return that has been scrapped.
+pub fn return_to_change(db: State, number: Str) -> Return {
+  item = find_return(db, number)
+  if item.disposal is :scrapped(_) {
+    fail calls.invalid("{number} has been scrapped, which is final.")
+  }
+
+  item
+}
+
 // Returns a return that the actor may borrow parts for.
 pub fn return_to_test(db: State, actor: Actor, number: Str) -> Return {
-  item = find_return(db, number)
+  item = return_to_change(db, number)
   if item.grader_id != actor.id {
     grader = account.name_of(db, item.grader_id)
     fail calls.forbidden("{grader} is grading {number}. If it's yours now, ask a lead to move it.")
@@ -54,7 +64,7 @@ pub fn return_to_test(db: State, actor: Actor, number: Str) -> Return {
 }
 
 pub fn return_to_manage(db: State, actor: Actor, number: Str) -> Return {
-  item = find_return(db, number)
+  item = return_to_change(db, number)
   if not actor.may_manage(item.grader_id) {
     fail calls.forbidden("Only its grader or a lead can do that to {number}.")
   }

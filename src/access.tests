@@ -6,11 +6,12 @@ import ../share/labels { Kind }
 import ./account { joined, mailed_code, signed_in }
 import ./bench
 import ./floor {
-  borrowing, checking, discarding, grade_with, handing_back, listed, moving, releasing,
+  borrowing, checking, discarding, grade_with, handing_back, listed, moving, put_on_rack, releasing,
 }
 import ./lending
 import ./main { play }
 import ./people { id_of, invited }
+import ./rack
 import ./recalls
 import ./release
 import ./reset
@@ -126,7 +127,7 @@ fn set_up_users(name: Str) -> Customer {
     staff: [copy admin, copy clerk],  // They may see every user's data.
     staff_only: [
       "/_calls/people/*", "/_calls/stock/*", "/_calls/checks/*", "/_calls/retests/waive",
-      "/_calls/release/reassign",
+      "/_calls/release/reassign", "/_calls/rack/scrap",
     ],
     refused: [
       (signed_out, "/_calls/account/me"),
@@ -159,6 +160,9 @@ fn use_every_route(name: Str, grader: TestClient, lead: TestClient) {
   grader.send(Server.release.reopen("{tag}-0"))
   lead.send(moving(lead, "{tag}-0", id_of(lead, name)))
 
+  put_on_rack(grader, "{tag}-7", ["{tag}-CABLE"])
+  lead.send(checking(lead, "{tag}-CABLE", :good))
+
   faulty = lead.send(Server.stock.add(NewPart { tag: "{name}-faulty", details }))
   for n in 4..=5 { grade_with(grader, faulty, "{name}-{n}", :failed) }
   lead.send(checking(lead, faulty, :good))
@@ -169,4 +173,5 @@ fn use_every_route(name: Str, grader: TestClient, lead: TestClient) {
   _ = lead.send(Server.stock.update(faulty, refitting, shown, :sent_back))
   doubts = grader.send(Server.bench.mine()).jobs.flat_map(job => job.doubts)
   lead.send(Server.retests.waive(doubts[0].id, "Already scrapped"))
+  lead.send(Server.rack.scrap(["{tag}-7"]))
 }

@@ -77,7 +77,7 @@ pub fn job(db: State, places: Places, number: Str, item: Return) -> Job {
     waits,
     doubts,
     opened_at: item.opened_at,
-    active_at: item.released?.at else times.max() else item.opened_at,
+    active_at: item.scrapped()?.at else item.released?.at else times.max() else item.opened_at,
   }
 }
 

@@ -1,4 +1,9 @@
 // The scrap rack, where a failed return is kept until the parts that it failed with are checked.
+import calls
+import server/backend { Tx }
+import ./access { Actor }
+import ./roles { Role }
+import ./rows { Disposal, Return, Stamp }
 import ./state { State }
 
 // Whether this is a fail that its part's next check could still overturn. A part's round goes up
@@ -31,4 +36,51 @@ pub fn waits_on(db: State, number: Str) -> List<Text> {
   }
 
   tags.sorted()
+}
+
+spec fn is_cleared(db: State, number: Text) -> Bool {
+  db.returns.row(number)?.disposal == :on_rack and every id: Text {
+    not (db.verdicts.row(id)?.return_number == number and is_in_doubt(db, id))
+  }
+}
+
+// A return on the rack has a verdict, so its number can't have passed to another since it was
+// selected. The lead's decision rests only on its being cleared, which is tested again here.
+export mutation scrap(edit db: State, edit tx: Tx, numbers: List<Text>) {
+  claim succeeds
+    == (tx.role >= Role.lead.rank() and every number in numbers { is_cleared(old db, number) })
+
+  // It scraps exactly those that were selected, and changes nothing else.
+  spec scrapped = Disposal.scrapped(Stamp { user_id: (old tx).user_id, at: (old tx).now })
+  claim identical(db, State { ..old db, returns: db.returns })
+  claim if succeeds {
+    every number: Text {
+      if numbers.has(number) {
+        (old db).returns.row(number) is some(was)
+          and identical(db.returns.row(number), some(Return { ..was, disposal: scrapped }))
+      } else {
+        identical(db.returns.row(number), (old db).returns.row(number))
+      }
+    }
+  }
+
+  Actor.of(tx).check_is_lead("scrap a return")
+  refused = numbers.filter(number => not may_scrap(db, number))
+  if not refused.is_empty() {
+    verb = if refused.size == 1 { "isn't" } else { "aren't" }
+    fail calls.invalid(
+      "Nothing was scrapped, as {refused.join(", ")} {verb} on the rack and cleared."
+    )
+  }
+
+  for number in numbers {
+    item = db.returns.get(number) else panic("it's on the rack")
+    db.returns.put(number, Return { ..item, disposal: :scrapped(Stamp.of(tx)) })
+  }
+}
+
+fn may_scrap(db: State, number: Text) -> Bool {
+  claim result == is_cleared(db, number)
+
+  db.returns.get(number)?.disposal == :on_rack and waits_on(db, number).is_empty()
 }

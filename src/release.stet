@@ -95,7 +95,7 @@ export mutation reassign(edit db: State, edit tx: Tx, seen: Seen<Filing>, grader
 
   Actor.of(tx).check_is_lead("move a return to another grader")
   number = seen.value.number
-  var item = access.find_return(db, number)
+  var item = access.return_to_change(db, number)
   seen.check_unchanged(filing(number, item))
   if item.released is not none { fail calls.invalid("{number} has already been released.") }
   can_sign_in =

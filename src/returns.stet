@@ -12,7 +12,15 @@ import ./rows { Return }
 import ./state { State }
 import ./verdicts
 
-pub type Status = retest | testing | waiting | on_bench | released | quarantined | cleared
+pub type Status =
+  | retest
+  | testing
+  | waiting
+  | on_bench
+  | released
+  | quarantined
+  | cleared
+  | scrapped
 
 // `waits_on` has the tags of the parts that keep it quarantined.
 pub data Summary { job: Job, grader: Text, status: Status, waits_on: List<Text> }
@@ -34,6 +42,7 @@ fn summary(db: State, places: Places, number: Str, item: Return) -> Summary {
 }
 
 fn status(item: Return, job: Job, waits_on: [Text]) -> Status {
+  if item.disposal is :scrapped(_) { return :scrapped }
   if item.disposal is :on_rack {
     return if waits_on.is_empty() { :cleared } else { :quarantined }
   }
@@ -69,6 +78,7 @@ pub data Story {
   summary: Summary,
   filing: Filing,
   released: Signature?,
+  scrapped: Signature?,
   steps: List<Step>,
   may_manage: Bool,
 }
@@ -83,6 +93,7 @@ export query story(user: User, db: State, number: Text) -> Story {
     summary: summary(db, Places.of(db), tidy, item),
     filing: release.filing(tidy, item),
     released: item.released.map(stamp => history.signature(db, stamp)),
+    scrapped: item.scrapped().map(stamp => history.signature(db, stamp)),
     steps: List.filled_by(ids.size, i => Step {
       entry: history.entry(db, ids[i], recorded[i]),
       counts: counts[i],

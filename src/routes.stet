@@ -9,6 +9,7 @@ import ./checks
 import ./history
 import ./lending
 import ./people
+import ./rack
 import ./recalls
 import ./release
 import ./reset
@@ -34,6 +35,7 @@ pub fn add(edit router: backend.Router) {
   history.add_routes(edit router)
   lending.add_routes(edit router)
   people.add_routes(edit router)
+  rack.add_routes(edit router)
   recalls.add_routes(edit router)
   release.add_routes(edit router)
   reset.add_routes(edit router)

@@ -70,8 +70,8 @@ pub LoanIndexes is store.Indexes<Text, Booking> {
 
 // ## Returns
 
-// Whether a return is on the scrap rack. One that was released before there was a rack is off it.
-pub type Disposal = off_rack | on_rack
+// A return that was released before there was a scrap rack is off it.
+pub type Disposal = off_rack | on_rack | scrapped(by: Stamp)
 
 // A return is recorded when a part is first asked for in its name.
 pub data Return {
@@ -81,6 +81,10 @@ pub data Return {
   released: Stamp? = none,
   disposal: Disposal = :off_rack,
 } where released is not none or disposal is :off_rack
+
+pub fn Return.scrapped(self) -> Stamp? {
+  if @disposal is :scrapped(by) { by } else { none }
+}
 
 pub fn Return.reopened(self) -> Return { Return { ..self, released: none, disposal: :off_rack } }
 

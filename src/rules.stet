@@ -2,8 +2,9 @@
 // after it, and `State.rules` refuses the change unless all of them are true.
 import ../share/models
 import ./access { Actor }
-import ./rows { Booking, Retest }
+import ./rows { Booking, Retest, Return, Stamp }
 import ./state { State }
+import ./verdicts
 
 pub fn names_are_own(before: State, after: State, actor: Actor) -> Bool {
   actor.is_lead or after.names.all_changes(before.names, (id, _, _) => id == actor.id)
@@ -419,4 +420,58 @@ pub fn doubted_returns_are_open(before: State, after: State) -> Bool {
     and after.returns.all_changes(before.returns, (number, _, _) => {
       is_open(after, number) or after.retests.count_by(it => it.open_for, number) == 0
     })
+}
+
+// ## The rack
+
+// A return goes on the rack as it's released, and stays until it's reopened or scrapped.
+pub fn failed_returns_are_racked(before: State, after: State) -> Bool {
+  after.returns.all_changes(before.returns, (number, old_item, new_item) => {
+    item = new_item else return true
+    if item.released is none or item.disposal is :scrapped(_) { return true }
+    if old_item is some(was) and was.released is not none { return item.disposal == was.disposal }
+    outcome = verdicts.outcome(before, verdicts.of_return(before, number))
+    (item.disposal is :on_rack) == (outcome is :failed)
+  })
+}
+
+pub fn only_cleared_returns_are_scrapped(
+  before: State,
+  after: State,
+  actor: Actor,
+  now: Moment,
+) -> Bool {
+  after.returns.all_changes(before.returns, (number, old_item, item) => {
+    if not after.is_scrapped(number) or before.is_scrapped(number) { return true }
+    was = old_item else return false
+    actor.is_lead
+      and was.disposal is :on_rack
+      and has_no_fail_in_doubt(before, number)
+      and item == Return { ..was, disposal: :scrapped(Stamp { user_id: actor.id, at: now }) }
+  })
+}
+
+// The code goes by `rack.waits_on`. This doesn't, so that a slip there can't change the rule too.
+fn has_no_fail_in_doubt(db: State, number: Str) -> Bool {
+  db.verdicts.all_with_key(it => it.return_number, number).keys().all(id => {
+    verdict = db.verdicts.get(id) else return true
+    verdict.grade is :passed
+      or db.retests.has(id)
+      or (db.parts.get(verdict.tag) is some(part) and part.round > verdict.round)
+  })
+}
+
+// Nor does it get a new verdict or retest. Other rules keep those that it has as they are.
+pub fn scrapped_returns_are_fixed(before: State, after: State) -> Bool {
+  after.returns.all_old_rows(before.returns, item => item.disposal is not :scrapped(_))
+    and after.verdicts.all_new_values(
+      before.verdicts,
+      it => it.return_number,
+      number => not after.is_scrapped(number),
+    )
+    and after.retests.all_new_values(
+      before.retests,
+      it => it.return_number,
+      number => not after.is_scrapped(number),
+    )
 }

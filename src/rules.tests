@@ -3,7 +3,7 @@
 import server/saved_state
 import ../share/labels { Cause, Condition, Model, Use }
 import ./roles { Role }
-import ./rows { Booking, Check, Details, Part, Progress, Retest, Return, Stamp, Verdict }
+import ./rows { Booking, Check, Details, Disposal, Part, Progress, Retest, Return, Stamp, Verdict }
 
 const stamp = Stamp { user_id: "lee", at: Moment.epoch() }
 const good_check = Check { finding: :good, note: "", by: stamp }
@@ -244,8 +244,13 @@ fn queue_of(graders: [Grader]) -> List<Booking> {
   Map.of(graders, grader => (grader, booking(grader.name))).values()
 }
 
+// In the sample, each return that has a verdict has failed.
 fn release(edit db: State, number: Str) {
-  _ = db.returns.update(number, item => { item.released = stamp })
+  has_failed = db.verdicts.count_by(it => it.return_number, number) > 0
+  _ = db.returns.update(number, item => {
+    item.released = stamp
+    if has_failed { item.disposal = :on_rack }
+  })
 }
 
 test "a place belongs to an open return and its grader" {
@@ -427,4 +432,63 @@ test "a retest is answered only by a part of the same kind and use" {
 test "a return with a retest isn't released" {
   expect broken_by(each("di", "lee"), db => release(edit db, "di"))
     == "a return with a retest isn't released"
+}
+
+fn released_as(grader_id: Str, disposal: Disposal) -> Return {
+  Return { ..return_of(grader_id), released: stamp, disposal }
+}
+
+// The sample, after Hal's return has failed with CH-3 in that round and been released.
+fn with_hals(disposal: Disposal, round: Int) -> State {
+  var db = sample_state()
+  db.returns.put("hal", released_as("hal", disposal))
+  db.verdicts.put("v3", Verdict { ..fail_by("hal", "CH-3"), round })
+  db
+}
+
+fn dispose_of_hals(before: State, user_id: Str, disposal: Disposal) -> Text {
+  broken_from(before, user_id, db => db.returns.put("hal", released_as("hal", disposal)))
+}
+
+test "the rack has the returns that are released as failed" {
+  rule = "the rack has the returns that are released as failed"
+  var reopened = with_hals(:off_rack, 1)
+  reopened.returns.put("hal", return_of("hal"))
+  expect dispose_of_hals(reopened, "hal", :on_rack) == ""
+  expect dispose_of_hals(reopened, "hal", :off_rack) == rule
+  expect replace_return("fay", released_as("fay", :on_rack)) == rule
+  expect dispose_of_hals(with_hals(:on_rack, 1), "lee", :off_rack) == rule
+  expect dispose_of_hals(with_hals(:off_rack, 1), "lee", :on_rack) == rule
+}
+
+test "only a lead scraps a return, and only a cleared one" {
+  (rule, cleared) = ("only a lead scraps a return, and only a cleared one", with_hals(:on_rack, 0))
+  by_hal = Disposal.scrapped(Stamp { ..stamp, user_id: "hal" })
+  expect dispose_of_hals(cleared, "lee", :scrapped(stamp)) == ""
+  expect dispose_of_hals(cleared, each("hal", "lee"), by_hal) == rule
+  expect dispose_of_hals(with_hals(:on_rack, 1), "lee", :scrapped(stamp)) == rule
+  expect dispose_of_hals(with_hals(:off_rack, 0), "lee", :scrapped(stamp)) == rule
+  grader = each("fay", "new")
+  expect replace_return(grader, released_as(grader, :scrapped(stamp))) == rule
+}
+
+test "a scrapped return never changes" {
+  (rule, before) = ("a scrapped return never changes", with_hals(:scrapped(stamp), 0))
+  expect broken_from(before, each("hal", "lee"), db => db.returns.put("hal", return_of("hal")))
+    == rule
+  expect dispose_of_hals(before, "lee", :scrapped(Stamp { ..stamp, user_id: "max" })) == rule
+  sent_back = broken_from(before, "lee", db => {
+    db.parts.put("CH-3", charger_for(["V8"]))
+    db.retests.put("v3", Retest { ..retest_of("hal", "CH-3"), cause: :misfit })
+  })
+
+  expect sent_back == rule
+  var lent = copy before
+  lent.loans.put("CH-3", booking("hal"))
+  tested = broken_from(lent, "hal", db => {
+    db.loans.remove("CH-3")
+    db.verdicts.put("v4", fail_by("hal", "CH-3"))
+  })
+
+  expect tested == rule
 }

@@ -46,6 +46,10 @@ pub fn State.use_of(self, tag: Str) -> Text? { @parts.get(tag)?.use }
 // Uses are compared as models are.
 pub fn State.use_key(self, tag: Str) -> Text? { @use_of(tag).map(use => models.key(use)) }
 
+pub fn State.is_scrapped(self, number: Str) -> Bool {
+  @returns.get(number) is some(item) and item.disposal is :scrapped(_)
+}
+
 pub fn State.queue(self, tag: Str) -> List<Booking> { @queues.get(tag) else [] }
 
 // Empty queues aren't kept, so it's cheap to look through all of them.
@@ -203,6 +207,21 @@ pub State is saved_state.Stored {
       rules.retests_end_properly(before, after, actor),
     )
     proved require ended_well
+
+    only_failed = tx.keeps_rule(
+      "the rack has the returns that are released as failed",
+      rules.failed_returns_are_racked(before, after),
+    )
+    proved require only_failed
+
+    only_cleared = tx.keeps_rule(
+      "only a lead scraps a return, and only a cleared one",
+      rules.only_cleared_returns_are_scrapped(before, after, actor, tx.now),
+    )
+    proved require only_cleared
+
+    is_final = rules.scrapped_returns_are_fixed(before, after)
+    tx.guard_rule("a scrapped return never changes", is_final)
 
     // No mutation can break the guards about queues, here or below. Only tests skip these proofs.
     if not tx.skips_proof {

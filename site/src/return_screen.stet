@@ -22,7 +22,9 @@ view ReturnScreen(number: Text) at "/returns/{number}" in Shell {
   <title>{@job.number}</title>
   <header>
     <hgroup><h1>"{@job.number} " <JobBadge job={@job}/></h1><p>{@job.model}</p></hgroup>
-    if @story.may_manage { <Actions story={@story} is_lead={@me.is_lead}/> }
+    if @story.may_manage and @story.scrapped is none {
+      <Actions story={@story} is_lead={@me.is_lead}/>
+    }
   </header>
   if obstacle(@job) is some(reason) {
     <p class="alert warning">"It can't be released yet. {reason}"</p>
@@ -45,6 +47,9 @@ view ReturnScreen(number: Text) at "/returns/{number}" in Shell {
       for step in @story.steps key step.entry.id { <StepHappening step={step}/> }
       if @story.released is some(by) {
         <Happening by={by} tone={:plain}><strong>"Released"</strong></Happening>
+      }
+      if @story.scrapped is some(by) {
+        <Happening by={by} tone={:plain}><strong>"Scrapped"</strong></Happening>
       }
     </ol>
   </section>

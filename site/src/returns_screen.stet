@@ -13,6 +13,7 @@ pub table status_label(status: Status) -> Str {
   :released    => "Released"
   :quarantined => "Quarantined"
   :cleared     => "Cleared"
+  :scrapped    => "Scrapped"
 }
 
 view ReturnsScreen(
