@@ -45,6 +45,7 @@ dialog.task form > :is(p, ul) { margin: 0 }
 .findings label { flex: auto; padding: .6rem .7rem; border: 1px solid var(--border); border-radius: var(--radius); cursor: pointer }
 .findings label:has(:checked) { border-color: var(--primary); background: var(--selected) }
 .suspects { max-height: 14rem; overflow: auto }
+.scrapped :is(h3, ul) { margin: 0; font-size: 1rem }
 
 /* Finding a part */
 .bench { display: grid; grid-template-columns: minmax(0, 1fr) 21rem; gap: 1.5rem; align-items: start }

@@ -6,10 +6,12 @@ import server/scenarios { TestClient, wait }
 import ./account { joined }
 import ./floor {
   any_head_start, checking, grade_with, handing_back, lead_with_stock, listed, refit, releasing,
-  words_in,
+  status_of, words_in,
 }
 import ./lending
 import ./main { play }
+import ./rack
+import ./people { invited }
 import ./recalls
 import ./retests
 import ./rows { Details }
@@ -190,5 +192,57 @@ test "of a model's first fail and its removal at the same moment, exactly one go
       expect replies.count(reply => reply.status() < 300) == 1
       expect listed(lee, "CH-05").details.fits.has("Switch Lite") == (replies[0].status() < 300)
     })
+  })
+}
+
+// The Switch Lites R-15 and R-16 have failed with CH-05, and are cleared.
+fn lead_with_cleared_lites() -> TestClient {
+  (lee, ann) = (lead_with_stock(), joined("Ann"))
+  for number in ["R-15", "R-16"] {
+    grade_with(ann, "CH-05", number, :failed, model: "Switch Lite")
+    ann.send(releasing(ann, number, :failed))
+  }
+
+  lee.send(checking(lee, "CH-05", :good))
+  lee
+}
+
+test "a return that's scrapped while an edit is on its way is then shown apart, and gets no retest" {
+  play(() => {
+    (lee, (max, _)) = (lead_with_cleared_lites(), invited("Max", :lead))
+    (tab, before) = (taking_lite_off(lee), listed(lee, "CH-05"))
+    expect words_in(tab, ".suspects .code") == ["R-15", "R-16"]
+    tab.click(each("Send them back", "Let them stand"))
+    tab.set_network(:late_request(5s))
+    tab.click("Save")
+    max.send(Server.rack.scrap(["R-15"]))
+    wait(20s)
+    tab.set_network(:ok)
+    expect tab.has_text(css("dialog"), "Nothing was saved")
+    expect listed(lee, "CH-05") == before and status_of(lee, "R-16") == "cleared"
+
+    expect words_in(tab, "form > .suspects .code") == ["R-16"]
+    expect words_in(tab, ".scrapped :is(h3, li)") == ["Already scrapped", "R-15 Switch Lite Ann"]
+    tab.click("Send them back")
+    tab.click("Save")
+    expect retests_of(lee) == ["R-16 open"]
+    expect status_of(lee, "R-15") == "scrapped" and status_of(lee, "R-16") == "retest"
+  })
+}
+
+test "scrapped returns' fails need no choice, but a lead has to have been shown them" {
+  play(() => {
+    lee = lead_with_cleared_lites()
+    lee.send(Server.rack.scrap(["R-15", "R-16"]))
+    expect lee.send(dropping_lite(lee, :sent_back)) fails e
+      and e.message.starts_with("Nothing was saved")
+    expect refit(lee, "CH-05", ["Switch"]) fails e and e.message.starts_with("Nothing was saved")
+
+    tab = taking_lite_off(lee)
+    expect words_in(tab, ".scrapped .code") == ["R-15", "R-16"]
+      and not tab.is_visible("Send them back")
+    tab.click("Save")
+    expect listed(lee, "CH-05").details.fits == ["Switch", "Switch OLED"]
+      and retests_of(lee).is_empty()
   })
 }

@@ -16,6 +16,7 @@ pub data Suspect {
   grader: Text,
   failed_at: Moment,
   is_released: Bool,
+  is_scrapped: Bool,
 }
 
 pub type Stage = open | passed | failed | waived
@@ -46,6 +47,7 @@ fn suspect(db: State, id: Str) -> Suspect {
     grader: name_of(db, item.grader_id),
     failed_at: verdict.at,
     is_released: item.released is not none,
+    is_scrapped: item.disposal is :scrapped(_),
   }
 }
 
@@ -57,7 +59,7 @@ export query preview(_: User, db: State, tag: Text) -> List<Suspect> {
 // No part has more, and each is compared with every fail.
 pub type Removed = List<Model> where it.size <= 100
 
-// The fails that a lead has to decide on before taking these models off this part.
+// The fails that a lead has to see before taking these models off this part.
 export query misfits(_: User, db: State, tag: Text, removed: Removed) -> List<Suspect> {
   trace.misfits(db, tag, removed).map(id => suspect(db, id))
 }

@@ -58,7 +58,8 @@ export mutation add(edit db: State, edit tx: Tx, part: NewPart) -> Text {
 pub type Fate = sent_back | left_standing
 
 // `shown` has the ids of the fails that the lead was shown for the models that this takes off, and
-// `fate` is what they chose for those.
+// `fate` is what they chose for those. The fails of scrapped returns need no choice, and are in
+// `shown_as_scrapped` instead.
 export mutation update(
   edit db: State,
   edit tx: Tx,
@@ -66,6 +67,7 @@ export mutation update(
   change: Edit<Details>,
   shown: List<Text> = [],
   fate: Fate? = none,
+  shown_as_scrapped: List<Text> = [],
 ) -> Details {
   claim if succeeds {
     (old db).parts.row(tag) is some(was)
@@ -77,10 +79,17 @@ export mutation update(
       )
   }
 
-  // No model comes off with a fail that the lead hasn't seen and decided on.
+  // No model comes off with a fail that the lead hasn't seen and, unless its return has
+  // been scrapped, decided on.
   claim if succeeds {
     (shown.is_empty() or fate is not none)
-      and every id: Text { shown.has(id) == is_misfit(old db, id, tag, result) }
+      and every id: Text {
+        shown.has(id) == (is_misfit(old db, id, tag, result) and not is_of_scrapped(old db, id))
+      }
+      and every id: Text {
+        shown_as_scrapped.has(id)
+          == (is_misfit(old db, id, tag, result) and is_of_scrapped(old db, id))
+      }
   }
 
   // It sends back exactly those that they chose to send, and reopens no other return.
@@ -119,7 +128,9 @@ export mutation update(
   Actor.of(tx).check_is_lead("edit a part")
   var part = access.part(db, tag)
   details = tidy(change.over(part.details))
-  if shown != trace.misfits(db, tag, models.removed(part.details.fits, details.fits)) {
+  found = trace.misfits(db, tag, models.removed(part.details.fits, details.fits))
+  if shown != found.filter(id => not is_of_scrapped(db, id))
+      or shown_as_scrapped != found.filter(id => is_of_scrapped(db, id)) {
     fail calls.invalid(
       "Nothing was saved, as the fails aren't those that you were shown. Look again."
     )
@@ -134,6 +145,10 @@ export mutation update(
   db.parts.put(tag, part)
   db.set_queue(tag, queues.fitting(db, db.queue(tag), part))
   part.details
+}
+
+fn is_of_scrapped(db: State, id: Text) -> Bool {
+  db.verdicts.get(id) is some(verdict) and db.is_scrapped(verdict.return_number)
 }
 
 // Whether this is a fail with the part, never sent back, whose model the edit takes off.

@@ -103,13 +103,15 @@ table fate_label(fate: Fate) -> Str {
 
 view MisfitFields(tag: Text, removed: List<Model>) {
   live found = Server.recalls.misfits(tag, removed)
+  live undecided = (@found else []).filter(it => not it.is_scrapped)
+  live scrapped = (@found else []).filter(it => it.is_scrapped)
 
-  if @found is some(suspects) and not suspects.is_empty() {
-    ids = suspects.map(it => it.id)
+  if not @undecided.is_empty() {
+    ids = @undecided.map(it => it.id)
     <p class="alert warning">
       "What you're taking off has {ids.size.with_noun("fail", "fails")} with {tag}. If it didn't fit, send them back for a retest. If you're only correcting a spelling, let them stand."
     </p>
-    <SuspectList suspects={suspects}/>
+    <SuspectList suspects={@undecided}/>
     for id in ids { <input type="hidden" name="shown" value={id}/> }
 
     // A choice is about the fails that were listed, so it's cleared when those change.
@@ -122,6 +124,16 @@ view MisfitFields(tag: Text, removed: List<Model>) {
         </label>
       }
     </fieldset>
+  }
+  if not @scrapped.is_empty() {
+    <div class="field scrapped">
+      <h3>"Already scrapped"</h3>
+      <small class="muted">"These failed with {tag} too, but can't be sent back."</small>
+      <SuspectList suspects={@scrapped}/>
+    </div>
+    for suspect in @scrapped {
+      <input type="hidden" name="shown_as_scrapped" value={suspect.id}/>
+    }
   }
 }
 

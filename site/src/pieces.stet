@@ -77,7 +77,9 @@ pub view SuspectList(suspects: List<Suspect>) {
     for suspect in suspects {
       <li>
         <div><span class="code">{suspect.number}</span>" {suspect.model}"</div>
-        if suspect.is_released { <span class="badge warning">"Released"</span> }
+        if suspect.is_released and not suspect.is_scrapped {
+          <span class="badge warning">"Released"</span>
+        }
         <span class="muted">{suspect.grader}</span>
       </li>
     }
