@@ -99,3 +99,11 @@ h1 .badge { vertical-align: middle; letter-spacing: 0 }
 .happening small { color: var(--muted-foreground) }
 .happening p { margin: 0 }
 .happening .recall { width: fit-content; margin-block: .3rem; padding: .35rem .6rem; border: 1px solid var(--border); border-radius: var(--radius); background: var(--card) }
+
+/* The scrap rack */
+.scrap :is(h2, p) { margin: 0 }
+.rack-and-parts { display: grid; grid-template-columns: minmax(0, 1fr) 23rem; gap: 1.5rem; align-items: start }
+
+@media (width < 64rem) {
+  .rack-and-parts { grid-template-columns: minmax(0, 1fr) }
+}

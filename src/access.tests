@@ -28,6 +28,8 @@ test "each route keeps users apart" with scenarios {
     :shared("/_calls/reset/*"),
     :shared("/_calls/catalog/*"),
     :shared("/_calls/history/*"),
+    :shared("/_calls/rack/list"),
+    :shared("/_calls/rack/stakes"),
     :shared("/_calls/recalls/*"),
     :shared("/_calls/returns/*"),
     :shared_input("POST /_calls/lending/borrow", "tag"),

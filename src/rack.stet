@@ -1,7 +1,9 @@
 // The scrap rack, where a failed return is kept until the parts that it failed with are checked.
 import calls
-import server/backend { Tx }
+import fields
+import server/backend { Tx, User }
 import ./access { Actor }
+import ./account { name_of }
 import ./roles { Role }
 import ./rows { Disposal, Return, Stamp }
 import ./state { State }
@@ -36,6 +38,46 @@ pub fn waits_on(db: State, number: Str) -> List<Text> {
   }
 
   tags.sorted()
+}
+
+pub data Racked {
+  key number: Text,
+  model: Text,
+  grader: Text,
+  released_at: Moment,
+  waits_on: List<Text>,
+}
+
+pub Racked is fields.Fields
+
+// The whole rack, with the longest there first.
+export query list(_: User, db: State) -> List<Racked> {
+  db.returns.all_by(it => it.racked).map(row => {
+    item = row.value()
+    Racked {
+      number: row.key(),
+      model: item.model,
+      grader: name_of(db, item.grader_id),
+      released_at: item.released?.at else panic("only a released return is on the rack"),
+      waits_on: waits_on(db, row.key()),
+    }
+  })
+}
+
+// How many returns on the rack wait on a part, and how many of those wait on no other.
+pub data Stakes { waiting: Int, would_clear: Int }
+
+export query stakes(_: User, db: State, tag: Text) -> Stakes {
+  failed = db.verdicts.all_with_key(it => it.failed_in, (tag, access.part(db, tag).round))
+  var found = Stakes { waiting: 0, would_clear: 0 }
+  for number in Set.of(failed.map(row => row.value().return_number)) {
+    if db.returns.get(number)?.disposal != :on_rack { continue }
+    tags = waits_on(db, number)
+    if tags.has(tag) { found.waiting += 1 }
+    if tags == [tag] { found.would_clear += 1 }
+  }
+
+  found
 }
 
 spec fn is_cleared(db: State, number: Text) -> Bool {

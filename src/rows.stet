@@ -88,10 +88,12 @@ pub fn Return.scrapped(self) -> Stamp? {
 
 pub fn Return.reopened(self) -> Return { Return { ..self, released: none, disposal: :off_rack } }
 
-// `racked_for` is by grader, for the returns on the rack that someone else released.
+// `racked` is by when a return went on the rack, and `racked_for` by grader, for those on it that
+// someone else released.
 pub data ReturnIndexes {
   open_with: store.Index<Text>,
   released: store.Index<Moment>,
+  racked: store.Index<Moment>,
   racked_for: store.Index<Text>,
 }
 
@@ -102,8 +104,9 @@ pub ReturnIndexes is store.Indexes<Text, Return> {
       none => @open_with.add(item.grader_id)
     }
 
-    if item.disposal is :on_rack and item.released?.user_id != item.grader_id {
-      @racked_for.add(item.grader_id)
+    if item.disposal is :on_rack and item.released is some(stamp) {
+      @racked.add(stamp.at)
+      if stamp.user_id != item.grader_id { @racked_for.add(item.grader_id) }
     }
   }
 }

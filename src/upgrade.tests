@@ -9,6 +9,7 @@ import server/scenarios { TestClient, anonymous, checkpoint, kill, start }
 import ./account { mailed_code, signed_in }
 import ./floor { checking, listed, put_on_rack, status_of }
 import ./main { play_on }
+import ./rack
 import ./reset
 import ./returns
 import ./rows { Details }
@@ -90,7 +91,8 @@ test "a return that was released before there was a rack is off it until it's re
   ]
   play_on(files, () => {
     (lead, ann) = (back_in("admin"), back_in("Ann"))
-    expect status_of(lead, "R-17") == "released"
+    expect status_of(lead, "R-17") == "released" and lead.send(Server.rack.list()).is_empty()
+    expect lead.send(Server.rack.scrap(["R-17"])) fails e and e.kind is :invalid
     lead.send(checking(lead, "CH-01", :faulty))
     expect status_of(lead, "R-17") == "retest"
     put_on_rack(ann, "R-17", ["CH-02"])

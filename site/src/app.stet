@@ -12,6 +12,7 @@ import ./reset_screens
 import ./retests_screen
 import ./return_screen
 import ./returns_screen
+import ./scrap_screen
 import ./sign_in { SignInForm }
 
 // The page's settings, which an ordinary app leaves as they are.

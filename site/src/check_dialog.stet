@@ -6,6 +6,7 @@ import widgets/toasts
 import ../../share/labels { Condition, Note }
 import ../../src/catalog { Listing }
 import ../../src/checks
+import ../../src/rack
 import ../../src/recalls { Suspect }
 import ./layout { Field }
 import ./pieces { FormButtons, SuspectList }
@@ -58,6 +59,7 @@ pub view CheckDialog(part: Listing, on.close) {
       } else if @chosen is some(finding) {
         <Consequence part={part} finding={finding}/>
       }
+      if @chosen != :faulty { <RackStakes tag={part.tag} chosen={@chosen}/> }
       <Field label="Note (optional)" name="note" autocomplete="off"/>
       <FormButtons
         action_label={button_label(@chosen)}
@@ -80,6 +82,22 @@ view Consequence(part: Listing, finding: Condition) {
     }
     :faulty => if @found is some(suspects) { <TracePreview part={part} suspects={suspects}/> }
     :retired => <p class="alert">"It won't be lent until it passes a check. Its verdicts stand."</p>
+  }
+}
+
+// Until the lead has chosen a finding, this says what either would mean for the scrap rack.
+view RackStakes(tag: Text, chosen: Condition?) {
+  live found = Server.rack.stakes(tag)
+
+  if @found is some(stakes) {
+    <p class="stakes">
+      if chosen != :retired {
+        "A good check clears {stakes.would_clear.with_noun("return", "returns")} on the scrap rack. "
+      }
+      if chosen != :good {
+        "If it's retired, {stakes.waiting.with_noun("return stays", "returns stay")} quarantined."
+      }
+    </p>
   }
 }
 

@@ -15,13 +15,14 @@ pub const bench_commands: List<Command<BenchKey>> = [
   Command { id: :release, label: "Go to the first return that can be released", keys: "f8" },
 ]
 
-pub type AppKey = bench | returns | retests | parts | help
+pub type AppKey = bench | returns | retests | scrap | parts | help
 
 // The bench hears these keys too, so none may end with one of its own.
 pub const app_commands: List<Command<AppKey>> = [
   Command { id: :bench, label: "Go to your bench", keys: "g b" },
   Command { id: :returns, label: "Go to all returns", keys: "g a" },
   Command { id: :retests, label: "Go to the retests", keys: "g t" },
+  Command { id: :scrap, label: "Go to the scrap rack", keys: "g s" },
   Command { id: :parts, label: "Go to the catalog of parts", keys: "g c" },
   Command { id: :help, label: "Show these shortcuts", keys: "?" },
 ]

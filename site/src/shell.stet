@@ -20,6 +20,7 @@ pub view Shell(children: view()) in Layout {
       :bench => router.push("/")
       :returns => router.push("/returns")
       :retests => router.push("/retests")
+      :scrap => router.push("/scrap")
       :parts => router.push("/parts")
       :help => @shows_help = true
     }
@@ -41,6 +42,9 @@ pub view Shell(children: view()) in Layout {
         <a href="/retests" aria-current={if @section == "retests" { "page" }}>
           <Icon name={icons.rotate_ccw}/>"Retests"
           if @retest_count > 0 { <span class="badge warning">"{@retest_count}"</span> }
+        </a>
+        <a href="/scrap" aria-current={if @section == "scrap" { "page" }}>
+          <Icon name={icons.trash_2}/>"Scrap"
         </a>
         <a href="/parts" aria-current={if @section == "parts" { "page" }}>
           <Icon name={icons.battery_charging}/>"Parts"
