@@ -16,6 +16,7 @@ import ./recalls
 import ./release
 import ./reset
 import ./retests
+import ./returns
 import ./rows { Details }
 import ./stock { NewPart }
 
@@ -74,6 +75,7 @@ test "a grader's work doesn't give away her email address" with scenarios {
     for n in 0..=3 {
       _ = bo.post_call(borrowing(tag, "{tag}-{n}"))
       _ = bo.post_call(Server.release.reopen("{tag}-{n}"))
+      expect bo.send(Server.returns.find("{tag}-{n}", Moment.epoch())) is not none
     }
 
     expect bo.send(Server.recalls.misfits(tag, ["Dyson V11"])).size == 1

@@ -45,6 +45,11 @@ pub fn words_in(tab: BrowserTab, selector: Str) -> List<Text> {
   tab.texts(css(selector)).map(text => text.words().list().join(" "))
 }
 
+pub fn scan(tab: BrowserTab, text: Str) {
+  for c in text.chars { tab.press("{c}") }
+  tab.press("enter")
+}
+
 // Ends the part's present loan.
 pub fn handing_back(viewer: TestClient, tag: Str, grade: Grade?) -> ExportCall<()> {
   loan = listed(viewer, tag).loan else panic("it isn't on loan")

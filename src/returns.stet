@@ -71,6 +71,13 @@ fn worth_listing(db: State, search: Str) -> Map<Text, Return> {
   Map.of(open + recent + found, it => it)
 }
 
+// For a number that was scanned, which may not be any return's. The page reuses its last result
+// for the same arguments, so `_scanned_at` makes it ask again at each scan.
+export query find(_: User, db: State, number: Text, _scanned_at: Moment) -> Summary? {
+  tidy = tidy_code(number)
+  db.returns.get(tidy).map(item => summary(db, Places.of(db), tidy, item))
+}
+
 // `counts` is false once there's a newer verdict with a part of the same kind and use.
 pub data Step { entry: VerdictEntry, counts: Bool }
 

@@ -2,9 +2,11 @@ import test_tabs { BrowserTab, css }
 import server/scenarios { wait }
 import ./account { joined }
 import ./floor {
-  borrowing, checking, grade_with, lead_with_stock, put_on_rack, releasing, words_in,
+  borrowing, checking, grade_with, lead_with_stock, put_on_rack, handing_back, releasing, scan,
+  words_in,
 }
 import ./main { play }
+import ./rack
 import ./release
 
 with scenarios, test_tabs
@@ -79,5 +81,63 @@ test "wherever a part is checked, the dialog says how many returns retiring it l
     tab.click("Retire")
     tab.visit("/scrap")
     expect parts_in(tab) == ["BA-01 Shelf B1 1 Check", "CH-01 Out of use 1 Check"]
+  })
+}
+
+pub fn answer_to(tab: BrowserTab, number: Str) -> Text {
+  scan(tab, number)
+  words_in(tab, ".answer").join("")
+}
+
+test "a scan says whether that return may be scrapped, and if not, why" {
+  play(() => {
+    (lee, ann) = (lead_with_stock(), joined("Ann"))
+    put_on_rack(ann, "R-1", ["CH-01"])
+    grade_with(ann, "CH-01", "R-2", :passed)
+    ann.send(releasing(ann, "R-2", :passed))
+    _ = ann.send(borrowing("CH-01", "R-3"))
+    ann.send(handing_back(ann, "CH-01", none))
+    ann.send(releasing(ann, "R-3", :untested))
+    grade_with(ann, "CH-01", "R-4", :failed)
+    put_on_rack(ann, "R-5", ["CH-02"])
+    lee.send(checking(lee, "CH-02", :faulty))
+
+    tab = ann.open_tab("/scrap")
+    expect ["r-1", "R-2", "R-3", "R-4", "R-5", "R-99"].map(number => answer_to(tab, number)) == [
+      "Don't scrap R-1. It's quarantined, and waits on CH-01.",
+      "Don't scrap R-2. It passed.",
+      "Don't scrap R-3. It has no verdict.",
+      "Don't scrap R-4. It failed, but hasn't been released.",
+      "Don't scrap R-5. It has been sent back for a retest.",
+      "Don't scrap R-99. There's no such return.",
+    ]
+
+    lee.send(checking(lee, "CH-01", :good))
+    tab.focus("R-1")  // A scan is answered wherever the focus is.
+    expect answer_to(tab, "r-1") == "R-1 may be scrapped. It's on the rack and cleared."
+    lee.send(Server.rack.scrap(["R-1"]))
+    expect answer_to(tab, "r-1") == "R-1 has already been scrapped."
+  })
+}
+
+test "an answer isn't left standing once it's untrue, or given again without the server" {
+  play(() => {
+    lee = lead_with_stock()
+    put_on_rack(lee, "R-1", ["CH-01"])
+    lee.send(checking(lee, "CH-01", :good))
+    tab = lee.open_tab("/scrap")
+    expect answer_to(tab, "R-1").starts_with("R-1 may be scrapped.")
+    is_offline = each(false, true)
+    if is_offline { tab.set_network(:offline) }
+    lee.send(Server.release.reopen("R-1"))
+    wait(15s)
+    if is_offline { scan(tab, "R-1") }
+    expect words_in(tab, ".answer") == [
+      if is_offline {
+        "Looking up R-1…"
+      } else {
+        "Don't scrap R-1. It failed, but hasn't been released."
+      },
+    ]
   })
 }

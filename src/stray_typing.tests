@@ -1,9 +1,9 @@
 // A grader types or scans without looking at the screen, so the focus may be anywhere.
-import test_tabs { BrowserTab, css }
+import test_tabs { css }
 import server/scenarios { TestClient }
 import ./account { joined }
 import ./bench
-import ./floor { borrowing, grade_with, lead_with_stock }
+import ./floor { borrowing, grade_with, lead_with_stock, scan }
 import ./main { play }
 
 with scenarios, test_tabs
@@ -14,11 +14,6 @@ fn ann_at_work() -> TestClient {
   _ = ann.send(borrowing("CH-01", "R-10"))
   grade_with(ann, "CH-02", "R-11", :failed)
   ann
-}
-
-fn scan(tab: BrowserTab, text: Str) {
-  for c in text.chars { tab.press("{c}") }
-  tab.press("enter")
 }
 
 test "a word that's typed in the table of parts records and releases nothing" {

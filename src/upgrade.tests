@@ -5,14 +5,16 @@
 // before_rack/ is one that it saved before there was a scrap rack. It has the sample stock, and
 // Ann's R-17, which failed with CH-01 and was released.
 import calls { Edit }
+import test_tabs
 import server/scenarios { TestClient, anonymous, checkpoint, kill, start }
 import ./account { mailed_code, signed_in }
-import ./floor { checking, listed, put_on_rack, status_of }
+import ./floor { checking, listed, put_on_rack, status_of, words_in }
 import ./main { play_on }
 import ./rack
 import ./reset
 import ./returns
 import ./rows { Details }
+import ./scrap_screen { answer_to }
 import ./stock
 
 with scenarios
@@ -83,7 +85,8 @@ fn back_in(name: Str) -> TestClient {
   signed_in(name)
 }
 
-test "a return that was released before there was a rack is off it until it's released again" {
+test "a return that was released before there was a rack is off it until it's released again"
+    with test_tabs {
   files: [(Str, [u8])] = [
     ("data/state.0", rackless_first_file),
     ("data/state.1", rackless_journal),
@@ -93,6 +96,11 @@ test "a return that was released before there was a rack is off it until it's re
     (lead, ann) = (back_in("admin"), back_in("Ann"))
     expect status_of(lead, "R-17") == "released" and lead.send(Server.rack.list()).is_empty()
     expect lead.send(Server.rack.scrap(["R-17"])) fails e and e.kind is :invalid
+    tab = lead.open_tab("/returns/R-17")
+    expect words_in(tab, ".facts dd")[0] == "Released"
+    tab.visit("/scrap")
+    expect answer_to(tab, "R-17")
+      == "Don't scrap R-17. It was released before there was a rack, so it isn't on it."
     lead.send(checking(lead, "CH-01", :faulty))
     expect status_of(lead, "R-17") == "retest"
     put_on_rack(ann, "R-17", ["CH-02"])

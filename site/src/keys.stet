@@ -32,8 +32,11 @@ expect app_commands.all(it => not bench_commands.any(own => it.keys.ends_with(ow
 // A scan ends with Enter, which would press whichever button was left with the focus. So typing
 // moves the focus to the element around the buttons, which `around` selects.
 pub fn deflect_typing(event: KeyEvent, around: Str) {
-  is_typed = event.key.char_count() == 1 and event.key != " " and not event.ctrl and not event.meta
-  if is_typed { Window.focus_match("{around}:focus-within", 0) }
+  if is_typed(event) { Window.focus_match("{around}:focus-within", 0) }
+}
+
+pub fn is_typed(event: KeyEvent) -> Bool {
+  event.key.char_count() == 1 and event.key != " " and not event.ctrl and not event.meta
 }
 
 pub view HelpDialog(on.close) {
