@@ -105,6 +105,9 @@ h1 .badge { vertical-align: middle; letter-spacing: 0 }
 .scan { height: 2.75rem }
 .scan input, .answer .alert { font-size: 1.1rem }
 .answer { min-height: 3.25rem; overflow-wrap: anywhere }
+.pick { display: flex; align-items: center; gap: .6rem }
+.scrapping { outline: 0 }
+.scrapping .code { white-space: normal }
 .rack-and-parts { display: grid; grid-template-columns: minmax(0, 1fr) 23rem; gap: 1.5rem; align-items: start }
 
 @media (width < 64rem) {

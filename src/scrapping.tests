@@ -1,14 +1,14 @@
 // Scrapping returns from the rack, and what can't happen to them afterward.
 import tasks
-import test_tabs { css }
+import test_tabs { BrowserTab, css }
 import server/scenarios { TestClient, kill, start, wait }
 import ./account { joined }
 import ./floor {
   any_head_start, borrowing, checking, column_of, discarding, grade_with, handing_back,
-  lead_with_stock, moving, put_on_rack, releasing, status_of, words_in,
+  lead_with_stock, moving, put_on_rack, releasing, scan, status_of, words_in,
 }
 import ./main { play }
-import ./people { id_of }
+import ./people { id_of, invited }
 import ./rack
 import ./recalls
 import ./release
@@ -110,5 +110,95 @@ test "of a reopening and a scrapping at the same moment, exactly one goes throug
           ["cleared", "on_bench"]
         }
     })
+  })
+}
+
+// Selects all that are cleared, and confirms. That takes five seconds to reach the server.
+fn scrap_all_late(tab: BrowserTab) {
+  for target in ["Select all cleared", "Scrap 2 selected…"] { tab.click(target) }
+  expect words_in(tab, ".scrapping .code") == ["R-12, R-13"]
+  tab.set_network(:late_request(5s))
+  tab.click("Scrap 2 returns")
+}
+
+test "exactly the returns that were selected are scrapped, or none is" {
+  play(() => {
+    ((lee, ann), (max, _)) = (two_cleared(), invited("Max", :lead))
+    tab = lee.open_tab("/scrap")
+    scrap_all_late(tab)
+    ann.send(Server.release.reopen("R-13"))
+    wait(20s)
+    expect tab.has_text(
+      css("dialog"),
+      "Nothing was scrapped, as R-13 isn't on the rack and cleared.",
+    )
+    expect statuses(lee) == ["cleared", "on_bench", "quarantined BA-01"]
+
+    tab.set_network(:ok)
+    tab.click("Cancel")
+    ann.send(releasing(ann, "R-13", :failed))
+    wait(20s)
+    scrap_all_late(tab)
+    max.send(checking(max, "BA-01", :good))
+    wait(20s)
+    expect statuses(lee) == ["scrapped", "scrapped", "cleared"]
+    expect words_in(tab, ".rack tbody .code") == ["R-14"] and tab.is_disabled("Scrap 0 selected…")
+  })
+}
+
+test "a selection doesn't grow or shrink as the screen hears of other people's changes" {
+  play(() => {
+    (lee, ann) = two_cleared()
+    tab = lee.open_tab("/scrap")
+    tab.click("Select all cleared")
+    ann.send(Server.release.reopen("R-13"))
+    lee.send(checking(lee, "BA-01", :good))
+    wait(20s)
+    expect words_in(tab, ".rack tbody .badge") == ["Cleared", "Cleared"]
+    for target in ["Scrap 2 selected…", "Scrap 2 returns"] { tab.click(target) }
+    expect tab.has_text(css("dialog"), "R-13 isn't on the rack")
+    for target in ["Cancel", "Select none", "Select R-14", "Scrap 1 selected…", "Scrap 1 return"] {
+      tab.click(target)
+    }
+
+    expect statuses(lee) == ["cleared", "on_bench", "scrapped"]
+  })
+}
+
+test "only a lead selects, and only what's cleared, from every page of the rack" {
+  play(() => {
+    (lee, ann) = two_cleared()
+    expect ann.open_tab("/scrap").count(css(".rack :is(input[type=checkbox], header button)")) == 0
+    for n in 20..50 { put_on_rack(ann, "R-{n}", ["CH-02"]) }
+    lee.send(checking(lee, "CH-02", :good))
+    tab = lee.open_tab("/scrap")
+    expect tab.is_disabled("Select R-14") and not tab.is_visible("R-49")
+    for target in ["Select all cleared", "Select R-13", "Scrap 31 selected…", "Scrap 31 returns"] {
+      tab.click(target)
+    }
+
+    expect tab.is_visible("31 returns are scrapped.")
+    expect lee.send(Server.rack.list()).map(it => it.number) == ["R-13", "R-14"]
+  })
+}
+
+test "a scan selects nothing and scraps nothing, wherever the focus is" {
+  play(() => {
+    (lee, _) = two_cleared()
+    (tab, number) = (lee.open_tab("/scrap"), each("R-13", "r 13", "7", "-"))
+    tab.click("Select R-12")
+    for target in ["Return number", "Select all cleared", "Select R-13", "Scrap 1 selected…"] {
+      tab.focus(target)
+      scan(tab, number)
+      expect tab.has_text(css(".answer"), number.upper_ascii())
+      expect tab.is_checked("Select R-12") and not tab.is_checked("Select R-13")
+      expect tab.count(css("dialog")) == 0
+    }
+
+    tab.click("Scrap 1 selected…")
+    scan(tab, each("", " {number}"))
+    tab.focus("Scrap 1 return")
+    scan(tab, number)
+    expect statuses(lee) == ["cleared", "cleared", "quarantined BA-01"]
   })
 }

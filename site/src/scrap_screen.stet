@@ -8,6 +8,7 @@ import ../../src/rack { Racked }
 import ./check_dialog { CheckDialog }
 import ./pieces { PartLink, PartLinks, ReturnLink, Whereabouts }
 import ./scan_box { ScanBox, send_typing_to_scan_box }
+import ./scrap_dialog { ScrapDialog }
 import ./shell { Shell }
 
 view ScrapScreen() at "/scrap" in Shell {
@@ -24,7 +25,7 @@ view ScrapScreen() at "/scrap" in Shell {
     </hgroup>
     <ScanBox/>
     <div class="rack-and-parts">
-      <RackTable racked={@racked}/>
+      <RackTable racked={@racked} is_lead={@me.is_lead}/>
       <PartsToCheck
         awaited={awaited_parts(@parts, @racked)}
         is_lead={@me.is_lead}
@@ -37,7 +38,12 @@ view ScrapScreen() at "/scrap" in Shell {
   }
 }
 
-view RackTable(racked: List<Racked>) {
+view RackTable(racked: List<Racked>, is_lead: Bool) {
+  // Only the lead changes this. A return stays in it if it stops being cleared, so that the server
+  // refuses and names it, and she doesn't take it to have been scrapped.
+  var selected = Set<Text>()
+  var confirming: List<Text>? = none
+  live cleared = racked.filter(it => it.waits_on.is_empty()).map(it => it.number)
   live columns = [
     column("number", "Return"),
     column("model", "Model", cell_class: "wrap"),
@@ -49,11 +55,51 @@ view RackTable(racked: List<Racked>) {
   live table = data_table.table(racked, it => it.number, @columns)
 
   <div class="rack stack">
-    <h2>"On the rack"</h2>
+    <header class="row">
+      <h2>"On the rack"</h2>
+      if is_lead {
+        <button
+          class="small end"
+          disabled={@cleared.is_empty()}
+          on.click={@selected = Set.of(@cleared)}
+        >
+          "Select all cleared"
+        </button>
+        <button class="small" disabled={@selected.size == 0} on.click={@selected = Set()}>
+          "Select none"
+        </button>
+        <button
+          class="small danger"
+          disabled={@selected.size == 0}
+          on.click={@confirming = @selected.into_list().sorted()}
+        >
+          "Scrap {@selected.size} selected…"
+        </button>
+      }
+    </header>
     <data_table.Table table={@table} label="On the rack" empty="The rack is empty.">
       view cell(item, field) {
         match field {
-          "number" => <ReturnLink number={item.number}/>
+          "number" => <div class="pick">
+            if is_lead {
+              is_selected = @selected.has(item.number)
+              <input
+                type="checkbox"
+                aria-label="Select {item.number}"
+                data-never-store=""
+                disabled={not is_selected and not item.waits_on.is_empty()}
+                checked={is_selected}
+                on.change={
+                  if checked {
+                    _ = @selected.add(item.number)
+                  } else {
+                    _ = @selected.swap_remove(item.number)
+                  }
+                }
+              />
+            }
+            <ReturnLink number={item.number}/>
+          </div>
           "released_at" => "{locale.moment_date(item.released_at)}"
           "status" => if item.waits_on.is_empty() {
             <span class="badge success">"Cleared"</span>
@@ -69,6 +115,13 @@ view RackTable(racked: List<Racked>) {
       <data_table.Footer table={@table} label="Pages of the rack"/>
     }
   </div>
+  if @confirming is some(numbers) {
+    <ScrapDialog
+      numbers={numbers}
+      on.done={(@selected, @confirming) = (Set(), none)}
+      on.close={@confirming = none}
+    />
+  }
 }
 
 data Awaited { part: Listing, count: Int }
