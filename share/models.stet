@@ -37,6 +37,13 @@ pub fn named(models: [Model], typed: Str) -> Model? {
   if typed.is_blank() { none } else { find(models, typed) }
 }
 
+// Returns the models whose whole name is inside what was typed, as it often is on a label. A name
+// that's only dashes would be inside anything.
+pub fn inside(models: [Model], typed: Str) -> List<Model> {
+  label = key(typed)
+  models.filter(model => not key(model).is_empty() and label.contains(key(model)))
+}
+
 // Returns the model as `models` spells it.
 pub fn find(models: [Model], model: Str) -> Model? {
   wanted = key(model)
@@ -55,6 +62,8 @@ expect matching(examples, each("11 dyson", "dysonv11", "v-11")) == ["Dyson V11"]
 expect matching(examples, "switch") == ["Switch"]
 expect matching(examples, "dyson lite").is_empty() and matching(examples, " ") == examples
 expect matching(["-", "V11"], "").size == 2
+expect inside(examples, each("Dyson V11 Absolute", "the dýson-v 11")) == ["Dyson V11"]
+expect inside(examples, "V11 by Dyson").is_empty() and inside(["-"], "Roomba").is_empty()
 expect key("WH-1000 XM4") == key("wh1000xm4") and key("S21+") != key("S21")
 expect distinct([" Dyson V11 ", "Dyson V10", "dyson v-11"]) == ["Dyson V11", "Dyson V10"]
 expect removed(examples, ["switch", "dyson v-10", "Wii"]) == ["Dyson V11", "Switch Lite"]

@@ -162,6 +162,31 @@ test "part of a name finds a longer model's part, but doesn't fill that model in
   })
 }
 
+test "a search that matches no model offers those whose names are inside it, to choose from" {
+  play(() => {
+    tab = lead_with_stock().open_tab("/")
+    searches: List<(Text, List<Text>)> = [
+      ("Nintendo Switch Lite", ["Switch", "Switch Lite"]),
+      ("Roomba", []),
+      ("Dyson V11 Absolute", ["Dyson V11"]),
+    ]
+
+    for (search, offered) in searches {
+      tab.type("Model", search)
+      tab.press("enter")
+      expect tab.texts(css(".offers button")) == offered and tab.value("Model") == search
+      expect tab.count(css("tbody .code")) == 0
+    }
+
+    tab.click("Dyson V11")
+    expect column_of(tab, 1) == ["BA-01", "CH-01", "CH-02"] and tab.count(css(".offers")) == 0
+    for _ in 0..2 { tab.press("enter") }
+    expect tab.value("Its model") == "Dyson V11"
+    tab.visit("/?model=switch lite")
+    expect tab.count(css(".offers")) == 0
+  })
+}
+
 test "as a model is typed, it's filled in exactly when the search is a whole name" {
   set_time_limit(2m)
   play(() => {

@@ -27,6 +27,7 @@ pub view Finder(parts: List<Listing>, edit search: Text, on.borrow: Text) {
   live wanted = models.matching(@known, @search)
   live is_partial =
     not @search.is_blank() and not @wanted.is_empty() and models.named(@known, @search) is none
+  live offered = if @wanted.is_empty() { models.inside(@known, @search) } else { [] }
   live wanted_keys = Set.of(@wanted.map(model => models.key(model)))
 
   // A part's own tag finds it too, for someone who has it in their hand.
@@ -50,6 +51,22 @@ pub view Finder(parts: List<Listing>, edit search: Text, on.borrow: Text) {
     <p class="muted" role="status">{summary(@found.size, @wanted, @search)}</p>
     if @is_partial {
       <p class="alert warning" role="status">"No model has exactly the name “{@search.trim()}”."</p>
+    }
+    if not @offered.is_empty() {
+      <p class="row offers">
+        "Is it one of these?"
+        for model in @offered {
+          <button
+            class="small"
+            on.click={
+              @search = model
+              Window.focus("model")
+            }
+          >
+            {model}
+          </button>
+        }
+      </p>
     }
     <data_table.Table table={@table} label="Known-good parts" empty="Try fewer words.">
       view cell(part, field) {
