@@ -31,6 +31,17 @@ test "a part's page has its checks and verdicts in order, and marks those that w
   })
 }
 
+test "a condemned or retired part's page says so beside its title" {
+  play(() => {
+    lee = lead_with_stock()
+    lee.send(checking(lee, "CH-01", :faulty))
+    lee.send(checking(lee, "CH-02", :retired))
+    titles =
+      ["CH-01", "CH-02", "CH-03"].flat_map(tag => words_in(lee.open_tab("/parts/{tag}"), "h1"))
+    expect titles == ["CH-01 Condemned", "CH-02 Retired", "CH-03"]
+  })
+}
+
 test "a lead takes back a part and clears a place, where a grader can only leave" {
   play(() => {
     (lee, ann, bo, cy) = (lead_with_stock(), joined("Ann"), joined("Bo"), joined("Cy"))

@@ -57,9 +57,15 @@ pub view NextCheck(part: Listing) {
   if part.check_due is some(due) {
     day = locale.moment_date(due, :month_and_day)
     if is_due(part, @now) { <span class="badge warning">"Due since {day}"</span> } else { "{day}" }
-  } else if part.standing.condition is :faulty {
-    <span class="badge danger">"Condemned"</span>
   } else {
-    <span class="badge">"Retired"</span>
+    <OutOfUseBadge part={part}/>
+  }
+}
+
+pub view OutOfUseBadge(part: Listing) {
+  match part.standing.condition {
+    :good => {}
+    :faulty => <span class="badge danger">"Condemned"</span>
+    :retired => <span class="badge">"Retired"</span>
   }
 }

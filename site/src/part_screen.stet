@@ -10,7 +10,7 @@ import ../../src/lending
 import ../../src/verdicts
 import ./check_dialog { CheckDialog }
 import ./part_forms { EditPartDialog }
-import ./part_health { FailRate, NextCheck }
+import ./part_health { FailRate, NextCheck, OutOfUseBadge }
 import ./pieces { KindLabel, ReturnLink, ordinal }
 import ./shell { Shell }
 import ./timeline { Happening, VerdictHappening }
@@ -22,7 +22,9 @@ view PartScreen(tag: Text) at "/parts/{tag}" in Shell {
 
   <title>{@part.tag}</title>
   <header>
-    <hgroup><h1>{@part.tag}</h1><p>{@part.details.name}</p></hgroup>
+    <hgroup>
+      <h1>"{@part.tag} " <OutOfUseBadge part={@part}/></h1><p>{@part.details.name}</p>
+    </hgroup>
     if @me.is_lead { <div class="row"><LeadButtons part={@part}/></div> }
   </header>
   <dl class="facts">
