@@ -38,6 +38,7 @@ pub type Step =
   | discard(number: Int)
   | move(number: Int, to: Person)
   | waive(number: Int, verdict: Int)
+  | scrap(numbers: List<Int>)
 
 pub type Entry = good_check | verdict(number: Int, position: Int, grade: Grade)
 
@@ -60,6 +61,7 @@ pub data ModelReturn {
   grader: Person,
   verdicts: List<ModelVerdict> = [],
   released_by: Person? = none,
+  is_scrapped: Bool = false,
 }
 
 pub data Model { parts: List<ModelPart> = [], returns: Map<Int, ModelReturn> = Map() }
@@ -87,7 +89,13 @@ pub fn Model.waits_on(self, number: Int) -> List<Text> {
     .map(part => part.tag)
 }
 
-pub fn ModelReturn.is_on_rack(self) -> Bool { @released_by is not none and @outcome() is :failed }
+pub fn ModelReturn.is_on_rack(self) -> Bool {
+  @released_by is not none and @outcome() is :failed and not @is_scrapped
+}
+
+pub fn Model.is_cleared(self, number: Int) -> Bool {
+  @returns.get(number) is some(item) and item.is_on_rack() and @waits_on(number).is_empty()
+}
 
 // The verdicts since the part's last good check, newest first.
 pub fn ModelPart.unchecked(self) -> List<(Int, Int, Grade)> {
@@ -113,6 +121,7 @@ pub fn Model.apply(edit self, who: Person, step: Step, now: Moment) -> Bool {
     :discard(number) => @may_manage(who, number) and @discard(number)
     :move(number, to) => who is :lee and @move(number, to)
     :waive(number, verdict) => who is :lee and @waive(number, verdict)
+    :scrap(numbers) => who is :lee and @scrap(numbers)
   }
 }
 
@@ -202,16 +211,19 @@ fn Model.check(edit self, index: Int, finding: Condition, now: Moment) -> Bool {
 fn Model.send_back(edit self, number: Int, position: Int) {
   edit item = @returns.get(number) else panic("a return with a verdict is kept")
   if item.verdicts[position].doubt is not none { return }
+  expect not item.is_scrapped
   item.released_by = none
   item.verdicts[position].doubt = :open
 }
 
-// The fails that a lead has to decide on before the part fits only `fits`, oldest first.
-pub fn Model.to_decide(self, index: Int, fits: [Product]) -> List<(Int, Int)> {
+// The fails that a lead has to decide on before the part fits only `fits`, oldest first. With
+// `of_scrapped`, it's those that she's only shown.
+pub fn Model.to_decide(self, index: Int, fits: [Product], of_scrapped: Bool = false) -> List<(Int, Int)> {
   var found = List<(Int, Int)>()
   for entry in @parts[index].diary {
     :verdict(number, position, :failed) = entry else continue
     item = @returns.get(number) else panic("a return with a verdict is kept")
+    if item.is_scrapped != of_scrapped { continue }
     is_removed = @parts[index].fits.has(item.product) and not fits.has(item.product)
     if is_removed and item.verdicts[position].doubt is none { found.push((number, position)) }
   }
@@ -244,6 +256,7 @@ fn Model.release(edit self, who: Person, number: Int) -> Bool {
 
 fn Model.reopen(edit self, number: Int) -> Bool {
   edit item = @returns.get(number) else return false
+  if item.is_scrapped { return false }
   item.released_by = none
   true
 }
@@ -271,5 +284,14 @@ fn Model.waive(edit self, number: Int, position: Int) -> Bool {
   edit item = @returns.get(number) else return false
   if item.verdicts.get(position)?.doubt != :open { return false }
   item.verdicts[position].doubt = :waived
+  true
+}
+
+fn Model.scrap(edit self, numbers: [Int]) -> Bool {
+  if not numbers.all(number => @is_cleared(number)) { return false }
+  for number, edit item in @returns {
+    if numbers.has(number) { item.is_scrapped = true }
+  }
+
   true
 }

@@ -10,6 +10,7 @@ import ./lending
 import ./main { play }
 import ./people { invited }
 import ./plain_model { Model, ModelPart, ModelReturn, Person, Product, Sort, Step }
+import ./rack
 import ./release
 import ./retests
 import ./returns
@@ -102,7 +103,15 @@ fn Model.any_step(self, edit rng: Rng, number: Int) -> Step {
   doubted = usually(edit rng, @returns_where(it => not it.doubts().is_empty()), number)
   released = usually(edit rng, @returns_where(it => it.released_by is not none), number)
   untested = usually(edit rng, @returns_where(it => it.verdicts.is_empty()), waiting)
-  match rng.below(114) {
+  racked = @returns_where(it => it.is_on_rack())
+  cleared = usually(edit rng, racked.filter(it => @is_cleared(it)), released)
+  failed = usually(
+    edit rng,
+    @returns_where(it => it.released_by is none and it.outcome() is :failed),
+    number,
+  )
+  awaited = @parts_where(part => racked.any(it => @waits_on(it).has(part.tag)))
+  match rng.below(130) {
     0..=2 => :check(usually(edit rng, suspects, recent), :faulty)
     3..=6 => :check(one_of(edit rng, [good, retired]), :good)
     7..=9 => :check(good, :retired)
@@ -118,6 +127,9 @@ fn Model.any_step(self, edit rng: Rng, number: Int) -> Step {
     79..=84 => :borrow(good, one_of(edit rng, [doubted, waiting]), none)
     85..=88 => :refit(usually(edit rng, failed_v11, recent), [:v1], any_choice(edit rng))
     89..=94 => :borrow(lent, number, :v11)
+    95..=100 => :release(failed)
+    101..=104 => :check(usually(edit rng, awaited, recent), :good)
+    105..=110 => :scrap([cleared, one_of(edit rng, [cleared, usually(edit rng, racked, number)])])
     else => :borrow(good, number, one_of<Product?>(edit rng, [none, :v1, :v11, :v11, :v11, :v11]))
   }
 }
@@ -127,7 +139,7 @@ fn Model.owner_of(self, step: Step) -> Person? {
   number = match step {
     :borrow(_, it, _) | :leave_queue(_, it) | :release(it) | :reopen(it) | :discard(it) => it
     :hand_back(index, _) => try @parts[index].loan
-    :check(..) | :refit(..) | :move(..) | :waive(..) => return :lee
+    :check(..) | :refit(..) | :move(..) | :waive(..) | :scrap(_) => return :lee
   }
 
   @returns.get(number)?.grader
@@ -166,7 +178,9 @@ fn Shift.post(self, who: Person, step: Step) -> Reply {
       shown =
         @model.to_decide(index, fits).map(((number, position)) => @verdict_id(number, position))
       fate = sends_back.map(it => if it { Fate.sent_back } else { Fate.left_standing })
-      client.post_call(Server.stock.update(@tag(index), change, shown, fate))
+      scrapped = @model.to_decide(index, fits, of_scrapped: true)
+        .map(((number, position)) => @verdict_id(number, position))
+      client.post_call(Server.stock.update(@tag(index), change, shown, fate, scrapped))
     }
     :release(number) => {
       outcome = @model.returns.get(number)?.outcome() else :untested
@@ -180,6 +194,7 @@ fn Shift.post(self, who: Person, step: Step) -> Reply {
       id = if has_verdict { @verdict_id(number, position) } else { "none" }
       client.post_call(Server.retests.waive(id, "Scrapped"))
     }
+    :scrap(numbers) => client.post_call(Server.rack.scrap(numbers.map(it => "R-{it}")))
   }
 }
 
@@ -197,6 +212,7 @@ table kind_of(step: Step) -> Str {
   :discard(_)         => "discard"
   :move(..)           => "move"
   :waive(..)          => "waive"
+  :scrap(_)           => "scrap"
 }
 
 fn Shift.take_step(edit self, edit rng: Rng, number: Int) {
@@ -214,6 +230,12 @@ fn Shift.take_step(edit self, edit rng: Rng, number: Int) {
       and step is :refit(index, fits, some(true))
       and not @model.to_decide(index, fits).is_empty() {
     _ = @tried.add("an edit sends back")
+  }
+
+  if who is :lee
+      and step is :refit(index, fits, some(true))
+      and not @model.to_decide(index, fits, of_scrapped: true).is_empty() {
+    _ = @tried.add("an edit finds a scrapped return")
   }
 
   began = now()
@@ -263,6 +285,20 @@ fn Shift.compare_benches(self) {
   }
 }
 
+fn Shift.compare_rack(self) {
+  shown = @lead().send(Server.rack.list())
+  racked = @model.returns_where(it => it.is_on_rack())
+  expect shown.map(it => (it.number, it.waits_on)).sorted()
+    == racked.map(number => ("R-{number}", @model.waits_on(number))).sorted()
+  expect shown.map(it => it.released_at) == shown.map(it => it.released_at).sorted()
+  for part in @model.parts {
+    if part.condition is :faulty { continue }
+    stakes = @lead().send(Server.rack.stakes(part.tag))
+    expect stakes.waiting == racked.count(number => @model.waits_on(number).has(part.tag))
+    expect stakes.would_clear == racked.count(number => @model.waits_on(number) == [part.tag])
+  }
+}
+
 fn Shift.compare_stories(self) {
   expect @lead().send(Server.returns.list("")).size == @model.returns.size
   for number, item in @model.returns {
@@ -274,6 +310,7 @@ fn Shift.compare_stories(self) {
     expect story.summary.waits_on == waits_on
     expect (story.summary.status is :quarantined) == not waits_on.is_empty()
     expect (story.summary.status is :cleared) == (item.is_on_rack() and waits_on.is_empty())
+    expect (story.summary.status is :scrapped) == item.is_scrapped
     expect story.steps.size == item.verdicts.size
     for position, verdict in item.verdicts {
       entry = story.steps[position].entry
@@ -289,11 +326,14 @@ fn Shift.compare_stories(self) {
 // Unless all of these come up, the shift has tried too little.
 fn expected_steps() -> List<Text> {
   shared: List<Text> = ["leave", "hand back", "release", "reopen", "discard"]
-  all = shared + ["borrow", "verdict", "approve", "retire", "condemn", "edit", "move", "waive"]
+  all = shared
+    + ["borrow", "verdict", "approve", "retire", "condemn", "edit", "move", "waive", "scrap"]
   all.flat_map(kind => ["owner does {kind}", "other can't {kind}"])
     + shared.map(kind => "other does {kind}")
-    + ["an edit sends back"]
-    + ["borrow", "approve", "retire", "release", "discard", "move"].map(it => "owner can't {it}")
+    + ["an edit sends back", "an edit finds a scrapped return"]
+    + ["borrow", "approve", "retire", "release", "discard", "move", "scrap"].map(
+      it => "owner can't {it}"
+    )
 }
 
 // The sorts of part that a shift adds, in turn.
@@ -307,7 +347,7 @@ test "through a long shift, the server does just what a plain model does" with s
   var rng = random.new(seed)
   play(() => {
     var shift = Shift.new(), most_doubts = 0
-    for step in 0..900 {
+    for step in 0..1000 {
       while shift.model.parts.count(it => it.condition is :good) < 3 {
         shift.add_part(sorts[shift.model.parts.size % sorts.size], any_fits(edit rng))
       }
@@ -322,6 +362,7 @@ test "through a long shift, the server does just what a plain model does" with s
       if step % 4 == 3 {
         shift.compare_parts()
         shift.compare_benches()
+        shift.compare_rack()
       }
 
       if step % 100 == 99 { shift.compare_stories() }
