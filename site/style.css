@@ -45,7 +45,7 @@ dialog.task form > :is(p, ul) { margin: 0 }
 .findings label { flex: auto; padding: .6rem .7rem; border: 1px solid var(--border); border-radius: var(--radius); cursor: pointer }
 .findings label:has(:checked) { border-color: var(--primary); background: var(--selected) }
 .suspects { max-height: 14rem; overflow: auto }
-.scrapped :is(h3, ul) { margin: 0; font-size: 1rem }
+.scrapped :is(h3, ul) { margin: 0; font-size: inherit }
 
 /* Finding a part */
 .bench { display: grid; grid-template-columns: minmax(0, 1fr) 21rem; gap: 1.5rem; align-items: start }
@@ -101,7 +101,8 @@ h1 .badge { vertical-align: middle; letter-spacing: 0 }
 .happening .recall { width: fit-content; margin-block: .3rem; padding: .35rem .6rem; border: 1px solid var(--border); border-radius: var(--radius); background: var(--card) }
 
 /* The scrap rack */
-.scrap :is(h2, p) { margin: 0 }
+.scrap :is(h2, p) { margin: 0; max-width: none }
+.scrap h2 { line-height: 1.6rem }
 .scan { height: 2.75rem }
 .scan input, .answer .alert { font-size: 1.1rem }
 .answer { min-height: 3.25rem; overflow-wrap: anywhere }

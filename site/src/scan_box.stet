@@ -27,7 +27,7 @@ pub view ScanBox() {
     <input
       id="scan"
       aria-label="Return number"
-      placeholder="Scan a return, or type its number and press Enter"
+      placeholder="Scan, or type a number and Enter"
       autocomplete="off"
       autofocus
       value={edit @typed}
