@@ -74,7 +74,7 @@ There are none.
 - Whoever releases a failed return is told to put it on the scrap rack. If that wasn't its grader, her bench tells her too, for as long as it's on the rack.
 - A return that was released before there was a rack stays off it, and can't be scrapped, unless it's released as failed again.
 - The Scrap screen lists the whole rack, longest there first, going by each return's latest release. It lists the parts to check by how many returns wait on each, and then by tag.
-- Whatever is typed or scanned on the Scrap screen goes to its number box, and Enter then says whether that return may be scrapped, or why not. Space or Enter by itself still works the button or checkbox that has the focus.
+- Whatever is typed or scanned on the Scrap screen goes to its number box, and Enter then says whether that return may be scrapped, or why not. So the shortcuts that begin with G don't work there. Space or Enter by itself still works the button or checkbox that has the focus.
 - A selected return stays selected if it stops being cleared, so that scrapping is refused and names it. One that was reopened, and has been released and cleared again by the time of the confirmation, is scrapped.
 - A part's check dialog says how many returns a good check would clear, and how many retiring it would leave quarantined.
 - The sample stock can only be loaded into an empty catalog.

@@ -218,7 +218,12 @@ fn Model.send_back(edit self, number: Int, position: Int) {
 
 // The fails that a lead has to decide on before the part fits only `fits`, oldest first. With
 // `of_scrapped`, it's those that she's only shown.
-pub fn Model.to_decide(self, index: Int, fits: [Product], of_scrapped: Bool = false) -> List<(Int, Int)> {
+pub fn Model.to_decide(
+  self,
+  index: Int,
+  fits: [Product],
+  of_scrapped: Bool = false,
+) -> List<(Int, Int)> {
   var found = List<(Int, Int)>()
   for entry in @parts[index].diary {
     :verdict(number, position, :failed) = entry else continue

@@ -2,12 +2,6 @@
 import icons { Icon }
 import ../../share/labels { tidy_code }
 import ../../src/returns { Summary }
-import ./keys { is_typed }
-
-// A scan is answered wherever the focus was, and its Enter can't press a button there.
-pub fn send_typing_to_scan_box(event: KeyEvent) {
-  if is_typed(event) and not event.in_text_field { Window.focus("scan") }
-}
 
 data Scan { number: Text, at: Moment }
 

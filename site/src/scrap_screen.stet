@@ -7,7 +7,7 @@ import ../../src/catalog { Listing }
 import ../../src/rack { Racked }
 import ./check_dialog { CheckDialog }
 import ./pieces { PartLink, PartLinks, ReturnLink, Whereabouts }
-import ./scan_box { ScanBox, send_typing_to_scan_box }
+import ./scan_box { ScanBox }
 import ./scrap_dialog { ScrapDialog }
 import ./shell { Shell }
 
@@ -18,7 +18,7 @@ view ScrapScreen() at "/scrap" in Shell {
   var checking_tag: Text? = none
 
   <title>"Scrap"</title>
-  <div class="scrap stack" on.keydown={send_typing_to_scan_box(event)}>
+  <div class="scrap stack">
     <hgroup>
       <h1>"Scrap"</h1>
       <p>"A failed return stays on the rack until each part that it failed with passes a check."</p>

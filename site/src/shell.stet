@@ -5,7 +5,7 @@ import router
 import widgets/shortcuts
 import ../../src/account
 import ../../src/recalls
-import ./keys { AppKey, HelpDialog, app_commands }
+import ./keys { AppKey, HelpDialog, app_commands, is_typed }
 import ./layout { Layout }
 
 pub view Shell(children: view()) in Layout {
@@ -26,10 +26,20 @@ pub view Shell(children: view()) in Layout {
     }
   }
 
+  // On the Scrap screen a scan goes to its box wherever the focus was, so its Enter can't press a
+  // button. The shortcuts would take the G from GR-1, and the answer would be about R-1.
+  fn hear(event: KeyEvent) {
+    if @section == "scrap" and is_typed(event) and event.key != "?" {
+      if not event.in_text_field { Window.focus("scan") }
+    } else if @listener.press(event, app_commands) is some(key) {
+      run(key)
+    }
+  }
+
   // The other benches' changes show as they happen.
   task live { await Server.follow_changes() }
 
-  <div class="shell" on.keydown={if @listener.press(event, app_commands) is some(key) { run(key) }}>
+  <div class="shell" on.keydown={hear(event)}>
     <header>
       <a class="brand" href="/"><Icon name={icons.plug_zap}/>"Test Parts"</a>
       <nav>
