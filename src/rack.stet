@@ -17,6 +17,12 @@ pub spec fn is_in_doubt(db: State, id: Text) -> Bool {
     and not (db.parts.row(verdict.tag) is some(part) and part.round > verdict.round)
 }
 
+pub spec fn has_none_in_doubt(db: State, number: Str) -> Bool {
+  every id: Text {
+    not (db.verdicts.row(id)?.return_number == number and is_in_doubt(db, id))
+  }
+}
+
 // The tags of the parts that a return on the rack waits on, in order. It's cleared if there are
 // none.
 pub fn waits_on(db: State, number: Str) -> List<Text> {
@@ -29,8 +35,19 @@ pub fn waits_on(db: State, number: Str) -> List<Text> {
     }
   }
 
+  claim result.is_empty() == has_none_in_doubt(db, number)
+
   var tags = List<Text>()
-  for id in db.verdicts.all_with_key(it => it.return_number, number).keys() {
+  ids = db.verdicts.all_with_key(it => it.return_number, number).keys()
+  for done, id in ids {
+    invariant every tag: Text {
+      tags.has(tag) == any earlier in ids[..done] {
+        db.verdicts.row(earlier)?.tag == tag and is_in_doubt(db, earlier)
+      }
+    }
+
+    invariant tags.is_empty() == every earlier in ids[..done] { not is_in_doubt(db, earlier) }
+
     verdict = db.verdicts.get(id) else panic("the index has just listed it")
     if verdict.grade is :passed or db.retests.has(id) { continue }
     part = db.parts.get(verdict.tag) else panic("a part is never removed")
@@ -81,9 +98,7 @@ export query stakes(_: User, db: State, tag: Text) -> Stakes {
 }
 
 spec fn is_cleared(db: State, number: Text) -> Bool {
-  db.returns.row(number)?.disposal == :on_rack and every id: Text {
-    not (db.verdicts.row(id)?.return_number == number and is_in_doubt(db, id))
-  }
+  db.returns.row(number)?.disposal == :on_rack and has_none_in_doubt(db, number)
 }
 
 // A return on the rack has a verdict, so its number can't have passed to another since it was
@@ -106,6 +121,14 @@ export mutation scrap(edit db: State, edit tx: Tx, numbers: List<Text>) {
     }
   }
 
+  // State.invariants asks this of each released return that changes.
+  claim if succeeds {
+    every number in numbers {
+      db.loans.count_by(it => it.return_number, number) == 0
+        and db.retests.count_by(it => it.open_for, number) == 0
+    }
+  }
+
   Actor.of(tx).check_is_lead("scrap a return")
   refused = numbers.filter(number => not may_scrap(db, number))
   if not refused.is_empty() {
@@ -117,6 +140,11 @@ export mutation scrap(edit db: State, edit tx: Tx, numbers: List<Text>) {
 
   for number in numbers {
     item = db.returns.get(number) else panic("it's on the rack")
+    if db.loans.count_by(it => it.return_number, number) > 0
+        or db.retests.count_by(it => it.open_for, number) > 0 {
+      panic("no released return has a loan or an open retest")
+    }
+
     db.returns.put(number, Return { ..item, disposal: :scrapped(Stamp.of(tx)) })
   }
 }

@@ -2,6 +2,7 @@
 // after it, and `State.rules` refuses the change unless all of them are true.
 import ../share/models
 import ./access { Actor }
+import ./rack
 import ./rows { Booking, Retest, Return, Stamp }
 import ./state { State }
 import ./verdicts
@@ -453,6 +454,8 @@ pub fn only_cleared_returns_are_scrapped(
 
 // The code goes by `rack.waits_on`. This doesn't, so that a slip there can't change the rule too.
 fn has_no_fail_in_doubt(db: State, number: Str) -> Bool {
+  claim result == rack.has_none_in_doubt(db, number)
+
   db.verdicts.all_with_key(it => it.return_number, number).keys().all(id => {
     verdict = db.verdicts.get(id) else return true
     verdict.grade is :passed
@@ -474,4 +477,29 @@ pub fn scrapped_returns_are_fixed(before: State, after: State) -> Bool {
       it => it.return_number,
       number => not after.is_scrapped(number),
     )
+}
+
+// What's true of every scrapped return: no condemnation could send it back, and no loan could bring
+// it a new verdict. The proof that it never changes rests on this.
+pub spec fn has_sound_scrap(db: State) -> Bool {
+  every id: Text {
+    if db.verdicts.row(id) is some(verdict) and db.is_scrapped(verdict.return_number) {
+      not rack.is_in_doubt(db, id)
+    }
+  }
+    and every tag: Text {
+      if db.loans.row(tag) is some(loan) { is_open(db, loan.return_number) }
+    }
+}
+
+pub proof fn new_state_has_sound_scrap() { claim has_sound_scrap(State {}) }
+
+// The same, for the rows that a server starts with.
+pub fn all_scrap_is_sound(db: State) -> Bool {
+  claim if result { has_sound_scrap(db) }
+
+  db.returns.all()
+      .keys()
+      .all(number => not db.is_scrapped(number) or has_no_fail_in_doubt(db, number))
+    and db.loans.all().values().all(loan => is_open(db, loan.return_number))
 }

@@ -492,3 +492,9 @@ test "a scrapped return never changes" {
 
   expect tested == rule
 }
+
+// The rules above would refuse this first, so this calls the function as a start does.
+test "what has been scrapped is sound to begin with" {
+  expect all_scrap_is_sound(with_hals(:scrapped(stamp), 0))
+  expect not all_scrap_is_sound(with_hals(:scrapped(stamp), 1))
+}

@@ -223,10 +223,13 @@ pub State is saved_state.Stored {
     is_final = rules.scrapped_returns_are_fixed(before, after)
     tx.guard_rule("a scrapped return never changes", is_final)
 
-    // No mutation can break the guards about queues, here or below. Only tests skip these proofs.
+    // No mutation can break the guards about queues or scrap, here or below. Only tests skip these
+    // proofs.
     if not tx.skips_proof {
       proved require if rules.has_sound_queues(before) { in_order }
       proved require if rules.has_sound_queues(before) { rules.has_sound_queues(after) }
+      proved require if rules.has_sound_scrap(before) { is_final }
+      proved require if rules.has_sound_scrap(before) { rules.has_sound_scrap(after) }
     }
   }
 
@@ -267,6 +270,15 @@ pub State is saved_state.Stored {
 
     proved require if rules.has_sound_queues(before) and checks.have_passed() {
       rules.has_sound_queues(after)
+    }
+
+    checks.guard_rule(
+      "what has been scrapped is sound to begin with",
+      before.returns.size() > 0 or rules.all_scrap_is_sound(after),
+    )
+
+    proved require if rules.has_sound_scrap(before) and checks.have_passed() {
+      rules.has_sound_scrap(after)
     }
   }
 }

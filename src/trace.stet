@@ -3,6 +3,7 @@
 import ../share/labels { Cause, Model }
 import ../share/models
 import ./rows { Retest, Return, Stamp }
+import ./rules
 import ./state { State }
 
 // What the trace has to find, in terms of the verdict itself and not of any index.
@@ -41,6 +42,14 @@ pub spec fn is_same_or_reopened(before: State, after: State, number: Text) -> Bo
 pub spec fn has_suspect(db: State, number: Text, tag: Str, round: Int) -> Bool {
   any id: Text {
     is_suspect(db, id, tag, round) and db.verdicts.row(id)?.return_number == number
+  }
+}
+
+pub proof fn no_suspect_is_scrapped(db: State, number: Text, tag: Text) {
+  claim if rules.has_sound_scrap(db)
+      and db.is_scrapped(number)
+      and db.parts.row(tag) is some(part) {
+    not has_suspect(db, number, tag, part.round)
   }
 }
 
