@@ -63,7 +63,7 @@ There are none.
 - A return can't be moved to another grader while it has a loan. Releasing, discarding or moving it gives up its places in queues.
 - A retest goes to whoever has the return now. There's one for each fail, and one new verdict ends all of a return's retests for that kind and use of part. After a retest or a waiver, the return has to be released again.
 - A fail that a lead let stand can still be sent back if its part is condemned, or if its model is put back and taken off again. A model that's only respelled in its case, accents, spaces or dashes hasn't been taken off.
-- An edit names each fail that it decides on, so the server's 2 MB limit on a request allows about 55,000 in one edit.
+- An edit names each fail that it shows, scrapped or not, so the server's 2 MB limit on a request allows about 55,000 in one edit. At least as many returns can be scrapped at once.
 - The retests of a grader who has left stay in her name until a lead moves those returns.
 - A cable or an accessory has a use, such as "Switch dock", in up to 80 characters. Uses are compared as models are, so one that's only dashes or characters that don't show is refused as blank. A sample, or a part from before there were uses, took its description as its use. Older verdicts count by those uses too, but no return or retest was reopened for that.
 - Adding a part counts as its first good check. Its tag, kind and use can't be changed, and it can't be deleted. A part that has been repaired is added under a new tag.

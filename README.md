@@ -2,6 +2,8 @@
 
 A lending catalog of known-good chargers, batteries and remotes, for testing returned goods. A grader types a model, borrows a part against the return's number, and records pass or fail when handing it back. When a lead finds a part faulty, every return that failed with it since its last good check goes back to its grader, before working goods are scrapped. A lead who takes a model off a part can send back that model's fails in the same way.
 
+A return that's released as failed goes on the scrap rack, and is quarantined until each part that it failed with has passed a check. The **Scrap** screen lists the rack and the parts to check, and says whether a scanned return may be scrapped. A lead scraps cleared returns there, and that's final.
+
 ## Starting it
     ADMIN_EMAIL=you@example.com ADMIN_PASSWORD='choose a long one' stet run --watch
 
@@ -9,7 +11,7 @@ That needs Node 22.15 or later. Open http://127.0.0.1:8081, sign in, and press *
 
 Nobody can join without an invitation. Admins give out roles, and can demote or disable each other. NOTES.md has the rules.
 
-**The search only knows the models in the catalog.** Part of a name finds the parts of every model that has it, and those may not fit: "Canon EOS R5" lists the R50's battery. The page then says that no model has exactly that name, and Borrow leaves the model for the grader to choose. It can't tell if she chooses the wrong one.
+**The search only knows the models in the catalog.** Part of a name finds the parts of every model that has it, and those may not fit: "Canon EOS R5" lists the R50's battery. The page then says that no model has exactly that name, and Borrow leaves the model for the grader to choose. It can't tell if she chooses the wrong one. A longer name, such as "Dyson V11 Absolute", lists nothing, and offers the models whose names are inside it.
 
 ## What's proved, and what's only tested
 `stet prove` shows that no call to the server can break these, even one that's added later, on the assumption that Stet's store works as it says. The server also checks them at every change, and no change may skip the proofs.
@@ -23,46 +25,52 @@ Nobody can join without an invitation. Admins give out roles, and can demote or 
 - Condemning a part opens a retest for every fail with it since its last good check, unless that fail has one already.
 - Only a fail is sent back, and once at most. Its retest gives a true cause: the part is condemned and has had no good check since, or that very change took the return's model off it.
 - A retest ends only with a new verdict on that return from a part of the same kind and use, or with a lead's waiver.
+- A return goes on the rack exactly when it's released as failed, and comes off only by being reopened, sent back or scrapped.
+- A return is scrapped only by a lead, in her name and at that time, and only while it's on the rack and each of its fails has been followed by a good check of that part, or sent back.
+- A scrapped return's record never changes, and it gets no new verdict or retest. No fail that a condemnation has to send back belongs to one.
 - Only a lead ends another grader's loan, or changes another grader's return.
 
 These are proved of today's calls, so a new call would need claims of its own.
-- A request for a part, a release, a check and a waiver are each accepted exactly when they should be. A grader can always hand back their own loan, with a verdict if the part is good and still fits.
+- A request for a part, a release, a check, a waiver and a scrapping are each accepted exactly when they should be. A grader can always hand back their own loan, with a verdict if the part is good and still fits.
 - A release is refused while there's a loan or a retest, and doesn't end one itself. The rules above would let a new call end a loan and release its return in one change.
 - A request gets the loan exactly when the part is free and it's that return's turn, and otherwise a place. Its reply says which, and it ends nobody else's loan or place.
 - A verdict is saved with the grade and the note that were given, and ends all of that return's retests for that kind and use of part.
 - Releasing or reopening a return doesn't change its grader. Neither those, nor moving or discarding it, changes another return or gives up another's place. Leaving a queue gives up just the place that was named.
 - A release, a move or a discard acts only on a return that was opened when the screen said. For a move or a discard, its grader and whether it's released have to be as shown too.
+- Scrapping takes exactly the returns that were named, or none, and changes nothing else.
+- The parts that a return waits on are exactly those with which it has a fail that was never sent back, and that have had no good check since.
 - The trace reopens only the returns that failed with the part, and leaves each with its grader.
-- An edit is saved only if it names exactly the fails, never sent back, of the models that it takes off, and says what to do with them if there are any. It sends back all of those or none, as the lead chose, and reopens no other return.
+- An edit is saved only if it names exactly the fails, never sent back, of the models that it takes off, with those of scrapped returns apart, and says what to do with the others if there are any. It sends back all of those others or none, as the lead chose, and reopens no other return.
 - Apart from that, editing a part changes only its details and its queue, where just the returns that it doesn't fit lose their places. Disabling someone gives up just their places, and a waiver changes only its own retest.
 - A return counts as failed exactly when its newest verdict with some kind and use of part is a fail.
 
 **Where the proofs stop.** These are only tested:
 - Which spellings are the same model, use or number. The proofs that a part fits, or stands in for another, take that as given.
-- That the fails which an edit names are those that its form listed, and that parts saved before there were uses get the right ones.
-- Fetching a return's verdicts in order, counting the fails that a lead is shown before a check, and working out when a check is due.
+- That the fails which an edit names are those that its form listed, and that the returns which a scrapping names are those that the lead selected. That a refusal names the right ones, and that a scan selects and scraps nothing.
+- That parts saved before there were uses get the right ones, and that returns released before there was a rack are off it.
+- Fetching a return's verdicts in order, counting the fails and the quarantined returns that a lead is shown before a check, and working out when a check is due.
 - That the other allowed actions succeed, and that a part's use and details are saved as they were typed.
 - Signing in, giving out roles, that a visitor is refused, and who sees email addresses. The proofs take the caller and their role from Stet's accounts.
 - The search, the model that Borrow fills in, the shortcuts, every query, and all that the screens show.
 
-**Checked only as it runs.** That only a lead changes someone else's name is checked at every change. The proofs are about changes, so a new release checks the rows that it finds: that loans, places and open retests belong to open returns, that loans and places are their grader's, and that no place is repeated. The proofs about queues rest on that check.
+**Checked only as it runs.** That only a lead changes someone else's name is checked at every change. The proofs are about changes, so a new release checks the rows that it finds: that loans, places and open retests belong to open returns, that loans and places are their grader's, that no place is repeated, and that no scrapped return still waits on a part. The proofs about queues, and that scrapping is final, rest on that check.
 
-The tests include stale screens, lost replies, crashes, and a start on data that was saved before parts had uses. A long random shift has three people take every kind of step, on their own returns and on each other's, and is compared with a plain model. Three races are tried in all 720 orders of their six calls, and shorter ones through the server in a sample of over a hundred runs each. The calls that change or show a queue are also tried on one of 100,000, to catch work that grows with the square of its length.
+The tests include stale screens, lost replies, crashes, and starts on data that was saved before parts had uses, and before there was a rack. A long random shift has three people take every kind of step, on their own returns and on each other's, and is compared with a plain model. Three races are tried in all 720 orders of their six calls, and shorter ones through the server in a sample of over a hundred runs each. The calls that change or show a queue are also tried on one of 100,000, to catch work that grows with the square of its length.
 
     stet prove --thorough
     stet test --thorough --scripts
 
 ## Finding your way
-- src/ is the server. Start with rows.stet and state.stet for the data, rules.stet for what every change obeys, access.stet for who may do what, and trace.stet for the trace.
+- src/ is the server. Start with rows.stet and state.stet for the data, rules.stet for what every change obeys, access.stet for who may do what, trace.stet for the trace, and rack.stet for the scrap rack.
 - site/src/ is the page, with a file for each screen. share/ has what both sides use.
 - After changing a saved type, run `stet accept`, and commit saved/.
 
-The page uses Stet's look, data table, dialogs, toasts, tooltips, combobox and shortcuts. It leaves out tabs, since each screen has its own address, and menus and the command palette, since there are few enough actions to show them all.
+The page uses Stet's look, data table, dialogs, toasts, tooltips, combobox and shortcuts. It leaves out tabs, since each screen has its own address, and menus and the command palette, since there are few enough actions to show them all. The rack has its own checkboxes in place of the data table's, since only cleared returns may be selected, and one that leaves the rack has to stay selected. Scrapping has its own dialog in place of `dialog.confirm`, so that a scan's Enter can't press its button.
 
 ## Putting it online
 Stet's pages are experimental, and `stet doc KNOWN.pages` lists their known bugs.
 
-Take a backup before you upgrade from a release whose parts had no uses, since that release can't start on this one's data.
+Take a backup before you upgrade from a release that had no scrap rack, since that release can't start on this one's data.
 
 For a hosting service, run `stet release --verify --target x86_64-linux-gnu` and then `stet deploy docker`, which adds a Dockerfile and out/backup. Ship everything in out/, and give it these settings. `stet doc DEPLOY BACKUPS` has the rest.
 - HOST=0.0.0.0 serves other machines, and PORT is 8080 by default. HOSTS lists the names that people call it by, separated by commas, such as notes.example.com or a router's nas.lan or nas.fritz.box. The server refuses any other, apart from an address or a local name such as localhost.
