@@ -1,7 +1,7 @@
 # Notes
 
 ## Open questions
-There are none.
+- **Should a grader who names a next return keep a part that others are waiting for?** The ticket doesn't mention queues, and nobody may jump one, so for now she doesn't. Her verdict is recorded, the next return takes a place in the queue, and she's told to shelve the part.
 
 ## Rules that must always hold
 ### Who may do what
@@ -13,7 +13,7 @@ There are none.
 
 ### Lending
 - A part is on loan to one return at a time. If two graders claim it at once, one gets the loan and the other a place in the queue.
-- Nobody jumps the queue, and those who wait keep their order.
+- Nobody jumps the queue, even by going on to a next return, and those who wait keep their order.
 - A loan or a place in a queue belongs to an open return and to that return's grader. A return has at most one place in each queue.
 - Nobody waits for a part that they could never pick up. If a lead takes a model off a part, that model's returns lose their places in its queue, and a grader who is disabled loses all of theirs.
 - A return keeps its model, and keeps its grader unless a lead moves it.
@@ -26,6 +26,8 @@ There are none.
 - A verdict is never changed or removed, so a retest keeps the earlier one visible.
 - A verdict is replaced only by a later one from a part of the same kind and use. Chargers, batteries and remotes have no use, and go by kind alone.
 - No verdict is recorded with a part that has been condemned, or that no longer fits the return's model.
+- When a grader names a next return, the verdict goes on the return that was just tested, once, and never on the next.
+- If that's refused, nothing changes: there's no verdict and no new return, and she still has her loan.
 - Typed or scanned letters, digits and dashes never start a verdict or a release, or move the focus to their buttons.
 
 ### Checks and retests
@@ -56,6 +58,10 @@ There are none.
 - Borrow fills in a model only when the search is its whole name, even if the part fits just one. Otherwise the grader chooses, unless the return already has its model.
 - A part that's handed back is held on its shelf for the first in its queue, until they pick it up or leave, or a lead removes them. A hold doesn't run out, and a queue has no limit.
 - A part can be handed back with no verdict, and a return can be released with none.
+- The dialog for a pass or a fail has an optional "Next return" box, one Tab from the note. With a number in it, one confirmation records the verdict and asks for the part for that return, at the bench of the loan that's ending. A box with only spaces is blank.
+- A next return that's new becomes hers, of the same model. Otherwise it has to be another of her own open returns of that model. A refusal is shown beside the box, and what she typed stays.
+- She keeps the part if nobody is waiting for it, or if the next return is first in its queue. Otherwise the next return joins the queue, even behind one of her own, and she's told its place and where to leave the part.
+- The next return then comes first on her bench, and the one just tested stays until she releases it. A next return that was already waiting, and still has to, moves neither in the queue nor on her bench.
 - A return's newest verdict with each kind and use of part is the one that counts, and it has failed if any of those is a fail.
 - F2 starts a pass, F4 starts a fail, and F8 goes to the first Release button, even from the search box. Enter then confirms. Typing on one of a return's buttons takes the focus off it, so that a scan's Enter doesn't press it.
 - A released return can be reopened, unless it has been scrapped. One with no verdict and no loan can be discarded, as when its number was mistyped.
