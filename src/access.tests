@@ -6,7 +6,8 @@ import ../share/labels { Kind }
 import ./account { joined, mailed_code, signed_in }
 import ./bench
 import ./floor {
-  borrowing, checking, discarding, grade_with, handing_back, listed, moving, put_on_rack, releasing,
+  borrowing, carrying_on, checking, discarding, grade_with, handing_back, listed, moving,
+  put_on_rack, releasing,
 }
 import ./lending
 import ./main { play }
@@ -74,6 +75,7 @@ test "a grader's work doesn't give away her email address" with scenarios {
     tag = fill_bench("hers", as_user("Ann").with_login(signing_in), admin)
     for n in 0..=3 {
       _ = bo.post_call(borrowing(tag, "{tag}-{n}"))
+      _ = bo.post_call(carrying_on(bo, "BO-ACCESSORY", :passed, "{tag}-{n}"))
       _ = bo.post_call(Server.release.reopen("{tag}-{n}"))
       expect bo.send(Server.returns.find("{tag}-{n}", Moment.epoch())) is not none
     }
@@ -163,6 +165,9 @@ fn use_every_route(name: Str, grader: TestClient, lead: TestClient) {
   grader.send(releasing(grader, "{tag}-0", :failed))
   grader.send(Server.release.reopen("{tag}-0"))
   lead.send(moving(lead, "{tag}-0", id_of(lead, name)))
+
+  _ = grader.send(borrowing("{tag}-ACCESSORY", "{name}-8"))
+  _ = grader.send(carrying_on(grader, "{tag}-ACCESSORY", :passed, "{name}-9"))
 
   put_on_rack(grader, "{tag}-7", ["{tag}-CABLE"])
   lead.send(checking(lead, "{tag}-CABLE", :good))

@@ -6,6 +6,7 @@ import ../share/labels { Condition, Grade, Model, Outcome }
 import ./catalog { Listing }
 import ./checks
 import ./lending { Placing }
+import ./next_return
 import ./people { invited }
 import ./release { Filing, Releasing }
 import ./returns
@@ -54,6 +55,24 @@ pub fn scan(tab: BrowserTab, text: Str) {
 pub fn handing_back(viewer: TestClient, tag: Str, grade: Grade?) -> ExportCall<()> {
   loan = listed(viewer, tag).loan else panic("it isn't on loan")
   Server.verdicts.hand_back(tag, loan.id, grade, "")
+}
+
+// Ends it with a verdict, and asks for the part for the next return.
+pub fn carrying_on(
+  viewer: TestClient,
+  tag: Str,
+  grade: Grade,
+  next: Str,
+  note: Str = "",
+) -> ExportCall<Placing> {
+  loan = listed(viewer, tag).loan else panic("it isn't on loan")
+  Server.next_return.carry_on(tag, loan.id, grade, note, next)
+}
+
+// Each of a return's verdicts as its grade, part and note, oldest first.
+pub fn verdicts_of(viewer: TestClient, number: Str) -> List<Text> {
+  steps = viewer.send(Server.returns.story(number)).steps
+  steps.map(it => Text("{it.entry.grade.name} {it.entry.tag} {it.entry.note}".trim()))
 }
 
 // Borrows a free part, and hands it straight back with a verdict.

@@ -8,6 +8,7 @@ import ./catalog
 import ./checks
 import ./history
 import ./lending
+import ./next_return
 import ./people
 import ./rack
 import ./recalls
@@ -34,6 +35,7 @@ pub fn add(edit router: backend.Router) {
   checks.add_routes(edit router)
   history.add_routes(edit router)
   lending.add_routes(edit router)
+  next_return.add_routes(edit router)
   people.add_routes(edit router)
   rack.add_routes(edit router)
   recalls.add_routes(edit router)

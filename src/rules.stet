@@ -90,8 +90,17 @@ pub fn used_parts_are_good(before: State, after: State) -> Bool {
 
 // ## Lending
 
+// A loan has to end before another begins. Both happen in one change only when its grader records a
+// verdict with the part, and goes on to another return at the same bench.
 pub fn loans_are_not_replaced(before: State, after: State) -> Bool {
-  after.loans.all_changes(before.loans, (_, old_loan, loan) => old_loan is none or loan is none)
+  after.loans.all_changes(before.loans, (tag, old_loan, new_loan) => {
+    was = old_loan else return true
+    loan = new_loan else return true
+    loan.grader_id == was.grader_id
+      and loan.bench == was.bench
+      and loan.return_number != was.return_number
+      and not after.verdicts.all_changes(before.verdicts, (_, _, verdict) => verdict?.tag != tag)
+  })
 }
 
 // A lead can end anyone's loan, but can't begin one for them.
@@ -331,7 +340,8 @@ fn is_open(db: State, number: Str) -> Bool {
 
 // ## Verdicts
 
-// A verdict ends its grader's own loan, and names that loan's return and part.
+// A verdict ends its grader's own loan, and names that loan's return and part. So it's never on the
+// return that has the part afterward.
 pub fn verdicts_are_own(before: State, after: State, actor: Actor) -> Bool {
   after.verdicts.all_changes(before.verdicts, (_, old_verdict, new_verdict) => {
     if old_verdict is not none { return true }
@@ -340,7 +350,7 @@ pub fn verdicts_are_own(before: State, after: State, actor: Actor) -> Bool {
     verdict.grader_id == actor.id
       and loan.grader_id == actor.id
       and loan.return_number == verdict.return_number
-      and not after.loans.has(verdict.tag)
+      and after.loans.get(verdict.tag)?.return_number != loan.return_number
   })
 }
 

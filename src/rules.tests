@@ -165,6 +165,26 @@ test "a part has one loan at a time" {
     == "a part has one loan at a time"
 }
 
+const anns_next = Booking { ..booking("ann"), id: "next", return_number: "next" }
+
+// Ann records these verdicts, and `loan` takes the place of hers of CH-1. Her next return is new.
+fn carry_on(loan: Booking, verdicts: [Verdict]) -> Text {
+  broken_by("ann", db => {
+    db.returns.put("next", return_of("ann"))
+    db.loans.put("CH-1", loan)
+    for index, verdict in verdicts { db.verdicts.put("new-{index}", verdict) }
+  })
+}
+
+test "a loan gives way only to its grader's next return, at her bench, and after a verdict" {
+  (rule, anns) = ("a part has one loan at a time", fail_by("ann", "CH-1"))
+  expect carry_on(anns_next, [copy anns]) == ""
+  expect carry_on(anns_next, []) == rule and carry_on(anns_next, [fail_by("ann", "CH-3")]) == rule
+  expect carry_on(Booking { ..anns_next, return_number: "ann" }, [copy anns]) == rule
+  expect carry_on(Booking { ..anns_next, grader_id: "bo" }, [copy anns]) == rule
+  expect carry_on(Booking { ..anns_next, bench: 2 }, [copy anns]) == rule
+}
+
 test "graders borrow for their own returns" {
   rule = "graders borrow for their own returns"
   expect broken_by("bo", db => db.loans.put("CH-3", booking("bo"))) == ""
@@ -340,6 +360,7 @@ test "graders record their own verdicts" {
   expect record("ann", Verdict { ..anns, return_number: "bo" }) == rule
   expect record("ann", fail_by("ann", "CH-3")) == rule
   expect broken_by("ann", db => db.verdicts.put("v2", anns)) == rule
+  expect carry_on(anns_next, [Verdict { ..anns, return_number: "next" }]) == rule
 }
 
 test "a verdict is from a part that fits" {
