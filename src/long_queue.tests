@@ -5,7 +5,8 @@ import server/backend
 import server/saved_state { Tx }
 import ./bench
 import ./catalog
-import ./lending
+import ./lending { Placing }
+import ./next_return
 import ./release { Releasing }
 import ./returns
 import ./roles { Role }
@@ -74,6 +75,18 @@ test "each change to a long queue is quick" {
     :edit_part => length
     else => length - 1
   }
+}
+
+test "going on to a next return is quick, whether it's first in a long queue or joins it" {
+  (next, placing) = each(("R-0", Placing.lent), ("NEW", Placing.queued(length + 1)))
+  var before = with_long_queue()
+  before.returns.put("TESTED", Return { model: "V11", grader_id: "ann", opened_at: start })
+  loan = Booking { id: "loan", return_number: "TESTED", grader_id: "ann", bench: 1, since: start }
+  before.loans.put("CH-1", loan)
+  var after = copy before, tx = saved_state.fake_tx("ann", start, Role.grader.rank())
+  expect next_return.carry_on(edit after, edit tx, "CH-1", "loan", :passed, "", next) == placing
+  saved_state.run_rules(before, after, edit tx)
+  expect tx.broken_rule is none
 }
 
 test "each query that shows a long queue is quick" {

@@ -1,10 +1,11 @@
+import tasks
 import server/scenarios { TestClient, kill, start }
 import ./account { joined }
 import ./bench
 import ./catalog
 import ./floor {
-  borrowing, carrying_on, checking, grade_with, handing_back, lead_with_stock, listed, put_on_rack,
-  refit, releasing, verdicts_of, waiting_for,
+  any_head_start, borrowing, carrying_on, checking, grade_with, handing_back, lead_with_stock,
+  listed, put_on_rack, refit, releasing, verdicts_of, waiting_for,
 }
 import ./main { play }
 import ./rack
@@ -134,5 +135,44 @@ test "the next return takes its turn in the part's queue" {
     expect listed(lee, "CH-01").loan?.return_number == lent_to
     expect waiting_for(lee, "CH-01").join(" ") == waiting
     expect verdicts_of(lee, "R-1") == ["passed CH-01"] and verdicts_of(lee, next) == []
+  })
+}
+
+test "when two screens go on from one loan as Bo asks for the part, there's one verdict and one loan" {
+  play(() => {
+    (lee, ann, bo) = (lead_with_stock(), joined("Ann"), joined("Bo"))
+    _ = ann.send(borrowing("CH-01", "R-1"))
+    requests = [
+      carrying_on(ann, "CH-01", :passed, "R-2"),
+      carrying_on(ann, "CH-01", :passed, "R-3"),
+      borrowing("CH-01", "R-4"),
+    ]
+
+    head_start = any_head_start(3)
+    simulate(only: [], () => {
+      placings = tasks.map_index(3, i => {
+        head_start.hold_back(i)
+        some((if i < 2 { ann } else { bo }).send(requests[i])) catch e {
+          expect e.message.starts_with("That loan has already ended")
+          none
+        }
+      })
+
+      expect placings[..2].count(it => it is none) == 1 and placings[2] == some(:queued(1))
+      (next, placing) = if placings[0] is none {
+        ("R-3", placings[1])
+      } else {
+        ("R-2", placings[0])
+      }
+
+      expect verdicts_of(lee, "R-1") == ["passed CH-01"] and verdicts_of(lee, next) == []
+      expect lee.send(Server.returns.list("")).size == 3
+      (lent_to, waiting) = (listed(lee, "CH-01").loan?.return_number, waiting_for(lee, "CH-01"))
+      if placing == some(:lent) {
+        expect lent_to == next and waiting == ["R-4"]
+      } else {
+        expect placing == some(:queued(2)) and lent_to is none and waiting == ["R-4", next]
+      }
+    })
   })
 }

@@ -31,6 +31,7 @@ pub type Step =
   | borrow(part: Int, number: Int, product: Product?)
   | leave_queue(part: Int, number: Int)
   | hand_back(part: Int, grade: Grade?)
+  | carry_on(part: Int, grade: Grade, next: Int)
   | check(part: Int, finding: Condition)
   | refit(part: Int, fits: List<Product>, sends_back: Bool?)
   | release(number: Int)
@@ -114,6 +115,7 @@ pub fn Model.apply(edit self, who: Person, step: Step, now: Moment) -> Bool {
     :borrow(part, number, product) => @borrow(who, part, number, product)
     :leave_queue(part, number) => @leave_queue(who, part, number)
     :hand_back(part, grade) => @hand_back(who, part, grade)
+    :carry_on(part, grade, next) => @carry_on(who, part, grade, next)
     :check(part, finding) => who is :lee and @check(part, finding, now)
     :refit(part, fits, sends_back) => who is :lee and @refit(part, fits, sends_back)
     :release(number) => @may_manage(who, number) and @release(who, number)
@@ -182,6 +184,17 @@ fn Model.hand_back(edit self, who: Person, index: Int, grade: Grade?) -> Bool {
   }
 
   part.loan = none
+  true
+}
+
+// A verdict, and then a request for the same part for another return of that model, or neither.
+fn Model.carry_on(edit self, who: Person, index: Int, grade: Grade, next: Int) -> Bool {
+  tested = copy (@parts[index].loan else return false)
+  product = @returns.get(tested)?.product
+  var after = copy self
+  if next == tested or not after.hand_back(who, index, grade) { return false }
+  if not after.borrow(who, index, next, product) { return false }
+  self = after
   true
 }
 

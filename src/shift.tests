@@ -8,6 +8,7 @@ import ./catalog
 import ./floor { checking, discarding, listed, moving, releasing }
 import ./lending
 import ./main { play }
+import ./next_return
 import ./people { invited }
 import ./plain_model { Model, ModelPart, ModelReturn, Person, Product, Sort, Step }
 import ./rack
@@ -111,7 +112,9 @@ fn Model.any_step(self, edit rng: Rng, number: Int) -> Step {
     number,
   )
   awaited = @parts_where(part => racked.any(it => @waits_on(it).has(part.tag)))
-  match rng.below(130) {
+  scrapped_v11 = @parts_where(_ => true)
+    .filter(index => not @to_decide(index, [:v1], of_scrapped: true).is_empty())
+  match rng.below(144) {
     0..=2 => :check(usually(edit rng, suspects, recent), :faulty)
     3..=6 => :check(one_of(edit rng, [good, retired]), :good)
     7..=9 => :check(good, :retired)
@@ -130,6 +133,11 @@ fn Model.any_step(self, edit rng: Rng, number: Int) -> Step {
     95..=100 => :release(failed)
     101..=104 => :check(usually(edit rng, awaited, recent), :good)
     105..=110 => :scrap([cleared, one_of(edit rng, [cleared, usually(edit rng, racked, number)])])
+    111..=122 => {
+      next = one_of(edit rng, [number, number, doubted, @parts[lent].queue.first() else number])
+      :carry_on(lent, one_of(edit rng, Grade.all), next)
+    }
+    123..=124 => :refit(usually(edit rng, scrapped_v11, recent), [:v1], true)
     else => :borrow(good, number, one_of<Product?>(edit rng, [none, :v1, :v11, :v11, :v11, :v11]))
   }
 }
@@ -138,7 +146,7 @@ fn Model.any_step(self, edit rng: Rng, number: Int) -> Step {
 fn Model.owner_of(self, step: Step) -> Person? {
   number = match step {
     :borrow(_, it, _) | :leave_queue(_, it) | :release(it) | :reopen(it) | :discard(it) => it
-    :hand_back(index, _) => try @parts[index].loan
+    :hand_back(index, _) | :carry_on(index, _, _) => try @parts[index].loan
     :check(..) | :refit(..) | :move(..) | :waive(..) | :scrap(_) => return :lee
   }
 
@@ -172,6 +180,10 @@ fn Shift.post(self, who: Person, step: Step) -> Reply {
       loan_id = listed(client, @tag(index)).loan?.id else "none"
       client.post_call(Server.verdicts.hand_back(@tag(index), loan_id, grade, ""))
     }
+    :carry_on(index, grade, next) => {
+      loan_id = listed(client, @tag(index)).loan?.id else "none"
+      client.post_call(Server.next_return.carry_on(@tag(index), loan_id, grade, "", "r-{next}"))
+    }
     :check(index, finding) => client.post_call(checking(client, @tag(index), finding))
     :refit(index, fits, sends_back) => {
       change = Edit.of(details_for(@model.parts[index].fits), details_for(fits))
@@ -203,6 +215,7 @@ table kind_of(step: Step) -> Str {
   :leave_queue(..)    => "leave"
   :hand_back(_, none) => "hand back"
   :hand_back(..)      => "verdict"
+  :carry_on(..)       => "carry on"
   :check(_, :good)    => "approve"
   :check(_, :retired) => "retire"
   :check(_, :faulty)  => "condemn"
@@ -242,6 +255,12 @@ fn Shift.take_step(edit self, edit rng: Rng, number: Int) {
   status = @post(who, step).status()
   is_accepted = @model.apply(who, step, began)
   expect status < 500 and (status < 300) == is_accepted
+  if is_accepted and step is :carry_on(index, _, next) {
+    _ = @tried.add(
+      if @model.parts[index].loan == next { "a part is kept" } else { "a next return queues" }
+    )
+  }
+
   verb = if is_accepted { "does" } else { "can't" }
   _ = @tried.add("{if who == owner { "owner" } else { "other" }} {verb} {kind_of(step)}")
 }
@@ -330,6 +349,7 @@ fn expected_steps() -> List<Text> {
     + ["borrow", "verdict", "approve", "retire", "condemn", "edit", "move", "waive", "scrap"]
   all.flat_map(kind => ["owner does {kind}", "other can't {kind}"])
     + shared.map(kind => "other does {kind}")
+    + ["a part is kept", "a next return queues", "owner can't carry on", "other can't carry on"]
     + ["an edit sends back", "an edit finds a scrapped return"]
     + ["borrow", "approve", "retire", "release", "discard", "move", "scrap"].map(
       it => "owner can't {it}"
