@@ -52,12 +52,25 @@ pub data Workbench { number: Bench?, jobs: List<Job>, to_rack: List<Text> }
 export query mine(user: User, db: State) -> Workbench {
   own = db.returns.all_with_key(it => it.open_with, user.id)
   places = Places.of(db)
-  jobs = own.map(row => job(db, places, row.key(), row.value()))
+  var jobs = own.map(row => job(db, places, row.key(), row.value()))
+  jobs.sort_with(is_more_recent)
   Workbench {
     number: db.benches.get(user.id),
-    jobs: jobs.sorted_by(it => -it.active_at.ms()),
+    jobs,
     to_rack: db.returns.all_with_key(it => it.racked_for, user.id).keys(),
   }
+}
+
+// A verdict has the same time as the next return's booking, so a tie goes to the later booking.
+fn is_more_recent(a: Job, b: Job) -> Bool {
+  if a.active_at != b.active_at { return a.active_at > b.active_at }
+  latest_booking_id(a) > latest_booking_id(b)
+}
+
+// It's "" unless asking for a part is the last thing that happened. Later ids sort higher.
+fn latest_booking_id(item: Job) -> Text {
+  booked = item.loans + item.waits.map(it => it.part)
+  booked.filter(it => it.since == item.active_at).map(it => it.id).max() else ""
 }
 
 pub fn job(db: State, places: Places, number: Str, item: Return) -> Job {

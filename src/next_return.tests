@@ -1,5 +1,5 @@
 import tasks
-import server/scenarios { TestClient, kill, start }
+import server/scenarios { TestClient, kill, move_clock, start }
 import ./account { joined }
 import ./bench
 import ./catalog
@@ -135,6 +135,25 @@ test "the next return takes its turn in the part's queue" {
     expect listed(lee, "CH-01").loan?.return_number == lent_to
     expect waiting_for(lee, "CH-01").join(" ") == waiting
     expect verdicts_of(lee, "R-1") == ["passed CH-01"] and verdicts_of(lee, next) == []
+  })
+}
+
+fn on_bench(grader: TestClient) -> List<Text> {
+  grader.send(Server.bench.mine()).jobs.map(job => job.number)
+}
+
+test "the next return comes first on the bench, whatever its number, and even if it has to wait" {
+  play(() => {
+    (_, ann, bo) = (lead_with_stock(), joined("Ann"), joined("Bo"))
+    grade_with(ann, "CH-02", "R-9", :passed)
+
+    // The server's time then stands still, so everything below happens at the same moment.
+    if each(false, true) { move_clock(-30s) }
+    for tag in ["BA-01", "CH-01"] { _ = ann.send(borrowing(tag, "R-5")) }
+    if each(false, true) { _ = bo.send(borrowing("CH-01", "R-0")) }
+    next = each("R-1", "R-6", "R-9")
+    _ = ann.send(carrying_on(ann, "CH-01", :passed, next))
+    expect on_bench(ann)[..2] == [Text(next), "R-5"]
   })
 }
 
