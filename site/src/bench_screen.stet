@@ -5,9 +5,9 @@ import ../../share/labels { Grade }
 import ../../src/account
 import ../../src/bench { Workbench }
 import ../../src/catalog
-import ./borrow_dialog { BorrowDialog }
+import ./borrow_dialog { BorrowDialog, announce }
 import ./finder { Finder, step_focus }
-import ./hand_back_dialog { HandBack, HandBackDialog }
+import ./hand_back_dialog { HandBack, HandBackDialog, Onward }
 import ./job_card { JobCard, flaw }
 import ./keys { BenchKey, bench_commands, deflect_typing }
 import ./parts_screen { EmptyCatalog }
@@ -47,6 +47,15 @@ view BenchScreen(edit model: Text = "", edit number: Text = "") at "/" in Shell 
     is_good = part.standing.condition is :good
     place = if is_good { "on shelf {part.details.shelf}" } else { "with a lead" }
     toasts.show("Leave {tag} {place}.", kind: :success)
+  }
+
+  fn finish(plan: HandBack, onward: Onward?) {
+    if onward is some(next) {
+      toasts.show("{plan.title()}.", kind: :success)
+      announce(next.placing, plan.part.tag, next.number)
+    }
+
+    if onward?.placing != :lent { put_away(plan.part.tag) }
     @handing_back = none
   }
 
@@ -72,7 +81,7 @@ view BenchScreen(edit model: Text = "", edit number: Text = "") at "/" in Shell 
     />
   }
   if @handing_back is some(plan) {
-    <HandBackDialog plan={plan} on.done={put_away(value)} on.close={@handing_back = none}/>
+    <HandBackDialog plan={plan} on.done={finish(plan, value)} on.close={@handing_back = none}/>
   }
 }
 

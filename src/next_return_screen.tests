@@ -1,0 +1,190 @@
+// Going on to the next return from the verdict's dialog. Ann is at bench 4.
+import test_tabs { BrowserTab, css }
+import server/scenarios { TestClient, kill, start, wait }
+import ./account { joined }
+import ./floor {
+  borrowing, checking, grade_with, lead_with_stock, listed, releasing, scan, verdicts_of,
+  waiting_for, words_in,
+}
+import ./lending
+import ./main { play }
+import ./rack
+import ./returns
+
+with scenarios, test_tabs
+
+// Returns Lee, and Ann, who has CH-01 for this return.
+fn testing(number: Str) -> (TestClient, TestClient) {
+  (lee, ann) = (lead_with_stock(), joined("Ann"))
+  _ = ann.send(borrowing("CH-01", number, bench: 4))
+  (lee, ann)
+}
+
+// Starts a verdict with `key`, types the note, and scans the next return.
+fn go_on(tab: BrowserTab, key: Str, next: Str, note: Str = "") {
+  tab.press(key)
+  expect tab.is_focused("What you saw (optional)")
+  for c in note.chars { tab.press("{c}") }
+  tab.press("tab")
+  expect tab.is_focused("Next return")
+  scan(tab, next)
+}
+
+fn holder_of(viewer: TestClient, tag: Str) -> Text? {
+  listed(viewer, tag).loan.map(it => "{it.return_number} {it.grader} {it.bench}")
+}
+
+fn return_count(viewer: TestClient) -> Int { viewer.send(Server.returns.list("")).size }
+
+test "a pallet is graded from the keyboard, and the part is shelved only at the end" {
+  play(() => {
+    (lee, ann) = testing("R-1")
+    tab = ann.open_tab("/")
+    go_on(tab, "f2", "r-2")
+    expect words_in(tab, ".job header") == ["R-2 Dyson V11 No verdict", "R-1 Dyson V11 Passed"]
+    expect verdicts_of(lee, "R-1") == ["passed CH-01"] and holder_of(lee, "CH-01") == "R-2 Ann 4"
+    expect tab.is_visible("R-1 passed with CH-01.") and tab.is_visible("CH-01 is yours for R-2.")
+    expect not tab.screen().contains("Leave CH-01")
+
+    go_on(tab, "f4", "R-3", note: "No light")
+    expect verdicts_of(lee, "R-2") == ["failed CH-01 No light"]
+    expect not tab.screen().contains("Leave CH-01")
+
+    for key in ["f2", "enter"] { tab.press(key) }
+    expect verdicts_of(lee, "R-3") == ["passed CH-01"] and holder_of(lee, "CH-01") is none
+    expect tab.is_visible("Leave CH-01 on shelf A1.")
+
+    for n in 1..=3 { tab.click("Release R-{n}") }
+    expect tab.count(css(".job")) == 0
+    expect lee.send(Server.rack.list()).map(it => it.number) == ["R-2"]
+  })
+}
+
+test "the next return is taken to be the same model, and only spaces name none" {
+  play(() => {
+    (lee, ann) = (lead_with_stock(), joined("Ann"))
+    _ = ann.send(Server.lending.borrow("CH-05", "R-4", "Switch Lite", 4))
+    tab = ann.open_tab("/?model=switch")
+    tab.click("Pass with CH-05")
+    expect tab.is_visible("The next return is taken to be the same model, Switch Lite.")
+    tab.type("Next return", "R-5")
+    tab.click("Record and go on")
+    expect words_in(tab, ".job h3") == ["R-5 Switch Lite", "R-4 Switch Lite"]
+
+    tab.click("Pass with CH-05")
+    tab.type("Next return", "   ")
+    tab.click("Record and hand back")
+    expect tab.is_visible("Leave CH-05 on shelf A2.") and holder_of(lee, "CH-05") is none
+    expect verdicts_of(lee, "R-5") == ["passed CH-05"] and return_count(lee) == 2
+  })
+}
+
+test "a next return that needs a retest still does, until it has a verdict of its own" {
+  play(() => {
+    (lee, ann) = testing("R-7")
+    grade_with(ann, "CH-02", "R-6", :failed)
+    lee.send(checking(lee, "CH-02", :faulty))
+    tab = ann.open_tab("/")
+    go_on(tab, "f2", "R-6")
+    expect holder_of(lee, "CH-01") == "R-6 Ann 4"
+    expect words_in(tab, ".job header") == ["R-6 Dyson V11 Retest", "R-7 Dyson V11 Passed"]
+    for key in ["f2", "enter"] { tab.press(key) }
+    expect words_in(tab, ".job header") == ["R-6 Dyson V11 Passed", "R-7 Dyson V11 Passed"]
+  })
+}
+
+test "a refused number is explained beside its box, and what was typed stays" {
+  play(() => {
+    ((lee, ann), bo) = (testing("R-11"), joined("Bo"))
+    grade_with(bo, "CH-02", "R-8", :passed)
+    grade_with(ann, "CH-02", "R-9", :passed)
+    ann.send(releasing(ann, "R-9", :passed))
+    grade_with(ann, "CH-02", "R-10", :passed, model: "Dyson V10")
+    tab = ann.open_tab("/")
+    tab.press("f4")
+    tab.type("What you saw (optional)", "No light")
+    for (next, reason) in [
+      ("R 12", "Use up to 32 letters, digits and dashes."),
+      ("r-11", "R-11 is the return that you've just tested."),
+      ("R-8", "Bo is grading R-8. If it's yours now, ask a lead to move it."),
+      ("R-9", "R-9 has been released. To test it again, reopen it under Returns."),
+      ("R-10", "R-10 is recorded as Dyson V10, not Dyson V11. Check its number."),
+    ] {
+      tab.type("Next return", next)
+      tab.press("enter")
+      expect words_in(tab, "label:has([name=next]) + .field-error") == [Text(reason)]
+      expect tab.value("Next return") == next and tab.value("What you saw (optional)") == "No light"
+      expect holder_of(lee, "CH-01") == "R-11 Ann 4" and verdicts_of(lee, "R-11") == []
+      expect return_count(lee) == 4
+    }
+
+    (corrected, holder): (Text, Text?) = each(("R-12", "R-12 Ann 4"), ("", none))
+    tab.type("Next return", corrected)
+    tab.press("enter")
+    expect verdicts_of(lee, "R-11") == ["failed CH-01 No light"]
+    expect holder_of(lee, "CH-01") == holder and tab.count(css("dialog")) == 0
+  })
+}
+
+test "F2 goes to the next return, though the one just tested still has another part" {
+  play(() => {
+    (lee, ann) = testing("R-13")
+    _ = ann.send(borrowing("BA-01", "R-13", bench: 4))
+    tab = ann.open_tab("/")
+    tab.click("Pass with CH-01")
+    tab.press("tab")
+    scan(tab, "R-14")
+    expect words_in(tab, ".job h3") == ["R-14 Dyson V11", "R-13 Dyson V11"]
+    expect holder_of(lee, "BA-01") == "R-13 Ann 4" and tab.is_disabled("Release R-13")
+    tab.press("f2")
+    expect words_in(tab, "dialog h2") == ["R-14 passed with CH-01"]
+  })
+}
+
+test "the verdict is recorded once, whatever the network does, and outlives a restart" {
+  play(() => {
+    (lee, ann) = testing("R-15")
+    tab = ann.open_tab("/")
+    tab.set_network(each(:lost_request(1), :lost_reply(1), :repeat(5s)))
+    go_on(tab, "f4", "R-16")
+    wait(45s)
+    expect tab.count(css("dialog")) == 0
+    if each(false, true) {
+      kill()
+      start([])
+    }
+
+    expect verdicts_of(lee, "R-15") == ["failed CH-01"] and verdicts_of(lee, "R-16") == []
+    expect holder_of(lee, "CH-01") == "R-16 Ann 4" and waiting_for(lee, "CH-01").is_empty()
+  })
+}
+
+test "if someone has begun to wait, she's told the next return's place, and to shelve the part" {
+  play(() => {
+    ((lee, ann), bo) = (testing("R-1"), joined("Bo"))
+    tab = ann.open_tab("/")
+    tab.press("f2")
+    _ = bo.send(borrowing("CH-01", "R-9"))
+    tab.press("tab")
+    scan(tab, "R-2")
+    expect tab.is_visible("R-1 passed with CH-01.") and tab.is_visible("Leave CH-01 on shelf A1.")
+    expect tab.is_visible("CH-01 is taken. R-2 is 2nd in line for it.")
+    expect holder_of(lee, "CH-01") is none and waiting_for(lee, "CH-01") == ["R-9", "R-2"]
+  })
+}
+
+test "handing back with no verdict has no box, and a number is forgotten after Cancel" {
+  play(() => {
+    (lee, ann) = testing("R-1")
+    tab = ann.open_tab("/")
+    tab.click("Hand back CH-01 with no verdict")
+    expect tab.count(css("dialog input")) == 0
+    tab.click("Cancel")
+
+    tab.press("f2")
+    tab.type("Next return", "R-2")
+    if each(false, true) { tab.click("Cancel") } else { tab.press("escape") }
+    for key in ["f2", "enter"] { tab.press(key) }
+    expect holder_of(lee, "CH-01") is none and return_count(lee) == 1
+  })
+}
