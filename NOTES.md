@@ -59,7 +59,7 @@
 - A part that's handed back is held on its shelf for the first in its queue, until they pick it up or leave, or a lead removes them. A hold doesn't run out, and a queue has no limit.
 - A part can be handed back with no verdict, and a return can be released with none.
 - The dialog for a pass or a fail has an optional "Next return" box, one Tab from the note. With a number in it, one confirmation records the verdict and asks for the part for that return, at the bench of the loan that's ending. A box with only spaces is blank.
-- A next return that's new becomes hers, of the same model. Otherwise it has to be another of her own open returns of that model. A refusal is shown beside the box, and what she typed stays.
+- A next return that's new becomes hers, of the same model. Otherwise it has to be another of her own open returns of that model. A refusal is shown beside the box, and what she typed stays, selected so that another scan replaces it.
 - She keeps the part if nobody is waiting for it, or if the next return is first in its queue. Otherwise the next return joins the queue, even behind one of her own, and she's told its place and where to leave the part.
 - The next return then comes first on her bench, and the one just tested stays until she releases it. A next return that was already waiting, and still has to, moves neither in the queue nor on her bench.
 - A return's newest verdict with each kind and use of part is the one that counts, and it has failed if any of those is a fail.

@@ -126,6 +126,19 @@ test "a refused number is explained beside its box, and what was typed stays" {
   })
 }
 
+test "a scan replaces a refused number, and isn't added to it" {
+  play(() => {
+    (lee, ann) = testing("R-1")
+    tab = ann.open_tab("/")
+    for key in ["f2", "tab"] { tab.press(key) }
+    for c in each("R-1", "R/1").chars { tab.press("{c}") }
+    if each(false, true) { tab.press("enter") } else { tab.click("Record and go on") }
+    expect tab.count(css(".field-error")) == 1
+    scan(tab, "R-2")
+    expect holder_of(lee, "CH-01") == "R-2 Ann 4"
+  })
+}
+
 test "F2 goes to the next return, though the one just tested still has another part" {
   play(() => {
     (lee, ann) = testing("R-13")

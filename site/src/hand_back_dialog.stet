@@ -1,4 +1,5 @@
 // Handing a part back. A verdict can't be changed, so it's confirmed here first.
+import browser
 import widgets/dialog { Dialog }
 import ../../share/labels { Code, Grade, Note, tidy_code }
 import ../../src/bench { BookedPart, Job }
@@ -63,6 +64,7 @@ pub view HandBackDialog(plan: HandBack, on.done: Onward?, on.close) {
             autocomplete="off"
             aria-describedby="next-model"
             on.input={@has_next = not value.is_blank()}
+            on.mount={select_when_sent(element)}
           />
           <small id="next-model" class="muted">
             "The next return is taken to be the same model, {plan.job.model}."
@@ -72,4 +74,11 @@ pub view HandBackDialog(plan: HandBack, on.done: Onward?, on.close) {
       <FormButtons action_label={@action_label} on.cancel={on.close()}/>
     </form>
   </Dialog>
+}
+
+// A refused number stays in its box. Unless it's selected, the next scan would be added to it, and
+// R-8R-12 would be accepted as a new return.
+fn select_when_sent(box: HTMLInputElement) {
+  box.on_keydown(press => if press.key == "Enter" { box.select() })
+  box.on_focus(_ => box.select())
 }
