@@ -82,7 +82,7 @@ export mutation hand_back(
   retests.settle(edit db, verdict, id)
 }
 
-spec fn can_test(db: State, tag: Text, number: Text) -> Bool {
+pub spec fn can_test(db: State, tag: Text, number: Text) -> Bool {
   part = db.parts.row(tag) else return false
   item = db.returns.row(number) else return false
   part.condition is :good
