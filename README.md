@@ -2,6 +2,8 @@
 
 A lending catalog of known-good chargers, batteries and remotes, for testing returned goods. A grader types a model, borrows a part against the return's number, and records pass or fail when handing it back. When a lead finds a part faulty, every return that failed with it since its last good check goes back to its grader, before working goods are scrapped. A lead who takes a model off a part can send back that model's fails in the same way.
 
+For a pallet of one model, she scans the **Next return** into the verdict's dialog, and keeps the part. If others are waiting for it, that return takes its turn in the queue.
+
 A return that's released as failed goes on the scrap rack, and is quarantined until each part that it failed with has passed a check. The **Scrap** screen lists the rack and the parts to check, and says whether a scanned return may be scrapped. A lead scraps cleared returns there, and that's final.
 
 ## Starting it
@@ -15,7 +17,7 @@ Nobody can join without an invitation. Admins give out roles, and can demote or 
 
 ## What's proved, and what's only tested
 `stet prove` shows that no call to the server can break these, even one that's added later, on the assumption that Stet's store works as it says. The server also checks them at every change, and no change may skip the proofs.
-- A part has one loan at a time. Only a known-good part is lent, for a model that it fits, to the return's own grader, and never ahead of the first in its queue.
+- A part has one loan at a time. It goes straight from one return to another only with a verdict, and for the same grader at the same bench. Only a known-good part is lent, for a model that it fits, to the return's own grader, and never ahead of the first in its queue.
 - A queue keeps its order, and only a lead removes someone else from it. Each place belongs to an open return and to its grader, and a return has at most one in each queue.
 - A return joins a queue only for a part that fits it, and none that it doesn't fit is left waiting when a part's models are changed.
 - No released return has a part on loan or a retest open.
@@ -35,6 +37,8 @@ These are proved of today's calls, so a new call would need claims of its own.
 - A release is refused while there's a loan or a retest, and doesn't end one itself. The rules above would let a new call end a loan and release its return in one change.
 - A request gets the loan exactly when the part is free and it's that return's turn, and otherwise a place. Its reply says which, and it ends nobody else's loan or place.
 - A verdict is saved with the grade and the note that were given, and ends all of that return's retests for that kind and use of part.
+- Going on to a next return is accepted exactly when the verdict would be, and the number is new or is another of her open returns of that model. It adds one verdict, on the return just tested, and the next gets no verdict and loses no retest.
+- The next return is then hers and of that model. It gets the part, at the same bench, exactly when nobody is ahead of it, and otherwise a place. The reply says which, and nobody else loses a loan or a place.
 - Releasing or reopening a return doesn't change its grader. Neither those, nor moving or discarding it, changes another return or gives up another's place. Leaving a queue gives up just the place that was named.
 - A release, a move or a discard acts only on a return that was opened when the screen said. For a move or a discard, its grader and whether it's released have to be as shown too.
 - Scrapping takes exactly the returns that were named, or none, and changes nothing else.
@@ -47,6 +51,7 @@ These are proved of today's calls, so a new call would need claims of its own.
 **Where the proofs stop.** These are only tested:
 - Which spellings are the same model, use or number. The proofs that a part fits, or stands in for another, take that as given.
 - That the fails which an edit names are those that its form listed, and that the returns which a scrapping names are those that the lead selected. That a refusal names the right ones, and that a scan selects and scraps nothing.
+- That a refused next return leaves everything as it was, which rests on the store undoing a change that fails. That a request to go on which is sent twice records one verdict, and that the next return comes first on the bench.
 - That parts saved before there were uses get the right ones, and that returns released before there was a rack are off it.
 - Fetching a return's verdicts in order, counting the fails and the quarantined returns that a lead is shown before a check, and working out when a check is due.
 - That the other allowed actions succeed, and that a part's use and details are saved as they were typed.
