@@ -40,7 +40,7 @@ td small { display: block; color: var(--muted-foreground) }
 dialog.task { width: 30rem }
 dialog.task form > :is(p, ul) { margin: 0 }
 .pair { display: grid; grid-template-columns: 1fr 1fr; gap: .75rem; align-items: start }
-.field { display: grid; gap: .3rem }
+.field { display: grid; gap: .3rem; overflow-wrap: anywhere }
 .findings { display: flex; flex-wrap: wrap; gap: .5rem }
 .findings label { flex: auto; padding: .6rem .7rem; border: 1px solid var(--border); border-radius: var(--radius); cursor: pointer }
 .findings label:has(:checked) { border-color: var(--primary); background: var(--selected) }
