@@ -16,49 +16,54 @@ Nobody can join without an invitation. Admins give out roles, and can demote or 
 **The search only knows the models in the catalog.** Part of a name finds the parts of every model that has it, and those may not fit: "Canon EOS R5" lists the R50's battery. The page then says that no model has exactly that name, and Borrow leaves the model for the grader to choose. It can't tell if she chooses the wrong one. A longer name, such as "Dyson V11 Absolute", lists nothing, and offers the models whose names are inside it.
 
 ## What's proved, and what's only tested
+**The proofs are about the server, and start from what the page sends it.** They don't show that it sends the number that a grader scanned, or the models that a lead typed. If it sends others, the rules hold for the wrong return or model. REVIEWS.md has cases of both.
+
 `stet prove` shows that no call to the server can break these, even one that's added later, on the assumption that Stet's store works as it says. The server also checks them at every change, and no change may skip the proofs.
 - A part has one loan at a time. It goes straight from one return to another only with a verdict, and for the same grader at the same bench. Only a known-good part is lent, for a model that it fits, to the return's own grader, and never ahead of the first in its queue.
 - A queue keeps its order, and only a lead removes someone else from it. Each place belongs to an open return and to its grader, and a return has at most one in each queue.
-- A return joins a queue only for a part that fits it, and none that it doesn't fit is left waiting when a part's models are changed.
+- A return joins a queue only for a part that fits it, and loses its place if its model is taken off that part.
 - No released return has a part on loan or a retest open.
-- A return keeps its model. Only a lead changes its grader, and not while it has a loan, while it's released, or in the change that releases it or brings it back.
+- A return keeps its model. Only a lead changes its grader, and only while it's open and has no loan.
 - A verdict is recorded only by the grader who has that part for that return, never with a part that's condemned or no longer fits, and is never changed or removed.
 - Only leads add, edit, check or condemn parts. A part's condition changes only by a check that finds it so, and the date of its last good check only by another good check. A part keeps its kind and its use, a part on loan isn't retired, and a condemned part stays condemned.
 - Condemning a part opens a retest for every fail with it since its last good check, unless that fail has one already.
-- Only a fail is sent back, and once at most. Its retest gives a true cause: the part is condemned and has had no good check since, or that very change took the return's model off it.
+- Only a fail is sent back, and once at most. Its retest gives a true cause: the part is condemned and has had no good check since, or the return's model has just been taken off it.
 - A retest ends only with a new verdict on that return from a part of the same kind and use, or with a lead's waiver.
 - A return goes on the rack exactly when it's released as failed, and comes off only by being reopened, sent back or scrapped.
 - A return is scrapped only by a lead, in her name and at that time, and only while it's on the rack and each of its fails has been followed by a good check of that part, or sent back.
-- A scrapped return's record never changes, and it gets no new verdict or retest. No fail that a condemnation has to send back belongs to one.
+- A scrapped return's record never changes, and it gets no new verdict or retest. Condemning a part never has to send one back.
 - Only a lead ends another grader's loan, or changes another grader's return.
 
+Those rules judge each change as a whole. So a new call could end a loan and release or move its return all at once. If it also recorded a verdict, the rule for the rack would go by the earlier verdicts alone.
+
 These are proved of today's calls, so a new call would need claims of its own.
-- A request for a part, a release, a check, a waiver and a scrapping are each accepted exactly when they should be. A grader can always hand back their own loan, with a verdict if the part is good and still fits.
-- A release is refused while there's a loan or a retest, and doesn't end one itself. The rules above would let a new call end a loan and release its return in one change.
+- A request for a part, a release, a check, a waiver or a scrapping is accepted exactly when it's allowed. A release or a check also needs a screen that's up to date. A grader can always hand back their own loan, with a verdict if the part is good and still fits.
+- A release is refused while there's a loan or a retest, and doesn't end one itself.
 - A request gets the loan exactly when the part is free and it's that return's turn, and otherwise a place. Its reply says which, and it ends nobody else's loan or place.
 - A verdict is saved with the grade and the note that were given, and ends all of that return's retests for that kind and use of part.
 - Going on to a next return is accepted exactly when the verdict would be, and the number is new or is another of her open returns of that model. It adds one verdict, on the return just tested, and the next gets no verdict and loses no retest.
 - The next return is then hers and of that model. It gets the part, at the same bench, exactly when nobody is ahead of it, and otherwise a place. The reply says which, and nobody else loses a loan or a place.
 - Releasing or reopening a return doesn't change its grader. Neither those, nor moving or discarding it, changes another return or gives up another's place. Leaving a queue gives up just the place that was named.
-- A release, a move or a discard acts only on a return that was opened when the screen said. For a move or a discard, its grader and whether it's released have to be as shown too.
+- A release, a move or a discard acts on the return that the screen showed, and not on a later one with the same number. A move or a discard is also refused if its grader, or whether it's released, isn't as shown.
 - Scrapping takes exactly the returns that were named, or none, and changes nothing else.
-- The parts that a return waits on are exactly those with which it has a fail that was never sent back, and that have had no good check since.
-- The trace reopens only the returns that failed with the part, and leaves each with its grader.
-- An edit is saved only if it names exactly the fails, never sent back, of the models that it takes off, with those of scrapped returns apart, and says what to do with the others if there are any. It sends back all of those others or none, as the lead chose, and reopens no other return.
+- A return on the rack waits on a part exactly when it failed with that part, the fail was never sent back, and the part has had no good check since.
+- Condemning a part reopens only the returns that failed with it, and leaves each with its grader.
+- A model comes off a part only if the edit names each of that model's fails with it that was never sent back. The lead has to send them all back or let them all stand, apart from those of scrapped returns, which stay as they are. No other return is reopened.
 - Apart from that, editing a part changes only its details and its queue, where just the returns that it doesn't fit lose their places. Disabling someone gives up just their places, and a waiver changes only its own retest.
 - A return counts as failed exactly when its newest verdict with some kind and use of part is a fail.
 
 **Where the proofs stop.** These are only tested:
 - Which spellings are the same model, use or number. The proofs that a part fits, or stands in for another, take that as given.
 - That the fails which an edit names are those that its form listed, and that the returns which a scrapping names are those that the lead selected. That a refusal names the right ones, and that a scan selects and scraps nothing.
-- That a refused next return leaves everything as it was, which rests on the store undoing a change that fails. That a request to go on which is sent twice records one verdict, and that the next return comes first on the bench.
+- That a refused call changes nothing, as when a next return is refused, and that a request which is sent twice is saved once. Both rest on Stet's store.
 - That parts saved before there were uses get the right ones, and that returns released before there was a rack are off it.
-- Fetching a return's verdicts in order, counting the fails and the quarantined returns that a lead is shown before a check, and working out when a check is due.
+- Which of a return's verdicts is the newest. The proofs of whether it has failed, and so goes on the rack, take that order as given.
+- That a check is refused if the part has had a fail that the lead hasn't seen. The counts that she's shown before a check, and when one is due.
 - That the other allowed actions succeed, and that a part's use and details are saved as they were typed.
 - Signing in, giving out roles, that a visitor is refused, and who sees email addresses. The proofs take the caller and their role from Stet's accounts.
-- The search, the model that Borrow fills in, the shortcuts, every query, and all that the screens show.
+- The search, the model that Borrow fills in, the shortcuts, every query, and all that the screens show. That includes the order of the bench, and the Scrap screen's answer to a scan.
 
-**Checked only as it runs.** That only a lead changes someone else's name is checked at every change. The proofs are about changes, so a new release checks the rows that it finds: that loans, places and open retests belong to open returns, that loans and places are their grader's, that no place is repeated, and that no scrapped return still waits on a part. The proofs about queues, and that scrapping is final, rest on that check.
+**Checked only as it runs.** That only a lead changes someone else's name is checked at every change. The proofs cover changes, and not data that's already saved, so a new version of the server checks that data when it starts. Loans, places and open retests have to belong to open returns, and loans and places to those returns' graders. No place may be repeated, and no scrapped return may still wait on a part. The proofs about queues, and that scrapping is final, rest on that check.
 
 The tests include stale screens, lost replies, crashes, and starts on data that was saved before parts had uses, and before there was a rack. A long random shift has three people take every kind of step, on their own returns and on each other's, and is compared with a plain model. Three races are tried in all 720 orders of their six calls, and shorter ones through the server in a sample of over a hundred runs each. The calls that change or show a queue are also tried on one of 100,000, to catch work that grows with the square of its length.
 
