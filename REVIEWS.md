@@ -33,3 +33,41 @@ I saw each of these, and each could be deliberate.
 - **A waived return is Cleared as soon as it's released,** though its only fail was with a condemned part. The waive dialog says that it will count as failed, but not that it can then be scrapped with no further check.
 
 Two rules that the owner has settled can still cost goods, and work as NOTES.md says. A return that failed with a good charger, and passed with one that was then condemned, stays released as passed. And if a lead records Works by mistake and condemns the part straight afterward, nothing is sent back, and the Scrap screen says that its fails may be scrapped.
+
+## 2027-01-09, a second review, of 4b13fad
+The code is the same as above, so those four bugs are still open. I looked where that review didn't, again in Chromium with the built program, and with the same people and stock.
+
+These went right:
+- Upgrades from the builds before uses (bbd4701) and before the rack (6191f4d), with loans, queues and retests open. A verdict's dialog that was open during the second kept its note, and saved once. Both old builds refuse the new data.
+- A second server on one folder, a linked folder, and a journal that's damaged or missing. One that's cut short loses its tail, and the log says so.
+- Accepting an invitation, inviting or withdrawing someone who has joined, being disabled during a verdict, signing out in another tab or before Back, and eight tabs at once.
+- Double clicks and a held Enter on Release, canceled dialogs, and Escape or a scan on a slow network.
+- Scans on the Scrap screen with the focus in a dozen places, pasted lists of models, signs such as & and # in a model, and searching and paging among 260 returns.
+
+I couldn't try backups, since `stet deploy docker` needs a tool that wasn't installed. I found no bug in what the server saves.
+
+### Bugs, worst first
+**1. For ten seconds after a release, F8 and Enter undo that release, and don't make the next.** NOTES.md and the list of shortcuts say that F8 goes to the first Release button.
+- Follow the ticket's case 1 up to "She can release all three", and press F8 and Enter for each. All three should be released, with R-2 on the rack. The first pair released R-3, the second **reopened R-3**, and the third released it again. R-1 and R-2 were never released, so a pallet can't be released by keyboard without a wait after each return.
+- Ann has a passed return, and a failed one. She clicks Release on the failed one, and is told to put it on the scrap rack. Eight seconds later she presses F8 and Enter. The passed one should be released. It wasn't, and the failed one **came off the rack's list**, with no message. After eleven seconds the same keys work.
+- If she stops after that F8, the focus stays on the toast's Undo, and the toast stays up. F2 then does nothing, and a scan twenty seconds later pressed Undo.
+
+The toast does show "F8" beside Undo, so the page gives that key two meanings at once.
+
+**2. An open Borrow dialog changes to another return when someone else hands the part back.** Bo has CH-01, and Ann's W-1 is first in its queue. She presses **+ Part** on R-2 and then Queue on CH-01, and the dialog shows R-2. Bo hands CH-01 back, and she presses Enter. The request should be for R-2, which would be second in line. The box had changed to W-1, so CH-01 was lent to W-1 and R-2 got no place. If she has typed a new number, that stays, but its model is cleared, and she's refused with "Say which model this return is."
+
+**3. A check can't be read anywhere once its part has 100 later verdicts.** Lee records Works for CH-01, with the note "Reads 29.9 V, lead is fraying". Five pallets of twenty are then tested with it. NOTES.md says that everyone can read every check. The part's page shows that one after 99 verdicts. After 100, Lee's name and note are gone, though it's still the latest check. The page says "Older verdicts are on their returns' pages", but no screen has the older checks.
+
+**4. "Failing often" counts verdicts, where NOTES.md says returns.** The rule is "at least three returns since its check, and more than half of those that it tested".
+- R-2, R-3 and R-4 fail with CH-02. R-5 passes with it, and R-6 passes twice. That's three returns of five, so it should be flagged. It shows "3 of 6", and isn't.
+- R-1 alone fails three times with CH-01. That shouldn't be flagged, and is.
+
+**5. On a phone or an upright tablet, who is waiting is printed two or three letters to a line.** Maria Fernandez and Ann are waiting for CH-01. In a window 390 pixels wide, search for Dyson V11. Waiting should read "Maria Fernandez, Ann". It's nine lines, "Ma / ria / Fe / rn / an / de / z, / An / n", and is as narrow at 768 pixels.
+
+### For the owner to decide
+I saw each of these, and each could be deliberate.
+- **A grader isn't told when a lead removes her from a queue.** The line just goes from her card, which is left with no verdict and a Release button. A removal has no confirmation or undo. After a double click on Remove, the focus is on the next place's Remove, and a scan removed that one too.
+- **A scan on the People screen presses the button that was last clicked.** After Disable on Bo, a scan enabled him again.
+- **Two people with one name can't be told apart when a return is moved.** The list offers "Ann" twice, and no screen changes a name.
+- **A retest that has just ended can vanish from Retests.** "The last 200" goes by when they were sent back. With 200 newer ones ended, Lee waived an old one. It left the list, and Waived stayed at 0.
+- **A long name and number push Borrow out of sight.** At 1024 pixels, "Maria Fernandez · RMA-20270109-0042" in one row puts every row's button past the table's edge, so she has to scroll sideways.
