@@ -1,11 +1,14 @@
 // Which return the Borrow dialog asks for. Ann is at bench 4.
-import test_tabs { css }
-import server/scenarios { TestClient, becomes_true }
+import test_tabs { BrowserTab, css }
+import server/scenarios { TestClient, becomes_true, wait }
 import ./account { joined }
 import ./floor {
-  borrowing, grade_with, handing_back, lead_with_stock, listed, scan, waiting_for, words_in,
+  borrowing, grade_with, handing_back, lead_with_stock, listed, moving, refit, scan, waiting_for,
+  words_in,
 }
+import ./lending
 import ./main { play }
+import ./people { id_of }
 import ./returns
 
 with scenarios, test_tabs
@@ -71,5 +74,110 @@ test "an open dialog keeps its return when the part is handed back, and held for
     expect words_in(tab, "dialog .alert") == ["It's taken, so you'll be 2nd in line."]
     tab.press("enter")
     expect lent_to(lee, "CH-01") is none and waiting_for(lee, "CH-01") == ["W-1", "R-2"]
+  })
+}
+
+// Bo has CH-01 for R-8, Ann's W-1 is first in its queue, and her R-2 has BA-01. Returns all three.
+fn with_queue() -> (TestClient, TestClient, TestClient) {
+  (lee, ann, bo) = (lead_with_stock(), joined("Ann"), joined("Bo"))
+  _ = bo.send(borrowing("CH-01", "R-8"))
+  for (tag, number) in [("CH-01", "W-1"), ("BA-01", "R-2")] {
+    _ = ann.send(borrowing(tag, number, bench: 4))
+  }
+
+  (lee, ann, bo)
+}
+
+// How a number came to be in the box before she scans.
+type Leftover = filled_in | refused | refused_slowly | malformed | refused_by_mouse | lacking_model
+
+test "whatever was in the box and wherever the focus is, a part goes to the number that's scanned" {
+  set_time_limit(3m)
+  play(() => {
+    (lee, ann, _) = with_queue()
+    tab = ann.open_tab("/")
+    leftover = each(Leftover.all)
+    var expected = all_returns(lee)
+    for index, place in ["", "Return number", "Its model", "Borrow", "Cancel"] {
+      for target in ["Find another part for R-2", "Borrow CH-02"] { tab.click(target) }
+      leave_number(tab, leftover)
+      if place == "Return number" { tab.click(place) } else if place != "" { tab.focus(place) }
+
+      // A list of Dysons would take this D as a choice.
+      number = "D-{index}"
+      scan(tab, number)
+      if leftover is :lacking_model {
+        expect tab.value("Return number") == number and tab.value("Its model") == ""
+        tab.type("Its model", "Dyson V11")
+        tab.click("Borrow")
+      }
+
+      expected.push(number)
+      expect lent_to(lee, "CH-02") == number and all_returns(lee) == expected.sorted()
+      expect lee.send(Server.returns.story(number)).summary.job.model == "Dyson V11"
+      for target in ["Hand back CH-02 with no verdict", "Hand back"] { tab.click(target) }
+    }
+  })
+}
+
+fn leave_number(tab: BrowserTab, how: Leftover) {
+  match how {
+    :filled_in => return
+    :refused => scan(tab, "R-8")
+    :refused_slowly => {
+      tab.set_network(:late_request(2s))
+      scan(tab, "R-8")
+      tab.set_network(:ok)
+      wait(5s)
+    }
+    :malformed => scan(tab, "R/8")
+    :refused_by_mouse => {
+      tab.type("Return number", "R-8")
+      tab.click("Borrow")
+    }
+    :lacking_model => {
+      tab.type("Its model", "Choose…")
+      scan(tab, "R-9")
+    }
+  }
+
+  expect tab.count(css("dialog :is(.field-error, .form-error)")) == 1
+}
+
+fn entries(tab: BrowserTab) -> List<Text> {
+  ["Return number", "Its model", "Your bench"].map(label => tab.value(label))
+}
+
+test "nothing that happens elsewhere changes an open dialog's number, model or bench" {
+  set_time_limit(3m)
+  play(() => {
+    (lee, ann, bo) = with_queue()
+    is_held = each(false, true)
+    if is_held { bo.send(handing_back(bo, "CH-01", none)) }
+    tab = ann.open_tab(each("/?model=Dyson V11&number=R-2", "/?model=Dyson V15", "/"))
+    tab.click(if is_held { "Pick up CH-01" } else { "Queue CH-01" })
+    if each(false, true) {
+      tab.type("Return number", "R-3")
+      tab.type("Its model", "Dyson V10")
+    }
+
+    shown = entries(tab)
+    for change in 0..7 {
+      match change {
+        0 => if not is_held { bo.send(handing_back(bo, "CH-01", none)) }
+        1 => _ = ann.send(borrowing("CH-02", "R-4", bench: 9))
+        2 => lee.send(moving(lee, "W-1", id_of(lee, "Bo")))
+        3 => {
+          lee.send(handing_back(lee, "BA-01", none))
+          lee.send(moving(lee, "R-2", id_of(lee, "Bo")))
+        }
+        4 => refit(lee, "CH-01", ["DYSON V15", "DYSON V11", "DYSON V10"])
+        5 => refit(lee, "CH-01", ["Dyson V8"])
+        else => refit(lee, "CH-01", ["Dyson V8", "Dyson V10", "Dyson V11", "Dyson V15"])
+      }
+
+      wait(15s)
+      expect entries(tab) == shown
+    }
   })
 }

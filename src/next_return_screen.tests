@@ -134,6 +134,7 @@ test "a scan replaces a refused number, and isn't added to it" {
     for c in each("R-1", "R/1").chars { tab.press("{c}") }
     if each(false, true) { tab.press("enter") } else { tab.click("Record and go on") }
     expect tab.count(css(".field-error")) == 1
+    if each(false, true) { tab.click("Next return") }
     scan(tab, "R-2")
     expect holder_of(lee, "CH-01") == "R-2 Ann 4"
   })
