@@ -18,6 +18,7 @@
 - Nobody waits for a part that they could never pick up. If a lead takes a model off a part, that model's returns lose their places in its queue, and a grader who is disabled loses all of theirs.
 - A return keeps its model, and keeps its grader unless a lead moves it.
 - Only a known-good part is lent, and only for a model that it fits.
+- A part is lent or queued only for the number that the grader scanned or typed, or that the dialog opened with.
 - Nobody borrows or waits in someone else's name. Only its grader or a lead ends a loan or gives up a place.
 - A return can't be released while a part is on loan to it.
 
@@ -56,6 +57,7 @@
 - A model is matched without regard to case, accents, spaces, dashes or characters that don't show. Its whole name finds only that model, and not longer ones that begin with it.
 - When a search matches no model, each model in the catalog whose whole name is inside it is offered, even one whose parts are all out of use. Nothing is listed or filled in until the grader chooses one.
 - Borrow fills in a model only when the search is its whole name, even if the part fits just one. Otherwise the grader chooses, unless the return already has its model.
+- In the Borrow dialog, a scan replaces a number that was filled in or refused. Typing goes to the number's box from anywhere but the bench's, so the model is chosen with the mouse or the arrow keys. Once the dialog is open, only she changes its number, model or bench.
 - A part that's handed back is held on its shelf for the first in its queue, until they pick it up or leave, or a lead removes them. A hold doesn't run out, and a queue has no limit.
 - A part can be handed back with no verdict, and a return can be released with none.
 - The dialog for a pass or a fail has an optional "Next return" box, one Tab from the note. With a number in it, one confirmation records the verdict and asks for the part for that return, at the bench of the loan that's ending. A box with only spaces is blank.

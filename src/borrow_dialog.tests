@@ -6,7 +6,6 @@ import ./floor {
   borrowing, grade_with, handing_back, lead_with_stock, listed, moving, refit, scan, waiting_for,
   words_in,
 }
-import ./lending
 import ./main { play }
 import ./people { id_of }
 import ./returns
@@ -89,7 +88,14 @@ fn with_queue() -> (TestClient, TestClient, TestClient) {
 }
 
 // How a number came to be in the box before she scans.
-type Leftover = filled_in | refused | refused_slowly | malformed | refused_by_mouse | lacking_model
+type Leftover =
+  | filled_in
+  | refused
+  | refused_slowly
+  | malformed
+  | refused_by_mouse
+  | refused_from_bench
+  | lacking_model
 
 test "whatever was in the box and wherever the focus is, a part goes to the number that's scanned" {
   set_time_limit(3m)
@@ -135,6 +141,10 @@ fn leave_number(tab: BrowserTab, how: Leftover) {
       tab.type("Return number", "R-8")
       tab.click("Borrow")
     }
+    :refused_from_bench => {
+      tab.type("Return number", "R-8")
+      tab.press_in("Your bench", "enter")
+    }
     :lacking_model => {
       tab.type("Its model", "Choose…")
       scan(tab, "R-9")
@@ -142,6 +152,21 @@ fn leave_number(tab: BrowserTab, how: Leftover) {
   }
 
   expect tab.count(css("dialog :is(.field-error, .form-error)")) == 1
+}
+
+test "a scan that's made while a refusal is on its way isn't added to the refused number" {
+  play(() => {
+    (lee, ann, _) = with_queue()
+    tab = ann.open_tab("/?model=Dyson V11")
+    tab.click("Borrow CH-02")
+    tab.set_network(:late_request(2s))
+    for number in ["R-8", "R-12"] { scan(tab, number) }
+    tab.set_network(:ok)
+    wait(5s)
+    expect tab.screen().contains("didn't take what you typed: “R-12”")
+    scan(tab, "R-12")
+    expect lent_to(lee, "CH-02") == "R-12" and all_returns(lee) == ["R-12", "R-2", "R-8", "W-1"]
+  })
 }
 
 fn entries(tab: BrowserTab) -> List<Text> {

@@ -73,6 +73,7 @@ view BenchScreen(edit model: Text = "", edit number: Text = "") at "/" in Shell 
   </div>
   if @parts.first_where(part => part.tag == @borrowing_tag) is some(part) {
     <BorrowDialog
+      key={part.tag}
       part={part}
       search={@model}
       for_return={@asked_for?.number else ""}

@@ -6,7 +6,9 @@ import ../../share/models
 import ../../src/bench { Workbench }
 import ../../src/catalog { Listing }
 import ../../src/lending { Placing }
+import ./keys { is_typed }
 import ./layout { Field }
+import ./number_field { NumberField }
 import ./pieces { FormButtons, ordinal }
 
 // What asking for a part would come to, as far as this screen knows.
@@ -22,62 +24,90 @@ pub fn offer(part: Listing) -> Offer {
   if next.is_mine { :held } else { :taken }
 }
 
+// The return whose turn it is, if that's one of the viewer's.
+fn held_for(part: Listing) -> Text? {
+  if offer(part) is :held { part.queue.first()?.return_number } else { none }
+}
+
+// A return that's waiting already has a model, which may not be the one in the search.
+fn suggested_model(part: Listing, search: Str) -> Model? {
+  if held_for(part) is none { models.named(part.details.fits, search) } else { none }
+}
+
 // `search` is what the grader typed to find the part, and `for_return` the return that it's for, if
 // that's known.
 pub view BorrowDialog(part: Listing, search: Str, for_return: Str, workbench: Workbench, on.close) {
-  live held_for = if offer(part) is :held { part.queue.first()?.return_number } else { none }
+  // These are vars so that they're filled in once, and don't follow other people's changes.
+  var typed_number: Text = held_for(part) else for_return
+  var chosen_model: Text = suggested_model(part, search) else ""
+  var typed_bench = workbench.number.map(it => "{it}") else ""
 
-  // A return that's waiting already has a model, which may not be the one in the search.
-  live suggested_model = if @held_for is none {
-    models.named(part.details.fits, search)
+  // Her choice stays in the list even if a lead takes it off the part.
+  live fits = part.details.fits.map(it => Text(it))
+  live choices = if @chosen_model == "" or @fits.has(@chosen_model) {
+    @fits
   } else {
-    none
+    @fits + [@chosen_model]
+  }
+
+  live prospect = if held_for(part) is some(first) and first != tidy_code(@typed_number) {
+    Offer.taken
+  } else {
+    offer(part)
   }
 
   fn borrow(number: Code, model: Model?, bench: Bench) {
+    Window.focus("borrowed-for")  // If it's refused, another scan may come next.
     placing = await Server.lending.borrow(part.tag, number, model, bench)
     announce(placing, part.tag, tidy_code(number))
     await on.close()
   }
 
-  <Dialog class="task" aria-label="Borrow {part.tag}" on.close={on.close()}>
+  // A scan goes to the number's box wherever the focus is, and only the bench's keeps its own keys.
+  <Dialog
+    class="task"
+    aria-label="Borrow {part.tag}"
+    on.keydown={if is_typed(event) { Window.focus("borrowed-for") }}
+    on.close={on.close()}
+  >
     <hgroup>
       <h2>"Borrow {part.tag}"</h2>
       <p>"{part.details.name}, kept on shelf {part.details.shelf}"</p>
     </hgroup>
     // allow(unchecked-edit): the fields only suggest a return and a bench.
     <form key={part.tag} data-never-store="" on.submit={await borrow(form)}>
-      <Field
+      <NumberField
         label="Return number"
+        id="borrowed-for"
         name="number"
-        value={@held_for else for_return}
+        value={edit @typed_number}
         placeholder="Scan or type it"
-        autocomplete="off"
         required
         autofocus
       />
       <div class="pair">
         <label>
           "Its model"
-          <select name="model" value={@suggested_model.map(it => Text(it)) else ""}>
+          <select name="model" value={edit @chosen_model}>
             <option value="">"Choose…"</option>
-            for fit in part.details.fits { <option value={fit}>{fit}</option> }
+            for fit in @choices { <option value={fit}>{fit}</option> }
           </select>
         </label>
         <Field
           label="Your bench"
           name="bench"
-          value={workbench.number.map(it => "{it}") else ""}
+          value={edit @typed_bench}
           inputmode="numeric"
           required
+          on.keydown={event.stop_propagation()}
         />
       </div>
-      if offer(part) is :taken {
+      if @prospect is :taken {
         <p class="alert warning">
           "It's taken, so you'll be {ordinal(part.queue.size + 1)} in line."
         </p>
       }
-      <FormButtons action_label={offer(part).action_label} on.cancel={on.close()}/>
+      <FormButtons action_label={@prospect.action_label} on.cancel={on.close()}/>
     </form>
   </Dialog>
 }

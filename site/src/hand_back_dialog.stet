@@ -1,5 +1,4 @@
 // Handing a part back. A verdict can't be changed, so it's confirmed here first.
-import browser
 import widgets/dialog { Dialog }
 import ../../share/labels { Code, Grade, Note, tidy_code }
 import ../../src/bench { BookedPart, Job }
@@ -7,6 +6,7 @@ import ../../src/lending { Placing }
 import ../../src/next_return
 import ../../src/verdicts
 import ./layout { Field }
+import ./number_field { NumberField }
 import ./pieces { FormButtons }
 
 // A loan that's about to end, as it was when the dialog opened. With no `grade`, the part goes back
@@ -57,14 +57,12 @@ pub view HandBackDialog(plan: HandBack, on.done: Onward?, on.close) {
       if plan.grade is not none {
         <Field label="What you saw (optional)" name="note" autocomplete="off" autofocus/>
         <div class="field">
-          <Field
+          <NumberField
             label="Next return"
             name="next"
             placeholder="Optional. Scan or type it"
-            autocomplete="off"
             aria-describedby="next-model"
             on.input={@has_next = not value.is_blank()}
-            on.mount={select_when_sent(element)}
           />
           <small id="next-model" class="muted">
             "The next return is taken to be the same model, {plan.job.model}."
@@ -74,11 +72,4 @@ pub view HandBackDialog(plan: HandBack, on.done: Onward?, on.close) {
       <FormButtons action_label={@action_label} on.cancel={on.close()}/>
     </form>
   </Dialog>
-}
-
-// A refused number stays in its box. Unless it's selected, the next scan would be added to it, and
-// R-8R-12 would be accepted as a new return.
-fn select_when_sent(box: HTMLInputElement) {
-  box.on_keydown(press => if press.key == "Enter" { box.select() })
-  box.on_focus(_ => box.select())
 }
