@@ -1,10 +1,16 @@
 // Releasing from the keyboard.
-import test_tabs { BrowserTab }
+import test_tabs { BrowserTab, css, in_row }
 import server/scenarios { TestClient, wait }
+import ../share/labels { Model }
 import ./account { joined }
 import ./bench
-import ./floor { borrowing, grade_with, lead_with_stock, scan, status_of, waiting_for }
+import ./floor {
+  borrowing, checking, handing_back, releasing, grade_with, lead_with_stock, scan, status_of,
+  waiting_for,
+}
+import ./lending
 import ./main { play }
+import ./release
 
 with scenarios, test_tabs
 
@@ -67,5 +73,107 @@ test "a scan doesn't press an Undo that was left with the focus, but a click doe
     expect on_bench(ann) == []
     tab.click("Undo")
     expect on_bench(ann) == ["R-1"]
+  })
+}
+
+// How far a return has got, and whether the key should release it.
+table Progress | is_due: Bool {
+  passed       | true
+  failed       | true
+  untested     | false
+  on_loan      | false
+  queued       | false
+  held_for     | false
+  sent_back    | false
+}
+
+// Gives the grader a return that has got so far, and is named for that.
+fn bring_to(progress: Progress, grader: TestClient, lead: TestClient) -> Text {
+  number = progress.name.replace("_", "-").upper_ascii()
+  match progress {
+    :passed => grade_with(grader, "CH-01", number, :passed)
+    :failed => grade_with(grader, "CH-01", number, :failed)
+    :untested => {
+      _ = grader.send(borrowing("CH-01", number))
+      grader.send(handing_back(grader, "CH-01", none))
+    }
+    :on_loan => {
+      grade_with(grader, "CH-05", number, :passed, model: "Switch")
+      _ = grader.send(Server.lending.borrow("CH-05", number, none, 1))
+    }
+    :queued | :held_for => {
+      (tag, model) = if progress is :queued {
+        ("CH-03", "Dyson V8")
+      } else {
+        ("BA-01", "Dyson V11")
+      }
+
+      grade_with(grader, tag, number, :passed, model: Model(model))
+      _ = lead.send(Server.lending.borrow(tag, "L-{tag}", Model(model), 2))
+      _ = grader.send(Server.lending.borrow(tag, number, none, 1))
+      if progress is :held_for { lead.send(handing_back(lead, tag, none)) }
+    }
+    :sent_back => {
+      grade_with(grader, "CH-02", number, :failed)
+      lead.send(checking(lead, "CH-02", :faulty))
+    }
+  }
+
+  number
+}
+
+test "whatever is on the bench and has the focus, the key releases just the first that's due" {
+  set_time_limit(3m)
+  play(() => {
+    (lee, ann) = (lead_with_stock(), joined("Ann"))
+    order = each(Progress.all.map(it => it), Progress.all.reversed())
+    var due = List<Text>()
+    for progress in order {
+      number = bring_to(progress, ann, lee)
+      if progress.is_due { due.insert(0, number) }
+    }
+
+    grade_with(ann, "CH-01", "R-1", :failed)
+    tab = ann.open_tab("/")
+    tab.click("Release R-1")
+    var left = on_bench(ann)
+    expect left.size == order.size
+    start = each("", "Model", "Release UNTESTED", "Release QUEUED", "Bench", "Undo")
+    for round in 0..=due.size {
+      if start == "Undo" {
+        tab.focus(in_row("R-1 is released. Put it on the scrap rack.", "Undo"))
+      } else if start != "" {
+        tab.focus(start)
+      }
+
+      release_by_key(tab)
+      left.retain(number => number != due.get(round))
+      expect on_bench(ann) == left
+    }
+  })
+}
+
+test "no scan releases or reopens a return, whichever control it meets" {
+  set_time_limit(3m)
+  play(() => {
+    (_, ann) = (lead_with_stock(), joined("Ann"))
+    for number in ["R-1", "R-2"] { grade_with(ann, "CH-01", number, :failed) }
+    (address, then, controls): (Text, Text, List<Text>) = each(
+      ("/", "", ["Undo", "Dismiss", "Release R-2", "R-2", "Model", "Borrow CH-01"]),
+      ("/", "Shortcuts", ["Undo", "Close"]),
+      ("/", "Scrap", ["Undo", "Return number"]),
+      ("/returns/R-1", "", ["Undo", "Dismiss", "Reopen"]),
+    )
+
+    tab = ann.open_tab(address)
+    for control in controls {
+      tab.visit(address)
+      tab.click("Release R-1")
+      if then != "" { tab.click(then) }
+      tab.focus(control)
+      for number in ["7", "R-7", "gb-1"] { scan(tab, number) }
+      expect not on_bench(ann).has("R-1") and on_bench(ann).has("R-2")
+      ann.send(Server.release.reopen("R-1"))
+    }
   })
 }
