@@ -30,6 +30,7 @@
 - When a grader names a next return, the verdict goes on the return that was just tested, once, and never on the next.
 - If that's refused, nothing changes: there's no verdict and no new return, and she still has her loan.
 - Typed or scanned letters, digits and dashes never start a verdict or a release, or move the focus to their buttons.
+- A scan never releases or reopens a return, so it doesn't press Undo either.
 
 ### Checks and retests
 - Only leads change the catalog, check parts or condemn them. A check is never changed or removed, so a good one can't be withdrawn. A condemned part stays condemned.
@@ -65,7 +66,9 @@
 - She keeps the part if nobody is waiting for it, or if the next return is first in its queue. Otherwise the next return joins the queue, even behind one of her own, and she's told its place and where to leave the part.
 - The next return then comes first on her bench, and the one just tested stays until she releases it. A next return that was already waiting, and still has to, moves neither in the queue nor on her bench.
 - A return's newest verdict with each kind and use of part is the one that counts, and it has failed if any of those is a fail.
-- F2 starts a pass, F4 starts a fail, and F8 goes to the first Release button, even from the search box. Enter then confirms. Typing on one of a return's buttons takes the focus off it, so that a scan's Enter doesn't press it.
+- F2 starts a pass, and F4 starts a fail, even from the search box. Enter then confirms.
+- **F9 is the key that releases,** since Stet's toasts keep F8 for going to Undo. It goes to the first return on her bench that can be released, has a verdict and isn't waiting for a part, and Enter releases that. If there's none, Enter presses nothing. The others keep their Release buttons.
+- Typing on one of a return's buttons, or on Undo, takes the focus off it, so that a scan's Enter doesn't press it.
 - A released return can be reopened, unless it has been scrapped. One with no verdict and no loan can be discarded, as when its number was mistyped.
 - Discarding or moving a return is refused if it has been released, reopened or moved since the screen showed it. Those and a release are also refused if its number now belongs to another return.
 - A return can't be moved to another grader while it has a loan. Releasing, discarding or moving it gives up its places in queues.

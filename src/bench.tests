@@ -234,7 +234,7 @@ test "a return is tested and released from the keyboard" {
     for key in ["enter", "f4", "enter"] { tab.press(key) }
     expect words_in(tab, ".job header") == ["R-1 Dyson V11 Failed", "R-0 Dyson V11 No verdict"]
 
-    for key in ["f8", "enter", "f2", "enter", "/"] { tab.press(key) }
+    for key in ["f9", "enter", "f2", "enter", "/"] { tab.press(key) }
     expect words_in(tab, ".job header") == ["R-0 Dyson V11 Passed"]
     expect tab.is_focused("Model") and tab.value("Model") == ""
   })

@@ -1,12 +1,12 @@
 // Releasing from the keyboard.
-import test_tabs { BrowserTab, css, in_row }
+import test_tabs { BrowserTab, css }
 import server/scenarios { TestClient, wait }
 import ../share/labels { Model }
 import ./account { joined }
 import ./bench
 import ./floor {
   borrowing, checking, handing_back, releasing, grade_with, lead_with_stock, scan, status_of,
-  waiting_for,
+  waiting_for, words_in,
 }
 import ./lending
 import ./main { play }
@@ -14,7 +14,7 @@ import ./release
 
 with scenarios, test_tabs
 
-const release_key = "f8"
+const release_key = "f9"
 
 fn release_by_key(tab: BrowserTab) {
   for key in [release_key, "enter"] { tab.press(key) }
@@ -73,6 +73,14 @@ test "a scan doesn't press an Undo that was left with the focus, but a click doe
     expect on_bench(ann) == []
     tab.click("Undo")
     expect on_bench(ann) == ["R-1"]
+  })
+}
+
+test "the list of shortcuts names the key" {
+  play(() => {
+    tab = lead_with_stock().open_tab("/")
+    tab.click("Shortcuts")
+    expect words_in(tab, "dialog")[0].contains("Go to the first return that's ready to release F9")
   })
 }
 
@@ -138,14 +146,10 @@ test "whatever is on the bench and has the focus, the key releases just the firs
     tab.click("Release R-1")
     var left = on_bench(ann)
     expect left.size == order.size
-    start = each("", "Model", "Release UNTESTED", "Release QUEUED", "Bench", "Undo")
+    first_undo = css(".toast:first-child button", text: "Undo")
+    start = each("", "Model", "Release UNTESTED", "Release QUEUED", "Bench", first_undo)
     for round in 0..=due.size {
-      if start == "Undo" {
-        tab.focus(in_row("R-1 is released. Put it on the scrap rack.", "Undo"))
-      } else if start != "" {
-        tab.focus(start)
-      }
-
+      if start != "" { tab.focus(start) }
       release_by_key(tab)
       left.retain(number => number != due.get(round))
       expect on_bench(ann) == left
@@ -158,11 +162,12 @@ test "no scan releases or reopens a return, whichever control it meets" {
   play(() => {
     (_, ann) = (lead_with_stock(), joined("Ann"))
     for number in ["R-1", "R-2"] { grade_with(ann, "CH-01", number, :failed) }
+    dismiss = css(".toast [aria-label=Dismiss]")
     (address, then, controls): (Text, Text, List<Text>) = each(
-      ("/", "", ["Undo", "Dismiss", "Release R-2", "R-2", "Model", "Borrow CH-01"]),
+      ("/", "", ["Undo", dismiss, "Release R-2", "R-2", "Model", "Borrow CH-01"]),
       ("/", "Shortcuts", ["Undo", "Close"]),
       ("/", "Scrap", ["Undo", "Return number"]),
-      ("/returns/R-1", "", ["Undo", "Dismiss", "Reopen"]),
+      ("/returns/R-1", "", ["Undo", dismiss, "Reopen"]),
     )
 
     tab = ann.open_tab(address)

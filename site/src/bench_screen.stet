@@ -9,8 +9,9 @@ import ./borrow_dialog { BorrowDialog, announce }
 import ./finder { Finder, step_focus }
 import ./hand_back_dialog { HandBack, HandBackDialog, Onward }
 import ./job_card { JobCard, flaw }
-import ./keys { BenchKey, bench_commands, deflect_typing }
+import ./keys { BenchKey, bench_commands, deflect_typing, release_key }
 import ./parts_screen { EmptyCatalog }
+import ./release_button { ready_buttons }
 import ./shell { Shell }
 
 // `number` is a return that the next part is for, as when a retest's link is followed.
@@ -36,8 +37,20 @@ view BenchScreen(edit model: Text = "", edit number: Text = "") at "/" in Shell 
       :passed => @handing_back = first_loan(@workbench, :passed)
       :failed => @handing_back = first_loan(@workbench, :failed)
 
-      // A stray key mustn't release anything, so this leaves the press to Enter.
-      :release => Window.focus_match(".job > footer button:enabled", 0)
+      // A stray key mustn't release anything, so this leaves the press to Enter. If no return is
+      // ready, the focus goes to their list, where Enter presses nothing.
+      :release => {
+        has_ready = not Window.find(ready_buttons, "").is_empty()
+        Window.focus_match(if has_ready { ready_buttons } else { ".jobs > ul" }, 0)
+      }
+    }
+  }
+
+  // The listener wouldn't hear this key from a toast, and Enter would then press its Undo.
+  task hear_release_key {
+    loop {
+      await Window.wait_for_key(release_key)
+      run(:release)
     }
   }
 

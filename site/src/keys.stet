@@ -5,6 +5,9 @@ import widgets/shortcuts { Command, KeyCaps }
 
 pub type BenchKey = search | next_part | previous_part | passed | failed | release
 
+// Stet's toasts take F8 for as long as an Undo is showing.
+pub const release_key = "F9"
+
 // Verdicts and releases are on function keys, which take one finger and are in no word or barcode.
 pub const bench_commands: List<Command<BenchKey>> = [
   Command { id: :search, label: "Start a new search", keys: "/" },
@@ -12,7 +15,11 @@ pub const bench_commands: List<Command<BenchKey>> = [
   Command { id: :previous_part, label: "Go to the previous part", keys: "k" },
   Command { id: :passed, label: "Pass with the first part that you have", keys: "f2" },
   Command { id: :failed, label: "Fail with the first part that you have", keys: "f4" },
-  Command { id: :release, label: "Go to the first return that can be released", keys: "f8" },
+  Command {
+    id: :release,
+    label: "Go to the first return that's ready to release",
+    keys: release_key.lower_ascii(),
+  },
 ]
 
 pub type AppKey = bench | returns | retests | scrap | parts | help
@@ -53,6 +60,7 @@ pub view HelpDialog(on.close) {
     <shortcuts.Sheet commands={bench_commands}/>
     <h3>"Anywhere"</h3>
     <shortcuts.Sheet commands={app_commands}/>
+    <p>"Just after a release, " <KeyCaps keys="f8"/> " goes to its Undo."</p>
     <footer><button on.click={on.close()}>"Close"</button></footer>
   </Dialog>
 }

@@ -3,6 +3,7 @@ import icons { Icon }
 import widgets/dialog
 import widgets/toasts
 import widgets/tooltips
+import ./keys { deflect_typing }
 import ./sign_in { SignInAgain }
 
 // Goes around every screen.
@@ -14,7 +15,7 @@ pub view Layout(children: view()) {
   <div class.signed-out={Server.session_ended}>
     children()
     <dialog.ConfirmDialog/>
-    <toasts.ToastList/>
+    <toasts.ToastList tabindex="-1" on.keydown={deflect_typing(event, ".toasts")}/>
     <tooltips.Tooltips/>
   </div>
 

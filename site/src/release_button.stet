@@ -4,6 +4,9 @@ import widgets/toasts
 import ../../src/bench { Job }
 import ../../src/release { Releasing }
 
+// The buttons that the key goes to. One whose release is still being sent is passed over.
+pub const ready_buttons = "button.ready:not([aria-busy=true])"
+
 pub view ReleaseButton(job: Job) {
   live decision = calls.deciding_on(Releasing {
     number: job.number,
@@ -13,6 +16,7 @@ pub view ReleaseButton(job: Job) {
 
   <button
     class="small"
+    class.ready={is_ready(job)}
     aria-label="Release {job.number}"
     disabled={obstacle(job) is not none}
     on.click={
@@ -29,6 +33,11 @@ pub view ReleaseButton(job: Job) {
 pub fn obstacle(job: Job) -> Text? {
   if job.loans.is_empty() { return job.doubts.first().map(_ => "Retest it first.") }
   "Hand back {job.loans.map(part => part.tag).join(" and ")} first."
+}
+
+// The server would also release one that's untested or in a queue, but only its button does that.
+fn is_ready(job: Job) -> Bool {
+  obstacle(job) is none and job.outcome is not :untested and job.waits.is_empty()
 }
 
 // This is outside the view, which goes from the screen along with the return.
