@@ -1,7 +1,7 @@
 // Which models a part gains from what a lead does in "Models that it fits".
 import test_tabs { BrowserTab, css, role }
 import server/scenarios
-import ./floor { lead_with_stock, listed, scan }
+import ./floor { lead_with_stock, listed, refit }
 import ./main { play }
 
 with scenarios, test_tabs
@@ -51,5 +51,48 @@ test "a suggestion that she goes to with the arrow keys is added in place of wha
     for key in ["down", "enter"] { tab.press(key) }
     save(tab)
     expect listed(lee, "CH-04").details.fits[3..] == ["Switch Lite"]
+  })
+}
+
+// What she does before or while she types. Only the last two choose a suggestion.
+type Detour = straight | hover | arrow_first | arrow_and_enter | click
+
+test "however a model is typed and ended, a part gains just that and what she chose" {
+  set_time_limit(3m)
+  play(() => {
+    lee = lead_with_stock()
+    (tab, detour) = (lee.open_tab("/parts/CH-08"), each(Detour.all))
+    ending = each("enter", ", enter", "tab")
+    for typed in ["", "Dyson V1", "Switch", "Dyson V10", "Roomba"] {
+      refit(lee, "CH-08", ["Switch"])
+      tab.reload()
+      for target in ["Edit CH-08", box] { tab.click(target) }
+      var expected: List<Text> = ["Switch"]
+      if detour is :arrow_and_enter | :click {
+        tab.type(box, "Steam")
+        expected.push("Steam Deck")
+      }
+
+      match detour {
+        :straight | :hover => {}
+        :arrow_first => if typed != "" { tab.press("up") }
+        :arrow_and_enter => for key in ["up", "enter"] { tab.press(key) }
+        :click => tab.click(role(:option, "Steam Deck"))
+      }
+
+      for c in typed.chars {
+        tab.press(if c == ' ' { "space" } else { "{c}" })
+      }
+
+      last = css("[role=option]:last-child")
+      if detour is :hover and tab.is_visible(last) {
+        for x in [5.0, 25.0] { tab.point_at(last, x, 5) }
+      }
+
+      for key in ending.words() { tab.press(key) }
+      save(tab)
+      if typed != "" and typed != "Switch" { expected.push(typed) }
+      expect listed(lee, "CH-08").details.fits.map(it => Text(it)) == expected
+    }
   })
 }
