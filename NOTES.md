@@ -34,6 +34,7 @@
 
 ### Checks and retests
 - Only leads change the catalog, check parts or condemn them. A check is never changed or removed, so a good one can't be withdrawn. A condemned part stays condemned.
+- A part gains only models that a lead typed or chose.
 - Only a check changes a part's condition, and only a good check changes the date that its next one is counted from.
 - A part that's on loan isn't retired.
 - When a part is condemned, every return that failed with it since its last good check goes back to its grader for a retest, unless that fail has been sent back already. No other does, and none of those fails ever belongs to a scrapped return.
@@ -77,6 +78,7 @@
 - An edit names each fail that it shows, scrapped or not, so the server's 2 MB limit on a request allows about 55,000 in one edit. At least as many returns can be scrapped at once.
 - The retests of a grader who has left stay in her name until a lead moves those returns.
 - A cable or an accessory has a use, such as "Switch dock", in up to 80 characters. Uses are compared as models are, so one that's only dashes or characters that don't show is refused as blank. A sample, or a part from before there were uses, took its description as its use. Older verdicts count by those uses too, but no return or retest was reopened for that.
+- In "Models that it fits", Enter adds what was typed, or the catalog's spelling of that same model, and nothing if nothing was. Any other suggestion takes a click or the arrow keys.
 - Adding a part counts as its first good check. Its tag, kind and use can't be changed, and it can't be deleted. A part that has been repaired is added under a new tag.
 - A part that's on loan can be condemned, but not checked as good or retired. Its loan stays until it's handed back.
 - A retired part isn't lent until it passes a check, and its fails stand. A lead who doubts it can still condemn it. Those who were waiting for a retired or condemned part are told so on their bench.

@@ -47,10 +47,31 @@ test "a suggestion that she goes to with the arrow keys is added in place of wha
     tab = lee.open_tab("/parts")
     tab.click("Edit CH-04")
     tab.type(box, "Switch L")
-    expect tab.texts(css("[role=option]"))[0] == "Switch Lite"
-    for key in ["down", "enter"] { tab.press(key) }
+    tab.press("down")
+    expect tab.texts(css("[role=option][aria-selected=true]")) == ["Switch Lite"]
+    tab.press("enter")
     save(tab)
     expect listed(lee, "CH-04").details.fits[3..] == ["Switch Lite"]
+  })
+}
+
+test "Enter keeps a model that's being corrected, and takes the catalog's spelling of a new one" {
+  play(() => {
+    lee = lead_with_stock()
+    refit(lee, "CH-08", ["Canon EOS R5", "Dyson V1x"])
+    tab = lee.open_tab("/parts/CH-08")
+    for target in ["Edit CH-08", box] { tab.click(target) }
+    tab.press("backspace")
+    expect tab.value(box) == "Dyson V1x"
+    tab.type(box, "Dyson V1")
+    tab.press("enter")
+    tab.click(css(".chip :first-child", text: "Canon EOS R5"))
+    expect tab.value(box) == "Canon EOS R5"
+    tab.press("enter")
+    tab.type(box, "steam deck")
+    tab.press("enter")
+    save(tab)
+    expect listed(lee, "CH-08").details.fits == ["Canon EOS R5", "Dyson V1", "Steam Deck"]
   })
 }
 
@@ -85,9 +106,7 @@ test "however a model is typed and ended, a part gains just that and what she ch
       }
 
       last = css("[role=option]:last-child")
-      if detour is :hover and tab.is_visible(last) {
-        for x in [5.0, 25.0] { tab.point_at(last, x, 5) }
-      }
+      if detour is :hover and tab.is_visible(last) { tab.hover(last) }
 
       for key in ending.words() { tab.press(key) }
       save(tab)

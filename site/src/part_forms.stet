@@ -156,7 +156,11 @@ view ModelsField(edit fits: Draft<List<Model>>) {
   var typed = ""
   live parts = Server.catalog.list()
   live known = models.distinct((@parts else []).flat_map(part => part.details.fits))
-  live offered = @known.filter(model => text_search.contains(model, @typed))
+  live chosen = @fits.map(model => as_option(model.text()))
+  live taken = Set.of(@chosen.map(it => models.key(it.value)))
+  live offered = @known.filter(model => {
+    text_search.contains(model, @typed) and not @taken.has(models.key(model))
+  })
 
   <div class="field">
     <label for="fits">"Models that it fits"</label>
@@ -165,16 +169,28 @@ view ModelsField(edit fits: Draft<List<Model>>) {
       form-part={edit @fits}
       allows_custom={true}
       no_options=""
-      chosen={@fits.map(model => as_option(model.text()))}
-      options={@offered[..min(@offered.size, 8)].map(model => as_option(model))}
+      chosen={@chosen}
+      options={options_for(@typed, @offered)}
       on.search={@typed = value}
       on.change={
         @fits.clear()
-        for option in value { editing.enter(edit @fits.add(), option.value) }
+        for model in Set.of(value.map(it => Text(it.value.trim()))) {
+          if model != "" { editing.enter(edit @fits.add(), model) }
+        }
       }
     />
     <small class="muted">"Put a comma after each one."</small>
   </div>
+}
+
+// MultiSelect has Enter take its first option, so that's what she typed, even if it's nothing. The
+// space keeps it from being left out as one that's already chosen.
+fn options_for(typed: Str, offered: [Model]) -> List<Option> {
+  if offered.is_empty() { return [] }
+  own: Text = models.named(offered, typed) else typed.trim()
+  label: Text = if own == "" { "Type a model, or choose one" } else { "Add “{own}”" }
+  others = offered.filter(model => model != own)
+  [Option { value: "{own} ", label }] + others[..min(others.size, 8)].map(it => as_option(it))
 }
 
 fn as_option(model: Str) -> Option { Option { value: model, label: model } }
