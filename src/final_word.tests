@@ -5,6 +5,7 @@ import ./account { joined }
 import ./floor { checking, grade_with, lead_with_stock, listed, put_on_rack, scan, status_of }
 import ./history
 import ./main { play }
+import ./recalls
 
 with scenarios, test_tabs
 
@@ -46,5 +47,30 @@ test "a scan doesn't waive a retest, but the dialog's button does" {
     tab.type("Reason", "Crushed")
     tab.click("Waive the retest")
     expect tab.screen().contains("Waived by Lee: Crushed") and status_of(lee, "R-6") == "on_bench"
+  })
+}
+
+test "no scan, at any stop of the Tab key in either dialog, saves anything or loses her choice" {
+  set_time_limit(3m)
+  play(() => {
+    lee = with_decisions()
+    before = (lee.send(Server.history.of_part("CH-01")), lee.send(Server.recalls.list()))
+    (address, opener, choice): (Text, Text, Text?) = each(
+      ("/scrap", "Check CH-01", "Works"),
+      ("/parts", "Check CH-01", "Faulty"),
+      ("/parts/CH-01", "Check CH-01", "Lost or not needed"),
+      ("/retests", "Waive R-6", none),
+    )
+
+    (tab, scanned) = (lee.open_tab(address), each("K-1", "7", "gb-1"))
+    for stop in 0..6 {
+      tab.click(opener)
+      if choice is some(label) { tab.click(label) } else { tab.type("Reason", "Crushed") }
+      for _ in 0..stop { tab.press("tab") }
+      for _ in 0..2 { scan(tab, scanned) }
+      expect (lee.send(Server.history.of_part("CH-01")), lee.send(Server.recalls.list())) == before
+      if choice is some(label) { expect tab.is_checked(label) }
+      tab.click("Cancel")
+    }
   })
 }
