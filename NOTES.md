@@ -36,6 +36,7 @@
 - Only leads change the catalog, check parts or condemn them. A check is never changed or removed, so a good one can't be withdrawn. A condemned part stays condemned.
 - A part gains only models that a lead typed or chose.
 - Only a check changes a part's condition, and only a good check changes the date that its next one is counted from.
+- On any screen, a scan records no check and waives no retest, wherever the focus is.
 - A part that's on loan isn't retired.
 - When a part is condemned, every return that failed with it since its last good check goes back to its grader for a retest, unless that fail has been sent back already. No other does, and none of those fails ever belongs to a scrapped return.
 - A model comes off a part only once a lead has seen that model's fails with it that were never sent back, from any time, and has chosen to send them all back or let them all stand. Those of scrapped returns are shown apart, need no choice and get no retest. The edit sends back exactly the others, and is refused if either list isn't the one that was shown.
@@ -87,7 +88,8 @@
 - Whoever releases a failed return is told to put it on the scrap rack. If that wasn't its grader, her bench tells her too, for as long as it's on the rack.
 - A return that was released before there was a rack stays off it, and can't be scrapped, unless it's released as failed again.
 - The Scrap screen lists the whole rack, longest there first, going by each return's latest release. It lists the parts to check by how many returns wait on each, and then by tag.
-- Whatever is typed or scanned on the Scrap screen goes to its number box, and Enter then says whether that return may be scrapped, or why not. So the shortcuts that begin with G don't work there. Space or Enter by itself still works the button or checkbox that has the focus.
+- Unless a dialog is open, whatever is typed or scanned on the Scrap screen goes to its number box, and Enter then says whether that return may be scrapped, or why not. So the shortcuts that begin with G don't work there. Space or Enter by itself still works the button or checkbox that has the focus.
 - A selected return stays selected if it stops being cleared, so that scrapping is refused and names it. One that was reopened, and has been released and cleared again by the time of the confirmation, is scrapped.
+- A check or a waiver is confirmed only by its dialog's button. Enter in the note or the reason does nothing, and a scan there stays as its text.
 - A part's check dialog says how many returns a good check would clear, and how many retiring it would leave quarantined.
 - The sample stock can only be loaded into an empty catalog.

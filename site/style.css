@@ -39,6 +39,7 @@ td small { display: block; color: var(--muted-foreground) }
 /* Dialogs */
 dialog.task { width: 30rem }
 dialog.task form > :is(p, ul) { margin: 0 }
+dialog.task footer { outline: 0 }
 .pair { display: grid; grid-template-columns: 1fr 1fr; gap: .75rem; align-items: start }
 .field { display: grid; gap: .3rem; overflow-wrap: anywhere }
 .findings { display: flex; flex-wrap: wrap; gap: .5rem }

@@ -8,6 +8,7 @@ import ../../src/catalog { Listing }
 import ../../src/checks
 import ../../src/rack
 import ../../src/recalls { Suspect }
+import ./keys { send_only_by_button }
 import ./layout { Field }
 import ./pieces { FormButtons, SuspectList }
 
@@ -36,7 +37,12 @@ pub view CheckDialog(part: Listing, on.close) {
   <Dialog class="task" aria-label="Check {part.tag}" on.close={on.close()}>
     <hgroup><h2>"Check {part.tag}"</h2><p>{part.details.name}</p></hgroup>
     // allow(unchecked-edit): the fields start blank, and add a new check.
-    <form key={part.tag} data-never-store="" on.submit={await record(form)}>
+    <form
+      key={part.tag}
+      data-never-store=""
+      on.keydown={send_only_by_button(event)}
+      on.submit={await record(form)}
+    >
       <fieldset name="finding" class="findings">
         <legend>"What did you find?"</legend>
         for finding in Condition.all {

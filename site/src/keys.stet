@@ -42,6 +42,13 @@ pub fn deflect_typing(event: KeyEvent, around: Str) {
   if is_typed(event) { Window.focus_match("{around}:focus-within", 0) }
 }
 
+// For a dialog's form that a scan mustn't send. A typed note can't be told from a scan, so Enter
+// works only on a button, and typing takes the focus off those.
+pub fn send_only_by_button(event: KeyEvent) {
+  deflect_typing(event, "dialog footer")
+  if event.key == "Enter" and Window.find("button:focus", "").is_empty() { event.prevent_default() }
+}
+
 pub fn is_typed(event: KeyEvent) -> Bool {
   event.key.char_count() == 1 and event.key != " " and not event.ctrl and not event.meta
 }

@@ -88,7 +88,7 @@ pub view SuspectList(suspects: List<Suspect>) {
 
 // A dialog's buttons. They go inside its form.
 pub view FormButtons(action_label: Str, is_destructive: Bool = false, on.cancel) {
-  <footer>
+  <footer tabindex="-1">
     <button class={if is_destructive { "danger" } else { "primary" }}>
       {action_label}
     </button>

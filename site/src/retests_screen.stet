@@ -6,6 +6,7 @@ import ../../src/account
 import ../../src/recalls { Recall, Stage }
 import ../../src/retests
 import ../../src/returns
+import ./keys { send_only_by_button }
 import ./layout { Field }
 import ./pieces { FormButtons, PartLink, ReturnLink }
 import ./shell { Shell }
@@ -119,6 +120,7 @@ view WaiveDialog(recall: Recall, on.close) {
     </hgroup>
     <form
       key={recall.suspect.id}
+      on.keydown={send_only_by_button(event)}
       on.submit={
         await Server.retests.waive(recall.suspect.id, form)
         await on.close()
