@@ -155,6 +155,25 @@ test "F2 goes to the next return, though the one just tested still has another p
   })
 }
 
+test "F4 uses the part that she went on with, unless it has been condemned" {
+  play(() => {
+    (lee, ann) = (lead_with_stock(), joined("Ann"))
+    _ = ann.send(borrowing("BA-01", "N-2", bench: 4))
+    _ = ann.send(borrowing("CH-01", "N-1", bench: 4))
+    tab = ann.open_tab("/")
+    go_on(tab, "f2", "N-2")
+    is_condemned = each(false, true)
+    if is_condemned {
+      lee.send(checking(lee, "CH-01", :faulty))
+      wait(15s)
+    }
+
+    tab.press("f4")
+    expect words_in(tab, "dialog h2")
+      == ["N-2 failed with {if is_condemned { "BA-01" } else { "CH-01" }}"]
+  })
+}
+
 test "the verdict is recorded once, whatever the network does, and outlives a restart" {
   play(() => {
     (lee, ann) = testing("R-15")
