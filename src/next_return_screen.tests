@@ -3,8 +3,8 @@ import test_tabs { BrowserTab, css }
 import server/scenarios { TestClient, kill, start, wait }
 import ./account { joined }
 import ./floor {
-  borrowing, checking, grade_with, lead_with_stock, listed, releasing, scan, verdicts_of,
-  waiting_for, words_in,
+  borrowing, checking, grade_with, handing_back, lead_with_stock, listed, refit, releasing, scan,
+  verdicts_of, waiting_for, words_in,
 }
 import ./lending
 import ./main { play }
@@ -171,6 +171,44 @@ test "F4 uses the part that she went on with, unless it has been condemned" {
     tab.press("f4")
     expect words_in(tab, "dialog h2")
       == ["N-2 failed with {if is_condemned { "BA-01" } else { "CH-01" }}"]
+  })
+}
+
+test "in any order of loans, F2 and F4 use the last lent of the parts that can give a verdict" {
+  set_time_limit(2m)
+  play(() => {
+    (lee, ann, bo) = (lead_with_stock(), joined("Ann"), joined("Bo"))
+    var lent: List<Text> = ["BA-01", "CH-01", "CH-02"]
+    lent.swap(2, each(0..3))
+    lent.swap(1, each(0..2))
+
+    // The last may be one that she asked for first, and had to wait for.
+    if each(false, true) {
+      _ = bo.send(borrowing(lent[2], "R-9"))
+      _ = ann.send(borrowing(lent[2], "R-1"))
+      bo.send(handing_back(bo, lent[2], none))
+    }
+
+    for tag in lent { expect ann.send(borrowing(tag, "R-1")) is :lent }
+    tab = ann.open_tab("/")
+    for index, tag in reverse lent {
+      for (key, grade) in [("f2", "passed"), ("f4", "failed")] {
+        tab.press(key)
+        expect words_in(tab, "dialog h2") == ["R-1 {grade} with {tag}"]
+        tab.click("Cancel")
+      }
+
+      if index == 1 {
+        refit(lee, tag, ["Dyson V15"])
+      } else {
+        lee.send(checking(lee, tag, :faulty))
+      }
+
+      wait(15s)
+    }
+
+    tab.press("f4")
+    expect tab.count(css("dialog")) == 0
   })
 }
 
