@@ -68,7 +68,7 @@
 - She keeps the part if nobody is waiting for it, or if the next return is first in its queue. Otherwise the next return joins the queue, even behind one of her own, and she's told its place and where to leave the part.
 - The next return then comes first on her bench, and the one just tested stays until she releases it. A next return that was already waiting, and still has to, moves neither in the queue nor on her bench.
 - A return's newest verdict with each kind and use of part is the one that counts, and it has failed if any of those is a fail.
-- F2 starts a pass, and F4 starts a fail, even from the search box. Enter then confirms.
+- F2 starts a pass, and F4 starts a fail, even from the search box. Enter then confirms. They go to the first return on her bench with a part that can give a verdict, and of those parts use the one that was lent to it last.
 - **F9 is the key that releases,** since Stet's toasts keep F8 for going to Undo. It goes to the first return on her bench that can be released, has a verdict and isn't waiting for a part, and Enter releases that. If there's none, Enter presses nothing. The others keep their Release buttons.
 - Typing on one of a return's buttons, or on Undo, takes the focus off it, so that a scan's Enter doesn't press it.
 - A released return can be reopened, unless it has been scrapped. One with no verdict and no loan can be discarded, as when its number was mistyped.

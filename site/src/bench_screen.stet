@@ -34,8 +34,8 @@ view BenchScreen(edit model: Text = "", edit number: Text = "") at "/" in Shell 
       }
       :next_part => step_focus(1)
       :previous_part => step_focus(-1)
-      :passed => @handing_back = first_loan(@workbench, :passed)
-      :failed => @handing_back = first_loan(@workbench, :failed)
+      :passed => @handing_back = loan_in_use(@workbench, :passed)
+      :failed => @handing_back = loan_in_use(@workbench, :failed)
 
       // A stray key mustn't release anything, so this leaves the press to Enter. If no return is
       // ready, the focus goes to their list, where Enter presses nothing.
@@ -99,9 +99,11 @@ view BenchScreen(edit model: Text = "", edit number: Text = "") at "/" in Shell 
   }
 }
 
-fn first_loan(workbench: Workbench, grade: Grade) -> HandBack? {
+// The first return that can be given a verdict, with the part for that which was lent to it last.
+// Later ids sort higher.
+fn loan_in_use(workbench: Workbench, grade: Grade) -> HandBack? {
   for job in workbench.jobs {
-    part = job.loans.first_where(it => flaw(it) is none) else continue
+    part = job.loans.filter(it => flaw(it) is none).max_by(it => it.id) else continue
     return HandBack { job, part, grade }
   }
 

@@ -13,8 +13,8 @@ pub const bench_commands: List<Command<BenchKey>> = [
   Command { id: :search, label: "Start a new search", keys: "/" },
   Command { id: :next_part, label: "Go to the next part", keys: "j" },
   Command { id: :previous_part, label: "Go to the previous part", keys: "k" },
-  Command { id: :passed, label: "Pass with the first part that you have", keys: "f2" },
-  Command { id: :failed, label: "Fail with the first part that you have", keys: "f4" },
+  Command { id: :passed, label: "Pass the first return, with its latest part", keys: "f2" },
+  Command { id: :failed, label: "Fail the first return, with its latest part", keys: "f4" },
   Command {
     id: :release,
     label: "Go to the first return that's ready to release",
