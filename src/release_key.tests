@@ -76,6 +76,35 @@ test "a scan doesn't press an Undo that was left with the focus, but a click doe
   })
 }
 
+test "the keys and the scanner still work after she has been at a toast" {
+  play(() => {
+    (_, ann) = (lead_with_stock(), joined("Ann"))
+    for number in ["R-1", "R-2"] { grade_with(ann, "CH-01", number, :failed) }
+    _ = ann.send(borrowing("CH-01", "R-3"))
+    tab = ann.open_tab("/")
+    tab.click("Release R-1")
+    is_at_rack = each(false, true)
+    if is_at_rack { tab.click("Scrap") } else { tab.press(release_key) }
+    reached = each("Undo", "Dismiss", "its text")
+    match reached {
+      "Undo" => tab.press("f8")
+      "Dismiss" => tab.click("Dismiss")
+      else => tab.click(css(".toast > *", showing: "R-1 is released."))
+    }
+
+    if is_at_rack {
+      scan(tab, "GR-1")
+      expect tab.is_visible("Don't scrap GR-1. There's no such return.")
+    } else {
+      if reached == "Undo" { scan(tab, "7") }
+      tab.press("f2")
+      expect words_in(tab, "dialog h2") == ["R-3 passed with CH-01"]
+    }
+
+    expect on_bench(ann) == ["R-3", "R-2"]
+  })
+}
+
 test "the list of shortcuts names the key" {
   play(() => {
     tab = lead_with_stock().open_tab("/")

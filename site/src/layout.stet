@@ -3,7 +3,7 @@ import icons { Icon }
 import widgets/dialog
 import widgets/toasts
 import widgets/tooltips
-import ./keys { deflect_typing }
+import ./keys { deflect_typing_from_toasts }
 import ./sign_in { SignInAgain }
 
 // Goes around every screen.
@@ -12,10 +12,10 @@ pub view Layout(children: view()) {
   if Server.session_ended { <SignInAgain/> }
 
   // An invisible screen keeps its typing and its scroll position.
-  <div class.signed-out={Server.session_ended}>
+  <div class.signed-out={Server.session_ended} on.mount={deflect_typing_from_toasts()}>
     children()
     <dialog.ConfirmDialog/>
-    <toasts.ToastList tabindex="-1" on.keydown={deflect_typing(event, ".toasts")}/>
+    <toasts.ToastList/>
     <tooltips.Tooltips/>
   </div>
 
