@@ -1,7 +1,7 @@
 # Notes
 
 ## Open questions
-- **Should a grader who names a next return keep a part that others are waiting for?** The ticket doesn't mention queues, and nobody may jump one, so for now she doesn't. Her verdict is recorded, the next return takes a place in the queue, and she's told to shelve the part.
+None.
 
 ## Rules that must always hold
 ### Who may do what
@@ -13,7 +13,7 @@
 
 ### Lending
 - A part is on loan to one return at a time. If two graders claim it at once, one gets the loan and the other a place in the queue.
-- Nobody jumps the queue, even by going on to a next return, and those who wait keep their order.
+- Nobody jumps the queue, even by going on to a next return with only her own returns ahead, and those who wait keep their order.
 - A loan or a place in a queue belongs to an open return and to that return's grader. A return has at most one place in each queue.
 - Nobody waits for a part that they could never pick up. If a lead takes a model off a part, that model's returns lose their places in its queue, and a grader who is disabled loses all of theirs.
 - A return keeps its model, and keeps its grader unless a lead moves it.

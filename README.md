@@ -9,14 +9,14 @@ A return that's released as failed goes on the scrap rack, and is quarantined un
 ## Starting it
     ADMIN_EMAIL=you@example.com ADMIN_PASSWORD='choose a long one' stet run --watch
 
-That needs Node 22.15 or later. Open http://127.0.0.1:8081, sign in, and press **Load sample stock**. Invite graders and leads under **People**, and `stet run` prints the links that it would mail them. The keyboard button in the header lists the shortcuts.
+That needs Node 22.15 or later. Open http://127.0.0.1:8081, sign in, and press **Load sample stock**. Invite graders and leads under **People**, and `stet run` prints the links that it would mail them. The keyboard button in the header lists the shortcuts. F2 passes, F4 fails and **F9 releases,** each followed by Enter. F8 goes to Undo.
 
 Nobody can join without an invitation. Admins give out roles, and can demote or disable each other. NOTES.md has the rules.
 
 **The search only knows the models in the catalog.** Part of a name finds the parts of every model that has it, and those may not fit: "Canon EOS R5" lists the R50's battery. The page then says that no model has exactly that name, and Borrow leaves the model for the grader to choose. It can't tell if she chooses the wrong one. A longer name, such as "Dyson V11 Absolute", lists nothing, and offers the models whose names are inside it.
 
 ## What's proved, and what's only tested
-**The proofs are about the server, and start from what the page sends it.** They don't show that it sends the number that a grader scanned, or the models that a lead typed. If it sends others, the rules hold for the wrong return or model. REVIEWS.md has cases of both.
+**The proofs are about the server, and start from what the page sends it.** They don't show that it sends the number that a grader scanned, or the models that a lead typed. That's only tested, and if it sent others, the rules would hold for the wrong return or model.
 
 `stet prove` shows that no call to the server can break these, even one that's added later, on the assumption that Stet's store works as it says. The server also checks them at every change, and no change may skip the proofs.
 - A part has one loan at a time. It goes straight from one return to another only with a verdict, and for the same grader at the same bench. Only a known-good part is lent, for a model that it fits, to the return's own grader, and never ahead of the first in its queue.
@@ -61,11 +61,14 @@ These are proved of today's calls, so a new call would need claims of its own.
 - That a check is refused if the part has had a fail that the lead hasn't seen. The counts that she's shown before a check, and when one is due.
 - That the other allowed actions succeed, and that a part's use and details are saved as they were typed.
 - Signing in, giving out roles, that a visitor is refused, and who sees email addresses. The proofs take the caller and their role from Stet's accounts.
-- The search, the model that Borrow fills in, the shortcuts, every query, and all that the screens show. That includes the order of the bench, and the Scrap screen's answer to a scan.
+- That a part is asked for under the number that was scanned, and gains only the models that a lead typed or chose. That a scan records no check, waives no retest, and releases or reopens nothing.
+- The search, the model that Borrow fills in, the shortcuts and which return and part they pick, every query, and all that the screens show. That includes the order of the bench, and the Scrap screen's answer to a scan.
 
 **Checked only as it runs.** That only a lead changes someone else's name is checked at every change. The proofs cover changes, and not data that's already saved, so a new version of the server checks that data when it starts. Loans, places and open retests have to belong to open returns, and loans and places to those returns' graders. No place may be repeated, and no scrapped return may still wait on a part. The proofs about queues, and that scrapping is final, rest on that check.
 
 The tests include stale screens, lost replies, crashes, and starts on data that was saved before parts had uses, and before there was a rack. A long random shift has three people take every kind of step, on their own returns and on each other's, and is compared with a plain model. Three races are tried in all 720 orders of their six calls, and shorter ones through the server in a sample of over a hundred runs each. The calls that change or show a queue are also tried on one of 100,000, to catch work that grows with the square of its length.
+
+The simulated browser differs from Chromium in what a click selects and what Enter sends. So after changing how keys or the focus are handled, also run that screen's tests with `stet test FILE --browser`.
 
     stet prove --thorough
     stet test --thorough --scripts

@@ -71,3 +71,6 @@ I saw each of these, and each could be deliberate.
 - **Two people with one name can't be told apart when a return is moved.** The list offers "Ann" twice, and no screen changes a name.
 - **A retest that has just ended can vanish from Retests.** "The last 200" goes by when they were sent back. With 200 newer ones ended, Lee waived an old one. It left the list, and Waived stayed at 0.
 - **A long name and number push Borrow out of sight.** At 1024 pixels, "Maria Fernandez · RMA-20270109-0042" in one row puts every row's button past the table's edge, so she has to scroll sideways.
+
+## What has been mended since
+The first review's bugs 1 to 3, and the second's 1 and 2, are fixed. So are two of the cases for the owner: the part that F2 and F4 name, and a scan in the waive dialog. The owner has settled that a next return never jumps a queue, even one of her own returns. The other findings stand.
