@@ -157,10 +157,9 @@ view ModelsField(edit fits: Draft<List<Model>>) {
   live parts = Server.catalog.list()
   live known = models.distinct((@parts else []).flat_map(part => part.details.fits))
   live chosen = @fits.map(model => as_option(model.text()))
-  live taken = Set.of(@chosen.map(it => models.key(it.value)))
-  live offered = @known.filter(model => {
-    text_search.contains(model, @typed) and not @taken.has(models.key(model))
-  })
+  live taken = Set.of(@chosen.map(it => it.value))
+  live untaken = @known.filter(model => not @taken.has(model))
+  live offered = @untaken.filter(model => text_search.contains(model, @typed))
 
   <div class="field">
     <label for="fits">"Models that it fits"</label>
@@ -187,7 +186,7 @@ view ModelsField(edit fits: Draft<List<Model>>) {
 // space keeps it from being left out as one that's already chosen.
 fn options_for(typed: Str, offered: [Model]) -> List<Option> {
   if offered.is_empty() { return [] }
-  own: Text = models.named(offered, typed) else typed.trim()
+  own: Text = offered.first_where(it => it.equals_no_case_ascii(typed.trim())) else typed.trim()
   label: Text = if own == "" { "Type a model, or choose one" } else { "Add “{own}”" }
   others = offered.filter(model => model != own)
   [Option { value: "{own} ", label }] + others[..min(others.size, 8)].map(it => as_option(it))
