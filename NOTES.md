@@ -1,12 +1,9 @@
 # Notes
 
-## Open questions
-None.
-
 ## Rules that must always hold
 ### Who may do what
 - Only people who were invited can sign in, and a visitor sees nothing.
-- Everyone who is signed in can read every part, loan, queue, return, verdict and check. Only leads see email addresses.
+- Everyone who is signed in can read every part, loan, queue, return and verdict. A part's page shows its last 100 checks and verdicts, so an older check can't be read. Only leads see email addresses.
 - A **grader** borrows parts for their own returns, waits for them, records verdicts, and releases those returns.
 - A **lead** can also add, edit, check, retire and condemn parts, take back a loan, remove someone from a queue, give a return to another grader, release anyone's return, waive a retest, scrap cleared returns, and invite graders.
 - An **admin** is a lead who can also give out roles.
@@ -30,7 +27,7 @@ None.
 - When a grader names a next return, the verdict goes on the return that was just tested, once, and never on the next.
 - If that's refused, nothing changes: there's no verdict and no new return, and she still has her loan.
 - Typed or scanned letters, digits and dashes never start a verdict or a release, or move the focus to their buttons.
-- A scan never releases or reopens a return, so it doesn't press Undo either.
+- A scan never releases or reopens a return, so it doesn't press Undo either. The one exception is a part's edit: once a lead has chosen "Send them back", Enter saves it, even a scan's, and that reopens those returns.
 
 ### Checks and retests
 - Only leads change the catalog, check parts or condemn them. A check is never changed or removed, so a good one can't be withdrawn. A condemned part stays condemned.
@@ -83,7 +80,7 @@ None.
 - Adding a part counts as its first good check. Its tag, kind and use can't be changed, and it can't be deleted. A part that has been repaired is added under a new tag.
 - A part that's on loan can be condemned, but not checked as good or retired. Its loan stays until it's handed back.
 - A retired part isn't lent until it passes a check, and its fails stand. A lead who doubts it can still condemn it. Those who were waiting for a retired or condemned part are told so on their bench.
-- A part that's overdue for its check is still lent. One that has failed at least three returns since its check, and more than half of those that it tested, is flagged under Parts. That counts the fails of models that have since been taken off it.
+- A part that's overdue for its check is still lent. One is flagged under Parts as "Failing often" if at least three of its verdicts since its check are fails, and more than half. That counts verdicts and not returns, even those of models that have since been taken off it.
 - A condemned or retired part's page says so beside its title.
 - Whoever releases a failed return is told to put it on the scrap rack. If that wasn't its grader, her bench tells her too, for as long as it's on the rack.
 - A return that was released before there was a rack stays off it, and can't be scrapped, unless it's released as failed again.
