@@ -206,3 +206,36 @@ test "nothing that happens elsewhere changes an open dialog's number, model or b
     }
   })
 }
+
+test "a grader's first scan leads on to her bench's number, which is from 1 to 999" {
+  play(() => {
+    (lee, ann) = (lead_with_stock(), joined("Ann"))
+    tab = ann.open_tab("/")
+    tab.type("Model", "Dyson V11")
+    tab.click("Borrow CH-01")
+    scan(tab, "R-1")
+    expect tab.is_focused("Your bench")
+    scan(tab, "1000")
+    expect tab.is_visible("Enter your bench's number, from 1 to 999.")
+    expect listed(lee, "CH-01").loan is none
+
+    tab.type("Your bench", "999")
+    tab.press("enter")
+    expect listed(lee, "CH-01").loan.map(it => (it.return_number, it.bench)) == ("R-1", 999)
+  })
+}
+
+test "a held part is offered to the return that it's held for, and any other would queue" {
+  play(() => {
+    (_, ann, bo) = with_queue()
+    bo.send(handing_back(bo, "CH-01", none))
+    tab = ann.open_tab("/")
+    tab.click("Pick up CH-01")
+    offer = "dialog :is(.alert, button.primary)"
+    expect tab.value("Return number") == "W-1" and words_in(tab, offer) == ["Borrow"]
+    tab.type("Return number", "R-5")
+    expect words_in(tab, offer) == ["It's taken, so you'll be 2nd in line.", "Join the queue"]
+    tab.type("Return number", "w-1")
+    expect words_in(tab, offer) == ["Borrow"]
+  })
+}

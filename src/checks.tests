@@ -61,6 +61,22 @@ test "a part's fails are counted from its last good check" with test_tabs {
   })
 }
 
+test "whether a part is failing often goes by verdicts, and not by returns" with test_tabs {
+  play(() => {
+    (lee, ann) = (lead_with_stock(), joined("Ann"))
+    grade_with(ann, "CH-01", "R-1", :passed)
+    for _ in 0..3 { grade_with(ann, "CH-01", "R-2", :failed) }
+    for number in ["R-3", "R-4", "R-5"] { grade_with(ann, "CH-02", number, :failed) }
+    for number in ["R-6", "R-7", "R-7"] { grade_with(ann, "CH-02", number, :passed) }
+
+    tab = lee.open_tab("/parts")
+    expect words_in(tab, "main .alert")
+      == ["CH-01 has failed 3 of its 4 tests since it was checked. The fault may be its own."]
+    expect row_of(tab, "CH-02").contains("3 of 6")
+    expect tab.texts(css("tbody .badge.danger")) == ["3 of 4"]
+  })
+}
+
 test "a good check waits for the part to come back, and for the lead to see its last fail" {
   play(() => {
     (lee, ann) = (lead_with_stock(), joined("Ann"))

@@ -60,3 +60,19 @@ test "a lead takes back a part and clears a place, where a grader can only leave
     expect tab.texts(css(".holders p")) == ["Cy, bench 3"] and listed(lee, "CH-01").loan is none
   })
 }
+
+test "a part's page has its last 100 checks and verdicts, and says when there are older ones" {
+  play(() => {
+    (lee, ann) = (lead_with_stock(), joined("Ann"))
+    lee.send(checking(lee, "CH-01", :good))
+    for n in 1..=99 { grade_with(ann, "CH-01", "R-{n}", :passed) }
+    (tab, older) = (lee.open_tab("/parts/CH-01"), "Older verdicts are on their returns' pages.")
+    passes = List.filled_by(100, i => "R-{100 - i} passed")
+    expect words_in(tab, ".what") == passes[1..] + [Text("Checked and found good")]
+    expect not tab.is_visible(older)
+
+    grade_with(ann, "CH-01", "R-100", :passed)
+    tab.reload()
+    expect words_in(tab, ".what") == passes and tab.is_visible(older)
+  })
+}

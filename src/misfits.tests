@@ -6,7 +6,7 @@ import server/scenarios { TestClient, wait }
 import ./account { joined }
 import ./floor {
   any_head_start, checking, grade_with, handing_back, lead_with_stock, listed, refit, releasing,
-  status_of, words_in,
+  scan, status_of, words_in,
 }
 import ./lending
 import ./main { play }
@@ -244,5 +244,16 @@ test "scrapped returns' fails need no choice, but a lead has to have been shown 
     tab.click("Save")
     expect listed(lee, "CH-05").details.fits == ["Switch", "Switch OLED"]
       and retests_of(lee).is_empty()
+  })
+}
+
+// README.md gives this as a known limit.
+test "once a lead has chosen to send fails back, even a scan's Enter saves the edit" {
+  play(() => {
+    (lee, _) = after_lite_fails()
+    tab = taking_lite_off(lee)
+    tab.click("Send them back")
+    scan(tab, "K-1")
+    expect retests_of(lee) == ["R-4 open", "R-5 open"] and status_of(lee, "R-4") == "retest"
   })
 }

@@ -1,4 +1,4 @@
-import test_tabs { open_tab }
+import test_tabs { css, open_tab }
 import server/scenarios { TestClient, anonymous, checkpoint }
 import ./account { mailed_code, signed_in }
 import ./main { play }
@@ -56,5 +56,18 @@ test "an admin can disable another, even the first, but not themselves" with sce
     ann.send(Server.people.set_disabled(id_of(ann, "admin"), true))
     expect first.send(Server.people.list()) fails e and e.kind is :signed_out
     expect ann.send(Server.people.set_disabled(ann_id, true)) fails e and e.kind is :forbidden
+  })
+}
+
+test "a lead invites a grader, and deletes her before she has accepted" with scenarios, test_tabs {
+  play(() => {
+    tab = invited("Lee", :lead).0.open_tab("/people")
+    tab.type("Their name", "Cy")
+    tab.type("Their email", "cy@example.com")
+    tab.click("Invite")
+    expect tab.is_visible("grader · cy@example.com · invited")
+    tab.click("Delete cy@example.com")
+    expect tab.texts(css(".list small")).sorted()
+      == ["admin · admin@example.com", "lead · Lee@example.com"]
   })
 }

@@ -5,8 +5,8 @@ import ../share/labels { Model }
 import ./account { joined }
 import ./bench
 import ./floor {
-  borrowing, checking, handing_back, releasing, grade_with, lead_with_stock, scan, status_of,
-  waiting_for, words_in,
+  borrowing, checking, grade_with, handing_back, lead_with_stock, releasing, scan, status_of,
+  verdicts_of, waiting_for, words_in,
 }
 import ./lending
 import ./main { play }
@@ -59,6 +59,19 @@ test "the key passes over a next return that had to queue, whose own button stil
 
     tab.click("Release R-3")
     expect on_bench(ann) == [] and waiting_for(lee, "CH-01") == ["R-9"]
+  })
+}
+
+test "the key does nothing while a verdict's dialog is open" {
+  play(() => {
+    (lee, ann) = (lead_with_stock(), joined("Ann"))
+    grade_with(ann, "CH-01", "R-1", :failed)
+    _ = ann.send(borrowing("CH-01", "R-2"))
+    tab = ann.open_tab("/")
+    for key in ["f2", release_key] { tab.press(key) }
+    expect tab.is_focused("What you saw (optional)")
+    tab.press("enter")
+    expect verdicts_of(lee, "R-2") == ["passed CH-01"] and on_bench(ann) == ["R-2", "R-1"]
   })
 }
 

@@ -158,3 +158,18 @@ test "an answer isn't left standing once it's untrue, or given again without the
     ]
   })
 }
+
+test "only the answer that a return may be scrapped is green" {
+  play(() => {
+    (lee, ann) = (lead_with_stock(), joined("Ann"))
+    put_on_rack(ann, "K-1", ["CH-01"])
+    put_on_rack(ann, "K-2", ["CH-02"])
+    lee.send(checking(lee, "CH-02", :good))
+    tab = ann.open_tab("/scrap")
+    for (number, green, red) in [("K-2", 1, 0), ("K-1", 0, 1), ("K-9", 0, 1)] {
+      expect answer_to(tab, number).contains(number)
+      expect tab.count(css(".answer .success")) == green
+        and tab.count(css(".answer .danger")) == red
+    }
+  })
+}

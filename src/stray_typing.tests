@@ -3,7 +3,7 @@ import test_tabs { css }
 import server/scenarios { TestClient }
 import ./account { joined }
 import ./bench
-import ./floor { borrowing, grade_with, lead_with_stock, scan }
+import ./floor { borrowing, grade_with, handing_back, lead_with_stock, listed, scan, status_of }
 import ./main { play }
 
 with scenarios, test_tabs
@@ -48,5 +48,24 @@ test "a scan doesn't press a Release button that was left with the focus" {
     tab.focus("Release R-11")
     scan(tab, each("R-1001", "7", "-", "é"))
     expect ann.send(Server.bench.mine()) == before
+  })
+}
+
+test "a scan doesn't confirm that a part is taken back, or that a return is discarded" {
+  play(() => {
+    (lee, ann) = (lead_with_stock(), joined("Ann"))
+    _ = ann.send(borrowing("CH-01", "R-1"))
+    office = lee.open_tab("/parts/CH-01")
+    office.click("Take back")
+    expect office.is_visible("Take CH-01 back from Ann?")
+    scan(office, "K-1")
+    expect listed(lee, "CH-01").loan?.return_number == "R-1"
+
+    ann.send(handing_back(ann, "CH-01", none))
+    tab = ann.open_tab("/returns/R-1")
+    tab.click("Discard…")
+    expect tab.is_visible("Discard R-1?")
+    scan(tab, "K-1")
+    expect status_of(lee, "R-1") == "on_bench"
   })
 }
