@@ -57,14 +57,14 @@ test "a scan doesn't confirm that a part is taken back, or that a return is disc
     _ = ann.send(borrowing("CH-01", "R-1"))
     office = lee.open_tab("/parts/CH-01")
     office.click("Take back")
-    expect office.is_visible("Take CH-01 back from Ann?")
+    expect office.is_visible("Take CH-01 back from Ann?") and office.is_focused("Cancel")
     scan(office, "K-1")
     expect listed(lee, "CH-01").loan?.return_number == "R-1"
 
     ann.send(handing_back(ann, "CH-01", none))
     tab = ann.open_tab("/returns/R-1")
     tab.click("Discard…")
-    expect tab.is_visible("Discard R-1?")
+    expect tab.is_visible("Discard R-1?") and tab.is_focused("Cancel")
     scan(tab, "K-1")
     expect status_of(lee, "R-1") == "on_bench"
   })

@@ -9,9 +9,10 @@ import ./borrow_dialog { BorrowDialog, announce }
 import ./finder { Finder, step_focus }
 import ./hand_back_dialog { HandBack, HandBackDialog, Onward }
 import ./job_card { JobCard, flaw }
-import ./keys { BenchKey, bench_commands, deflect_typing, release_key }
+import ./keys { BenchKey, bench_commands, release_key }
 import ./parts_screen { EmptyCatalog }
 import ./release_button { ready_buttons }
+import ./scans { GuardedList }
 import ./shell { Shell }
 
 // `number` is a return that the next part is for, as when a retest's link is followed.
@@ -131,10 +132,10 @@ view Jobs(workbench: Workbench, on.hand_back: HandBack) {
     if workbench.jobs.is_empty() {
       <p class="empty">"Borrow a part against a return's number, and it will show here."</p>
     }
-    <ul tabindex="-1" on.keydown={deflect_typing(event, ".jobs > ul")}>
+    <GuardedList>
       for job in workbench.jobs {
         <JobCard job={job} bench={workbench.number} on.hand_back={on.hand_back(value)}/>
       }
-    </ul>
+    </GuardedList>
   </aside>
 }

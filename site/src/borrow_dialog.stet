@@ -1,15 +1,16 @@
 // Borrowing a part, or joining its queue.
-import widgets/dialog { Dialog }
 import widgets/toasts
 import ../../share/labels { Bench, Code, Model, tidy_code }
 import ../../share/models
 import ../../src/bench { Workbench }
 import ../../src/catalog { Listing }
 import ../../src/lending { Placing }
-import ./keys { is_typed }
 import ./layout { Field }
 import ./number_field { NumberField }
 import ./pieces { FormButtons, ordinal }
+import ./scans { ScanDialog, keep_typing }
+
+const number_box = "borrowed-for"
 
 // What asking for a part would come to, as far as this screen knows.
 pub table Offer | verb: Str | action_label: Str {
@@ -57,19 +58,13 @@ pub view BorrowDialog(part: Listing, search: Str, for_return: Str, workbench: Wo
   }
 
   fn borrow(number: Code, model: Model?, bench: Bench) {
-    Window.focus("borrowed-for")  // If it's refused, another scan may come next.
+    Window.focus(number_box)  // If it's refused, another scan may come next.
     placing = await Server.lending.borrow(part.tag, number, model, bench)
     announce(placing, part.tag, tidy_code(number))
     await on.close()
   }
 
-  // A scan goes to the number's box wherever the focus is, and only the bench's keeps its own keys.
-  <Dialog
-    class="task"
-    aria-label="Borrow {part.tag}"
-    on.keydown={if is_typed(event) { Window.focus("borrowed-for") }}
-    on.close={on.close()}
-  >
+  <ScanDialog box={number_box} class="task" aria-label="Borrow {part.tag}" on.close={on.close()}>
     <hgroup>
       <h2>"Borrow {part.tag}"</h2>
       <p>"{part.details.name}, kept on shelf {part.details.shelf}"</p>
@@ -78,7 +73,7 @@ pub view BorrowDialog(part: Listing, search: Str, for_return: Str, workbench: Wo
     <form key={part.tag} data-never-store="" on.submit={await borrow(form)}>
       <NumberField
         label="Return number"
-        id="borrowed-for"
+        id={number_box}
         name="number"
         value={edit @typed_number}
         placeholder="Scan or type it"
@@ -99,7 +94,7 @@ pub view BorrowDialog(part: Listing, search: Str, for_return: Str, workbench: Wo
           value={edit @typed_bench}
           inputmode="numeric"
           required
-          on.keydown={event.stop_propagation()}
+          on.keydown={keep_typing(event)}
         />
       </div>
       if @prospect is :taken {
@@ -109,7 +104,7 @@ pub view BorrowDialog(part: Listing, search: Str, for_return: Str, workbench: Wo
       }
       <FormButtons action_label={@prospect.action_label} on.cancel={on.close()}/>
     </form>
-  </Dialog>
+  </ScanDialog>
 }
 
 // Someone else may have asked a moment earlier, so this goes by the server's answer.

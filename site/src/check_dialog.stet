@@ -8,9 +8,9 @@ import ../../src/catalog { Listing }
 import ../../src/checks
 import ../../src/rack
 import ../../src/recalls { Suspect }
-import ./keys { send_only_by_button }
 import ./layout { Field }
-import ./pieces { FormButtons, SuspectList }
+import ./pieces { SuspectList }
+import ./scans { FinalForm }
 
 table choice_label(finding: Condition) -> Str {
   :good    => "Works"
@@ -37,11 +37,13 @@ pub view CheckDialog(part: Listing, on.close) {
   <Dialog class="task" aria-label="Check {part.tag}" on.close={on.close()}>
     <hgroup><h2>"Check {part.tag}"</h2><p>{part.details.name}</p></hgroup>
     // allow(unchecked-edit): the fields start blank, and add a new check.
-    <form
+    <FinalForm
       key={part.tag}
       data-never-store=""
-      on.keydown={send_only_by_button(event)}
+      action_label={button_label(@chosen)}
+      is_destructive={@chosen == :faulty}
       on.submit={await record(form)}
+      on.cancel={on.close()}
     >
       <fieldset name="finding" class="findings">
         <legend>"What did you find?"</legend>
@@ -67,12 +69,7 @@ pub view CheckDialog(part: Listing, on.close) {
       }
       if @chosen != :faulty { <RackStakes tag={part.tag} chosen={@chosen}/> }
       <Field label="Note (optional)" name="note" autocomplete="off"/>
-      <FormButtons
-        action_label={button_label(@chosen)}
-        is_destructive={@chosen == :faulty}
-        on.cancel={on.close()}
-      />
-    </form>
+    </FinalForm>
   </Dialog>
 }
 

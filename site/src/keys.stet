@@ -1,6 +1,6 @@
 // The keyboard's shortcuts. A grader often has a part in one hand, so the whole round of finding,
-// borrowing, grading and releasing works without the mouse.
-import browser
+// borrowing, grading and releasing works without the mouse. scans.stet keeps a scan from
+// pressing what it shouldn't.
 import widgets/dialog { Dialog }
 import widgets/shortcuts { Command, KeyCaps }
 
@@ -36,40 +36,6 @@ pub const app_commands: List<Command<AppKey>> = [
 ]
 
 expect app_commands.all(it => not bench_commands.any(own => it.keys.ends_with(own.keys)))
-
-// A scan ends with Enter, which would press whichever button was left with the focus. So typing
-// moves the focus to the element around the buttons, which `around` selects.
-pub fn deflect_typing(event: KeyEvent, around: Str) {
-  if is_typed(event) { Window.focus_match("{around}:focus-within", 0) }
-}
-
-// The screen's keys don't work while the focus is among the toasts, so it goes to the Scrap
-// screen's box if there is one, and otherwise to nothing. A handler on their list would also give
-// that the focus whenever one was dismissed.
-pub fn deflect_typing_from_toasts() {
-  document.on_keydown(press => leave_toasts(press), capture: true)
-}
-
-fn leave_toasts(press: KeyboardEvent) {
-  if not is_typed(KeyEvent { key: press.key, ctrl: press.ctrl_key, meta: press.meta_key }) {
-    return
-  }
-
-  button = document.query_selector(".toasts :focus")?.as<HTMLElement>() else return
-  button.blur()
-  Window.focus_match("#scan", 0)
-}
-
-// For a dialog's form that a scan mustn't send. A typed note can't be told from a scan, so Enter
-// works only on a button, and typing takes the focus off those.
-pub fn send_only_by_button(event: KeyEvent) {
-  deflect_typing(event, "dialog footer")
-  if event.key == "Enter" and Window.find("button:focus", "").is_empty() { event.prevent_default() }
-}
-
-pub fn is_typed(event: KeyEvent) -> Bool {
-  event.key.char_count() == 1 and event.key != " " and not event.ctrl and not event.meta
-}
 
 pub view HelpDialog(on.close) {
   <Dialog class="task" aria-label="Shortcuts" on.close={on.close()}>

@@ -3,7 +3,7 @@ import icons { Icon }
 import widgets/dialog
 import widgets/toasts
 import widgets/tooltips
-import ./keys { deflect_typing_from_toasts }
+import ./scans
 import ./sign_in { SignInAgain }
 
 // Goes around every screen.
@@ -12,7 +12,7 @@ pub view Layout(children: view()) {
   if Server.session_ended { <SignInAgain/> }
 
   // An invisible screen keeps its typing and its scroll position.
-  <div class.signed-out={Server.session_ended} on.mount={deflect_typing_from_toasts()}>
+  <div class.signed-out={Server.session_ended} on.mount={scans.guard_toasts()}>
     children()
     <dialog.ConfirmDialog/>
     <toasts.ToastList/>

@@ -6,9 +6,9 @@ import ../../src/account
 import ../../src/recalls { Recall, Stage }
 import ../../src/retests
 import ../../src/returns
-import ./keys { send_only_by_button }
 import ./layout { Field }
-import ./pieces { FormButtons, PartLink, ReturnLink }
+import ./pieces { PartLink, ReturnLink }
+import ./scans { FinalForm }
 import ./shell { Shell }
 
 table stage_label(stage: Stage) -> Str {
@@ -118,13 +118,15 @@ view WaiveDialog(recall: Recall, on.close) {
         <p>"{@number} will count as {job.outcome.name}{proviso}."</p>
       }
     </hgroup>
-    <form
+    <FinalForm
       key={recall.suspect.id}
-      on.keydown={send_only_by_button(event)}
+      action_label="Waive the retest"
+      is_destructive={true}
       on.submit={
         await Server.retests.waive(recall.suspect.id, form)
         await on.close()
       }
+      on.cancel={on.close()}
     >
       <Field
         label="Reason"
@@ -134,7 +136,6 @@ view WaiveDialog(recall: Recall, on.close) {
         required
         autofocus
       />
-      <FormButtons action_label="Waive the retest" is_destructive={true} on.cancel={on.close()}/>
-    </form>
+    </FinalForm>
   </Dialog>
 }

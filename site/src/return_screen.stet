@@ -7,10 +7,10 @@ import ../../src/account
 import ../../src/people
 import ../../src/release { Filing }
 import ../../src/returns { Step, Story }
-import ./keys { deflect_typing }
 import ./pieces { FormButtons, JobBadge, PartLink, PartLinks, kind_words }
 import ./release_button { ReleaseButton, obstacle }
 import ./returns_screen { status_label }
+import ./scans { GuardedRow }
 import ./shell { Shell }
 import ./timeline { Happening, VerdictHappening }
 
@@ -86,7 +86,7 @@ view Actions(story: Story, is_lead: Bool) {
     }
   }
 
-  <div class="row" tabindex="-1" on.keydown={deflect_typing(event, ".row")}>
+  <GuardedRow>
     if story.released is not none {
       <button class="small" on.click={await Server.release.reopen(@job.number)}>"Reopen"</button>
     } else {
@@ -98,7 +98,7 @@ view Actions(story: Story, is_lead: Bool) {
       }
       <ReleaseButton job={@job}/>
     }
-  </div>
+  </GuardedRow>
   if @is_moving {
     <MoveDialog filing={story.filing} on.close={@is_moving = false}/>
   }

@@ -2,6 +2,7 @@
 import icons { Icon }
 import ../../share/labels { tidy_code }
 import ../../src/returns { Summary }
+import ./scans
 
 data Scan { number: Text, at: Moment }
 
@@ -19,7 +20,7 @@ pub view ScanBox() {
   <form class="input scan" data-never-store="" on.submit={ask()}>
     <Icon name={icons.scan_barcode}/>
     <input
-      id="scan"
+      id={scans.screen_box}
       aria-label="Return number"
       placeholder="Scan, or type a number and Enter"
       autocomplete="off"

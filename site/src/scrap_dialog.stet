@@ -2,8 +2,7 @@
 import widgets/dialog { Dialog }
 import widgets/toasts
 import ../../src/rack
-import ./keys { deflect_typing }
-import ./pieces { FormButtons }
+import ./scans { FinalForm }
 
 pub view ScrapDialog(numbers: List<Text>, on.done, on.close) {
   live count = numbers.size.with_noun("return", "returns")
@@ -20,16 +19,16 @@ pub view ScrapDialog(numbers: List<Text>, on.done, on.close) {
       <h2>"Scrap {@count}?"</h2>
       <p>"This is final. A scrapped return can't be reopened, tested or sent back."</p>
     </hgroup>
-    // The focus starts on the list, and typing takes it off the buttons, so that a scan can't
-    // confirm.
-    <form
+    <FinalForm
       class="scrapping"
-      tabindex="-1"
-      on.keydown={deflect_typing(event, ".scrapping")}
+      action_label="Scrap {@count}"
+      is_destructive={true}
+      has_fields={false}
       on.submit={await scrap()}
+      on.cancel={on.close()}
     >
+      // The focus starts here, so that Enter by itself doesn't confirm either.
       <p class="code suspects" tabindex="0" autofocus>{numbers.join(", ")}</p>
-      <FormButtons action_label="Scrap {@count}" is_destructive={true} on.cancel={on.close()}/>
-    </form>
+    </FinalForm>
   </Dialog>
 }

@@ -5,8 +5,9 @@ import router
 import widgets/shortcuts
 import ../../src/account
 import ../../src/recalls
-import ./keys { AppKey, HelpDialog, app_commands, is_typed }
+import ./keys { AppKey, HelpDialog, app_commands }
 import ./layout { Layout }
+import ./scans
 
 pub view Shell(children: view()) in Layout {
   live me = await Server.account.me()
@@ -26,14 +27,9 @@ pub view Shell(children: view()) in Layout {
     }
   }
 
-  // On the Scrap screen a scan goes to its box wherever the focus was, so its Enter can't press a
-  // button. The shortcuts would take the G from GR-1, and the answer would be about R-1.
   fn hear(event: KeyEvent) {
-    if @section == "scrap" and is_typed(event) and event.key != "?" {
-      if not event.in_text_field { Window.focus("scan") }
-    } else if @listener.press(event, app_commands) is some(key) {
-      run(key)
-    }
+    if scans.send_to_screen_box(event) { return }
+    if @listener.press(event, app_commands) is some(key) { run(key) }
   }
 
   // The other benches' changes show as they happen.
