@@ -1,13 +1,9 @@
 // The keyboard's shortcuts. A grader often has a part in one hand, so the whole round of finding,
 // borrowing, grading and releasing works without the mouse. scans.stet keeps a scan from
 // pressing what it shouldn't.
-import widgets/dialog { Dialog }
-import widgets/shortcuts { Command, KeyCaps }
+import widgets/shortcuts { Command }
 
 pub type BenchKey = search | next_part | previous_part | passed | failed | release
-
-// Stet's toasts take F8 for as long as an Undo is showing.
-pub const release_key = "F9"
 
 // Verdicts and releases are on function keys, which take one finger and are in no word or barcode.
 pub const bench_commands: List<Command<BenchKey>> = [
@@ -16,12 +12,17 @@ pub const bench_commands: List<Command<BenchKey>> = [
   Command { id: :previous_part, label: "Go to the previous part", keys: "k" },
   Command { id: :passed, label: "Pass the first return, with its latest part", keys: "f2" },
   Command { id: :failed, label: "Fail the first return, with its latest part", keys: "f4" },
-  Command {
-    id: :release,
-    label: "Go to the first return that's ready to release",
-    keys: release_key.lower_ascii(),
-  },
 ]
+
+// Stet's toasts take F8 for as long as an Undo is showing.
+pub const release_key = "F9"
+
+// This is apart from the others, since the bench hears it by a task and not by its listener.
+pub const release_command = Command {
+  id: BenchKey.release,
+  label: "Go to the first return that's ready to release",
+  keys: release_key.lower_ascii(),
+}
 
 pub type AppKey = bench | returns | retests | scrap | parts | help
 
@@ -35,23 +36,6 @@ pub const app_commands: List<Command<AppKey>> = [
   Command { id: :help, label: "Show these shortcuts", keys: "?" },
 ]
 
-expect app_commands.all(it => not bench_commands.any(own => it.keys.ends_with(own.keys)))
-
-pub view HelpDialog(on.close) {
-  <Dialog class="task" aria-label="Shortcuts" on.close={on.close()}>
-    <hgroup>
-      <h2>"Shortcuts"</h2>
-      <p>
-        "Type a model, and press "
-        <KeyCaps keys="enter"/>
-        " to go to its parts, and again to borrow one."
-      </p>
-    </hgroup>
-    <h3>"On your bench"</h3>
-    <shortcuts.Sheet commands={bench_commands}/>
-    <h3>"Anywhere"</h3>
-    <shortcuts.Sheet commands={app_commands}/>
-    <p>"Just after a release, " <KeyCaps keys="f8"/> " goes to its Undo."</p>
-    <footer><button on.click={on.close()}>"Close"</button></footer>
-  </Dialog>
-}
+expect (bench_commands + [release_command]).all(
+  own => not app_commands.any(it => it.keys.ends_with(own.keys))
+)

@@ -5,7 +5,8 @@ import router
 import widgets/shortcuts
 import ../../src/account
 import ../../src/recalls
-import ./keys { AppKey, HelpDialog, app_commands }
+import ./help_dialog { HelpDialog }
+import ./keys { AppKey, app_commands }
 import ./layout { Layout }
 import ./scans
 
