@@ -5,12 +5,13 @@ import ../../share/labels { Grade }
 import ../../src/account
 import ../../src/bench { Workbench }
 import ../../src/catalog
-import ./borrow_dialog { BorrowDialog, announce }
+import ./borrow_dialog { BorrowDialog }
 import ./finder { Finder, step_focus }
 import ./hand_back_dialog { HandBack, HandBackDialog, Onward }
 import ./job_card { JobCard, flaw }
 import ./keys { BenchKey, bench_commands, release_key }
-import ./parts_screen { EmptyCatalog }
+import ./lending_pieces { announce }
+import ./part_pieces { EmptyCatalog }
 import ./release_button { ready_buttons }
 import ./scans { GuardedList }
 import ./shell { Shell }

@@ -1,29 +1,16 @@
 // Borrowing a part, or joining its queue.
-import widgets/toasts
 import ../../share/labels { Bench, Code, Model, tidy_code }
 import ../../share/models
 import ../../src/bench { Workbench }
 import ../../src/catalog { Listing }
-import ../../src/lending { Placing }
+import ../../src/lending
+import ./form_buttons { FormButtons }
 import ./layout { Field }
+import ./lending_pieces { Offer, announce, offer, ordinal }
 import ./number_field { NumberField }
-import ./pieces { FormButtons, ordinal }
 import ./scans { ScanDialog, keep_typing }
 
 const number_box = "borrowed-for"
-
-// What asking for a part would come to, as far as this screen knows.
-pub table Offer | verb: Str | action_label: Str {
-  free          | "Borrow"  | "Borrow"
-  held          | "Pick up" | "Borrow"
-  taken         | "Queue"   | "Join the queue"
-}
-
-pub fn offer(part: Listing) -> Offer {
-  if part.loan is not none { return :taken }
-  next = part.queue.first() else return :free
-  if next.is_mine { :held } else { :taken }
-}
 
 // The return whose turn it is, if that's one of the viewer's.
 fn held_for(part: Listing) -> Text? {
@@ -105,12 +92,4 @@ pub view BorrowDialog(part: Listing, search: Str, for_return: Str, workbench: Wo
       <FormButtons action_label={@prospect.action_label} on.cancel={on.close()}/>
     </form>
   </ScanDialog>
-}
-
-// Someone else may have asked a moment earlier, so this goes by the server's answer.
-pub fn announce(placing: Placing, tag: Str, number: Str) {
-  match placing {
-    :lent => toasts.show("{tag} is yours for {number}.", kind: :success)
-    :queued(place) => toasts.show("{tag} is taken. {number} is {ordinal(place)} in line for it.")
-  }
 }

@@ -9,7 +9,7 @@ import ../../src/checks
 import ../../src/rack
 import ../../src/recalls { Suspect }
 import ./layout { Field }
-import ./pieces { SuspectList }
+import ./return_pieces { SuspectList }
 import ./scans { FinalForm }
 
 table choice_label(finding: Condition) -> Str {

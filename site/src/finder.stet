@@ -5,8 +5,8 @@ import widgets/combobox { Combobox }
 import ../../share/labels { Model, tidy_code }
 import ../../share/models
 import ../../src/catalog { Listing }
-import ./borrow_dialog { offer }
-import ./pieces { KindLabel, PartLink, Whereabouts }
+import ./lending_pieces { offer }
+import ./part_pieces { KindLabel, PartLink, Whereabouts }
 
 const max_suggestions = 8
 const part_buttons = ".finder tbody button"

@@ -5,9 +5,9 @@ import ../../src/bench { BookedPart, Job }
 import ../../src/lending { Placing }
 import ../../src/next_return
 import ../../src/verdicts
+import ./form_buttons { FormButtons }
 import ./layout { Field }
 import ./number_field { NumberField }
-import ./pieces { FormButtons }
 
 // A loan that's about to end, as it was when the dialog opened. With no `grade`, the part goes back
 // with no verdict.

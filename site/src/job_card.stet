@@ -4,10 +4,11 @@ import widgets/relative_time { RelativeTime }
 import ../../share/labels { Bench, Grade }
 import ../../src/bench { BookedPart, Doubt, Job, Wait }
 import ../../src/lending
-import ./borrow_dialog { announce }
 import ./hand_back_dialog { HandBack }
-import ./pieces { JobBadge, ReturnLink, kind_words, ordinal }
+import ./lending_pieces { announce, ordinal }
+import ./part_pieces { kind_words }
 import ./release_button { ReleaseButton, obstacle }
+import ./return_pieces { JobBadge, ReturnLink }
 
 pub view JobCard(job: Job, bench: Bench?, on.hand_back: HandBack) {
   <li class="job card" tabindex="-1">

@@ -10,8 +10,9 @@ import ../../src/catalog { Listing }
 import ../../src/recalls
 import ../../src/rows { Details }
 import ../../src/stock { Fate, NewPart }
+import ./form_buttons { FormButtons }
 import ./layout { Field }
-import ./pieces { FormButtons, SuspectList }
+import ./return_pieces { SuspectList }
 
 pub view NewPartDialog(on.close) {
   var draft = Draft<NewPart>.blank()

@@ -1,7 +1,7 @@
 // Which parts need a lead's attention.
 import locale
 import ../../src/catalog { Listing }
-import ./pieces { PartLink }
+import ./part_pieces { PartLink }
 
 // A bench screen stays open for days, and a check falls due with no word from the server.
 var now = Clock.now()

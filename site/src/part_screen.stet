@@ -9,9 +9,11 @@ import ../../src/history { Event }
 import ../../src/lending
 import ../../src/verdicts
 import ./check_dialog { CheckDialog }
+import ./lending_pieces { ordinal }
 import ./part_forms { EditPartDialog }
 import ./part_health { FailRate, NextCheck, OutOfUseBadge }
-import ./pieces { KindLabel, ReturnLink, ordinal }
+import ./part_pieces { KindLabel }
+import ./return_pieces { ReturnLink }
 import ./shell { Shell }
 import ./timeline { Happening, VerdictHappening }
 

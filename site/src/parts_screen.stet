@@ -3,11 +3,10 @@ import icons { Icon }
 import extra/data_table { DataTable, column }
 import ../../src/account
 import ../../src/catalog { Listing }
-import ../../src/stock
 import ./check_dialog { CheckDialog }
 import ./part_forms { EditPartDialog, NewPartDialog }
 import ./part_health { FailRate, HealthStats, NextCheck }
-import ./pieces { KindLabel, PartLink, Whereabouts }
+import ./part_pieces { EmptyCatalog, KindLabel, PartLink, Whereabouts }
 import ./shell { Shell }
 
 view PartsScreen() at "/parts" in Shell {
@@ -31,19 +30,6 @@ view PartsScreen() at "/parts" in Shell {
     <PartsTable parts={@parts} is_lead={@me.is_lead}/>
   }
   if @is_adding { <NewPartDialog on.close={@is_adding = false}/> }
-}
-
-pub view EmptyCatalog(is_lead: Bool) {
-  <div class="empty">
-    <Icon name={icons.package_open}/>
-    <p>"There are no parts yet."</p>
-    if is_lead {
-      <p>"Add your own under Parts. Samples are for a trial, as a part can't be deleted."</p>
-      <button on.click={await Server.stock.load_samples()}>"Load sample stock"</button>
-    } else {
-      <p>"Ask a lead to add them."</p>
-    }
-  </div>
 }
 
 view PartsTable(parts: List<Listing>, is_lead: Bool) {

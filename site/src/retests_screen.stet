@@ -7,16 +7,10 @@ import ../../src/recalls { Recall, Stage }
 import ../../src/retests
 import ../../src/returns
 import ./layout { Field }
-import ./pieces { PartLink, ReturnLink }
+import ./part_pieces { PartLink }
+import ./return_pieces { RecallStage, ReturnLink, stage_label }
 import ./scans { FinalForm }
 import ./shell { Shell }
-
-table stage_label(stage: Stage) -> Str {
-  :open   => "To retest"
-  :passed => "Passed"
-  :failed => "Failed again"
-  :waived => "Waived"
-}
 
 view RetestsScreen() at "/retests" in Shell {
   live me = await Server.account.me()
@@ -84,25 +78,6 @@ view RetestsTable(all: List<Recall>, is_lead: Bool) {
   if @waiving is some(recall) {
     <WaiveDialog recall={recall} on.close={@waiving = none}/>
   }
-}
-
-pub view RecallStage(recall: Recall) {
-  live stage = recall.stage
-
-  <span>
-    <span
-      class="badge"
-      class.warning={@stage is :open}
-      class.success={@stage is :passed}
-      class.danger={@stage is :failed}
-    >
-      {stage_label(@stage)}
-    </span>
-    <span class="muted">
-      if @stage is :open and recall.use is some(use) { " with another {use}." }
-      if @stage is :open and recall.was_released { " Fetch it back" } else { " {recall.ending}" }
-    </span>
-  </span>
 }
 
 view WaiveDialog(recall: Recall, on.close) {

@@ -7,9 +7,10 @@ import ../../src/account
 import ../../src/people
 import ../../src/release { Filing }
 import ../../src/returns { Step, Story }
-import ./pieces { FormButtons, JobBadge, PartLink, PartLinks, kind_words }
+import ./form_buttons { FormButtons }
+import ./part_pieces { PartLink, PartLinks, kind_words }
 import ./release_button { ReleaseButton, obstacle }
-import ./returns_screen { status_label }
+import ./return_pieces { JobBadge, status_label }
 import ./scans { GuardedRow }
 import ./shell { Shell }
 import ./timeline { Happening, VerdictHappening }

@@ -2,19 +2,8 @@
 import extra/data_table { DataTable, FilterOption, Query, column }
 import widgets/relative_time { RelativeTime }
 import ../../src/returns { Status }
-import ./pieces { JobBadge, ReturnLink }
+import ./return_pieces { JobBadge, ReturnLink, status_label }
 import ./shell { Shell }
-
-pub table status_label(status: Status) -> Str {
-  :retest      => "Sent back"
-  :testing     => "Testing"
-  :waiting     => "Waiting for a part"
-  :on_bench    => "Ready to release"
-  :released    => "Released"
-  :quarantined => "Quarantined"
-  :cleared     => "Cleared"
-  :scrapped    => "Scrapped"
-}
 
 view ReturnsScreen(
   edit search: Text = "",

@@ -12,7 +12,7 @@
 import browser
 import router
 import widgets/dialog { Dialog }
-import ./pieces { FormButtons }
+import ./form_buttons { FormButtons }
 
 fn is_typed(event: KeyEvent) -> Bool {
   event.key.char_count() == 1 and event.key != " " and not event.ctrl and not event.meta

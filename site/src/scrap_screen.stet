@@ -6,7 +6,8 @@ import ../../src/account
 import ../../src/catalog { Listing }
 import ../../src/rack { Racked }
 import ./check_dialog { CheckDialog }
-import ./pieces { PartLink, PartLinks, ReturnLink, Whereabouts }
+import ./part_pieces { PartLink, PartLinks, Whereabouts }
+import ./return_pieces { ReturnLink }
 import ./scan_box { ScanBox }
 import ./scrap_dialog { ScrapDialog }
 import ./shell { Shell }

@@ -1,7 +1,7 @@
 // A list of what has happened to a return or a part.
 import locale
 import ../../src/history { Signature, VerdictEntry }
-import ./retests_screen { RecallStage }
+import ./return_pieces { RecallStage }
 
 pub type Tone = plain | good | bad
 
