@@ -9,8 +9,8 @@ import ../../src/history { Event }
 import ../../src/lending
 import ../../src/verdicts
 import ./check_dialog { CheckDialog }
+import ./edit_part_dialog { EditPartDialog }
 import ./lending_pieces { ordinal }
-import ./part_forms { EditPartDialog }
 import ./part_health { FailRate, NextCheck, OutOfUseBadge }
 import ./part_pieces { KindLabel }
 import ./return_pieces { ReturnLink }

@@ -4,7 +4,8 @@ import extra/data_table { DataTable, column }
 import ../../src/account
 import ../../src/catalog { Listing }
 import ./check_dialog { CheckDialog }
-import ./part_forms { EditPartDialog, NewPartDialog }
+import ./edit_part_dialog { EditPartDialog }
+import ./new_part_dialog { NewPartDialog }
 import ./part_health { FailRate, HealthStats, NextCheck }
 import ./part_pieces { EmptyCatalog, KindLabel, PartLink, Whereabouts }
 import ./shell { Shell }
