@@ -8,9 +8,8 @@ import ../../src/catalog { Holder, Listing }
 import ../../src/history { Event }
 import ../../src/lending
 import ../../src/verdicts
-import ./check_dialog { CheckDialog }
-import ./edit_part_dialog { EditPartDialog }
 import ./lending_pieces { ordinal }
+import ./part_actions { PartAction, PartButtons, PartDialog }
 import ./part_health { FailRate, NextCheck, OutOfUseBadge }
 import ./part_pieces { KindLabel }
 import ./return_pieces { ReturnLink }
@@ -53,23 +52,10 @@ view PartScreen(tag: Text) at "/parts/{tag}" in Shell {
 }
 
 view LeadButtons(part: Listing) {
-  var is_checking = false
-  var is_editing = false
+  var started: PartAction? = none
 
-  if part.standing.condition is not :faulty {
-    <button class="small" aria-label="Check {part.tag}" on.click={@is_checking = true}>
-      "Check"
-    </button>
-  }
-  <button class="small ghost" aria-label="Edit {part.tag}" on.click={@is_editing = true}>
-    "Edit"
-  </button>
-  if @is_checking {
-    <CheckDialog part={part} on.close={@is_checking = false}/>
-  }
-  if @is_editing {
-    <EditPartDialog part={part} on.close={@is_editing = false}/>
-  }
+  <PartButtons part={part} on.start={@started = value}/>
+  <PartDialog parts={[part]} started={edit @started}/>
 }
 
 table finding_words(finding: Condition) -> Str {

@@ -3,9 +3,8 @@ import icons { Icon }
 import extra/data_table { DataTable, column }
 import ../../src/account
 import ../../src/catalog { Listing }
-import ./check_dialog { CheckDialog }
-import ./edit_part_dialog { EditPartDialog }
 import ./new_part_dialog { NewPartDialog }
+import ./part_actions { PartAction, PartButtons, PartDialog }
 import ./part_health { FailRate, HealthStats, NextCheck }
 import ./part_pieces { EmptyCatalog, KindLabel, PartLink, Whereabouts }
 import ./shell { Shell }
@@ -34,8 +33,7 @@ view PartsScreen() at "/parts" in Shell {
 }
 
 view PartsTable(parts: List<Listing>, is_lead: Bool) {
-  var editing_tag: Text? = none
-  var checking_tag: Text? = none
+  var started: PartAction? = none
   live columns = [
     column("tag", "Tag"),
     column("kind", "Kind", filter: true, also_shows: ["use"]),
@@ -57,32 +55,10 @@ view PartsTable(parts: List<Listing>, is_lead: Bool) {
         "standing.fail_count" => <FailRate part={part}/>
         "check_due" => <NextCheck part={part}/>
         else => if is_lead {
-          <div class="actions">
-            if part.standing.condition is not :faulty {
-              <button
-                class="small"
-                aria-label="Check {part.tag}"
-                on.click={@checking_tag = part.tag}
-              >
-                "Check"
-              </button>
-            }
-            <button
-              class="small ghost"
-              aria-label="Edit {part.tag}"
-              on.click={@editing_tag = part.tag}
-            >
-              "Edit"
-            </button>
-          </div>
+          <div class="actions"><PartButtons part={part} on.start={@started = value}/></div>
         }
       }
     }
   </DataTable>
-  if parts.first_where(part => part.tag == @editing_tag) is some(part) {
-    <EditPartDialog part={part} on.close={@editing_tag = none}/>
-  }
-  if parts.first_where(part => part.tag == @checking_tag) is some(part) {
-    <CheckDialog part={part} on.close={@checking_tag = none}/>
-  }
+  <PartDialog parts={parts} started={edit @started}/>
 }
