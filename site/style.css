@@ -79,9 +79,9 @@ dialog.task footer { outline: 0 }
 .line { display: flex; align-items: center; gap: .3rem; padding: .4rem .5rem; border-radius: var(--radius); background: var(--muted) }
 .line > p { flex: 1; min-width: 0; line-height: 1.3; overflow-wrap: anywhere }
 .line small { display: block }
-.line.doubt { background: var(--warning-soft) }
-.line.doubt .button { background: var(--card) }
-.line.ready { background: var(--selected) }
+.line.retest { background: var(--warning-soft) }
+.line.retest .button { background: var(--card) }
+.line.held { background: var(--selected) }
 .line .pass { background: var(--success); color: var(--background) }
 .line .fail { background: var(--destructive); color: var(--background) }
 
@@ -99,7 +99,7 @@ h1 .badge { vertical-align: middle; letter-spacing: 0 }
 .happening.bad { --dot: var(--destructive) }
 .happening small { color: var(--muted-foreground) }
 .happening p { margin: 0 }
-.happening .recall { width: fit-content; margin-block: .3rem; padding: .35rem .6rem; border: 1px solid var(--border); border-radius: var(--radius); background: var(--card) }
+.happening .retest { width: fit-content; margin-block: .3rem; padding: .35rem .6rem; border: 1px solid var(--border); border-radius: var(--radius); background: var(--card) }
 
 /* The scrap rack */
 .scrap :is(h2, p) { margin: 0; max-width: none }

@@ -180,7 +180,7 @@ fn use_every_route(name: Str, grader: TestClient, lead: TestClient) {
   shown = grader.send(Server.recalls.misfits(faulty, ["Dyson V11"])).map(it => it.id)
   refitting = Edit.of(details, Details { ..details, fits: ["Dyson V8"] })
   _ = lead.send(Server.stock.update(faulty, refitting, shown, :sent_back))
-  doubts = grader.send(Server.bench.mine()).jobs.flat_map(job => job.doubts)
-  lead.send(Server.retests.waive(doubts[0].id, "Already scrapped"))
+  retests = grader.send(Server.bench.mine()).jobs.flat_map(job => job.retests)
+  lead.send(Server.retests.waive(retests[0].id, "Already scrapped"))
   lead.send(Server.rack.scrap(["{tag}-7"]))
 }

@@ -1,4 +1,5 @@
 // The work that's on one grader's bench.
+import json { Json }
 import server/backend { User }
 import ../share/labels { Bench, Cause, Condition, Kind, Outcome }
 import ./rows { Booking, Return }
@@ -18,11 +19,14 @@ pub data BookedPart {
   since: Moment,
 }
 
-// `is_ready` says that the part is being held for this return.
-pub data Wait { part: BookedPart, place: Int, is_ready: Bool }
+// `is_held` says that the part is being held for this return.
+pub data Wait { part: BookedPart, place: Int, is_held: Bool }
+
+// A page that's open during an upgrade still expects the field's earlier name.
+pub Wait is Json { is_held as "is_ready" }
 
 // A retest that a return is waiting for. `tag` is that of the part that it failed with.
-pub data Doubt {
+pub data OpenRetest {
   key id: Text,
   tag: Text,
   kind: Kind,
@@ -39,10 +43,12 @@ pub data Job {
   outcome: Outcome,
   loans: List<BookedPart>,
   waits: List<Wait>,
-  doubts: List<Doubt>,
+  retests: List<OpenRetest>,
   opened_at: Moment,
   active_at: Moment,
 }
+
+pub Job is Json { retests as "doubts" }  // as for Wait
 
 // `number` is where the grader last borrowed from. `to_rack` has their returns on the scrap rack
 // that a lead released, since only the lead was told to put those there.
@@ -77,18 +83,18 @@ pub fn job(db: State, places: Places, number: Str, item: Return) -> Job {
   history = verdicts.of_return(db, number)
   lent = db.loans.all_with_key(it => it.return_number, number)
   loans = lent.map(row => booked_part(db, row.key(), row.value()))
-  (waits, doubts) = (waits_of(db, places, number), doubts_of(db, number))
+  (waits, retests) = (waits_of(db, places, number), open_retests(db, number))
   times = history.map(it => it.at)
     + loans.map(it => it.since)
     + waits.map(it => it.part.since)
-    + doubts.map(it => it.raised_at)
+    + retests.map(it => it.raised_at)
   Job {
     number,
     model: item.model,
     outcome: verdicts.outcome(db, history),
     loans,
     waits,
-    doubts,
+    retests,
     opened_at: item.opened_at,
     active_at: item.scrapped()?.at else item.released?.at else times.max() else item.opened_at,
   }
@@ -130,15 +136,15 @@ fn waits_of(db: State, places: Places, number: Str) -> List<Wait> {
   own = places.by_return.get(number) else return []
   own.map(place => {
     part = booked_part(db, place.tag, place.booking)
-    is_ready = place.index == 0 and part.condition is :good and not db.loans.has(place.tag)
-    Wait { part, place: place.index + 1, is_ready }
+    is_held = place.index == 0 and part.condition is :good and not db.loans.has(place.tag)
+    Wait { part, place: place.index + 1, is_held }
   })
 }
 
-fn doubts_of(db: State, number: Str) -> List<Doubt> {
+fn open_retests(db: State, number: Str) -> List<OpenRetest> {
   db.retests.all_with_key(it => it.open_for, number).map(row => {
     retest = row.value()
-    Doubt {
+    OpenRetest {
       id: row.key(),
       tag: retest.tag,
       kind: retest.kind,

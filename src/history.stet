@@ -1,16 +1,17 @@
 // Verdicts and checks, as they're shown afterward.
+import json { Json }
 import server/backend { User }
 import ../share/labels { Condition, Grade, Kind, tidy_code }
 import ./access
 import ./account { name_of }
 import ./catalog { Listing }
-import ./recalls { Recall }
+import ./recalls { RetestEntry }
 import ./rows { Stamp, Verdict }
 import ./state { State }
 
 pub data Signature { name: Text, at: Moment }
 
-// A verdict has a `recall` if it was sent back afterward.
+// A verdict has a `retest` if it was sent back afterward.
 pub data VerdictEntry {
   key id: Text,
   return_number: Text,
@@ -20,8 +21,11 @@ pub data VerdictEntry {
   grade: Grade,
   note: Text,
   by: Signature,
-  recall: Recall?,
+  retest: RetestEntry?,
 }
+
+// A page that's open during an upgrade still expects the field's earlier name.
+pub VerdictEntry is Json { retest as "recall" }
 
 pub type What = verdict(VerdictEntry) | check(finding: Condition, note: Text, by: Signature)
 pub data Event { id: Text, what: What }
@@ -73,6 +77,6 @@ pub fn entry(db: State, id: Str, verdict: Verdict) -> VerdictEntry {
     grade: verdict.grade,
     note: verdict.note,
     by: Signature { name: name_of(db, verdict.grader_id), at: verdict.at },
-    recall: db.retests.get(id).map(retest => recalls.recall(db, id, retest)),
+    retest: db.retests.get(id).map(retest => recalls.entry(db, id, retest)),
   }
 }

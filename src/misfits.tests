@@ -72,7 +72,7 @@ test "their retests say that the part didn't fit, and end as any other does" {
     (lee, ann) = after_lite_fails()
     _ = lee.send(dropping_lite(lee, :sent_back))
     tab = ann.open_tab("/")
-    expect words_in(tab, ".doubt p") == [
+    expect words_in(tab, ".retest p") == [
       "Failed with CH-05, which didn't fit It was released. Fetch it back.",
       "Failed with CH-05, which didn't fit Test it with another charger.",
     ]
@@ -87,7 +87,7 @@ test "their retests say that the part didn't fit, and end as any other does" {
       }
     }
 
-    expect words_in(tab, ".recall") == ["CH-05 was found not to fit on Mar 1. To retest"]
+    expect words_in(tab, ".retest") == ["CH-05 was found not to fit on Mar 1. To retest"]
     refit(lee, "CH-04", ["Switch Lite"])
     grade_with(ann, "CH-04", "R-4", :passed, model: "Switch Lite")
     ann.send(releasing(ann, "R-4", :passed))

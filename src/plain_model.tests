@@ -54,8 +54,8 @@ pub data ModelPart {
   diary: List<Entry> = [],
 }
 
-pub type Doubt = open | passed | failed | waived
-pub data ModelVerdict { tag: Text, sort: Sort, grade: Grade, by: Person, doubt: Doubt? = none }
+pub type Retest = open | passed | failed | waived
+pub data ModelVerdict { tag: Text, sort: Sort, grade: Grade, by: Person, retest: Retest? = none }
 
 pub data ModelReturn {
   product: Product,
@@ -75,8 +75,8 @@ pub fn ModelReturn.outcome(self) -> Outcome {
 }
 
 // The part behind each retest that it's waiting for.
-pub fn ModelReturn.doubts(self) -> List<Text> {
-  @verdicts.filter(it => it.doubt == :open).map(it => it.tag)
+pub fn ModelReturn.open_retests(self) -> List<Text> {
+  @verdicts.filter(it => it.retest == :open).map(it => it.tag)
 }
 
 // The parts that it failed with and that haven't passed a check since, apart from fails that were
@@ -85,7 +85,7 @@ pub fn Model.waits_on(self, number: Int) -> List<Text> {
   item = @returns.get(number) else return []
   @parts
     .filter(part => part.unchecked().any(((tested, position, grade)) => {
-      tested == number and grade is :failed and item.verdicts[position].doubt is none
+      tested == number and grade is :failed and item.verdicts[position].retest is none
     }))
     .map(part => part.tag)
 }
@@ -174,8 +174,8 @@ fn Model.hand_back(edit self, who: Person, index: Int, grade: Grade?) -> Bool {
     if item.grader != who or part.condition is not :good { return false }
     if not part.fits.has(item.product) { return false }
     for edit earlier in item.verdicts {
-      if earlier.doubt == :open and earlier.sort == part.sort {
-        earlier.doubt = if given is :passed { :passed } else { :failed }
+      if earlier.retest == :open and earlier.sort == part.sort {
+        earlier.retest = if given is :passed { :passed } else { :failed }
       }
     }
 
@@ -223,10 +223,10 @@ fn Model.check(edit self, index: Int, finding: Condition, now: Moment) -> Bool {
 // A fail is sent back once at most.
 fn Model.send_back(edit self, number: Int, position: Int) {
   edit item = @returns.get(number) else panic("a return with a verdict is kept")
-  if item.verdicts[position].doubt is not none { return }
+  if item.verdicts[position].retest is not none { return }
   expect not item.is_scrapped
   item.released_by = none
-  item.verdicts[position].doubt = :open
+  item.verdicts[position].retest = :open
 }
 
 // The fails that a lead has to decide on before the part fits only `fits`, oldest first. With
@@ -243,7 +243,7 @@ pub fn Model.to_decide(
     item = @returns.get(number) else panic("a return with a verdict is kept")
     if item.is_scrapped != of_scrapped { continue }
     is_removed = @parts[index].fits.has(item.product) and not fits.has(item.product)
-    if is_removed and item.verdicts[position].doubt is none { found.push((number, position)) }
+    if is_removed and item.verdicts[position].retest is none { found.push((number, position)) }
   }
 
   found
@@ -266,7 +266,7 @@ fn Model.refit(edit self, index: Int, fits: [Product], sends_back: Bool?) -> Boo
 fn Model.release(edit self, who: Person, number: Int) -> Bool {
   if @has_loan(number) { return false }
   edit item = @returns.get(number) else return false
-  if item.released_by is not none or not item.doubts().is_empty() { return false }
+  if item.released_by is not none or not item.open_retests().is_empty() { return false }
   item.released_by = who
   @give_up_places(number)
   true
@@ -300,8 +300,8 @@ fn Model.move(edit self, number: Int, to: Person) -> Bool {
 
 fn Model.waive(edit self, number: Int, position: Int) -> Bool {
   edit item = @returns.get(number) else return false
-  if item.verdicts.get(position)?.doubt != :open { return false }
-  item.verdicts[position].doubt = :waived
+  if item.verdicts.get(position)?.retest != :open { return false }
+  item.verdicts[position].retest = :waived
   true
 }
 

@@ -165,10 +165,10 @@ test "in every order of a fail and a condemnation, it's refused, vouched for or 
       }
     }
 
-    is_doubted = has_failed and not is_vouched_for
+    is_sent_back = has_failed and not is_vouched_for
     expect is_condemned and floor.db.verdicts.size() == if has_failed { 1 } else { 0 }
-    expect floor.db.retests.size() == if is_doubted { 1 } else { 0 }
-    expect not (is_doubted and floor.is_released("R-1"))
+    expect floor.db.retests.size() == if is_sent_back { 1 } else { 0 }
+    expect not (is_sent_back and floor.is_released("R-1"))
     _ = endings.add((has_failed, is_vouched_for))
   }
 

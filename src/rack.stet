@@ -8,18 +8,19 @@ import ./roles { Role }
 import ./rows { Disposal, Return, Stamp }
 import ./state { State }
 
-// Whether this is a fail that its part's next check could still overturn. A part's round goes up
-// with each good check. No released return has an open retest, so on the rack any retest has ended.
-pub spec fn is_in_doubt(db: State, id: Text) -> Bool {
+// Whether this is a fail that no good check has confirmed, and that was never sent back, so that
+// its part's next check could still overturn it. A part's round goes up with each good check. No
+// released return has an open retest, so on the rack any retest has ended.
+pub spec fn is_unconfirmed(db: State, id: Text) -> Bool {
   verdict = db.verdicts.row(id) else return false
   verdict.grade is :failed
     and db.retests.row(id) is none
     and not (db.parts.row(verdict.tag) is some(part) and part.round > verdict.round)
 }
 
-pub spec fn has_none_in_doubt(db: State, number: Str) -> Bool {
+pub spec fn has_none_unconfirmed(db: State, number: Str) -> Bool {
   every id: Text {
-    not (db.verdicts.row(id)?.return_number == number and is_in_doubt(db, id))
+    not (db.verdicts.row(id)?.return_number == number and is_unconfirmed(db, id))
   }
 }
 
@@ -31,22 +32,22 @@ pub fn waits_on(db: State, number: Str) -> List<Text> {
       db.verdicts.row(id) is some(verdict)
         and verdict.return_number == number
         and verdict.tag == tag
-        and is_in_doubt(db, id)
+        and is_unconfirmed(db, id)
     }
   }
 
-  claim result.is_empty() == has_none_in_doubt(db, number)
+  claim result.is_empty() == has_none_unconfirmed(db, number)
 
   var tags = List<Text>()
   ids = db.verdicts.all_with_key(it => it.return_number, number).keys()
   for done, id in ids {
     invariant every tag: Text {
       tags.has(tag) == any earlier in ids[..done] {
-        db.verdicts.row(earlier)?.tag == tag and is_in_doubt(db, earlier)
+        db.verdicts.row(earlier)?.tag == tag and is_unconfirmed(db, earlier)
       }
     }
 
-    invariant tags.is_empty() == every earlier in ids[..done] { not is_in_doubt(db, earlier) }
+    invariant tags.is_empty() == every earlier in ids[..done] { not is_unconfirmed(db, earlier) }
 
     verdict = db.verdicts.get(id) else panic("the index has just listed it")
     if verdict.grade is :passed or db.retests.has(id) { continue }
@@ -98,7 +99,7 @@ export query stakes(_: User, db: State, tag: Text) -> Stakes {
 }
 
 spec fn is_cleared(db: State, number: Text) -> Bool {
-  db.returns.row(number)?.disposal == :on_rack and has_none_in_doubt(db, number)
+  db.returns.row(number)?.disposal == :on_rack and has_none_unconfirmed(db, number)
 }
 
 // A return on the rack has a verdict, so its number can't have passed to another since it was

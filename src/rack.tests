@@ -109,7 +109,7 @@ test "a return that's sent back leaves the rack, and a fail whose retest has end
     for number in numbers { put_on_rack(ann, number, ["CH-01"]) }
     lee.send(checking(lee, "CH-01", :faulty))
     expect numbers.all(number => status_of(lee, number) == "retest")
-    expect words_in(ann.open_tab("/"), ".doubt small")
+    expect words_in(ann.open_tab("/"), ".retest small")
       == List.filled(3, Text("It was released. Fetch it back."))
 
     put_on_rack(ann, "R-9", ["CH-02"])

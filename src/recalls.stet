@@ -1,4 +1,5 @@
-// What the trace would find for a part, and what has come of each retest.
+// What the trace would find for a part, and what has come of each retest. This file keeps
+// the older word "recalls" only because its name is in the address of these calls.
 import fields
 import server/backend { User }
 import ../share/labels { Cause, Model }
@@ -8,7 +9,8 @@ import ./rows { Retest }
 import ./state { State }
 import ./trace
 
-// A fail that's in doubt. `grader` has the return now, and may not be who failed it.
+// A fail that has been sent back, or would be. `grader` has the return now, and may not be who
+// failed it.
 pub data Suspect {
   key id: Text,
   number: Text,
@@ -21,8 +23,9 @@ pub data Suspect {
 
 pub type Stage = open | passed | failed | waived
 
-// `ending` names the part that it was retested with, or says who waived it and why.
-pub data Recall {
+// A retest, as it's shown. `ending` names the part that it was retested with, or says who waived it
+// and why.
+pub data RetestEntry {
   suspect: Suspect,
   tag: Text,
   use: Text?,
@@ -33,7 +36,7 @@ pub data Recall {
   ending: Text,
 }
 
-pub Recall is fields.Fields
+pub RetestEntry is fields.Fields
 
 const max_ended = 200
 
@@ -65,15 +68,15 @@ export query misfits(_: User, db: State, tag: Text, removed: Removed) -> List<Su
 }
 
 // Every open retest, and the latest of those that have ended.
-export query list(_: User, db: State) -> List<Recall> {
+export query list(_: User, db: State) -> List<RetestEntry> {
   open = db.retests.all_by(it => it.open_for).to_list()
   ended = db.retests.all_by(it => it.ended).reversed().limit(max_ended).to_list()
-  (open + ended).map(((id, retest)) => recall(db, id, retest))
+  (open + ended).map(((id, retest)) => entry(db, id, retest))
 }
 
-pub fn recall(db: State, id: Str, retest: Retest) -> Recall {
+pub fn entry(db: State, id: Str, retest: Retest) -> RetestEntry {
   (stage, ending) = progress_of(db, retest)
-  Recall {
+  RetestEntry {
     suspect: suspect(db, id),
     tag: retest.tag,
     use: db.use_of(retest.tag),

@@ -36,7 +36,7 @@ test "a lead sees what condemning a part will send back, and its graders are the
     expect office.texts(css("nav .badge")) == ["3"] and office.is_visible("Condemned")
     expect becomes_true(15s, () => bench.texts(css("nav .badge")) == ["2"])
     expect words_in(bench, ".job header") == ["R-3 Dyson V11 Retest", "R-4 Dyson V11 Retest"]
-    expect bench.texts(css(".doubt small"))
+    expect bench.texts(css(".retest small"))
       == ["It was released. Fetch it back.", "Test it with another charger."]
     expect bench.is_visible("2 returns have been sent back to you for a retest.")
     expect bench.is_disabled("Release R-3")
@@ -149,7 +149,7 @@ test "whatever verdicts follow a fail, a waived return counts as its dialog said
     tab.type("Reason", "Gone")
     tab.click("Waive the retest")
     job = copy lee.send(Server.bench.mine()).jobs[0]
-    proviso = if job.doubts.is_empty() {
+    proviso = if job.retests.is_empty() {
       ""
     } else {
       ", unless another of its retests changes that"

@@ -48,7 +48,7 @@ fn status(item: Return, job: Job, waits_on: [Text]) -> Status {
   }
 
   if item.released is not none { return :released }
-  if not job.doubts.is_empty() { return :retest }
+  if not job.retests.is_empty() { return :retest }
   if not job.loans.is_empty() { return :testing }
   if job.waits.is_empty() { :on_bench } else { :waiting }
 }

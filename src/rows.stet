@@ -146,7 +146,8 @@ pub VerdictIndexes is store.Indexes<Text, Verdict> {
 
 pub type Progress = open | retested(verdict_id: Text) | waived(by: Stamp, reason: Reason)
 
-// A retest has the id of the fail that it doubts. `tag` and `kind` are those of that fail's part.
+// A retest has the id of the fail that was sent back. `tag` and `kind` are those of that fail's
+// part.
 pub data Retest {
   return_number: Text,
   tag: Text,

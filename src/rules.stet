@@ -423,7 +423,7 @@ pub fn have_same_use(db: State, tag: Str, other_tag: Str) -> Bool {
   }
 }
 
-pub fn doubted_returns_are_open(before: State, after: State) -> Bool {
+pub fn sent_back_returns_are_open(before: State, after: State) -> Bool {
   after.retests.all_changes(before.retests, (_, _, new_retest) => {
     retest = new_retest else return true
     retest.progress is not :open or is_open(after, retest.return_number)
@@ -457,14 +457,14 @@ pub fn only_cleared_returns_are_scrapped(
     was = old_item else return false
     actor.is_lead
       and was.disposal is :on_rack
-      and has_no_fail_in_doubt(before, number)
+      and has_no_unconfirmed_fail(before, number)
       and item == Return { ..was, disposal: :scrapped(Stamp { user_id: actor.id, at: now }) }
   })
 }
 
 // The code goes by `rack.waits_on`. This doesn't, so that a slip there can't change the rule too.
-fn has_no_fail_in_doubt(db: State, number: Str) -> Bool {
-  claim result == rack.has_none_in_doubt(db, number)
+fn has_no_unconfirmed_fail(db: State, number: Str) -> Bool {
+  claim result == rack.has_none_unconfirmed(db, number)
 
   db.verdicts.all_with_key(it => it.return_number, number).keys().all(id => {
     verdict = db.verdicts.get(id) else return true
@@ -494,7 +494,7 @@ pub fn scrapped_returns_are_fixed(before: State, after: State) -> Bool {
 pub spec fn has_sound_scrap(db: State) -> Bool {
   every id: Text {
     if db.verdicts.row(id) is some(verdict) and db.is_scrapped(verdict.return_number) {
-      not rack.is_in_doubt(db, id)
+      not rack.is_unconfirmed(db, id)
     }
   }
     and every tag: Text {
@@ -510,6 +510,6 @@ pub fn all_scrap_is_sound(db: State) -> Bool {
 
   db.returns.all()
       .keys()
-      .all(number => not db.is_scrapped(number) or has_no_fail_in_doubt(db, number))
+      .all(number => not db.is_scrapped(number) or has_no_unconfirmed_fail(db, number))
     and db.loans.all().values().all(loan => is_open(db, loan.return_number))
 }

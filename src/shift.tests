@@ -101,7 +101,7 @@ fn Model.any_step(self, edit rng: Rng, number: Int) -> Step {
   suspects = @parts_where(it => it.condition is not :faulty and it.unchecked().size > 2)
   failed_v11 = @parts_where(_ => true).filter(index => not @to_decide(index, [:v1]).is_empty())
   waiting = usually(edit rng, @parts[wanted].queue, number)
-  doubted = usually(edit rng, @returns_where(it => not it.doubts().is_empty()), number)
+  sent_back = usually(edit rng, @returns_where(it => not it.open_retests().is_empty()), number)
   released = usually(edit rng, @returns_where(it => it.released_by is not none), number)
   untested = usually(edit rng, @returns_where(it => it.verdicts.is_empty()), waiting)
   racked = @returns_where(it => it.is_on_rack())
@@ -119,22 +119,22 @@ fn Model.any_step(self, edit rng: Rng, number: Int) -> Step {
     3..=6 => :check(one_of(edit rng, [good, retired]), :good)
     7..=9 => :check(good, :retired)
     10..=12 => :refit(one_of(edit rng, [good, retired]), any_fits(edit rng), any_choice(edit rng))
-    13..=21 => :release(one_of(edit rng, [number, number, waiting, doubted]))
+    13..=21 => :release(one_of(edit rng, [number, number, waiting, sent_back]))
     22..=24 => :reopen(released)
     25..=28 => :discard(one_of(edit rng, [number, untested]))
-    29..=32 => :move(one_of(edit rng, [number, waiting, doubted]), one_of(edit rng, Person.all))
-    33..=35 => :waive(doubted, rng.below(2))
+    29..=32 => :move(one_of(edit rng, [number, waiting, sent_back]), one_of(edit rng, Person.all))
+    33..=35 => :waive(sent_back, rng.below(2))
     36..=43 => :leave_queue(wanted, waiting)
     44..=66 => :hand_back(lent, any_grade(edit rng, @parts[lent]))
     67..=78 => :borrow(wanted, @parts[wanted].queue.first() else number, none)
-    79..=84 => :borrow(good, one_of(edit rng, [doubted, waiting]), none)
+    79..=84 => :borrow(good, one_of(edit rng, [sent_back, waiting]), none)
     85..=88 => :refit(usually(edit rng, failed_v11, recent), [:v1], any_choice(edit rng))
     89..=94 => :borrow(lent, number, :v11)
     95..=100 => :release(failed)
     101..=104 => :check(usually(edit rng, awaited, recent), :good)
     105..=110 => :scrap([cleared, one_of(edit rng, [cleared, usually(edit rng, racked, number)])])
     111..=122 => {
-      next = one_of(edit rng, [number, number, doubted, @parts[lent].queue.first() else number])
+      next = one_of(edit rng, [number, number, sent_back, @parts[lent].queue.first() else number])
       :carry_on(lent, one_of(edit rng, Grade.all), next)
     }
     123..=124 => :refit(usually(edit rng, scrapped_v11, recent), [:v1], true)
@@ -295,7 +295,7 @@ fn Shift.compare_benches(self) {
     for number, item in own {
       job = jobs.first_where(it => it.number == "R-{number}") else panic("it's not on the bench")
       expect job.model == item.product.label and job.outcome == item.outcome()
-      expect job.doubts.map(it => it.tag) == item.doubts()
+      expect job.retests.map(it => it.tag) == item.open_retests()
       expect job.loans.map(it => it.tag)
         == @model.parts.filter(it => it.loan == number).map(it => it.tag)
       expect job.waits.map(it => (it.part.tag, it.place))
@@ -337,7 +337,7 @@ fn Shift.compare_stories(self) {
       expect entry.by.name == verdict.by.label
       expect story.steps[position].counts
         == (item.verdicts.find_last_where(it => it.sort == verdict.sort) == position)
-      expect entry.recall.map(it => Text(it.stage.name)) == verdict.doubt.map(it => Text(it.name))
+      expect entry.retest.map(it => Text(it.stage.name)) == verdict.retest.map(it => Text(it.name))
     }
   }
 }
@@ -366,7 +366,7 @@ test "through a long shift, the server does just what a plain model does" with s
   sorts = if seed <= 3 { powering } else { with_uses }
   var rng = random.new(seed)
   play(() => {
-    var shift = Shift.new(), most_doubts = 0
+    var shift = Shift.new(), most_retests = 0
     for step in 0..1000 {
       while shift.model.parts.count(it => it.condition is :good) < 3 {
         shift.add_part(sorts[shift.model.parts.size % sorts.size], any_fits(edit rng))
@@ -386,10 +386,11 @@ test "through a long shift, the server does just what a plain model does" with s
       }
 
       if step % 100 == 99 { shift.compare_stories() }
-      most_doubts = max(most_doubts, shift.model.returns.values().sum(it => it.doubts().size))
+      most_retests =
+        max(most_retests, shift.model.returns.values().sum(it => it.open_retests().size))
     }
 
-    expect most_doubts >= 2  // Otherwise the shift has hardly tried the trace.
+    expect most_retests >= 2  // Otherwise the shift has hardly tried the trace.
     expect expected_steps().filter(it => not shift.tried.has(it)) == []
   })
 }

@@ -247,11 +247,11 @@ pub State is saved_state.Stored {
     )
     proved require with_grader
 
-    nothing_scrapped = checks.keeps_rule(
+    retested_first = checks.keeps_rule(
       "a return with a retest isn't released",
-      rules.doubted_returns_are_open(before, after),
+      rules.sent_back_returns_are_open(before, after),
     )
-    proved require nothing_scrapped
+    proved require retested_first
 
     checks.guard_rule(
       "a place belongs to an open return and its grader",

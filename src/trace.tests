@@ -12,7 +12,7 @@ with scenarios
 
 fn to_retest(grader: TestClient) -> List<Text> {
   jobs = grader.send(Server.bench.mine()).jobs
-  jobs.filter(job => not job.doubts.is_empty()).map(job => job.number).sorted()
+  jobs.filter(job => not job.retests.is_empty()).map(job => job.number).sorted()
 }
 
 test "condemning a part sends back just the returns that failed with it since its last good check" {
@@ -110,7 +110,7 @@ test "only a lead waives a retest, and only once" {
     (lee, ann) = (lead_with_stock(), joined("Ann"))
     grade_with(ann, "CH-01", "R-1", :failed)
     lee.send(checking(lee, "CH-01", :faulty))
-    waiving = Server.retests.waive(ann.send(Server.bench.mine()).jobs[0].doubts[0].id, "Crushed")
+    waiving = Server.retests.waive(ann.send(Server.bench.mine()).jobs[0].retests[0].id, "Crushed")
     expect ann.send(waiving) fails e and e.message == "Only a lead can waive a retest."
     lee.send(waiving)
     expect lee.send(waiving) fails e and e.message == "That retest has already ended."

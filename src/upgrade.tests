@@ -8,8 +8,10 @@ import calls { Edit }
 import test_tabs
 import server/scenarios { TestClient, anonymous, checkpoint, kill, start }
 import ./account { mailed_code, signed_in }
-import ./floor { checking, listed, put_on_rack, status_of, words_in }
-import ./main { play_on }
+import ./floor {
+  borrowing, checking, grade_with, lead_with_stock, listed, put_on_rack, status_of, words_in,
+}
+import ./main { play, play_on }
 import ./rack
 import ./reset
 import ./returns
@@ -58,7 +60,7 @@ test "a saved cable or accessory takes its description as its use, and keeps tha
 
 fn standing_of(viewer: TestClient, number: Str) -> Text {
   summary = copy viewer.send(Server.returns.story(number)).summary
-  needed = summary.job.doubts.filter_map(it => it.use).join(", ")
+  needed = summary.job.retests.filter_map(it => it.use).join(", ")
   "{summary.job.outcome.name}, {summary.status.name} [{needed}]"
 }
 
@@ -67,7 +69,7 @@ test "saved verdicts count by their parts' uses, but no return or retest is reop
     if each(false, true) { redescribe_and_restart(lead) }
     expect standing_of(lead, "R-3") == "failed, released []"
     steps = copy lead.send(Server.returns.story("R-3")).steps
-    expect steps.size == 2 and steps.all(it => it.counts and it.entry.recall is none)
+    expect steps.size == 2 and steps.all(it => it.counts and it.entry.retest is none)
     expect standing_of(lead, "G-1") == "failed, on_bench []"
     expect standing_of(lead, "G-2") == "failed, retest [Garmin charging clip]"
   })
@@ -105,5 +107,16 @@ test "a return that was released before there was a rack is off it until it's re
     expect status_of(lead, "R-17") == "retest"
     put_on_rack(ann, "R-17", ["CH-02"])
     expect status_of(lead, "R-17") == "quarantined CH-02"
+  })
+}
+
+test "replies keep the names that a page from an earlier release expects" {
+  play(() => {
+    lee = lead_with_stock()
+    grade_with(lee, "CH-01", "R-1", :failed)
+    lee.send(checking(lee, "CH-01", :faulty))
+    for number in ["R-2", "R-1"] { _ = lee.send(borrowing("CH-02", number)) }
+    story = lee.post_call(Server.returns.story("R-1"))
+    for name in ["doubts", "is_ready", "recall"] { expect story.contains("\"{name}\":") }
   })
 }

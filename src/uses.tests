@@ -49,7 +49,7 @@ test "a dock's retest is ended by a dock, and not by a controller" {
     grade_with(ann, "AC-02", "R-2", :passed, model: "Switch")
     tab = ann.open_tab("/")
     expect words_in(tab, ".job header") == ["R-2 Switch Retest"]
-    expect words_in(tab, ".doubt small") == ["Test it with another Switch dock."]
+    expect words_in(tab, ".retest small") == ["Test it with another Switch dock."]
     expect ann.send(releasing(ann, "R-2", :failed)) fails e and e.message.contains("retested first")
 
     grade_with(ann, "AC-03", "R-2", :passed, model: "Switch")

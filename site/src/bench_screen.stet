@@ -12,7 +12,7 @@ import ./job_card { JobCard, flaw }
 import ./keys { BenchKey, bench_commands, release_key }
 import ./lending_pieces { announce }
 import ./part_pieces { EmptyCatalog }
-import ./release_button { ready_buttons }
+import ./release_button { release_key_targets }
 import ./scans { GuardedList }
 import ./shell { Shell }
 
@@ -42,8 +42,8 @@ view BenchScreen(edit model: Text = "", edit number: Text = "") at "/" in Shell 
       // A stray key mustn't release anything, so this leaves the press to Enter. If no return is
       // ready, the focus goes to their list, where Enter presses nothing.
       :release => {
-        has_ready = not Window.find(ready_buttons, "").is_empty()
-        Window.focus_match(if has_ready { ready_buttons } else { ".jobs > ul" }, 0)
+        has_target = not Window.find(release_key_targets, "").is_empty()
+        Window.focus_match(if has_target { release_key_targets } else { ".jobs > ul" }, 0)
       }
     }
   }
@@ -113,7 +113,7 @@ fn loan_in_use(workbench: Workbench, grade: Grade) -> HandBack? {
 }
 
 view Jobs(workbench: Workbench, on.hand_back: HandBack) {
-  live retest_count = workbench.jobs.count(job => not job.doubts.is_empty())
+  live retest_count = workbench.jobs.count(job => not job.retests.is_empty())
 
   <aside class="jobs" aria-label="Your returns">
     <h2>

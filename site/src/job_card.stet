@@ -2,7 +2,7 @@
 import icons { Icon }
 import widgets/relative_time { RelativeTime }
 import ../../share/labels { Bench, Grade }
-import ../../src/bench { BookedPart, Doubt, Job, Wait }
+import ../../src/bench { BookedPart, OpenRetest, Job, Wait }
 import ../../src/lending
 import ./hand_back_dialog { HandBack }
 import ./lending_pieces { announce, ordinal }
@@ -16,7 +16,7 @@ pub view JobCard(job: Job, bench: Bench?, on.hand_back: HandBack) {
       <h3><ReturnLink number={job.number}/> " " <small>{job.model}</small></h3>
       <JobBadge job={job}/>
     </header>
-    for doubt in job.doubts { <DoubtLine doubt={doubt} job={job}/> }
+    for retest in job.retests { <RetestLine retest={retest} job={job}/> }
     for part in job.loans {
       <LoanLine part={part} on.finish={on.hand_back(HandBack { job, part, grade: value })}/>
     }
@@ -35,18 +35,18 @@ pub view JobCard(job: Job, bench: Bench?, on.hand_back: HandBack) {
 
 fn search_for(job: Job) -> Href { "/?model={job.model}&number={job.number}" }
 
-view DoubtLine(doubt: Doubt, job: Job) {
-  live needed = doubt.use else Text(doubt.kind.name)
+view RetestLine(retest: OpenRetest, job: Job) {
+  live needed = retest.use else Text(retest.kind.name)
 
-  <div class="line doubt">
+  <div class="line retest">
     <p>
-      if doubt.cause is :faulty {
-        "Failed with faulty " <span class="code">{doubt.tag}</span>
+      if retest.cause is :faulty {
+        "Failed with faulty " <span class="code">{retest.tag}</span>
       } else {
-        "Failed with " <span class="code">{doubt.tag}</span> ", which didn't fit"
+        "Failed with " <span class="code">{retest.tag}</span> ", which didn't fit"
       }
-      if doubt.was_released { <small>"It was released. Fetch it back."</small> }
-      if not doubt.was_released or doubt.use is not none {
+      if retest.was_released { <small>"It was released. Fetch it back."</small> }
+      if not retest.was_released or retest.use is not none {
         <small>"Test it with another {@needed}."</small>
       }
     </p>
@@ -97,21 +97,21 @@ view LoanLine(part: BookedPart, on.finish: Grade?) {
 view WaitLine(wait: Wait, number: Str, bench: Bench?) {
   live part = wait.part
 
-  <div class="line" class.ready={wait.is_ready}>
+  <div class="line" class.held={wait.is_held}>
     <p>
       <span class="code">{@part.tag}</span>
       " {kind_words(@part.kind, @part.use)}"
       <small>
         if @part.condition is not :good {
           <span class="danger">"Now {@part.condition.name}. Use another."</span>
-        } else if wait.is_ready {
+        } else if wait.is_held {
           "Your turn, on shelf {@part.shelf}"
         } else {
           "{ordinal(wait.place)} in line"
         }
       </small>
     </p>
-    if wait.is_ready and bench is some(here) {
+    if wait.is_held and bench is some(here) {
       <button
         class="small primary"
         aria-label="Pick up {@part.tag} for {number}"

@@ -4,8 +4,8 @@ import widgets/toasts
 import ../../src/bench { Job }
 import ../../src/release { Releasing }
 
-// The buttons that the key goes to. One whose release is still being sent is passed over.
-pub const ready_buttons = "button.ready:not([aria-busy=true])"
+// The buttons that the release key goes to. One whose release is still being sent is passed over.
+pub const release_key_targets = "button.key-target:not([aria-busy=true])"
 
 pub view ReleaseButton(job: Job) {
   live decision = calls.deciding_on(Releasing {
@@ -16,7 +16,7 @@ pub view ReleaseButton(job: Job) {
 
   <button
     class="small"
-    class.ready={is_ready(job)}
+    class.key-target={is_key_target(job)}
     aria-label="Release {job.number}"
     disabled={obstacle(job) is not none}
     on.click={
@@ -31,12 +31,12 @@ pub view ReleaseButton(job: Job) {
 
 // Why the server would refuse to release it, if it would.
 pub fn obstacle(job: Job) -> Text? {
-  if job.loans.is_empty() { return job.doubts.first().map(_ => "Retest it first.") }
+  if job.loans.is_empty() { return job.retests.first().map(_ => "Retest it first.") }
   "Hand back {job.loans.map(part => part.tag).join(" and ")} first."
 }
 
 // The server would also release one that's untested or in a queue, but only its button does that.
-fn is_ready(job: Job) -> Bool {
+fn is_key_target(job: Job) -> Bool {
   obstacle(job) is none and job.outcome is not :untested and job.waits.is_empty()
 }
 

@@ -3,12 +3,12 @@ import locale
 import extra/data_table { DataTable, FilterOption, column }
 import widgets/dialog { Dialog }
 import ../../src/account
-import ../../src/recalls { Recall, Stage }
+import ../../src/recalls { RetestEntry, Stage }
 import ../../src/retests
 import ../../src/returns
 import ./layout { Field }
 import ./part_pieces { PartLink }
-import ./return_pieces { RecallStage, ReturnLink, stage_label }
+import ./return_pieces { RetestStage, ReturnLink, stage_label }
 import ./scans { FinalForm }
 import ./shell { Shell }
 
@@ -37,8 +37,8 @@ view RetestsScreen() at "/retests" in Shell {
   }
 }
 
-view RetestsTable(all: List<Recall>, is_lead: Bool) {
-  var waiving: Recall? = none
+view RetestsTable(all: List<RetestEntry>, is_lead: Bool) {
+  var waiving: RetestEntry? = none
   live stages =
     Stage.all.map(stage => FilterOption { value: stage.name, label: stage_label(stage) })
   live columns = [
@@ -54,51 +54,51 @@ view RetestsTable(all: List<Recall>, is_lead: Bool) {
     data_table.table(all, it => it.suspect.id, @columns, default_sort: "stage,-raised_at")
 
   <DataTable table={@table} label="Retests">
-    view cell(recall, field) {
-      number = recall.suspect.number
+    view cell(retest, field) {
+      number = retest.suspect.number
       match field {
         "suspect.number" => <ReturnLink number={number}/>
         "tag" => <div>
-          <PartLink tag={recall.tag}/>
+          <PartLink tag={retest.tag}/>
           <small>
-            if recall.cause is :faulty { "Faulty" } else { "Didn't fit" }
+            if retest.cause is :faulty { "Faulty" } else { "Didn't fit" }
           </small>
         </div>
-        "raised_at" => "{locale.date_time(recall.raised_at, :month_and_day)}"
-        "stage" => <RecallStage recall={recall}/>
-        "actions" => if is_lead and recall.stage is :open {
-          <button class="small ghost" aria-label="Waive {number}" on.click={@waiving = recall}>
+        "raised_at" => "{locale.date_time(retest.raised_at, :month_and_day)}"
+        "stage" => <RetestStage retest={retest}/>
+        "actions" => if is_lead and retest.stage is :open {
+          <button class="small ghost" aria-label="Waive {number}" on.click={@waiving = retest}>
             "Waive"
           </button>
         }
-        else => "{@table.cell_text(recall, field)}"
+        else => "{@table.cell_text(retest, field)}"
       }
     }
   </DataTable>
-  if @waiving is some(recall) {
-    <WaiveDialog recall={recall} on.close={@waiving = none}/>
+  if @waiving is some(retest) {
+    <WaiveDialog retest={retest} on.close={@waiving = none}/>
   }
 }
 
-view WaiveDialog(recall: Recall, on.close) {
-  live number = recall.suspect.number
+view WaiveDialog(retest: RetestEntry, on.close) {
+  live number = retest.suspect.number
   live story = Server.returns.story(@number)
 
   <Dialog class="task" aria-label="Waive the retest of {@number}" on.close={on.close()}>
     <hgroup>
       <h2>"Waive the retest of {@number}"</h2>
       if @story?.summary.job is some(job) {
-        has_others = job.doubts.any(it => it.id != recall.suspect.id)
+        has_others = job.retests.any(it => it.id != retest.suspect.id)
         proviso = if has_others { ", unless another of its retests changes that" } else { "" }
         <p>"{@number} will count as {job.outcome.name}{proviso}."</p>
       }
     </hgroup>
     <FinalForm
-      key={recall.suspect.id}
+      key={retest.suspect.id}
       action_label="Waive the retest"
       is_destructive={true}
       on.submit={
-        await Server.retests.waive(recall.suspect.id, form)
+        await Server.retests.waive(retest.suspect.id, form)
         await on.close()
       }
       on.cancel={on.close()}

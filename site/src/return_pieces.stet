@@ -1,7 +1,7 @@
 // The small views of a return, and of its retests, that several screens draw.
 import ../../share/labels { Outcome }
 import ../../src/bench { Job }
-import ../../src/recalls { Recall, Stage, Suspect }
+import ../../src/recalls { RetestEntry, Stage, Suspect }
 import ../../src/returns { Status }
 
 pub view ReturnLink(number: Str, ...a) {
@@ -27,9 +27,9 @@ view OutcomeBadge(outcome: Outcome) {
   }
 }
 
-// An outcome that's in doubt isn't shown.
+// A return's outcome isn't shown while it waits for a retest.
 pub view JobBadge(job: Job) {
-  if job.doubts.is_empty() {
+  if job.retests.is_empty() {
     <OutcomeBadge outcome={job.outcome}/>
   } else {
     <span class="badge warning">"Retest"</span>
@@ -57,8 +57,8 @@ pub table stage_label(stage: Stage) -> Str {
   :waived => "Waived"
 }
 
-pub view RecallStage(recall: Recall) {
-  live stage = recall.stage
+pub view RetestStage(retest: RetestEntry) {
+  live stage = retest.stage
 
   <span>
     <span
@@ -70,8 +70,8 @@ pub view RecallStage(recall: Recall) {
       {stage_label(@stage)}
     </span>
     <span class="muted">
-      if @stage is :open and recall.use is some(use) { " with another {use}." }
-      if @stage is :open and recall.was_released { " Fetch it back" } else { " {recall.ending}" }
+      if @stage is :open and retest.use is some(use) { " with another {use}." }
+      if @stage is :open and retest.was_released { " Fetch it back" } else { " {retest.ending}" }
     </span>
   </span>
 }

@@ -1,7 +1,7 @@
 // A list of what has happened to a return or a part.
 import locale
 import ../../src/history { Signature, VerdictEntry }
-import ./return_pieces { RecallStage }
+import ./return_pieces { RetestStage }
 
 pub type Tone = plain | good | bad
 
@@ -21,11 +21,11 @@ pub view VerdictHappening(entry: VerdictEntry, children: view()) {
     note={entry.note}
   >
     <p>children()</p>
-    if entry.recall is some(recall) {
-      finding = if recall.cause is :faulty { "faulty" } else { "not to fit" }
-      <p class="recall">
-        "{entry.tag} was found {finding} on {locale.moment_date(recall.raised_at, :month_and_day)}. "
-        <RecallStage recall={recall}/>
+    if entry.retest is some(retest) {
+      finding = if retest.cause is :faulty { "faulty" } else { "not to fit" }
+      <p class="retest">
+        "{entry.tag} was found {finding} on {locale.moment_date(retest.raised_at, :month_and_day)}. "
+        <RetestStage retest={retest}/>
       </p>
     }
   </Happening>
