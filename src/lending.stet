@@ -5,7 +5,7 @@ import ../share/labels { Bench, Code, Model, tidy_code }
 import ../share/models
 import ./access { Actor }
 import ./rows { Booking, Part, Return }
-import ./rules
+import ./soundness
 import ./state { State }
 
 // What came of asking for a part. The first place in a queue is 1.
@@ -60,7 +60,7 @@ export mutation borrow(
   }
 
   // State.rules asks this of every change, and its proof is quicker to find here.
-  claim if succeeds and rules.has_sound_queues(old db) { rules.has_sound_queues(db) }
+  claim if succeeds and soundness.has_sound_queues(old db) { soundness.has_sound_queues(db) }
 
   actor = Actor.of(tx)
   return_number = tidy_code(number)

@@ -11,7 +11,7 @@ import ./release { Releasing }
 import ./returns
 import ./roles { Role }
 import ./rows { Booking, Details, Part, Return }
-import ./rules
+import ./soundness
 import ./state { State }
 import ./stock
 
@@ -96,4 +96,6 @@ test "each query that shows a long queue is quick" {
   expect catalog.list(ann, db)[0].queue.size == length
 }
 
-test "a start checks a long queue quickly" { expect rules.all_queues_are_sound(with_long_queue()) }
+test "a start checks a long queue quickly" {
+  expect soundness.all_queues_are_sound(with_long_queue())
+}

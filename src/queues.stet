@@ -1,6 +1,6 @@
 // Taking places out of queues, so that no part is held for someone who can't pick it up.
+import ./queue_order
 import ./rows { Booking, Part }
-import ./rules
 import ./state { State }
 
 pub type Leavers = of_return(number: Text) | of_grader(id: Text)
@@ -37,8 +37,8 @@ pub fn remove_places(edit db: State, leaving: Leavers) {
 
 // This doesn't call `has`, so that a slip there can't change the claims too.
 pub spec fn without(queue: [Booking], leaving: Leavers) -> [Booking] {
-  claim if rules.has_distinct_returns(queue) {
-    rules.has_distinct_returns(result) and rules.is_in_order(queue, result)
+  claim if queue_order.has_distinct_returns(queue) {
+    queue_order.has_distinct_returns(result) and queue_order.is_in_order(queue, result)
   }
 
   match leaving {
@@ -50,8 +50,8 @@ pub spec fn without(queue: [Booking], leaving: Leavers) -> [Booking] {
 // Returns the places whose returns the part fits.
 pub fn fitting(db: State, queue: [Booking], part: Part) -> List<Booking> {
   claim every place in result { queue.has(place) }
-  claim if rules.has_distinct_returns(queue) {
-    rules.has_distinct_returns(result) and rules.is_in_order(queue, result)
+  claim if queue_order.has_distinct_returns(queue) {
+    queue_order.has_distinct_returns(result) and queue_order.is_in_order(queue, result)
   }
 
   queue.filter(place => db.returns.get(place.return_number) is some(item) and part.fits(item.model))

@@ -5,7 +5,7 @@ import ../share/labels { Reason }
 import ./access { Actor }
 import ./roles { Role }
 import ./rows { Retest, Stamp, Verdict }
-import ./rules
+import ./rule_terms
 import ./state { State }
 
 // A pass with a remote says nothing of a fail with a faulty charger, so a new verdict ends only the
@@ -40,7 +40,7 @@ pub spec fn settled(db: State, id: Text, verdict: Verdict, verdict_id: Text) -> 
   is_answered = retest.progress is :open
     and retest.return_number == verdict.return_number
     and retest.kind == verdict.kind
-    and rules.have_same_use(db, retest.tag, verdict.tag)
+    and rule_terms.have_same_use(db, retest.tag, verdict.tag)
   if is_answered { Retest { ..retest, progress: :retested(verdict_id) } } else { retest }
 }
 

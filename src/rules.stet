@@ -1,9 +1,10 @@
 // What every change has to obey. Each function compares the State before a change with the State
-// after it, and `State.rules` refuses the change unless all of them are true.
-import ../share/models
+// after it, and state.stet refuses the change unless all of them are true. Their helpers are in
+// rule_terms.stet and queue_order.stet, and the checks of saved data are in soundness.stet.
 import ./access { Actor }
-import ./rack
-import ./rows { Booking, Retest, Return, Stamp }
+import ./queue_order { has_no_repeat, keeps_order }
+import ./rows { Retest, Return, Stamp }
+import ./rule_terms { fits, has_no_unconfirmed_fail, have_same_use, is_on_bench, is_open }
 import ./state { State }
 import ./verdicts
 
@@ -148,12 +149,6 @@ pub fn awaited_parts_fit(before: State, after: State) -> Bool {
     })
 }
 
-fn fits(db: State, tag: Str, number: Str) -> Bool {
-  part = db.parts.get(tag) else return false
-  item = db.returns.get(number) else return false
-  part.details.fits.any(model => models.key(model) == models.key(item.model))
-}
-
 pub fn loans_go_in_turn(before: State, after: State) -> Bool {
   after.loans.all_changes(before.loans, (tag, _, new_loan) => {
     loan = new_loan else return true
@@ -176,70 +171,6 @@ pub fn queues_keep_order(before: State, after: State, actor: Actor) -> Bool {
   })
 }
 
-// Whether each place that was there before is behind one that was already ahead of it.
-pub spec fn is_in_order(old_queue: [Booking], queue: [Booking]) -> Bool {
-  every now in 1..queue.size {
-    every was in 0..old_queue.size {
-      if old_queue[was] == queue[now] {
-        any ahead in 0..was { old_queue[ahead] == queue[now - 1] }
-      }
-    }
-  }
-}
-
-fn keeps_order(old_queue: [Booking], queue: [Booking]) -> Bool {
-  claim result == is_in_order(old_queue, queue)
-
-  old_positions = positions(old_queue)
-  for now in 1..queue.size {
-    was = old_positions.get(queue[now]) else continue
-    ahead = old_positions.get(queue[now - 1]) else return false
-    if ahead >= was { return false }
-  }
-
-  true
-}
-
-// This saves searching a long queue for each of its places.
-fn positions(queue: [Booking]) -> Map<Booking, Size> {
-  claim every place: Booking { result.get(place) == queue.find(place) }
-
-  var found = Map<Booking, Size>()
-  for index, place in queue {
-    invariant every other: Booking { found.get(other) == queue[..index].find(other) }
-
-    if not found.has(place) { found[place] = index }
-  }
-
-  found
-}
-
-// What's true of every queue that's saved. Some rules' proofs rest on this.
-pub spec fn has_sound_queues(db: State) -> Bool {
-  every tag: Text {
-    has_distinct_returns(db.queue(tag))
-      and every place in db.queue(tag) { is_on_bench(db, place.return_number, place.grader_id) }
-  }
-}
-
-pub proof fn new_state_has_sound_queues() { claim has_sound_queues(State {}) }
-
-// The same, for the rows that a server starts with. The two rules below test this too, but the
-// prover can't see that through `all_changes`.
-pub fn all_queues_are_sound(db: State) -> Bool {
-  claim if result { has_sound_queues(db) }
-
-  for tag in db.queues.all().keys() {
-    queue = db.queue(tag)
-    if not has_no_repeat(queue) { return false }
-    if not queue.all(place => is_on_bench(db, place.return_number, place.grader_id)) {
-      return false
-    }
-  }
-
-  true
-}
-
 // Otherwise a part would be held for a return that has gone, or for someone who can't pick it up.
 // The queues are only searched for a return that has just left its grader's bench.
 pub fn places_are_for_open_returns(before: State, after: State) -> Bool {
@@ -255,27 +186,11 @@ pub fn places_are_for_open_returns(before: State, after: State) -> Bool {
     })
 }
 
-fn is_on_bench(db: State, number: Str, grader_id: Str) -> Bool {
-  db.returns.get(number) is some(item) and item.released is none and item.grader_id == grader_id
-}
-
 pub fn places_are_not_repeated(before: State, after: State) -> Bool {
   after.queues.all_changes(before.queues, (_, _, new_queue) => {
     queue = new_queue else return true
     has_no_repeat(queue)
   })
-}
-
-pub spec fn has_distinct_returns(queue: [Booking]) -> Bool {
-  every i in 0..queue.size {
-    every j in 0..i { queue[j].return_number != queue[i].return_number }
-  }
-}
-
-fn has_no_repeat(queue: [Booking]) -> Bool {
-  claim result == has_distinct_returns(queue)
-
-  Set.of(queue.map(place => place.return_number)).size == queue.size
 }
 
 // ## Returns
@@ -332,10 +247,6 @@ pub fn loans_stay_with_their_grader(before: State, after: State) -> Bool {
         or old_item?.grader_id == item?.grader_id
         or after.loans.count_by(it => it.return_number, number) == 0
     })
-}
-
-fn is_open(db: State, number: Str) -> Bool {
-  db.returns.get(number) is some(item) and item.released is none
 }
 
 // ## Verdicts
@@ -414,15 +325,6 @@ pub fn retests_end_properly(before: State, after: State, actor: Actor) -> Bool {
   })
 }
 
-// The code goes by `State.use_key`. This doesn't, so that a slip there can't change the rule too.
-pub fn have_same_use(db: State, tag: Str, other_tag: Str) -> Bool {
-  match (db.parts.get(tag)?.use, db.parts.get(other_tag)?.use) {
-    (some(use), some(other)) => models.key(use) == models.key(other)
-    (none, none) => true
-    else => false
-  }
-}
-
 pub fn sent_back_returns_are_open(before: State, after: State) -> Bool {
   after.retests.all_changes(before.retests, (_, _, new_retest) => {
     retest = new_retest else return true
@@ -462,18 +364,6 @@ pub fn only_cleared_returns_are_scrapped(
   })
 }
 
-// The code goes by `rack.waits_on`. This doesn't, so that a slip there can't change the rule too.
-fn has_no_unconfirmed_fail(db: State, number: Str) -> Bool {
-  claim result == rack.has_none_unconfirmed(db, number)
-
-  db.verdicts.all_with_key(it => it.return_number, number).keys().all(id => {
-    verdict = db.verdicts.get(id) else return true
-    verdict.grade is :passed
-      or db.retests.has(id)
-      or (db.parts.get(verdict.tag) is some(part) and part.round > verdict.round)
-  })
-}
-
 // Nor does it get a new verdict or retest. Other rules keep those that it has as they are.
 pub fn scrapped_returns_are_fixed(before: State, after: State) -> Bool {
   after.returns.all_old_rows(before.returns, item => item.disposal is not :scrapped(_))
@@ -487,29 +377,4 @@ pub fn scrapped_returns_are_fixed(before: State, after: State) -> Bool {
       it => it.return_number,
       number => not after.is_scrapped(number),
     )
-}
-
-// What's true of every scrapped return: no condemnation could send it back, and no loan could bring
-// it a new verdict. The proof that it never changes rests on this.
-pub spec fn has_sound_scrap(db: State) -> Bool {
-  every id: Text {
-    if db.verdicts.row(id) is some(verdict) and db.is_scrapped(verdict.return_number) {
-      not rack.is_unconfirmed(db, id)
-    }
-  }
-    and every tag: Text {
-      if db.loans.row(tag) is some(loan) { is_open(db, loan.return_number) }
-    }
-}
-
-pub proof fn new_state_has_sound_scrap() { claim has_sound_scrap(State {}) }
-
-// The same, for the rows that a server starts with.
-pub fn all_scrap_is_sound(db: State) -> Bool {
-  claim if result { has_sound_scrap(db) }
-
-  db.returns.all()
-      .keys()
-      .all(number => not db.is_scrapped(number) or has_no_unconfirmed_fail(db, number))
-    and db.loans.all().values().all(loan => is_open(db, loan.return_number))
 }

@@ -4,6 +4,7 @@ import server/saved_state
 import ../share/labels { Cause, Condition, Model, Use }
 import ./roles { Role }
 import ./rows { Booking, Check, Details, Disposal, Part, Progress, Retest, Return, Stamp, Verdict }
+import ./soundness { all_queues_are_sound, all_scrap_is_sound }
 
 const stamp = Stamp { user_id: "lee", at: Moment.epoch() }
 const good_check = Check { finding: :good, note: "", by: stamp }

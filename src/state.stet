@@ -12,6 +12,7 @@ import ./rows {
   VerdictIndexes,
 }
 import ./rules
+import ./soundness
 
 pub type UserName = Text
   where not it.is_blank() and it.char_count() <= 100, "Enter a name of up to 100 characters."
@@ -226,10 +227,10 @@ pub State is saved_state.Stored {
     // No mutation can break the guards about queues or scrap, here or below. Only tests skip these
     // proofs.
     if not tx.skips_proof {
-      proved require if rules.has_sound_queues(before) { in_order }
-      proved require if rules.has_sound_queues(before) { rules.has_sound_queues(after) }
-      proved require if rules.has_sound_scrap(before) { is_final }
-      proved require if rules.has_sound_scrap(before) { rules.has_sound_scrap(after) }
+      proved require if soundness.has_sound_queues(before) { in_order }
+      proved require if soundness.has_sound_queues(before) { soundness.has_sound_queues(after) }
+      proved require if soundness.has_sound_scrap(before) { is_final }
+      proved require if soundness.has_sound_scrap(before) { soundness.has_sound_scrap(after) }
     }
   }
 
@@ -265,20 +266,20 @@ pub State is saved_state.Stored {
 
     checks.guard_rule(
       "the queues are sound to begin with",
-      before.queues.size() > 0 or rules.all_queues_are_sound(after),
+      before.queues.size() > 0 or soundness.all_queues_are_sound(after),
     )
 
-    proved require if rules.has_sound_queues(before) and checks.have_passed() {
-      rules.has_sound_queues(after)
+    proved require if soundness.has_sound_queues(before) and checks.have_passed() {
+      soundness.has_sound_queues(after)
     }
 
     checks.guard_rule(
       "what has been scrapped is sound to begin with",
-      before.returns.size() > 0 or rules.all_scrap_is_sound(after),
+      before.returns.size() > 0 or soundness.all_scrap_is_sound(after),
     )
 
-    proved require if rules.has_sound_scrap(before) and checks.have_passed() {
-      rules.has_sound_scrap(after)
+    proved require if soundness.has_sound_scrap(before) and checks.have_passed() {
+      soundness.has_sound_scrap(after)
     }
   }
 }

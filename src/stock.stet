@@ -6,8 +6,8 @@ import ../share/models
 import ./access { Actor }
 import ./queues
 import ./rows { Details, Part, Stamp }
-import ./rules
 import ./sample_stock
+import ./soundness
 import ./state { State }
 import ./trace
 
@@ -123,7 +123,7 @@ export mutation update(
   }
 
   // State.rules asks this of every change, and its proof is quicker to find here.
-  claim if succeeds and rules.has_sound_queues(old db) { rules.has_sound_queues(db) }
+  claim if succeeds and soundness.has_sound_queues(old db) { soundness.has_sound_queues(db) }
 
   Actor.of(tx).check_is_lead("edit a part")
   var part = access.part(db, tag)

@@ -3,7 +3,7 @@
 import ../share/labels { Cause, Model }
 import ../share/models
 import ./rows { Retest, Return, Stamp }
-import ./rules
+import ./soundness
 import ./state { State }
 
 // What the trace has to find, in terms of the verdict itself and not of any index.
@@ -46,7 +46,7 @@ pub spec fn has_suspect(db: State, number: Text, tag: Str, round: Int) -> Bool {
 }
 
 pub proof fn no_suspect_is_scrapped(db: State, number: Text, tag: Text) {
-  claim if rules.has_sound_scrap(db)
+  claim if soundness.has_sound_scrap(db)
       and db.is_scrapped(number)
       and db.parts.row(tag) is some(part) {
     not has_suspect(db, number, tag, part.round)
