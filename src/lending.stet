@@ -6,6 +6,7 @@ import ../share/models
 import ./access { Actor }
 import ./rows { Booking, Part, Return }
 import ./soundness
+import ./specs { has_nobody_ahead, is_placed, is_same_model, lists_model, spares_others }
 import ./state { State }
 
 // What came of asking for a part. The first place in a queue is 1.
@@ -28,35 +29,19 @@ export mutation borrow(
     db.returns.row(tidy_code(number)) is some(item) and is_same_model(item.model, typed)
   }
 
-  // The reply is true, and is about this part and this return.
-  claim if succeeds {
-    match result {
-      :lent => db.loans.row(tag) is some(loan)
-        and loan.return_number == tidy_code(number)
-        and loan.bench == bench
-      :queued(place) => 1 <= place <= db.queue(tag).size
-        and db.queue(tag)[place - 1].return_number == tidy_code(number)
-    }
-  }
+  claim if succeeds { is_placed(db, tag, tidy_code(number), bench, result) }
 
   // The loan goes to whoever's turn it is, and never comes from someone who has it.
   claim if succeeds {
     (result is :lent)
-      == ((old db).loans.row(tag) is none
-        and (old db.queue(tag).is_empty()
-          or old db.queue(tag)[0].return_number == tidy_code(number)))
+      == ((old db).loans.row(tag) is none and has_nobody_ahead(old db, tag, tidy_code(number)))
   }
 
-  // The rules let a lead end any loan or place, so this says that asking for a part ends none.
+  // Asking for a part ends no loan or retest, and nobody else's wait.
   claim if succeeds {
-    db.loans.differs_only_at((old db).loans, tag)
-      and db.queues.differs_only_at((old db).queues, tag)
-      and db.returns.differs_only_at((old db).returns, tidy_code(number))
+    spares_others(old db, db, tag, tidy_code(number), result)
       and identical(db.retests, (old db).retests)
       and (result is :lent or db.loans.row(tag) == (old db).loans.row(tag))
-      and every place in old db.queue(tag) {
-        db.queue(tag).has(place) or (result is :lent and place.return_number == tidy_code(number))
-      }
   }
 
   // State.rules asks this of every change, and its proof is quicker to find here.
@@ -83,18 +68,13 @@ export mutation borrow(
 spec fn may_ask(db: State, user_id: Text, tag: Text, number: Text, model: Model?) -> Bool {
   part = db.parts.row(tag) else return false
   if part.condition is not :good or db.loans.row(tag)?.return_number == number { return false }
-  item = db.returns.row(number) else return model is some(typed) and fits(part, typed)
+  item =
+    db.returns.row(number) else return model is some(typed) and lists_model(part.details, typed)
   item.grader_id == user_id
     and item.released is none
-    and fits(part, item.model)
+    and lists_model(part.details, item.model)
     and (model is none or (model is some(typed) and is_same_model(typed, item.model)))
 }
-
-spec fn fits(part: Part, model: Str) -> Bool {
-  any listed in part.details.fits { is_same_model(listed, model) }
-}
-
-spec fn is_same_model(a: Str, b: Str) -> Bool { models.key(a) == models.key(b) }
 
 fn new_return(tx: Tx, part: Part, model: Model?) -> Return {
   given = model else fail calls.invalid("Say which model this return is.", field: "model")

@@ -5,8 +5,10 @@ import ../share/labels { Code, Grade, Note, tidy_code }
 import ../share/models
 import ./access { Actor }
 import ./lending { Placing }
-import ./retests
 import ./rows { Return }
+import ./specs {
+  adds_one_verdict, can_test, has_nobody_ahead, is_placed, is_same_model, spares_others,
+}
 import ./state { State }
 import ./verdicts
 
@@ -22,24 +24,8 @@ export mutation carry_on(
   next: Code,
 ) -> Placing {
   spec number = tidy_code(next)
-  spec waiting = old db.queue(tag)
   claim succeeds == may_carry_on(old db, tx.user_id, tag, loan_id, number)
-
-  // It adds one verdict, as given, on the return just tested, and ends the retests that it answers.
-  claim if succeeds {
-    any new_id: Text {
-      (old db).verdicts.row(new_id) is none
-        and db.verdicts.row(new_id) is some(saved)
-        and saved.return_number == (old db).loans.row(tag)?.return_number
-        and saved.tag == tag
-        and saved.grade == grade
-        and saved.note == note
-        and db.verdicts.differs_only_at((old db).verdicts, new_id)
-        and every retest_id: Text {
-          identical(db.retests.row(retest_id), retests.settled(old db, retest_id, saved, new_id))
-        }
-    }
-  }
+  claim if succeeds { adds_one_verdict(old db, db, tag, grade, note) }
 
   // The next return hasn't been tested, so it gets no verdict and loses no retest.
   claim if succeeds {
@@ -56,29 +42,12 @@ export mutation carry_on(
       and (old db).returns.row(ended.return_number) is some(tested)
       and db.returns.row(number) is some(item)
       and is_open_and_alike(item, tx.user_id, tested)
-      and match result {
-        :lent => db.loans.row(tag) is some(kept)
-          and kept.return_number == number
-          and kept.bench == ended.bench
-        :queued(place) => db.loans.row(tag) is none
-          and 1 <= place <= db.queue(tag).size
-          and db.queue(tag)[place - 1].return_number == number
-      }
+      and is_placed(db, tag, number, ended.bench, result)
+      and (result is :lent or db.loans.row(tag) is none)
   }
 
-  claim if succeeds {
-    (result is :lent) == (waiting.is_empty() or waiting[0].return_number == number)
-  }
-
-  // The rules let a lead end any loan or place, so this says that going on ends nobody else's.
-  claim if succeeds {
-    db.loans.differs_only_at((old db).loans, tag)
-      and db.queues.differs_only_at((old db).queues, tag)
-      and db.returns.differs_only_at((old db).returns, number)
-      and every place in waiting {
-        db.queue(tag).has(place) or (result is :lent and place.return_number == number)
-      }
-  }
+  claim if succeeds { (result is :lent) == has_nobody_ahead(old db, tag, number) }
+  claim if succeeds { spares_others(old db, db, tag, number, result) }
 
   actor = Actor.of(tx)
   loan = access.loan_to_end(db, actor, tag, loan_id, has_verdict: true)
@@ -98,15 +67,13 @@ spec fn may_carry_on(db: State, user_id: Text, tag: Text, loan_id: Text, number:
   tested = db.returns.row(loan.return_number) else return false
   loan.id == loan_id
     and loan.grader_id == user_id
-    and verdicts.can_test(db, tag, loan.return_number)
+    and can_test(db, tag, loan.return_number)
     and number != loan.return_number
     and if db.returns.row(number) is some(item) { is_open_and_alike(item, user_id, tested) }
 }
 
 spec fn is_open_and_alike(item: Return, user_id: Text, tested: Return) -> Bool {
-  item.grader_id == user_id
-    and item.released is none
-    and models.key(item.model) == models.key(tested.model)
+  item.grader_id == user_id and item.released is none and is_same_model(item.model, tested.model)
 }
 
 fn check_next(db: State, actor: Actor, number: Str, tested: Str, model: Str) {

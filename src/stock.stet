@@ -8,6 +8,7 @@ import ./queues
 import ./rows { Details, Part, Stamp }
 import ./sample_stock
 import ./soundness
+import ./specs { lists_model }
 import ./state { State }
 import ./trace
 
@@ -118,7 +119,7 @@ export mutation update(
   claim if succeeds {
     every place in old db.queue(tag) {
       db.queue(tag).has(place)
-        == (db.returns.row(place.return_number) is some(item) and lists(result, item.model))
+        == (db.returns.row(place.return_number) is some(item) and lists_model(result, item.model))
     }
   }
 
@@ -159,12 +160,8 @@ spec fn is_misfit(db: State, id: Text, tag: Text, edited: Details) -> Bool {
   verdict.tag == tag
     and verdict.grade is :failed
     and db.retests.row(id) is none
-    and lists(part.details, item.model)
-    and not lists(edited, item.model)
-}
-
-spec fn lists(details: Details, model: Str) -> Bool {
-  any listed in details.fits { models.key(listed) == models.key(model) }
+    and lists_model(part.details, item.model)
+    and not lists_model(edited, item.model)
 }
 
 export mutation load_samples(edit db: State, edit tx: Tx) {

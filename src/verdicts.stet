@@ -6,6 +6,7 @@ import ../share/models
 import ./access { Actor }
 import ./retests
 import ./rows { Verdict }
+import ./specs { adds_one_verdict, can_test }
 import ./state { State }
 
 // Ends the loan, and records the verdict if there's a `grade`. With none, this also lets a lead
@@ -41,17 +42,7 @@ export mutation hand_back(
   // It adds the verdict that was given and no other, and ends the retests that it answers.
   claim if succeeds {
     if grade is some(chosen) {
-      any new_id: Text {
-        (old db).verdicts.row(new_id) is none
-          and db.verdicts.row(new_id) is some(saved)
-          and saved.tag == tag
-          and saved.grade == chosen
-          and saved.note == note
-          and db.verdicts.differs_only_at((old db).verdicts, new_id)
-          and every retest_id: Text {
-            identical(db.retests.row(retest_id), retests.settled(old db, retest_id, saved, new_id))
-          }
-      }
+      adds_one_verdict(old db, db, tag, chosen, note)
     } else {
       identical(db.verdicts, (old db).verdicts) and identical(db.retests, (old db).retests)
     }
@@ -80,13 +71,6 @@ export mutation hand_back(
   id = tx.new_id()
   db.verdicts.insert(id, verdict)
   retests.settle(edit db, verdict, id)
-}
-
-pub spec fn can_test(db: State, tag: Text, number: Text) -> Bool {
-  part = db.parts.row(tag) else return false
-  item = db.returns.row(number) else return false
-  part.condition is :good
-    and any listed in part.details.fits { models.key(listed) == models.key(item.model) }
 }
 
 // Oldest first.
