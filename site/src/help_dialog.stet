@@ -1,7 +1,7 @@
 // The list of shortcuts.
 import widgets/dialog { Dialog }
 import widgets/shortcuts { KeyCaps }
-import ./keys { app_commands, bench_commands, release_command }
+import ./keys { all_bench_commands, app_commands }
 
 pub view HelpDialog(on.close) {
   <Dialog class="task" aria-label="Shortcuts" on.close={on.close()}>
@@ -14,7 +14,7 @@ pub view HelpDialog(on.close) {
       </p>
     </hgroup>
     <h3>"On your bench"</h3>
-    <shortcuts.Sheet commands={bench_commands + [release_command]}/>
+    <shortcuts.Sheet commands={all_bench_commands}/>
     <h3>"Anywhere"</h3>
     <shortcuts.Sheet commands={app_commands}/>
     <p>"Just after a release, " <KeyCaps keys="f8"/> " goes to its Undo."</p>

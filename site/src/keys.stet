@@ -18,11 +18,13 @@ pub const bench_commands: List<Command<BenchKey>> = [
 pub const release_key = "F9"
 
 // This is apart from the others, since the bench hears it by a task and not by its listener.
-pub const release_command = Command {
+const release_command = Command {
   id: BenchKey.release,
   label: "Go to the first return that's ready to release",
   keys: release_key.lower_ascii(),
 }
+
+pub const all_bench_commands = bench_commands + [release_command]
 
 pub type AppKey = bench | returns | retests | scrap | parts | help
 
@@ -36,6 +38,4 @@ pub const app_commands: List<Command<AppKey>> = [
   Command { id: :help, label: "Show these shortcuts", keys: "?" },
 ]
 
-expect (bench_commands + [release_command]).all(
-  own => not app_commands.any(it => it.keys.ends_with(own.keys))
-)
+expect app_commands.all(it => not all_bench_commands.any(own => it.keys.ends_with(own.keys)))
