@@ -24,7 +24,6 @@ section { border-top: 1px solid var(--border) }
 .sign-in-again[open] { display: grid; gap: 1rem }
 .sign-in-again > .row { order: -1 }
 .sign-in-again::backdrop { background: var(--background) }
-fieldset[name=code] { display: contents }
 
 /* Tables and labels */
 .code { font-family: ui-monospace, "DejaVu Sans Mono", monospace; font-size: .92em; font-weight: 600; white-space: nowrap }
