@@ -3,20 +3,14 @@ import test_tabs { BrowserTab, css }
 import server/scenarios { TestClient, becomes_true, wait }
 import ./account { joined }
 import ./floor {
-  borrowing, grade_with, handing_back, lead_with_stock, listed, moving, refit, scan, waiting_for,
-  words_in,
+  all_returns, borrowing, handing_back, holder_of, lead_with_stock, moving, refit, scan,
+  waiting_for, words_in,
 }
 import ./main { play }
 import ./people { id_of }
 import ./returns
 
 with scenarios, test_tabs
-
-fn lent_to(viewer: TestClient, tag: Str) -> Text? { listed(viewer, tag).loan?.return_number }
-
-fn all_returns(viewer: TestClient) -> List<Text> {
-  viewer.send(Server.returns.list("")).map(it => it.job.number).sorted()
-}
 
 test "a scan replaces the number that was filled in, and Enter alone keeps it" {
   play(() => {
@@ -27,11 +21,11 @@ test "a scan replaces the number that was filled in, and Enter alone keeps it" {
     scanned = each("R-1", "", "R-2")
     scan(tab, scanned)
     if scanned == "R-2" {
-      expect lent_to(lee, "BA-01") == "R-2" and all_returns(lee) == ["R-1", "R-2"]
+      expect holder_of(lee, "BA-01") == "R-2 Ann 4" and all_returns(lee) == ["R-1", "R-2"]
       return
     }
 
-    expect lent_to(lee, "BA-01") == "R-1" and all_returns(lee) == ["R-1"]
+    expect holder_of(lee, "BA-01") == "R-1 Ann 4" and all_returns(lee) == ["R-1"]
     for target in ["Pass with CH-01", "Record and hand back"] { tab.click(target) }
     expect tab.is_disabled("Release R-1")
     for target in ["Hand back BA-01 with no verdict", "Hand back"] { tab.click(target) }
@@ -49,13 +43,13 @@ test "a scan replaces a refused number, or that of the return which a part is he
     scan(tab, "R-8")
     expect tab.is_visible("Bo is grading R-8. If it's yours now, ask a lead to move it.")
     scan(tab, "R-12")
-    expect lent_to(lee, "CH-01") == "R-12"
+    expect holder_of(lee, "CH-01") == "R-12 Ann 4"
 
     bo.send(handing_back(bo, "CH-02", none))
     expect becomes_true(15s, () => tab.is_visible("Pick up CH-02"))
     tab.click("Pick up CH-02")
     scan(tab, "W-1")
-    expect lent_to(lee, "CH-02") == "W-1" and all_returns(lee) == ["R-12", "R-8", "W-1"]
+    expect holder_of(lee, "CH-02") == "W-1 Ann 4" and all_returns(lee) == ["R-12", "R-8", "W-1"]
   })
 }
 
@@ -72,7 +66,7 @@ test "an open dialog keeps its return when the part is handed back, and held for
     expect tab.value("Return number") == "R-2" and tab.value("Its model") == "Dyson V11"
     expect words_in(tab, "dialog .alert") == ["It's taken, so you'll be 2nd in line."]
     tab.press("enter")
-    expect lent_to(lee, "CH-01") is none and waiting_for(lee, "CH-01") == ["W-1", "R-2"]
+    expect holder_of(lee, "CH-01") is none and waiting_for(lee, "CH-01") == ["W-1", "R-2"]
   })
 }
 
@@ -119,7 +113,7 @@ test "whatever was in the box and wherever the focus is, a part goes to the numb
       }
 
       expected.push(number)
-      expect lent_to(lee, "CH-02") == number and all_returns(lee) == expected.sorted()
+      expect holder_of(lee, "CH-02") == "{number} Ann 4" and all_returns(lee) == expected.sorted()
       expect lee.send(Server.returns.story(number)).summary.job.model == "Dyson V11"
       for target in ["Hand back CH-02 with no verdict", "Hand back"] { tab.click(target) }
     }
@@ -165,7 +159,8 @@ test "a scan that's made while a refusal is on its way isn't added to the refuse
     wait(5s)
     expect tab.screen().contains("didn't take what you typed: “R-12”")
     scan(tab, "R-12")
-    expect lent_to(lee, "CH-02") == "R-12" and all_returns(lee) == ["R-12", "R-2", "R-8", "W-1"]
+    expect holder_of(lee, "CH-02") == "R-12 Ann 4"
+      and all_returns(lee) == ["R-12", "R-2", "R-8", "W-1"]
   })
 }
 
@@ -217,11 +212,11 @@ test "a grader's first scan leads on to her bench's number, which is from 1 to 9
     expect tab.is_focused("Your bench")
     scan(tab, "1000")
     expect tab.is_visible("Enter your bench's number, from 1 to 999.")
-    expect listed(lee, "CH-01").loan is none
+    expect holder_of(lee, "CH-01") is none
 
     tab.type("Your bench", "999")
     tab.press("enter")
-    expect listed(lee, "CH-01").loan.map(it => (it.return_number, it.bench)) == ("R-1", 999)
+    expect holder_of(lee, "CH-01") == "R-1 Ann 999"
   })
 }
 

@@ -1,8 +1,10 @@
 // Helpers that the scenes share.
 import calls { Edit, ExportCall, Seen }
+import tasks
 import test_tabs { BrowserTab, css }
 import server/scenarios { TestClient, wait }
 import ../share/labels { Condition, Grade, Model, Outcome }
+import ./bench
 import ./catalog { Listing }
 import ./checks
 import ./lending { Placing }
@@ -36,6 +38,21 @@ pub fn borrowing(tag: Str, number: Str, bench: Int = 1) -> ExportCall<Placing> {
   Server.lending.borrow(tag, number, "Dyson V11", bench)
 }
 
+// A part's loan as its return, grader and bench, such as "R-1 Ann 4".
+pub fn holder_of(viewer: TestClient, tag: Str) -> Text? {
+  listed(viewer, tag).loan.map(it => "{it.return_number} {it.grader} {it.bench}")
+}
+
+// The grader's open returns, in the order that her bench shows them.
+pub fn on_bench(grader: TestClient) -> List<Text> {
+  grader.send(Server.bench.mine()).jobs.map(job => job.number)
+}
+
+// The numbers of everyone's returns, sorted.
+pub fn all_returns(viewer: TestClient) -> List<Text> {
+  viewer.send(Server.returns.list("")).map(it => it.job.number).sorted()
+}
+
 // The returns that are waiting for a part, in order.
 pub fn waiting_for(viewer: TestClient, tag: Str) -> List<Text> {
   listed(viewer, tag).queue.map(place => place.return_number)
@@ -49,6 +66,12 @@ pub fn words_in(tab: BrowserTab, selector: Str) -> List<Text> {
 pub fn scan(tab: BrowserTab, text: Str) {
   for c in text.chars { tab.press("{c}") }
   tab.press("enter")
+}
+
+// Scans a number on the Scrap screen, and returns what that says of it.
+pub fn answer_to(tab: BrowserTab, number: Str) -> Text {
+  scan(tab, number)
+  words_in(tab, ".answer").join("")
 }
 
 // Ends the part's present loan.
@@ -141,4 +164,24 @@ pub fn any_head_start(count: Int) -> HeadStart {
 
 pub fn HeadStart.hold_back(self, caller: Int) {
   if caller != @caller { wait(@length) }
+}
+
+// Two people each send a call at about the same moment, in many orders. After each, `check` is told
+// whether the first call was accepted, and whether the second was.
+pub fn race<A: Owned, B: Owned>(
+  first: TestClient,
+  first_call: ExportCall<A>,
+  second: TestClient,
+  second_call: ExportCall<B>,
+  check: fn(Bool, Bool),
+) {
+  head_start = any_head_start(2)
+  simulate(only: [], () => {
+    replies = tasks.map_index(2, i => {
+      head_start.hold_back(i)
+      if i == 0 { first.post_call(first_call) } else { second.post_call(second_call) }
+    })
+
+    check(replies[0].status() < 300, replies[1].status() < 300)
+  })
 }

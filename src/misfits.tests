@@ -1,12 +1,11 @@
 // Taking a model off a part, and what becomes of that model's fails with it.
 import calls { Edit, ExportCall }
-import tasks
 import test_tabs { BrowserTab, css }
 import server/scenarios { TestClient, wait }
 import ./account { joined }
 import ./floor {
-  any_head_start, checking, grade_with, handing_back, lead_with_stock, listed, refit, releasing,
-  scan, status_of, words_in,
+  checking, grade_with, handing_back, lead_with_stock, listed, race, refit, releasing, scan,
+  status_of, words_in,
 }
 import ./lending
 import ./main { play }
@@ -182,15 +181,9 @@ test "of a model's first fail and its removal at the same moment, exactly one go
     (lee, ann) = (lead_with_stock(), joined("Ann"))
     _ = ann.send(Server.lending.borrow("CH-05", "R-1", "Switch Lite", 1))
     (failing, dropping) = (handing_back(ann, "CH-05", :failed), dropping_lite(lee, none))
-    head_start = any_head_start(2)
-    simulate(only: [], () => {
-      replies = tasks.map_index(2, i => {
-        head_start.hold_back(i)
-        if i == 0 { ann.post_call(failing) } else { lee.post_call(dropping) }
-      })
-
-      expect replies.count(reply => reply.status() < 300) == 1
-      expect listed(lee, "CH-05").details.fits.has("Switch Lite") == (replies[0].status() < 300)
+    race(ann, failing, lee, dropping, (is_recorded, is_dropped) => {
+      expect is_recorded != is_dropped
+      expect listed(lee, "CH-05").details.fits.has("Switch Lite") == is_recorded
     })
   })
 }

@@ -4,8 +4,8 @@ import ./account { joined }
 import ./bench
 import ./catalog
 import ./floor {
-  any_head_start, borrowing, carrying_on, checking, grade_with, handing_back, lead_with_stock,
-  listed, put_on_rack, refit, releasing, verdicts_of, waiting_for,
+  all_returns, any_head_start, borrowing, carrying_on, checking, grade_with, handing_back,
+  lead_with_stock, listed, on_bench, put_on_rack, refit, releasing, verdicts_of, waiting_for,
 }
 import ./main { play }
 import ./rack
@@ -138,10 +138,6 @@ test "the next return takes its turn in the part's queue" {
   })
 }
 
-fn on_bench(grader: TestClient) -> List<Text> {
-  grader.send(Server.bench.mine()).jobs.map(job => job.number)
-}
-
 test "the next return comes first on the bench, whatever its number, and even if it has to wait" {
   play(() => {
     (_, ann, bo) = (lead_with_stock(), joined("Ann"), joined("Bo"))
@@ -185,7 +181,7 @@ test "when two screens go on from one loan as Bo asks for the part, there's one 
       }
 
       expect verdicts_of(lee, "R-1") == ["passed CH-01"] and verdicts_of(lee, next) == []
-      expect lee.send(Server.returns.list("")).size == 3
+      expect all_returns(lee) == ["R-1", next, "R-4"]
       (lent_to, waiting) = (listed(lee, "CH-01").loan?.return_number, waiting_for(lee, "CH-01"))
       if placing == some(:lent) {
         expect lent_to == next and waiting == ["R-4"]

@@ -3,13 +3,12 @@ import test_tabs { BrowserTab, css }
 import server/scenarios { TestClient, kill, start, wait }
 import ./account { joined }
 import ./floor {
-  borrowing, checking, grade_with, handing_back, lead_with_stock, listed, refit, releasing, scan,
-  verdicts_of, waiting_for, words_in,
+  all_returns, borrowing, checking, grade_with, handing_back, holder_of, lead_with_stock, refit,
+  releasing, scan, verdicts_of, waiting_for, words_in,
 }
 import ./lending
 import ./main { play }
 import ./rack
-import ./returns
 
 with scenarios, test_tabs
 
@@ -29,12 +28,6 @@ fn go_on(tab: BrowserTab, key: Str, next: Str, note: Str = "") {
   expect tab.is_focused("Next return")
   scan(tab, next)
 }
-
-fn holder_of(viewer: TestClient, tag: Str) -> Text? {
-  listed(viewer, tag).loan.map(it => "{it.return_number} {it.grader} {it.bench}")
-}
-
-fn return_count(viewer: TestClient) -> Int { viewer.send(Server.returns.list("")).size }
 
 test "a pallet is graded from the keyboard, and the part is shelved only at the end" {
   play(() => {
@@ -75,7 +68,7 @@ test "the next return is taken to be the same model, and only spaces name none" 
     tab.type("Next return", "   ")
     tab.click("Record and hand back")
     expect tab.is_visible("Leave CH-05 on shelf A2.") and holder_of(lee, "CH-05") is none
-    expect verdicts_of(lee, "R-5") == ["passed CH-05"] and return_count(lee) == 2
+    expect verdicts_of(lee, "R-5") == ["passed CH-05"] and all_returns(lee) == ["R-4", "R-5"]
   })
 }
 
@@ -115,7 +108,7 @@ test "a refused number is explained beside its box, and what was typed stays" {
       expect words_in(tab, "label:has([name=next]) + .field-error") == [Text(reason)]
       expect tab.value("Next return") == next and tab.value("What you saw (optional)") == "No light"
       expect holder_of(lee, "CH-01") == "R-11 Ann 4" and verdicts_of(lee, "R-11") == []
-      expect return_count(lee) == 4
+      expect all_returns(lee) == ["R-10", "R-11", "R-8", "R-9"]
     }
 
     (corrected, holder): (Text, Text?) = each(("R-12", "R-12 Ann 4"), ("", none))
@@ -256,6 +249,6 @@ test "handing back with no verdict has no box, and a number is forgotten after C
     tab.type("Next return", "R-2")
     if each(false, true) { tab.click("Cancel") } else { tab.press("escape") }
     for key in ["f2", "enter"] { tab.press(key) }
-    expect holder_of(lee, "CH-01") is none and return_count(lee) == 1
+    expect holder_of(lee, "CH-01") is none and all_returns(lee) == ["R-1"]
   })
 }

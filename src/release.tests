@@ -1,20 +1,14 @@
-import tasks
 import test_tabs { css }
-import server/scenarios { TestClient }
+import server/scenarios
 import ./account { joined }
-import ./bench
 import ./floor {
-  any_head_start, borrowing, checking, discarding, grade_with, handing_back, lead_with_stock,
-  listed, moving, releasing, waiting_for,
+  borrowing, checking, discarding, grade_with, handing_back, lead_with_stock, listed, moving,
+  on_bench, race, releasing, waiting_for,
 }
 import ./main { play }
 import ./people { id_of, invited }
 
 with scenarios
-
-fn on_bench(grader: TestClient) -> List<Text> {
-  grader.send(Server.bench.mine()).jobs.map(job => job.number).sorted()
-}
 
 test "a return is released only once every part is back, and that can be undone" with test_tabs {
   play(() => {
@@ -44,14 +38,9 @@ test "of a release and a loan at the same moment, exactly one goes through" {
   play(() => {
     (lee, ann) = (lead_with_stock(), joined("Ann"))
     grade_with(ann, "CH-01", "R-1", :passed)
-    (letting_go, head_start) = (releasing(lee, "R-1", :passed), any_head_start(2))
-    simulate(only: [], () => {
-      replies = tasks.map_index(2, i => {
-        head_start.hold_back(i)
-        if i == 0 { lee.post_call(letting_go) } else { ann.post_call(borrowing("BA-01", "R-1")) }
-      })
-
-      expect replies.count(reply => reply.status() < 300) == 1
+    (letting_go, asking) = (releasing(lee, "R-1", :passed), borrowing("BA-01", "R-1"))
+    race(lee, letting_go, ann, asking, (is_released, is_lent) => {
+      expect is_released != is_lent
       expect on_bench(ann).is_empty() == (listed(lee, "BA-01").loan is none)
     })
   })
@@ -76,7 +65,7 @@ test "a return that leaves the bench gives up its places, and only those" {
       else => lee.send(moving(lee, "R-2", id_of(lee, "Lee")))
     }
 
-    expect waiting_for(lee, "CH-01") == ["R-3"] and on_bench(ann) == ["R-1", "R-3"]
+    expect waiting_for(lee, "CH-01") == ["R-3"] and on_bench(ann).sorted() == ["R-1", "R-3"]
   })
 }
 
@@ -127,8 +116,8 @@ test "a return that a lead has released or reopened goes back to its grader, not
     for number in ["R-1", "R-2", "R-3"] { grade_with(ann, "CH-01", number, :failed) }
     for number in ["R-1", "R-2"] { lee.send(releasing(lee, number, :failed)) }
     for number in ["R-2", "R-3"] { lee.send(Server.release.reopen(number)) }
-    expect on_bench(ann) == ["R-2", "R-3"]
+    expect on_bench(ann).sorted() == ["R-2", "R-3"]
     lee.send(checking(lee, "CH-01", :faulty))
-    expect on_bench(ann) == ["R-1", "R-2", "R-3"] and on_bench(lee).is_empty()
+    expect on_bench(ann).sorted() == ["R-1", "R-2", "R-3"] and on_bench(lee).is_empty()
   })
 }

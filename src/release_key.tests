@@ -3,10 +3,9 @@ import test_tabs { BrowserTab, css }
 import server/scenarios { TestClient, wait }
 import ../share/labels { Model }
 import ./account { joined }
-import ./bench
 import ./floor {
-  borrowing, checking, grade_with, handing_back, lead_with_stock, releasing, scan, status_of,
-  verdicts_of, waiting_for, words_in,
+  borrowing, checking, grade_with, handing_back, lead_with_stock, on_bench, releasing, scan,
+  status_of, verdicts_of, waiting_for, words_in,
 }
 import ./lending
 import ./main { play }
@@ -18,10 +17,6 @@ const release_key = "f9"
 
 fn release_by_key(tab: BrowserTab) {
   for key in [release_key, "enter"] { tab.press(key) }
-}
-
-fn on_bench(grader: TestClient) -> List<Text> {
-  grader.send(Server.bench.mine()).jobs.map(job => job.number)
 }
 
 test "a pallet is released from the keyboard without a pause, and stays released" {

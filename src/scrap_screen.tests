@@ -2,8 +2,8 @@ import test_tabs { BrowserTab, css }
 import server/scenarios { wait }
 import ./account { joined }
 import ./floor {
-  borrowing, checking, grade_with, lead_with_stock, put_on_rack, handing_back, releasing, scan,
-  words_in,
+  answer_to, borrowing, checking, grade_with, handing_back, lead_with_stock, put_on_rack, releasing,
+  scan, words_in,
 }
 import ./main { play }
 import ./rack
@@ -82,11 +82,6 @@ test "wherever a part is checked, the dialog says how many returns retiring it l
     tab.visit("/scrap")
     expect parts_in(tab) == ["BA-01 Shelf B1 1 Check", "CH-01 Out of use 1 Check"]
   })
-}
-
-pub fn answer_to(tab: BrowserTab, number: Str) -> Text {
-  scan(tab, number)
-  words_in(tab, ".answer").join("")
 }
 
 test "a scan says whether that return may be scrapped, and if not, why" {

@@ -1,11 +1,10 @@
 // Scrapping returns from the rack, and what can't happen to them afterward.
-import tasks
 import test_tabs { BrowserTab, css }
 import server/scenarios { TestClient, kill, start, wait }
 import ./account { joined }
 import ./floor {
-  any_head_start, borrowing, checking, column_of, discarding, grade_with, handing_back,
-  lead_with_stock, moving, put_on_rack, releasing, scan, status_of, words_in,
+  borrowing, checking, column_of, discarding, grade_with, handing_back, lead_with_stock, moving,
+  put_on_rack, race, releasing, scan, status_of, words_in,
 }
 import ./main { play }
 import ./people { id_of, invited }
@@ -91,24 +90,11 @@ test "a scrapped return's page keeps its fail and says who scrapped it, and it n
 test "of a reopening and a scrapping at the same moment, exactly one goes through" {
   play(() => {
     (lee, ann) = two_cleared()
-    head_start = any_head_start(2)
-    simulate(only: [], () => {
-      replies = tasks.map_index(2, i => {
-        head_start.hold_back(i)
-        if i == 0 {
-          lee.post_call(Server.rack.scrap(["R-12", "R-13"]))
-        } else {
-          ann.post_call(Server.release.reopen("R-13"))
-        }
-      })
-
-      expect replies.count(reply => reply.status() < 300) == 1
+    (scrapping, reopening) = (Server.rack.scrap(["R-12", "R-13"]), Server.release.reopen("R-13"))
+    race(lee, scrapping, ann, reopening, (is_scrapped, is_reopened) => {
+      expect is_scrapped != is_reopened
       expect statuses(lee)[..2]
-        == if replies[0].status() < 300 {
-          ["scrapped", "scrapped"]
-        } else {
-          ["cleared", "on_bench"]
-        }
+        == if is_scrapped { ["scrapped", "scrapped"] } else { ["cleared", "on_bench"] }
     })
   })
 }

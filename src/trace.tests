@@ -1,9 +1,8 @@
-import tasks
 import server/scenarios { TestClient, kill, start }
 import ./account { joined }
 import ./bench
 import ./floor {
-  any_head_start, borrowing, checking, grade_with, handing_back, lead_with_stock, listed, releasing,
+  borrowing, checking, grade_with, handing_back, lead_with_stock, listed, race, releasing,
 }
 import ./main { play }
 import ./retests
@@ -78,18 +77,12 @@ test "a fail that races a condemnation is either refused or retested" {
     (lee, ann) = (lead_with_stock(), joined("Ann"))
     _ = ann.send(borrowing("CH-01", "R-1"))
     (failing, condemning) = (handing_back(ann, "CH-01", :failed), checking(lee, "CH-01", :faulty))
-    head_start = any_head_start(2)
-    simulate(only: [], () => {
-      replies = tasks.map_index(2, i => {
-        head_start.hold_back(i)
-        if i == 0 { ann.post_call(failing) } else { lee.post_call(condemning) }
-      })
-
+    race(ann, failing, lee, condemning, (is_recorded, _) => {
       if listed(lee, "CH-01").standing.condition is :good {
         lee.send(checking(lee, "CH-01", :faulty))
       }
 
-      expect (to_retest(ann) == ["R-1"]) == (replies[0].status() < 300)
+      expect (to_retest(ann) == ["R-1"]) == is_recorded
     })
   })
 }

@@ -9,29 +9,46 @@ import test_tabs
 import server/scenarios { TestClient, anonymous, checkpoint, kill, start }
 import ./account { mailed_code, signed_in }
 import ./floor {
-  borrowing, checking, grade_with, lead_with_stock, listed, put_on_rack, status_of, words_in,
+  answer_to, borrowing, checking, grade_with, lead_with_stock, listed, put_on_rack, status_of,
+  words_in,
 }
 import ./main { play, play_on }
 import ./rack
 import ./reset
 import ./returns
 import ./rows { Details }
-import ./scrap_screen { answer_to }
 import ./stock
 
 with scenarios
 
-const first_file: [u8] = embed "before_uses/state.0"
-const journal: [u8] = embed "before_uses/state.1"
-const journal_end: [u8] = embed "before_uses/state.end"
+const before_uses_0: [u8] = embed "before_uses/state.0"
+const before_uses_1: [u8] = embed "before_uses/state.1"
+const before_uses_end: [u8] = embed "before_uses/state.end"
+const before_rack_0: [u8] = embed "before_rack/state.0"
+const before_rack_1: [u8] = embed "before_rack/state.1"
+const before_rack_end: [u8] = embed "before_rack/state.end"
 
-fn play_upgraded(scene: fn(TestClient)) {
+table Folder  | first: [u8]   | journal: [u8] | journal_end: [u8] {
+  before_uses | before_uses_0 | before_uses_1 | before_uses_end
+  before_rack | before_rack_0 | before_rack_1 | before_rack_end
+}
+
+// Starts the server on that folder, and gives the scene its admin.
+fn play_upgraded(folder: Folder, scene: fn(TestClient)) {
   files: [(Str, [u8])] = [
-    ("data/state.0", first_file),
-    ("data/state.1", journal),
-    ("data/state.end", journal_end),
+    ("data/state.0", folder.first),
+    ("data/state.1", folder.journal),
+    ("data/state.end", folder.journal_end),
   ]
-  play_on(files, () => scene(signed_in("admin")))
+  play_on(files, () => scene(back_in("admin")))
+}
+
+// A scene can't check a password that the built server hashed, so they choose theirs again.
+fn back_in(name: Str) -> TestClient {
+  since = checkpoint()
+  anonymous().send(Server.reset.send_link("{name}@example.com"))
+  anonymous().send(Server.reset.set_password(mailed_code(name, since), "a-password"))
+  signed_in(name)
 }
 
 fn redescribe_and_restart(lead: TestClient) {
@@ -50,7 +67,7 @@ fn uses(viewer: TestClient) -> List<Text> {
 }
 
 test "a saved cable or accessory takes its description as its use, and keeps that" {
-  play_upgraded(lead => {
+  play_upgraded(:before_uses, lead => {
     expected: List<Text> = ["Switch dock", "Pro Controller", "Garmin charging clip", "none"]
     expect uses(lead) == expected
     redescribe_and_restart(lead)
@@ -65,7 +82,7 @@ fn standing_of(viewer: TestClient, number: Str) -> Text {
 }
 
 test "saved verdicts count by their parts' uses, but no return or retest is reopened" {
-  play_upgraded(lead => {
+  play_upgraded(:before_uses, lead => {
     if each(false, true) { redescribe_and_restart(lead) }
     expect standing_of(lead, "R-3") == "failed, released []"
     steps = copy lead.send(Server.returns.story("R-3")).steps
@@ -75,27 +92,10 @@ test "saved verdicts count by their parts' uses, but no return or retest is reop
   })
 }
 
-const rackless_first_file: [u8] = embed "before_rack/state.0"
-const rackless_journal: [u8] = embed "before_rack/state.1"
-const rackless_journal_end: [u8] = embed "before_rack/state.end"
-
-// A scene can't check a password that the built server hashed, so they choose theirs again.
-fn back_in(name: Str) -> TestClient {
-  since = checkpoint()
-  anonymous().send(Server.reset.send_link("{name}@example.com"))
-  anonymous().send(Server.reset.set_password(mailed_code(name, since), "a-password"))
-  signed_in(name)
-}
-
 test "a return that was released before there was a rack is off it until it's released again"
     with test_tabs {
-  files: [(Str, [u8])] = [
-    ("data/state.0", rackless_first_file),
-    ("data/state.1", rackless_journal),
-    ("data/state.end", rackless_journal_end),
-  ]
-  play_on(files, () => {
-    (lead, ann) = (back_in("admin"), back_in("Ann"))
+  play_upgraded(:before_rack, lead => {
+    ann = back_in("Ann")
     expect status_of(lead, "R-17") == "released" and lead.send(Server.rack.list()).is_empty()
     expect lead.send(Server.rack.scrap(["R-17"])) fails e and e.kind is :invalid
     tab = lead.open_tab("/returns/R-17")
