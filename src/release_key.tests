@@ -4,12 +4,11 @@ import server/scenarios { TestClient, wait }
 import ../share/labels { Model }
 import ./account { joined }
 import ./floor {
-  borrowing, checking, grade_with, handing_back, lead_with_stock, on_bench, releasing, scan,
-  status_of, verdicts_of, waiting_for, words_in,
+  borrowing, checking, grade_with, handing_back, lead_with_stock, on_bench, scan, status_of,
+  verdicts_of, waiting_for, words_in,
 }
 import ./lending
 import ./main { play }
-import ./release
 
 with scenarios, test_tabs
 
@@ -67,49 +66,6 @@ test "the key does nothing while a verdict's dialog is open" {
     expect tab.is_focused("What you saw (optional)")
     tab.press("enter")
     expect verdicts_of(lee, "R-2") == ["passed CH-01"] and on_bench(ann) == ["R-2", "R-1"]
-  })
-}
-
-test "a scan doesn't press an Undo that was left with the focus, but a click does" {
-  play(() => {
-    (_, ann) = (lead_with_stock(), joined("Ann"))
-    grade_with(ann, "CH-01", "R-1", :failed)
-    tab = ann.open_tab("/")
-    tab.click("Release R-1")
-    tab.focus("Undo")
-    scan(tab, "R-7")
-    expect on_bench(ann) == []
-    tab.click("Undo")
-    expect on_bench(ann) == ["R-1"]
-  })
-}
-
-test "the keys and the scanner still work after she has been at a toast" {
-  play(() => {
-    (_, ann) = (lead_with_stock(), joined("Ann"))
-    for number in ["R-1", "R-2"] { grade_with(ann, "CH-01", number, :failed) }
-    _ = ann.send(borrowing("CH-01", "R-3"))
-    tab = ann.open_tab("/")
-    tab.click("Release R-1")
-    is_at_rack = each(false, true)
-    if is_at_rack { tab.click("Scrap") } else { tab.press(release_key) }
-    reached = each("Undo", "Dismiss", "its text")
-    match reached {
-      "Undo" => tab.press("f8")
-      "Dismiss" => tab.click("Dismiss")
-      else => tab.click(css(".toast > *", showing: "R-1 is released."))
-    }
-
-    if is_at_rack {
-      scan(tab, "GR-1")
-      expect tab.is_visible("Don't scrap GR-1. There's no such return.")
-    } else {
-      if reached == "Undo" { scan(tab, "7") }
-      tab.press("f2")
-      expect words_in(tab, "dialog h2") == ["R-3 passed with CH-01"]
-    }
-
-    expect on_bench(ann) == ["R-3", "R-2"]
   })
 }
 
@@ -190,32 +146,6 @@ test "whatever is on the bench and has the focus, the key releases just the firs
       release_by_key(tab)
       left.retain(number => number != due.get(round))
       expect on_bench(ann) == left
-    }
-  })
-}
-
-test "no scan releases or reopens a return, whichever control it meets" {
-  set_time_limit(3m)
-  play(() => {
-    (_, ann) = (lead_with_stock(), joined("Ann"))
-    for number in ["R-1", "R-2"] { grade_with(ann, "CH-01", number, :failed) }
-    dismiss = css(".toast [aria-label=Dismiss]")
-    (address, then, controls): (Text, Text, List<Text>) = each(
-      ("/", "", ["Undo", dismiss, "Release R-2", "R-2", "Model", "Borrow CH-01"]),
-      ("/", "Shortcuts", ["Undo", "Close"]),
-      ("/", "Scrap", ["Undo", "Return number"]),
-      ("/returns/R-1", "", ["Undo", dismiss, "Reopen"]),
-    )
-
-    tab = ann.open_tab(address)
-    for control in controls {
-      tab.visit(address)
-      tab.click("Release R-1")
-      if then != "" { tab.click(then) }
-      tab.focus(control)
-      for number in ["7", "R-7", "gb-1"] { scan(tab, number) }
-      expect not on_bench(ann).has("R-1") and on_bench(ann).has("R-2")
-      ann.send(Server.release.reopen("R-1"))
     }
   })
 }

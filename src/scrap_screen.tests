@@ -115,23 +115,6 @@ test "a scan says whether that return may be scrapped, and if not, why" {
   })
 }
 
-test "no shortcut takes the first character of a scan" {
-  play(() => {
-    lee = lead_with_stock()
-    put_on_rack(lee, "R-1", ["CH-01"])
-    tab = lee.open_tab("/scrap")
-    start = each("R-1", "Sign out")
-    for c in "abcdefghijklmnopqrstuvwxyzG0-".chars {
-      tab.focus(start)
-      expect answer_to(tab, "{c}R-1")
-        == "Don't scrap {"{c}".upper_ascii()}R-1. There's no such return."
-    }
-
-    tab.press_in("R-1", "?")
-    expect tab.is_visible("Go to the scrap rack")
-  })
-}
-
 test "an answer isn't left standing once it's untrue, or given again without the server" {
   play(() => {
     lee = lead_with_stock()

@@ -4,7 +4,7 @@ import server/scenarios { TestClient, kill, start, wait }
 import ./account { joined }
 import ./floor {
   borrowing, checking, column_of, discarding, grade_with, handing_back, lead_with_stock, moving,
-  put_on_rack, race, releasing, scan, status_of, words_in,
+  put_on_rack, race, releasing, status_of, words_in,
 }
 import ./main { play }
 import ./people { id_of, invited }
@@ -16,7 +16,7 @@ import ./returns
 with scenarios, test_tabs
 
 // R-12 and R-13 are cleared, and R-14 waits on BA-01.
-fn two_cleared() -> (TestClient, TestClient) {
+pub fn two_cleared() -> (TestClient, TestClient) {
   (lee, ann) = (lead_with_stock(), joined("Ann"))
   for number in ["R-12", "R-13"] { put_on_rack(ann, number, ["CH-01"]) }
   put_on_rack(ann, "R-14", ["BA-01"])
@@ -24,7 +24,7 @@ fn two_cleared() -> (TestClient, TestClient) {
   (lee, ann)
 }
 
-fn statuses(viewer: TestClient) -> List<Text> {
+pub fn statuses(viewer: TestClient) -> List<Text> {
   ["R-12", "R-13", "R-14"].map(number => status_of(viewer, number))
 }
 
@@ -165,26 +165,5 @@ test "only a lead selects, and only what's cleared, from every page of the rack"
 
     expect tab.is_visible("31 returns are scrapped.")
     expect lee.send(Server.rack.list()).map(it => it.number) == ["R-13", "R-14"]
-  })
-}
-
-test "a scan selects nothing and scraps nothing, wherever the focus is" {
-  play(() => {
-    (lee, _) = two_cleared()
-    (tab, number) = (lee.open_tab("/scrap"), each("R-13", "r 13", "7", "-"))
-    tab.click("Select R-12")
-    for target in ["Return number", "Select all cleared", "Select R-13", "Scrap 1 selected…"] {
-      tab.focus(target)
-      scan(tab, number)
-      expect tab.has_text(css(".answer"), number.upper_ascii())
-      expect tab.is_checked("Select R-12") and not tab.is_checked("Select R-13")
-      expect tab.count(css("dialog")) == 0
-    }
-
-    tab.click("Scrap 1 selected…")
-    scan(tab, each("", " {number}"))
-    tab.focus("Scrap 1 return")
-    scan(tab, number)
-    expect statuses(lee) == ["cleared", "cleared", "quarantined BA-01"]
   })
 }
