@@ -39,11 +39,17 @@ pub view ModelsField(edit fits: Draft<List<Model>>) {
 // MultiSelect has Enter take its first option, so that's what she typed, even if it's nothing.
 fn options_for(typed: Str, known: [Model], chosen: [Option]) -> List<Option> {
   taken = Set.of(chosen.map(it => it.value))
-  offered = known.filter(model => text_search.contains(model, typed) and not taken.has(model))
-  if offered.is_empty() { return [] }
-  own: Text = offered.first_where(it => it.equals_no_case_ascii(typed.trim())) else typed.trim()
-  others = offered.filter(model => model != own)
-  [typed_option(own)] + others[..min(others.size, max_suggestions)].map(it => as_option(it))
+  matching = known.filter(model => text_search.contains(model, typed))
+  if matching.all(model => taken.has(model)) { return [] }
+  same = matching.first_where(it => it.equals_no_case_ascii(typed.trim()) and not taken.has(it))
+  own: Text = same else typed.trim()
+  var options: List<Option> = [typed_option(own)]
+  for model in matching {
+    if options.size > max_suggestions { break }
+    if model != own and not taken.has(model) { options.push(as_option(model)) }
+  }
+
+  options
 }
 
 fn as_option(model: Str) -> Option { Option { value: model, label: model } }
