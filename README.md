@@ -1,82 +1,93 @@
 # Returns Bench Test Parts
 
-A lending catalog of known-good chargers, batteries and remotes, for testing returned goods. A grader types a model, borrows a part against the return's number, and records pass or fail when handing it back. When a lead finds a part faulty, every return that failed with it since its last good check goes back to its grader, before working goods are scrapped. A lead who takes a model off a part can send back that model's fails in the same way.
+This is a web app for the people who test returned goods. Half of those goods arrive without the charger, battery or remote that's needed to test them, so the app keeps a catalog of known-good parts to borrow. A **grader** borrows a part against a return's number, and records a pass or a fail when she hands it back. A **lead** checks the parts themselves.
 
-For a pallet of one model, she scans the **Next return** into the verdict's dialog, and keeps the part. If others are waiting for it, that return takes its turn in the queue.
+A faulty part makes working goods look broken. So when a lead condemns one, the app sends back every return that failed with it since its last good check, for its grader to test again. Failed returns wait on a scrap rack until their parts have passed a check, and only then can a lead scrap them.
 
-A return that's released as failed goes on the scrap rack, and is quarantined until each part that it failed with has passed a check. The **Scrap** screen lists the rack and the parts to check, and says whether a scanned return may be scrapped. A lead scraps cleared returns there, and that's final.
+## Try it
+You need Stet, and Node 22.15 or later. Start the app from this folder:
 
-## Starting it
     ADMIN_EMAIL=you@example.com ADMIN_PASSWORD='choose a long one' stet run --watch
 
-That needs Node 22.15 or later. Open http://127.0.0.1:8081, sign in, and press **Load sample stock**. Invite graders and leads under **People**, and `stet run` prints the links that it would mail them. The keyboard button in the header lists the shortcuts. F2 passes, F4 fails and **F9 releases,** each followed by Enter. F8 goes to Undo.
+The admin can do all that a grader and a lead can, so you can follow a faulty charger through by yourself. To *scan* a number, type it and press Enter, as a scanner does.
 
-Nobody can join without an invitation. Admins give out roles, and can demote or disable each other. NOTES.md has the rules.
+1. **Load the parts.** Open http://127.0.0.1:8081, sign in with that address and password, and press **Load sample stock**.
+2. **Borrow a charger.** Type `Dyson V11` in the search box, and press **Borrow** beside CH-01. Scan `R-1` as the return's number, and then `1` as your bench. The page says "CH-01 is yours for R-1."
+3. **Fail the return.** Press F4 and then Enter, which records the fail and hands the charger back. Press F9 and then Enter to release the return. The page says "R-1 is released. Put it on the scrap rack."
+4. **Ask whether to scrap it.** Go to **Scrap**, and scan `R-1`. The answer is "Don't scrap R-1. It's quarantined, and waits on CH-01."
+5. **Condemn the charger.** Press **Check** beside CH-01, choose **Faulty**, and press **Condemn**. Go to **Bench**, which now says "1 return has been sent back to you for a retest."
+6. **Retest the return.** Press **Find one** on R-1's card, **Borrow** beside CH-02, and Enter. Then press F2 and Enter to pass it.
+7. **Read its record.** Click **R-1**. It has passed, and its earlier fail is still there, marked "Superseded".
 
-**The search only knows the models in the catalog.** Part of a name finds the parts of every model that has it, and those may not fit: "Canon EOS R5" lists the R50's battery. The page then says that no model has exactly that name, and Borrow leaves the model for the grader to choose. It can't tell if she chooses the wrong one. A longer name, such as "Dyson V11 Absolute", lists nothing, and offers the models whose names are inside it.
+The app saves in the folder data/. A part can't be deleted, so stop the app and remove that folder before you add real ones.
+
+Nobody can join without an invitation. Invite graders and leads under **People**, and `stet run` prints the links that it would mail them. For a pallet of one model, scan the **Next return** into the verdict's dialog, which keeps the part if nobody is waiting. The keyboard button in the header lists the shortcuts, and NOTES.md has the rules in full.
 
 ## What's proved, and what's only tested
-**The proofs are about the server, and start from what the page sends it.** They don't show that it sends the number that a grader scanned, or the models that a lead typed. That's only tested, and if it sent others, the rules would hold for the wrong return or model.
-
-`stet prove` shows that no call to the server can break these, even one that's added later, on the assumption that Stet's store works as it says. The server also checks them at every change, and no change may skip the proofs.
-- A part has one loan at a time. It goes straight from one return to another only with a verdict, and for the same grader at the same bench. Only a known-good part is lent, for a model that it fits, to the return's own grader, and never ahead of the first in its queue.
-- A queue keeps its order, and only a lead removes someone else from it. Each place belongs to an open return and to its grader, and a return has at most one in each queue.
-- A return joins a queue only for a part that fits it, and loses its place if its model is taken off that part.
-- No released return has a part on loan or a retest open.
-- A return keeps its model. Only a lead changes its grader, and only while it's open and has no loan.
-- A verdict is recorded only by the grader who has that part for that return, never with a part that's condemned or no longer fits, and is never changed or removed.
-- Only leads add, edit, check or condemn parts. A part's condition changes only by a check that finds it so, and the date of its last good check only by another good check. A part keeps its kind and its use, a part on loan isn't retired, and a condemned part stays condemned.
-- Condemning a part opens a retest for every fail with it since its last good check, unless that fail has one already.
-- Only a fail is sent back, and once at most. Its retest gives a true cause: the part is condemned and has had no good check since, or the return's model has just been taken off it.
-- A retest ends only with a new verdict on that return from a part of the same kind and use, or with a lead's waiver.
-- A return goes on the rack exactly when it's released as failed, and comes off only by being reopened, sent back or scrapped.
-- A return is scrapped only by a lead, in her name and at that time, and only while it's on the rack and each of its fails has been followed by a good check of that part, or sent back.
-- A scrapped return's record never changes, and it gets no new verdict or retest. Condemning a part never has to send one back.
-- Only a lead ends another grader's loan, or changes another grader's return.
-
-Those rules judge each change as a whole. So a new call could end a loan and release or move its return all at once. If it also recorded a verdict, the rule for the rack would go by the earlier verdicts alone.
-
-These are proved of today's calls, so a new call would need claims of its own.
-- A request for a part, a release, a check, a waiver or a scrapping is accepted exactly when it's allowed. A release or a check also needs a screen that's up to date. A grader can always hand back their own loan, with a verdict if the part is good and still fits.
-- A release is refused while there's a loan or a retest, and doesn't end one itself.
-- A request gets the loan exactly when the part is free and it's that return's turn, and otherwise a place. Its reply says which, and it ends nobody else's loan or place.
-- A verdict is saved with the grade and the note that were given, and ends all of that return's retests for that kind and use of part.
-- Going on to a next return is accepted exactly when the verdict would be, and the number is new or is another of her open returns of that model. It adds one verdict, on the return just tested, and the next gets no verdict and loses no retest.
-- The next return is then hers and of that model. It gets the part, at the same bench, exactly when nobody is ahead of it, and otherwise a place. The reply says which, and nobody else loses a loan or a place.
-- Releasing or reopening a return doesn't change its grader. Neither those, nor moving or discarding it, changes another return or gives up another's place. Leaving a queue gives up just the place that was named.
-- A release, a move or a discard acts on the return that the screen showed, and not on a later one with the same number. A move or a discard is also refused if its grader, or whether it's released, isn't as shown.
-- Scrapping takes exactly the returns that were named, or none, and changes nothing else.
-- A return on the rack waits on a part exactly when it failed with that part, the fail was never sent back, and the part has had no good check since.
-- Condemning a part reopens only the returns that failed with it, and leaves each with its grader.
-- A model comes off a part only if the edit names each of that model's fails with it that was never sent back. The lead has to send them all back or let them all stand, apart from those of scrapped returns, which stay as they are. No other return is reopened.
-- Apart from that, editing a part changes only its details and its queue, where just the returns that it doesn't fit lose their places. Disabling someone gives up just their places, and a waiver changes only its own retest.
-- A return counts as failed exactly when its newest verdict with some kind and use of part is a fail.
-
-**Where the proofs stop.** These are only tested:
-- Which spellings are the same model, use or number. The proofs that a part fits, or stands in for another, take that as given.
-- That the fails which an edit names are those that its form listed, and that the returns which a scrapping names are those that the lead selected. That a refusal names the right ones, and that a scan selects and scraps nothing.
-- That a refused call changes nothing, as when a next return is refused, and that a request which is sent twice is saved once. Both rest on Stet's store.
-- That parts saved before there were uses get the right ones, and that returns released before there was a rack are off it.
-- Which of a return's verdicts is the newest. The proofs of whether it has failed, and so goes on the rack, take that order as given.
-- That a check is refused if the part has had a fail that the lead hasn't seen. The counts that she's shown before a check, and when one is due.
-- That the other allowed actions succeed, and that a part's use and details are saved as they were typed.
-- Signing in, giving out roles, that a visitor is refused, and who sees email addresses. The proofs take the caller and their role from Stet's accounts.
-- That a part is asked for under the number that was scanned, and gains only the models that a lead typed or chose. That a scan records no check, waives no retest, and releases or reopens nothing.
-- The search, the model that Borrow fills in, the shortcuts and which return and part they pick, every query, and all that the screens show. That includes the order of the bench, and the Scrap screen's answer to a scan.
-
-**Checked only as it runs.** That only a lead changes someone else's name is checked at every change. The proofs cover changes, and not data that's already saved, so a new version of the server checks that data when it starts. Loans, places and open retests have to belong to open returns, and loans and places to those returns' graders. No place may be repeated, and no scrapped return may still wait on a part. The proofs about queues, and that scrapping is final, rest on that check.
-
-The tests include stale screens, lost replies, crashes, and starts on data that was saved before parts had uses, and before there was a rack. A long random shift has three people take every kind of step, on their own returns and on each other's, and is compared with a plain model. Three races are tried in all 720 orders of their six calls, and shorter ones through the server in a sample of over a hundred runs each. The calls that change or show a queue are also tried on one of 100,000, to catch work that grows with the square of its length.
-
-The simulated browser differs from Chromium in what a click selects and what Enter sends. So after changing how keys or the focus are handled, also run that screen's tests with `stet test FILE --browser`.
+The proofs are about the server. They start from what the page sends it, and assume that Stet's store works as it says. These commands run the proofs and the tests:
 
     stet prove --thorough
     stet test --thorough --scripts
 
+### The brief's promises are proved
+- **A faulty part's fails are sent back.** Condemning a part opens a retest for every fail with it since its last good check, unless that fail has had one already. It reopens no other return, and each stays with its grader.
+- **No part is packed with the goods.** A return is never released while a part is on loan to it, or while it waits for a retest.
+- **Two claims on one part make one loan and one place.** A request gets the loan exactly when the part is free and nobody is ahead in its queue, and otherwise gets a place. That the store takes simultaneous requests one at a time is only tested.
+- **Graders record only their own verdicts,** with a part that's on loan to them for that return.
+- **Only leads condemn parts,** and a condemned part stays condemned.
+- **A retest keeps the earlier verdict,** since no verdict is ever changed or removed. That the page shows it is only tested.
+
+### These are proved too
+- A part is lent, or gives a verdict, only if it's known to be good and fits the return's model. A queue keeps its order, and only a lead ends someone else's loan or place, or changes someone else's return.
+- Only leads change the catalog, and only a check changes a part's condition. A model comes off a part only if the edit names that model's fails with it, and either sends them back or lets them stand.
+- A fail is sent back once at most, and for a true cause. Its retest ends only with a new verdict from a part of the same kind and use, or with a lead's waiver.
+- A return goes on the rack exactly when it's released as failed. Only a lead scraps it, and only once each of its fails has been followed by a good check of that part, or sent back. It never changes after that.
+- A request for a part, a next return, a release, a check, a waiver or a scrapping is accepted exactly when it's allowed, and a grader can always hand back her own loan.
+- A verdict is saved as it was given, on the return that had the part, and never on the next return. Scrapping takes exactly the returns that were named.
+
+The rules in src/rules.stet are proved of every call, even one that's added later, and the server checks them at each change too. They judge a change as a whole, so a new call could end a loan and release its return at once. When a call is accepted, and just what it changes, are claims on that call, so a new one needs its own.
+
+### These are only tested
+- Everything on the page is only tested, as is every query. That includes the search, the shortcuts and what a scan may do. If the page sent another number than the one that was scanned, or other models or returns than a lead chose, the proofs would hold for the wrong ones.
+- The proofs take as given which spellings are the same model, use or number, and which of a return's verdicts is the newest.
+- They take the caller and her role from Stet's accounts. So signing in, giving out roles, refusing visitors and hiding email addresses are only tested.
+- Stet's store is what makes a refused call change nothing, and a repeated request save once.
+- Tests show that a check is refused if there's a fail that the lead hasn't seen, that the other allowed actions succeed, and that a part's details are saved as typed.
+- Tests show that data from earlier releases still opens. The proofs cover only changes, so a new release also checks saved data as it starts (src/soundness.stet), and the proofs about queues and scrapping rest on that.
+
+That only a lead changes someone else's name is checked on every call, and isn't proved.
+
+The tests include stale screens, lost replies, crashes, races between callers and a queue of 100,000. They also compare a long random shift with a plain model of the rules.
+
+## Known limits
+**These can cost working goods, or pass broken ones.**
+- A pass stands even if its part is later condemned, and even if it replaced a fail.
+- A good check can't be withdrawn. If a lead records Works by mistake and then condemns the part, nothing is sent back, and its fails may be scrapped.
+- A return whose retest was waived needs no further check to be scrapped, and the waive dialog doesn't say so.
+- The search knows only the catalog's models. Part of a name finds parts that may not fit, as "Canon EOS R5" finds the R50's battery. The page warns of that, but can't tell if the grader then chooses the wrong model.
+
+**A scan or a key can still do what nobody meant.**
+- Once a lead has chosen "Send them back" in a part's edit, Enter saves it, even a scan's. That reopens those returns.
+- If a grader misses the Tab to **Next return**, the number becomes the verdict's note, and the part is handed back. A part's tag that's scanned there makes a new return.
+- A scan presses whichever button has the focus on the People screen or in a part's queue. So it can enable someone again, or remove a place.
+- **Pick up** fills in the return that the part is held for, even if she came by another return's **Find one**.
+- The bench's shortcuts, apart from F9, don't work while the focus is in the header.
+
+**The screens leave some things out.**
+- A part's page shows its last 100 checks and verdicts, and no screen has older checks.
+- "Failing often" counts verdicts and not returns, so one return that fails three times can flag a part.
+- A lead's removal of a place can't be undone, and its grader isn't told.
+- A grader can be told to shelve a part that only her own returns are waiting for.
+- Retests shows the 200 ended ones that were sent back last, so an old one can vanish as it ends.
+- Two people with one name look the same when a return is moved, and no screen changes a name.
+- On a phone or an upright tablet, the names under Waiting break every few letters. At 1024 pixels, a long name and number can push Borrow out of sight.
+
 ## Finding your way
-- src/ is the server. Start with rows.stet and state.stet for the data, rules.stet for what every change obeys, access.stet for who may do what, trace.stet for the trace, and rack.stet for the scrap rack.
-- site/src/ is the page, with a file for each screen. share/ has what both sides use.
+- src/ is the server. Start with rows.stet and state.stet for the data, rules.stet for what every change obeys, and access.stet for who may do what. trace.stet finds the fails to send back, rack.stet is the scrap rack, and specs.stet has what several claims share.
+- site/src/ is the page, with a file for each screen and most dialogs. The small views that they share are in the three files named *_pieces.stet. **Before you add a dialog or a button, read the top of scans.stet,** which says how to guard it against a scan.
+- share/ has what both sides use. The tests of both are in src/, and their helpers are in floor.tests.
 - After changing a saved type, run `stet accept`, and commit saved/.
+- The simulated browser differs from Chromium in what a click selects and what Enter sends. So after changing how keys or the focus are handled, also run that screen's tests with `stet test FILE --browser`.
 
 The page uses Stet's look, data table, dialogs, toasts, tooltips, combobox and shortcuts. It leaves out tabs, since each screen has its own address, and menus and the command palette, since there are few enough actions to show them all. The rack has its own checkboxes in place of the data table's, since only cleared returns may be selected, and one that leaves the rack has to stay selected. Scrapping has its own dialog in place of `dialog.confirm`, so that a scan's Enter can't press its button.
 
