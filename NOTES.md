@@ -3,90 +3,78 @@
 ## Rules that must always hold
 ### Who may do what
 - Only people who were invited can sign in, and a visitor sees nothing.
-- Everyone who is signed in can read every part, loan, queue, return and verdict. A part's page shows its last 100 checks and verdicts, so an older check can't be read. Only leads see email addresses.
-- A **grader** borrows parts for their own returns, waits for them, records verdicts, and releases those returns.
-- A **lead** can also add, edit, check, retire and condemn parts, take back a loan, remove someone from a queue, give a return to another grader, release anyone's return, waive a retest, scrap cleared returns, and invite graders.
-- An **admin** is a lead who can also give out roles.
+- Everyone who is signed in can read every part, loan, queue, return and verdict, and each part's checks among its last 100 checks and verdicts. Only leads see email addresses.
+- A **grader** borrows and waits for parts for her own returns, records their verdicts, and releases them. Nobody borrows, waits or records a verdict in someone else's name, not even a lead.
+- Only a **lead** adds, edits, checks, retires or condemns a part, ends someone else's loan or place, moves a return or releases someone else's, waives a retest, scraps a return, or invites a grader.
+- An **admin** is a lead who can also give out roles, and demote or disable another admin.
 
 ### Lending
 - A part is on loan to one return at a time. If two graders claim it at once, one gets the loan and the other a place in the queue.
+- Only a known-good part is lent or gives a verdict, and only for a model that it fits.
 - Nobody jumps the queue, even by going on to a next return with only her own returns ahead, and those who wait keep their order.
-- A loan or a place in a queue belongs to an open return and to that return's grader. A return has at most one place in each queue.
-- Nobody waits for a part that they could never pick up. If a lead takes a model off a part, that model's returns lose their places in its queue, and a grader who is disabled loses all of theirs.
+- A loan or a place belongs to an open return and to its grader, and a return has at most one place in each queue.
+- Nobody waits for a part that she could never pick up. A return loses its place if its model is taken off the part, and a grader who is disabled loses all of hers.
 - A return keeps its model, and keeps its grader unless a lead moves it.
-- Only a known-good part is lent, and only for a model that it fits.
-- A part is lent or queued only for the number that the grader scanned or typed, or that the dialog opened with.
-- Nobody borrows or waits in someone else's name. Only its grader or a lead ends a loan or gives up a place.
-- A return can't be released while a part is on loan to it.
+- A return can't be released while a part is on loan to it, or while it waits for a retest.
 
 ### Verdicts
-- Graders record only their own verdicts, for a part that's on loan to them. Not even a lead records one for someone else.
-- A verdict is never changed or removed, so a retest keeps the earlier one visible.
-- A verdict is replaced only by a later one from a part of the same kind and use. Chargers, batteries and remotes have no use, and go by kind alone.
-- No verdict is recorded with a part that has been condemned, or that no longer fits the return's model.
-- When a grader names a next return, the verdict goes on the return that was just tested, once, and never on the next.
-- If that's refused, nothing changes: there's no verdict and no new return, and she still has her loan.
-- Typed or scanned letters, digits and dashes never start a verdict or a release, or move the focus to their buttons.
-- A scan never releases or reopens a return, so it doesn't press Undo either. The one exception is a part's edit: once a lead has chosen "Send them back", Enter saves it, even a scan's, and that reopens those returns.
+- A verdict is recorded by the grader who has the part, on the return that it's lent to, and never on the next return.
+- If a next return is refused, nothing changes: there's no verdict and no new return, and she still has her loan.
+- A verdict is never changed or removed. A return's newest with each kind and use of part is the one that counts, and it has failed if any of those is a fail. Chargers, batteries and remotes have no use, and go by kind alone.
 
-### Checks and retests
-- Only leads change the catalog, check parts or condemn them. A check is never changed or removed, so a good one can't be withdrawn. A condemned part stays condemned.
+### Parts and retests
+- A check is never changed or removed, and a condemned part stays condemned.
+- Only a check changes a part's condition, and only a good one changes the date that its next is counted from. A part that's on loan can be condemned, but not checked as good or retired.
 - A part gains only models that a lead typed or chose.
-- Only a check changes a part's condition, and only a good check changes the date that its next one is counted from.
-- On any screen, a scan records no check and waives no retest, wherever the focus is.
-- A part that's on loan isn't retired.
-- When a part is condemned, every return that failed with it since its last good check goes back to its grader for a retest, unless that fail has been sent back already. No other does, and none of those fails ever belongs to a scrapped return.
-- A model comes off a part only once a lead has seen that model's fails with it that were never sent back, from any time, and has chosen to send them all back or let them all stand. Those of scrapped returns are shown apart, need no choice and get no retest. The edit sends back exactly the others, and is refused if either list isn't the one that was shown.
-- A fail is sent back once at most, and its retest says truly whether the part was faulty or didn't fit.
+- When a part is condemned, every return that failed with it since its last good check goes back to its grader for a retest, and no other does. None of those has ever been scrapped.
+- A model comes off a part only once a lead has seen that model's fails with it that were never sent back, from any time, and has chosen to send them all back or let them all stand. Those of scrapped returns are shown apart, need no choice and get no retest. The edit is refused if either list isn't the one that was shown.
+- Only a fail is sent back, and once at most. Its retest says truly whether the part was faulty or didn't fit.
 - A return is sent back even if it has since passed, or was released. A released one is reopened, and marked as one to fetch back.
-- Only fails are sent back. A pass with a faulty part stands, even one that replaced a fail.
-- A return can't be released while it's waiting for a retest.
 - A retest ends only with a new verdict from a part of the same kind and use, or when a lead waives it and says why.
 
 ### The rack and scrapping
-- A return goes on the scrap rack exactly when it's released as failed, and still counts as released. It comes off only by being reopened, sent back or scrapped.
-- A return on the rack waits on each part that it failed with, until that part passes a check after that fail. That includes a fail that a later verdict replaced, but not one whose retest has ended, by a verdict or a waiver.
-- It's Quarantined while it waits on any part, and otherwise Cleared. Neither time nor retiring a part clears anything.
-- A return is scrapped only by a lead, and only while it's on the rack and cleared. There's no override.
-- Exactly the returns that she selected are scrapped. If any is no longer cleared, none is, and the refusal names it.
-- A scrapped return never changes again. It can't be reopened, tested, moved, discarded or sent back. Its page keeps its verdicts and says who scrapped it and when, and it can always be found by its number.
-- Typing or scanning never selects a return for scrapping, or scraps one.
+- A return goes on the scrap rack exactly when it's released as failed. It comes off only by being reopened, sent back or scrapped.
+- There it waits on each part that it failed with, until that part passes a check after that fail. That includes a fail that a later verdict replaced, but not one whose retest has ended. It's Quarantined while it waits, and otherwise Cleared. Neither time nor retiring a part clears it.
+- Only a return that's on the rack and cleared is scrapped, with no override. Exactly those that the lead selected are scrapped, or else none is, and the refusal names any that's no longer cleared.
+- A scrapped return never changes again. Its page keeps its verdicts and says who scrapped it and when, and it can always be found by its number.
+
+### Scans
+- A part is lent or queued only for the number that the grader scanned or typed, or that the dialog opened with.
+- Wherever the focus is, a scan or other typing never starts a verdict, releases or reopens a return, presses Undo, records a check, waives a retest, or selects or scraps a return. Nor does it move the focus to a verdict's or a release's button. The one exception is a part's edit: once a lead has chosen "Send them back", Enter saves it, even a scan's, and that reopens those returns.
 
 ## Other rules that a user would notice
+### Searching and borrowing
 - A return is recorded when a part is first asked for in its name, and belongs to that grader. Numbers and tags are letters, digits and dashes, and their case doesn't matter.
-- A model is matched without regard to case, accents, spaces, dashes or characters that don't show. Its whole name finds only that model, and not longer ones that begin with it.
-- When a search matches no model, each model in the catalog whose whole name is inside it is offered, even one whose parts are all out of use. Nothing is listed or filled in until the grader chooses one.
-- Borrow fills in a model only when the search is its whole name, even if the part fits just one. Otherwise the grader chooses, unless the return already has its model.
-- In the Borrow dialog, a scan replaces a number that was filled in or refused. Typing goes to the number's box from anywhere but the bench's, so the model is chosen with the mouse or the arrow keys. Once the dialog is open, only she changes its number, model or bench.
-- A part that's handed back is held on its shelf for the first in its queue, until they pick it up or leave, or a lead removes them. A hold doesn't run out, and a queue has no limit.
+- Models and uses are matched without regard to case, accents, spaces, dashes or characters that don't show. A model's whole name finds only that model, and not longer ones that begin with it.
+- When a search matches no model, each model whose whole name is inside it is offered, even one whose parts are all out of use. Nothing is listed or filled in until the grader chooses one.
+- Borrow fills in a model only when the search is its whole name, even if the part fits just one. Otherwise the grader chooses, unless the return already has its model. Once the dialog is open, only she changes its number, model or bench.
+- A part that's handed back is held on its shelf for the first in its queue, until she picks it up or leaves, or a lead removes her. A hold doesn't run out, and a queue has no limit.
+
+### Grading and releasing
 - A part can be handed back with no verdict, and a return can be released with none.
-- The dialog for a pass or a fail has an optional "Next return" box, one Tab from the note. With a number in it, one confirmation records the verdict and asks for the part for that return, at the bench of the loan that's ending. A box with only spaces is blank.
-- A next return that's new becomes hers, of the same model. Otherwise it has to be another of her own open returns of that model. A refusal is shown beside the box, and what she typed stays, selected so that another scan replaces it.
-- She keeps the part if nobody is waiting for it, or if the next return is first in its queue. Otherwise the next return joins the queue, even behind one of her own, and she's told its place and where to leave the part.
-- The next return then comes first on her bench, and the one just tested stays until she releases it. A next return that was already waiting, and still has to, moves neither in the queue nor on her bench.
-- A return's newest verdict with each kind and use of part is the one that counts, and it has failed if any of those is a fail.
-- F2 starts a pass, and F4 starts a fail, even from the search box. Enter then confirms. They go to the first return on her bench with a part that can give a verdict, and of those parts use the one that was lent to it last.
-- **F9 is the key that releases,** since Stet's toasts keep F8 for going to Undo. It goes to the first return on her bench that can be released, has a verdict and isn't waiting for a part, and Enter releases that. If there's none, Enter presses nothing. The others keep their Release buttons.
-- Typing on one of a return's buttons, or on Undo, takes the focus off it, so that a scan's Enter doesn't press it.
-- A released return can be reopened, unless it has been scrapped. One with no verdict and no loan can be discarded, as when its number was mistyped.
+- A next return is either new, and becomes hers with the same model, or is another of her open returns of that model. A box with only spaces names none, and a refusal is shown beside the box.
+- The next return gets the part, at the same bench, if nobody is ahead of it. Otherwise it joins the queue, and she's told its place and where to leave the part.
+- It then comes first on her bench, and the one just tested stays until she releases it. One that was already waiting, and still has to, moves neither in the queue nor on her bench.
+- Whoever releases a failed return is told to put it on the scrap rack. If that wasn't its grader, her bench tells her too, for as long as it's there.
+- A released return can be reopened. One with no verdict and no loan can be discarded, and one with no loan can be moved. Releasing, discarding or moving a return gives up its places in queues.
 - Discarding or moving a return is refused if it has been released, reopened or moved since the screen showed it. Those and a release are also refused if its number now belongs to another return.
-- A return can't be moved to another grader while it has a loan. Releasing, discarding or moving it gives up its places in queues.
-- A retest goes to whoever has the return now. There's one for each fail, and one new verdict ends all of a return's retests for that kind and use of part. After a retest or a waiver, the return has to be released again.
-- A fail that a lead let stand can still be sent back if its part is condemned, or if its model is put back and taken off again. A model that's only respelled in its case, accents, spaces or dashes hasn't been taken off.
-- An edit names each fail that it shows, scrapped or not, so the server's 2 MB limit on a request allows about 55,000 in one edit. At least as many returns can be scrapped at once.
-- The retests of a grader who has left stay in her name until a lead moves those returns.
-- A cable or an accessory has a use, such as "Switch dock", in up to 80 characters. Uses are compared as models are, so one that's only dashes or characters that don't show is refused as blank. A sample, or a part from before there were uses, took its description as its use. Older verdicts count by those uses too, but no return or retest was reopened for that.
-- In "Models that it fits", Enter adds what was typed, or the catalog's spelling of that same model, and nothing if nothing was. Any other suggestion takes a click or the arrow keys.
-- Adding a part counts as its first good check. Its tag, kind and use can't be changed, and it can't be deleted. A part that has been repaired is added under a new tag.
-- A part that's on loan can be condemned, but not checked as good or retired. Its loan stays until it's handed back.
-- A retired part isn't lent until it passes a check, and its fails stand. A lead who doubts it can still condemn it. Those who were waiting for a retired or condemned part are told so on their bench.
-- A part that's overdue for its check is still lent. One is flagged under Parts as "Failing often" if at least three of its verdicts since its check are fails, and more than half. That counts verdicts and not returns, even those of models that have since been taken off it.
-- A condemned or retired part's page says so beside its title.
-- Whoever releases a failed return is told to put it on the scrap rack. If that wasn't its grader, her bench tells her too, for as long as it's on the rack.
-- A return that was released before there was a rack stays off it, and can't be scrapped, unless it's released as failed again.
-- The Scrap screen lists the whole rack, longest there first, going by each return's latest release. It lists the parts to check by how many returns wait on each, and then by tag.
-- Unless a dialog is open, whatever is typed or scanned on the Scrap screen goes to its number box, and Enter then says whether that return may be scrapped, or why not. So the shortcuts that begin with G don't work there. Space or Enter by itself still works the button or checkbox that has the focus.
-- A selected return stays selected if it stops being cleared, so that scrapping is refused and names it. One that was reopened, and has been released and cleared again by the time of the confirmation, is scrapped.
-- A check or a waiver is confirmed only by its dialog's button. Enter in the note or the reason does nothing, and a scan there stays as its text.
-- A part's check dialog says how many returns a good check would clear, and how many retiring it would leave quarantined.
-- The sample stock can only be loaded into an empty catalog.
+
+### Keys and scans
+- F2 starts a pass and F4 a fail, even from the search box. They go to the first return on her bench with a part that can give a verdict, and use the one of those that was lent to it last. **Next return** is one Tab from the note.
+- F9 goes to the first return that can be released, has a verdict and isn't waiting for a part. If there's none, Enter presses nothing. F8 goes to Undo.
+- A scan replaces a return's number that was filled in or refused. In the Borrow dialog, typing goes to that box from anywhere but the bench's, so the model is chosen with the mouse or the arrow keys.
+- On the Scrap screen, unless a dialog is open, typing goes to the number's box, and Enter says whether that return may be scrapped, or why not. So the shortcuts that begin with G don't work there.
+- A check, a waiver or a scrapping is confirmed only by its dialog's button, and a scan in a note or a reason stays there as text. Typing takes the focus off those buttons, a return's buttons and Undo.
+- In "Models that it fits", Enter adds what was typed, in the catalog's capitals if it has that model. Any other suggestion takes a click or the arrow keys.
+
+### Parts, retests and the rack
+- Adding a part counts as its first good check. Its tag, kind and use can't be changed, so one that has been repaired is added under a new tag. The sample stock can only be loaded into an empty catalog.
+- A cable or an accessory has a use, such as "Switch dock", in up to 80 characters, and one that's only dashes or characters that don't show is refused. A sample, or a part from before there were uses, has its description at that time as its use, for its older verdicts too.
+- A retired part isn't lent until it passes a check. Its fails stand, unless a lead condemns it. A condemned part's loan stays until it's handed back. A retired or condemned part's page says so beside its title, and those who wait for it are told on their bench.
+- A part that's overdue for its check is still lent. One is flagged as "Failing often" if at least three of its verdicts since its check are fails, and more than half. That counts verdicts and not returns, even those of models that have since been taken off it.
+- A fail that a lead let stand can still be sent back if its part is condemned, or if its model is put back and taken off again. A model that's only respelled hasn't been taken off.
+- An edit names each fail that it shows, so the server's 2 MB limit on a request allows about 55,000 in one edit. At least as many returns can be scrapped at once.
+- A retest goes to whoever has the return now, even a grader who has left, until a lead moves it. There's one for each fail, and one new verdict ends all of a return's retests for that kind and use of part. The return then has to be released again, as it does after a waiver.
+- A return that was released before there was a rack is off it, and can't be scrapped, unless it's released as failed again.
+- The Scrap screen lists the whole rack, longest there first, going by each return's latest release. It lists the parts to check by how many returns wait on each, and then by tag. A part's check dialog says how many returns a good check would clear, and how many retiring it would leave quarantined.
+- A selected return stays selected if it stops being cleared. If it's cleared again by the time of the confirmation, it's scrapped.
