@@ -42,10 +42,10 @@ The proofs are about the server. They start from what the page sends it, and ass
 - Only leads change the catalog, and only a check changes a part's condition. A model comes off a part only if the edit names that model's fails with it, and either sends them back or lets them stand.
 - A fail is sent back once at most, and for a true cause. Its retest ends only with a new verdict from a part of the same kind and use, or with a lead's waiver.
 - A return goes on the rack exactly when it's released as failed. Only a lead scraps it, and only once each of its fails has been followed by a good check of that part, or sent back. It never changes after that.
-- A request for a part, a next return, a release, a check, a waiver or a scrapping is accepted exactly when it's allowed, and a grader can always hand back her own loan.
+- A request for a part, a next return, a release, a check, a waiver or a scrapping is accepted exactly when it's allowed, though a release or a check also needs a screen that's up to date. A grader can always hand back her own loan.
 - A verdict is saved as it was given, on the return that had the part, and never on the next return. Scrapping takes exactly the returns that were named.
 
-The rules in src/rules.stet are proved of every call, even one that's added later, and the server checks them at each change too. They judge a change as a whole, so a new call could end a loan and release its return at once. When a call is accepted, and just what it changes, are claims on that call, so a new one needs its own.
+The rules in src/rules.stet are proved of every call, even one that's added later, and the server checks them at each change too. The one that only a lead changes someone else's name is just checked. The rules judge a change as a whole, so a new call could end a loan and release its return at once. When a call is accepted, and just what it changes, are claims on that call, so a new one needs its own.
 
 ### These are only tested
 - Everything on the page is only tested, as is every query. That includes the search, the shortcuts and what a scan may do. If the page sent another number than the one that was scanned, or other models or returns than a lead chose, the proofs would hold for the wrong ones.
@@ -54,8 +54,6 @@ The rules in src/rules.stet are proved of every call, even one that's added late
 - Stet's store is what makes a refused call change nothing, and a repeated request save once.
 - Tests show that a check is refused if there's a fail that the lead hasn't seen, that the other allowed actions succeed, and that a part's details are saved as typed.
 - Tests show that data from earlier releases still opens. The proofs cover only changes, so a new release also checks saved data as it starts (src/soundness.stet), and the proofs about queues and scrapping rest on that.
-
-That only a lead changes someone else's name is checked on every call, and isn't proved.
 
 The tests include stale screens, lost replies, crashes, races between callers and a queue of 100,000. They also compare a long random shift with a plain model of the rules.
 
